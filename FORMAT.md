@@ -1,0 +1,44 @@
+# The format
+
+Numbers of several bytes are little-endian. Sums of 64-bit numbers wrap.
+
+## A log
+| Size | What |
+|-|-|
+| 4 | `HSF1` |
+| 1 to 10 | How many readings there are, as an unsigned LEB128 |
+| | Segments, until they hold that many readings |
+| 4 | The CRC-32C of all the earlier bytes |
+
+## A segment
+| Size | What |
+|-|-|
+| 1 | Its kind: 0 for plain |
+| 2 | How many readings it has, from 1 to 4096 |
+| | A plain body |
+
+## A plain body
+One column, with a number for each reading: its bit pattern minus the one before, or minus 0 for the
+first.
+
+## A column
+A column is a list of signed 64-bit numbers, whose length is known from what came before. It's cut
+into groups of 128, of which the last may be shorter.
+
+| Size | What |
+|-|-|
+| 1 | The group's *width*, from 0 to 64 |
+| 1 | Its *shift*, from 0 to 63, plus 128 if it has patches |
+| | The low *width* bits of each number's code, packed |
+
+If it has patches, these follow.
+
+| Size | What |
+|-|-|
+| 1 | How many patches there are |
+| 1 | Their width, from 1 to 64 minus the group's |
+| 1 each | Their positions in the group |
+| | The rest of each of those codes, packed at the patches' width |
+
+The codes 0, 1, 2, 3, 4… stand for 0, -1, 1, -2, 2…, times 2 to the power of *shift*. Packed numbers
+go lowest bit first, and are padded with zeros to a whole byte.

@@ -1,0 +1,34 @@
+// The fallback for readings that have no steps: a column of the changes between their bit patterns.
+
+import cursor { Cursor }
+import ./column
+
+// Returns how many bytes `write` would append.
+pub fn size(readings: [u64]) -> Int { column.size(changes(readings)) }
+
+pub fn write(readings: [u64], edit out: List<u8>) { column.write(changes(readings), edit out) }
+
+pub fn read(edit input: Cursor, edit readings: [u64]) {
+  var changed_by = List.filled(readings.size, 0), previous = u64(0)
+  column.read(edit input, edit changed_by)
+  for i, change in changed_by {
+    previous = add(previous, change)
+    readings[i] = previous
+  }
+}
+
+// The subtraction wraps, so any two bit patterns have a difference.
+pub fn difference(bits: u64, base: u64) -> Int {
+  claim add(base, result) == bits by bits
+
+  Int.wrap(bits -% base)
+}
+
+pub fn add(base: u64, change: Int) -> u64 { base +% u64.wrap(change) }
+
+fn changes(readings: [u64]) -> List<Int> {
+  List.filled_by(
+    readings.size,
+    i => difference(readings[i], if i == 0 { 0 } else { readings[i - 1] }),
+  )
+}

@@ -1,0 +1,55 @@
+import random
+
+// Makes a log with the right checksum, so that a test can reach the checks behind it.
+fn sealed(body: [u8]) -> List<u8> {
+  var log = concat([signature, body])
+  log.put_le32(crc.crc32c(0, log))
+  log
+}
+
+test "a plain log, worked by hand" {
+  expect encode([]) == sealed([0])
+  expect encode([3, 2, 4]) == sealed([3, 0, 3, 0, 3, 0, 0b00_001_110, 0b1])
+}
+
+test "any bit patterns come back" (readings: List<u64>) {
+  expect decode(encode(readings)) == readings
+}
+
+test "any floats come back" (readings: List<F64>) {
+  expect decode_floats(encode_floats(readings)).map(x => x.bits()) == readings.map(x => x.bits())
+}
+
+test "random bits come back and hardly grow, at the edges of a segment" {
+  var rng = random.new(3)
+  count = each(1, 4095, 4096, 4097, 9000)
+  readings = List.filled_by(count, _ => rng.next())
+  log = encode(readings)
+  expect decode(log) == readings
+  expect log.size <= 8 * count + count / 50 + 16
+}
+
+test "a wrong count, kind or size is refused" {
+  expect decode(sealed([2, 0, 2, 0, 0, 0])) == [0, 0]
+  expect decode(sealed([])) fails :malformed
+  expect decode(sealed([1, 0, 2, 0, 0, 0])) fails :malformed
+  expect decode(sealed([3, 0, 2, 0, 0, 0])) fails :malformed
+  expect decode(sealed([2, 9, 2, 0, 0, 0])) fails :malformed
+  expect decode(sealed([0, 0, 0, 0])) fails :malformed
+  expect decode(sealed([2, 0, 2, 0, 0])) fails :malformed
+  expect decode(sealed([2, 0, 2, 0, 0, 0, 0])) fails :malformed
+  expect decode(sealed([0xff, 0xff, 0xff, 0xff, 0xff, 0x7f, 0, 2, 0, 0, 0])) fails :malformed
+}
+
+test "other bytes are told apart from a damaged log" {
+  expect decode("time,value\n") fails :unknown_format
+  expect decode("HSF1") fails :bad_checksum
+  expect decode(concat([encode([1]), "x"])) fails :bad_checksum
+}
+
+test "a caller can limit how many readings are decoded" {
+  log = encode(List.filled(1000, u64(0)))
+  expect decode(log, max_readings: 1000).size == 1000
+  expect decode(log, max_readings: 999) fails :too_many_readings(1000)
+  expect decode_floats(log, max_readings: 999) fails :too_many_readings(1000)
+}
