@@ -21,6 +21,24 @@ Numbers of several bytes are little-endian. Sums of 64-bit numbers wrap.
 One column, with a number for each reading: its bit pattern minus the one before, or minus 0 for the
 first.
 
+## A stepped body
+| Size | What |
+|-|-|
+| | A column of *changes*, one for each reading |
+| | A column of *corrections*, one for each reading |
+| 2 | How many *strays* there are |
+| | A column with a number for each stray: how many readings lie between it and the stray before, or the segment's start |
+| | The strays' bit patterns, as a plain body |
+
+In each segment, the *count* and 4096 remembered *errors* start at 0. For each reading:
+1. Add its change to the count, which is signed.
+2. Add its correction to the error whose index is the count's low 12 bits.
+3. Work out count × scale + offset in 64-bit floats, rounding after each operation. If the
+   calibration is *single*, round that to a 32-bit float and widen it again.
+4. The reading is that float's bit pattern plus the error.
+
+Then the strays replace the readings at their positions. A stray's change and correction are 0.
+
 ## A column
 A column is a list of signed 64-bit numbers, whose length is known from what came before. It's cut
 into groups of 128, of which the last may be shorter.

@@ -1,0 +1,56 @@
+// The values that an instrument can report, and the test of whether a reading is one of them.
+
+// Turns a sensor's integer count into a reading. Readings can't show where the sensor's own zero
+// is, so `offset` is one that was seen, and counts go up and down from there.
+pub data Calibration {
+  scale: F64,
+  offset: F64,
+  // The readings went through a 32-bit float, as they do in many controllers.
+  is_single: Bool = false,
+}
+
+// The format depends on these exact roundings, so the multiply and the add mustn't be fused.
+pub fn Calibration.reading_at(self, count: Int) -> F64 {
+  reading = F64(count) * @scale + @offset
+  if @is_single { F64(F32(reading)) } else { reading }
+}
+
+// A calibration, and how well the encoder knows it. Only the calibration is stored.
+pub data Grid {
+  calibration: Calibration,
+  // How far rounding may have moved a reading from its true step.
+  noise: F64,
+  // How many steps the scale was measured over.
+  span: F64,
+}
+
+// However little is known, most of the room between two steps is off them.
+pub const max_tolerance_in_steps = 0.125
+
+// Beyond this, a count and its neighbors may not be exact as floats.
+const max_count = 1e15
+
+// Returns the count that's nearest to a reading. It's a float, as it may be huge or a NaN.
+pub fn Grid.nearest_count(self, reading: F64) -> F64 {
+  ((reading - @calibration.offset) * (1.0 / @calibration.scale)).round_half_even()
+}
+
+// How far a reading on this step may be from where the calibration puts it. The offset and the
+// reading each have noise, and the scale's error grows with the distance from the offset.
+pub fn Grid.uncertainty(self, count: F64) -> F64 { 2.0 * @noise * (1.0 + count.abs() / @span) }
+
+pub fn Grid.miss(self, reading: F64, count: F64) -> F64 {
+  (reading - (count * @calibration.scale + @calibration.offset)).abs()
+}
+
+// Returns a reading's count, or none if it's a stray: a fault marker, or a value off the steps.
+pub fn Grid.count_of(self, bits: u64) -> Int? {
+  reading = F64.from_bits(bits)
+  count = @nearest_count(reading)
+  tolerance = min(@uncertainty(count), max_tolerance_in_steps * @calibration.scale)
+  if count.abs() <= max_count and @miss(reading, count) <= tolerance {
+    count.to_int()
+  } else {
+    none
+  }
+}

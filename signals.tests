@@ -1,0 +1,60 @@
+// Simulated instruments, for the other tests.
+
+import random
+
+// The ways in which loggers turn a count into a reading. Each rounds differently.
+pub type Formula = multiply_add | fused | divide_first | single | six_places | jittery
+
+pub data Instrument { scale: F64, offset: F64, formula: Formula = :multiply_add }
+
+// A 12-bit transmitter for 40 to 250 °C.
+pub const thermometer = Instrument { scale: 210.0 / 4095.0, offset: 40.0 }
+
+pub const fault_markers: List<u64> = [
+  0x7ff8_0000_0000_0000,  // the usual NaN
+  0xfff8_0000_0000_0bad,  // a NaN with a sign and a fault code
+  0x7ff0_0000_0000_0001,  // a signaling NaN
+  0x7ff0_0000_0000_0000,  // infinity
+  0xfff0_0000_0000_0000,  // minus infinity
+  0xc0c3_8780_0000_0000,  // -9999
+  0x7fef_ffff_ffff_ffff,  // the largest float
+  0x8000_0000_0000_0000,  // -0.0
+  0x0000_0000_0000_0001,  // the smallest subnormal
+]
+
+pub fn Instrument.read(self, counts: [Int]) -> List<u64> {
+  var rng = random.new(counts.size)
+  counts.map(count => {
+    exact = F64(count) * @scale + @offset
+    match @formula {
+      :multiply_add => exact.bits()
+      :fused => F64(count).mul_add(@scale, @offset).bits()
+      :divide_first => ((F64(count) + @offset / @scale) / 4095.0 * (@scale * 4095.0)).bits()
+      :single => F64(F32(count) * F32(@scale) + F32(@offset)).bits()
+      :six_places => exact.round_to(6).bits()
+      :jittery => exact.bits() +% u64(rng.below(2))
+    }
+  })
+}
+
+// Counts that scatter around a level, with a standard deviation of `noise`.
+pub fn steady(size: Size, noise: F64 = 4.0, level: Int = 2700, seed: Int = 1) -> List<Int> {
+  var rng = random.new(seed)
+  List.filled_by(size, _ => level + (rng.normal() * noise).round().to_int_clamped())
+}
+
+// Readings that are near the thermometer's, but on no steps at all.
+pub fn stepless(size: Size, seed: Int = 1) -> List<u64> {
+  var rng = random.new(seed)
+  List.filled_by(size, _ => (178.0 + rng.normal()).bits())
+}
+
+// Replaces a share of the readings with fault markers and values off the steps.
+pub fn with_faults(readings: [u64], share: F64, seed: Int = 1) -> List<u64> {
+  var rng = random.new(seed)
+  readings.map(bits => {
+    if not rng.chance(share) { return bits }
+    if rng.chance(0.5) { return (F64.from_bits(bits) + rng.normal()).bits() }
+    fault_markers[rng.below(fault_markers.size)]
+  })
+}
