@@ -25,7 +25,7 @@ pub data Grid {
 }
 
 // However little is known, most of the room between two steps is off them.
-pub const max_tolerance_in_steps = 0.125
+const max_tolerance_in_steps = 0.125
 
 // Beyond this, a count and its neighbors may not be exact as floats.
 const max_count = 1e15
@@ -39,18 +39,16 @@ pub fn Grid.nearest_count(self, reading: F64) -> F64 {
 // reading each have noise, and the scale's error grows with the distance from the offset.
 pub fn Grid.uncertainty(self, count: F64) -> F64 { 2.0 * @noise * (1.0 + count.abs() / @span) }
 
-pub fn Grid.miss(self, reading: F64, count: F64) -> F64 {
-  (reading - (count * @calibration.scale + @calibration.offset)).abs()
+// Whether a reading is close enough to this count's step to be on it.
+pub fn Grid.is_near(self, reading: F64, count: F64) -> Bool {
+  miss = (reading - (count * @calibration.scale + @calibration.offset)).abs()
+  tolerance = min(@uncertainty(count), max_tolerance_in_steps * @calibration.scale)
+  count.abs() <= max_count and miss <= tolerance
 }
 
 // Returns a reading's count, or none if it's a stray: a fault marker, or a value off the steps.
 pub fn Grid.count_of(self, bits: u64) -> Int? {
   reading = F64.from_bits(bits)
   count = @nearest_count(reading)
-  tolerance = min(@uncertainty(count), max_tolerance_in_steps * @calibration.scale)
-  if count.abs() <= max_count and @miss(reading, count) <= tolerance {
-    count.to_int()
-  } else {
-    none
-  }
+  if @is_near(reading, count) { count.to_int() } else { none }
 }

@@ -1,0 +1,191 @@
+// Infers an instrument's scale and offset from the gaps between its readings.
+//
+// The gaps between a few neighboring values propose a step, which is their greatest common divisor
+// give or take rounding. The rest of a sample then votes on it, so strays can't spoil the answer.
+// Nothing here affects whether readings come back exactly, only how small they get.
+
+import ./grid { Calibration, Grid }
+
+const max_sample_size = 64
+
+// Any two values fit some grid, and this few changes cost little however they're stored.
+const min_sample_size = 8
+
+// A step that's any closer to the noise can't be told from it.
+const min_step_in_noise = 16.0
+
+// How many places in the sample propose a step, and how many gaps each of them uses.
+const seed_count = 4
+const gaps_per_seed = 4
+
+// About how much more a stray costs than a reading on a step.
+const stray_bits = 48.0
+
+// How far arithmetic may have moved a reading, as a share of its size.
+const usual_rounding = 1.0 / F64(1 << 42)
+const least_rounding = 1.0 / F64(1 << 50)
+const single_rounding = 1.0 / F64(1 << 22)
+
+// A value in the sample, and how many times it's there.
+type Level { value: F64, weight: Int }
+
+// A length, and how wrong it may be.
+type Gap { size: F64, error: F64 }
+
+// `bits` estimates what the sample would cost on this grid, and is only for comparing.
+type Candidate { grid: Grid, bits: F64 }
+
+// Returns the grid that over two thirds of the first readings are on, if there is one.
+pub fn infer(readings: [u64]) -> Grid? {
+  var sample = first_changes(readings)
+  if sample.size < min_sample_size { return none }
+  sample.sort_by(value => value)
+
+  // Quartiles, since fault markers are often huge.
+  magnitude = max(sample[sample.size / 4].abs(), sample[sample.size * 3 / 4].abs())
+  usual_noise = magnitude * usual_rounding
+  levels = to_levels(sample, usual_noise)
+
+  // Strays seldom repeat, so these have none between them even when the signal has few levels.
+  repeated = levels.filter(level => level.weight > 1)
+
+  // How much noise there is isn't known, so several amounts are tried, the likeliest first.
+  visible_noise = max(last_place(if repeated.size > 2 { repeated } else { levels }), usual_noise)
+  noises = [visible_noise, usual_noise, magnitude * least_rounding, magnitude * single_rounding]
+  var best: Candidate? = none
+  for i, noise in noises {
+    if noises[..i].has(noise) { continue }
+    try_seeds(repeated, levels, noise, edit best)
+    try_seeds(levels, levels, noise, edit best)
+  }
+
+  var found = (try best).grid
+  singles = sample.count(value => F64(F32(value)) == value)
+  found.calibration.is_single = found.noise > usual_noise and 3 * singles > 2 * sample.size
+  found
+}
+
+// Returns the first finite readings, leaving out each that only repeats the one before.
+fn first_changes(readings: [u64]) -> List<F64> {
+  var sample = List<F64>()
+  for bits in readings {
+    value = F64.from_bits(bits)
+    if not value.is_finite() or sample.last() == value { continue }
+    sample.push(value)
+    if sample.size == max_sample_size { break }
+  }
+
+  sample
+}
+
+fn to_levels(sorted: [F64], noise: F64) -> List<Level> {
+  var levels = List<Level>()
+  for value in sorted {
+    if levels.last() is some(last) and value - last.value <= 2.0 * noise {
+      levels[levels.size - 1].weight += 1
+    } else {
+      levels.push(Level { value, weight: 1 })
+    }
+  }
+
+  levels
+}
+
+// Readings that were cut to a 32-bit float or to a few decimals end in zeros. Returns how far that
+// may have moved one. Some end in more zeros by chance, and strays in none, so it takes a low one
+// of several.
+fn last_place(levels: [Level]) -> F64 {
+  places = List.filled_by(7, i => last_place_of(levels[levels.size * (i + 1) / 8].value))
+  places.sorted_by(place => place)[2]
+}
+
+fn last_place_of(value: F64) -> F64 {
+  (_, decimal_exponent) = value.decimal_digits() else panic("the sample is finite")
+  (_, binary_exponent) = value.frexp()
+  zeros = min(value.bits().trailing_zeros(), 52)
+  max(F64.from_decimal(5, decimal_exponent - 1), (1.0).ldexp(binary_exponent - 53 + zeros))
+}
+
+// Proposes steps from the gaps between a few runs of `seeds`, and keeps the best in `best`.
+fn try_seeds(seeds: [Level], levels: [Level], noise: F64, edit best: Candidate?) {
+  if seeds.size < 2 { return }
+  for seed in 1..=seed_count {
+    first = (seeds.size - 1) * seed / (seed_count + 1)
+    offset = seeds[first].value
+    var step: Gap? = none
+    for next in first + 1..min(first + 1 + gaps_per_seed, seeds.size) {
+      gap = Gap { size: seeds[next].value - seeds[next - 1].value, error: 2.0 * noise }
+      shared = (if step is some(known) { common_step(known, gap) } else { gap }) else break
+      is_new = step is none or shared.size < 0.75 * (step?.size else 0.0)
+
+      // Measuring over all the gaps so far shrinks the error that the remainders built up.
+      distance = seeds[next].value - offset
+      span = (distance / shared.size).round()
+      scale = distance / span
+      if not (scale.is_finite() and scale > min_step_in_noise * noise) { break }
+      step = Gap { size: scale, error: 2.0 * noise / span }
+      if not is_new { continue }
+
+      proposed = Grid { calibration: Calibration { scale, offset }, noise, span }
+      candidate = vote(proposed, levels) else continue
+      if best is none or candidate.bits < (best?.bits else 0.0) - 1.0 { best = candidate }
+    }
+  }
+}
+
+// Euclid's algorithm for measured lengths. Returns none once the error could hide a remainder.
+fn common_step(a: Gap, b: Gap) -> Gap? {
+  var large = if a.size > b.size { a } else { b }
+  var small = if a.size > b.size { b } else { a }
+
+  // Each remainder is at most half of the last, so this many passes use up a float's precision.
+  for _ in 0..53 {
+    times = (large.size / small.size).round()
+    rest = Gap {
+      size: (large.size - times * small.size).abs(),
+      error: large.error + times * small.error,
+    }
+
+    if not (rest.error < small.size / 4.0) { return none }
+    if rest.size <= rest.error { return small }
+    (large, small) = (small, rest)
+  }
+
+  none
+}
+
+// Visits the levels from the offset outward, and measures the scale again at each one that's on a
+// step, so that it's precise enough for the next. Returns none if a third or more are strays.
+fn vote(proposed: Grid, levels: [Level]) -> Candidate? {
+  total = levels.sum(level => level.weight)
+  offset = proposed.calibration.offset
+  var fitted = proposed, strays = 0, lowest = 0.0, highest = 0.0
+  var above = levels.partition_point(level => level.value <= offset), below = above - 2
+  while below >= 0 or above < levels.size {
+    goes_up = below < 0
+      or (above < levels.size and levels[above].value - offset < offset - levels[below].value)
+    level = levels[if goes_up { above } else { below }]
+    if goes_up { above += 1 } else { below -= 1 }
+
+    // Two levels can't share a count, or a cluster of fine steps would pass for one noisy step.
+    count = fitted.nearest_count(level.value)
+    if lowest <= count <= highest or not fitted.is_near(level.value, count) {
+      strays += level.weight
+      if 3 * strays >= total { return none }
+      continue
+    }
+
+    (lowest, highest) = (min(lowest, count), max(highest, count))
+
+    // A value that's far beyond the rest may be a stray that's near a step by chance.
+    is_trusted = count.abs() <= 2.0 * fitted.span
+      or fitted.uncertainty(count) < fitted.calibration.scale / 256.0
+    if count.abs() > fitted.span and is_trusted {
+      fitted.calibration.scale = (level.value - offset) / count
+      fitted.span = count.abs()
+    }
+  }
+
+  bits = stray_bits * F64(strays) - F64(total) * fitted.calibration.scale.log2()
+  Candidate { grid: fitted, bits }
+}
