@@ -2,30 +2,75 @@
 
 import cursor { Cursor }
 import ./column { Malformed }
+import ./grid { Calibration, Grid }
 import ./plain
+import ./stepped
 
 pub const max_size = 4096
 
-// A segment's first byte is its kind's position in this list.
-pub type Kind = plain
+const header_size = 3
 
-pub fn as_plain(readings: [u64]) -> List<u8> {
+// A segment's first byte is its kind's position in this list.
+pub type Kind = plain | same_steps | new_steps
+
+// Codes the readings in whichever way is smallest: plain, on the steps that the decoder already
+// has, or on proposed ones, whose calibration has to be recorded too. A tie goes to the earlier
+// way.
+pub fn smallest(readings: [u64], current: Grid?, proposed: Grid?) -> (Kind, List<u8>) {
+  require readings.size <= max_size
+
+  var kind = Kind.plain, size = plain_size(readings), bytes = List<u8>()
+  if current is some(steps) {
+    trial = with_same_steps(readings, steps)
+    if trial.size < size { (kind, size, bytes) = (:same_steps, trial.size, trial) }
+  }
+
+  if proposed is some(steps) {
+    trial = with_new_steps(readings, steps)
+    if trial.size < size { (kind, bytes) = (:new_steps, trial) }
+  }
+
+  (kind, if kind == :plain { as_plain(readings) } else { bytes })
+}
+
+// Appends the next segment's readings. `calibration` is the last one that was recorded.
+pub fn read(edit input: Cursor, edit calibration: Calibration?, edit readings: List<u64>) {
+  kind = Kind.all.get(input.u8()) else fail Malformed {}
+  size = Int(input.le16())
+  if size == 0 or size > max_size { fail Malformed {} }
+  if kind == :new_steps { calibration = read_calibration(edit input) }
+
+  start = readings.size
+  readings.grow_by(size, 0)
+  if kind == :plain {
+    plain.read(edit input, edit readings[start..])
+  } else {
+    stepped.read(edit input, calibration else fail Malformed {}, edit readings[start..])
+  }
+}
+
+// The size of `as_plain(readings)`, which is quicker to work out than its bytes.
+fn plain_size(readings: [u64]) -> Int { header_size + plain.size(readings) }
+
+fn as_plain(readings: [u64]) -> List<u8> {
   var out = header(:plain, readings.size)
   plain.write(readings, edit out)
   out
 }
 
-// Appends the next segment's readings.
-pub fn read(edit input: Cursor, edit readings: List<u64>) {
-  kind = Kind.all.get(input.u8()) else fail Malformed {}
-  size = Int(input.le16())
-  if size == 0 or size > max_size { fail Malformed {} }
+fn with_same_steps(readings: [u64], steps: Grid) -> List<u8> {
+  var out = header(:same_steps, readings.size)
+  stepped.write(readings, steps, edit out)
+  out
+}
 
-  start = readings.size
-  readings.grow_by(size, 0)
-  match kind {
-    :plain => plain.read(edit input, edit readings[start..])
-  }
+fn with_new_steps(readings: [u64], steps: Grid) -> List<u8> {
+  var out = header(:new_steps, readings.size)
+  out.put_le64(steps.calibration.scale.bits())
+  out.put_le64(steps.calibration.offset.bits())
+  out.push(u8(Int(steps.calibration.is_single)))
+  stepped.write(readings, steps, edit out)
+  out
 }
 
 fn header(kind: Kind, size: Size) -> List<u8> {
@@ -34,4 +79,15 @@ fn header(kind: Kind, size: Size) -> List<u8> {
   var out: List<u8> = [u8(Int(kind))]
   out.put_le16(u16(size))
   out
+}
+
+fn read_calibration(edit input: Cursor) -> Calibration {
+  scale = F64.from_bits(input.le64())
+  offset = F64.from_bits(input.le64())
+  precision = input.u8()
+  if not (scale.is_finite() and scale > 0.0 and offset.is_finite()) or precision > 1 {
+    fail Malformed {}
+  }
+
+  Calibration { scale, offset, is_single: precision == 1 }
 }

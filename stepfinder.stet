@@ -7,7 +7,9 @@ import crc
 import cursor
 import leb128
 import system
-import ./column { Malformed }
+import ./column
+import ./grid { Calibration, Grid }
+import ./inference
 import ./segment
 
 const signature = "HSF1"
@@ -38,8 +40,13 @@ DecodeError is Shown {
 pub fn encode(readings: [u64]) -> List<u8> {
   var out = copy signature.bytes
   leb128.put(edit out, u64(readings.size))
+  var current: Grid? = none
   for start in 0..readings.size by segment.max_size {
-    out.extend(segment.as_plain(readings[start..min(start + segment.max_size, readings.size)]))
+    window = readings[start..min(start + segment.max_size, readings.size)]
+    proposed = inference.infer(window)
+    (kind, bytes) = segment.smallest(window, current, proposed)
+    out.extend(bytes)
+    if kind == :new_steps { current = proposed }
   }
 
   out.put_le32(crc.crc32c(0, out))
@@ -55,10 +62,10 @@ pub fn decode(log: [u8], max_readings: Size = system.default_decode_limit) -> Li
   (count, body) = open(log)
   if count > max_readings { fail :too_many_readings(count) }
 
-  var readings = List<u64>(), input = cursor.new(body)
+  var readings = List<u64>(), input = cursor.new(body), calibration: Calibration? = none
   readings.reserve(count)
   while not input.is_at_end() {
-    segment.read(edit input, edit readings) catch _ { fail DecodeError.malformed }
+    segment.read(edit input, edit calibration, edit readings) catch _ { fail DecodeError.malformed }
     if readings.size > count { fail :malformed }
   }
 

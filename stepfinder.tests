@@ -1,4 +1,5 @@
 import random
+import ./signals { Formula, Instrument, thermometer }
 
 // Makes a log with the right checksum, so that a test can reach the checks behind it.
 fn sealed(body: [u8]) -> List<u8> {
@@ -52,4 +53,19 @@ test "a caller can limit how many readings are decoded" {
   expect decode(log, max_readings: 1000).size == 1000
   expect decode(log, max_readings: 999) fails :too_many_readings(1000)
   expect decode_floats(log, max_readings: 999) fails :too_many_readings(1000)
+}
+
+test "a steady signal takes under a byte a reading, whatever the formula" {
+  readings = Instrument { ..thermometer, formula: each(Formula.all) }.read(signals.steady(10_000))
+  log = encode(readings)
+  expect decode(log) == readings
+  expect log.size < readings.size
+}
+
+test "fault markers and values off the steps keep their bits, and cost only their own bytes" {
+  steady = Instrument { ..thermometer, formula: each(Formula.all) }.read(signals.steady(10_000))
+  readings = signals.with_faults(steady, 0.02)
+  log = encode(readings)
+  expect decode(log) == readings
+  expect log.size < encode(steady).size + 12 * 200
 }
