@@ -9,7 +9,7 @@ import leb128
 import system
 import ./column
 import ./grid { Calibration, Grid }
-import ./inference
+import ./planner
 import ./segment
 
 const signature = "HSF1"
@@ -40,13 +40,13 @@ DecodeError is Shown {
 pub fn encode(readings: [u64]) -> List<u8> {
   var out = copy signature.bytes
   leb128.put(edit out, u64(readings.size))
-  var current: Grid? = none
-  for start in 0..readings.size by segment.max_size {
-    window = readings[start..min(start + segment.max_size, readings.size)]
-    proposed = inference.infer(window)
-    (kind, bytes) = segment.smallest(window, current, proposed)
+  var current: Grid? = none, rest = readings
+  while not rest.is_empty() {
+    plan = planner.next(rest.first_items(segment.max_size), current)
+    (kind, bytes) = segment.smallest(rest[..plan.size], current, plan.proposed)
     out.extend(bytes)
-    if kind == :new_steps { current = proposed }
+    if kind == :new_steps { current = plan.proposed }
+    rest = rest[plan.size..]
   }
 
   out.put_le32(crc.crc32c(0, out))
