@@ -22,7 +22,12 @@ pub data Grid {
   noise: F64,
   // How many steps the scale was measured over.
   span: F64,
+  // The signal was too irregular to have kept to every second or third step by chance.
+  is_sure: Bool = false,
 }
+
+// A signal is irregular once the size of its changes has varied this many times.
+pub const min_variations = 16
 
 // However little is known, most of the room between two steps is off them.
 const max_tolerance_in_steps = 0.125
@@ -37,13 +42,14 @@ pub fn Grid.nearest_count(self, reading: F64) -> F64 {
 
 // How far a reading on this step may be from where the calibration puts it. The offset and the
 // reading each have noise, and the scale's error grows with the distance from the offset.
-pub fn Grid.uncertainty(self, count: F64) -> F64 { 2.0 * @noise * (1.0 + count.abs() / @span) }
+pub fn Grid.uncertainty(self, count: F64) -> F64 {
+  2.0 * @noise + count.abs() * @scale_uncertainty()
+}
 
 // Whether a reading is close enough to this count's step to be on it.
 pub fn Grid.is_near(self, reading: F64, count: F64) -> Bool {
-  miss = (reading - (count * @calibration.scale + @calibration.offset)).abs()
   tolerance = min(@uncertainty(count), max_tolerance_in_steps * @calibration.scale)
-  count.abs() <= max_count and miss <= tolerance
+  count.abs() <= max_count and @miss(reading, count) <= tolerance
 }
 
 // Returns a reading's count, or none if it's a stray: a fault marker, or a value off the steps.
@@ -51,4 +57,28 @@ pub fn Grid.count_of(self, bits: u64) -> Int? {
   reading = F64.from_bits(bits)
   count = @nearest_count(reading)
   if @is_near(reading, count) { count.to_int() } else { none }
+}
+
+// Whether going from `earlier` to this grid means that the instrument changed. It doesn't if these
+// are the same steps measured better, or if one of the grids only missed some of the other's.
+pub fn Grid.is_recalibration_of(self, earlier: Grid) -> Bool {
+  is_finer = @calibration.scale < earlier.calibration.scale
+  (fine, coarse) = if is_finer { (self, earlier) } else { (earlier, self) }
+
+  // Steps this fine are only the last digit that the other's readings were rounded to.
+  if fine.calibration.scale <= 4.0 * coarse.noise { return false }
+
+  times = (coarse.calibration.scale / fine.calibration.scale).round()
+  if times > 1.0 and coarse.is_sure { return true }
+
+  scale_miss = (coarse.calibration.scale - times * fine.calibration.scale).abs()
+  count = fine.nearest_count(coarse.calibration.offset)
+  scale_miss > coarse.scale_uncertainty() + times * fine.scale_uncertainty()
+    or fine.miss(coarse.calibration.offset, count) > fine.uncertainty(count) + 2.0 * coarse.noise
+}
+
+fn Grid.scale_uncertainty(self) -> F64 { 2.0 * @noise / @span }
+
+fn Grid.miss(self, reading: F64, count: F64) -> F64 {
+  (reading - (count * @calibration.scale + @calibration.offset)).abs()
 }

@@ -37,9 +37,9 @@ type Candidate { grid: Grid, bits: F64 }
 
 // Returns the grid that over two thirds of the first readings are on, if there is one.
 pub fn infer(readings: [u64]) -> Grid? {
-  var sample = first_changes(readings)
-  if sample.size < min_sample_size { return none }
-  sample.sort_by(value => value)
+  in_order = first_changes(readings)
+  if in_order.size < min_sample_size { return none }
+  sample = in_order.sorted_by(value => value)
 
   // Quartiles, since fault markers are often huge.
   magnitude = max(sample[sample.size / 4].abs(), sample[sample.size * 3 / 4].abs())
@@ -62,7 +62,19 @@ pub fn infer(readings: [u64]) -> Grid? {
   var found = (try best).grid
   singles = sample.count(value => F64(F32(value)) == value)
   found.calibration.is_single = found.noise > usual_noise and 3 * singles > 2 * sample.size
+  found.is_sure = count_variations(in_order, found) >= grid.min_variations
   found
+}
+
+// Returns how often a change of count has another size than the change before.
+fn count_variations(values: [F64], steps: Grid) -> Int {
+  counts = values.filter_map(value => steps.count_of(value.bits()))
+  var variations = 0
+  for i in 2..counts.size {
+    variations += Int((counts[i] - counts[i - 1]).abs() != (counts[i - 1] - counts[i - 2]).abs())
+  }
+
+  variations
 }
 
 // Returns the first finite readings, leaving out each that only repeats the one before.

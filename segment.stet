@@ -11,7 +11,12 @@ pub const max_size = 4096
 const header_size = 3
 
 // A segment's first byte is its kind's position in this list.
-pub type Kind = plain | same_steps | new_steps
+pub table Kind | records_calibration: Bool {
+  plain        | false
+  same_steps   | false
+  new_steps    | true  // the first calibration, or a better measure of the last
+  recalibrated | true
+}
 
 // Codes the readings in whichever way is smallest: plain, on the steps that the decoder already
 // has, or on proposed ones, whose calibration has to be recorded too. A tie goes to the earlier
@@ -26,19 +31,21 @@ pub fn smallest(readings: [u64], current: Grid?, proposed: Grid?) -> (Kind, List
   }
 
   if proposed is some(steps) {
-    trial = with_new_steps(readings, steps)
-    if trial.size < size { (kind, bytes) = (:new_steps, trial) }
+    new_kind = kind_to_record(steps, current)
+    trial = with_new_steps(readings, steps, new_kind)
+    if trial.size < size { (kind, bytes) = (new_kind, trial) }
   }
 
   (kind, if kind == :plain { as_plain(readings) } else { bytes })
 }
 
-// Appends the next segment's readings. `calibration` is the last one that was recorded.
-pub fn read(edit input: Cursor, edit calibration: Calibration?, edit readings: List<u64>) {
+// Appends the next segment's readings, and returns its kind. `calibration` is the last one that was
+// recorded.
+pub fn read(edit input: Cursor, edit calibration: Calibration?, edit readings: List<u64>) -> Kind {
   kind = Kind.all.get(input.u8()) else fail Malformed {}
   size = Int(input.le16())
   if size == 0 or size > max_size { fail Malformed {} }
-  if kind == :new_steps { calibration = read_calibration(edit input) }
+  if kind.records_calibration { calibration = read_calibration(edit input) }
 
   start = readings.size
   readings.grow_by(size, 0)
@@ -47,6 +54,8 @@ pub fn read(edit input: Cursor, edit calibration: Calibration?, edit readings: L
   } else {
     stepped.read(edit input, calibration else fail Malformed {}, edit readings[start..])
   }
+
+  kind
 }
 
 // The size of `as_plain(readings)`, which is quicker to work out than its bytes.
@@ -64,8 +73,16 @@ fn with_same_steps(readings: [u64], steps: Grid) -> List<u8> {
   out
 }
 
-fn with_new_steps(readings: [u64], steps: Grid) -> List<u8> {
-  var out = header(:new_steps, readings.size)
+fn kind_to_record(proposed: Grid, current: Grid?) -> Kind {
+  if current is some(earlier) and proposed.is_recalibration_of(earlier) {
+    :recalibrated
+  } else {
+    :new_steps
+  }
+}
+
+fn with_new_steps(readings: [u64], steps: Grid, kind: Kind) -> List<u8> {
+  var out = header(kind, readings.size)
   out.put_le64(steps.calibration.scale.bits())
   out.put_le64(steps.calibration.offset.bits())
   out.push(u8(Int(steps.calibration.is_single)))

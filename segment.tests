@@ -16,7 +16,7 @@ fn kind_for(readings: [u64], current: Grid?, proposed: Grid?) -> Kind {
 
 fn read_all(bytes: [u8], known: Calibration?) -> List<u64> {
   var input = cursor.new(bytes), calibration = known, readings = List<u64>()
-  read(edit input, edit calibration, edit readings)
+  _ = read(edit input, edit calibration, edit readings)
   readings
 }
 
@@ -34,7 +34,7 @@ test "steps are used only where they beat plain" {
 test "a calibration is recorded only where it pays for its header" {
   steady = thermometer.read(signals.steady(1000))
   expect kind_for(steady, right, right) == :same_steps
-  expect kind_for(steady, wrong, right) == :new_steps
+  expect kind_for(steady, wrong, right) == :recalibrated
   expect kind_for(steady[..3], right, none) == :same_steps
   expect kind_for(steady[..3], none, right) == :plain
   expect kind_for(steady[..40], too_fine, right) == :same_steps
@@ -49,12 +49,13 @@ test "the smallest way is chosen at every length, and reads back" {
     sizes = [
       as_plain(readings).size,
       with_same_steps(readings, current).size,
-      with_new_steps(readings, right).size,
+      with_new_steps(readings, right, :new_steps).size,
     ]
 
     (kind, bytes) = smallest(readings, current, right)
     expect bytes.size == sizes.min()
-    expect Int(kind) == sizes.find(bytes.size) and bytes[0] == Int(kind)
+    way = if kind.records_calibration { 2 } else { Int(kind) }
+    expect way == sizes.find(bytes.size) and bytes[0] == Int(kind)
     expect read_all(bytes, current.calibration) == readings
   }
 }
@@ -69,9 +70,9 @@ test "steps without a calibration, or with an impossible one, are refused" {
     grid_of(F64.infinity(), 0.0),
     grid_of(1.0, F64.nan()),
   )
-  expect read_all(with_new_steps(readings, bad), none) fails Malformed {}
+  expect read_all(with_new_steps(readings, bad, :new_steps), none) fails Malformed {}
 
-  var bytes = with_new_steps(readings, right)
+  var bytes = with_new_steps(readings, right, :new_steps)
   bytes[header_size + 16] = 2
   expect read_all(bytes, none) fails Malformed {}
 }

@@ -4,11 +4,11 @@
 pub module
 
 import crc
-import cursor
+import cursor { Cursor }
 import leb128
 import system
 import ./column
-import ./grid { Calibration, Grid }
+import ./grid { Grid }
 import ./planner
 import ./segment
 
@@ -17,6 +17,18 @@ const checksum_size = 4
 
 // Each group of a column takes two bytes or more.
 const max_readings_per_byte = column.group_size / 2
+
+// Has a `scale`, which is the size of one step, and an `offset`, which is a reading on one of them.
+pub type Calibration = grid.Calibration
+
+// A run of up to 4096 readings that are all coded in the same way.
+pub data Segment {
+  start: Size,                // the position of its first reading in the log
+  size: Size,                 // how many readings it has
+  byte_count: Size,           // what it takes in the log, with its header
+  calibration: Calibration?,  // none if it's plain
+  is_recalibration: Bool,     // The instrument's steps changed here.
+}
 
 pub type DecodeError =
   | unknown_format           // The bytes don't begin as this version's logs do.
@@ -45,7 +57,7 @@ pub fn encode(readings: [u64]) -> List<u8> {
     plan = planner.next(rest.first_items(segment.max_size), current)
     (kind, bytes) = segment.smallest(rest[..plan.size], current, plan.proposed)
     out.extend(bytes)
-    if kind == :new_steps { current = plan.proposed }
+    if kind.records_calibration { current = plan.proposed }
     rest = rest[plan.size..]
   }
 
@@ -59,18 +71,22 @@ pub fn decode(log: [u8], max_readings: Size = system.default_decode_limit) -> Li
     fails DecodeError {
   claim if succeeds { result.size <= max_readings }
 
-  (count, body) = open(log)
-  if count > max_readings { fail :too_many_readings(count) }
+  var reader = Reader.open(log), readings = List<u64>()
+  if reader.count > max_readings { fail :too_many_readings(reader.count) }
+  readings.reserve(reader.count)
+  while reader.next(edit readings) is not none {}
+  readings
+}
 
-  var readings = List<u64>(), input = cursor.new(body), calibration: Calibration? = none
-  readings.reserve(count)
-  while not input.is_at_end() {
-    segment.read(edit input, edit calibration, edit readings) catch _ { fail DecodeError.malformed }
-    if readings.size > count { fail :malformed }
+// Lists how a log was stored, which shows the steps that were found and where they changed.
+pub fn segments(log: [u8]) -> List<Segment> fails DecodeError {
+  var reader = Reader.open(log), found = List<Segment>(), scratch = List<u64>()
+  while reader.next(edit scratch) is some(each) {
+    found.push(each)
+    scratch.clear()
   }
 
-  if readings.size < count { fail :malformed }
-  readings
+  found
 }
 
 // Like `encode`, for readings that are already floats. An F64 has only one NaN, so if faults are
@@ -86,8 +102,11 @@ pub fn decode_floats(log: [u8], max_readings: Size = system.default_decode_limit
   decode(log, max_readings).map(bits => F64.from_bits(bits))
 }
 
-// Checks what surrounds a log's segments, and returns its count of readings and their bytes.
-fn open(log: [u8]) -> (Size, [u8]) fails DecodeError {
+// Goes through a log's segments. `count` is how many readings they have, and `done` how many were
+// read.
+type Reader { input: Cursor, count: Size, done: Size = 0, calibration: Calibration? = none }
+
+fn Reader.open(log: [u8]) -> Reader fails DecodeError {
   if not log.starts_with(signature) { fail :unknown_format }
   end = log.size - checksum_size
   if end < signature.size or log.load_le32(end) != crc.crc32c(0, log[..end]) { fail :bad_checksum }
@@ -97,5 +116,26 @@ fn open(log: [u8]) -> (Size, [u8]) fails DecodeError {
 
   // Room is reserved for this count, so a false one is refused first.
   if count > max_readings_per_byte * input.remaining() { fail :malformed }
-  (count, log[end - input.remaining()..end])
+  Reader { input, count }
+}
+
+// Appends the next segment's readings and describes it, or returns none after the last.
+fn Reader.next(edit self, edit readings: List<u64>) -> Segment? fails DecodeError {
+  if @done == @count and @input.is_at_end() { return none }
+
+  (readings_before, bytes_before) = (readings.size, @input.remaining())
+  kind = segment.read(edit @input, edit @calibration, edit readings) catch _ {
+    fail DecodeError.malformed
+  }
+
+  (start, size) = (@done, readings.size - readings_before)
+  if size > @count - start { fail :malformed }
+  @done += size
+  Segment {
+    start,
+    size,
+    byte_count: bytes_before - @input.remaining(),
+    calibration: if kind == :plain { none } else { @calibration },
+    is_recalibration: kind == :recalibrated,
+  }
 }

@@ -1,0 +1,68 @@
+// What a user is told about the instrument, through the public calls alone.
+
+import stepfinder
+import ../signals { Formula, Instrument, thermometer }
+
+// Returns where recalibrations are reported, and checks the round trip on the way.
+fn reported(readings: [u64]) -> List<Int> {
+  log = stepfinder.encode(readings)
+  expect stepfinder.decode(log) == readings
+  stepfinder.segments(log).filter(each => each.is_recalibration).map(each => Int(each.start))
+}
+
+fn steady(instrument: Instrument, size: Size, seed: Int = 1) -> List<u64> {
+  instrument.read(signals.steady(size, seed: seed))
+}
+
+test "segments cover the log, and give the scale that was found" {
+  log = stepfinder.encode(steady(thermometer, 5000) + signals.stepless(500))
+  found = stepfinder.segments(log)
+  expect found.map(each => (Int(each.start), Int(each.size)))
+    == [(0, 4096), (4096, 904), (5000, 500)]
+  expect found.sum(each => each.byte_count) == log.size - 10
+  expect (found[0].calibration?.scale else 0.0).is_near(thermometer.scale, 1e-12)
+  expect found[1].calibration == found[0].calibration and found[2].calibration is none
+  expect stepfinder.segments(log[..100]) fails :bad_checksum
+}
+
+test "a new scale or offset is reported where it begins" {
+  before = Instrument { ..thermometer, formula: each(Formula.all) }
+  after = each(
+    Instrument { ..before, scale: before.scale * 1.003 },
+    Instrument { ..before, offset: before.offset + 0.02 },
+    Instrument { ..before, scale: 0.0917, offset: -10.0 },
+  )
+
+  expect reported(steady(before, 700) + steady(after, 500, 2) + steady(before, 300, 3))
+    == [700, 1200]
+}
+
+test "a recalibration near the end of a full segment is reported where it begins" {
+  after = Instrument { ..thermometer, offset: 40.02 }
+  size = each(4090, 4096, 4099)
+  expect reported(steady(thermometer, size) + steady(after, 500, 2)) == [size]
+}
+
+test "a recalibration during an outage is reported once" {
+  after = Instrument { ..thermometer, offset: 40.02 }
+  outage = List.filled(300, signals.fault_markers[1])
+  expect reported(steady(thermometer, 500) + outage + steady(after, 500, 2)) == [500]
+}
+
+test "a few readings on other steps aren't worth a calibration" {
+  after = Instrument { ..thermometer, offset: 40.02 }
+  expect reported(steady(thermometer, 500) + steady(after, 10) + steady(thermometer, 500)) == []
+}
+
+test "faults, gaps in the steps and jumps in the level aren't recalibrations" {
+  instrument = Instrument { ..thermometer, formula: each(Formula.all) }
+  counts = signals.steady(600, 0.7, 100) + signals.steady(600, 30.0, 4000) + signals.steady(600)
+  readings = signals.with_faults(instrument.read(counts), 0.05)
+  expect reported(readings[..900] + signals.stepless(200) + readings[900..]) == []
+}
+
+test "finding steps that a regular signal had skipped isn't a recalibration" {
+  ramp = List.filled_by(600, i => 900 + 3 * i)
+  expect reported(thermometer.read(ramp + signals.steady(600))) == []
+  expect reported(thermometer.read(signals.steady(600) + ramp)) == []
+}
