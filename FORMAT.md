@@ -13,7 +13,7 @@ Numbers of several bytes are little-endian. Sums of 64-bit numbers wrap.
 ## A segment
 | Size | What |
 |-|-|
-| 1 | Its kind: 0 is plain, 1 uses the last calibration that was recorded, and 2 and 3 record a new one. They're read alike, but 3 says that the instrument was recalibrated |
+| 1 | Its kind: 0 is plain, 1 uses the last calibration that was recorded, and 2 records a new one. 128 is added if the instrument was recalibrated here, which doesn't affect decoding |
 | 2 | How many readings it has, from 1 to 4096 |
 | 17 | Only if it records a calibration: the *scale*, a finite 64-bit float above 0; the *offset*, a finite one; and 1 if it's *single*, or else 0 |
 | | A plain body for kind 0, and otherwise a stepped one |

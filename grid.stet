@@ -64,9 +64,7 @@ pub fn Grid.count_of(self, bits: u64) -> Int? {
 pub fn Grid.is_recalibration_of(self, earlier: Grid) -> Bool {
   is_finer = @calibration.scale < earlier.calibration.scale
   (fine, coarse) = if is_finer { (self, earlier) } else { (earlier, self) }
-
-  // Steps this fine are only the last digit that the other's readings were rounded to.
-  if fine.calibration.scale <= 4.0 * coarse.noise { return false }
+  if fine.is_last_digit_of(coarse) { return false }
 
   times = (coarse.calibration.scale / fine.calibration.scale).round()
   if times > 1.0 and coarse.is_sure { return true }
@@ -76,6 +74,9 @@ pub fn Grid.is_recalibration_of(self, earlier: Grid) -> Bool {
   scale_miss > coarse.scale_uncertainty() + times * fine.scale_uncertainty()
     or fine.miss(coarse.calibration.offset, count) > fine.uncertainty(count) + 2.0 * coarse.noise
 }
+
+// Whether these steps are so fine that they're only what the other's readings were rounded to.
+pub fn Grid.is_last_digit_of(self, other: Grid) -> Bool { @calibration.scale <= 4.0 * other.noise }
 
 fn Grid.scale_uncertainty(self) -> F64 { 2.0 * @noise / @span }
 

@@ -1,4 +1,4 @@
-// Decides where each segment ends, and which new steps to propose for it. It only proposes:
+// Decides where each segment ends, and which steps to propose for it. It only proposes:
 // `segment.smallest` decides whether they pay.
 
 import ./grid { Grid }
@@ -16,18 +16,26 @@ const max_debt = 64
 // far.
 const first_probe = 64
 
-pub data Plan { size: Size, proposed: Grid? = none }
+// `steps` is the grid that the segment's readings are on, if they're on one.
+pub data Plan { size: Size, steps: Grid? = none }
 
-// Plans a segment that starts where `window` does. `current` is the last grid that was recorded.
+// Plans a segment that starts where `window` does. `current` is the grid that was last in use.
 pub fn next(window: [u64], current: Grid?) -> Plan {
   require not window.is_empty()
 
-  if current is some(steps) {
-    size = reach(window, steps)
-    if size > 0 { return Plan { size } }
+  steps = current else return search(window)
+  size = segment_size(window, steps)
+  if size == 0 { return search(window) }
+
+  // Steps that are too fine go on fitting, so nothing else would ever replace them.
+  if inference.infer(window[..size]) is some(found)
+      and found.is_sure
+      and found.calibration.scale > 1.5 * steps.calibration.scale {
+    coarse_size = segment_size(window, found)
+    if coarse_size > 0 { return Plan { size: coarse_size, steps: found } }
   }
 
-  search(window)
+  Plan { size, steps }
 }
 
 // Looks for new steps. If they only start further on, the readings before them get a segment.
@@ -36,8 +44,8 @@ fn search(window: [u64]) -> Plan {
   var probe = 0
   loop {
     if inference.infer(window[probe..]) is some(steps) {
-      size = reach(window, steps)
-      if size > probe { return Plan { size, proposed: steps } }
+      size = segment_size(window, steps)
+      if size > probe { return Plan { size, steps } }
 
       start = probe - reach(window[..probe].reversed(), steps)
       if start > 0 { return Plan { size: start } }
@@ -46,6 +54,40 @@ fn search(window: [u64]) -> Plan {
     if probe == last_probe { return Plan { size: window.size } }
     probe = min(max(2 * probe, first_probe), last_probe)
   }
+}
+
+fn segment_size(window: [u64], steps: Grid) -> Size {
+  claim result <= window.size
+
+  size = reach(window, steps)
+  start_of_coarser_steps(window[..size], steps) else size
+}
+
+// If a new scale is a multiple of the old one, its readings can all be on the old steps. Returns
+// where the last readings begin to keep to every second step, every third or the like, if they do.
+fn start_of_coarser_steps(readings: [u64], steps: Grid) -> Size? {
+  claim if result is some(start) { 0 < start < readings.size }
+
+  var divisor = 0, variations = 0, later_change = 0, later: (Size, Int)? = none
+  for i, bits in reverse readings {
+    count = steps.count_of(bits) else continue
+    if later is some((later_at, later_count)) {
+      change = (later_count - count).abs()
+      if change != 0 and change != later_change {
+        divisor = divisor.gcd(change)
+        if divisor == 1 {
+          return if variations >= grid.min_variations { later_at } else { none }
+        }
+
+        variations += 1
+        later_change = change
+      }
+    }
+
+    later = (i, count)
+  }
+
+  none
 }
 
 // Returns how many of the first readings belong to these steps. They end with one that's on a step.

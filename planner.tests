@@ -8,7 +8,7 @@ fn known() -> Grid? { inference.infer(steady(thermometer, 100)) }
 
 test "steps that go on fitting fill the window, faults and all" {
   window = signals.with_faults(steady(thermometer, 2000), 0.15) + steady(thermometer, 50)
-  expect next(window, known()) == Plan { size: window.size }
+  expect next(window, known()) == Plan { size: window.size, steps: known() }
   expect next(window, none).size == window.size
 }
 
@@ -20,9 +20,9 @@ test "a segment ends exactly where the instrument was recalibrated" {
   first = next(before + after, none)
   expect first.size == size
 
-  second = next(after, first.proposed)
+  second = next(after, first.steps)
   expect second.size == after.size
-  expect (second.proposed?.calibration.scale else 0.0).is_near(recalibrated.scale, 1e-5)
+  expect (second.steps?.calibration.scale else 0.0).is_near(recalibrated.scale, 1e-5)
 }
 
 test "a short burst off the steps stays in its segment, and a long one doesn't" {
@@ -34,7 +34,7 @@ test "a short burst off the steps stays in its segment, and a long one doesn't" 
 test "an outage doesn't end a segment, however long it is" {
   around = steady(thermometer, 200)
   outage = List.filled(1000, each(signals.fault_markers))
-  expect next(around + outage + around, known()) == Plan { size: 1400 }
+  expect next(around + outage + around, known()) == Plan { size: 1400, steps: known() }
 }
 
 test "readings without steps end exactly where steps begin" {

@@ -10,42 +10,46 @@ pub const max_size = 4096
 
 const header_size = 3
 
-// A segment's first byte is its kind's position in this list.
-pub table Kind | records_calibration: Bool {
-  plain        | false
-  same_steps   | false
-  new_steps    | true  // the first calibration, or a better measure of the last
-  recalibrated | true
-}
+// A segment's first byte is its kind's position in this list, and perhaps the flag.
+pub type Kind = plain | same_steps | new_steps
+const recalibration_flag: u8 = 0x80
+
+pub data Header { kind: Kind, size: Size, is_recalibration: Bool }
 
 // Codes the readings in whichever way is smallest: plain, on the steps that the decoder already
 // has, or on proposed ones, whose calibration has to be recorded too. A tie goes to the earlier
 // way.
-pub fn smallest(readings: [u64], current: Grid?, proposed: Grid?) -> (Kind, List<u8>) {
+pub fn smallest(readings: [u64], recorded: Grid?, proposed: Grid?) -> (Kind, List<u8>) {
   require readings.size <= max_size
 
   var kind = Kind.plain, size = plain_size(readings), bytes = List<u8>()
-  if current is some(steps) {
+  if recorded is some(steps) {
     trial = with_same_steps(readings, steps)
     if trial.size < size { (kind, size, bytes) = (:same_steps, trial.size, trial) }
   }
 
   if proposed is some(steps) {
-    new_kind = kind_to_record(steps, current)
-    trial = with_new_steps(readings, steps, new_kind)
-    if trial.size < size { (kind, bytes) = (new_kind, trial) }
+    trial = with_new_steps(readings, steps)
+    if trial.size < size { (kind, bytes) = (:new_steps, trial) }
   }
 
   (kind, if kind == :plain { as_plain(readings) } else { bytes })
 }
 
-// Appends the next segment's readings, and returns its kind. `calibration` is the last one that was
-// recorded.
-pub fn read(edit input: Cursor, edit calibration: Calibration?, edit readings: List<u64>) -> Kind {
-  kind = Kind.all.get(input.u8()) else fail Malformed {}
+pub fn mark_recalibration(edit segment: [u8]) { segment[0] |= recalibration_flag }
+
+// Appends the next segment's readings, and returns its header. `calibration` is the last one that
+// was recorded.
+pub fn read(
+  edit input: Cursor,
+  edit calibration: Calibration?,
+  edit readings: List<u64>,
+) -> Header {
+  first_byte = input.u8()
+  kind = Kind.all.get(first_byte & ~recalibration_flag) else fail Malformed {}
   size = Int(input.le16())
   if size == 0 or size > max_size { fail Malformed {} }
-  if kind.records_calibration { calibration = read_calibration(edit input) }
+  if kind == :new_steps { calibration = read_calibration(edit input) }
 
   start = readings.size
   readings.grow_by(size, 0)
@@ -55,7 +59,7 @@ pub fn read(edit input: Cursor, edit calibration: Calibration?, edit readings: L
     stepped.read(edit input, calibration else fail Malformed {}, edit readings[start..])
   }
 
-  kind
+  Header { kind, size, is_recalibration: first_byte & recalibration_flag != 0 }
 }
 
 // The size of `as_plain(readings)`, which is quicker to work out than its bytes.
@@ -73,16 +77,8 @@ fn with_same_steps(readings: [u64], steps: Grid) -> List<u8> {
   out
 }
 
-fn kind_to_record(proposed: Grid, current: Grid?) -> Kind {
-  if current is some(earlier) and proposed.is_recalibration_of(earlier) {
-    :recalibrated
-  } else {
-    :new_steps
-  }
-}
-
-fn with_new_steps(readings: [u64], steps: Grid, kind: Kind) -> List<u8> {
-  var out = header(kind, readings.size)
+fn with_new_steps(readings: [u64], steps: Grid) -> List<u8> {
+  var out = header(:new_steps, readings.size)
   out.put_le64(steps.calibration.scale.bits())
   out.put_le64(steps.calibration.offset.bits())
   out.push(u8(Int(steps.calibration.is_single)))

@@ -10,8 +10,8 @@ const wrong = grid_of(0.0371, 0.01)
 // Its steps include the thermometer's, so it costs one or two bits more for each reading.
 const too_fine = grid_of(thermometer.scale / 3.0, thermometer.offset)
 
-fn kind_for(readings: [u64], current: Grid?, proposed: Grid?) -> Kind {
-  smallest(readings, current, proposed).0
+fn kind_for(readings: [u64], recorded: Grid?, proposed: Grid?) -> Kind {
+  smallest(readings, recorded, proposed).0
 }
 
 fn read_all(bytes: [u8], known: Calibration?) -> List<u64> {
@@ -34,7 +34,7 @@ test "steps are used only where they beat plain" {
 test "a calibration is recorded only where it pays for its header" {
   steady = thermometer.read(signals.steady(1000))
   expect kind_for(steady, right, right) == :same_steps
-  expect kind_for(steady, wrong, right) == :recalibrated
+  expect kind_for(steady, wrong, right) == :new_steps
   expect kind_for(steady[..3], right, none) == :same_steps
   expect kind_for(steady[..3], none, right) == :plain
   expect kind_for(steady[..40], too_fine, right) == :same_steps
@@ -43,20 +43,19 @@ test "a calibration is recorded only where it pays for its header" {
 
 test "the smallest way is chosen at every length, and reads back" {
   steady = thermometer.read(signals.steady(150))
-  current = each(wrong, too_fine)
+  recorded = each(wrong, too_fine)
   for size in 1..=steady.size {
     readings = steady[..size]
     sizes = [
       as_plain(readings).size,
-      with_same_steps(readings, current).size,
-      with_new_steps(readings, right, :new_steps).size,
+      with_same_steps(readings, recorded).size,
+      with_new_steps(readings, right).size,
     ]
 
-    (kind, bytes) = smallest(readings, current, right)
+    (kind, bytes) = smallest(readings, recorded, right)
     expect bytes.size == sizes.min()
-    way = if kind.records_calibration { 2 } else { Int(kind) }
-    expect way == sizes.find(bytes.size) and bytes[0] == Int(kind)
-    expect read_all(bytes, current.calibration) == readings
+    expect Int(kind) == sizes.find(bytes.size) and bytes[0] == Int(kind)
+    expect read_all(bytes, recorded.calibration) == readings
   }
 }
 
@@ -70,9 +69,9 @@ test "steps without a calibration, or with an impossible one, are refused" {
     grid_of(F64.infinity(), 0.0),
     grid_of(1.0, F64.nan()),
   )
-  expect read_all(with_new_steps(readings, bad, :new_steps), none) fails Malformed {}
+  expect read_all(with_new_steps(readings, bad), none) fails Malformed {}
 
-  var bytes = with_new_steps(readings, right, :new_steps)
+  var bytes = with_new_steps(readings, right)
   bytes[header_size + 16] = 2
   expect read_all(bytes, none) fails Malformed {}
 }

@@ -8,8 +8,8 @@ import cursor { Cursor }
 import leb128
 import system
 import ./column
-import ./grid { Grid }
-import ./planner
+import ./encoder
+import ./grid
 import ./segment
 
 const signature = "HSF1"
@@ -52,15 +52,7 @@ DecodeError is Shown {
 pub fn encode(readings: [u64]) -> List<u8> {
   var out = copy signature.bytes
   leb128.put(edit out, u64(readings.size))
-  var current: Grid? = none, rest = readings
-  while not rest.is_empty() {
-    plan = planner.next(rest.first_items(segment.max_size), current)
-    (kind, bytes) = segment.smallest(rest[..plan.size], current, plan.proposed)
-    out.extend(bytes)
-    if kind.records_calibration { current = plan.proposed }
-    rest = rest[plan.size..]
-  }
-
+  encoder.write_segments(readings, edit out)
   out.put_le32(crc.crc32c(0, out))
   out
 }
@@ -123,19 +115,18 @@ fn Reader.open(log: [u8]) -> Reader fails DecodeError {
 fn Reader.next(edit self, edit readings: List<u64>) -> Segment? fails DecodeError {
   if @done == @count and @input.is_at_end() { return none }
 
-  (readings_before, bytes_before) = (readings.size, @input.remaining())
-  kind = segment.read(edit @input, edit @calibration, edit readings) catch _ {
+  (start, bytes_before) = (@done, @input.remaining())
+  header = segment.read(edit @input, edit @calibration, edit readings) catch _ {
     fail DecodeError.malformed
   }
 
-  (start, size) = (@done, readings.size - readings_before)
-  if size > @count - start { fail :malformed }
-  @done += size
+  if header.size > @count - start { fail :malformed }
+  @done += header.size
   Segment {
     start,
-    size,
+    size: header.size,
     byte_count: bytes_before - @input.remaining(),
-    calibration: if kind == :plain { none } else { @calibration },
-    is_recalibration: kind == :recalibrated,
+    calibration: if header.kind == :plain { none } else { @calibration },
+    is_recalibration: header.is_recalibration,
   }
 }

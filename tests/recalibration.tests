@@ -66,3 +66,29 @@ test "finding steps that a regular signal had skipped isn't a recalibration" {
   expect reported(thermometer.read(ramp + signals.steady(600))) == []
   expect reported(thermometer.read(signals.steady(600) + ramp)) == []
 }
+
+// Some of the new readings, or all of them, are on the old steps too. So are the odd few of the old
+// ones on the new steps, and nothing can say which side those belong to.
+test "a new scale that shares steps with the old one is reported within a few readings" {
+  before = Instrument { scale: 0.05, offset: 20.0 }
+  after = Instrument { ..before, scale: each(0.1, 0.15, 0.5, 0.025, 0.075) }
+  size = each(700, 4500)
+  found = reported(steady(before, size) + steady(after, 500, 2))
+  expect found.size == 1 and (found[0] - size).abs() <= 8
+}
+
+test "rounded readings that had no steps don't hide the steps that follow" {
+  rounded = signals.stepless(500).map(bits => F64.from_bits(bits).round_to(6).bits())
+  readings = rounded + steady(Instrument { ..thermometer, formula: :six_places }, 9000)
+  expect reported(readings) == []
+
+  last = stepfinder.segments(stepfinder.encode(readings)).last() else panic("there are readings")
+  expect last.byte_count < last.size
+}
+
+test "a recalibration is reported even where the steps don't pay and aren't recorded" {
+  nominal = steady(Instrument { scale: 0.25, offset: 0.0 }, 1000)
+  trimmed = steady(Instrument { scale: 0.2513, offset: 0.1 }, 1000, 2)
+  expect stepfinder.segments(stepfinder.encode(nominal))[0].calibration is none
+  expect reported(nominal + trimmed + nominal + trimmed) == [1000, 2000, 3000]
+}
