@@ -18,6 +18,10 @@ const min_step_in_noise = 16.0
 const seed_count = 4
 const gaps_per_seed = 4
 
+// `sharpen` looks at this many readings, for ones that are this many times further than the span.
+const sharpening_points = 8
+const min_sharpening = 4.0
+
 // About how much more a stray costs than a reading on a step.
 const stray_bits = 48.0
 
@@ -64,6 +68,31 @@ pub fn infer(readings: [u64]) -> Grid? {
   found.calibration.is_single = found.noise > usual_noise and 3 * singles > 2 * sample.size
   found.is_sure = count_variations(in_order, found) >= grid.min_variations
   found
+}
+
+// A scale that was measured over a few steps needs large corrections far from them. If these
+// readings go much further, measures it again over that distance, and otherwise returns the same
+// grid.
+pub fn sharpen(steps: Grid, readings: [u64]) -> Grid {
+  require not readings.is_empty()
+
+  var far = List<Grid>()
+  for i in 1..=sharpening_points {
+    bits = readings[(readings.size - 1) * i / sharpening_points]
+    count = F64(steps.count_of(bits) else continue)
+    is_far = count.abs() >= min_sharpening * steps.span
+    is_count_certain = steps.uncertainty(count) < steps.calibration.scale / 2.0
+    if not is_far or not is_count_certain or far.any(each => each.span == count.abs()) { continue }
+    scale = (F64.from_bits(bits) - steps.calibration.offset) / count
+    far.push(Grid {
+      ..steps,
+      calibration: Calibration { ..steps.calibration, scale },
+      span: count.abs(),
+    })
+  }
+
+  // The median of different values can't be a fault marker that's near a step by chance.
+  if far.size < 3 { steps } else { far.sorted_by(each => each.calibration.scale)[far.size / 2] }
 }
 
 // Returns how often a change of count has another size than the change before.

@@ -73,3 +73,17 @@ test "whatever is found has a positive scale" (readings: List<F64>) {
     expect found.calibration.scale > 0.0 and found.calibration.scale.is_finite()
   }
 }
+
+test "a scale is measured again once the readings go far, and a stray doesn't spoil it" {
+  instrument = Instrument { ..thermometer, formula: :single }
+  near = instrument.read(signals.steady(100, 2.0, 3000))
+  rough = infer(near) else panic("the signal is steady")
+  expect sharpen(rough, near) == rough
+
+  var far = instrument.read(signals.steady(9, 2.0, 1000))
+  far[4] = (F64.from_bits(far[4]) + 0.002).bits()
+  expect rough.count_of(far[4]) is not none
+  sharp = sharpen(rough, far)
+  expect sharp.calibration.scale.is_near(thermometer.scale, 2e-8) and sharp.span > 1900.0
+  expect not sharp.is_recalibration_of(rough)
+}

@@ -35,7 +35,7 @@ pub fn next(window: [u64], current: Grid?) -> Plan {
     if coarse_size > 0 { return Plan { size: coarse_size, steps: found } }
   }
 
-  Plan { size, steps }
+  Plan { size, steps: inference.sharpen(steps, window[..size]) }
 }
 
 // Looks for new steps. If they only start further on, the readings before them get a segment.
@@ -45,7 +45,9 @@ fn search(window: [u64]) -> Plan {
   loop {
     if inference.infer(window[probe..]) is some(steps) {
       size = segment_size(window, steps)
-      if size > probe { return Plan { size, steps } }
+      if size > probe {
+        return Plan { size, steps: inference.sharpen(steps, window[..size]) }
+      }
 
       start = probe - reach(window[..probe].reversed(), steps)
       if start > 0 { return Plan { size: start } }
