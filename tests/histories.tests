@@ -1,0 +1,119 @@
+// Generated histories of a sensor, with each rule checked on the log that comes out.
+
+import crc
+import random
+import stepfinder
+import ../signals { Formula, Instrument, thermometer }
+import ./reference
+
+type Length = Int where 1 <= it <= 700
+
+type Event =
+  | run(Length)
+  | faulty_run(Length)
+  | ramp(Length, i8)
+  | jump_to(u16)
+  | set_noise(u8)
+  | recalibrate(Formula, u8, i8)
+  | outage(Length)
+  | stepless(Length)
+  | garbage(Length)
+  | lone(u64)
+
+type History = List<Event> where it.size <= 12
+
+fn readings_of(history: History) -> List<u64> {
+  var readings = List<u64>(), instrument = thermometer, level = 2700, noise = 4.0
+  for seed, event in history {
+    var rng = random.new(seed)
+    match event {
+      :run(size) => readings.append(instrument.read(signals.steady(size, noise, level, seed)))
+      :faulty_run(size) => {
+        clean = instrument.read(signals.steady(size, noise, level, seed))
+        readings.append(signals.with_faults(clean, 0.5 * rng.float(), seed))
+      }
+      :ramp(size, rate) =>
+        readings.append(instrument.read(List.filled_by(size, i => level + i * rate)))
+      :jump_to(count) => level = count
+      :set_noise(counts) => noise = F64(counts) / 4.0
+      :recalibrate(formula, gain, offset) => {
+        instrument = Instrument { scale: (F64(gain) + 1.0) / 1000.0, offset: F64(offset), formula }
+      }
+      :outage(size) =>
+        readings.grow_by(size, signals.fault_markers[size % signals.fault_markers.size])
+      :stepless(size) => readings.append(signals.stepless(size, seed))
+      :garbage(size) => readings.append(List.filled_by(size, _ => rng.next()))
+      :lone(bits) => readings.push(bits)
+    }
+  }
+
+  readings
+}
+
+// A log with every part of the format: all three kinds of segment, patches, strays and the flag.
+fn sample_readings() -> List<u64> {
+  readings_of([
+    :faulty_run(60),
+    :run(60),
+    :stepless(40),
+    :run(50),
+    :recalibrate(:single, 76, -3),
+    :run(140),
+  ])
+}
+
+test "every reading comes back, from the decoder and from the reference" (history: History) {
+  readings = readings_of(history)
+  log = stepfinder.encode(readings)
+  expect stepfinder.decode(log) == readings
+  expect reference.decode(log) == readings
+}
+
+test "steps always beat plain, with their header, and a log hardly ever grows" (history: History) {
+  readings = readings_of(history)
+  log = stepfinder.encode(readings)
+  expect log.size <= 8 * readings.size + readings.size / 16 + 32
+  for segment in stepfinder.segments(log) {
+    fallback = reference.smallest_plain_size(readings[segment.start..segment.start + segment.size])
+    expect if segment.calibration is none {
+      segment.byte_count == fallback
+    } else {
+      segment.byte_count < fallback
+    }
+  }
+}
+
+test "the reference reads full segments too" {
+  readings = signals.with_faults(thermometer.read(signals.steady(9000, 3000.0)), 0.01)
+  expect reference.decode(stepfinder.encode(readings)) == readings
+}
+
+test "a log that's cut short or has a flipped bit is refused" {
+  log = stepfinder.encode(sample_readings())
+  for at in 0..log.size {
+    var damaged = copy log
+    damaged[at] ^= u8(1) << (at % 8)
+    expected: stepfinder.DecodeError = if at < 4 { :unknown_format } else { :bad_checksum }
+    expect failure_of(damaged) == expected
+    expect failure_of(log[..at]) == expected
+  }
+}
+
+// The checksum would hide the parser from damage, so this puts a right one back.
+test "damage behind a right checksum gives a refusal or the stated count, and never a panic" {
+  readings = sample_readings()
+  log = stepfinder.encode(readings)
+  for at in 6..log.size - 4 {
+    for flipped in [u8(0x01), 0x80, 0xff] {
+      var damaged = copy log[..log.size - 4]
+      damaged[at] ^= flipped
+      damaged.put_le32(crc.crc32c(0, damaged))
+      expect failure_of(damaged) == :malformed or stepfinder.decode(damaged).size == readings.size
+    }
+  }
+}
+
+fn failure_of(log: [u8]) -> stepfinder.DecodeError? {
+  _ = stepfinder.decode(log) catch e { return e }
+  none
+}
