@@ -26,7 +26,9 @@ fn Encoder.write(edit self, readings: [u64], steps: Grid?, edit out: List<u8>) {
 
   start = out.size
   out.extend(bytes)
-  if steps is some(found) and (found.is_sure or kind != :plain) {
+
+  // A few odd values can fit a grid by chance, so one that didn't pay has to be sure.
+  if steps is some(found) and (found.is_sure or kind == :new_steps) {
     if @tracked is some(earlier) and found.is_recalibration_of(earlier) {
       segment.mark_recalibration(edit out[start..])
     }

@@ -32,6 +32,9 @@ pub const min_variations = 16
 // However little is known, most of the room between two steps is off them.
 const max_tolerance_in_steps = 0.125
 
+// Noise is only estimated, so two grids have to differ by this many times their uncertainty.
+const safety_margin = 4.0
+
 // Beyond this, a count and its neighbors may not be exact as floats.
 const max_count = 1e15
 
@@ -71,8 +74,9 @@ pub fn Grid.is_recalibration_of(self, earlier: Grid) -> Bool {
 
   scale_miss = (coarse.calibration.scale - times * fine.calibration.scale).abs()
   count = fine.nearest_count(coarse.calibration.offset)
-  scale_miss > coarse.scale_uncertainty() + times * fine.scale_uncertainty()
-    or fine.miss(coarse.calibration.offset, count) > fine.uncertainty(count) + 2.0 * coarse.noise
+  offset_miss = fine.miss(coarse.calibration.offset, count)
+  scale_miss > safety_margin * (coarse.scale_uncertainty() + times * fine.scale_uncertainty())
+    or offset_miss > safety_margin * (fine.uncertainty(count) + 2.0 * coarse.noise)
 }
 
 // Whether these steps are so fine that they're only what the other's readings were rounded to.

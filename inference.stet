@@ -22,8 +22,9 @@ const gaps_per_seed = 4
 const sharpening_points = 8
 const min_sharpening = 4.0
 
-// About how much more a stray costs than a reading on a step.
-const stray_bits = 48.0
+// What a stray counts against a grid, in bits. It's less than a stray really costs, or steps would
+// be halved just to take in a few fault markers.
+const stray_bits = 8.0
 
 // How far arithmetic may have moved a reading, as a share of its size.
 const usual_rounding = 1.0 / F64(1 << 42)
@@ -45,22 +46,28 @@ pub fn infer(readings: [u64]) -> Grid? {
   if in_order.size < min_sample_size { return none }
   sample = in_order.sorted_by(value => value)
 
-  // Quartiles, since fault markers are often huge.
-  magnitude = max(sample[sample.size / 4].abs(), sample[sample.size * 3 / 4].abs())
+  // Fault markers are often huge, so sizes are judged by the quartiles, and far values propose
+  // nothing.
+  (low, high) = (sample[sample.size / 4], sample[sample.size * 3 / 4])
+  magnitude = max(low.abs(), high.abs())
   usual_noise = magnitude * usual_rounding
   levels = to_levels(sample, usual_noise)
+  margin = 3.0 * (high - low)
+  central = levels.filter(level => low - margin <= level.value <= high + margin)
 
   // Strays seldom repeat, so these have none between them even when the signal has few levels.
-  repeated = levels.filter(level => level.weight > 1)
+  repeated = central.filter(level => level.weight > 1)
 
-  // How much noise there is isn't known, so several amounts are tried, the likeliest first.
+  // How much noise there is isn't known, so several amounts are tried, the likeliest first. Once
+  // steps are found, only an amount that would drown them can reveal coarser ones.
   visible_noise = max(last_place(if repeated.size > 2 { repeated } else { levels }), usual_noise)
   noises = [visible_noise, usual_noise, magnitude * least_rounding, magnitude * single_rounding]
   var best: Candidate? = none
   for i, noise in noises {
-    if noises[..i].has(noise) { continue }
+    is_settled = best is some(known) and known.grid.calibration.scale > min_step_in_noise * noise
+    if is_settled or noises[..i].has(noise) { continue }
     try_seeds(repeated, levels, noise, edit best)
-    try_seeds(levels, levels, noise, edit best)
+    try_seeds(central, levels, noise, edit best)
   }
 
   var found = (try best).grid
@@ -106,12 +113,14 @@ fn count_variations(values: [F64], steps: Grid) -> Int {
   variations
 }
 
-// Returns the first finite readings, leaving out each that only repeats the one before.
+// Returns the first finite readings, leaving out each that only repeats the one before, give or
+// take rounding.
 fn first_changes(readings: [u64]) -> List<F64> {
   var sample = List<F64>()
   for bits in readings {
     value = F64.from_bits(bits)
-    if not value.is_finite() or sample.last() == value { continue }
+    is_repeat = sample.last() is some(last) and value.is_near(last, last.abs() * usual_rounding)
+    if is_repeat or not value.is_finite() { continue }
     sample.push(value)
     if sample.size == max_sample_size { break }
   }

@@ -23,9 +23,9 @@ pub data Plan { size: Size, steps: Grid? = none }
 pub fn next(window: [u64], current: Grid?) -> Plan {
   require not window.is_empty()
 
-  steps = current else return search(window)
+  steps = current else return search(window, current)
   size = segment_size(window, steps)
-  if size == 0 { return search(window) }
+  if size == 0 { return search(window, current) }
 
   // Steps that are too fine go on fitting, so nothing else would ever replace them.
   if inference.infer(window[..size]) is some(found)
@@ -39,21 +39,28 @@ pub fn next(window: [u64], current: Grid?) -> Plan {
 }
 
 // Looks for new steps. If they only start further on, the readings before them get a segment.
-fn search(window: [u64]) -> Plan {
+fn search(window: [u64], current: Grid?) -> Plan {
   last_probe = max(window.size - first_probe, 0)
-  var probe = 0
+  var probe = 0, last_digit: Grid? = none
   loop {
-    if inference.infer(window[probe..]) is some(steps) {
-      size = segment_size(window, steps)
-      if size > probe {
-        return Plan { size, steps: inference.sharpen(steps, window[..size]) }
-      }
+    match inference.infer(window[probe..]) {
+      none => {}
 
-      start = probe - reach(window[..probe].reversed(), steps)
-      if start > 0 { return Plan { size: start } }
+      // Every rounded reading is on such a grid, so it would hide any real steps that follow.
+      some(steps) if current is some(earlier) and steps.is_last_digit_of(earlier) =>
+        last_digit = steps
+      some(steps) => {
+        size = segment_size(window, steps)
+        if size > probe {
+          return Plan { size, steps: inference.sharpen(steps, window[..size]) }
+        }
+
+        start = probe - reach(window[..probe].reversed(), steps)
+        if start > 0 { return Plan { size: start, steps: last_digit } }
+      }
     }
 
-    if probe == last_probe { return Plan { size: window.size } }
+    if probe == last_probe { return Plan { size: window.size, steps: last_digit } }
     probe = min(max(2 * probe, first_probe), last_probe)
   }
 }

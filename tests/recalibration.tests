@@ -1,5 +1,6 @@
 // What a user is told about the instrument, through the public calls alone.
 
+import random
 import stepfinder
 import ../signals { Formula, Instrument, thermometer }
 
@@ -91,4 +92,30 @@ test "a recalibration is reported even where the steps don't pay and aren't reco
   trimmed = steady(Instrument { scale: 0.2513, offset: 0.1 }, 1000, 2)
   expect stepfinder.segments(stepfinder.encode(nominal))[0].calibration is none
   expect reported(nominal + trimmed + nominal + trimmed) == [1000, 2000, 3000]
+}
+
+test "random instruments with many faults have their one recalibration reported, and no other" {
+  formula = each(Formula.all)
+  for seed in 0..12 {
+    var rng = random.new(seed), counts = List<Int>()
+    before = Instrument { scale: 0.01 + 0.1 * rng.float(), offset: -100.0 * rng.float(), formula }
+    after = Instrument { ..before, scale: before.scale * 1.02, offset: before.offset + 0.3 }
+    for part in 0..3 {
+      counts.append(signals.steady(500, 5.0, rng.below(4096), seed + part))
+    }
+
+    readings = before.read(counts) + after.read(counts[..500])
+    found = reported(signals.with_faults(readings, 0.15, seed))
+    expect found.size == 1 and (found[0] - 1500).abs() <= 32
+  }
+}
+
+// The marker is on steps of half the size, which mustn't be taken for the instrument's.
+test "a frequent fault marker doesn't refine the steps" {
+  instrument = Instrument { scale: 0.3, offset: -9999.15 + 0.3 * 31_000.0 }
+  counts = signals.steady(500)
+  var readings = instrument.read(counts)
+  for i in 0..100 by 20 { readings[i] = (-9999.0).bits() }
+  found = stepfinder.segments(stepfinder.encode(readings))
+  expect found.size == 1 and (found[0].calibration?.scale else 0.0).is_near(0.3, 1e-9)
 }
