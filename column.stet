@@ -78,18 +78,27 @@ simd fn lay_out(group: [Int], edit codes: [u64; group_size]) -> Layout {
   for width in widths { widest = max(widest, width) }
 
   var best = Layout { shift, width: widest, patch_count: 0, patch_width: 0 }
+  var best_size = best.size(group.size)
   for width in reverse 0..Int(widest) {
-    var patch_count = 0
-    for each in widths { patch_count += Int(each > u8(width)) }
+    patch_count = count_above(widths, u8(width))
     layout = Layout { shift, width, patch_count, patch_width: widest - width }
-    if layout.size(group.size) < best.size(group.size) { best = layout }
-    if patch_count == group.size { break }
+    layout_size = layout.size(group.size)
+    if layout_size < best_size { (best, best_size) = (layout, layout_size) }
+
+    // Any narrower layout has these patches too, and so needs their positions and all their bits.
+    if patch_count + patch_count * Int(widest) / 8 >= best_size { break }
   }
 
   best
 }
 
-fn write_group(codes: [u64], layout: Layout, edit out: List<u8>) {
+inline fn count_above(widths: [u8; group_size], limit: u8) -> Count {
+  var count = u8(0)
+  for width in widths { count += u8(width > limit) }
+  Int(count)
+}
+
+simd fn write_group(codes: [u64], layout: Layout, edit out: List<u8>) {
   require codes.size <= group_size
 
   out.push(u8(layout.width))
@@ -98,10 +107,19 @@ fn write_group(codes: [u64], layout: Layout, edit out: List<u8>) {
   if layout.patch_count == 0 { return }
 
   var positions = [u8(0); group_size], high_parts = [u64(0); group_size], found = 0
-  for i, code in codes {
-    positions[found] = u8(i)
-    high_parts[found] = code >> layout.width
-    found += Int(code >> layout.width != 0)
+  for start in 0..codes.size by 64 {
+    var wide = u64(0)
+    for k, code in codes[start..min(start + 64, codes.size)] {
+      wide |= u64(code >> layout.width != 0) << k
+    }
+
+    while wide != 0 {
+      position = start + wide.trailing_zeros()
+      positions[found] = u8(position)
+      high_parts[found] = codes[position] >> layout.width
+      found += 1
+      wide &= wide - 1
+    }
   }
 
   out.extend([u8(found), u8(layout.patch_width)])
@@ -109,12 +127,14 @@ fn write_group(codes: [u64], layout: Layout, edit out: List<u8>) {
   packing.pack(high_parts[..found], layout.patch_width, edit out)
 }
 
-fn read_group(edit input: Cursor, edit group: [Int]) {
+simd fn read_group(edit input: Cursor, edit group: [Int]) {
   require group.size <= group_size
 
   width = Width.of(input.u8()) else fail Malformed {}
   flags = Int(input.u8())
   shift = Shift.of(flags % has_patches) else fail Malformed {}
+
+  if width == 0 and flags < has_patches { return group.fill(0) }
 
   var codes = [u64(0); group_size]
   packing.unpack(input.bytes(packed_size(group.size, width)), width, edit codes[..group.size])

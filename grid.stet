@@ -10,8 +10,8 @@ pub data Calibration {
 }
 
 // The format depends on these exact roundings, so the multiply and the add mustn't be fused.
-pub fn Calibration.reading_at(self, count: Int) -> F64 {
-  reading = F64(count) * @scale + @offset
+pub inline fn Calibration.reading_at(self, count: F64) -> F64 {
+  reading = count * @scale + @offset
   if @is_single { F64(F32(reading)) } else { reading }
 }
 
@@ -39,20 +39,22 @@ const safety_margin = 4.0
 const max_count = 1e15
 
 // Returns the count that's nearest to a reading. It's a float, as it may be huge or a NaN.
-pub fn Grid.nearest_count(self, reading: F64) -> F64 {
-  ((reading - @calibration.offset) * (1.0 / @calibration.scale)).round_half_even()
+pub inline fn Grid.nearest_count(self, reading: F64) -> F64 {
+  ((reading - @calibration.offset) * (1.0 / @calibration.scale) + alignment) - alignment
 }
 
 // How far a reading on this step may be from where the calibration puts it. The offset and the
 // reading each have noise, and the scale's error grows with the distance from the offset.
-pub fn Grid.uncertainty(self, count: F64) -> F64 {
+pub inline fn Grid.uncertainty(self, count: F64) -> F64 {
   2.0 * @noise + count.abs() * @scale_uncertainty()
 }
 
 // Whether a reading is close enough to this count's step to be on it.
-pub fn Grid.is_near(self, reading: F64, count: F64) -> Bool {
-  tolerance = min(@uncertainty(count), max_tolerance_in_steps * @calibration.scale)
-  count.abs() <= max_count and @miss(reading, count) <= tolerance
+pub inline fn Grid.is_near(self, reading: F64, count: F64) -> Bool {
+  miss = @miss(reading, count)
+  (count.abs() <= max_count)
+    & (miss <= @uncertainty(count))
+    & (miss <= max_tolerance_in_steps * @calibration.scale)
 }
 
 // Returns a reading's count, or none if it's a stray: a fault marker, or a value off the steps.
@@ -82,8 +84,47 @@ pub fn Grid.is_recalibration_of(self, earlier: Grid) -> Bool {
 // Whether these steps are so fine that they're only what the other's readings were rounded to.
 pub fn Grid.is_last_digit_of(self, other: Grid) -> Bool { @calibration.scale <= 4.0 * other.noise }
 
-fn Grid.scale_uncertainty(self) -> F64 { 2.0 * @noise / @span }
+inline fn Grid.scale_uncertainty(self) -> F64 { 2.0 * @noise / @span }
 
-fn Grid.miss(self, reading: F64, count: F64) -> F64 {
+inline fn Grid.miss(self, reading: F64, count: F64) -> F64 {
   (reading - (count * @calibration.scale + @calibration.offset)).abs()
+}
+
+pub simd fn Grid.has_all(self, readings: [u64]) -> Bool {
+  var strays = 0
+  for bits in readings {
+    reading = F64.from_bits(bits)
+    strays += Int(not @is_near(reading, @nearest_count(reading)))
+  }
+
+  strays == 0
+}
+
+// What `count_each` gives for a stray. No count is this large.
+pub const stray = Int.min_value()
+
+// Does `count_of` on many readings at once, and predicts each one's bit pattern from its count.
+pub simd fn Grid.count_each(self, readings: [u64], edit counts: [Int], edit predictions: [u64]) {
+  require counts.size == readings.size, predictions.size == readings.size
+
+  // The decoder only has the integer, so a prediction that differed from its own would lose bits.
+  tested claim every i, bits in readings {
+    counts[i] == (@count_of(bits) else stray)
+      and (counts[i] == stray or predictions[i] == @calibration.reading_at(F64(counts[i])).bits())
+  }
+
+  for i, bits in readings {
+    reading = F64.from_bits(bits)
+    count = @nearest_count(reading)
+    counts[i] = if @is_near(reading, count) { whole_to_int(count) } else { stray }
+    predictions[i] = @calibration.reading_at(count).bits()
+  }
+}
+
+// In a sum with this, a whole number of up to 51 bits lands in the low bits of the bit pattern.
+// Unlike `to_int`, that works in vectors.
+const alignment = 1.5 * F64(1 << 52)
+
+inline fn whole_to_int(whole: F64) -> Int {
+  Int.wrap((whole + alignment).bits() -% alignment.bits())
 }

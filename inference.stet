@@ -117,7 +117,8 @@ fn count_variations(values: [F64], steps: Grid) -> Int {
 // take rounding.
 fn first_changes(readings: [u64]) -> List<F64> {
   var sample = List<F64>()
-  for bits in readings {
+  for i, bits in readings {
+    if i > 0 and bits == readings[i - 1] { continue }
     value = F64.from_bits(bits)
     is_repeat = sample.last() is some(last) and value.is_near(last, last.abs() * usual_rounding)
     if is_repeat or not value.is_finite() { continue }
@@ -174,13 +175,26 @@ fn try_seeds(seeds: [Level], levels: [Level], noise: F64, edit best: Candidate?)
       scale = distance / span
       if not (scale.is_finite() and scale > min_step_in_noise * noise) { break }
       step = Gap { size: scale, error: 2.0 * noise / span }
-      if not is_new { continue }
-
       proposed = Grid { calibration: Calibration { scale, offset }, noise, span }
-      candidate = vote(proposed, levels) else continue
-      if best is none or candidate.bits < (best?.bits else 0.0) - 1.0 { best = candidate }
+      if is_new { consider(proposed, levels, edit best) }
     }
   }
+}
+
+// Replaces `best` if the proposed grid does better by at least a bit.
+fn consider(proposed: Grid, levels: [Level], edit best: Candidate?) {
+  total = levels.sum(level => level.weight)
+  to_beat = (best?.bits else F64.infinity()) - 1.0
+
+  // Most seeds propose the same steps again, which can't win even if they have no strays.
+  if estimated_bits(proposed, total, 0) >= to_beat { return }
+  if vote(proposed, levels, total) is some(candidate) and candidate.bits < to_beat {
+    best = candidate
+  }
+}
+
+fn estimated_bits(steps: Grid, total: Int, strays: Int) -> F64 {
+  stray_bits * F64(strays) - F64(total) * steps.calibration.scale.log2()
 }
 
 // Euclid's algorithm for measured lengths. Returns none once the error could hide a remainder.
@@ -206,8 +220,7 @@ fn common_step(a: Gap, b: Gap) -> Gap? {
 
 // Visits the levels from the offset outward, and measures the scale again at each one that's on a
 // step, so that it's precise enough for the next. Returns none if a third or more are strays.
-fn vote(proposed: Grid, levels: [Level]) -> Candidate? {
-  total = levels.sum(level => level.weight)
+fn vote(proposed: Grid, levels: [Level], total: Int) -> Candidate? {
   offset = proposed.calibration.offset
   var fitted = proposed, strays = 0, lowest = 0.0, highest = 0.0
   var above = levels.partition_point(level => level.value <= offset), below = above - 2
@@ -236,6 +249,5 @@ fn vote(proposed: Grid, levels: [Level]) -> Candidate? {
     }
   }
 
-  bits = stray_bits * F64(strays) - F64(total) * fitted.calibration.scale.log2()
-  Candidate { grid: fitted, bits }
+  Candidate { grid: fitted, bits: estimated_bits(fitted, total, strays) }
 }

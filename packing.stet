@@ -18,6 +18,8 @@ pub fn pack(numbers: [u64], width: Width, edit out: List<u8>) {
   require numbers.size <= max_count
 
   if width == 0 { return }
+  if width <= 8 and numbers.size == max_count { return pack_narrow(numbers, width, edit out) }
+
   mask = u64.max_value() >> (64 - width)
   var buffer = [u8(0); buffer_size], at = 0, word = u64(0), used = 0
   for number in numbers {
@@ -44,6 +46,10 @@ pub fn unpack(packed: [u8], width: Width, edit numbers: [u64]) {
     return
   }
 
+  if width <= 8 and packed.size == 16 * width and numbers.size == max_count {
+    return unpack_narrow(packed, width, edit numbers)
+  }
+
   mask = u64.max_value() >> (64 - width)
   var buffer = [u8(0); buffer_size]
   buffer[..packed.size].copy_from(packed)
@@ -52,5 +58,32 @@ pub fn unpack(packed: [u8], width: Width, edit numbers: [u64]) {
     skip = i * width % 8
     ninth_byte = (u64(buffer[at + 8]) << 1) <<% (63 - skip)
     numbers[i] = ((buffer.load_le64(at) >> skip) | ninth_byte) & mask
+  }
+}
+
+// The usual case. Eight narrow numbers fit in one word, and end on a byte's edge.
+simd fn pack_narrow(numbers: [u64], width: Width, edit out: List<u8>) {
+  require numbers.size == max_count, width <= 8
+
+  mask = (u64(1) << width) - 1
+  var buffer = [u8(0); max_count + 8]
+  for row in 0..16 {
+    var word = u64(0)
+    for k in 0..8 { word |= (numbers[8 * row + k] & mask) <<% (k * width) }
+    buffer.store_le64(row * width, word)
+  }
+
+  out.extend(buffer[..16 * width])
+}
+
+simd fn unpack_narrow(packed: [u8], width: Width, edit numbers: [u64]) {
+  require numbers.size == max_count, width <= 8, packed.size == 16 * width
+
+  mask = (u64(1) << width) - 1
+  var buffer = [u8(0); max_count + 8]
+  buffer[..packed.size].copy_from(packed)
+  for row in 0..16 {
+    word = buffer.load_le64(row * width)
+    for k in 0..8 { numbers[8 * row + k] = (word >> (k * width)) & mask }
   }
 }

@@ -26,9 +26,11 @@ pub fn difference(bits: u64, base: u64) -> Int {
 
 pub fn add(base: u64, change: Int) -> u64 { base +% u64.wrap(change) }
 
-fn changes(readings: [u64]) -> List<Int> {
-  List.filled_by(
-    readings.size,
-    i => difference(readings[i], if i == 0 { 0 } else { readings[i - 1] }),
-  )
+simd fn changes(readings: [u64]) -> List<Int> {
+  var changed_by = List.filled(readings.size, 0)
+  if readings.is_empty() { return changed_by }
+
+  changed_by[0] = difference(readings[0], 0)
+  for i in 1..readings.size { changed_by[i] = difference(readings[i], readings[i - 1]) }
+  changed_by
 }

@@ -16,6 +16,9 @@ const max_debt = 64
 // far.
 const first_probe = 64
 
+// How many readings are tested at once, in the hope that none is a stray.
+const scan_size = 32
+
 // `steps` is the grid that the segment's readings are on, if they're on one.
 pub data Plan { size: Size, steps: Grid? = none }
 
@@ -104,15 +107,24 @@ fn reach(readings: [u64], steps: Grid) -> Size {
   claim result <= readings.size
 
   var end = 0, debt = 0
-  for i, bits in readings {
-    // A repeat or a NaN says nothing about the calibration, and is cheap even as a stray.
-    is_news = (i == 0 or bits != readings[i - 1]) and F64.from_bits(bits).is_finite()
-    if steps.count_of(bits) is not none {
-      if is_news and debt > 0 { debt -= 1 }
-      if debt == 0 { end = i + 1 }
-    } else if is_news {
-      debt += stray_debt
-      if debt > max_debt { break }
+  for start in 0..readings.size by scan_size {
+    stop = min(start + scan_size, readings.size)
+    if debt == 0 and steps.has_all(readings[start..stop]) {
+      end = stop
+      continue
+    }
+
+    for i in start..stop {
+      // A repeat or a NaN says nothing about the calibration, and is cheap even as a stray.
+      is_news =
+        (i == 0 or readings[i] != readings[i - 1]) and F64.from_bits(readings[i]).is_finite()
+      if steps.count_of(readings[i]) is not none {
+        if is_news and debt > 0 { debt -= 1 }
+        if debt == 0 { end = i + 1 }
+      } else if is_news {
+        debt += stray_debt
+        if debt > max_debt { return end }
+      }
     }
   }
 

@@ -15,24 +15,31 @@ const memory_size = 4096
 fn slot(count: Int) -> Int { count & (memory_size - 1) }
 
 // Any grid gives the readings back exactly. A poor one only takes more bytes.
-pub fn write(readings: [u64], grid: Grid, edit out: List<u8>) {
+pub fn write(readings: [u64], steps: Grid, edit out: List<u8>) {
   require readings.size <= u16.max_value()
 
-  var changes = List.filled(readings.size, 0), corrections = List.filled(readings.size, 0)
+  // Each count is replaced by its change, once it has been used.
+  var changes = List.filled(readings.size, 0), predictions = List.filled(readings.size, u64(0))
+  steps.count_each(readings, edit changes, edit predictions)
+
+  var corrections = List.filled(readings.size, 0)
   var strays = List<u64>(), stray_gaps = List<Int>(), after_stray = 0
   var remembered = [0; memory_size], previous = 0
   for i, bits in readings {
-    if grid.count_of(bits) is some(count) {
-      error = plain.difference(bits, grid.calibration.reading_at(count).bits())
-      changes[i] = count -% previous
-      corrections[i] = error -% remembered[slot(count)]
-      remembered[slot(count)] = error
-      previous = count
-    } else {
+    count = changes[i]
+    if count == grid.stray {
+      changes[i] = 0
       strays.push(bits)
       stray_gaps.push(i - after_stray)
       after_stray = i + 1
+      continue
     }
+
+    error = plain.difference(bits, predictions[i])
+    changes[i] = count -% previous
+    corrections[i] = error -% remembered[slot(count)]
+    remembered[slot(count)] = error
+    previous = count
   }
 
   column.write(changes, edit out)
@@ -52,7 +59,7 @@ pub fn read(edit input: Cursor, calibration: Calibration, edit readings: [u64]) 
     count = count +% changes[i]
     error = remembered[slot(count)] +% corrections[i]
     remembered[slot(count)] = error
-    readings[i] = plain.add(calibration.reading_at(count).bits(), error)
+    readings[i] = plain.add(calibration.reading_at(F64(count)).bits(), error)
   }
 
   restore_strays(edit input, edit readings)
