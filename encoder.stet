@@ -12,6 +12,8 @@ type Encoder { recorded: Grid? = none, tracked: Grid? = none }
 pub fn write_segments(readings: [u64], edit out: List<u8>) {
   var encoder = Encoder {}, rest = readings
   while not rest.is_empty() {
+    decreases rest.size
+
     plan = planner.next(rest.first_items(segment.max_size), encoder.tracked)
     encoder.write(rest[..plan.size], plan.steps, edit out)
     rest = rest[plan.size..]
@@ -20,6 +22,8 @@ pub fn write_segments(readings: [u64], edit out: List<u8>) {
 
 // `steps` is the grid that the planner found these readings to be on.
 fn Encoder.write(edit self, readings: [u64], steps: Grid?, edit out: List<u8>) {
+  require readings.size <= segment.max_size
+
   proposed = if steps == @recorded { none } else { steps }
   (kind, bytes) = segment.smallest(readings, @recorded, proposed)
   if kind == :new_steps { @recorded = proposed }

@@ -26,6 +26,8 @@ pub data Plan { size: Size, steps: Grid? = none }
 pub fn next(window: [u64], current: Grid?) -> Plan {
   require not window.is_empty()
 
+  claim 0 < result.size <= window.size
+
   steps = current else return search(window, current)
   size = segment_size(window, steps)
   if size == 0 { return search(window, current) }
@@ -43,6 +45,10 @@ pub fn next(window: [u64], current: Grid?) -> Plan {
 
 // Looks for new steps. If they only start further on, the readings before them get a segment.
 fn search(window: [u64], current: Grid?) -> Plan {
+  require not window.is_empty()
+
+  claim 0 < result.size <= window.size
+
   last_probe = max(window.size - first_probe, 0)
   var probe = 0, last_digit: Grid? = none
   loop {
@@ -82,6 +88,8 @@ fn start_of_coarser_steps(readings: [u64], steps: Grid) -> Size? {
 
   var divisor = 0, variations = 0, later_change = 0, later: (Size, Int)? = none
   for i, bits in reverse readings {
+    invariant if later is some((later_at, _)) { i <= later_at < readings.size }
+
     count = steps.count_of(bits) else continue
     if later is some((later_at, later_count)) {
       change = (later_count - count).abs()

@@ -25,7 +25,7 @@ pub type Calibration = grid.Calibration
 pub data Segment {
   start: Size,                // the position of its first reading in the log
   size: Size,                 // how many readings it has
-  byte_count: Size,           // what it takes in the log, with its header
+  byte_count: Int,            // what it takes in the log, with its header
   calibration: Calibration?,  // none if it's plain
   is_recalibration: Bool,     // The instrument's steps changed here.
 }
@@ -61,19 +61,26 @@ pub fn encode(readings: [u64]) -> List<u8> {
 // `max_readings` if the log comes from someone that you don't trust.
 pub fn decode(log: [u8], max_readings: Size = system.default_decode_limit) -> List<u64>
     fails DecodeError {
-  claim if succeeds { result.size <= max_readings }
+  claim never panics
+  claim terminates
+  claim if succeeds { result.size <= max_readings and result.size <= 64 * log.size }
 
   var reader = Reader.open(log), readings = List<u64>()
   if reader.count > max_readings { fail :too_many_readings(reader.count) }
   readings.reserve(reader.count)
-  while reader.next(edit readings) is not none {}
+  while reader.next(edit readings) is not none { decreases reader.count - reader.done }
   readings
 }
 
 // Lists how a log was stored, which shows the steps that were found and where they changed.
 pub fn segments(log: [u8]) -> List<Segment> fails DecodeError {
+  claim never panics
+  claim terminates
+
   var reader = Reader.open(log), found = List<Segment>(), scratch = List<u64>()
   while reader.next(edit scratch) is some(each) {
+    decreases reader.count - reader.done
+
     found.push(each)
     scratch.clear()
   }
