@@ -69,3 +69,32 @@ test "fault markers and values off the steps keep their bits, and cost only thei
   expect decode(log) == readings
   expect log.size < encode(steady).size + 12 * 200
 }
+
+test "readings come back for any scale and offset, even where they overflow" (
+  instrument: Instrument,
+) {
+  readings = signals.with_faults(instrument.read(signals.steady(300, level: 0)), 0.05)
+  expect decode(encode(readings)) == readings
+}
+
+test "readings come back at the ends of a float's range" {
+  scale = each(5e-324, 3e-310, 1.1e-300, 1e37, 1e306, 4e307)
+  instrument = Instrument { scale, offset: each(0.0, -1e308), formula: each(Formula.all) }
+  readings = instrument.read(signals.steady(300, level: 0))
+  expect decode(encode(readings)) == readings
+}
+
+test "a long, steady log records its calibration only once" {
+  found = segments(encode(thermometer.read(signals.steady(20_000))))
+  expect found.size == 5 and found[0].calibration is not none
+  expect found.all(each => each.calibration == found[0].calibration)
+}
+
+test "a signal that sweeps a 24-bit range needs only small corrections" {
+  noise = signals.steady(20_000, level: 0)
+  load_cell = Instrument { scale: 500.0 / 16_777_215.0, offset: 3.2, formula: :divide_first }
+  readings = load_cell.read(List.filled_by(noise.size, i => 8_000_000 + 30 * i + noise[i]))
+  log = encode(readings)
+  expect decode(log) == readings
+  expect F64(log.size) < 1.4 * F64(readings.size)
+}
