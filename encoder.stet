@@ -31,13 +31,22 @@ fn Encoder.write(edit self, readings: [u64], steps: Grid?, edit out: List<u8>) {
   start = out.size
   out.extend(bytes)
 
-  // A few odd values can fit a grid by chance, so one that didn't pay has to be sure.
-  if steps is some(found) and (found.is_sure or kind == :new_steps) {
+  if steps is some(found) and @is_convincing(found, kind) {
     if @tracked is some(earlier) and found.is_recalibration_of(earlier) {
       segment.mark_recalibration(edit out[start..])
     }
 
     @track(found, kind)
+  }
+}
+
+// A few odd values can fit a grid by chance, so one that didn't pay has to be sure. And if the
+// recorded steps beat finer ones, those only took in some strays.
+fn Encoder.is_convincing(self, found: Grid, kind: Kind) -> Bool {
+  match kind {
+    :new_steps => true
+    :plain => found.is_sure
+    :same_steps => found.is_sure and not (@recorded is some(kept) and kept.is_coarser_than(found))
   }
 }
 

@@ -24,6 +24,8 @@ pub data Grid {
   span: F64,
   // The signal was too irregular to have kept to every second or third step by chance.
   is_sure: Bool = false,
+  // Set if the readings were rounded to so few decimals that a step is only a few of the last.
+  decimals: Int? = none,
 }
 
 // A signal is irregular once the size of its changes has varied this many times.
@@ -67,6 +69,9 @@ pub fn Grid.count_of(self, bits: u64) -> Int? {
 // Whether going from `earlier` to this grid means that the instrument changed. It doesn't if these
 // are the same steps measured better, or if one of the grids only missed some of the other's.
 pub fn Grid.is_recalibration_of(self, earlier: Grid) -> Bool {
+  // Such rounding makes steps of 0.051 look like 0.05 for a while, and then like others.
+  if @decimals is not none and @decimals == earlier.decimals { return false }
+
   is_finer = @calibration.scale < earlier.calibration.scale
   (fine, coarse) = if is_finer { (self, earlier) } else { (earlier, self) }
   if fine.is_last_digit_of(coarse) { return false }
@@ -79,6 +84,11 @@ pub fn Grid.is_recalibration_of(self, earlier: Grid) -> Bool {
   offset_miss = fine.miss(coarse.calibration.offset, count)
   scale_miss > safety_margin * (coarse.scale_uncertainty() + times * fine.scale_uncertainty())
     or offset_miss > safety_margin * (fine.uncertainty(count) + 2.0 * coarse.noise)
+}
+
+// Whether these steps are larger than the other's, as a multiple of them would be.
+pub fn Grid.is_coarser_than(self, other: Grid) -> Bool {
+  @calibration.scale > 1.5 * other.calibration.scale
 }
 
 // Whether these steps are so fine that they're only what the other's readings were rounded to.

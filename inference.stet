@@ -74,7 +74,20 @@ pub fn infer(readings: [u64]) -> Grid? {
   singles = sample.count(value => F64(F32(value)) == value)
   found.calibration.is_single = found.noise > usual_noise and 3 * singles > 2 * sample.size
   found.is_sure = count_variations(in_order, found) >= grid.min_variations
+  if found.noise < visible_noise { found.decimals = few_decimals(levels, found) }
   found
+}
+
+// Returns how many decimals the levels on these steps have, if a step is only a few of the last.
+fn few_decimals(levels: [Level], steps: Grid) -> Int? {
+  on_steps = levels.filter(level => steps.count_of(level.value.bits()) is not none)
+  exponent = try on_steps.map(level => decimal_exponent(level.value)).min()
+  if steps.calibration.scale < F64.from_decimal(32, exponent) { -exponent } else { none }
+}
+
+// The power of ten of a value's last digit.
+fn decimal_exponent(value: F64) -> Int {
+  (value.decimal_digits() else panic("the sample is finite")).1
 }
 
 // A scale that was measured over a few steps needs large corrections far from them. If these
@@ -151,10 +164,9 @@ fn last_place(levels: [Level]) -> F64 {
 }
 
 fn last_place_of(value: F64) -> F64 {
-  (_, decimal_exponent) = value.decimal_digits() else panic("the sample is finite")
   (_, binary_exponent) = value.frexp()
   zeros = min(value.bits().trailing_zeros(), 52)
-  max(F64.from_decimal(5, decimal_exponent - 1), (1.0).ldexp(binary_exponent - 53 + zeros))
+  max(F64.from_decimal(5, decimal_exponent(value) - 1), (1.0).ldexp(binary_exponent - 53 + zeros))
 }
 
 // Proposes steps from the gaps between a few runs of `seeds`, and keeps the best in `best`.

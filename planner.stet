@@ -35,7 +35,7 @@ pub fn next(window: [u64], current: Grid?) -> Plan {
   // Steps that are too fine go on fitting, so nothing else would ever replace them.
   if inference.infer(window[..size]) is some(found)
       and found.is_sure
-      and found.calibration.scale > 1.5 * steps.calibration.scale {
+      and found.is_coarser_than(steps) {
     coarse_size = segment_size(window, found)
     if coarse_size > 0 { return Plan { size: coarse_size, steps: found } }
   }

@@ -119,3 +119,15 @@ test "a frequent fault marker doesn't refine the steps" {
   found = stepfinder.segments(stepfinder.encode(readings))
   expect found.size == 1 and (found[0].calibration?.scale else 0.0).is_near(0.3, 1e-9)
 }
+
+test "rounding to a few decimals isn't taken for recalibration as the level drifts" {
+  places = each(1..=4)
+  noise = signals.steady(30_000, each(1.0, 4.0))
+  readings = thermometer.read(List.filled_by(noise.size, i => noise[i] + i / 500))
+  expect reported(readings.map(bits => F64.from_bits(bits).round_to(places).bits())) == []
+}
+
+test "a failing sensor, half of whose readings are faults, isn't taken to be recalibrated" {
+  readings = steady(thermometer, 500) + signals.with_faults(steady(thermometer, 50_000), 0.5)
+  expect reported(readings) == []
+}
