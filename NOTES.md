@@ -3,6 +3,8 @@
 ## Open questions
 - SPEC.md doesn't say what the plain fallback is. Here it's the packed changes between the readings'
   bit patterns, which is a harder rival than eight raw bytes each.
+- SPEC.md doesn't say over how many readings a calibration has to pay for its header. Here it's the
+  segment that records it, and no credit is taken for later ones.
 - Stet's `F64` has only one NaN, so it can't carry a fault code in a NaN's payload. The main calls
   therefore take and return bit patterns, as `u64`, and the calls on `F64` are a convenience.
 
@@ -13,3 +15,22 @@
 4. A steady signal takes about a byte a reading, and no log grows much beyond its raw size.
 5. A recalibration starts a new segment, and faults, drift and noise aren't mistaken for one.
 6. Damaged bytes are refused. They never crash the caller or pass for other readings.
+
+## Other rules that a user would notice
+- A log is encoded and decoded whole, in memory. A logger that never stops should encode in batches,
+  and a recalibration that falls between two batches isn't reported.
+- A segment has at most 4096 readings, so a new segment isn't in itself a recalibration.
+- Readings can't show the sensor's own zero. A reported offset is a reading that was on a step, a scale
+  is always positive, and an offset that moves by a whole number of steps isn't noticed.
+- Steps are found only where the readings change at least 8 times in 4096, and over two thirds of them
+  are on the steps.
+- If the old steps come back within 32 readings, those readings are kept as strays and not reported.
+- A recalibration is reported just after the last reading on the old steps, so one that's made during an
+  outage is reported at the outage's start, or inside it if it's long. Strays nearby, or steps that
+  both calibrations share, can move it by some readings.
+- A recalibration is reported even if its calibration doesn't pay and isn't recorded, as long as the
+  signal is irregular. A calibration that's only measured better may be recorded, and isn't reported.
+- A change that rounding could explain isn't reported. That hides all changes where a step is only a
+  few of the last decimal, and some where a very quiet signal has gone through a 32-bit float.
+- A signal with no noise can't show the steps that it skips. A sawtooth that climbs by 7 counts, and
+  restarts from another count, looks like a recalibration and is reported as one.
