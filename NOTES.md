@@ -1,12 +1,7 @@
 # Notes
 
 ## Open questions
-- SPEC.md doesn't say what the plain fallback is. Here it's the packed changes between the readings'
-  bit patterns, which is a harder rival than eight raw bytes each.
-- SPEC.md doesn't say over how many readings a calibration has to pay for its header. Here it's the
-  segment that records it, and no credit is taken for later ones.
-- Stet's `F64` has only one NaN, so it can't carry a fault code in a NaN's payload. The main calls
-  therefore take and return bit patterns, as `u64`, and the calls on `F64` are a convenience.
+None.
 
 ## Rules that must always hold
 1. Every reading comes back with its original bits, including fault markers and values off the steps.
@@ -17,6 +12,8 @@
 6. Damaged bytes are refused. They never crash the caller or pass for other readings.
 
 ## Other rules that a user would notice
+- The plain fallback is the packed changes between the readings' bit patterns.
+- A calibration has to pay for its header within the segment that records it.
 - A log is encoded and decoded whole, in memory. A logger that never stops should encode in batches,
   and a recalibration that falls between two batches isn't reported.
 - A segment has at most 4096 readings, so a new segment isn't in itself a recalibration.
