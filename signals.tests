@@ -1,5 +1,6 @@
 // Simulated instruments, for the other tests.
 
+import math { tau }
 import random
 
 // The ways in which loggers turn a count into a reading. Each rounds differently.
@@ -9,6 +10,33 @@ pub data Instrument { scale: F64, offset: F64, formula: Formula = :multiply_add 
 
 // A 12-bit transmitter for 40 to 250 °C.
 pub const thermometer = Instrument { scale: 210.0 / 4095.0, offset: 40.0 }
+
+// How a historian keeps a reading.
+pub type Storage = full | single | decimals(Int)
+
+pub fn Storage.keep(self, reading: F64) -> u64 {
+  match self {
+    :full => reading.bits()
+    :single => F64(F32(reading)).bits()
+    :decimals(count) => reading.round_to(count).bits()
+  }
+}
+
+// 12-bit instruments that aren't straight.
+pub type Curve = flow_meter | platinum
+
+pub fn Curve.read(self, counts: [Int], storage: Storage) -> List<u64> {
+  counts.map(count => storage.keep(@at(F64(count))))
+}
+
+fn Curve.at(self, count: F64) -> F64 {
+  share = count / 4095.0
+  match self {
+    :flow_meter => 120.0 * share.sqrt()
+    :platinum =>
+      (0.0039083 - (0.0039083 * 0.0039083 - 0.00000231 * count / 4000.0).sqrt()) / 0.000001155
+  }
+}
 
 pub const fault_markers: List<u64> = [
   0x7ff8_0000_0000_0000,  // the usual NaN
@@ -42,6 +70,17 @@ pub fn steady(size: Size, noise: F64 = 4.0, level: Int = 2700, seed: Int = 1) ->
   var rng = random.new(seed)
   List.filled_by(size, _ => level + (rng.normal() * noise).round().to_int_clamped())
 }
+
+// Counts that scatter around a level that swings up and down by `swing`, once.
+pub fn swinging(size: Size, noise: F64, swing: F64, level: Int = 2700, seed: Int = 1) -> List<Int> {
+  counts = steady(size, noise, level, seed)
+  List.filled_by(size, i => {
+    counts[i] + (swing * (tau * F64(i) / F64(size)).sin()).round().to_int_clamped()
+  })
+}
+
+// 20,000 counts that repeat a pattern of seven levels, and climb by one every hundred.
+pub fn creeping() -> List<Int> { List.filled_by(20_000, i => 2700 + i / 100 + i * i % 13) }
 
 // Readings that are near the thermometer's, but on no steps at all.
 pub fn stepless(size: Size, seed: Int = 1) -> List<u64> {

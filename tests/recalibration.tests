@@ -3,13 +3,7 @@
 import random
 import stepfinder
 import ../signals { Formula, Instrument, thermometer }
-
-// Returns where recalibrations are reported, and checks the round trip on the way.
-fn reported(readings: [u64]) -> List<Int> {
-  log = stepfinder.encode(readings)
-  expect stepfinder.decode(log) == readings
-  stepfinder.segments(log).filter(each => each.is_recalibration).map(each => Int(each.start))
-}
+import ./reports { reported }
 
 fn steady(instrument: Instrument, size: Size, seed: Int = 1) -> List<u64> {
   instrument.read(signals.steady(size, seed: seed))
