@@ -23,7 +23,7 @@ pub fn Storage.keep(self, reading: F64) -> u64 {
 }
 
 // 12-bit instruments that aren't straight.
-pub type Curve = flow_meter | platinum
+pub type Curve = flow_meter | platinum | thermistor | exponential | logarithmic | s_shaped | bowed
 
 pub fn Curve.read(self, counts: [Int], storage: Storage) -> List<u64> {
   counts.map(count => storage.keep(@at(F64(count))))
@@ -35,6 +35,11 @@ fn Curve.at(self, count: F64) -> F64 {
     :flow_meter => 120.0 * share.sqrt()
     :platinum =>
       (0.0039083 - (0.0039083 * 0.0039083 - 0.00000231 * count / 4000.0).sqrt()) / 0.000001155
+    :thermistor => 1.0 / (1.0 / 298.15 + (share / (1.0 - share)).ln() / 3950.0) - 273.15
+    :exponential => 10.0 * (3.0 * share).exp()
+    :logarithmic => 100.0 * share.ln()
+    :s_shaped => 300.0 * share * share * (3.0 - 2.0 * share)
+    :bowed => 20.0 + 200.0 * share * (1.0 + 0.001 * share)
   }
 }
 

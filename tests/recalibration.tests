@@ -2,8 +2,8 @@
 
 import random
 import stepfinder
-import ../signals { Formula, Instrument, thermometer }
-import ./reports { reported }
+import ../signals { Formula, Instrument, Storage, thermometer }
+import ./reports { is_on_time, reported }
 
 fn steady(instrument: Instrument, size: Size, seed: Int = 1) -> List<u64> {
   instrument.read(signals.steady(size, seed: seed))
@@ -124,4 +124,30 @@ test "rounding to a few decimals isn't taken for recalibration as the level drif
 test "a failing sensor, half of whose readings are faults, isn't taken to be recalibrated" {
   readings = steady(thermometer, 500) + signals.with_faults(steady(thermometer, 50_000), 0.5)
   expect reported(readings) == []
+}
+
+test "a new offset under a creeping level is reported exactly, in a small log" {
+  storage = each(Storage.full, Storage.single)
+  counts = signals.creeping()
+  readings = List.filled_by(counts.size, i => {
+    storage.keep((if i < 10_000 { 40.0 } else { 40.02 }) + F64(counts[i]) / 4095.0 * 210.0)
+  })
+
+  expect reported(readings) == [10_000]
+  expect stepfinder.encode(readings).size < 14_000
+}
+
+test "a drifting instrument whose span grows again and again isn't taken for a curve" {
+  formula = each(Formula.multiply_add, Formula.single)
+  for seed in 0..40 {
+    var rng = random.new(seed), instrument = Instrument { ..thermometer, formula }
+    counts = signals.swinging(6000, 2.0 + 18.0 * rng.float(), 400.0 * rng.float(), seed: seed)
+    var readings = List<u64>()
+    for part in counts.chunks(1500) {
+      readings.append(instrument.read(part))
+      instrument.scale *= 1.002 + 0.01 * rng.float()
+    }
+
+    expect (seed, is_on_time(reported(readings), [1500, 3000, 4500])) == (seed, true)
+  }
 }

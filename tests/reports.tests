@@ -8,3 +8,8 @@ pub fn reported(readings: [u64]) -> List<Int> {
   expect stepfinder.decode(log) == readings
   stepfinder.segments(log).filter(each => each.is_recalibration).map(each => Int(each.start))
 }
+
+// Whether each change was reported once, within 32 readings, and nothing else was.
+pub fn is_on_time(reports: [Int], changes: [Int]) -> Bool {
+  reports.size == changes.size and every i, at in reports { (at - changes[i]).abs() <= 32 }
+}

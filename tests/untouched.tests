@@ -1,5 +1,6 @@
 // An instrument that nobody touched is never reported as recalibrated.
 
+import random
 import ../signals { Curve, Storage }
 import ./reports { reported }
 
@@ -17,4 +18,23 @@ test "nor is a day in which their level swings" {
   curve = each(Curve.flow_meter, Curve.platinum)
   storage = each(Storage.full, Storage.single, Storage.decimals(4))
   expect reported(curve.read(signals.swinging(86_400, 4.0, each(40.0, 400.0)), storage)) == []
+}
+
+test "no curve is reported, however it's stored, and whatever its level, drift and noise" {
+  set_time_limit(120s)
+  curve = each(Curve.all)
+  places = each(0..=8)
+  storage: Storage = match places {
+    7 => :single
+    8 => :full
+    else => :decimals(places)
+  }
+
+  for seed in 0..8 {
+    var rng = random.stream(seed, 10 * Int(curve) + places)
+    (noise, swing) = ((30.0).pow(rng.float()), (700.0).pow(rng.float().sqrt()))
+    counts = signals.swinging(10_000, noise, swing, rng.between(900, 3200), seed)
+    readings = signals.with_faults(curve.read(counts, storage), if seed < 6 { 0.0 } else { 0.02 })
+    expect (seed, reported(readings)) == (seed, [])
+  }
 }
