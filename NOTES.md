@@ -8,7 +8,8 @@ None.
 2. A segment uses inferred steps only when that makes it smaller than its plain fallback.
 3. A new calibration is recorded only when it pays for its own header.
 4. A steady signal takes about a byte a reading, and no log grows much beyond its raw size.
-5. A recalibration starts a new segment, and faults, drift and noise aren't mistaken for one.
+5. A recalibration starts a new segment, and faults, drift and noise aren't mistaken for one, even if
+   the instrument turns counts into readings by a smooth curve.
 6. Damaged bytes are refused. They never crash the caller or pass for other readings.
 
 ## Other rules that a user would notice

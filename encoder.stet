@@ -3,6 +3,7 @@
 import ./grid { Grid }
 import ./planner
 import ./segment { Kind }
+import ./watch { Watch }
 
 // `recorded` is the last grid in the log, and `tracked` is the one that the instrument is believed
 // to be on. They differ when steps were found but didn't pay, as steps of 0.5 don't, since plain
@@ -10,34 +11,39 @@ import ./segment { Kind }
 type Encoder { recorded: Grid? = none, tracked: Grid? = none }
 
 pub fn write_segments(readings: [u64], edit out: List<u8>) {
-  var encoder = Encoder {}, rest = readings
-  while not rest.is_empty() {
-    decreases rest.size
+  var encoder = Encoder {}, watcher = Watch.new(readings), first_bytes = Map<Size, Size>()
+  var start = 0
+  while start < readings.size {
+    decreases readings.size - start
 
-    plan = planner.next(rest.first_items(segment.max_size), encoder.tracked)
-    encoder.write(rest[..plan.size], plan.steps, edit out)
-    rest = rest[plan.size..]
+    plan = planner.next(readings[start..].first_items(segment.max_size), encoder.tracked)
+    end = start + plan.size
+
+    first_bytes[start] = out.size
+    kind = encoder.write(readings[start..end], plan.steps, edit out)
+    if plan.steps is some(found) and encoder.is_convincing(found, kind) {
+      if encoder.tracked is some(earlier) { watcher.compare_steps(start, earlier, found) }
+      encoder.track(found, kind)
+    }
+
+    start = end
+  }
+
+  // This comes last, since a curve may only show after its steps have first changed.
+  for change in watcher.recalibrations() {
+    segment.mark_recalibration(edit out[first_bytes[change]..])
   }
 }
 
 // `steps` is the grid that the planner found these readings to be on.
-fn Encoder.write(edit self, readings: [u64], steps: Grid?, edit out: List<u8>) {
+fn Encoder.write(edit self, readings: [u64], steps: Grid?, edit out: List<u8>) -> Kind {
   require readings.size <= segment.max_size
 
   proposed = if steps == @recorded { none } else { steps }
   (kind, bytes) = segment.smallest(readings, @recorded, proposed)
   if kind == :new_steps { @recorded = proposed }
-
-  start = out.size
   out.extend(bytes)
-
-  if steps is some(found) and @is_convincing(found, kind) {
-    if @tracked is some(earlier) and found.is_recalibration_of(earlier) {
-      segment.mark_recalibration(edit out[start..])
-    }
-
-    @track(found, kind)
-  }
+  kind
 }
 
 // A few odd values can fit a grid by chance, so one that didn't pay has to be sure. And if the

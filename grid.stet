@@ -28,11 +28,14 @@ pub data Grid {
   decimals: Int? = none,
 }
 
+// A reading, and the count that it's taken to have.
+pub data Point { count: F64, value: F64 }
+
 // A signal is irregular once the size of its changes has varied this many times.
 pub const min_variations = 16
 
 // However little is known, most of the room between two steps is off them.
-const max_tolerance_in_steps = 0.125
+pub const max_tolerance_in_steps = 0.125
 
 // Noise is only estimated, so two grids have to differ by this many times their uncertainty.
 const safety_margin = 4.0

@@ -142,6 +142,17 @@ fn first_changes(readings: [u64]) -> List<F64> {
   sample
 }
 
+// Returns the finite values among `size` readings from all over the window. They're unevenly
+// spaced, so as not to keep time with a signal that repeats.
+pub fn sample_of(window: [u64], size: Size) -> List<F64> {
+  count = min(size, window.size)
+  picks = List.filled_by(
+    count,
+    i => window[(i * count + 29 * i * i % count) * window.size / (count * count)],
+  )
+  picks.map(bits => F64.from_bits(bits)).filter(value => value.is_finite())
+}
+
 fn to_levels(sorted: [F64], noise: F64) -> List<Level> {
   var levels = List<Level>()
   for value in sorted {

@@ -1,0 +1,170 @@
+// Tells whether an instrument turns counts into readings by a curve, as a flow meter does.
+//
+// Steps that were found on a curve only fit nearby, and others replace them whenever the level
+// moves. That says nothing about the calibration. A curve shows as a bend that's much the same all
+// along a run of levels, whereas a recalibration is a break or a corner at one place.
+
+import ./grid { Grid, Point }
+import ./inference
+import ./segment
+
+// A curve is looked for around this many changes at most, however long the log is.
+const max_places = 4
+
+// Short windows suit a sharp curve or a fast drift, and long ones a slight curve or a slow drift.
+const first_window = 64
+const window_growth = 4
+
+// How many of a window's readings are looked at.
+const sample_size = 256
+
+// Rounding errors don't bend this many levels by chance.
+const many_levels = 48
+
+// `climb` measures the step over this many levels, and stops at this many strays in a row.
+const levels_per_measure = 8
+const max_strays_in_row = 5
+
+// Whether the readings show a curve. `changes` are the positions where their steps changed, in
+// order.
+pub fn shows_near(readings: [u64], changes: [Size]) -> Bool {
+  places = min(changes.size, max_places)
+  for place in 0..places {
+    i = (2 * place + 1) * changes.size / (2 * places)
+    (previous, next) = (changes.get(i - 1) else 0, changes.get(i + 1) else readings.size)
+    if shows_around(readings, previous, changes[i], next) { return true }
+  }
+
+  false
+}
+
+// Looks in ever longer windows before `at`, after it and across it. Those on one side stop at the
+// `previous` or the `next` change.
+fn shows_around(readings: [u64], previous: Size, at: Size, next: Size) -> Bool {
+  earlier = inference.infer(readings[..at].last_items(segment.max_size).reversed())
+  later = inference.infer(readings[at..].first_items(segment.max_size))
+  var size = first_window, last_size = 0
+  while last_size < max(at, readings.size - at) {
+    (start, end) = (max(at - size, 0), min(at + size, readings.size))
+    (before, after) = (readings[max(start, previous)..at], readings[at..min(end, next)])
+    if has_clear_arc(ladder(readings[start..end], later))
+        or (before.size > last_size and is_faint_arc(ladder(before, earlier)))
+        or (after.size > last_size and is_faint_arc(ladder(after, later))) {
+      return true
+    }
+
+    (size, last_size) = (window_growth * size, size)
+  }
+
+  false
+}
+
+// Returns a run of the window's levels, lowest first, with their counts. `steps` fit some of them.
+fn ladder(window: [u64], steps: Grid?) -> List<Point> {
+  sample = inference.sample_of(window, sample_size).sorted_by(value => value)
+  levels = sample.chunks_by(value => value)
+  repeated = levels.filter(level => level.size > 1).map(level => level[0])
+  if 2 * (levels.size - repeated.size) >= sample.size {
+    calibration = (steps else return []).calibration
+    return ladder_from(levels.map(level => level[0]), calibration.offset, calibration.scale)
+  }
+
+  // Where most readings repeat, neighboring levels are a step apart. That's safer to go by, since a
+  // grid can fit a curve by having far finer steps than the instrument.
+  if repeated.size < 2 { return [] }
+  middle = repeated.size / 2
+  near = repeated[max(middle - levels_per_measure / 2, 0)..].first_items(levels_per_measure + 1)
+  gaps = List.filled_by(near.size - 1, i => near[i + 1] - near[i]).sorted_by(gap => gap)
+  ladder_from(repeated, repeated[middle], gaps[gaps.size / 4])
+}
+
+// `levels` are sorted, and the steps have this `scale` at the level `start`.
+fn ladder_from(levels: [F64], start: F64, scale: F64) -> List<Point> {
+  below = climb(levels.filter(value => value < start).reversed(), start, scale)
+  below[1..].reversed() + climb(levels.filter(value => value > start), start, scale)
+}
+
+// Gives counts to `start` and the levels that lead away from it, letting the step change slowly.
+// Strays are left out.
+fn climb(levels: [F64], start: F64, first_scale: F64) -> List<Point> {
+  var points: List<Point> = [Point { count: 0.0, value: start }]
+  var scale = first_scale, strays_in_row = 0
+  for value in levels {
+    last = points[points.size - 1]
+    steps = (value - last.value) / scale
+    if steps.round() != 0.0 and steps.is_near(steps.round(), grid.max_tolerance_in_steps) {
+      point = Point { count: last.count + steps.round(), value }
+      base = points[max(points.size - levels_per_measure, 0)]
+      if points.size >= levels_per_measure / 2 { scale = slope(base, point) }
+      points.push(point)
+      strays_in_row = 0
+    } else {
+      strays_in_row += 1
+      if strays_in_row == max_strays_in_row { break }
+    }
+  }
+
+  points
+}
+
+// Whether the points bend steadily, and so do both of their halves on average. That finds a curve
+// that rounding nearly hides, but a recalibration among the points could pass for one.
+fn is_faint_arc(points: [Point]) -> Bool { parts_bend_alike(points, 2, 1.4) }
+
+// Looks for more than a recalibration among the points can fake. Their ends are tried alone too,
+// since an S-shaped curve bends one way at each.
+fn has_clear_arc(points: [Point]) -> Bool {
+  [points, part(points, 0, 3), part(points, 2, 3)].any(arc => {
+    (parts_bend_alike(arc, 4, 2.0) or (arc.size >= many_levels and is_faint_arc(arc)))
+      and every i in 0..2 { steady_bend(part(arc, i, 2)) is not none }
+  })
+}
+
+// Whether the points bend steadily, by more than their rounding, and each part's usual bend is
+// within this factor of theirs.
+fn parts_bend_alike(points: [Point], parts: Int, factor: F64) -> Bool {
+  whole = steady_bend(points) else return false
+  height = whole.abs() * ((points[points.size - 1].count - points[0].count) / 2.0).powi(2)
+  if height <= 2.0 * roughness(points) { return false }
+  every i in 0..parts {
+    median(bends(part(points, i, parts))) is some(bend) and 1.0 / factor <= bend / whole <= factor
+  }
+}
+
+// How far rounding moves most points from the line between their neighbors.
+fn roughness(points: [Point]) -> F64 {
+  misses = List.filled_by(points.size - 2, i => {
+    (low, middle, high) = (points[i], points[i + 1], points[i + 2])
+    (slope(low, middle) - slope(low, high)).abs() * (middle.count - low.count)
+  })
+
+  misses.sorted_by(miss => miss)[misses.size * 3 / 4]
+}
+
+// Neighboring parts share a point.
+fn part(points: [Point], index: Int, parts: Int) -> [Point] {
+  if points.is_empty() { return points }
+  last = points.size - 1
+  points[last * index / parts..last * (index + 1) / parts + 1]
+}
+
+// Returns the usual bend, if three quarters of the bends are near it.
+fn steady_bend(points: [Point]) -> F64? {
+  all = bends(points)
+  usual = try median(all)
+  if 4 * all.count(bend => 0.5 <= bend / usual <= 1.5) >= 3 * all.size { usual } else { none }
+}
+
+// Returns how fast the step grows, as measured by several triples of widely spaced points.
+fn bends(points: [Point]) -> List<F64> {
+  apart = points.size / 3
+  if apart == 0 { return [] }
+  List.filled_by(points.size - 2 * apart, i => {
+    (low, middle, high) = (points[i], points[i + apart], points[i + 2 * apart])
+    (slope(middle, high) - slope(low, middle)) / (high.count - low.count)
+  })
+}
+
+fn slope(from: Point, to: Point) -> F64 { (to.value - from.value) / (to.count - from.count) }
+
+fn median(values: [F64]) -> F64? { values.sorted_by(value => value).get(values.size / 2) }
