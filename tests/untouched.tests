@@ -38,3 +38,11 @@ test "no curve is reported, however it's stored, and whatever its level, drift a
     expect (seed, reported(readings)) == (seed, [])
   }
 }
+
+// Where no real steps fit, the float's own last place is found instead, and that doubles
+// at each power of two.
+test "a 32-bit float's last place isn't taken for the instrument's steps" {
+  curve = each(Curve.flow_meter, Curve.exponential, Curve.logarithmic)
+  counts = signals.swinging(6000, 4.0, 1500.0, 2000, each(0..10))
+  expect reported(curve.read(counts, :single)) == []
+}
