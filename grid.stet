@@ -24,12 +24,17 @@ pub data Grid {
   span: F64,
   // The signal was too irregular to have kept to every second or third step by chance.
   is_sure: Bool = false,
-  // Set if the readings were rounded to so few decimals that a step is only a few of the last.
-  decimals: Int? = none,
+  // Set if the readings were rounded coarsely enough to blur the steps.
+  rounding: Rounding? = none,
 }
+
+pub type Rounding = decimals(Int) | single
 
 // A reading, and the count that it's taken to have.
 pub data Point { count: F64, value: F64 }
+
+// A step of fewer last places than this can't show a recalibration.
+const min_step_in_places = 16.0
 
 // A signal is irregular once the size of its changes has varied this many times.
 pub const min_variations = 16
@@ -72,8 +77,7 @@ pub fn Grid.count_of(self, bits: u64) -> Int? {
 // Whether going from `earlier` to this grid means that the instrument changed. It doesn't if these
 // are the same steps measured better, or if one of the grids only missed some of the other's.
 pub fn Grid.is_recalibration_of(self, earlier: Grid) -> Bool {
-  // Such rounding makes steps of 0.051 look like 0.05 for a while, and then like others.
-  if @decimals is not none and @decimals == earlier.decimals { return false }
+  if @is_drowned() and earlier.is_drowned() and @rounding == earlier.rounding { return false }
 
   is_finer = @calibration.scale < earlier.calibration.scale
   (fine, coarse) = if is_finer { (self, earlier) } else { (earlier, self) }
@@ -87,6 +91,23 @@ pub fn Grid.is_recalibration_of(self, earlier: Grid) -> Bool {
   offset_miss = fine.miss(coarse.calibration.offset, count)
   scale_miss > safety_margin * (coarse.scale_uncertainty() + times * fine.scale_uncertainty())
     or offset_miss > safety_margin * (fine.uncertainty(count) + 2.0 * coarse.noise)
+}
+
+// The distance between the values that this rounding gives, near `value`.
+fn Rounding.last_place(self, value: F64) -> F64 {
+  match self {
+    :decimals(count) => F64.from_decimal(1, -count)
+    :single => (1.0).ldexp(value.frexp().1 - 24)
+  }
+}
+
+// Whether these steps say more about the rounding than about the instrument. Two decimals make
+// steps of 0.051 look like exactly 0.05 for a while, and then like others. Steps that look exact
+// mislead in that way at up to twice the size.
+fn Grid.is_drowned(self) -> Bool {
+  place = (@rounding else return false).last_place(@calibration.offset)
+  looks_exact = @noise < place / 2.0
+  @calibration.scale < min_step_in_places * if looks_exact { 2.0 * place } else { place }
 }
 
 // Whether these steps are larger than the other's, as a multiple of them would be.

@@ -4,7 +4,7 @@
 // give or take rounding. The rest of a sample then votes on it, so strays can't spoil the answer.
 // Nothing here affects whether readings come back exactly, only how small they get.
 
-import ./grid { Calibration, Grid }
+import ./grid { Calibration, Grid, Rounding }
 
 const max_sample_size = 64
 
@@ -13,6 +13,9 @@ const min_sample_size = 8
 
 // A step that's any closer to the noise can't be told from it.
 const min_step_in_noise = 16.0
+
+// Rounding hardly blurs a step of more last places than this.
+const max_blurred_step = 2048.0
 
 // How many places in the sample propose a step, and how many gaps each of them uses.
 const seed_count = 4
@@ -74,15 +77,25 @@ pub fn infer(readings: [u64]) -> Grid? {
   singles = sample.count(value => F64(F32(value)) == value)
   found.calibration.is_single = found.noise > usual_noise and 3 * singles > 2 * sample.size
   found.is_sure = count_variations(in_order, found) >= grid.min_variations
-  if found.noise < visible_noise { found.decimals = few_decimals(levels, found) }
+  if found.calibration.scale < max_blurred_step * 2.0 * visible_noise {
+    found.rounding = rounding_of(central, found, looks_exact: found.noise < visible_noise)
+  }
+
   found
 }
 
-// Returns how many decimals the levels on these steps have, if a step is only a few of the last.
-fn few_decimals(levels: [Level], steps: Grid) -> Int? {
+// Returns how the levels on these steps were rounded, if that blurs the steps.
+fn rounding_of(levels: [Level], steps: Grid, looks_exact: Bool) -> Rounding? {
   on_steps = levels.filter(level => steps.count_of(level.value.bits()) is not none)
-  exponent = try on_steps.map(level => decimal_exponent(level.value)).min()
-  if steps.calibration.scale < F64.from_decimal(32, exponent) { -exponent } else { none }
+  exponents = on_steps.map(level => decimal_exponent(level.value)).sorted()
+
+  // Steps that allow for rounding can also take in a few strays, which may have more digits.
+  exponent = try exponents.get(if looks_exact { 0 } else { exponents.size / 6 })
+  if steps.calibration.scale < max_blurred_step * F64.from_decimal(1, exponent) {
+    return :decimals(-exponent)
+  }
+
+  if on_steps.all(level => F64(F32(level.value)) == level.value) { :single } else { none }
 }
 
 // The power of ten of a value's last digit.
