@@ -64,18 +64,25 @@ fn ladder(window: [u64], steps: Grid?) -> List<Point> {
   sample = inference.sample_of(window, sample_size).sorted_by(value => value)
   levels = sample.chunks_by(value => value)
   repeated = levels.filter(level => level.size > 1).map(level => level[0])
-  if 2 * (levels.size - repeated.size) >= sample.size {
-    calibration = (steps else return []).calibration
-    return ladder_from(levels.map(level => level[0]), calibration.offset, calibration.scale)
+
+  // Where most readings repeat, neighboring levels tend to be a step apart. That's safer to go by,
+  // since a grid can fit a curve by having far finer steps than the instrument.
+  if 2 * (levels.size - repeated.size) < sample.size {
+    points = ladder_of_neighbors(repeated)
+    if 2 * points.size > repeated.size or repeated.size <= levels_per_measure { return points }
   }
 
-  // Where most readings repeat, neighboring levels are a step apart. That's safer to go by, since a
-  // grid can fit a curve by having far finer steps than the instrument.
-  if repeated.size < 2 { return [] }
-  middle = repeated.size / 2
-  near = repeated[max(middle - levels_per_measure / 2, 0)..].first_items(levels_per_measure + 1)
+  calibration = (steps else return []).calibration
+  ladder_from(levels.map(level => level[0]), calibration.offset, calibration.scale)
+}
+
+// Takes the step from the smaller gaps in the middle of these sorted levels.
+fn ladder_of_neighbors(levels: [F64]) -> List<Point> {
+  if levels.size < 2 { return [] }
+  middle = levels.size / 2
+  near = levels[max(middle - levels_per_measure / 2, 0)..].first_items(levels_per_measure + 1)
   gaps = List.filled_by(near.size - 1, i => near[i + 1] - near[i]).sorted_by(gap => gap)
-  ladder_from(repeated, repeated[middle], gaps[gaps.size / 4])
+  ladder_from(levels, levels[middle], gaps[gaps.size / 4])
 }
 
 // `levels` are sorted, and the steps have this `scale` at the level `start`.
@@ -116,8 +123,15 @@ fn is_faint_arc(points: [Point]) -> Bool { parts_bend_alike(points, 2, 1.4) }
 fn has_clear_arc(points: [Point]) -> Bool {
   [points, part(points, 0, 3), part(points, 2, 3)].any(arc => {
     (parts_bend_alike(arc, 4, 2.0) or (arc.size >= many_levels and is_faint_arc(arc)))
+      and not has_wide_gap(arc)
       and every i in 0..2 { steady_bend(part(arc, i, 2)) is not none }
   })
+}
+
+// Whether the points are in clusters, as recalibrations leave them.
+fn has_wide_gap(points: [Point]) -> Bool {
+  widest = max(8.0, (points[points.size - 1].count - points[0].count) / 8.0)
+  any i in 1..points.size { points[i].count - points[i - 1].count > widest }
 }
 
 // Whether the points bend steadily, by more than their rounding, and each part's usual bend is
@@ -125,13 +139,15 @@ fn has_clear_arc(points: [Point]) -> Bool {
 fn parts_bend_alike(points: [Point], parts: Int, factor: F64) -> Bool {
   whole = steady_bend(points) else return false
   height = whole.abs() * ((points[points.size - 1].count - points[0].count) / 2.0).powi(2)
-  if height <= 2.0 * roughness(points) { return false }
+
+  // Lines that meet in corners are smoother between those than any curve is.
+  if not (whole.abs() / 2.0 < roughness(points) < height / 2.0) { return false }
   every i in 0..parts {
     median(bends(part(points, i, parts))) is some(bend) and 1.0 / factor <= bend / whole <= factor
   }
 }
 
-// How far rounding moves most points from the line between their neighbors.
+// How far most points are from the line between their neighbors.
 fn roughness(points: [Point]) -> F64 {
   misses = List.filled_by(points.size - 2, i => {
     (low, middle, high) = (points[i], points[i + 1], points[i + 2])
