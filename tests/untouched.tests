@@ -46,3 +46,12 @@ test "a 32-bit float's last place isn't taken for the instrument's steps" {
   counts = signals.swinging(6000, 4.0, 1500.0, 2000, each(0..10))
   expect reported(curve.read(counts, :single)) == []
 }
+
+// Three or four levels are too few to show a curve, and some finer steps always fit them.
+test "steps that fit a quiet curve by chance aren't a recalibration" {
+  curve = each(Curve.all)
+  for seed in 0..40 {
+    counts = signals.swinging(3000, 0.5, 1.0, 700 + 70 * seed, seed)
+    expect (seed, reported(curve.read(counts, :full))) == (seed, [])
+  }
+}
