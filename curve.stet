@@ -47,7 +47,9 @@ fn shows_around(readings: [u64], previous: Size, at: Size, next: Size) -> Bool {
   while last_size < max(at, readings.size - at) {
     (start, end) = (max(at - size, 0), min(at + size, readings.size))
     (before, after) = (readings[max(start, previous)..at], readings[at..min(end, next)])
-    if has_clear_arc(ladder(readings[start..end], later))
+    across = ladder(readings[start..end], later)
+    if has_clear_arc(across)
+        or is_short_arc(across)
         or (before.size > last_size and is_faint_arc(ladder(before, earlier)))
         or (after.size > last_size and is_faint_arc(ladder(after, later))) {
       return true
@@ -128,9 +130,17 @@ fn has_clear_arc(points: [Point]) -> Bool {
   })
 }
 
+// Whether a quiet signal's few levels have gaps that grow evenly, and by more than rounding can.
+fn is_short_arc(points: [Point]) -> Bool {
+  if points.size < 4 or span(points) >= F64(points.size) { return false }
+  all = List.filled_by(points.size - 2, i => bend(points[i], points[i + 1], points[i + 2]))
+  all.all(each => (each / all[0]).is_near(1.0, 0.25))
+    and points.any(point => all[0].abs() > 2.0 * inference.last_place_of(point.value))
+}
+
 // Whether the points are in clusters, as recalibrations leave them.
 fn has_wide_gap(points: [Point]) -> Bool {
-  widest = max(8.0, (points[points.size - 1].count - points[0].count) / 8.0)
+  widest = max(8.0, span(points) / 8.0)
   any i in 1..points.size { points[i].count - points[i - 1].count > widest }
 }
 
@@ -138,12 +148,12 @@ fn has_wide_gap(points: [Point]) -> Bool {
 // within this factor of theirs.
 fn parts_bend_alike(points: [Point], parts: Int, factor: F64) -> Bool {
   whole = steady_bend(points) else return false
-  height = whole.abs() * ((points[points.size - 1].count - points[0].count) / 2.0).powi(2)
+  height = whole.abs() * (span(points) / 2.0).powi(2)
 
   // Lines that meet in corners are smoother between those than any curve is.
   if not (whole.abs() / 2.0 < roughness(points) < height / 2.0) { return false }
   every i in 0..parts {
-    median(bends(part(points, i, parts))) is some(bend) and 1.0 / factor <= bend / whole <= factor
+    median(bends(part(points, i, parts))) is some(own) and 1.0 / factor <= own / whole <= factor
   }
 }
 
@@ -171,15 +181,22 @@ fn steady_bend(points: [Point]) -> F64? {
   if 4 * all.count(bend => 0.5 <= bend / usual <= 1.5) >= 3 * all.size { usual } else { none }
 }
 
-// Returns how fast the step grows, as measured by several triples of widely spaced points.
+// Returns the bends of several triples of widely spaced points.
 fn bends(points: [Point]) -> List<F64> {
   apart = points.size / 3
   if apart == 0 { return [] }
-  List.filled_by(points.size - 2 * apart, i => {
-    (low, middle, high) = (points[i], points[i + apart], points[i + 2 * apart])
-    (slope(middle, high) - slope(low, middle)) / (high.count - low.count)
-  })
+  List.filled_by(
+    points.size - 2 * apart,
+    i => bend(points[i], points[i + apart], points[i + 2 * apart]),
+  )
 }
+
+// The x² coefficient of the parabola through three points.
+fn bend(low: Point, middle: Point, high: Point) -> F64 {
+  (slope(middle, high) - slope(low, middle)) / (high.count - low.count)
+}
+
+fn span(points: [Point]) -> F64 { points[points.size - 1].count - points[0].count }
 
 fn slope(from: Point, to: Point) -> F64 { (to.value - from.value) / (to.count - from.count) }
 

@@ -141,7 +141,7 @@ fn count_variations(values: [F64], steps: Grid) -> Int {
 
 // Returns the first finite readings, leaving out each that only repeats the one before, give or
 // take rounding.
-fn first_changes(readings: [u64]) -> List<F64> {
+pub fn first_changes(readings: [u64]) -> List<F64> {
   var sample = List<F64>()
   for i, bits in readings {
     if i > 0 and bits == readings[i - 1] { continue }
@@ -187,7 +187,7 @@ fn last_place(levels: [Level]) -> F64 {
   places.sorted_by(place => place)[2]
 }
 
-fn last_place_of(value: F64) -> F64 {
+pub fn last_place_of(value: F64) -> F64 {
   (_, binary_exponent) = value.frexp()
   zeros = min(value.bits().trailing_zeros(), 52)
   max(F64.from_decimal(5, decimal_exponent(value) - 1), (1.0).ldexp(binary_exponent - 53 + zeros))
