@@ -1,5 +1,6 @@
 // A recalibration is reported on time, even where the readings were rounded to a few decimals.
 
+import random
 import ../signals
 import ./reports { is_on_time, reported }
 
@@ -15,4 +16,26 @@ test "a new span under a creeping level is reported on time, and an old one isn'
   (low, span) = each((39.6, 211.5), (40.5, 208.0))
   found = reported(exported(counts[..10_000], 40.0, 210.0) + exported(counts[10_000..], low, span))
   expect is_on_time(found, [10_000])
+}
+
+test "every change of span by half a percent or more is reported once, and on time" {
+  set_time_limit(120s)
+
+  // These steps are 37, 51, 122 and 513 of the last decimal.
+  (first_span, decimals) = each((1500.0, 2), (210.0, 3), (500.0, 3), (210.0, 4))
+  for seed in 0..50 {
+    var rng = random.new(seed), low = 40.0, span = first_span
+    (noise, swing) = (3.0 * (8.0).pow(rng.float()), (400.0).pow(rng.float()))
+    counts = signals.swinging(12_000, noise, swing, rng.between(600, 3500), seed)
+    changes = [rng.between(200, 5900), rng.between(6100, 11_800)]
+    var readings = List<u64>()
+    for end in [changes[0], changes[1], counts.size] {
+      readings.append(exported(counts[readings.size..end], low, span, decimals))
+      low += rng.normal() / 2.0
+      span *= 1.0 + (0.005 * (6.0).pow(rng.float())).copysign(rng.normal())
+    }
+
+    found = reported(signals.with_faults(readings, if seed < 40 { 0.0 } else { 0.02 }, seed))
+    expect (seed, found, is_on_time(found, changes)) == (seed, found, true)
+  }
 }
