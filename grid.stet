@@ -93,6 +93,16 @@ pub fn Grid.is_recalibration_of(self, earlier: Grid) -> Bool {
     or offset_miss > safety_margin * (fine.uncertainty(count) + 2.0 * coarse.noise)
 }
 
+// How many decimals the readings were rounded to, if that blurs these steps.
+pub fn Grid.decimals(self) -> Int? {
+  if @rounding is some(:decimals(count)) { count } else { none }
+}
+
+// Whether these steps are large enough to be measured in readings with this many decimals.
+pub fn Grid.shows_in(self, decimals: Int) -> Bool {
+  @calibration.scale >= min_step_in_places * F64.from_decimal(1, -decimals)
+}
+
 // The distance between the values that this rounding gives, near `value`.
 fn Rounding.last_place(self, value: F64) -> F64 {
   match self {
