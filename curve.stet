@@ -40,7 +40,7 @@ pub fn shows_near(readings: [u64], changes: [Size]) -> Bool {
 
 // Looks in ever longer windows before `at`, after it and across it. Those on one side stop at the
 // `previous` or the `next` change.
-fn shows_around(readings: [u64], previous: Size, at: Size, next: Size) -> Bool {
+pub fn shows_around(readings: [u64], previous: Size, at: Size, next: Size) -> Bool {
   earlier = inference.infer(readings[..at].last_items(segment.max_size).reversed())
   later = inference.infer(readings[at..].first_items(segment.max_size))
   var size = first_window, last_size = 0

@@ -16,8 +16,10 @@ pub fn write_segments(readings: [u64], edit out: List<u8>) {
   while start < readings.size {
     decreases readings.size - start
 
-    plan = planner.next(readings[start..].first_items(segment.max_size), encoder.tracked)
-    end = start + plan.size
+    window = readings[start..watcher.limit()].first_items(segment.max_size)
+    plan = planner.next(window, encoder.tracked)
+    if plan.steps is some(steps) { watcher.look_ahead(start, start + plan.size, steps) }
+    end = min(start + plan.size, watcher.limit())
 
     first_bytes[start] = out.size
     kind = encoder.write(readings[start..end], plan.steps, edit out)
@@ -26,6 +28,8 @@ pub fn write_segments(readings: [u64], edit out: List<u8>) {
       encoder.track(found, kind)
     }
 
+    // The old steps may still seem to fit, and the change mustn't be reported again when they stop.
+    if watcher.arrive_at(end) { encoder.tracked = none }
     start = end
   }
 

@@ -111,7 +111,7 @@ fn start_of_coarser_steps(readings: [u64], steps: Grid) -> Size? {
 }
 
 // Returns how many of the first readings belong to these steps. They end with one that's on a step.
-fn reach(readings: [u64], steps: Grid) -> Size {
+pub fn reach(readings: [u64], steps: Grid) -> Size {
   claim result <= readings.size
 
   var end = 0, debt = 0

@@ -116,9 +116,9 @@ pub fn Stretch.grid(self) -> Grid {
 
 pub fn Stretch.scale(self) -> F64 { @line.scale }
 
-// Whether one line could have given both.
+// Whether one line could have given both. The steps between them may be miscounted by one.
 pub fn Stretch.is_in_line_with(self, other: Stretch) -> Bool {
-  @fits_with(other, fit.line_misses(@levels_with(other)))
+  [0.0, -1.0, 1.0].any(slip => @fits_with(other, fit.line_misses(@levels_with(other, slip))))
 }
 
 // Whether one parabola could have given both.
@@ -127,12 +127,12 @@ pub fn Stretch.bends_into(self, other: Stretch) -> Bool {
 }
 
 // Returns the levels of both, counted from the same zero.
-fn Stretch.levels_with(self, other: Stretch) -> List<Point> {
+fn Stretch.levels_with(self, other: Stretch, slip: F64 = 0.0) -> List<Point> {
   (a, b) = (@line, other.line)
   scale = (a.scale * a.deviation.powi(2) + b.scale * b.deviation.powi(2))
     / (a.deviation.powi(2) + b.deviation.powi(2))
   shift = ((b.center.value - a.center.value) / scale + a.center.count - b.center.count).round()
-  @levels + other.levels.map(level => Point { ..level, count: level.count + shift })
+  @levels + other.levels.map(level => Point { ..level, count: level.count + shift + slip })
 }
 
 // Whether a shape that misses the levels of both by this much fits about as well as their own

@@ -1,32 +1,193 @@
 // Decides where the instrument was recalibrated. The planner's grids are chosen to make the log
-// small, so they can change when the instrument didn't.
+// small, so they can change when the instrument didn't, and go on fitting when it did.
+//
+// The second happens where a few decimals blur the steps. There the watch goes ahead of the
+// encoder, follows a line of its own to where that stops fitting, and compares the lines on the two
+// sides.
 
 import ./curve
 import ./grid { Grid }
 import ./inference
+import ./planner
 import ./segment
+import ./stretch { Stretch }
 
 // If the two sides of a moment share more of their values than this, nothing changed there.
 const max_shared = 0.75
+
+// The level didn't jump if the two sides share more values than this, or meet within this many
+// steps.
+const min_shared = 0.125
+const min_jump = 2.5
+
+// Across a jump, a parabola can join two calibrations by chance. So there it's only believed if
+// their steps differ by less than this share.
+const max_bend_in_jump = 0.003
+
+// Lines whose steps differ by more than this share have counts that don't compare.
+const max_scale_change = 0.2
+
+// How far before the end of a line its change may really be, and how far after.
+const max_lead = 64
+const max_lag = 320
+
+// While there's no straight line to follow, the search skips ahead, twice as far each time.
+const min_skip = 32
+const max_skip = segment.max_size
 
 pub type Watch {
   readings: [u64],
   // Where the steps have changed so far, in order.
   changes: List<Size> = [],
+  // A change that `look_ahead` has found, and that the encoder has yet to reach.
+  ahead: Size? = none,
+  // Where `look_ahead` goes on from.
+  at: Int = 0,
+  skip: Size = min_skip,
+  // How many lines have ended in a bend, and whether a curve has been seen at one.
+  bends: Int = 0,
+  is_curved: Bool = false,
 }
+
+// What the lines on the two sides of a moment say.
+type Verdict = straight | bent | changed_at(Size) | unknown
 
 pub fn Watch.new(readings: [u64]) -> Watch { Watch { readings } }
 
 // Returns the positions to report. A curve's steps change by themselves, so it has none.
 pub fn Watch.recalibrations(self) -> List<Size> {
-  if curve.shows_near(@readings, @changes) { [] } else { @changes }
+  if @is_curved or curve.shows_near(@readings, @changes) { [] } else { @changes }
 }
 
 // Takes note that the planner found these steps at `start`, where it had been on `earlier`.
 pub fn Watch.compare_steps(edit self, start: Size, earlier: Grid, found: Grid) {
-  has_changed = found.is_recalibration_of(earlier)
-    and (may_be_late(earlier, found) or shared_across(@readings, start) <= max_shared)
+  // A change that's just ahead is this one, and mustn't be reported twice.
+  if @is_curved or (@ahead is some(change) and change - start <= max_lead) { return }
+
+  has_changed = match @verdict_on(start, earlier, found) {
+    :straight | :bent => false
+    :changed_at(change) => change - start <= max_lead
+    :unknown => found.is_recalibration_of(earlier)
+      and (may_be_late(earlier, found) or shared_across(@readings, start) <= max_shared)
+  }
+
   if has_changed { @changes.push(start) }
+}
+
+// Lines know better than grids, where both grids are blurred by decimals.
+fn Watch.verdict_on(self, start: Size, earlier: Grid, found: Grid) -> Verdict {
+  is_same_grid = found.calibration.offset == earlier.calibration.offset
+  decimals = max(earlier.decimals() else return :unknown, found.decimals() else return :unknown)
+  if is_same_grid or not found.shows_in(decimals) { return :unknown }
+  before = @stretch_before(start, decimals) else return :unknown
+  compare_lines(@readings, before, start, decimals)
+}
+
+// Looks for a change that these steps hide, in the segment that's planned from `start` to `end`.
+pub fn Watch.look_ahead(edit self, start: Size, end: Size, steps: Grid) {
+  // It never finds a change in what's already written, or leaves the segment empty.
+  claim if old @limit() > start { @limit() > start }
+
+  // Steps that are too fine to follow get a few tries, in case the planner missed the real ones.
+  decimals = steps.decimals() else return
+  if not steps.shows_in(decimals) and @skip == max_skip { return }
+
+  @at = max(@at, start + max_lead + 1)
+  while not @is_curved and @ahead is none and @at <= end + max_lead and @at < @readings.size {
+    invariant @ahead is not none or @at > start + max_lead
+    invariant if old @limit() > start { @limit() > start }
+
+    if @stretch_before(@at, decimals) is some(followed) {
+      stop = @at + planner.reach(@readings[@at..], followed.grid())
+      @at = after_outage(@readings, stop)
+      if @at == @readings.size { return }
+
+      before = @stretch_before(stop, decimals) else followed
+      match compare_lines(@readings, before, stop, decimals) {
+        :changed_at(change) => (@ahead, @at, @skip) = (change, change, min_skip)
+        :straight => @skip = min_skip
+        :bent => @note_bend(stop)
+        :unknown => {}
+      }
+    }
+
+    (@at, @skip) = (@at + @skip, min(2 * @skip, max_skip))
+  }
+}
+
+// Following a curve is slow, so it pays to find out early. Looking is slow too, so it's done
+// seldom.
+fn Watch.note_bend(edit self, at: Size) {
+  @bends += 1
+  if @bends.is_power_of_two() {
+    @is_curved = curve.shows_around(@readings, @changes.last() else 0, at, at)
+  }
+}
+
+// Where a segment has to end at the latest, so that a change can start the next one.
+pub fn Watch.limit(self) -> Size { @ahead else @readings.size }
+
+// Takes note that a segment ends here, and returns whether that's at the change that was ahead.
+pub fn Watch.arrive_at(edit self, end: Size) -> Bool {
+  if @ahead != end { return false }
+  @changes.push(end)
+  @ahead = none
+  true
+}
+
+fn Watch.stretch_before(self, end: Size, decimals: Int) -> Stretch? {
+  Stretch.ending(@readings[(@changes.last() else 0)..end], decimals)
+}
+
+// Compares the line that the readings were on before `at` with the one that they're on after it.
+fn compare_lines(readings: [u64], before: Stretch, at: Size, decimals: Int) -> Verdict {
+  claim if result is :changed_at(change) { change >= at - max_lead }
+
+  after = Stretch.starting(readings[after_outage(readings, at)..], decimals) else return :unknown
+  scale_change = (after.scale() / before.scale() - 1.0).abs()
+  if scale_change > max_scale_change { return :unknown }
+  if before.is_in_line_with(after) { return :straight }
+
+  start = max(at - max_lead, 0)
+  nearby = readings[start..].first_items(max_lead + max_lag)
+  change = start + best_split(nearby, before.grid(), after.grid())
+  if change == 0 or not starts_on(readings[change..], after.grid()) { return :unknown }
+
+  shared = shared_across(readings, change)
+  jump = (F64.from_bits(readings[change]) - F64.from_bits(readings[change - 1])) / before.scale()
+  may_bend = shared > min_shared or jump.abs() <= min_jump or scale_change <= max_bend_in_jump
+  is_bent = shared > max_shared or (may_bend and before.bends_into(after))
+  if is_bent { :bent } else { :changed_at(change) }
+}
+
+// Whether most of the first values are on these steps. They aren't if the level jumped a little
+// before the change, so that some readings are on neither line.
+fn starts_on(readings: [u64], steps: Grid) -> Bool {
+  values = inference.first_changes(readings)
+  3 * values.count(value => steps.count_of(value.bits()) is not none) > 2 * values.size
+}
+
+// Returns the first position after `at` whose reading is finite and isn't the one at `at`.
+fn after_outage(readings: [u64], at: Size) -> Size {
+  rest = readings[at..]
+  at + (rest.find_where(bits => bits != rest[0] and F64.from_bits(bits).is_finite()) else rest.size)
+}
+
+// Returns the cut that leaves the most readings on the steps of their own side.
+fn best_split(readings: [u64], before: Grid, after: Grid) -> Size {
+  var best = 0, lead = 0, best_lead = 0
+  for i, bits in readings {
+    // A repeat goes with the reading before it, and doesn't count again.
+    if i > 0 and bits == readings[i - 1] {
+      if best == i { best = i + 1 }
+      continue
+    }
+
+    lead += Int(before.count_of(bits) is not none) - Int(after.count_of(bits) is not none)
+    if lead > best_lead { (best, best_lead) = (i + 1, lead) }
+  }
+
+  best
 }
 
 // Through a 32-bit float, the old steps can go on fitting for a while after a small change. By the

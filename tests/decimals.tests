@@ -39,3 +39,32 @@ test "every change of span by half a percent or more is reported once, and on ti
     expect (seed, found, is_on_time(found, changes)) == (seed, found, true)
   }
 }
+
+fn before(size: Size, level: Int = 2700) -> List<u64> {
+  exported(signals.steady(size, level: level), 40.0, 210.0)
+}
+
+fn after(size: Size) -> List<u64> { exported(signals.steady(size, seed: 2), 39.6, 211.5) }
+
+test "a new span near the end of a full segment is reported where it begins" {
+  size = each(4030, 4090, 4096, 4099, 4160, 4161)
+  expect reported(before(size) + after(500)) == [size]
+}
+
+test "a new span is reported once, after an outage or soon after a jump in the level" {
+  outage = List.filled(20_000, each(signals.fault_markers[0], (-9999.0).bits()))
+  expect reported(outage + before(500) + after(500)) == [20_500]
+  expect reported(before(500) + outage + after(500)) == [500]
+  expect reported(before(500, 1000) + before(70) + after(500)) == [570]
+}
+
+test "a few readings on another span aren't a recalibration" {
+  expect reported(before(500) + after(each(5, 20, 31)) + before(500)) == []
+}
+
+// Such readings look as if they had two decimals.
+test "a span whose steps are exactly 0.05 is told from one that's a percent wider" {
+  nominal = exported(signals.steady(1000), 40.0, 204.75)
+  wider = exported(signals.steady(1000, seed: 2), 40.02, 206.8)
+  expect is_on_time(reported(nominal + wider + nominal), [1000, 2000])
+}
