@@ -13,8 +13,10 @@ table Signal   | title: Str {
   noisy        | "steady, noise of 20 counts"
   single       | "through a 32-bit float"
   six_places   | "rounded to six decimals"
+  three_places | "rounded to three decimals"
   faulty       | "1% faults and strays"
   recalibrated | "recalibrated every 10,000"
+  curved       | "a curve, to four decimals"
   sweeping     | "24 bits, sweeping its range"
   stuck        | "stuck at one value"
   stepless     | "no steps"
@@ -33,12 +35,14 @@ fn Signal.reading(self, i: Int, edit rng: Rng) -> F64 {
     :noisy => temperature(i, 20.0, edit rng)
     :single => F64(F32(temperature(i, 4.0, edit rng)))
     :six_places => temperature(i, 4.0, edit rng).round_to(6)
+    :three_places => temperature(i, 4.0, edit rng).round_to(3)
     :faulty => match rng.below(200) {
       0 => F64.nan()
       1 => 178.0 + rng.normal()
       else => temperature(i, 4.0, edit rng)
     }
     :recalibrated => temperature(i, 4.0, edit rng) * (1.0 + 0.001 * F64(i / 10_000 % 7))
+    :curved => (9.0 * temperature(i, 4.0, edit rng).sqrt()).round_to(4)
     :sweeping => {
       count = (8.0e6 - 7.0e6 * (F64(i) / 100_000.0).cos() + 10.0 * rng.normal()).round()
       count / 16_777_215.0 * 500.0 - 3.2

@@ -68,3 +68,10 @@ test "a span whose steps are exactly 0.05 is told from one that's a percent wide
   wider = exported(signals.steady(1000, seed: 2), 40.02, 206.8)
   expect is_on_time(reported(nominal + wider + nominal), [1000, 2000])
 }
+
+test "nothing is reported where a step is under 16 of the last decimal" {
+  span = each(8.0, 20.0, 40.0, 60.0)
+  counts = signals.swinging(8000, each(2.0, 20.0), 400.0)
+  readings = exported(counts[..3000], 40.0, span) + exported(counts[3000..], 40.0, 1.02 * span)
+  expect reported(readings) == []
+}

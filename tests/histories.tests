@@ -3,10 +3,11 @@
 import crc
 import random
 import stepfinder
-import ../signals { Formula, Instrument, thermometer }
+import ../signals { Curve, Formula, Instrument, thermometer }
 import ./reference
 
 type Length = Int where 1 <= it <= 700
+type Decimals = Int where 0 <= it <= 6
 
 type Event =
   | run(Length)
@@ -19,6 +20,8 @@ type Event =
   | stepless(Length)
   | garbage(Length)
   | lone(u64)
+  | curved_run(Length, Curve)
+  | round_all(Decimals)
 
 type History = List<Event> where it.size <= 12
 
@@ -44,6 +47,10 @@ fn readings_of(history: History) -> List<u64> {
       :stepless(size) => readings.append(signals.stepless(size, seed))
       :garbage(size) => readings.append(List.filled_by(size, _ => rng.next()))
       :lone(bits) => readings.push(bits)
+      :curved_run(size, curve) =>
+        readings.append(curve.read(signals.swinging(size, noise, 100.0, level, seed), :full))
+      :round_all(decimals) =>
+        readings = readings.map(bits => F64.from_bits(bits).round_to(decimals).bits())
     }
   }
 

@@ -2,7 +2,7 @@
 
 import random
 import stepfinder
-import ../signals { Formula, Instrument, Storage, thermometer }
+import ../signals { Curve, Formula, Instrument, Storage, thermometer }
 import ./reports { is_on_time, reported }
 
 fn steady(instrument: Instrument, size: Size, seed: Int = 1) -> List<u64> {
@@ -150,4 +150,10 @@ test "a drifting instrument whose span grows again and again isn't taken for a c
 
     expect (seed, is_on_time(reported(readings), [1500, 3000, 4500])) == (seed, true)
   }
+}
+
+test "a log that shows a curve gets no report, even of a real recalibration" {
+  var readings = Curve.platinum.read(signals.creeping(), :full)
+  for edit bits in readings[10_000..] { bits = (1.01 * F64.from_bits(bits)).bits() }
+  expect reported(readings) == []
 }
