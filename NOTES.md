@@ -1,7 +1,9 @@
 # Notes
 
 ## Open questions
-None.
+- Should a 32-bit float whose steps are under 4 millionths of the reading get reports? The ticket has
+  straight instruments keep theirs, but at that size drift and noise were reported too, which rule 5
+  forbids. Here they mostly get none.
 
 ## Rules that must always hold
 1. Every reading comes back with its original bits, including fault markers and values off the steps.
@@ -28,7 +30,12 @@ None.
   both calibrations share, can move it by some readings.
 - A recalibration is reported even if its calibration doesn't pay and isn't recorded, as long as the
   signal is irregular. A calibration that's only measured better may be recorded, and isn't reported.
-- A change that rounding could explain isn't reported. That hides all changes where a step is only a
-  few of the last decimal, and some where a very quiet signal has gone through a 32-bit float.
+- A change that rounding could explain isn't reported. README.md gives the limits. It also hides or
+  delays some small changes where a very quiet signal has gone through a 32-bit float.
+- With few decimals, a change may be missed if it's within 100 readings of another one, of a jump in
+  the level or of either end of the log.
+- A curve anywhere in a log withholds all of that log's reports, so start a new log if the instrument
+  is replaced by another kind. Rarely, several recalibrations in one log line up like a curve.
+- If a signal with no noise has frequent spikes, those can look like steps and be reported.
 - A signal with no noise can't show the steps that it skips. A sawtooth that climbs by 7 counts, and
   restarts from another count, looks like a recalibration and is reported as one.

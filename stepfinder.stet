@@ -27,7 +27,7 @@ pub data Segment {
   size: Size,                 // how many readings it has
   byte_count: Int,            // what it takes in the log, with its header
   calibration: Calibration?,  // none if it's plain
-  is_recalibration: Bool,     // The instrument's steps changed here.
+  is_recalibration: Bool,     // The instrument was recalibrated here. See README.md.
 }
 
 pub type DecodeError =
