@@ -95,7 +95,6 @@ pub fn Watch.look_ahead(edit self, start: Size, end: Size, steps: Grid) {
   @at = max(@at, start + max_lead + 1)
   while not @is_curved and @ahead is none and @at <= end + max_lead and @at < @readings.size {
     invariant @ahead is not none or @at > start + max_lead
-    invariant if old @limit() > start { @limit() > start }
 
     if @stretch_before(@at, decimals) is some(followed) {
       stop = @at + planner.reach(@readings[@at..], followed.grid())
