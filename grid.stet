@@ -10,9 +10,9 @@ pub data Calibration {
 }
 
 // The format depends on these exact roundings, so the multiply and the add mustn't be fused.
-pub inline fn Calibration.reading_at(self, count: F64) -> F64 {
-  reading = count * @scale + @offset
-  if @is_single { F64(F32(reading)) } else { reading }
+pub inline fn Calibration.bits_at(self, count: Int) -> u64 {
+  reading = F64(count) * @scale + @offset
+  (if @is_single { F64(F32(reading)) } else { reading }).bits()
 }
 
 // A calibration, and how well the encoder knows it. Only the calibration is stored.
@@ -49,9 +49,7 @@ const safety_margin = 4.0
 const max_count = 1e15
 
 // Returns the count that's nearest to a reading. It's a float, as it may be huge or a NaN.
-pub inline fn Grid.nearest_count(self, reading: F64) -> F64 {
-  ((reading - @calibration.offset) * (1.0 / @calibration.scale) + alignment) - alignment
-}
+pub inline fn Grid.nearest_count(self, reading: F64) -> F64 { @aligned_count(reading) - alignment }
 
 // How far a reading on this step may be from where the calibration puts it. The offset and the
 // reading each have noise, and the scale's error grows with the distance from the offset.
@@ -151,24 +149,34 @@ pub const stray = Int.min_value()
 pub simd fn Grid.count_each(self, readings: [u64], edit counts: [Int], edit predictions: [u64]) {
   require counts.size == readings.size, predictions.size == readings.size
 
+  claim every i, bits in readings { counts[i] == @count_or_stray(bits) }
+  tested claim every i, bits in readings { counts[i] == (@count_of(bits) else stray) }
+
   // The decoder only has the integer, so a prediction that differed from its own would lose bits.
-  tested claim every i, bits in readings {
-    counts[i] == (@count_of(bits) else stray)
-      and (counts[i] == stray or predictions[i] == @calibration.reading_at(F64(counts[i])).bits())
+  claim every i, count in counts {
+    count == stray or predictions[i] == @calibration.bits_at(count)
   }
 
   for i, bits in readings {
-    reading = F64.from_bits(bits)
-    count = @nearest_count(reading)
-    counts[i] = if @is_near(reading, count) { whole_to_int(count) } else { stray }
-    predictions[i] = @calibration.reading_at(count).bits()
+    counts[i] = @count_or_stray(bits)
+    predictions[i] = @calibration.bits_at(@nearest_int(bits))
   }
 }
 
-// In a sum with this, a whole number of up to 51 bits lands in the low bits of the bit pattern.
-// Unlike `to_int`, that works in vectors.
+pub inline fn Grid.count_or_stray(self, bits: u64) -> Int {
+  count = @nearest_int(bits)
+  if @is_near(F64.from_bits(bits), F64(count)) { count } else { stray }
+}
+
+// In a sum with this, a number of up to 51 bits is rounded, and lands in the low bits of the bit
+// pattern. Unlike `to_int`, that works in vectors.
 const alignment = 1.5 * F64(1 << 52)
 
-inline fn whole_to_int(whole: F64) -> Int {
-  Int.wrap((whole + alignment).bits() -% alignment.bits())
+inline fn Grid.aligned_count(self, reading: F64) -> F64 {
+  (reading - @calibration.offset) * (1.0 / @calibration.scale) + alignment
+}
+
+// Like `nearest_count`. If that's huge or a NaN, this is beyond `max_count`.
+inline fn Grid.nearest_int(self, bits: u64) -> Int {
+  Int.wrap(@aligned_count(F64.from_bits(bits)).bits() -% alignment.bits())
 }

@@ -59,7 +59,7 @@ pub fn read(edit input: Cursor, calibration: Calibration, edit readings: [u64]) 
     count = count +% changes[i]
     error = remembered[slot(count)] +% corrections[i]
     remembered[slot(count)] = error
-    readings[i] = plain.add(calibration.reading_at(F64(count)).bits(), error)
+    readings[i] = plain.add(calibration.bits_at(count), error)
   }
 
   restore_strays(edit input, edit readings)
