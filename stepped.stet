@@ -4,6 +4,8 @@
 // An instrument nearly always rounds a given count in the same way, whatever formula it uses. So
 // both sides remember each count's correction, and it's only paid for when the count first appears.
 
+part proofs/stepped
+
 import cursor { Cursor }
 import ./column { Malformed }
 import ./grid { Calibration, Grid }
@@ -18,6 +20,9 @@ fn slot(count: Int) -> Int { count & (memory_size - 1) }
 pub fn write(readings: [u64], steps: Grid, edit out: List<u8>) {
   require readings.size <= u16.max_value()
 
+  spec body = Body { readings, steps }
+  claim out == old out + body.encoding()
+
   // Each count is replaced by its change, once it has been used.
   var changes = List.filled(readings.size, 0), predictions = List.filled(readings.size, u64(0))
   steps.count_each(readings, edit changes, edit predictions)
@@ -26,6 +31,24 @@ pub fn write(readings: [u64], steps: Grid, edit out: List<u8>) {
   var strays = List<u64>(), stray_gaps = List<Int>(), after_stray = 0
   var remembered = [0; memory_size], previous = 0
   for i, bits in readings {
+    invariant every j in 0..readings.size {
+      changes[j] == if j < i { body.change(j) } else { body.count(j) }
+    }
+
+    invariant every j in 0..readings.size {
+      corrections[j] == if j < i { body.correction(j) } else { 0 }
+    }
+
+    invariant previous == body.count_before(i), body.remembers(remembered, i)
+    invariant strays == body.strays(i),
+      stray_gaps == body.gaps(i),
+      after_stray == body.after_stray(i)
+
+    proof {
+      unfold body.change(i)
+      unfold body.correction(i)
+    }
+
     count = changes[i]
     if count == grid.stray {
       changes[i] = 0
@@ -50,31 +73,227 @@ pub fn write(readings: [u64], steps: Grid, edit out: List<u8>) {
 }
 
 pub fn read(edit input: Cursor, calibration: Calibration, edit readings: [u64]) {
+  spec bytes = old input.rest
+  claim every body: Body {
+    if body.is_next(bytes, calibration, readings.size) {
+      succeeds and readings == body.readings and bytes == body.encoding() + input.rest
+    }
+  }
+
   var changes = List.filled(readings.size, 0), corrections = List.filled(readings.size, 0)
   column.read(edit input, edit changes)
   column.read(edit input, edit corrections)
+  prove every body: Body {
+    if body.is_next(bytes, calibration, readings.size) {
+      changes == body.changes()
+        and corrections == body.corrections()
+        and bytes == column.encoding(changes) + column.encoding(corrections) + input.rest
+        and input.rest.starts_with(body.strays_encoding())
+    }
+  }
+
+  follow_counts(changes, corrections, calibration, edit readings)
+  restore_strays(edit input, edit readings)
+}
+
+inline fn follow_counts(
+  changes: [Int],
+  corrections: [Int],
+  calibration: Calibration,
+  edit readings: [u64],
+) {
+  require changes.size == readings.size, corrections.size == readings.size
+
+  claim every body: Body {
+    if body.has_columns(changes, corrections, calibration) { body.is_restored(readings, 0) }
+  }
 
   var remembered = [0; memory_size], count = 0
   for i in 0..readings.size {
+    invariant every body: Body {
+      if body.has_columns(changes, corrections, calibration) {
+        count == body.count_before(i)
+          and body.remembers(remembered, i)
+          and every j in 0..i { body.is_stray(j) or readings[j] == body.readings[j] }
+      }
+    }
+
+    prove every body: Body {
+      if body.has_columns(changes, corrections, calibration) {
+        body.is_undone_at(i, changes[i], corrections[i])
+      }
+    } by {
+      reader_undoes(body, i)
+    }
+
     count = count +% changes[i]
     error = remembered[slot(count)] +% corrections[i]
     remembered[slot(count)] = error
     readings[i] = plain.add(calibration.bits_at(count), error)
   }
-
-  restore_strays(edit input, edit readings)
 }
 
 fn restore_strays(edit input: Cursor, edit readings: [u64]) {
+  spec bytes = old input.rest
+  claim every body: Body {
+    if body.has_strays_next(bytes, old readings) {
+      succeeds and readings == body.readings and bytes == body.strays_encoding() + input.rest
+    }
+  }
+
   count = Int(input.le16())
+  prove every body: Body {
+    if body.has_strays_next(bytes, old readings) {
+      count == body.strays(readings.size).size
+        and count == body.gaps(readings.size).size
+        and input.rest.starts_with(
+          column.encoding(body.gaps(readings.size)) + plain.encoding(body.strays(readings.size))
+        )
+    }
+  }
+
   if count > readings.size { fail Malformed {} }
 
   var gaps = List.filled(count, 0), strays = List.filled(count, u64(0)), at = 0
   column.read(edit input, edit gaps)
   plain.read(edit input, edit strays)
+  prove every body: Body {
+    if body.has_strays_next(bytes, old readings) {
+      gaps == body.gaps(readings.size)
+        and strays == body.strays(readings.size)
+        and bytes == body.strays_encoding() + input.rest
+    }
+  }
+
   for i, gap in gaps {
+    invariant 0 <= at <= readings.size
+    invariant every body: Body {
+      if body.has_strays_next(bytes, old readings) {
+        body.is_after_strays(at, i) and body.is_restored(readings, at)
+      }
+    }
+
+    prove every body: Body {
+      if body.has_strays_next(bytes, old readings) { body.is_next_stray(at, i, gap, strays[i]) }
+    } by {
+      finds_next_stray(body, at, i, readings.size)
+    }
+
     if gap < 0 or gap >= readings.size - at { fail Malformed {} }
     readings[at + gap] = strays[i]
     at += gap + 1
   }
+
+  prove every body: Body {
+    if body.has_strays_next(bytes, old readings) { readings == body.readings }
+  } by {
+    finds_next_stray(body, at, count, readings.size)
+  }
+}
+
+// ## The format
+
+// Some readings, and the steps that they're coded on.
+pub spec data Body { readings: List<u64>, steps: Grid }
+
+pub spec fn Body.encoding(self) -> List<u8> {
+  column.encoding(@changes()) + column.encoding(@corrections()) + @strays_encoding()
+}
+
+// Whether this body comes next, for a reader that has this calibration and expects this many
+// readings.
+pub spec fn Body.is_next(self, bytes: [u8], calibration: Calibration, size: Int) -> Bool {
+  bytes.starts_with(@encoding())
+    and identical(calibration, @steps.calibration)
+    and size == @readings.size
+    and size <= u16.max_value()
+}
+
+spec fn Body.strays_encoding(self) -> List<u8> {
+  (gaps, strays) = (@gaps(@readings.size), @strays(@readings.size))
+  [u8.wrap(strays.size), u8.wrap(strays.size / 256)]
+    + column.encoding(gaps)
+    + plain.encoding(strays)
+}
+
+spec fn Body.changes(self) -> List<Int> {
+  opaque
+
+  claim result.size == @readings.size, every i in 0..result.size { result[i] == @change(i) }
+
+  range_list(0, @readings.size).map(i => @change(i))
+}
+
+spec fn Body.corrections(self) -> List<Int> {
+  opaque
+
+  claim result.size == @readings.size, every i in 0..result.size { result[i] == @correction(i) }
+
+  range_list(0, @readings.size).map(i => @correction(i))
+}
+
+spec fn Body.change(self, i: Int) -> Int {
+  opaque
+
+  claim Int.min_value() <= result <= Int.max_value()
+
+  if @is_stray(i) { 0 } else { @count(i) -% @count_before(i) }
+}
+
+spec fn Body.correction(self, i: Int) -> Int {
+  opaque
+
+  claim Int.min_value() <= result <= Int.max_value()
+
+  if @is_stray(i) { 0 } else { @error(i) -% @error_before(i, slot(@count(i))) }
+}
+
+spec fn Body.bits(self, i: Int) -> u64 { @readings.get(i) else 0 }
+
+spec fn Body.count(self, i: Int) -> Int { @steps.count_or_stray(@bits(i)) }
+
+spec fn Body.is_stray(self, i: Int) -> Bool { @count(i) == grid.stray }
+
+spec fn Body.error(self, i: Int) -> Int {
+  plain.difference(@bits(i), @steps.calibration.bits_at(@count(i)))
+}
+
+// The last count before `end` that isn't a stray's.
+spec fn Body.count_before(self, end: Int) -> Int {
+  claim Int.min_value() <= result <= Int.max_value()
+
+  if end <= 0 { return 0 }
+  if @is_stray(end - 1) { @count_before(end - 1) } else { @count(end - 1) }
+}
+
+// The last error before `end` whose count has this slot.
+spec fn Body.error_before(self, end: Int, at: Int) -> Int {
+  claim Int.min_value() <= result <= Int.max_value()
+
+  if end <= 0 { return 0 }
+  last = end - 1
+  if @is_stray(last) or slot(@count(last)) != at { @error_before(last, at) } else { @error(last) }
+}
+
+// The strays before `end`.
+spec fn Body.strays(self, end: Int) -> List<u64> {
+  claim result.size <= max(end, 0)
+
+  if end <= 0 { return [] }
+  if @is_stray(end - 1) { @strays(end - 1) + [@bits(end - 1)] } else { @strays(end - 1) }
+}
+
+spec fn Body.gaps(self, end: Int) -> List<Int> {
+  claim result.size == @strays(end).size, every gap in result { 0 <= gap < end }
+
+  if end <= 0 { return [] }
+  last = end - 1
+  if @is_stray(last) { @gaps(last) + [last - @after_stray(last)] } else { @gaps(last) }
+}
+
+// The position that follows the last stray before `end`.
+spec fn Body.after_stray(self, end: Int) -> Int {
+  claim 0 <= result <= max(end, 0)
+
+  if end <= 0 { 0 } else if @is_stray(end - 1) { end } else { @after_stray(end - 1) }
 }
