@@ -9,6 +9,11 @@ pub data Calibration {
   is_single: Bool = false,
 }
 
+// Whether the format allows this calibration.
+pub fn Calibration.is_valid(self) -> Bool {
+  @scale.is_finite() and @scale > 0.0 and @offset.is_finite()
+}
+
 // The format depends on these exact roundings, so the multiply and the add mustn't be fused.
 pub inline fn Calibration.bits_at(self, count: Int) -> u64 {
   reading = F64(count) * @scale + @offset
