@@ -2,7 +2,8 @@
 
 import ./grid { Grid }
 import ./planner
-import ./segment { Kind }
+import ./segment { Coded, Kind }
+import ./series { Series }
 import ./watch { Watch }
 
 // `recorded` is the last grid in the log, and `tracked` is the one that the instrument is believed
@@ -11,9 +12,19 @@ import ./watch { Watch }
 type Encoder { recorded: Grid? = none, tracked: Grid? = none }
 
 pub fn write_segments(readings: [u64], edit out: List<u8>) {
+  claim any written: Series {
+    out == old out + written.encoding() and written.stores(readings)
+  }
+
+  spec var written = Series {}
   var encoder = Encoder {}, watcher = Watch.new(readings), first_bytes = Map<Size, Size>()
   var start = 0
   while start < readings.size {
+    invariant start <= readings.size, start == readings.size or start < watcher.limit()
+    invariant watcher.readings.size == readings.size
+    invariant out == old out + written.encoding(), written.stores(readings[..start])
+    invariant identical(encoder.recorded, written.in_force())
+    invariant every _, at in first_bytes { written.index_at(at - old out.size) is not none }
     decreases readings.size - start
 
     window = readings[start..watcher.limit()].first_items(segment.max_size)
@@ -23,6 +34,10 @@ pub fn write_segments(readings: [u64], edit out: List<u8>) {
 
     first_bytes[start] = out.size
     kind = encoder.write(readings[start..end], plan.steps, edit out)
+    spec coded = Coded.of(readings[start..end], kind, written.in_force(), plan.steps)
+    proof series.one_more(written, coded)
+    spec written = written.then(coded)
+
     if plan.steps is some(found) and encoder.is_convincing(found, kind) {
       if encoder.tracked is some(earlier) { watcher.compare_steps(start, earlier, found) }
       encoder.track(found, kind)
@@ -35,13 +50,27 @@ pub fn write_segments(readings: [u64], edit out: List<u8>) {
 
   // This comes last, since a curve may only show after its steps have first changed.
   for change in watcher.recalibrations() {
-    segment.mark_recalibration(edit out[first_bytes[change]..])
+    invariant out == old out + written.encoding(), written.stores(readings)
+    invariant every _, at in first_bytes { written.index_at(at - old out.size) is not none }
+
+    first_byte = first_bytes[change]
+    proof series.marking(written, first_byte - old out.size)
+    spec written = written.marked_at(first_byte - old out.size)
+    segment.mark_recalibration(edit out[first_byte..])
   }
 }
 
 // `steps` is the grid that the planner found these readings to be on.
 fn Encoder.write(edit self, readings: [u64], steps: Grid?, edit out: List<u8>) -> Kind {
   require readings.size <= segment.max_size
+
+  spec coded = Coded.of(readings, result, old @recorded, steps)
+  claim out == old out + coded.encoding(), coded.can_follow((old @recorded)?.calibration)
+  claim coded.beats_plain(), coded.pays_for_calibration(old @recorded)
+  claim identical(
+    @recorded,
+    if coded.coding is :new_steps(new) { some(new) } else { old @recorded },
+  )
 
   proposed = if steps == @recorded { none } else { steps }
   (kind, bytes) = segment.smallest(readings, @recorded, proposed)

@@ -293,3 +293,9 @@ pub spec fn marked(bytes: [u8]) -> List<u8> {
 
   [bytes[0] | recalibration_flag] + bytes[1..]
 }
+
+pub proof fn marking(coded: Coded) {
+  claim Coded { ..coded, is_recalibration: true }.encoding() == marked(coded.encoding())
+
+  prove Coded { ..coded, is_recalibration: true }.after_header() == coded.after_header()
+}

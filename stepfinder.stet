@@ -11,6 +11,7 @@ import ./column
 import ./encoder
 import ./grid
 import ./segment
+import ./series { Series }
 
 const signature = "HSF1"
 const checksum_size = 4
@@ -50,6 +51,10 @@ DecodeError is Shown {
 // Compresses readings that are given as the bit patterns of 64-bit floats. Every pattern is kept,
 // including a fault code in a NaN's payload.
 pub fn encode(readings: [u64]) -> List<u8> {
+  // Each segment beats its plain fallback if it uses steps, and pays for any calibration that it
+  // records, as compared with the one that the decoder has in force.
+  claim any written: Series { result == log_of(written) and written.stores(readings) }
+
   var out = copy signature.bytes
   leb128.put(edit out, u64(readings.size))
   encoder.write_segments(readings, edit out)
@@ -136,4 +141,11 @@ fn Reader.next(edit self, edit readings: List<u64>) -> Segment? fails DecodeErro
     calibration: if header.kind == :plain { none } else { @calibration },
     is_recalibration: header.is_recalibration,
   }
+}
+
+// ## The format
+
+spec fn log_of(written: Series) -> List<u8> {
+  bytes = signature.bytes + leb128.encoding(written.readings().size) + written.encoding()
+  bytes + crc.crc32c_of(0, bytes).le_bytes()
 }

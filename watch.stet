@@ -36,7 +36,7 @@ const min_skip = 32
 const max_skip = segment.max_size
 
 pub type Watch {
-  readings: [u64],
+  pub readonly readings: [u64],
   // Where the steps have changed so far, in order.
   changes: List<Size> = [],
   // A change that `look_ahead` has found, and that the encoder has yet to reach.
