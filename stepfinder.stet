@@ -3,6 +3,8 @@
 
 pub module
 
+part proofs/stepfinder
+
 import crc
 import cursor { Cursor }
 import leb128
@@ -69,11 +71,29 @@ pub fn decode(log: [u8], max_readings: Size = system.default_decode_limit) -> Li
   claim never panics
   claim terminates
   claim if succeeds { result.size <= max_readings and result.size <= 64 * log.size }
+  claim every written: Series {
+    if is_log_of(log, written) and written.readings().size <= max_readings {
+      succeeds and result == written.readings()
+    }
+  }
 
   var reader = Reader.open(log), readings = List<u64>()
   if reader.count > max_readings { fail :too_many_readings(reader.count) }
   readings.reserve(reader.count)
-  while reader.next(edit readings) is not none { decreases reader.count - reader.done }
+  spec var index = 0
+  while reader.next(edit readings) is not none {
+    invariant 0 <= index <= reader.done <= reader.count, readings.size == reader.done
+    invariant every written: Series {
+      if is_log_of(log, written) {
+        reader.is_at(written, index) and readings == written.first(index).readings()
+      }
+    }
+
+    decreases reader.count - reader.done
+
+    spec index += 1
+  }
+
   readings
 }
 
@@ -81,9 +101,20 @@ pub fn decode(log: [u8], max_readings: Size = system.default_decode_limit) -> Li
 pub fn segments(log: [u8]) -> List<Segment> fails DecodeError {
   claim never panics
   claim terminates
+  claim every written: Series {
+    if is_log_of(log, written) {
+      succeeds and result.size == written.size() and describes(result, written)
+    }
+  }
 
   var reader = Reader.open(log), found = List<Segment>(), scratch = List<u64>()
   while reader.next(edit scratch) is some(each) {
+    invariant every written: Series {
+      if is_log_of(log, written) {
+        reader.is_at(written, found.size) and describes(found, written)
+      }
+    }
+
     decreases reader.count - reader.done
 
     found.push(each)
@@ -111,6 +142,12 @@ pub fn decode_floats(log: [u8], max_readings: Size = system.default_decode_limit
 type Reader { input: Cursor, count: Size, done: Size = 0, calibration: Calibration? = none }
 
 fn Reader.open(log: [u8]) -> Reader fails DecodeError {
+  claim every written: Series {
+    if is_log_of(log, written) { succeeds and result.is_at(written, 0) }
+  } by {
+    parts_of_log(written)
+  }
+
   if not log.starts_with(signature) { fail :unknown_format }
   end = log.size - checksum_size
   if end < signature.size or log.load_le32(end) != crc.crc32c(0, log[..end]) { fail :bad_checksum }
@@ -125,6 +162,25 @@ fn Reader.open(log: [u8]) -> Reader fails DecodeError {
 
 // Appends the next segment's readings and describes it, or returns none after the last.
 fn Reader.next(edit self, edit readings: List<u64>) -> Segment? fails DecodeError {
+  claim if succeeds { readings.size - old readings.size == @done - old @done }
+  claim if succeeds and result is not none { old @done < @done <= @count }
+  claim every written: Series, index: Int {
+    if (old self).is_at(written, index) {
+      succeeds and match result {
+        none => index == written.size() and readings == old readings
+        some(found) => @is_at(written, index + 1)
+          and found.describes(written, index)
+          and readings == old readings + written.segments[index].readings
+      }
+    }
+  }
+
+  prove every written: Series, index: Int {
+    if @is_at(written, index) and index < written.size() { @is_before(written, index) }
+  } by {
+    series.splits_at(written, index)
+  }
+
   if @done == @count and @input.is_at_end() { return none }
 
   (start, bytes_before) = (@done, @input.remaining())
@@ -146,6 +202,30 @@ fn Reader.next(edit self, edit readings: List<u64>) -> Segment? fails DecodeErro
 // ## The format
 
 spec fn log_of(written: Series) -> List<u8> {
+  opaque
   bytes = signature.bytes + leb128.encoding(written.readings().size) + written.encoding()
   bytes + crc.crc32c_of(0, bytes).le_bytes()
+}
+
+spec fn is_log_of(log: [u8], written: Series) -> Bool {
+  log == log_of(written) and written.is_readable()
+}
+
+// Whether these are the first of the segments that were written.
+spec fn describes(found: [Segment], written: Series) -> Bool {
+  found.size <= written.size() and every i, each in found { each.describes(written, i) }
+}
+
+spec fn Segment.describes(self, written: Series, index: Int) -> Bool {
+  require 0 <= index < written.size()
+
+  coded = written.segments[index]
+  @start == written.first(index).readings().size
+    and @size == coded.readings.size
+    and @byte_count == coded.encoding().size
+    and @is_recalibration == coded.is_recalibration
+    and match coded.coding {
+      :plain => @calibration is none
+      :same_steps(steps) | :new_steps(steps) => identical(@calibration, some(steps.calibration))
+    }
 }

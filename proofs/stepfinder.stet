@@ -1,0 +1,44 @@
+// Why the decoder finds the segments that were written.
+
+part of stepfinder
+
+// Whether the reader has read just the segments before this one.
+spec fn Reader.is_at(self, written: Series, index: Int) -> Bool {
+  written.is_readable()
+    and 0 <= index <= written.size()
+    and @input.rest == written.rest(index).encoding()
+    and @count == written.readings().size
+    and @done == written.first(index).readings().size
+    and identical(@calibration, written.first(index).in_force()?.calibration)
+}
+
+// What `Reader.next` needs, to get from one `is_at` to the next.
+spec fn Reader.is_before(self, written: Series, index: Int) -> Bool {
+  require 0 <= index < written.size()
+
+  (coded, done) = (written.segments[index], written.first(index + 1))
+  coded.is_next(@input.rest, @calibration)
+    and @input.rest == coded.encoding() + written.rest(index + 1).encoding()
+    and @done + coded.readings.size == done.readings().size
+    and done.readings().size <= @count
+    and identical(coded.calibration_after(@calibration), done.in_force()?.calibration)
+}
+
+// What `Reader.open` finds at each place.
+proof fn parts_of_log(written: Series) {
+  spec (log, count) = (log_of(written), written.readings().size)
+  spec end = log.size - checksum_size
+
+  require log.size <= 1 << 48
+
+  claim end >= 4, log.starts_with(signature), log.load_le32(end) == crc.crc32c_of(0, log[..end])
+  claim leb128.first(log[4..end]) == count,
+    leb128.end(log[4..end], 0) == leb128.encoding(count).size
+  claim log[4..end] == leb128.encoding(count) + written.encoding()
+  claim count <= 64 * written.encoding().size
+
+  unfold log_of(written)
+  series.has_room_for_readings(written)
+  prove log[..end] == signature.bytes + leb128.encoding(count) + written.encoding()
+  leb128.reads_back(log[4..end], u64(count))
+}
