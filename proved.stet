@@ -1,5 +1,6 @@
 // The rules that take more than one public call to state. Each is proved for every input.
 
+import crc
 import ./segment
 import ./stepfinder { decode, decode_floats, encode, encode_floats, segments }
 
@@ -10,4 +11,46 @@ pub proof fn readings_come_back(readings: [u64]) {
 
 pub proof fn floats_come_back(readings: [F64]) {
   claim if encode_floats(readings) returns log { identical(decode_floats(log), readings) }
+}
+
+// A segment that's listed with steps is smaller than its plain fallback, and any other is that
+// size.
+pub proof fn steps_beat_plain(readings: [u64]) {
+  claim if encode(readings) returns log {
+    every each in segments(log) {
+      each.start + each.size <= readings.size and {
+        fallback = segment.size_as(readings[each.start..each.start + each.size], :plain)
+        if each.calibration is none {
+          each.byte_count == fallback
+        } else {
+          each.byte_count < fallback
+        }
+      }
+    }
+  }
+}
+
+// However the readings defeat the search for steps, a segment is hardly larger than they are raw.
+pub proof fn segments_hardly_grow(readings: [u64]) {
+  claim if encode(readings) returns log {
+    every each in segments(log) { each.byte_count <= 8 * each.size + each.size / 64 + 5 }
+  }
+}
+
+// Two logs that differ in just one byte are never both accepted, so such damage is always refused.
+pub proof fn a_changed_byte_is_refused(log: [u8], damaged: [u8], at: Size) {
+  require at < log.size, damaged.size == log.size
+  require every i in 0..log.size { (damaged[i] != log[i]) == (i == at) }
+
+  claim if decode(log) succeeds { decode(damaged) fails and segments(damaged) fails }
+
+  end = log.size - 4
+  if at < end {
+    prove damaged[..end] == log[..end].with_item_at(at, damaged[at])
+    crc.crc32c_shows_change(0, log[..end], at, damaged[at])
+  } else if end >= 0 {
+    prove damaged[..end] == log[..end]
+  }
+
+  prove not (stepfinder.is_sealed(log) and stepfinder.is_sealed(damaged))
 }

@@ -71,6 +71,7 @@ pub fn decode(log: [u8], max_readings: Size = system.default_decode_limit) -> Li
   claim never panics
   claim terminates
   claim if succeeds { result.size <= max_readings and result.size <= 64 * log.size }
+  claim if succeeds { is_sealed(log) }
   claim every written: Series {
     if is_log_of(log, written) and written.readings().size <= max_readings {
       succeeds and result == written.readings()
@@ -101,6 +102,7 @@ pub fn decode(log: [u8], max_readings: Size = system.default_decode_limit) -> Li
 pub fn segments(log: [u8]) -> List<Segment> fails DecodeError {
   claim never panics
   claim terminates
+  claim if succeeds { is_sealed(log) }
   claim every written: Series {
     if is_log_of(log, written) {
       succeeds and result.size == written.size() and describes(result, written)
@@ -200,6 +202,12 @@ fn Reader.next(edit self, edit readings: List<u64>) -> Segment? fails DecodeErro
 }
 
 // ## The format
+
+// Whether the log ends with the checksum of its other bytes.
+internal spec fn is_sealed(log: [u8]) -> Bool {
+  end = log.size - checksum_size
+  end >= 0 and log.load_le32(end) == crc.crc32c_of(0, log[..end])
+}
 
 spec fn log_of(written: Series) -> List<u8> {
   opaque
