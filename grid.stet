@@ -33,7 +33,10 @@ pub data Grid {
   rounding: Rounding? = none,
 }
 
-pub type Rounding = decimals(Int) | single
+// No float has a digit that's further than this from its point, on either side.
+pub type Decimals = Int where -400 <= it <= 400
+
+pub type Rounding = decimals(Decimals) | single
 
 // A reading, and the count that it's taken to have.
 pub data Point { count: F64, value: F64 }
@@ -51,7 +54,9 @@ pub const max_tolerance_in_steps = 0.125
 const safety_margin = 4.0
 
 // Beyond this, a count and its neighbors may not be exact as floats.
-const max_count = 1e15
+const max_count = 1_000_000_000_000_000
+
+pub type Count = Int where -max_count <= it <= max_count
 
 // Returns the count that's nearest to a reading. It's a float, as it may be huge or a NaN.
 pub inline fn Grid.nearest_count(self, reading: F64) -> F64 { @aligned_count(reading) - alignment }
@@ -65,16 +70,16 @@ pub inline fn Grid.uncertainty(self, count: F64) -> F64 {
 // Whether a reading is close enough to this count's step to be on it.
 pub inline fn Grid.is_near(self, reading: F64, count: F64) -> Bool {
   miss = @miss(reading, count)
-  (count.abs() <= max_count)
+  (count.abs() <= F64(max_count))
     & (miss <= @uncertainty(count))
     & (miss <= max_tolerance_in_steps * @calibration.scale)
 }
 
 // Returns a reading's count, or none if it's a stray: a fault marker, or a value off the steps.
-pub fn Grid.count_of(self, bits: u64) -> Int? {
+pub fn Grid.count_of(self, bits: u64) -> Count? {
   reading = F64.from_bits(bits)
   count = @nearest_count(reading)
-  if @is_near(reading, count) { count.to_int() } else { none }
+  if @is_near(reading, count) { count.to_int(-max_count, max_count) } else { none }
 }
 
 // Whether going from `earlier` to this grid means that the instrument changed. It doesn't if these
@@ -97,12 +102,12 @@ pub fn Grid.is_recalibration_of(self, earlier: Grid) -> Bool {
 }
 
 // How many decimals the readings were rounded to, if that blurs these steps.
-pub fn Grid.decimals(self) -> Int? {
+pub fn Grid.decimals(self) -> Decimals? {
   if @rounding is some(:decimals(count)) { count } else { none }
 }
 
 // Whether these steps are large enough to be measured in readings with this many decimals.
-pub fn Grid.shows_in(self, decimals: Int) -> Bool {
+pub fn Grid.shows_in(self, decimals: Decimals) -> Bool {
   @calibration.scale >= min_step_in_places * F64.from_decimal(1, -decimals)
 }
 

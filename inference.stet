@@ -4,7 +4,7 @@
 // give or take rounding. The rest of a sample then votes on it, so strays can't spoil the answer.
 // Nothing here affects whether readings come back exactly, only how small they get.
 
-import ./grid { Calibration, Grid, Rounding }
+import ./grid { Calibration, Decimals, Grid, Rounding }
 
 const max_sample_size = 64
 
@@ -34,8 +34,12 @@ const usual_rounding = 1.0 / F64(1 << 42)
 const least_rounding = 1.0 / F64(1 << 50)
 const single_rounding = 1.0 / F64(1 << 22)
 
+pub type Finite = F64 where it.is_finite()
+
+type Weight = Int where 1 <= it <= max_sample_size
+
 // A value in the sample, and how many times it's there.
-type Level { value: F64, weight: Int }
+type Level { value: Finite, weight: Weight }
 
 // A length, and how wrong it may be.
 type Gap { size: F64, error: F64 }
@@ -45,6 +49,9 @@ type Candidate { grid: Grid, bits: F64 }
 
 // Returns the grid that over two thirds of the first readings are on, if there is one.
 pub fn infer(readings: [u64]) -> Grid? {
+  claim never panics except [decimal_exponent]
+  claim terminates
+
   in_order = first_changes(readings)
   if in_order.size < min_sample_size { return none }
   sample = in_order.sorted_by(value => value)
@@ -98,9 +105,10 @@ fn rounding_of(levels: [Level], steps: Grid, looks_exact: Bool) -> Rounding? {
   if on_steps.all(level => F64(F32(level.value)) == level.value) { :single } else { none }
 }
 
-// The power of ten of a value's last digit.
-fn decimal_exponent(value: F64) -> Int {
-  (value.decimal_digits() else panic("the sample is finite")).1
+// The power of ten of a value's last digit. std documents that every finite float has digits, but
+// doesn't claim it, so this is the one panic that the proofs can't rule out.
+fn decimal_exponent(value: Finite) -> Decimals {
+  (value.decimal_digits() else panic("a finite float has digits")).1
 }
 
 // A scale that was measured over a few steps needs large corrections far from them. If these
@@ -129,7 +137,7 @@ pub fn sharpen(steps: Grid, readings: [u64]) -> Grid {
 }
 
 // Returns how often a change of count has another size than the change before.
-fn count_variations(values: [F64], steps: Grid) -> Int {
+fn count_variations(values: [Finite], steps: Grid) -> Int {
   counts = values.filter_map(value => steps.count_of(value.bits()))
   var variations = 0
   for i in 2..counts.size {
@@ -141,8 +149,10 @@ fn count_variations(values: [F64], steps: Grid) -> Int {
 
 // Returns the first finite readings, leaving out each that only repeats the one before, give or
 // take rounding.
-pub fn first_changes(readings: [u64]) -> List<F64> {
-  var sample = List<F64>()
+pub fn first_changes(readings: [u64]) -> List<Finite> {
+  claim result.size <= max_sample_size, result.size <= readings.size
+
+  var sample = List<Finite>()
   for i, bits in readings {
     if i > 0 and bits == readings[i - 1] { continue }
     value = F64.from_bits(bits)
@@ -166,9 +176,15 @@ pub fn sample_of(window: [u64], size: Size) -> List<F64> {
   picks.map(bits => F64.from_bits(bits)).filter(value => value.is_finite())
 }
 
-fn to_levels(sorted: [F64], noise: F64) -> List<Level> {
+fn to_levels(sorted: [Finite], noise: F64) -> List<Level> {
+  require sorted.size <= max_sample_size
+
+  claim result.size <= sorted.size, result.is_empty() == sorted.is_empty()
+
   var levels = List<Level>()
-  for value in sorted {
+  for i, value in sorted {
+    invariant every level in levels { level.weight <= i }
+
     if levels.last() is some(last) and value - last.value <= 2.0 * noise {
       levels[levels.size - 1].weight += 1
     } else {
@@ -183,11 +199,13 @@ fn to_levels(sorted: [F64], noise: F64) -> List<Level> {
 // may have moved one. Some end in more zeros by chance, and strays in none, so it takes a low one
 // of several.
 fn last_place(levels: [Level]) -> F64 {
+  require not levels.is_empty()
+
   places = List.filled_by(7, i => last_place_of(levels[levels.size * (i + 1) / 8].value))
   places.sorted_by(place => place)[2]
 }
 
-pub fn last_place_of(value: F64) -> F64 {
+pub fn last_place_of(value: Finite) -> F64 {
   (_, binary_exponent) = value.frexp()
   zeros = min(value.bits().trailing_zeros(), 52)
   max(F64.from_decimal(5, decimal_exponent(value) - 1), (1.0).ldexp(binary_exponent - 53 + zeros))
@@ -256,7 +274,7 @@ fn common_step(a: Gap, b: Gap) -> Gap? {
 
 // Visits the levels from the offset outward, and measures the scale again at each one that's on a
 // step, so that it's precise enough for the next. Returns none if a third or more are strays.
-fn vote(proposed: Grid, levels: [Level], total: Int) -> Candidate? {
+fn vote(proposed: Grid, levels: [Level], total: Size) -> Candidate? {
   offset = proposed.calibration.offset
   var fitted = proposed, strays = 0, lowest = 0.0, highest = 0.0
   var above = levels.partition_point(level => level.value <= offset), below = above - 2

@@ -7,7 +7,7 @@ fn recovers(instrument: Instrument, counts: [Int], fault_share: F64 = 0.0) -> Bo
   first = found.count_of(readings[0]) else return false
   (found.calibration.scale / instrument.scale).is_near(1.0, 1e-3)
     and readings.map(bits => found.count_of(bits))
-      == counts.map(count => some(count - counts[0] + first))
+      == counts.map(count => some(grid.Count(count - counts[0] + first)))
 }
 
 test "the counts are recovered, whatever the formula, the noise and the faults" {

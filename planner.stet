@@ -1,7 +1,7 @@
 // Decides where each segment ends, and which steps to propose for it. It only proposes:
 // `segment.smallest` decides whether they pay.
 
-import ./grid { Grid }
+import ./grid { Count, Grid }
 import ./inference
 
 // A stray adds this to a debt, and a reading on a step pays off 1, so steps last for as long as
@@ -26,6 +26,8 @@ pub data Plan { size: Size, steps: Grid? = none }
 pub fn next(window: [u64], current: Grid?) -> Plan {
   require not window.is_empty()
 
+  claim never panics except [inference.decimal_exponent]
+  claim terminates
   claim 0 < result.size <= window.size
 
   steps = current else return search(window, current)
@@ -86,7 +88,7 @@ fn segment_size(window: [u64], steps: Grid) -> Size {
 fn start_of_coarser_steps(readings: [u64], steps: Grid) -> Size? {
   claim if result is some(start) { 0 < start < readings.size }
 
-  var divisor = 0, variations = 0, later_change = 0, later: (Size, Int)? = none
+  var divisor = 0, variations = 0, later_change = 0, later: (Size, Count)? = none
   for i, bits in reverse readings {
     invariant if later is some((later_at, _)) { i <= later_at < readings.size }
 

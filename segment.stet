@@ -23,6 +23,9 @@ pub data Header { kind: Kind, size: ReadingCount, is_recalibration: Bool }
 pub fn smallest(readings: [u64], recorded: Grid?, proposed: Grid?) -> (Kind, List<u8>) {
   require readings.size <= max_size
 
+  claim never panics
+  claim terminates
+
   spec chosen = Coded.of(readings, result.0, recorded, proposed)
 
   // The bytes are those of the kind that's named, and the decoder has what it needs to read them.
