@@ -5,7 +5,7 @@
 // along a run of levels, whereas a recalibration is a break or a corner at one place.
 
 import ./grid { Grid, Point }
-import ./inference
+import ./inference { Finite }
 import ./segment
 
 // A curve is looked for around this many changes at most, however long the log is.
@@ -21,6 +21,9 @@ const sample_size = 256
 // Rounding errors don't bend this many levels by chance.
 const many_levels = 48
 
+// The most parts that an arc is cut into, to compare their bends.
+const max_parts = 4
+
 // `climb` measures the step over this many levels, and stops at this many strays in a row.
 const levels_per_measure = 8
 const max_strays_in_row = 5
@@ -28,6 +31,11 @@ const max_strays_in_row = 5
 // Whether the readings show a curve. `changes` are the positions where their steps changed, in
 // order.
 pub fn shows_near(readings: [u64], changes: [Size]) -> Bool {
+  proved require are_positions(changes, readings.size)
+
+  claim never panics except [inference.decimal_exponent]
+  claim terminates
+
   places = min(changes.size, max_places)
   for place in 0..places {
     i = (2 * place + 1) * changes.size / (2 * places)
@@ -38,9 +46,19 @@ pub fn shows_near(readings: [u64], changes: [Size]) -> Bool {
   false
 }
 
+// Whether these are in order, and none is after `end`.
+pub spec fn are_positions(changes: [Size], end: Int) -> Bool {
+  every i, change in changes { change <= end and (i == 0 or changes[i - 1] <= change) }
+}
+
 // Looks in ever longer windows before `at`, after it and across it. Those on one side stop at the
 // `previous` or the `next` change.
 pub fn shows_around(readings: [u64], previous: Size, at: Size, next: Size) -> Bool {
+  require previous <= at <= next, at <= readings.size
+
+  claim never panics except [inference.decimal_exponent]
+  claim terminates
+
   earlier = inference.infer(readings[..at].last_items(segment.max_size).reversed())
   later = inference.infer(readings[at..].first_items(segment.max_size))
   var size = first_window, last_size = 0
@@ -63,6 +81,10 @@ pub fn shows_around(readings: [u64], previous: Size, at: Size, next: Size) -> Bo
 
 // Returns a run of the window's levels, lowest first, with their counts. `steps` fit some of them.
 fn ladder(window: [u64], steps: Grid?) -> List<Point> {
+  require if steps is some(found) { found.calibration.offset.is_finite() }
+
+  claim are_finite(result)
+
   sample = inference.sample_of(window, sample_size).sorted_by(value => value)
   levels = sample.chunks_by(value => value)
   repeated = levels.filter(level => level.size > 1).map(level => level[0])
@@ -78,8 +100,12 @@ fn ladder(window: [u64], steps: Grid?) -> List<Point> {
   ladder_from(levels.map(level => level[0]), calibration.offset, calibration.scale)
 }
 
+spec fn are_finite(points: [Point]) -> Bool {
+  every point in points { point.value.is_finite() }
+}
+
 // Takes the step from the smaller gaps in the middle of these sorted levels.
-fn ladder_of_neighbors(levels: [F64]) -> List<Point> {
+fn ladder_of_neighbors(levels: [Finite]) -> List<Point> {
   if levels.size < 2 { return [] }
   middle = levels.size / 2
   near = levels[max(middle - levels_per_measure / 2, 0)..].first_items(levels_per_measure + 1)
@@ -88,14 +114,18 @@ fn ladder_of_neighbors(levels: [F64]) -> List<Point> {
 }
 
 // `levels` are sorted, and the steps have this `scale` at the level `start`.
-fn ladder_from(levels: [F64], start: F64, scale: F64) -> List<Point> {
+fn ladder_from(levels: [Finite], start: Finite, scale: F64) -> List<Point> {
+  claim are_finite(result)
+
   below = climb(levels.filter(value => value < start).reversed(), start, scale)
   below[1..].reversed() + climb(levels.filter(value => value > start), start, scale)
 }
 
 // Gives counts to `start` and the levels that lead away from it, letting the step change slowly.
 // Strays are left out.
-fn climb(levels: [F64], start: F64, first_scale: F64) -> List<Point> {
+fn climb(levels: [Finite], start: Finite, first_scale: F64) -> List<Point> {
+  claim not result.is_empty(), are_finite(result)
+
   var points: List<Point> = [Point { count: 0.0, value: start }]
   var scale = first_scale, strays_in_row = 0
   for value in levels {
@@ -124,7 +154,7 @@ fn is_faint_arc(points: [Point]) -> Bool { parts_bend_alike(points, 2, 1.4) }
 // since an S-shaped curve bends one way at each.
 fn has_clear_arc(points: [Point]) -> Bool {
   [points, part(points, 0, 3), part(points, 2, 3)].any(arc => {
-    (parts_bend_alike(arc, 4, 2.0) or (arc.size >= many_levels and is_faint_arc(arc)))
+    (parts_bend_alike(arc, max_parts, 2.0) or (arc.size >= many_levels and is_faint_arc(arc)))
       and not has_wide_gap(arc)
       and every i in 0..2 { steady_bend(part(arc, i, 2)) is not none }
   })
@@ -132,6 +162,10 @@ fn has_clear_arc(points: [Point]) -> Bool {
 
 // Whether a quiet signal's few levels have gaps that grow evenly, and by more than rounding can.
 fn is_short_arc(points: [Point]) -> Bool {
+  proved require are_finite(points)
+
+  claim never panics except [inference.decimal_exponent]
+
   if points.size < 4 or span(points) >= F64(points.size) { return false }
   all = List.filled_by(points.size - 2, i => bend(points[i], points[i + 1], points[i + 2]))
   all.all(each => (each / all[0]).is_near(1.0, 0.25))
@@ -147,6 +181,8 @@ fn has_wide_gap(points: [Point]) -> Bool {
 // Whether the points bend steadily, by more than their rounding, and each part's usual bend is
 // within this factor of theirs.
 fn parts_bend_alike(points: [Point], parts: Int, factor: F64) -> Bool {
+  require parts <= max_parts
+
   whole = steady_bend(points) else return false
   height = whole.abs() * (span(points) / 2.0).powi(2)
 
@@ -169,6 +205,8 @@ fn roughness(points: [Point]) -> F64 {
 
 // Neighboring parts share a point.
 fn part(points: [Point], index: Int, parts: Int) -> [Point] {
+  require 0 <= index < parts <= max_parts
+
   if points.is_empty() { return points }
   last = points.size - 1
   points[last * index / parts..last * (index + 1) / parts + 1]

@@ -1,6 +1,7 @@
 // Cuts readings into segments, and follows the instrument's calibration from one to the next.
 
 import ./grid { Grid }
+import ./inference
 import ./planner
 import ./segment { Coded, Kind }
 import ./series { Series }
@@ -12,6 +13,8 @@ import ./watch { Watch }
 type Encoder { recorded: Grid? = none, tracked: Grid? = none }
 
 pub fn write_segments(readings: [u64], edit out: List<u8>) {
+  claim never panics except [inference.decimal_exponent]
+  claim terminates
   claim any written: Series {
     out == old out + written.encoding() and written.stores(readings)
   }
@@ -20,7 +23,8 @@ pub fn write_segments(readings: [u64], edit out: List<u8>) {
   var encoder = Encoder {}, watcher = Watch.new(readings), first_bytes = Map<Size, Size>()
   var start = 0
   while start < readings.size {
-    invariant start <= readings.size, start == readings.size or start < watcher.limit()
+    invariant start <= readings.size, watcher.is_at(start)
+    invariant every change in watcher.changes { change == start or first_bytes.has(change) }
     invariant watcher.readings.size == readings.size
     invariant out == old out + written.encoding(), written.stores(readings[..start])
     invariant identical(encoder.recorded, written.in_force())

@@ -8,6 +8,9 @@ import ./grid { Calibration, Decimals, Grid, Rounding }
 
 const max_sample_size = 64
 
+// With more than this, `pick` would overflow on the longest list that there can be.
+const max_picks = 256
+
 // Any two values fit some grid, and this few changes cost little however they're stored.
 const min_sample_size = 8
 
@@ -45,12 +48,13 @@ type Level { value: Finite, weight: Weight }
 type Gap { size: F64, error: F64 }
 
 // `bits` estimates what the sample would cost on this grid, and is only for comparing.
-type Candidate { grid: Grid, bits: F64 }
+type Candidate { grid: Grid, bits: F64 } where grid.calibration.offset.is_finite()
 
 // Returns the grid that over two thirds of the first readings are on, if there is one.
 pub fn infer(readings: [u64]) -> Grid? {
   claim never panics except [decimal_exponent]
   claim terminates
+  claim if result is some(steps) { steps.calibration.offset.is_finite() }
 
   in_order = first_changes(readings)
   if in_order.size < min_sample_size { return none }
@@ -167,13 +171,23 @@ pub fn first_changes(readings: [u64]) -> List<Finite> {
 
 // Returns the finite values among `size` readings from all over the window. They're unevenly
 // spaced, so as not to keep time with a signal that repeats.
-pub fn sample_of(window: [u64], size: Size) -> List<F64> {
+pub fn sample_of(window: [u64], size: Size) -> List<Finite> {
+  require size <= max_picks
+
   count = min(size, window.size)
-  picks = List.filled_by(
-    count,
-    i => window[(i * count + 29 * i * i % count) * window.size / (count * count)],
-  )
-  picks.map(bits => F64.from_bits(bits)).filter(value => value.is_finite())
+  picks = List.filled_by(count, i => window[pick(i, count, window.size)])
+  picks.filter_map(bits => Finite.of(F64.from_bits(bits)))
+}
+
+// Returns a position in part `i` of a window that's cut into `count` parts.
+fn pick(i: Int, count: Int, window_size: Size) -> Size {
+  require 0 <= i < count <= max_picks, 0 < window_size <= 1 << 48
+
+  claim result < window_size
+
+  share = i * count + 29 * i * i % count
+  prove share < count * count
+  Size(u64(share) * u64(window_size) / u64(count * count))
 }
 
 fn to_levels(sorted: [Finite], noise: F64) -> List<Level> {
@@ -275,10 +289,14 @@ fn common_step(a: Gap, b: Gap) -> Gap? {
 // Visits the levels from the offset outward, and measures the scale again at each one that's on a
 // step, so that it's precise enough for the next. Returns none if a third or more are strays.
 fn vote(proposed: Grid, levels: [Level], total: Size) -> Candidate? {
+  require proposed.calibration.offset.is_finite()
+
   offset = proposed.calibration.offset
   var fitted = proposed, strays = 0, lowest = 0.0, highest = 0.0
   var above = levels.partition_point(level => level.value <= offset), below = above - 2
   while below >= 0 or above < levels.size {
+    invariant identical(fitted.calibration.offset, offset)
+
     goes_up = below < 0
       or (above < levels.size and levels[above].value - offset < offset - levels[below].value)
     level = levels[if goes_up { above } else { below }]

@@ -12,6 +12,7 @@ import system
 import ./column
 import ./encoder
 import ./grid
+import ./inference
 import ./segment
 import ./series { Series }
 
@@ -53,6 +54,9 @@ DecodeError is Shown {
 // Compresses readings that are given as the bit patterns of 64-bit floats. Every pattern is kept,
 // including a fault code in a NaN's payload.
 pub fn encode(readings: [u64]) -> List<u8> {
+  claim never panics except [inference.decimal_exponent]
+  claim terminates
+
   // Each segment beats its plain fallback if it uses steps, and pays for any calibration that it
   // records, as compared with the one that the decoder has in force.
   claim any written: Series { result == log_of(written) and written.stores(readings) }

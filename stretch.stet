@@ -5,7 +5,7 @@
 // closer.
 
 import ./fit { Line }
-import ./grid { Calibration, Grid, Point }
+import ./grid { Calibration, Decimals, Grid, Point }
 import ./inference
 
 // A stretch is followed over this many readings at most.
@@ -27,19 +27,22 @@ const max_miss = 1.5
 pub type Stretch { levels: List<Point>, line: Line, noise: F64 }
 
 // The stretch that these readings end with.
-pub fn Stretch.ending(readings: [u64], decimals: Int) -> Stretch? {
+pub fn Stretch.ending(readings: [u64], decimals: Decimals) -> Stretch? {
   Stretch.starting(readings.last_items(max_size).reversed(), decimals)
 }
 
 // The stretch that these readings start with. There's none unless they're on steps, and have at
 // most this many decimals.
-pub fn Stretch.starting(readings: [u64], decimals: Int) -> Stretch? {
+pub fn Stretch.starting(readings: [u64], decimals: Decimals) -> Stretch? {
+  claim never panics except [inference.decimal_exponent]
+  claim terminates
+
   near = readings.first_items(max_size)
   follow(near, decimals) else follow(near[min(near.size, retry_distance)..], decimals)
 }
 
 // Fits a line to the first readings, and then to twice as many for as long as they keep to it.
-fn follow(readings: [u64], decimals: Int) -> Stretch? {
+fn follow(readings: [u64], decimals: Decimals) -> Stretch? {
   steps = try rough_steps(readings, decimals)
   first = inference.first_changes(readings)
   var points = first.filter_map(value => {
@@ -51,6 +54,9 @@ fn follow(readings: [u64], decimals: Int) -> Stretch? {
 
   var from = first.size
   while from < readings.size {
+    invariant from > 0
+    decreases readings.size - from
+
     sample = inference.sample_of(readings[from..].first_items(from), round_size)
     var more = points + sample.filter_map(value => place(value, line, steps.noise))
     longer = trim(edit more, steps.noise) else break
@@ -64,7 +70,7 @@ fn follow(readings: [u64], decimals: Int) -> Stretch? {
 }
 
 // The readings may seem to have fewer decimals than they do, as on steps of 0.050 or 0.05002.
-fn rough_steps(readings: [u64], decimals: Int) -> Grid? {
+fn rough_steps(readings: [u64], decimals: Decimals) -> Grid? {
   steps = try inference.infer(readings)
   if try steps.decimals() > decimals or not steps.shows_in(decimals) { return none }
   Grid { ..steps, noise: F64.from_decimal(5, -decimals - 1) }
@@ -72,6 +78,8 @@ fn rough_steps(readings: [u64], decimals: Int) -> Grid? {
 
 // Whether the points are in far clusters, so that the steps between them may have been miscounted.
 fn is_split(points: [Point]) -> Bool {
+  require not points.is_empty()
+
   counts = points.map(point => point.count).sorted_by(count => count)
   widest = max(8.0, (counts[counts.size - 1] - counts[0]) / 2.0)
   any i in 1..counts.size { counts[i] - counts[i - 1] > widest }
@@ -88,6 +96,8 @@ fn place(value: F64, line: Line, noise: F64) -> Point? {
 
 // Drops the strays, worst first, and returns the line through the rest.
 fn trim(edit points: List<Point>, noise: F64) -> Line? {
+  claim points.size <= old points.size, result is none or not points.is_empty()
+
   loop {
     if points.all(point => point.count == points[0].count) { return none }
     (line, size) = (fit.line(points), points.size)

@@ -6,7 +6,7 @@
 // sides.
 
 import ./curve
-import ./grid { Grid }
+import ./grid { Decimals, Grid }
 import ./inference
 import ./planner
 import ./segment
@@ -35,15 +35,17 @@ const max_lag = 320
 const min_skip = 32
 const max_skip = segment.max_size
 
+type Skip = Int where min_skip <= it <= max_skip
+
 pub type Watch {
   pub readonly readings: [u64],
   // Where the steps have changed so far, in order.
-  changes: List<Size> = [],
+  pub readonly changes: List<Size> = [],
   // A change that `look_ahead` has found, and that the encoder has yet to reach.
   ahead: Size? = none,
   // Where `look_ahead` goes on from.
   at: Int = 0,
-  skip: Size = min_skip,
+  skip: Skip = min_skip,
   // How many lines have ended in a bend, and whether a curve has been seen at one.
   bends: Int = 0,
   is_curved: Bool = false,
@@ -52,15 +54,34 @@ pub type Watch {
 // What the lines on the two sides of a moment say.
 type Verdict = straight | bent | changed_at(Size) | unknown
 
+// Whether the watch is ready for a segment that begins at `start`.
+pub spec fn Watch.is_at(self, start: Int) -> Bool {
+  curve.are_positions(@changes, min(start, @readings.size - 1))
+    and (@ahead is none or start < @limit() < @readings.size)
+    // These keep the counts from overflowing.
+    and @at <= @readings.size + max_skip
+    and 0 <= @bends <= max(@at, (@ahead else start) + max_lead)
+}
+
 pub fn Watch.new(readings: [u64]) -> Watch { Watch { readings } }
 
 // Returns the positions to report. A curve's steps change by themselves, so it has none.
 pub fn Watch.recalibrations(self) -> List<Size> {
+  proved require @is_at(@readings.size)
+
+  claim result.is_empty() or result == @changes
+
   if @is_curved or curve.shows_near(@readings, @changes) { [] } else { @changes }
 }
 
 // Takes note that the planner found these steps at `start`, where it had been on `earlier`.
 pub fn Watch.compare_steps(edit self, start: Size, earlier: Grid, found: Grid) {
+  proved require @is_at(start), start < @readings.size
+
+  claim never panics except [inference.decimal_exponent]
+  claim terminates
+  claim @is_at(start), @changes == old @changes or @changes == old @changes + [start]
+
   // A change that's just ahead is this one, and mustn't be reported twice.
   if @is_curved or (@ahead is some(change) and change - start <= max_lead) { return }
 
@@ -76,6 +97,8 @@ pub fn Watch.compare_steps(edit self, start: Size, earlier: Grid, found: Grid) {
 
 // Lines know better than grids, where both grids are blurred by decimals.
 fn Watch.verdict_on(self, start: Size, earlier: Grid, found: Grid) -> Verdict {
+  require (@changes.last() else 0) <= start <= @readings.size
+
   is_same_grid = found.calibration.offset == earlier.calibration.offset
   decimals = max(earlier.decimals() else return :unknown, found.decimals() else return :unknown)
   if is_same_grid or not found.shows_in(decimals) { return :unknown }
@@ -85,8 +108,13 @@ fn Watch.verdict_on(self, start: Size, earlier: Grid, found: Grid) -> Verdict {
 
 // Looks for a change that these steps hide, in the segment that's planned from `start` to `end`.
 pub fn Watch.look_ahead(edit self, start: Size, end: Size, steps: Grid) {
+  proved require @is_at(start), start < end <= @readings.size
+
+  claim never panics except [inference.decimal_exponent]
+  claim terminates
+
   // It never finds a change in what's already written, or leaves the segment empty.
-  claim if old @limit() > start { @limit() > start }
+  claim @is_at(start)
 
   // Steps that are too fine to follow get a few tries, in case the planner missed the real ones.
   decimals = steps.decimals() else return
@@ -95,6 +123,8 @@ pub fn Watch.look_ahead(edit self, start: Size, end: Size, steps: Grid) {
   @at = max(@at, start + max_lead + 1)
   while not @is_curved and @ahead is none and @at <= end + max_lead and @at < @readings.size {
     invariant @ahead is not none or @at > start + max_lead
+    invariant @is_at(start)
+    decreases if @ahead is none { @readings.size + max_skip - @at } else { 0 }
 
     if @stretch_before(@at, decimals) is some(followed) {
       stop = @at + planner.reach(@readings[@at..], followed.grid())
@@ -117,6 +147,8 @@ pub fn Watch.look_ahead(edit self, start: Size, end: Size, steps: Grid) {
 // Following a curve is slow, so it pays to find out early. Looking is slow too, so it's done
 // seldom.
 fn Watch.note_bend(edit self, at: Size) {
+  require (@changes.last() else 0) <= at <= @readings.size, @bends < Int.max_value()
+
   @bends += 1
   if @bends.is_power_of_two() {
     @is_curved = curve.shows_around(@readings, @changes.last() else 0, at, at)
@@ -128,19 +160,29 @@ pub fn Watch.limit(self) -> Size { @ahead else @readings.size }
 
 // Takes note that a segment ends here, and returns whether that's at the change that was ahead.
 pub fn Watch.arrive_at(edit self, end: Size) -> Bool {
+  proved require any start in 0..end { @is_at(start) }, end <= @limit()
+
+  claim @is_at(end), @changes == old @changes or @changes == old @changes + [end]
+
   if @ahead != end { return false }
   @changes.push(end)
   @ahead = none
   true
 }
 
-fn Watch.stretch_before(self, end: Size, decimals: Int) -> Stretch? {
+fn Watch.stretch_before(self, end: Size, decimals: Decimals) -> Stretch? {
+  require (@changes.last() else 0) <= end <= @readings.size
+
   Stretch.ending(@readings[(@changes.last() else 0)..end], decimals)
 }
 
 // Compares the line that the readings were on before `at` with the one that they're on after it.
-fn compare_lines(readings: [u64], before: Stretch, at: Size, decimals: Int) -> Verdict {
-  claim if result is :changed_at(change) { change >= at - max_lead }
+fn compare_lines(readings: [u64], before: Stretch, at: Size, decimals: Decimals) -> Verdict {
+  require at <= readings.size
+
+  claim never panics except [inference.decimal_exponent]
+  claim terminates
+  claim if result is :changed_at(change) { at - max_lead <= change < readings.size }
 
   after = Stretch.starting(readings[after_outage(readings, at)..], decimals) else return :unknown
   scale_change = (after.scale() / before.scale() - 1.0).abs()
@@ -162,12 +204,18 @@ fn compare_lines(readings: [u64], before: Stretch, at: Size, decimals: Int) -> V
 // Whether most of the first values are on these steps. They aren't if the level jumped a little
 // before the change, so that some readings are on neither line.
 fn starts_on(readings: [u64], steps: Grid) -> Bool {
+  claim if result { not readings.is_empty() }
+
   values = inference.first_changes(readings)
   3 * values.count(value => steps.count_of(value.bits()) is not none) > 2 * values.size
 }
 
 // Returns the first position after `at` whose reading is finite and isn't the one at `at`.
 fn after_outage(readings: [u64], at: Size) -> Size {
+  require at <= readings.size
+
+  claim at <= result <= readings.size
+
   rest = readings[at..]
   at + (rest.find_where(bits => bits != rest[0] and F64.from_bits(bits).is_finite()) else rest.size)
 }
@@ -199,6 +247,8 @@ fn may_be_late(earlier: Grid, found: Grid) -> Bool {
 // Returns what share of the values just before `at` are also just after it, or the other way round
 // if that's less.
 fn shared_across(readings: [u64], at: Size) -> F64 {
+  require at <= readings.size
+
   before = inference.first_changes(readings[..at].last_items(segment.max_size).reversed())
   after = inference.first_changes(readings[at..].first_items(segment.max_size))
   if before.is_empty() or after.is_empty() { return 0.0 }
