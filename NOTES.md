@@ -34,6 +34,8 @@
   delays some small changes where a very quiet signal has gone through a 32-bit float.
 - With few decimals, a change may be missed if it's within 100 readings of another one, of a jump in
   the level or of either end of the log.
+- If a step is a binary fraction with more digits than are kept, as 0.1875 is in three decimals, about
+  1 noisy log in 200 gets a false report.
 - A curve anywhere in a log withholds all of that log's reports, so start a new log if the instrument
   is replaced by another kind. Rarely, several recalibrations in one log line up like a curve.
 - If a signal with no noise has frequent spikes, those can look like steps and be reported.

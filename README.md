@@ -51,18 +51,34 @@ shows a curve, and only a straight one is ever reported.**
 If your readings are rounded, divide one step by the last decimal. A 12-bit transmitter for 40 to
 250 °C has steps of 210 / 4095 = 0.051, which with three decimals is 51.
 
-| One step, in last decimals | A change of span by half a percent or more is |
-|-|-|
-| 32 or more | Reported once, within 32 readings, if the noise is 2 counts or more (as a standard deviation). With less noise it may be missed |
-| 16 to 32 | Usually reported, but may be missed |
-| Under 16 | Not reported, though a jump in the level now and then is |
+A change of span should be reported once, within 32 readings. This is how often it's missed or late, or
+comes with a false report, **at worst**. Go by the finer of the old and the new step. Noise is a
+standard deviation.
+
+| One step, in last decimals | Noise of 2 to 4 counts | 4 to 8 | 8 to 50 |
+|-|-|-|-|
+| 64 or more | 1 in 80 | 1 in 100 | 1 in 100 |
+| 32 to 64 | 1 in 8 | 1 in 40 | 1 in 100 |
+| 16 to 32 | 1 in 2 | 1 in 3 | 1 in 8 |
+
+These are for simulated logs with one change of 0.5% to 19%, no faults, and a random level that's steady
+or drifts. The worst case is usually the finest step, the least noise and the smallest change, and rates
+fall quickly from there. With steps of 32 to 35 and noise of 2, about 1 in 11 changes of 0.5% is missed
+at a steady level, and 1 in 300 of those from 1% to 20%.
+
+The table doesn't hold in these cases:
+- Under 16 last decimals, a change isn't reported, though a jump in the level now and then is.
+- A step that's within half a last decimal of a multiple of ten, as 0.080 is, makes the readings look as
+  if they had fewer decimals. Then 1 in 7 can be missed even in the first row, and if the new step is
+  such a one too, the change may never be reported.
+- A change of 20% or more can be missed 1 time in 8, if a step is a binary fraction such as 0.0625.
+- More are missed with less noise or far more, or if the level often jumps.
 
 In 32-bit floats, a step has to be at least 4 millionths of the reading for changes to be reported.
 NOTES.md has the finer points.
 
-A report is still an inference. On simulated logs with some noise, about 1 in 1,000 untouched curves
-got a false one, and about 1 in 3,000 logs in the table's first row had a change missed. Misses rise to
-1 in 100 if a step is very near a whole number of last decimals, and 3 in 100 if the level often jumps.
+A report is still an inference. Averaged over simulated curves of many kinds, with some noise, about
+1 in 1,000 untouched logs got a false one.
 
 ## Size and speed
 These are from bench/main.stet, on one core. Each log is a simulated year at one reading

@@ -18,7 +18,7 @@ test "a new span under a creeping level is reported on time, and an old one isn'
   expect is_on_time(found, [10_000])
 }
 
-test "every change of span by half a percent or more is reported once, and on time" {
+test "drawn changes of span by half a percent or more are reported once, and on time" {
   set_time_limit(120s)
 
   // These steps are 37, 51, 122 and 513 of the last decimal.
