@@ -87,3 +87,18 @@ test "a scale is measured again once the readings go far, and a stray doesn't sp
   expect sharp.calibration.scale.is_near(thermometer.scale, 2e-8) and sharp.span > 1900.0
   expect not sharp.is_recalibration_of(rough)
 }
+
+// The proof that `encode` never panics leaves out `decimal_exponent`, so these stand in for it.
+test "any finite float has a last digit" (value: Finite) {
+  expect -324 <= decimal_exponent(value) <= 308
+}
+
+test "the floats on both sides of every power of two have a last digit" {
+  for exponent in 0..2047 {
+    for fraction in [0, 1, (1 << 52) - 1] {
+      value = F64.from_bits(u64((exponent << 52) + fraction))
+      expect -324 <= decimal_exponent(value) <= 308
+      expect decimal_exponent(-value) == decimal_exponent(value)
+    }
+  }
+}
