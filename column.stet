@@ -30,7 +30,6 @@ pub fn size(numbers: [Int]) -> Int {
   for start in 0..numbers.size by group_size {
     invariant total + encoding(numbers[min(start, numbers.size)..]).size == encoding(numbers).size
 
-    proof next_group(numbers, start)
     group = numbers[start..min(start + group_size, numbers.size)]
     total += lay_out(group, edit codes).size(group.size)
   }
@@ -45,7 +44,6 @@ pub fn write(numbers: [Int], edit out: List<u8>) {
   for start in 0..numbers.size by group_size {
     invariant out + encoding(numbers[min(start, numbers.size)..]) == old out + encoding(numbers)
 
-    proof next_group(numbers, start)
     group = numbers[start..min(start + group_size, numbers.size)]
     layout = lay_out(group, edit codes)
     write_group(codes[..group.size], layout, edit out)
@@ -68,15 +66,6 @@ pub fn read(edit input: Cursor, edit numbers: [Int]) {
         numbers[..done] == written[..done]
           and input.rest == encoding(written[done..]) + (old input.rest)[encoding(written).size..]
       }
-    }
-
-    spec end = min(start + group_size, numbers.size)
-    prove every written: List<Int> {
-      if written.size == numbers.size {
-        encoding(written[start..]) == group_encoding(written[start..end]) + encoding(written[end..])
-      }
-    } by {
-      next_group(written, start)
     }
 
     read_group(edit input, edit numbers[start..min(start + group_size, numbers.size)])
@@ -191,6 +180,7 @@ inline fn write_patches(codes: [u64], layout: Layout, edit out: List<u8>) {
     var wide = mark_wide(codes, layout.width, start)
     spec var next = start
     while wide != 0 {
+      // The wide codes before `next` have been found, and the rest are still marked.
       invariant start <= next <= start + 64, marks_wide(wide, codes, layout.width, start, next)
       invariant are_patches(positions, high_parts, found, codes, layout.width, next)
       decreases wide
@@ -207,7 +197,6 @@ inline fn write_patches(codes: [u64], layout: Layout, edit out: List<u8>) {
     proof no_marks_left(codes, layout.width, start, next)
   }
 
-  prove are_patches(positions, high_parts, found, codes, layout.width, codes.size)
   prove high_parts[..found] == high_parts_of(codes, layout.width)
 
   out.extend([u8(found), u8(layout.patch_width)])
@@ -292,8 +281,6 @@ fn apply_patches(edit input: Cursor, width: Width, edit codes: [u64]) {
     if has_patches_for(bytes, old codes, width, whole, layout) {
       has_patch_parts(bytes, whole, layout)
     }
-  } by {
-    parts_of_patches(bytes, whole, layout)
   }
 
   count = Int(input.u8())

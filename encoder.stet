@@ -23,9 +23,9 @@ pub fn write_segments(readings: [u64], edit out: List<u8>) {
   var encoder = Encoder {}, watcher = Watch.new(readings), first_bytes = Map<Size, Size>()
   var start = 0
   while start < readings.size {
+    // The watch keeps up, so each change that it has noted is where a segment starts.
     invariant start <= readings.size, watcher.is_at(start)
     invariant every change in watcher.changes { change == start or first_bytes.has(change) }
-    invariant watcher.readings.size == readings.size
     invariant out == old out + written.encoding(), written.stores(readings[..start])
     invariant identical(encoder.recorded, written.in_force())
     invariant every _, at in first_bytes { written.index_at(at - old out.size) is not none }

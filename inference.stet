@@ -186,7 +186,6 @@ fn pick(i: Int, count: Int, window_size: Size) -> Size {
   claim result < window_size
 
   share = i * count + 29 * i * i % count
-  prove share < count * count
   Size(u64(share) * u64(window_size) / u64(count * count))
 }
 
@@ -295,8 +294,6 @@ fn vote(proposed: Grid, levels: [Level], total: Size) -> Candidate? {
   var fitted = proposed, strays = 0, lowest = 0.0, highest = 0.0
   var above = levels.partition_point(level => level.value <= offset), below = above - 2
   while below >= 0 or above < levels.size {
-    invariant identical(fitted.calibration.offset, offset)
-
     goes_up = below < 0
       or (above < levels.size and levels[above].value - offset < offset - levels[below].value)
     level = levels[if goes_up { above } else { below }]

@@ -29,16 +29,12 @@ pub fn pack(numbers: [u64], width: Width, edit out: List<u8>) {
 
   mask = u64.max_value() >> (64 - width)
   var buffer = [u8(0); buffer_size], at = 0, word = u64(0), used = 0
-  proof empty_field(bytes, 0)
   for i, number in numbers {
     invariant 0 <= at, 0 <= used < 64, 8 * at + used == i * width
     invariant is_field(word, bytes, 8 * at, used), agrees(buffer, bytes, at)
 
     low = number & mask
-    proof {
-      number_is_field(numbers, width, i)
-      join_fields(word, low, bytes, 8 * at, used, width)
-    }
+    proof number_is_field(numbers, width, i)
 
     word |= low <<% used
     used += width
@@ -48,10 +44,6 @@ pub fn pack(numbers: [u64], width: Width, edit out: List<u8>) {
       at += 8
       used -= 64
       word = (low >> 1) >> (width - used - 1)
-      proof {
-        shift_field(low, bytes, i * width, width, 1)
-        shift_field(low >> 1, bytes, i * width + 1, width - 1, width - used - 1)
-      }
     }
   }
 
@@ -71,7 +63,6 @@ pub fn unpack(packed: [u8], width: Width, edit numbers: [u64]) {
 
   if width == 0 {
     numbers.fill(0)
-    proof empty_field(packed, 0)
     return
   }
 
@@ -82,7 +73,6 @@ pub fn unpack(packed: [u8], width: Width, edit numbers: [u64]) {
   mask = u64.max_value() >> (64 - width)
   var buffer = [u8(0); buffer_size]
   buffer[..packed.size].copy_from(packed)
-  prove agrees(buffer, packed, buffer_size)
   for i in 0..numbers.size {
     invariant every j in 0..i { is_field(numbers[j], packed, j * width, width) }
 
@@ -102,7 +92,6 @@ simd fn pack_narrow(numbers: [u64], width: Width, edit out: List<u8>) {
   claim out == old out + bytes
 
   mask = (u64(1) << width) - 1
-  prove mask == low_mask(width)
   var buffer = [u8(0); max_count + 8]
   for row in 0..16 {
     invariant agrees(buffer, bytes, row * width)
@@ -112,10 +101,7 @@ simd fn pack_narrow(numbers: [u64], width: Width, edit out: List<u8>) {
     for k in 0..8 {
       invariant is_field(word, bytes, 8 * row * width, k * width)
 
-      proof {
-        number_is_field(numbers, width, 8 * row + k)
-        join_fields(word, numbers[8 * row + k] & mask, bytes, 8 * row * width, k * width, width)
-      }
+      proof number_is_field(numbers, width, 8 * row + k)
 
       word |= (numbers[8 * row + k] & mask) <<% (k * width)
     }
@@ -136,7 +122,6 @@ simd fn unpack_narrow(packed: [u8], width: Width, edit numbers: [u64]) {
   prove mask == low_mask(width)
   var buffer = [u8(0); max_count + 8]
   buffer[..packed.size].copy_from(packed)
-  prove agrees(buffer, packed, max_count + 8)
   for row in 0..16 {
     invariant every j in 0..8 * row { is_field(numbers[j], packed, j * width, width) }
 
@@ -145,10 +130,7 @@ simd fn unpack_narrow(packed: [u8], width: Width, edit numbers: [u64]) {
     for k in 0..8 {
       invariant every j in 0..8 * row + k { is_field(numbers[j], packed, j * width, width) }
 
-      proof {
-        shift_field(word, packed, 8 * row * width, 64, k * width)
-        mask_field(word >> (k * width), packed, (8 * row + k) * width, 64 - k * width, width)
-      }
+      proof shift_field(word, packed, 8 * row * width, 64, k * width)
 
       numbers[8 * row + k] = (word >> (k * width)) & mask
     }

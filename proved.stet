@@ -45,12 +45,5 @@ pub proof fn a_changed_byte_is_refused(log: [u8], damaged: [u8], at: Size) {
   claim if decode(log) succeeds { decode(damaged) fails and segments(damaged) fails }
 
   end = log.size - 4
-  if at < end {
-    prove damaged[..end] == log[..end].with_item_at(at, damaged[at])
-    crc.crc32c_shows_change(0, log[..end], at, damaged[at])
-  } else if end >= 0 {
-    prove damaged[..end] == log[..end]
-  }
-
-  prove not (stepfinder.is_sealed(log) and stepfinder.is_sealed(damaged))
+  if at < end { crc.crc32c_shows_change(0, log[..end], at, damaged[at]) }
 }

@@ -91,12 +91,6 @@ pub fn read(
   }
 
   if found.kind == :new_steps { calibration = read_calibration(edit input) }
-  prove every coded: Coded {
-    if coded.is_next(bytes, old calibration) {
-      identical(calibration, coded.calibration_after(old calibration))
-        and input.rest == coded.body() + bytes[coded.encoding().size..]
-    }
-  }
 
   start = readings.size
   readings.grow_by(found.size, 0)
@@ -299,6 +293,4 @@ pub spec fn marked(bytes: [u8]) -> List<u8> {
 
 pub proof fn marking(coded: Coded) {
   claim Coded { ..coded, is_recalibration: true }.encoding() == marked(coded.encoding())
-
-  prove Coded { ..coded, is_recalibration: true }.after_header() == coded.after_header()
 }

@@ -44,11 +44,6 @@ pub fn write(readings: [u64], steps: Grid, edit out: List<u8>) {
       stray_gaps == body.gaps(i),
       after_stray == body.after_stray(i)
 
-    proof {
-      unfold body.change(i)
-      unfold body.correction(i)
-    }
-
     count = changes[i]
     if count == grid.stray {
       changes[i] = 0
@@ -83,15 +78,6 @@ pub fn read(edit input: Cursor, calibration: Calibration, edit readings: [u64]) 
   var changes = List.filled(readings.size, 0), corrections = List.filled(readings.size, 0)
   column.read(edit input, edit changes)
   column.read(edit input, edit corrections)
-  prove every body: Body {
-    if body.is_next(bytes, calibration, readings.size) {
-      changes == body.changes()
-        and corrections == body.corrections()
-        and bytes == column.encoding(changes) + column.encoding(corrections) + input.rest
-        and input.rest.starts_with(body.strays_encoding())
-    }
-  }
-
   follow_counts(changes, corrections, calibration, edit readings)
   restore_strays(edit input, edit readings)
 }
@@ -157,16 +143,7 @@ fn restore_strays(edit input: Cursor, edit readings: [u64]) {
   var gaps = List.filled(count, 0), strays = List.filled(count, u64(0)), at = 0
   column.read(edit input, edit gaps)
   plain.read(edit input, edit strays)
-  prove every body: Body {
-    if body.has_strays_next(bytes, old readings) {
-      gaps == body.gaps(readings.size)
-        and strays == body.strays(readings.size)
-        and bytes == body.strays_encoding() + input.rest
-    }
-  }
-
   for i, gap in gaps {
-    invariant 0 <= at <= readings.size
     invariant every body: Body {
       if body.has_strays_next(bytes, old readings) {
         body.is_after_strays(at, i) and body.is_restored(readings, at)

@@ -54,7 +54,6 @@ fn follow(readings: [u64], decimals: Decimals) -> Stretch? {
 
   var from = first.size
   while from < readings.size {
-    invariant from > 0
     decreases readings.size - from
 
     sample = inference.sample_of(readings[from..].first_items(from), round_size)

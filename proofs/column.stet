@@ -2,15 +2,6 @@
 
 part of column
 
-proof fn next_group(numbers: [Int], start: Int) {
-  require 0 <= start < numbers.size
-
-  spec end = min(start + group_size, numbers.size)
-  claim encoding(numbers[start..]) == group_encoding(numbers[start..end]) + encoding(numbers[end..])
-
-  unfold encoding(numbers[start..])
-}
-
 // ## Choosing a layout
 
 spec fn are_widths(widths: [u8], codes: [u64]) -> Bool {
@@ -47,9 +38,6 @@ proof fn patches_need_all_bits(layout: Layout, count: Count, patches: Count) {
   require patches <= layout.patch_count <= count
 
   claim layout.size(count) >= patches + patches * (layout.width + layout.patch_width) / 8
-
-  prove count * layout.width >= patches * layout.width
-  prove layout.patch_count * layout.patch_width >= patches * layout.patch_width
 }
 
 // This is why `lay_out` may stop early.
@@ -68,7 +56,6 @@ proof fn no_narrower_is_smaller(codes: [u64], shift: Shift, width: Width, narrow
     no_narrower_is_smaller(codes, shift, width, narrow + 1)
     narrower_has_more_patches(codes, narrow, width, codes.size)
     patches_need_all_bits(layout_at(codes, shift, narrow), codes.size, patches)
-    unfold best_layout(codes, shift, narrow)
   }
 }
 
@@ -87,7 +74,6 @@ proof fn best_layout_fits(codes: [u64], shift: Shift, width: Width) {
   spec best = best_layout(codes, shift, width)
   claim fits(codes, best), best.shift == shift, best.size(codes.size) <= 2 + 8 * codes.size
 
-  unfold best_layout(codes, shift, width)
   if width < widest_of(codes, group_size) {
     best_layout_fits(codes, shift, width + 1)
   } else {
@@ -135,10 +121,8 @@ proof fn zeros_need_no_codes(group: [Int], stale: [u64]) {
   claim laid_out(stale, layout_of(group)) == group_encoding(group)
 
   unfold codes_of(group)
-  prove shift_of(group) == 0
   prove every at in 0..group.size { codes_of(group)[at] == 0 } by {
     has_bits_of(group, group.size, at)
-    prove Int.wrap(group[at]) == 0
   }
 
   zeros_have_no_width(codes_of(group), group_size)
@@ -176,10 +160,6 @@ proof fn mark_one(marks: u64, code: u64, width: Width, k: Int) {
   claim every j in 0..64 {
     has_bit(marks | mark, j) == (has_bit(marks, j) or (j == k and bits_needed(code) > width))
   }
-
-  prove (code >> width != 0) == (code.bit_width() > width) by bits
-  unfold bits_needed(code)
-  set_bit_if(marks, k, code >> width != 0)
 }
 
 proof fn lowest_bit(marks: u64, k: Int) {
@@ -199,10 +179,7 @@ proof fn lowest_mark_is_next(marks: u64, codes: [u64], width: Width, start: Int,
   claim marks_wide(marks & (marks -% 1), codes, width, start, at + 1)
 
   unfold marks_wide(marks, codes, width, start, next)
-  lowest_bit(marks, 0)
   lowest_bit(marks, at - start)
-  prove next <= at and is_wide(codes, width, at)
-  prove every i in next..at { not is_wide(codes, width, i) } by { lowest_bit(marks, i - start) }
   none_wide_between(codes, width, next, at)
   prove every k in 0..64 {
     has_bit(marks & (marks -% 1), k) == (start + k > at and is_wide(codes, width, start + k))
@@ -215,11 +192,6 @@ proof fn no_marks_left(codes: [u64], width: Width, start: Int, next: Int) {
   require 0 <= start <= next <= start + 64, marks_wide(0, codes, width, start, next)
 
   claim wide_positions(codes, width, start + 64) == wide_positions(codes, width, next)
-
-  unfold marks_wide(0, codes, width, start, next)
-  prove every at in next..start + 64 { not is_wide(codes, width, at) } by {
-    prove not has_bit(0, at - start)
-  }
 
   none_wide_between(codes, width, next, start + 64)
 }
@@ -290,14 +262,7 @@ proof fn patches_restore_up_to(
 
   if end == 0 { return }
   patches_restore_up_to(low_parts, codes, layout, positions, high_parts, end - 1)
-  prove width_at(codes, end - 1) <= width + layout.patch_width
   splits_at(codes[end - 1], width, layout.patch_width)
-  if is_wide(codes, width, end - 1) {
-    prove positions[done.size - 1] == end - 1
-    prove low_parts[end - 1] | (high_parts[done.size - 1] <<% width) == codes[end - 1]
-  } else {
-    prove low_parts[end - 1] == codes[end - 1]
-  }
 }
 
 proof fn patches_restore(low_parts: [u64], codes: [u64], layout: Layout, high_parts: [u64]) {
@@ -344,14 +309,6 @@ spec fn has_patch_parts(bytes: [u8], codes: [u64], layout: Layout) -> Bool {
     and bytes[2..middle] == wide_positions(codes, layout.width, codes.size)
     and bytes[middle..end]
       == packing.encoding(high_parts_of(codes, layout.width), layout.patch_width)
-}
-
-proof fn parts_of_patches(bytes: [u8], codes: [u64], layout: Layout) {
-  require fits(codes, layout), bytes.starts_with(patches_encoding(codes, layout))
-
-  claim has_patch_parts(bytes, codes, layout)
-
-  unfold patches_encoding(codes, layout)
 }
 
 proof fn shift_loses_nothing(number: Int, bits: u64) {
@@ -403,17 +360,12 @@ proof fn parts_of_group(bytes: [u8], group: [Int]) {
   prove every i in 0..group.size { from_code(codes[i]) <<% layout.shift == group[i] } by {
     has_bits_of(group, group.size, i)
     shift_loses_nothing(group[i], all_bits(group, group.size))
-    unfold shift_of(group)
-    unfold codes_of(group)
   }
 
   if layout.patch_count == 0 {
     unpatched_are_narrow(codes, layout.width, codes.size)
     prove every i in 0..codes.size { codes[i] == codes[i] & packing.low_mask(layout.width) } by {
-      prove not is_wide(codes, layout.width, i)
       splits_at(codes[i], layout.width, 0)
     }
   }
-
-  unfold group_encoding(group)
 }

@@ -12,9 +12,6 @@ proof fn encoded_bit(numbers: [u64], width: Width, position: Int) {
 
   claim bit_at(encoding(numbers, width), position) == packed_bit(numbers, width, position)
 
-  unfold encoding(numbers, width)
-  unfold bit_at(encoding(numbers, width), position)
-  if position >= numbers.size * width { unfold packed_bit(numbers, width, position) }
   prove has_bit(packed_byte(numbers, width, position / 8), position % 8)
     == packed_bit(numbers, width, position)
 }
@@ -25,27 +22,6 @@ proof fn bit_of_number(numbers: [u64], width: Width, i: Int, k: Int) {
   claim bit_at(encoding(numbers, width), i * width + k) == has_bit(numbers[i], k)
 
   encoded_bit(numbers, width, i * width + k)
-  prove (i * width + k) / width == i
-  prove (i * width + k) % width == k
-  unfold packed_bit(numbers, width, i * width + k)
-}
-
-proof fn masked_bit(word: u64, width: Width, k: Int) {
-  require 0 <= k < 64
-
-  claim has_bit(word & low_mask(width), k) == (k < width and has_bit(word, k)) by bits
-}
-
-proof fn joined_bit(low: u64, high: u64, size: Int, k: Int) {
-  require 0 <= k < 64, 0 <= size < 64
-
-  claim has_bit(low | (high <<% size), k) == (has_bit(low, k) or has_bit(high, k - size)) by bits
-}
-
-proof fn shifted_bit(word: u64, shift: Int, k: Int) {
-  require 0 <= k < 64, 0 <= shift < 64
-
-  claim has_bit(word >> shift, k) == has_bit(word, k + shift) by bits
 }
 
 proof fn number_is_field(numbers: [u64], width: Width, i: Int) {
@@ -57,7 +33,6 @@ proof fn number_is_field(numbers: [u64], width: Width, i: Int) {
     has_bit(numbers[i] & low_mask(width), k)
       == (k < width and bit_at(encoding(numbers, width), i * width + k))
   } by {
-    masked_bit(numbers[i], width, k)
     if k < width { bit_of_number(numbers, width, i, k) }
   }
 }
@@ -68,51 +43,12 @@ proof fn same_field(a: u64, b: u64, bytes: [u8], from: Int, size: Int) {
   require is_field(a, bytes, from, size), is_field(b, bytes, from, size)
 
   claim a == b
-
-  same_bits(a, b)
-}
-
-proof fn same_bits(a: u64, b: u64) {
-  require every k in 0..64 { has_bit(a, k) == has_bit(b, k) }
-
-  claim a == b by bits
-}
-
-proof fn join_fields(low: u64, high: u64, bytes: [u8], from: Int, size: Int, more: Int) {
-  require 0 <= size < 64, more >= 0
-  require is_field(low, bytes, from, size), is_field(high, bytes, from + size, more)
-
-  claim is_field(low | (high <<% size), bytes, from, size + more)
-
-  prove every k in 0..64 {
-    has_bit(low | (high <<% size), k) == (k < size + more and bit_at(bytes, from + k))
-  } by {
-    joined_bit(low, high, size, k)
-  }
 }
 
 proof fn shift_field(word: u64, bytes: [u8], from: Int, size: Int, shift: Int) {
   require 0 <= shift < 64, size <= 64, is_field(word, bytes, from, size)
 
   claim is_field(word >> shift, bytes, from + shift, size - shift)
-
-  prove every k in 0..64 {
-    has_bit(word >> shift, k) == (k < size - shift and bit_at(bytes, from + shift + k))
-  } by {
-    shifted_bit(word, shift, k)
-  }
-}
-
-proof fn mask_field(word: u64, bytes: [u8], from: Int, size: Int, width: Width) {
-  require width <= size, is_field(word, bytes, from, size)
-
-  claim is_field(word & low_mask(width), bytes, from, width)
-
-  prove every k in 0..64 {
-    has_bit(word & low_mask(width), k) == (k < width and bit_at(bytes, from + k))
-  } by {
-    masked_bit(word, width, k)
-  }
 }
 
 // Only zeros follow the last number.
@@ -123,7 +59,6 @@ proof fn last_field(word: u64, numbers: [u64], width: Width, from: Int, size: In
 
   prove every k in size..64 { not bit_at(encoding(numbers, width), from + k) } by {
     encoded_bit(numbers, width, from + k)
-    unfold packed_bit(numbers, width, from + k)
   }
 }
 
@@ -131,12 +66,6 @@ proof fn byte_is_field(bytes: [u8], at: Int) {
   require at >= 0
 
   claim is_field(u64(byte_at(bytes, at)), bytes, 8 * at, 8)
-
-  prove every k in 0..64 {
-    has_bit(byte_at(bytes, at), k) == (k < 8 and bit_at(bytes, 8 * at + k))
-  } by {
-    unfold bit_at(bytes, 8 * at + k)
-  }
 }
 
 proof fn byte_of_field(word: u64, bytes: [u8], at: Int, size: Int, i: Int) {
@@ -144,10 +73,7 @@ proof fn byte_of_field(word: u64, bytes: [u8], at: Int, size: Int, i: Int) {
 
   claim u8.wrap(word >> (8 * i)) == byte_at(bytes, at + i)
 
-  shift_field(word, bytes, 8 * at, min(size, 64), 8 * i)
-  mask_field(word >> (8 * i), bytes, 8 * (at + i), min(size, 64) - 8 * i, 8)
   byte_is_field(bytes, at + i)
-  same_field((word >> (8 * i)) & low_mask(8), u64(byte_at(bytes, at + i)), bytes, 8 * (at + i), 8)
 }
 
 proof fn stored_field(word: u64, bytes: [u8], at: Int, size: Int) {
@@ -168,7 +94,6 @@ proof fn loaded_field(buffer: [u8], bytes: [u8], at: Int) {
     has_bit(buffer.load_le64(at), k) == bit_at(bytes, 8 * at + k)
   } by {
     prove Int(has_bit(buffer.load_le64(at), k)) == low_bits.bit_at(buffer, 8 * at + k)
-    unfold bit_at(bytes, 8 * at + k)
   }
 }
 
@@ -181,14 +106,4 @@ proof fn field_in_nine_bytes(buffer: [u8], bytes: [u8], at: Int, skip: Int, widt
   claim is_field(joined & low_mask(width), bytes, 8 * at + skip, width)
 
   loaded_field(buffer, bytes, at)
-  if skip == 0 {
-    prove joined == word
-    mask_field(word, bytes, 8 * at, 64, width)
-  } else {
-    shift_field(word, bytes, 8 * at, 64, skip)
-    byte_is_field(bytes, at + 8)
-    join_fields(word >> skip, ninth, bytes, 8 * at + skip, 64 - skip, 8)
-    prove (ninth <<% 1) <<% (63 - skip) == ninth <<% (64 - skip) by bits
-    mask_field(joined, bytes, 8 * at + skip, 72 - skip, width)
-  }
 }

@@ -37,8 +37,5 @@ proof fn parts_of_log(written: Series) {
   claim log[4..end] == leb128.encoding(count) + written.encoding()
   claim count <= 64 * written.encoding().size
 
-  unfold log_of(written)
   series.has_room_for_readings(written)
-  prove log[..end] == signature.bytes + leb128.encoding(count) + written.encoding()
-  leb128.reads_back(log[4..end], u64(count))
 }

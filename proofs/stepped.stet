@@ -34,9 +34,6 @@ proof fn reader_undoes(body: Body, i: Int) {
   require i >= 0
 
   claim body.is_undone_at(i, body.change(i), body.correction(i))
-
-  unfold body.change(i)
-  unfold body.correction(i)
 }
 
 // Whether these are the body's readings, apart from the strays from `end` on.
