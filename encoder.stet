@@ -71,6 +71,7 @@ fn Encoder.write(edit self, readings: [u64], steps: Grid?, edit out: List<u8>) -
   spec coded = Coded.of(readings, result, old @recorded, steps)
   claim out == old out + coded.encoding(), coded.can_follow((old @recorded)?.calibration)
   claim coded.beats_plain(), coded.pays_for_calibration(old @recorded)
+  claim coded.does_as_well_as(old @recorded)
   claim identical(
     @recorded,
     if coded.coding is :new_steps(new) { some(new) } else { old @recorded },

@@ -35,7 +35,7 @@ pub fn smallest(readings: [u64], recorded: Grid?, proposed: Grid?) -> (Kind, Lis
   claim chosen.beats_plain(), chosen.pays_for_calibration(recorded)
 
   // No other way would have been smaller, so steps that pay are never passed over.
-  claim if recorded is some(steps) { result.1.size <= size_as(readings, :same_steps(steps)) }
+  claim chosen.does_as_well_as(recorded)
   claim if proposed is some(steps) and steps.calibration.is_valid() {
     result.1.size <= size_as(readings, :new_steps(steps))
   }
@@ -205,6 +205,13 @@ pub spec fn Coded.beats_plain(self) -> Bool {
 pub spec fn Coded.pays_for_calibration(self, in_force: Grid?) -> Bool {
   if @coding is :new_steps(_) and in_force is some(steps) {
     size_as(@readings, @coding) < size_as(@readings, :same_steps(steps))
+  }
+}
+
+// The steps in force are never passed over when they'd be smaller.
+pub spec fn Coded.does_as_well_as(self, in_force: Grid?) -> Bool {
+  if in_force is some(steps) {
+    size_as(@readings, @coding) <= size_as(@readings, :same_steps(steps))
   }
 }
 

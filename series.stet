@@ -35,10 +35,11 @@ pub spec fn Series.is_readable(self) -> Bool {
   }
 }
 
-// Whether each segment keeps both rules on paying.
+// Whether each segment keeps the rules on paying.
 pub spec fn Series.pays(self) -> Bool {
   every i, coded in @segments {
-    coded.beats_plain() and coded.pays_for_calibration(@first(i).in_force())
+    in_force = @first(i).in_force()
+    coded.beats_plain() and coded.pays_for_calibration(in_force) and coded.does_as_well_as(in_force)
   }
 }
 
@@ -65,7 +66,8 @@ pub proof fn one_more(series: Series, coded: Coded) {
   require series.is_readable(), series.pays(), 1 <= coded.readings.size <= segment.max_size
   require coded.can_follow(in_force?.calibration),
     coded.beats_plain(),
-    coded.pays_for_calibration(in_force)
+    coded.pays_for_calibration(in_force),
+    coded.does_as_well_as(in_force)
 
   claim longer.stores(series.readings() + coded.readings)
   claim longer.encoding() == series.encoding() + coded.encoding()

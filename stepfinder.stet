@@ -133,6 +133,9 @@ pub fn segments(log: [u8]) -> List<Segment> fails DecodeError {
 // Like `encode`, for readings that are already floats. An F64 has only one NaN, so if faults are
 // told apart by their NaNs' payloads, keep the readings as bit patterns and call `encode`.
 pub fn encode_floats(readings: [F64]) -> List<u8> {
+  claim never panics except [inference.decimal_exponent]
+  claim terminates
+
   encode(readings.map(reading => reading.bits()))
 }
 
@@ -140,6 +143,9 @@ pub fn encode_floats(readings: [F64]) -> List<u8> {
 // becomes the one that an F64 has, so call `decode` if their payloads matter.
 pub fn decode_floats(log: [u8], max_readings: Size = system.default_decode_limit) -> List<F64>
     fails DecodeError {
+  claim never panics
+  claim terminates
+
   decode(log, max_readings).map(bits => F64.from_bits(bits))
 }
 
