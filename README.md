@@ -67,7 +67,7 @@ fall quickly from there. With steps of 32 to 35 and noise of 2, about 1 in 11 ch
 at a steady level, and 1 in 300 of those from 1% to 20%.
 
 The table doesn't hold in these cases:
-- Under 16 last decimals, a change isn't reported, though a jump in the level now and then is.
+- If both steps are under 16, a change isn't reported, though a jump in the level now and then is.
 - A step that's within half a last decimal of a multiple of ten, as 0.080 is, makes the readings look as
   if they had fewer decimals. Then 1 in 7 can be missed even in the first row, and if the new step is
   such a one too, the change may never be reported.
@@ -101,21 +101,34 @@ hasn't been tried on a real dryer's logs.
 | No steps at all | 6.03 | 16 ns | 4 ns |
 
 ## What's proved
-- No bytes can make `decode` or `segments` panic or run forever, short of running out of memory.
-  `decode` returns at most `max_readings` readings, and at most 64 for each byte.
-- The function that codes a segment uses steps only when that's strictly smaller than the size worked
-  out for its plain fallback. That a plain segment really has that size is only tested.
-- It records a new calibration only when the segment, with that header, is also strictly smaller than
-  it would be on the calibration in force. It never passes over a smaller one of those three codings.
-  That the encoder gives it the right calibration in force is only tested.
-- A bit pattern can be recovered from its difference from any other, and a number from its zigzag code.
+These hold for every input, short of running out of memory. The claims are in proved.stet and
+stepfinder.stet, and segment.stet defines the rules on paying.
+- **Every reading comes back with its original bits.** `decode` accepts any log that `encode` returns,
+  and gives just the readings that went in. The same is true of the two calls for floats.
+- **A segment uses steps only when it's strictly smaller than its plain fallback,** which is the same
+  readings as a plain segment, with each group packed at its best width.
+- **A new calibration is recorded only when it pays for its header.** With that header, the segment is
+  strictly smaller than plain, and than it would be on the calibration that the decoder has in force.
+  For that comparison, the encoder's own tolerance says which readings are on the old steps.
+- No segment is larger than it would be on the calibration in force, or takes more than 5 bytes plus
+  8 1/64 a reading.
+- `segments` gives each segment's real position, sizes and calibration.
+- `encode` always ends, and no readings can make it panic. This proof leaves out one line, in
+  `decimal_exponent`, which relies on Stet's library having decimal digits for every finite float.
+  That it's only given finite floats is proved, and that they have digits is tested.
+- No bytes can make `decode` or `segments` panic or run forever. `decode` returns at most
+  `max_readings` readings, and at most 64 for each byte.
+- A log is refused if any one of its bytes has changed.
 
 ## What's only tested
-- **That every reading comes back with its original bits.** Generated histories, with faults, outages,
-  garbage and recalibrations, go through both the decoder and a slow one that shares no code with it.
-- That the steps are found, that a steady signal takes about a byte, and that other data hardly grows.
+The proofs say nothing of how good the inferred steps are, so an encoder that never found any would
+pass them all.
+- That the steps are found, and that a steady signal takes about a byte.
+- That a whole log hardly grows, since nothing is proved of how many segments it's cut into.
 - That recalibrations are reported where they begin, and that faults, drift, noise, curves and rounding
-  aren't.
-- That a damaged or cut log is refused. Its CRC-32C is checked on every call, which catches accidents
-  but not tampering.
-- That `encode` doesn't panic.
+  aren't. test/limits.stet checks two corners of each cell in the table of misses, and slow/limits.sh
+  checks them all. The figures below that table were measured once.
+- That the bytes are the ones in FORMAT.md. Generated histories, with faults, outages, garbage and
+  recalibrations, go through a slow decoder that shares no code with the package.
+- That a log is refused if it's cut short or added to. Its CRC-32C is checked on every call. That misses
+  about 1 in 4 billion random changes to many bytes, and doesn't catch tampering.
