@@ -4,6 +4,10 @@
 - Should a 32-bit float whose steps are under 4 millionths of the reading get reports? The ticket has
   straight instruments keep theirs, but at that size drift and noise were reported too, which rule 5
   forbids. Here they mostly get none.
+- Should round steps be handled better? If a step is a binary fraction with more digits than are kept,
+  as 0.1875 is in three decimals, about 1 noisy log in 200 gets a false report, which rule 5 forbids.
+  Steps such as 0.080 have many changes missed (README.md). The ticket asked for true limits and not a
+  sharper guess, so both are only stated.
 
 ## Rules that must always hold
 1. Every reading comes back with its original bits, including fault markers and values off the steps.
@@ -34,8 +38,6 @@
   delays some small changes where a very quiet signal has gone through a 32-bit float.
 - With few decimals, a change may be missed if it's within 100 readings of another one, of a jump in
   the level or of either end of the log.
-- If a step is a binary fraction with more digits than are kept, as 0.1875 is in three decimals, about
-  1 noisy log in 200 gets a false report.
 - A curve anywhere in a log withholds all of that log's reports, so start a new log if the instrument
   is replaced by another kind. Rarely, several recalibrations in one log line up like a curve.
 - If a signal with no noise has frequent spikes, those can look like steps and be reported.
