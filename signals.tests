@@ -22,6 +22,10 @@ pub fn Storage.keep(self, reading: F64) -> u64 {
   }
 }
 
+pub fn Storage.keep_all(self, readings: [u64]) -> List<u64> {
+  readings.map(bits => @keep(F64.from_bits(bits)))
+}
+
 // 12-bit instruments that aren't straight.
 pub type Curve = flow_meter | platinum | thermistor | exponential | logarithmic | s_shaped | bowed
 
@@ -82,6 +86,13 @@ pub fn swinging(size: Size, noise: F64, swing: F64, level: Int = 2700, seed: Int
   List.filled_by(size, i => {
     counts[i] + (swing * (tau * F64(i) / F64(size)).sin()).round().to_int_clamped()
   })
+}
+
+// Counts around a drawn level, with noise of 2 to 30 and a swing of up to 400.
+pub fn drawn(size: Size, seed: Int) -> List<Int> {
+  var rng = random.stream(seed, 1)
+  (noise, swing) = (2.0 * (15.0).pow(rng.float()), (400.0).pow(rng.float()))
+  swinging(size, noise, swing, rng.between(800, 3300), seed)
 }
 
 // 20,000 counts that repeat a pattern of seven levels, and climb by one every hundred.

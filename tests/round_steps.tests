@@ -1,11 +1,33 @@
 // Round steps give readings with few digits, which mustn't be taken for a sign of rounding.
 
-import ../signals { Instrument }
-import ./reports { reported }
+import random
+import ../signals { Instrument, Storage }
+import ./reports { is_on_time, reported }
 
 test "a new span is reported on a transmitter for 100 °C with 4096 counts" {
   nominal = Instrument { scale: 100.0 / 4096.0, offset: 4.0 }
   trimmed = Instrument { ..nominal, scale: 100.6 / 4096.0 }
   counts = signals.steady(6000, 11.0, 2838, each(0..10))
   expect reported(nominal.read(counts[..3000]) + trimmed.read(counts[3000..])) == [3000]
+}
+
+test "a change of span from round steps, and back to them, is reported once and on time" {
+  set_time_limit(120s)
+  storage = each(Storage.full, Storage.single, Storage.decimals(6))
+  nominal = Instrument {
+    scale: each(100.0, 200.0, 320.0, 600.0) / each(4000.0, 4096.0),
+    offset: 4.0,
+  }
+
+  for seed in 0..12 {
+    var rng = random.new(seed)
+    change = (0.005 * (30.0).pow(rng.float())).copysign(rng.normal())
+    trimmed = Instrument { ..nominal, scale: nominal.scale * (1.0 + change) }
+    counts = signals.drawn(6000, seed)
+    (start, end) = (rng.between(200, 2900), rng.between(3100, 5800))
+    readings =
+      nominal.read(counts[..start]) + trimmed.read(counts[start..end]) + nominal.read(counts[end..])
+    found = reported(storage.keep_all(readings))
+    expect (seed, found, is_on_time(found, [start, end])) == (seed, found, true)
+  }
 }
