@@ -31,6 +31,10 @@ pub data Grid {
   is_sure: Bool = false,
   // Set if the readings were rounded coarsely enough to blur the steps.
   rounding: Rounding? = none,
+  // The noise that the readings' digits suggested, and how far they really were from these steps.
+  // Round steps give few digits with no rounding at all, and then the first is far too large.
+  visible_noise: F64 = 0.0,
+  scatter: F64 = F64.infinity(),
 }
 
 // No float has a digit that's further than this from its point, on either side.
@@ -87,8 +91,9 @@ pub fn Grid.count_of(self, bits: u64) -> Count? {
 pub fn Grid.is_recalibration_of(self, earlier: Grid) -> Bool {
   if @is_drowned() and earlier.is_drowned() and @rounding == earlier.rounding { return false }
 
+  (new, former) = (@rounded_like(earlier), earlier.rounded_like(self))
   is_finer = @calibration.scale < earlier.calibration.scale
-  (fine, coarse) = if is_finer { (self, earlier) } else { (earlier, self) }
+  (fine, coarse) = if is_finer { (new, former) } else { (former, new) }
   if fine.is_last_digit_of(coarse) { return false }
 
   times = (coarse.calibration.scale / fine.calibration.scale).round()
@@ -100,6 +105,26 @@ pub fn Grid.is_recalibration_of(self, earlier: Grid) -> Bool {
   scale_miss > safety_margin * (coarse.scale_uncertainty() + times * fine.scale_uncertainty())
     or offset_miss > safety_margin * (fine.uncertainty(count) + 2.0 * coarse.noise)
 }
+
+// A logger rounds all of its readings alike. So if the other grid's have more digits, these only
+// had few because the steps are round. Returns this grid with the noise that's left.
+pub fn Grid.rounded_like(self, other: Grid) -> Grid {
+  // Larger readings lose more, if it's their significant digits that are limited.
+  largest = @calibration.offset.abs() + @extent()
+  smallest = max(other.calibration.offset.abs() - other.extent(), other.calibration.scale)
+  decades = max(decade(largest) - decade(smallest), 0.0)
+  noise = max(@scatter, other.visible_noise * (10.0).pow(decades))
+  if @noise == @visible_noise and @overstates(noise) { Grid { ..self, noise } } else { self }
+}
+
+// Whether this grid allows for far more than that much noise.
+pub fn Grid.overstates(self, noise: F64) -> Bool { safety_margin * noise < @noise }
+
+// The distance that the scale was measured over.
+fn Grid.extent(self) -> F64 { @span * @calibration.scale }
+
+// The power of ten of a value's first digit.
+fn decade(value: F64) -> F64 { value.abs().log10().floor() }
 
 // How many decimals the readings were rounded to, if that blurs these steps.
 pub fn Grid.decimals(self) -> Decimals? {
@@ -138,7 +163,7 @@ pub fn Grid.is_last_digit_of(self, other: Grid) -> Bool { @calibration.scale <= 
 
 inline fn Grid.scale_uncertainty(self) -> F64 { 2.0 * @noise / @span }
 
-inline fn Grid.miss(self, reading: F64, count: F64) -> F64 {
+pub inline fn Grid.miss(self, reading: F64, count: F64) -> F64 {
   (reading - (count * @calibration.scale + @calibration.offset)).abs()
 }
 

@@ -88,11 +88,22 @@ pub fn infer(readings: [u64]) -> Grid? {
   singles = sample.count(value => F64(F32(value)) == value)
   found.calibration.is_single = found.noise > usual_noise and 3 * singles > 2 * sample.size
   found.is_sure = count_variations(in_order, found) >= grid.min_variations
+  found.visible_noise = visible_noise
+  found.scatter = max(scatter_of(central, found), usual_noise)
   if found.calibration.scale < max_blurred_step * 2.0 * visible_noise {
     found.rounding = rounding_of(central, found, looks_exact: found.noise < visible_noise)
   }
 
   found
+}
+
+// Returns how far the levels on these steps are from them, apart from a few that may be strays.
+fn scatter_of(levels: [Level], steps: Grid) -> F64 {
+  misses = levels.filter_map(level => {
+    steps.miss(level.value, F64(try steps.count_of(level.value.bits())))
+  })
+
+  misses.sorted_by(miss => miss).get(misses.size * 5 / 6) else F64.infinity()
 }
 
 // Returns how the levels on these steps were rounded, if that blurs the steps.

@@ -79,8 +79,25 @@ fn search(window: [u64], current: Grid?) -> Plan {
 fn segment_size(window: [u64], steps: Grid) -> Size {
   claim result <= window.size
 
-  size = reach(window, steps)
+  fitting = reach(window, steps)
+  size = end_of_round_steps(window, fitting, steps) else fitting
   start_of_coarser_steps(window[..size], steps) else size
+}
+
+// Round steps allow for rounding that may never have happened, so other steps can pass for them.
+// Returns where the first `size` readings go over to such steps, if they do.
+fn end_of_round_steps(window: [u64], size: Size, steps: Grid) -> Size? {
+  require size <= window.size
+
+  claim if result is some(end) { end <= size }
+
+  if not steps.overstates(steps.scatter) { return none }
+  end = reach(window[..size], Grid { ..steps, noise: steps.scatter })
+  if end == size { return none }
+
+  next = try inference.infer(window[end..])
+  was_unrounded = steps.rounded_like(next).noise < steps.noise
+  if was_unrounded and next.is_recalibration_of(steps) { end } else { none }
 }
 
 // If a new scale is a multiple of the old one, its readings can all be on the old steps. Returns
