@@ -1,7 +1,7 @@
 // An instrument that nobody touched is never reported as recalibrated.
 
 import random
-import ../signals { Curve, Storage }
+import ../signals { Curve, Storage, thermometer }
 import ./reports { reported }
 
 test "a flow meter's or a platinum thermometer's creeping level isn't a recalibration" {
@@ -54,4 +54,9 @@ test "steps that fit a quiet curve by chance aren't a recalibration" {
     counts = signals.swinging(3000, 0.5, 1.0, 700 + 70 * seed, seed)
     expect (seed, reported(curve.read(counts, :full))) == (seed, [])
   }
+}
+
+test "a quiet thermometer isn't reported as it drifts, once its 32-bit floats are turned into °F" {
+  celsius = Storage.single.keep_all(thermometer.read(signals.swinging(10_000, 0.5, 20.0)))
+  expect reported(celsius.map(bits => (F64.from_bits(bits) * 1.8 + 32.0).bits())) == []
 }
