@@ -1,7 +1,7 @@
 // An instrument that nobody touched is never reported as recalibrated.
 
 import random
-import ../signals { Curve, Storage, thermometer }
+import ../signals { Curve, Instrument, Storage, thermometer }
 import ./reports { reported }
 
 test "a flow meter's or a platinum thermometer's creeping level isn't a recalibration" {
@@ -59,4 +59,20 @@ test "steps that fit a quiet curve by chance aren't a recalibration" {
 test "a quiet thermometer isn't reported as it drifts, once its 32-bit floats are turned into °F" {
   celsius = Storage.single.keep_all(thermometer.read(signals.swinging(10_000, 0.5, 20.0)))
   expect reported(celsius.map(bits => (F64.from_bits(bits) * 1.8 + 32.0).bits())) == []
+}
+
+// Each count always gives the same value, whatever was done to it on its way to the log.
+test "a level that wanders slowly isn't reported, however its values were rounded and converted" {
+  set_time_limit(120s)
+  storage = each(Storage.full, Storage.single, Storage.decimals(3), Storage.decimals(4))
+  (gain, shift) = each((1.0, 0.0), (1.8, 32.0), (1.0 / 3.6, 0.0))
+  for seed in 0..20 {
+    var rng = random.new(seed)
+    instrument = Instrument { ..thermometer, scale: 0.03 + 0.2 * rng.float() }
+    (noise, swing) = (0.5 * (8.0).pow(rng.float()), 20.0 * rng.float())
+    counts = signals.swinging(8000, noise, swing, rng.between(800, 3300), seed)
+    stored = storage.keep_all(instrument.read(counts))
+    readings = stored.map(bits => (F64.from_bits(bits) * gain + shift).bits())
+    expect (seed, reported(readings)) == (seed, [])
+  }
 }
