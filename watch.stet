@@ -89,10 +89,31 @@ pub fn Watch.compare_steps(edit self, start: Size, earlier: Grid, found: Grid) {
     :straight | :bent => false
     :changed_at(change) => change - start <= max_lead
     :unknown => found.is_recalibration_of(earlier)
-      and (may_be_late(earlier, found) or shared_across(@readings, start) <= max_shared)
+      and (may_be_late(earlier, found) or not @values_recur_across(start))
   }
 
   if has_changed { @changes.push(start) }
+}
+
+// An instrument that nobody touched gives the same value for the same count, however it's stored.
+// Returns whether that's so of the levels that the two sides of `at` both reach.
+fn Watch.values_recur_across(self, at: Size) -> Bool {
+  require (@changes.last() else 0) <= at <= @readings.size
+
+  before = @readings[(@changes.last() else 0)..at].last_items(segment.max_size).reversed()
+  after = @readings[at..].first_items(segment.max_size)
+  values_recur(before, after) and values_recur(after, before)
+}
+
+// Whether most of one side's first values are somewhere on the other side too. Those beyond the
+// other's first values don't count, since the level may be drifting.
+fn values_recur(side: [u64], other: [u64]) -> Bool {
+  bounds = inference.first_changes(other)
+  within = inference.first_changes(side).filter(value => {
+    bounds.any(low => low <= value) and bounds.any(high => value <= high)
+  })
+
+  F64(within.count(value => other.has(value.bits()))) > max_shared * F64(within.size)
 }
 
 // Lines know better than grids, where both grids are blurred by decimals.
