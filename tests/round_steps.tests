@@ -31,3 +31,10 @@ test "a change of span from round steps, and back to them, is reported once and 
     expect (seed, found, is_on_time(found, [start, end])) == (seed, found, true)
   }
 }
+
+// Every other reading is a short binary fraction, such as 653.125.
+test "steps of 0.1875 in three decimals aren't reported" {
+  readings =
+    Instrument { scale: 0.1875, offset: 40.0 }.read(signals.steady(600, 20.0, seed: each(0..300)))
+  expect reported(Storage.decimals(3).keep_all(readings)) == []
+}
