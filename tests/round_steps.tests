@@ -1,6 +1,7 @@
 // Round steps give readings with few digits, which mustn't be taken for a sign of rounding.
 
 import random
+import stepfinder
 import ../signals { Instrument, Storage }
 import ./reports { is_on_time, reported }
 
@@ -37,4 +38,20 @@ test "steps of 0.1875 in three decimals aren't reported" {
   readings =
     Instrument { scale: 0.1875, offset: 40.0 }.read(signals.steady(600, 20.0, seed: each(0..300)))
   expect reported(Storage.decimals(3).keep_all(readings)) == []
+}
+
+test "binary steps with more digits than are kept are found, and only their change is reported" {
+  set_time_limit(120s)
+  (scale, decimals) = each((0.0625, 3), (0.1875, 3), (0.3125, 3), (0.09375, 4), (0.375, 2))
+  nominal = Instrument { scale, offset: 40.0 }
+  for seed in 0..40 {
+    var rng = random.new(seed)
+    wider = Instrument { ..nominal, scale: scale * (1.2 + 0.3 * rng.float()) }
+    counts = signals.drawn(6000, seed)
+    readings =
+      Storage.decimals(decimals).keep_all(nominal.read(counts[..5000]) + wider.read(counts[5000..]))
+    first = stepfinder.segments(stepfinder.encode(readings))[0]
+    expect (seed, (first.calibration?.scale else 0.0).is_near(scale, 0.01 * scale)) == (seed, true)
+    expect (seed, is_on_time(reported(readings), [5000])) == (seed, true)
+  }
 }
