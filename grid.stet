@@ -137,7 +137,7 @@ pub fn Grid.shows_in(self, decimals: Decimals) -> Bool {
 }
 
 // The distance between the values that this rounding gives, near `value`.
-fn Rounding.last_place(self, value: F64) -> F64 {
+pub fn Rounding.last_place(self, value: F64) -> F64 {
   match self {
     :decimals(count) => F64.from_decimal(1, -count)
     :single => (1.0).ldexp(value.frexp().1 - 24)

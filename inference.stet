@@ -226,13 +226,22 @@ fn last_place(levels: [Level]) -> F64 {
   require not levels.is_empty()
 
   places = List.filled_by(7, i => last_place_of(levels[levels.size * (i + 1) / 8].value))
-  places.sorted_by(place => place)[2]
+
+  // On steps of 0.0625 in three decimals, every other reading is a short binary fraction. So those
+  // only show rounding if all of the levels are as short.
+  shared_bit = levels.map(level => lowest_bit(level.value)).min_by(bit => bit) else 0.0
+  max(places.sorted_by(place => place)[2], shared_bit)
 }
 
+// How far cutting it to a 32-bit float or to a few decimals may have moved this value.
 pub fn last_place_of(value: Finite) -> F64 {
-  (_, binary_exponent) = value.frexp()
-  zeros = min(value.bits().trailing_zeros(), 52)
-  max(F64.from_decimal(5, decimal_exponent(value) - 1), (1.0).ldexp(binary_exponent - 53 + zeros))
+  binary_place = min(lowest_bit(value), Rounding.single.last_place(value))
+  max(F64.from_decimal(5, decimal_exponent(value) - 1), binary_place)
+}
+
+// What the last 1 in a value's fraction is worth.
+fn lowest_bit(value: Finite) -> F64 {
+  (1.0).ldexp(value.frexp().1 - 53 + min(value.bits().trailing_zeros(), 52))
 }
 
 // Proposes steps from the gaps between a few runs of `seeds`, and keeps the best in `best`.
