@@ -35,6 +35,9 @@ pub data Grid {
   // Round steps give few digits with no rounding at all, and then the first is far too large.
   visible_noise: F64 = 0.0,
   scatter: F64 = F64.infinity(),
+  // Steps of 0.05 in a 32-bit float look just like two decimals in one. This is set if the readings
+  // could be either, and is their noise if they weren't rounded.
+  unrounded_noise: F64? = none,
 }
 
 // No float has a digit that's further than this from its point, on either side.
@@ -89,9 +92,9 @@ pub fn Grid.count_of(self, bits: u64) -> Count? {
 // Whether going from `earlier` to this grid means that the instrument changed. It doesn't if these
 // are the same steps measured better, or if one of the grids only missed some of the other's.
 pub fn Grid.is_recalibration_of(self, earlier: Grid) -> Bool {
-  if @is_drowned() and earlier.is_drowned() and @rounding == earlier.rounding { return false }
-
   (new, former) = (@rounded_like(earlier), earlier.rounded_like(self))
+  if new.is_drowned() and former.is_drowned() and @rounding == earlier.rounding { return false }
+
   is_finer = @calibration.scale < earlier.calibration.scale
   (fine, coarse) = if is_finer { (new, former) } else { (former, new) }
   if fine.is_last_digit_of(coarse) { return false }
@@ -109,6 +112,13 @@ pub fn Grid.is_recalibration_of(self, earlier: Grid) -> Bool {
 // A logger rounds all of its readings alike. So if the other grid's have more digits, these only
 // had few because the steps are round. Returns this grid with the noise that's left.
 pub fn Grid.rounded_like(self, other: Grid) -> Grid {
+  // Rounded readings seldom keep exactly to their steps both times that those are measured.
+  if @unrounded_noise is some(unrounded)
+      and other.unrounded_noise is not none
+      and @calibration.offset != other.calibration.offset {
+    return Grid { ..self, noise: unrounded, rounding: none }
+  }
+
   // Larger readings lose more, if it's their significant digits that are limited.
   largest = @calibration.offset.abs() + @extent()
   smallest = max(other.calibration.offset.abs() - other.extent(), other.calibration.scale)
@@ -124,7 +134,7 @@ pub fn Grid.overstates(self, noise: F64) -> Bool { safety_margin * noise < @nois
 fn Grid.extent(self) -> F64 { @span * @calibration.scale }
 
 // The power of ten of a value's first digit.
-fn decade(value: F64) -> F64 { value.abs().log10().floor() }
+pub fn decade(value: F64) -> F64 { value.abs().log10().floor() }
 
 // How many decimals the readings were rounded to, if that blurs these steps.
 pub fn Grid.decimals(self) -> Decimals? {

@@ -37,6 +37,12 @@ const usual_rounding = 1.0 / F64(1 << 42)
 const least_rounding = 1.0 / F64(1 << 50)
 const single_rounding = 1.0 / F64(1 << 22)
 
+// Arithmetic on a rounded reading leaves this many of its digits alone.
+const clean_digits = 14.0
+
+// A 32-bit float often has a short decimal by chance, unless that's this many of its last places.
+const min_decimal_in_single_places = 8.0
+
 pub type Finite = F64 where it.is_finite()
 
 type Weight = Int where 1 <= it <= max_sample_size
@@ -72,10 +78,22 @@ pub fn infer(readings: [u64]) -> Grid? {
   // Strays seldom repeat, so these have none between them even when the signal has few levels.
   repeated = central.filter(level => level.weight > 1)
 
+  // Readings are short if they have far fewer digits than their floats can hold.
+  is_single = 3 * sample.count(value => F64(F32(value)) == value) > 2 * sample.size
+  float_noise = if is_single { magnitude * single_rounding / 4.0 } else { usual_noise }
+  visible_noise = max(last_place(if repeated.size > 2 { repeated } else { levels }), usual_noise)
+  is_short = visible_noise > 16.0 * float_noise
+
   // How much noise there is isn't known, so several amounts are tried, the likeliest first. Once
   // steps are found, only an amount that would drown them can reveal coarser ones.
-  visible_noise = max(last_place(if repeated.size > 2 { repeated } else { levels }), usual_noise)
-  noises = [visible_noise, usual_noise, magnitude * least_rounding, magnitude * single_rounding]
+  noises = [
+    visible_noise,
+    if is_short { float_noise } else { usual_noise },
+    usual_noise,
+    magnitude * least_rounding,
+    magnitude * single_rounding,
+  ]
+
   var best: Candidate? = none
   for i, noise in noises {
     is_settled = best is some(known) and known.grid.calibration.scale > min_step_in_noise * noise
@@ -85,13 +103,17 @@ pub fn infer(readings: [u64]) -> Grid? {
   }
 
   var found = (try best).grid
-  singles = sample.count(value => F64(F32(value)) == value)
-  found.calibration.is_single = found.noise > usual_noise and 3 * singles > 2 * sample.size
+  found.calibration.is_single = found.noise > usual_noise and is_single
   found.is_sure = count_variations(in_order, found) >= grid.min_variations
   found.visible_noise = visible_noise
   found.scatter = max(scatter_of(central, found), usual_noise)
   if found.calibration.scale < max_blurred_step * 2.0 * visible_noise {
     found.rounding = rounding_of(central, found, looks_exact: found.noise < visible_noise)
+    if is_short
+        and found.is_sure
+        and may_be_unrounded(central, Grid { ..found, noise: 4.0 * float_noise }) {
+      found.unrounded_noise = min(float_noise, found.noise)
+    }
   }
 
   found
@@ -109,7 +131,7 @@ fn scatter_of(levels: [Level], steps: Grid) -> F64 {
 // Returns how the levels on these steps were rounded, if that blurs the steps.
 fn rounding_of(levels: [Level], steps: Grid, looks_exact: Bool) -> Rounding? {
   on_steps = levels.filter(level => steps.count_of(level.value.bits()) is not none)
-  exponents = on_steps.map(level => decimal_exponent(level.value)).sorted()
+  exponents = on_steps.map(level => rounded_exponent(level.value)).sorted()
 
   // Steps that allow for rounding can also take in a few strays, which may have more digits.
   exponent = try exponents.get(if looks_exact { 0 } else { exponents.size / 6 })
@@ -118,6 +140,34 @@ fn rounding_of(levels: [Level], steps: Grid, looks_exact: Bool) -> Rounding? {
   }
 
   if on_steps.all(level => F64(F32(level.value)) == level.value) { :single } else { none }
+}
+
+// Whether readings whose decimals are hidden keep to these steps so closely that nothing shows them
+// to be rounded. Steps of one last decimal fit any such readings, but not as neighbors.
+fn may_be_unrounded(levels: [Level], steps: Grid) -> Bool {
+  counts = levels.filter_map(level => steps.count_of(level.value.bits()))
+  var neighbors = 0
+  for i in 1..counts.size { neighbors += Int(counts[i] == counts[i - 1] + 1) }
+
+  neighbors >= 2
+    and 16 * counts.size >= 15 * levels.size
+    and levels.all(level => level.weight == 1 or steps.count_of(level.value.bits()) is not none)
+    and levels.any(level => rounded_exponent(level.value) > decimal_exponent(level.value) + 2)
+}
+
+// The power of ten that a value was rounded to. What came after the rounding may have hidden that:
+// 178.615 is 178.61500549316406 in a 32-bit float, and adding 273.15 can change a last digit.
+fn rounded_exponent(value: Finite) -> Decimals {
+  if F64(F32(value)) == value and Finite.of(F32(value).shortest_f64()) is some(short) {
+    exponent = decimal_exponent(short)
+    place = Rounding.single.last_place(value)
+    if F64.from_decimal(1, exponent) >= min_decimal_in_single_places * place { return exponent }
+  }
+
+  clean_place =
+    (grid.decade(value) + 1.0 - clean_digits).to_int(-300, 300) else return decimal_exponent(value)
+  digits = (value / F64.from_decimal(1, clean_place)).round().to_int_clamped()
+  decimal_exponent(Finite.of(F64.from_decimal(digits, clean_place)) else value)
 }
 
 // The power of ten of a value's last digit. std documents that every finite float has digits, but
@@ -235,8 +285,11 @@ fn last_place(levels: [Level]) -> F64 {
 
 // How far cutting it to a 32-bit float or to a few decimals may have moved this value.
 pub fn last_place_of(value: Finite) -> F64 {
-  binary_place = min(lowest_bit(value), Rounding.single.last_place(value))
-  max(F64.from_decimal(5, decimal_exponent(value) - 1), binary_place)
+  // A 32-bit float that was printed and read back no longer ends in zeros.
+  single_place = Rounding.single.last_place(value)
+  is_printed = F32(value).shortest_f64() == value
+  binary_place = if is_printed { single_place } else { min(lowest_bit(value), single_place) }
+  max(F64.from_decimal(5, rounded_exponent(value) - 1), binary_place)
 }
 
 // What the last 1 in a value's fraction is worth.

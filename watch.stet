@@ -262,6 +262,7 @@ fn best_split(readings: [u64], before: Grid, after: Grid) -> Size {
 // time that they stop, the readings on both sides are the new calibration's.
 fn may_be_late(earlier: Grid, found: Grid) -> Bool {
   earlier.calibration.is_single
+    and earlier.decimals() is none
     and (found.calibration.scale / earlier.calibration.scale).is_near(1.0, 0.1)
 }
 
