@@ -94,6 +94,8 @@ pub fn Grid.count_of(self, bits: u64) -> Count? {
 pub fn Grid.is_recalibration_of(self, earlier: Grid) -> Bool {
   (new, former) = (@rounded_like(earlier), earlier.rounded_like(self))
   if new.is_drowned() and former.is_drowned() and @rounding == earlier.rounding { return false }
+  if new.is_drowned() and new.is_cut_short_from(former) { return false }
+  if former.is_drowned() and former.is_cut_short_from(new) { return false }
 
   is_finer = @calibration.scale < earlier.calibration.scale
   (fine, coarse) = if is_finer { (new, former) } else { (former, new) }
@@ -125,6 +127,17 @@ pub fn Grid.rounded_like(self, other: Grid) -> Grid {
   decades = max(decade(largest) - decade(smallest), 0.0)
   noise = max(@scatter, other.visible_noise * (10.0).pow(decades))
   if @noise == @visible_noise and @overstates(noise) { Grid { ..self, noise } } else { self }
+}
+
+// Whether these could be the other's steps, seen with fewer decimals because the readings are
+// larger and have as many significant digits, as 100.012 has beside 99.9612.
+pub fn Grid.is_cut_short_from(self, other: Grid) -> Bool {
+  (own, others) = (@decimals() else return false, other.decimals() else return false)
+  place = F64.from_decimal(1, -own)
+  own < others
+    and F64(others - own) == decade(@calibration.offset) - decade(other.calibration.offset)
+    and (@calibration.scale.is_near(other.calibration.scale, place)
+      or @calibration.scale.is_near(place, place / 2.0))
 }
 
 // Whether this grid allows for far more than that much noise.

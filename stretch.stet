@@ -23,8 +23,9 @@ const round_size = 48
 // A reading that's further from the line than this, as a multiple of the noise, is a stray.
 const max_miss = 1.5
 
-// `levels` has each level once. `noise` is half of the last decimal.
-pub type Stretch { levels: List<Point>, line: Line, noise: F64 }
+// `levels` has each level once. `rough` is the grid that gave the first of them their counts, and
+// its noise is half of the last decimal.
+pub type Stretch { levels: List<Point>, line: Line, rough: Grid }
 
 // The stretch that these readings end with.
 pub fn Stretch.ending(readings: [u64], decimals: Decimals) -> Stretch? {
@@ -65,7 +66,7 @@ fn follow(readings: [u64], decimals: Decimals) -> Stretch? {
 
   points.sort_by(point => point.value)
   points.dedup_by(point => point.value)
-  if points.size < min_levels { none } else { Stretch { levels: points, line, noise: steps.noise } }
+  if points.size < min_levels { none } else { Stretch { levels: points, line, rough: steps } }
 }
 
 // The readings may seem to have fewer decimals than they do, as on steps of 0.050 or 0.05002.
@@ -118,12 +119,17 @@ pub fn Stretch.grid(self) -> Grid {
   offset = @line.value_at(@line.center.count.round())
   Grid {
     calibration: Calibration { scale: @line.scale, offset },
-    noise: 0.6 * @noise,
+    noise: 0.6 * @rough.noise,
     span: F64.infinity(),
   }
 }
 
 pub fn Stretch.scale(self) -> F64 { @line.scale }
+
+// Whether the two were rounded to as many decimals, as comparing their lines takes for granted.
+pub fn Stretch.is_rounded_like(self, other: Stretch) -> Bool {
+  not @rough.is_cut_short_from(other.rough) and not other.rough.is_cut_short_from(@rough)
+}
 
 // Whether one line could have given both. The steps between them may be miscounted by one.
 pub fn Stretch.is_in_line_with(self, other: Stretch) -> Bool {
@@ -154,5 +160,5 @@ fn Stretch.fits_with(self, other: Stretch, misses: [F64]) -> Bool {
 
 // The mean square of the misses, in units of the noise. It's capped so that no one level decides.
 fn Stretch.error(self, misses: [F64]) -> F64 {
-  misses.sum(miss => min((miss / @noise).abs(), 3.0).powi(2)) / F64(misses.size)
+  misses.sum(miss => min((miss / @rough.noise).abs(), 3.0).powi(2)) / F64(misses.size)
 }

@@ -207,7 +207,7 @@ fn compare_lines(readings: [u64], before: Stretch, at: Size, decimals: Decimals)
 
   after = Stretch.starting(readings[after_outage(readings, at)..], decimals) else return :unknown
   scale_change = (after.scale() / before.scale() - 1.0).abs()
-  if scale_change > max_scale_change { return :unknown }
+  if scale_change > max_scale_change or not before.is_rounded_like(after) { return :unknown }
   if before.is_in_line_with(after) { return :straight }
 
   start = max(at - max_lead, 0)
