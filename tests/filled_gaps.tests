@@ -1,6 +1,7 @@
 // A historian may fill a gap in a log with a straight line, and that isn't a recalibration.
 
-import ../signals { thermometer }
+import random
+import ../signals { Instrument, Storage, thermometer }
 import ./reports { reported }
 
 // Replaces the readings between `start` and `end` with a line from one to the other.
@@ -17,4 +18,22 @@ fn with_filled_gap(take readings: List<u64>, start: Size, end: Size) -> List<u64
 test "five minutes that were filled in aren't reported" {
   readings = thermometer.read(signals.swinging(3000, 4.0, 40.0))
   expect reported(with_filled_gap(readings, 1000, 1300)) == []
+}
+
+test "a filled gap of any length isn't reported, unless the instrument was recalibrated in it" {
+  set_time_limit(120s)
+  storage = each(Storage.full, Storage.single, Storage.decimals(6))
+  wider = Instrument { ..thermometer, scale: 1.01 * thermometer.scale }
+  for seed in 0..40 {
+    var rng = random.new(seed)
+    counts = signals.drawn(7000, seed)
+    start = rng.between(200, 1500)
+    end = start + (20.0 * (250.0).pow(rng.float())).to_int_clamped()
+    untouched = with_filled_gap(thermometer.read(counts), start, end)
+    expect (seed, reported(storage.keep_all(untouched))) == (seed, [])
+
+    changed = thermometer.read(counts[..end]) + wider.read(counts[end..])
+    found = reported(storage.keep_all(with_filled_gap(changed, start, end)))
+    expect (seed, found.size == 1 and start - 32 <= found[0] <= end + 32) == (seed, true)
+  }
 }
