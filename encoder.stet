@@ -42,7 +42,9 @@ pub fn write_segments(readings: [u64], edit out: List<u8>) {
     proof series.one_more(written, coded)
     spec written = written.then(coded)
 
-    if plan.steps is some(found) and encoder.is_convincing(found, kind) {
+    if plan.steps is some(found)
+        and encoder.is_convincing(found, kind)
+        and not encoder.is_filled_in(readings[start..end], found) {
       if encoder.tracked is some(earlier) { watcher.compare_steps(start, earlier, found) }
       encoder.track(found, kind)
     }
@@ -92,6 +94,12 @@ fn Encoder.is_convincing(self, found: Grid, kind: Kind) -> Bool {
     :plain => found.is_sure
     :same_steps => found.is_sure and not (@recorded is some(kept) and kept.is_coarser_than(found))
   }
+}
+
+// A historian may fill a gap with a straight line, which has steps of its own. They aren't those of
+// an instrument that has been irregular so far.
+fn Encoder.is_filled_in(self, readings: [u64], found: Grid) -> Bool {
+  @tracked is some(earlier) and earlier.is_sure and inference.is_ramp(readings, found)
 }
 
 fn Encoder.track(edit self, found: Grid, kind: Kind) {

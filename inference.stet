@@ -212,6 +212,20 @@ fn count_variations(values: [Finite], steps: Grid) -> Int {
   variations
 }
 
+// Whether most of the first readings go on rising or falling at the same rate, give or take the
+// rounding of readings on these steps.
+pub fn is_ramp(readings: [u64], steps: Grid) -> Bool {
+  values = readings.first_items(max_sample_size).map(bits => F64.from_bits(bits))
+  rounding = 4.0 * max(steps.noise, steps.visible_noise)
+  var even_changes = 0
+  for i in 2..values.size {
+    (first, second) = (values[i - 1] - values[i - 2], values[i] - values[i - 1])
+    even_changes += Int(first * second > 0.0 and first.is_near(second, rounding))
+  }
+
+  2 * even_changes > values.size
+}
+
 // Returns the first finite readings, leaving out each that only repeats the one before, give or
 // take rounding.
 pub fn first_changes(readings: [u64]) -> List<Finite> {
