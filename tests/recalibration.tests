@@ -157,3 +157,13 @@ test "a log that shows a curve gets no report, even of a real recalibration" {
   for edit bits in readings[10_000..] { bits = (1.01 * F64.from_bits(bits)).bits() }
   expect reported(readings) == []
 }
+
+test "a fault marker that both sides have doesn't hide a recalibration" {
+  marker = each(0.0, -9999.0, 32_767.0, 3.0).bits()
+  before = Instrument { ..thermometer, offset: each(-10.0, 20.0) }
+  after = Instrument { ..thermometer, offset: each(-20.013, 0.013) }
+  counts = signals.steady(2000, level: 100)
+  var readings = before.read(counts[..1000]) + after.read(counts[1000..])
+  for i in 10..readings.size by 20 { readings[i] = marker }
+  expect is_on_time(reported(readings), [1000])
+}
