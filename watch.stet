@@ -113,7 +113,9 @@ fn values_recur(side: [u64], other: [u64]) -> Bool {
     bounds.any(low => low <= value) and bounds.any(high => value <= high)
   })
 
-  F64(within.count(value => other.has(value.bits()))) > max_shared * F64(within.size)
+  // A lone value may be a fault marker, which stays the same whatever the calibration.
+  within.any(value => value != within[0])
+    and F64(within.count(value => other.has(value.bits()))) > max_shared * F64(within.size)
 }
 
 // Lines know better than grids, where both grids are blurred by decimals.
