@@ -2,7 +2,7 @@
 
 import random
 import ../signals { Instrument, Storage, thermometer }
-import ./reports { reported }
+import ./reports { is_on_time, reported }
 
 // Replaces the readings between `start` and `end` with a line from one to the other.
 fn with_filled_gap(take readings: List<u64>, start: Size, end: Size) -> List<u64> {
@@ -36,4 +36,12 @@ test "a filled gap of any length isn't reported, unless the instrument was recal
     found = reported(storage.keep_all(with_filled_gap(changed, start, end)))
     expect (seed, found.size == 1 and start - 32 <= found[0] <= end + 32) == (seed, true)
   }
+}
+
+test "a smooth signal with no noise isn't taken for a filled gap" {
+  wider = Instrument { ..thermometer, scale: 1.02 * thermometer.scale }
+  (counts, change) =
+    (signals.swinging(8000, 0.0, each(700.0, 1300.0, 1900.0), 2000), each(500, 4000, 7000))
+  readings = thermometer.read(counts[..change]) + wider.read(counts[change..])
+  expect is_on_time(reported(readings), [change])
 }
