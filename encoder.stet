@@ -99,7 +99,10 @@ fn Encoder.is_convincing(self, found: Grid, kind: Kind) -> Bool {
 // A historian may fill a gap with a straight line, which has steps of its own. They aren't those of
 // an instrument that has been irregular so far.
 fn Encoder.is_filled_in(self, readings: [u64], found: Grid) -> Bool {
-  @tracked is some(earlier) and earlier.is_sure and inference.is_ramp(readings, found)
+  @tracked is some(earlier)
+    and earlier.is_sure
+    and earlier != found
+    and inference.is_ramp(readings, found)
 }
 
 fn Encoder.track(edit self, found: Grid, kind: Kind) {

@@ -212,10 +212,10 @@ fn count_variations(values: [Finite], steps: Grid) -> Int {
   variations
 }
 
-// Whether most of the first readings go on rising or falling at the same rate, give or take the
+// Whether nearly all of the readings go on rising or falling at the same rate, give or take the
 // rounding of readings on these steps.
 pub fn is_ramp(readings: [u64], steps: Grid) -> Bool {
-  values = readings.first_items(max_sample_size).map(bits => F64.from_bits(bits))
+  values = readings.map(bits => F64.from_bits(bits))
   rounding = 4.0 * max(steps.noise, steps.visible_noise)
   var even_changes = 0
   for i in 2..values.size {
@@ -223,7 +223,7 @@ pub fn is_ramp(readings: [u64], steps: Grid) -> Bool {
     even_changes += Int(first * second > 0.0 and first.is_near(second, rounding))
   }
 
-  2 * even_changes > values.size
+  8 * even_changes > 7 * (values.size - 2)
 }
 
 // Returns the first finite readings, leaving out each that only repeats the one before, give or
