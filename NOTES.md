@@ -1,13 +1,30 @@
 # Notes
 
 ## Open questions
+- Should a jump in the level ever be reported, if the log is too coarse to show a curve? An untouched
+  flow meter in three decimals that goes between two steady levels is reported 98 times in 100, which
+  rule 5 forbids. Withholding those would lose a straight instrument's recalibrations that move its
+  level. Letting the caller say that an instrument is curved would settle it.
 - Should a 32-bit float whose steps are under 4 millionths of the reading get reports? The ticket has
   straight instruments keep theirs, but at that size drift and noise were reported too, which rule 5
   forbids. Here they mostly get none.
-- Should round steps be handled better? If a step is a binary fraction with more digits than are kept,
-  as 0.1875 is in three decimals, about 1 noisy log in 200 gets a false report, which rule 5 forbids.
-  Steps such as 0.080 have many changes missed (README.md). The ticket asked for true limits and not a
-  sharper guess, so both are only stated.
+- Should a change from one round step to another be reported, as from 0.080 to 0.090 in three decimals?
+  It never is, since those look like steps of 8 and 9 last decimals. Reporting such changes was tried,
+  and gave eight times as many false reports at jumps in readings with two decimals.
+- Should the caller be able to say how its readings were rounded, and which values are fault codes?
+  Both are guessed today, and a wrong guess gives these false reports, which rule 5 forbids:
+
+  | Untouched readings | Logs of 10,000 that get one |
+  |-|-|
+  | Rounded, and then multiplied into other units | Up to 1 in 6 (README.md) |
+  | Rounded to a binary fraction, such as 1/1024 | Up to 1 in 25, if they're quiet |
+  | Six significant digits, around zero | 1 in 70 |
+  | Printed 32-bit floats, with under 2 counts of noise | 1 in 100 |
+  | Two decimals in a 32-bit float, where the level jumps | 1 in 100 |
+  | A filled gap, in rounded readings | 1 in 100, or 1 in 10 with four decimals in a 32-bit float |
+  | An outage that keeps switching among codes such as -9999 to -9996 | Most |
+- Should a signal with no noise get reports at all? Its spikes and sawtooths can be reported (see
+  below), but withholding those would lose its real recalibrations too.
 
 ## Rules that must always hold
 1. Every reading comes back with its original bits, including fault markers and values off the steps.
@@ -29,6 +46,10 @@
 - Steps are found only where the readings change at least 8 times in 4096, and over two thirds of them
   are on the steps.
 - If the old steps come back within 32 readings, those readings are kept as strays and not reported.
+  A change in about the first 40 readings of a log isn't reported either. Repeats don't count toward
+  these, so if each value is held for 30 readings, that's the first 1,200.
+- Once a signal has been irregular, a straight rise or fall with no noise is taken for a gap that was
+  filled in. It isn't reported, and a recalibration inside it is reported where the noise comes back.
 - A recalibration is reported just after the last reading on the old steps, so one that's made during an
   outage is reported at the outage's start, or inside it if it's long. Strays nearby, or steps that
   both calibrations share, can move it by some readings.
@@ -41,5 +62,7 @@
 - A curve anywhere in a log withholds all of that log's reports, so start a new log if the instrument
   is replaced by another kind. Rarely, several recalibrations in one log line up like a curve.
 - If a signal with no noise has frequent spikes, those can look like steps and be reported.
+- Some steady signals take 2 to 5 bytes a reading. That's about 1 in 100 of those with two decimals or
+  six significant digits, and more of the latter where the level is near zero.
 - A signal with no noise can't show the steps that it skips. A sawtooth that climbs by 7 counts, and
   restarts from another count, looks like a recalibration and is reported as one.

@@ -47,9 +47,11 @@ shows a curve, and only a straight one is ever reported.**
   of a real recalibration.
 - After a jump in the level, there's a report if the new readings are off the old line. So a curved
   instrument can be reported at a jump, if its level has otherwise moved too little to show the curve.
+  A flow meter in three decimals that goes from one steady level to another nearly always is.
 
 If your readings are rounded, divide one step by the last decimal. A 12-bit transmitter for 40 to
-250 °C has steps of 210 / 4095 = 0.051, which with three decimals is 51.
+250 °C has steps of 210 / 4095 = 0.051, which with three decimals is 51. If they have a fixed number
+of significant digits, go by the decimals of the largest.
 
 A change of span should be reported once, within 32 readings. This is how often it's missed or late, or
 comes with a false report, **at worst**. Go by the finer of the old and the new step. Noise is a
@@ -70,15 +72,21 @@ The table doesn't hold in these cases:
 - If both steps are under 16, a change isn't reported, though a jump in the level now and then is.
 - A step that's within half a last decimal of a multiple of ten, as 0.080 is, makes the readings look as
   if they had fewer decimals. Then 1 in 7 can be missed even in the first row, and if the new step is
-  such a one too, the change may never be reported.
-- A change of 20% or more can be missed 1 time in 8, if a step is a binary fraction such as 0.0625.
+  such a one too, the change may never be reported. That can also happen to round steps that were
+  never rounded, if they stay round, as when the offset of steps of 0.05 moves by 0.01.
+- A change of 20% or more can be missed 1 time in 50, if a step is a binary fraction such as 0.0625.
 - More are missed with less noise or far more, or if the level often jumps.
+
+**Encode readings before you convert their units.** Decimals are still seen in a 32-bit float, or after
+a constant is added. But multiplying hides them. Three decimals that were then turned into °F take
+about 1.5 bytes a reading, most recalibrations are missed, and up to 1 log in 6 gets a false report.
+For 32-bit floats that were turned into °F, it's up to 1 in 14.
 
 In 32-bit floats, a step has to be at least 4 millionths of the reading for changes to be reported.
 NOTES.md has the finer points.
 
-A report is still an inference. Averaged over simulated curves of many kinds, with some noise, about
-1 in 1,000 untouched logs got a false one.
+A report is still an inference. Averaged over simulated curves of many kinds, with some noise and no
+jumps, about 1 in 1,000 untouched logs got a false one.
 
 ## Size and speed
 These are from bench/main.stet, on one core. Each log is a simulated year at one reading
@@ -109,9 +117,9 @@ stepfinder.stet, and segment.stet defines the rules on paying.
   readings as a plain segment, with each group packed at its best width.
 - **A new calibration is recorded only when it pays for its header.** With that header, the segment is
   strictly smaller than plain, and than it would be on the calibration that the decoder has in force.
-  For that comparison, the encoder's own tolerance says which readings are on the old steps.
-- No segment is larger than it would be on the calibration in force, or takes more than 5 bytes plus
-  8 1/64 a reading.
+- No segment is larger than it would be on the calibration in force. Here and in the rule above, which
+  readings count as being on the old steps is the encoder's choice, and isn't proved to be the best.
+- No segment takes more than 5 bytes plus 8 1/64 a reading.
 - `segments` gives each segment's real position, sizes and calibration.
 - `encode` always ends, and no readings can make it panic. This proof leaves out one line, in
   `decimal_exponent`, which relies on Stet's library having decimal digits for every finite float.
@@ -125,9 +133,10 @@ The proofs say nothing of how good the inferred steps are, so an encoder that ne
 pass them all.
 - That the steps are found, and that a steady signal takes about a byte.
 - That a whole log hardly grows, since nothing is proved of how many segments it's cut into.
-- That recalibrations are reported where they begin, and that faults, drift, noise, curves and rounding
-  aren't. test/limits.stet checks two corners of each cell in the table of misses, and slow/limits.sh
-  checks them all. The figures below that table were measured once.
+- That recalibrations are reported where they begin, and that faults, drift, noise, curves, rounding and
+  filled gaps aren't. test/limits.stet checks two corners of each cell in the table of misses, and
+  slow/limits.sh checks them all. The figures below that table, and those in NOTES.md, were measured
+  once.
 - That the bytes are the ones in FORMAT.md. Generated histories, with faults, outages, garbage and
   recalibrations, go through a slow decoder that shares no code with the package.
 - That a log is refused if it's cut short or added to. Its CRC-32C is checked on every call. That misses
