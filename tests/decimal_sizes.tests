@@ -1,6 +1,8 @@
 // A steady signal with fixed decimals takes about what it would as whole numbers, or less.
 
+import random
 import stepfinder
+import ../signals
 import ./reports { reported }
 
 fn two_decimals(counts: [Int], span: F64) -> List<u64> {
@@ -19,4 +21,33 @@ test "one for 400 °C takes at most 1.2" {
   expect readings[..4].map(bits => F64.from_bits(bits)) == [234.43, 234.53, 234.82, 235.31]
   expect reported(readings) == []
   expect stepfinder.encode(readings).size <= 12_000
+}
+
+type Shape = noisy | held | around_zero | with_markers | in_single
+
+test "whatever its step and decimals, a steady signal takes about what whole numbers would" {
+  set_time_limit(120s)
+  (shape, decimals) = (each(Shape.all), each(1..=4))
+  per_unit = (10.0).powi(decimals)
+  for seed in 0..50 {
+    var rng = random.stream(seed, 10 * Int(shape) + decimals)
+
+    // A step is from 1 to 100 last decimals, and the noise is from 0.5 to 10 counts.
+    (step, noise) = ((100.0).pow(rng.float()) / per_unit, 0.5 * (20.0).pow(rng.float()))
+    level = if shape == :around_zero { 0 } else { rng.between(300, 3800) }
+    counts = signals.steady(10_000, noise, level, seed)
+    readings = List.filled_by(counts.size, i => {
+      if shape == :with_markers and rng.chance(0.01) { return -9999.0 }
+      (F64(counts[if shape == :held { i / 5 } else { i }]) * step).round_to(decimals)
+    })
+
+    stored = if shape == :in_single { readings.map(reading => F64(F32(reading))) } else { readings }
+    log = stepfinder.encode_floats(stored)
+    expect stepfinder.decode(log) == stored.map(reading => reading.bits())
+
+    // Whole numbers can be plain, and so do without the headers of a column of corrections.
+    whole = stepfinder.encode_floats(readings.map(reading => (reading * per_unit).round())).size
+    is_about_as_small = log.size <= whole + whole / 5 + 300
+    expect (seed, log.size, whole, is_about_as_small) == (seed, log.size, whole, true)
+  }
 }
