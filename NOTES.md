@@ -62,7 +62,8 @@
 - A curve anywhere in a log withholds all of that log's reports, so start a new log if the instrument
   is replaced by another kind. Rarely, several recalibrations in one log line up like a curve.
 - If a signal with no noise has frequent spikes, those can look like steps and be reported.
-- Some steady signals take 2 to 5 bytes a reading. That's about 1 in 100 of those with two decimals or
-  six significant digits, and more of the latter where the level is near zero.
+- Where a few decimals blur the steps, a segment's scale is whichever codes it best. That may be only
+  near the instrument's, or one last decimal, and it has no effect on reports.
+- Some steady signals with six significant digits take 2 to 5 bytes a reading, mostly near zero.
 - A signal with no noise can't show the steps that it skips. A sawtooth that climbs by 7 counts, and
   restarts from another count, looks like a recalibration and is reported as one.

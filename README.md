@@ -108,6 +108,11 @@ hasn't been tried on a real dryer's logs.
 | Stuck at one value | 0.02 | 4 ns | 1 ns |
 | No steps at all | 6.03 | 16 ns | 4 ns |
 
+With a fixed number of decimals, a steady signal takes about what it would as whole numbers of its
+last decimal, or less. Each level's rounding is stored once in a segment, so noise of 20 counts can
+take a quarter more than that, 50 half as much again, and 200 twice as much. A quiet signal that keeps
+going between 0.00 and -0.00 can take twice as much too.
+
 ## What's proved
 These hold for every input, short of running out of memory. The claims are in proved.stet and
 stepfinder.stet, and segment.stet defines the rules on paying.

@@ -2,15 +2,22 @@
 
 import ./grid { Grid }
 import ./inference
+import ./loose
 import ./planner
 import ./segment { Coded, Kind }
 import ./series { Series }
 import ./watch { Watch }
 
-// `recorded` is the last grid in the log, and `tracked` is the one that the instrument is believed
-// to be on. They differ when steps were found but didn't pay, as steps of 0.5 don't, since plain
-// does as well on those. A change to or from such steps is still a recalibration.
-type Encoder { recorded: Grid? = none, tracked: Grid? = none }
+type Encoder {
+  // The last grid in the log.
+  recorded: Grid? = none,
+  // The last of the planner's grids that paid. Loose steps may have been recorded in its place, but
+  // reports mustn't depend on that.
+  paid: Grid? = none,
+  // The grid that the instrument is believed to be on. It may not have paid, as steps of 0.5 don't,
+  // since plain does as well on those. A change to or from such steps is still a recalibration.
+  tracked: Grid? = none,
+}
 
 pub fn write_segments(readings: [u64], edit out: List<u8>) {
   claim never panics except [inference.decimal_exponent]
@@ -36,17 +43,23 @@ pub fn write_segments(readings: [u64], edit out: List<u8>) {
     if plan.steps is some(steps) { watcher.look_ahead(start, start + plan.size, steps) }
     end = min(start + plan.size, watcher.limit())
 
+    planned = readings[start..end]
+    chosen = plan.steps.map(found => loose.choose(planned, found, encoder.recorded))
+    is_as_planned = chosen == plan.steps and encoder.recorded == encoder.paid
+
     first_bytes[start] = out.size
-    kind = encoder.write(readings[start..end], plan.steps, edit out)
-    spec coded = Coded.of(readings[start..end], kind, written.in_force(), plan.steps)
+    kind = encoder.write(planned, chosen, edit out)
+    spec coded = Coded.of(planned, kind, written.in_force(), chosen)
     proof series.one_more(written, coded)
     spec written = written.then(coded)
 
-    if plan.steps is some(found)
-        and encoder.is_convincing(found, kind)
-        and not encoder.is_filled_in(readings[start..end], found) {
-      if encoder.tracked is some(earlier) { watcher.compare_steps(start, earlier, found) }
-      encoder.track(found, kind)
+    if plan.steps is some(found) {
+      planned_kind = if is_as_planned { kind } else { encoder.kind_as_planned(planned, found) }
+      if planned_kind == :new_steps { encoder.paid = found }
+      if encoder.is_convincing(found, planned_kind) and not encoder.is_filled_in(planned, found) {
+        if encoder.tracked is some(earlier) { watcher.compare_steps(start, earlier, found) }
+        encoder.track(found, planned_kind)
+      }
     }
 
     // The old steps may still seem to fit, and the change mustn't be reported again when they stop.
@@ -86,13 +99,21 @@ fn Encoder.write(edit self, readings: [u64], steps: Grid?, edit out: List<u8>) -
   kind
 }
 
+// How these readings would be coded in a log that only had the planner's grids.
+fn Encoder.kind_as_planned(self, readings: [u64], found: Grid) -> Kind {
+  require readings.size <= segment.max_size
+
+  // Steps that have paid once are followed in the same way whether or not plain beats them here.
+  if found == @paid { :same_steps } else { segment.smallest(readings, @paid, found).0 }
+}
+
 // A few odd values can fit a grid by chance, so one that didn't pay has to be sure. And if the
-// recorded steps beat finer ones, those only took in some strays.
+// steps that last paid beat finer ones, those only took in some strays.
 fn Encoder.is_convincing(self, found: Grid, kind: Kind) -> Bool {
   match kind {
     :new_steps => true
     :plain => found.is_sure
-    :same_steps => found.is_sure and not (@recorded is some(kept) and kept.is_coarser_than(found))
+    :same_steps => found.is_sure and not (@paid is some(kept) and kept.is_coarser_than(found))
   }
 }
 
@@ -109,8 +130,7 @@ fn Encoder.track(edit self, found: Grid, kind: Kind) {
   // Rounded readings with no steps say nothing about the instrument.
   if @tracked is some(earlier) and found.is_last_digit_of(earlier) { return }
 
-  // If the recorded grid did as well, following the other would only propose it again and again.
-  is_recorded =
-    kind == :same_steps and @recorded is some(kept) and not found.is_recalibration_of(kept)
-  @tracked = if is_recorded { @recorded } else { found }
+  // If the grid that paid did as well, following the other would only propose it again and again.
+  is_known = kind == :same_steps and @paid is some(kept) and not found.is_recalibration_of(kept)
+  @tracked = if is_known { @paid } else { found }
 }

@@ -38,6 +38,8 @@ pub data Grid {
   // Steps of 0.05 in a 32-bit float look just like two decimals in one. This is set if the readings
   // could be either, and is their noise if they weren't rounded.
   unrounded_noise: F64? = none,
+  // The furthest that a reading can be from its step, as a share of a step.
+  tolerance: F64 = max_tolerance_in_steps,
 }
 
 // No float has a digit that's further than this from its point, on either side.
@@ -79,7 +81,7 @@ pub inline fn Grid.is_near(self, reading: F64, count: F64) -> Bool {
   miss = @miss(reading, count)
   (count.abs() <= F64(max_count))
     & (miss <= @uncertainty(count))
-    & (miss <= max_tolerance_in_steps * @calibration.scale)
+    & (miss <= @tolerance * @calibration.scale)
 }
 
 // Returns a reading's count, or none if it's a stray: a fault marker, or a value off the steps.
@@ -190,14 +192,14 @@ pub inline fn Grid.miss(self, reading: F64, count: F64) -> F64 {
   (reading - (count * @calibration.scale + @calibration.offset)).abs()
 }
 
-pub simd fn Grid.has_all(self, readings: [u64]) -> Bool {
+pub simd fn Grid.count_strays(self, readings: [u64]) -> Int {
   var strays = 0
   for bits in readings {
     reading = F64.from_bits(bits)
     strays += Int(not @is_near(reading, @nearest_count(reading)))
   }
 
-  strays == 0
+  strays
 }
 
 // What `count_each` gives for a stray. No count is this large.

@@ -14,6 +14,7 @@ table Signal   | title: Str {
   single       | "through a 32-bit float"
   six_places   | "rounded to six decimals"
   three_places | "rounded to three decimals"
+  two_places   | "rounded to two decimals"
   faulty       | "1% faults and strays"
   recalibrated | "recalibrated every 10,000"
   curved       | "a curve, to four decimals"
@@ -36,6 +37,7 @@ fn Signal.reading(self, i: Int, edit rng: Rng) -> F64 {
     :single => F64(F32(temperature(i, 4.0, edit rng)))
     :six_places => temperature(i, 4.0, edit rng).round_to(6)
     :three_places => temperature(i, 4.0, edit rng).round_to(3)
+    :two_places => temperature(i, 4.0, edit rng).round_to(2)
     :faulty => match rng.below(200) {
       0 => F64.nan()
       1 => 178.0 + rng.normal()
