@@ -53,7 +53,10 @@ DecodeError is Shown {
 
 // Compresses readings that are given as the bit patterns of 64-bit floats. Every pattern is kept,
 // including a fault code in a NaN's payload.
-pub fn encode(readings: [u64]) -> List<u8> {
+//
+// Pass `is_curved: true` if the instrument's steps change with its level, as a square-root flow
+// meter's do. Its log then reports no recalibrations, not even real ones.
+pub fn encode(readings: [u64], is_curved: Bool = false) -> List<u8> {
   claim never panics except [inference.decimal_exponent]
   claim terminates
 
@@ -63,7 +66,7 @@ pub fn encode(readings: [u64]) -> List<u8> {
 
   var out = copy signature.bytes
   leb128.put(edit out, u64(readings.size))
-  encoder.write_segments(readings, edit out)
+  encoder.write_segments(readings, is_curved, edit out)
   out.put_le32(crc.crc32c(0, out))
   out
 }
@@ -132,11 +135,11 @@ pub fn segments(log: [u8]) -> List<Segment> fails DecodeError {
 
 // Like `encode`, for readings that are already floats. An F64 has only one NaN, so if faults are
 // told apart by their NaNs' payloads, keep the readings as bit patterns and call `encode`.
-pub fn encode_floats(readings: [F64]) -> List<u8> {
+pub fn encode_floats(readings: [F64], is_curved: Bool = false) -> List<u8> {
   claim never panics except [inference.decimal_exponent]
   claim terminates
 
-  encode(readings.map(reading => reading.bits()))
+  encode(readings.map(reading => reading.bits()), is_curved)
 }
 
 // Returns the floats that `encode_floats` was given. For a log that `encode` wrote, every NaN
