@@ -19,11 +19,13 @@ type Encoder {
   tracked: Grid? = none,
 }
 
-pub fn write_segments(readings: [u64], _is_curved: Bool, edit out: List<u8>) {
+pub fn write_segments(readings: [u64], is_curved: Bool, edit out: List<u8>) {
   claim never panics except [inference.decimal_exponent]
   claim terminates
   claim any written: Series {
-    out == old out + written.encoding() and written.stores(readings)
+    out == old out + written.encoding()
+      and written.stores(readings)
+      and not (is_curved and written.has_report())
   }
 
   spec var written = Series {}

@@ -1,22 +1,25 @@
-// The rules that take more than one public call to state. Each is proved for every input.
+// The rules that take more than one public call to state. Each is proved for every input, and
+// whatever the caller says of the instrument.
 
 import crc
 import ./segment
 import ./stepfinder { decode, decode_floats, encode, encode_floats, segments }
 
 // Every reading comes back with its original bits.
-pub proof fn readings_come_back(readings: [u64]) {
-  claim if encode(readings) returns log { decode(log) == readings }
+pub proof fn readings_come_back(readings: [u64], is_curved: Bool) {
+  claim if encode(readings, is_curved) returns log { decode(log) == readings }
 }
 
-pub proof fn floats_come_back(readings: [F64]) {
-  claim if encode_floats(readings) returns log { identical(decode_floats(log), readings) }
+pub proof fn floats_come_back(readings: [F64], is_curved: Bool) {
+  claim if encode_floats(readings, is_curved) returns log {
+    identical(decode_floats(log), readings)
+  }
 }
 
 // A segment that's listed with steps is smaller than its plain fallback, and any other is that
 // size.
-pub proof fn steps_beat_plain(readings: [u64]) {
-  claim if encode(readings) returns log {
+pub proof fn steps_beat_plain(readings: [u64], is_curved: Bool) {
+  claim if encode(readings, is_curved) returns log {
     every each in segments(log) {
       each.start + each.size <= readings.size and {
         fallback = segment.size_as(readings[each.start..each.start + each.size], :plain)
@@ -31,9 +34,20 @@ pub proof fn steps_beat_plain(readings: [u64]) {
 }
 
 // However the readings defeat the search for steps, a segment is hardly larger than they are raw.
-pub proof fn segments_hardly_grow(readings: [u64]) {
-  claim if encode(readings) returns log {
+pub proof fn segments_hardly_grow(readings: [u64], is_curved: Bool) {
+  claim if encode(readings, is_curved) returns log {
     every each in segments(log) { each.byte_count <= 8 * each.size + each.size / 64 + 5 }
+  }
+}
+
+// A log whose instrument was said to be curved never has a report.
+pub proof fn a_curve_is_never_reported(readings: [u64], floats: [F64]) {
+  claim if encode(readings, true) returns log {
+    every each in segments(log) { not each.is_recalibration }
+  }
+
+  claim if encode_floats(floats, true) returns log {
+    every each in segments(log) { not each.is_recalibration }
   }
 }
 

@@ -48,6 +48,10 @@ pub spec fn Series.stores(self, readings: [u64]) -> Bool {
   @readings() == readings and @is_readable() and @pays()
 }
 
+pub spec fn Series.has_report(self) -> Bool {
+  any coded in @segments { coded.is_recalibration }
+}
+
 // ## Writing
 
 // The segment that starts at this byte, if one does.

@@ -62,7 +62,11 @@ pub fn encode(readings: [u64], is_curved: Bool = false) -> List<u8> {
 
   // Each segment beats its plain fallback if it uses steps, and pays for any calibration that it
   // records, as compared with the one that the decoder has in force.
-  claim any written: Series { result == log_of(written) and written.stores(readings) }
+  claim any written: Series {
+    result == log_of(written)
+      and written.stores(readings)
+      and not (is_curved and written.has_report())
+  }
 
   var out = copy signature.bytes
   leb128.put(edit out, u64(readings.size))
