@@ -34,6 +34,7 @@
 5. A recalibration starts a new segment, and faults, drift and noise aren't mistaken for one, even if
    the instrument turns counts into readings by a smooth curve.
 6. Damaged bytes are refused. They never crash the caller or pass for other readings.
+7. A log whose instrument was said to be curved never has a report.
 
 ## Other rules that a user would notice
 - The plain fallback is the packed changes between the readings' bit patterns.

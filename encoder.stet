@@ -29,7 +29,9 @@ pub fn write_segments(readings: [u64], is_curved: Bool, edit out: List<u8>) {
   }
 
   spec var written = Series {}
-  var encoder = Encoder {}, watcher = Watch.new(readings), first_bytes = Map<Size, Size>()
+  var encoder = Encoder {}
+  var watcher = Watch.new(readings, is_curved)
+  var first_bytes = Map<Size, Size>()
   var start = 0
   while start < readings.size {
     // The watch keeps up, so each change that it has noted is where a segment starts.
@@ -38,6 +40,7 @@ pub fn write_segments(readings: [u64], is_curved: Bool, edit out: List<u8>) {
     invariant out == old out + written.encoding(), written.stores(readings[..start])
     invariant identical(encoder.recorded, written.in_force())
     invariant every _, at in first_bytes { written.index_at(at - old out.size) is not none }
+    invariant not written.has_report(), watcher.is_curved or not is_curved
     decreases readings.size - start
 
     window = readings[start..watcher.limit()].first_items(segment.max_size)
@@ -72,6 +75,7 @@ pub fn write_segments(readings: [u64], is_curved: Bool, edit out: List<u8>) {
   // This comes last, since a curve may only show after its steps have first changed.
   for change in watcher.recalibrations() {
     invariant out == old out + written.encoding(), written.stores(readings)
+    invariant not (is_curved and written.has_report())
     invariant every _, at in first_bytes { written.index_at(at - old out.size) is not none }
 
     first_byte = first_bytes[change]

@@ -46,9 +46,10 @@ pub type Watch {
   // Where `look_ahead` goes on from.
   at: Int = 0,
   skip: Skip = min_skip,
-  // How many lines have ended in a bend, and whether a curve has been seen at one.
+  // How many lines have ended in a bend.
   bends: Int = 0,
-  is_curved: Bool = false,
+  // The caller said that the instrument is curved, or a curve has been seen at a bend.
+  pub readonly is_curved: Bool,
 }
 
 // What the lines on the two sides of a moment say.
@@ -63,13 +64,14 @@ pub spec fn Watch.is_at(self, start: Int) -> Bool {
     and 0 <= @bends <= max(@at, (@ahead else start) + max_lead)
 }
 
-pub fn Watch.new(readings: [u64]) -> Watch { Watch { readings } }
+pub fn Watch.new(readings: [u64], is_curved: Bool) -> Watch { Watch { readings, is_curved } }
 
 // Returns the positions to report. A curve's steps change by themselves, so it has none.
 pub fn Watch.recalibrations(self) -> List<Size> {
   proved require @is_at(@readings.size)
 
   claim result.is_empty() or result == @changes
+  claim if @is_curved { result.is_empty() }
 
   if @is_curved or curve.shows_near(@readings, @changes) { [] } else { @changes }
 }
@@ -81,6 +83,7 @@ pub fn Watch.compare_steps(edit self, start: Size, earlier: Grid, found: Grid) {
   claim never panics except [inference.decimal_exponent]
   claim terminates
   claim @is_at(start), @changes == old @changes or @changes == old @changes + [start]
+  claim @is_curved == old @is_curved
 
   // A change that's just ahead is this one, and mustn't be reported twice.
   if @is_curved or (@ahead is some(change) and change - start <= max_lead) { return }
@@ -138,6 +141,7 @@ pub fn Watch.look_ahead(edit self, start: Size, end: Size, steps: Grid) {
 
   // It never finds a change in what's already written, or leaves the segment empty.
   claim @is_at(start)
+  claim if old @is_curved { @is_curved }
 
   // Steps that are too fine to follow get a few tries, in case the planner missed the real ones.
   decimals = steps.decimals() else return
