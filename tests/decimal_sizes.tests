@@ -23,7 +23,7 @@ test "one for 400 °C takes at most 1.2" {
   expect stepfinder.encode(readings).size <= 12_000
 }
 
-type Shape = noisy | held | around_zero | with_markers | in_single
+type Shape = noisy | held | around_zero | with_markers | failing | in_single
 
 test "whatever its step and decimals, a steady signal takes about what whole numbers would" {
   set_time_limit(120s)
@@ -38,6 +38,7 @@ test "whatever its step and decimals, a steady signal takes about what whole num
     counts = signals.steady(10_000, noise, level, seed)
     readings = List.filled_by(counts.size, i => {
       if shape == :with_markers and rng.chance(0.01) { return -9999.0 }
+      if shape == :failing and i > 4000 and rng.chance(0.2) { return -9999.0 }
       (F64(counts[if shape == :held { i / 5 } else { i }]) * step).round_to(decimals)
     })
 
