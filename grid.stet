@@ -38,8 +38,8 @@ pub data Grid {
   // Steps of 0.05 in a 32-bit float look just like two decimals in one. This is set if the readings
   // could be either, and is their noise if they weren't rounded.
   unrounded_noise: F64? = none,
-  // The furthest that a reading can be from its step, as a share of a step.
-  tolerance: F64 = max_tolerance_in_steps,
+  // Within this many steps of the offset, every reading is on the nearest one. See loose.stet.
+  loose_range: F64 = 0.0,
 }
 
 // No float has a digit that's further than this from its point, on either side.
@@ -79,9 +79,8 @@ pub inline fn Grid.uncertainty(self, count: F64) -> F64 {
 // Whether a reading is close enough to this count's step to be on it.
 pub inline fn Grid.is_near(self, reading: F64, count: F64) -> Bool {
   miss = @miss(reading, count)
-  (count.abs() <= F64(max_count))
-    & (miss <= @uncertainty(count))
-    & (miss <= @tolerance * @calibration.scale)
+  is_close = (miss <= @uncertainty(count)) & (miss <= max_tolerance_in_steps * @calibration.scale)
+  (count.abs() <= F64(max_count)) & (is_close | (count.abs() < @loose_range))
 }
 
 // Returns a reading's count, or none if it's a stray: a fault marker, or a value off the steps.
@@ -192,14 +191,14 @@ pub inline fn Grid.miss(self, reading: F64, count: F64) -> F64 {
   (reading - (count * @calibration.scale + @calibration.offset)).abs()
 }
 
-pub simd fn Grid.count_strays(self, readings: [u64]) -> Int {
+pub simd fn Grid.has_all(self, readings: [u64]) -> Bool {
   var strays = 0
   for bits in readings {
     reading = F64.from_bits(bits)
     strays += Int(not @is_near(reading, @nearest_count(reading)))
   }
 
-  strays
+  strays == 0
 }
 
 // What `count_each` gives for a stray. No count is this large.

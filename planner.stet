@@ -136,7 +136,7 @@ pub fn reach(readings: [u64], steps: Grid) -> Size {
   var end = 0, debt = 0
   for start in 0..readings.size by scan_size {
     stop = min(start + scan_size, readings.size)
-    if debt == 0 and steps.count_strays(readings[start..stop]) == 0 {
+    if debt == 0 and steps.has_all(readings[start..stop]) {
       end = stop
       continue
     }
