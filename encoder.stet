@@ -19,7 +19,7 @@ type Encoder {
   tracked: Grid? = none,
 }
 
-pub fn write_segments(readings: [u64], is_curved: Bool, edit out: List<u8>) {
+pub fn write_segments(readings: [u64], is_curved: Bool, _fault_codes: [u64], edit out: List<u8>) {
   claim never panics except [inference.decimal_exponent]
   claim terminates
   claim any written: Series {

@@ -6,20 +6,20 @@ import ./segment
 import ./stepfinder { decode, decode_floats, encode, encode_floats, segments }
 
 // Every reading comes back with its original bits.
-pub proof fn readings_come_back(readings: [u64], is_curved: Bool) {
-  claim if encode(readings, is_curved) returns log { decode(log) == readings }
+pub proof fn readings_come_back(readings: [u64], is_curved: Bool, codes: [u64]) {
+  claim if encode(readings, is_curved, codes) returns log { decode(log) == readings }
 }
 
-pub proof fn floats_come_back(readings: [F64], is_curved: Bool) {
-  claim if encode_floats(readings, is_curved) returns log {
+pub proof fn floats_come_back(readings: [F64], is_curved: Bool, codes: [F64]) {
+  claim if encode_floats(readings, is_curved, codes) returns log {
     identical(decode_floats(log), readings)
   }
 }
 
 // A segment that's listed with steps is smaller than its plain fallback, and any other is that
 // size.
-pub proof fn steps_beat_plain(readings: [u64], is_curved: Bool) {
-  claim if encode(readings, is_curved) returns log {
+pub proof fn steps_beat_plain(readings: [u64], is_curved: Bool, codes: [u64]) {
+  claim if encode(readings, is_curved, codes) returns log {
     every each in segments(log) {
       each.start + each.size <= readings.size and {
         fallback = segment.size_as(readings[each.start..each.start + each.size], :plain)
@@ -34,19 +34,21 @@ pub proof fn steps_beat_plain(readings: [u64], is_curved: Bool) {
 }
 
 // However the readings defeat the search for steps, a segment is hardly larger than they are raw.
-pub proof fn segments_hardly_grow(readings: [u64], is_curved: Bool) {
-  claim if encode(readings, is_curved) returns log {
+pub proof fn segments_hardly_grow(readings: [u64], is_curved: Bool, codes: [u64]) {
+  claim if encode(readings, is_curved, codes) returns log {
     every each in segments(log) { each.byte_count <= 8 * each.size + each.size / 64 + 5 }
   }
 }
 
 // A log whose instrument was said to be curved never has a report.
-pub proof fn a_curve_is_never_reported(readings: [u64], floats: [F64]) {
-  claim if encode(readings, true) returns log {
+pub proof fn a_curve_is_never_reported(readings: [u64], codes: [u64]) {
+  claim if encode(readings, true, codes) returns log {
     every each in segments(log) { not each.is_recalibration }
   }
+}
 
-  claim if encode_floats(floats, true) returns log {
+pub proof fn nor_is_a_curve_in_floats(readings: [F64], codes: [F64]) {
+  claim if encode_floats(readings, true, codes) returns log {
     every each in segments(log) { not each.is_recalibration }
   }
 }

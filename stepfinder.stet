@@ -56,7 +56,10 @@ DecodeError is Shown {
 //
 // Pass `is_curved: true` if the instrument's steps change with its level, as a square-root flow
 // meter's do. Its log then reports no recalibrations, not even real ones.
-pub fn encode(readings: [u64], is_curved: Bool = false) -> List<u8> {
+//
+// `fault_codes` are what the instrument sends in place of a reading. Readings that have exactly
+// those bits are kept too, but play no part in finding steps or recalibrations.
+pub fn encode(readings: [u64], is_curved: Bool = false, fault_codes: [u64] = []) -> List<u8> {
   claim never panics except [inference.decimal_exponent]
   claim terminates
 
@@ -70,7 +73,7 @@ pub fn encode(readings: [u64], is_curved: Bool = false) -> List<u8> {
 
   var out = copy signature.bytes
   leb128.put(edit out, u64(readings.size))
-  encoder.write_segments(readings, is_curved, edit out)
+  encoder.write_segments(readings, is_curved, fault_codes, edit out)
   out.put_le32(crc.crc32c(0, out))
   out
 }
@@ -139,11 +142,11 @@ pub fn segments(log: [u8]) -> List<Segment> fails DecodeError {
 
 // Like `encode`, for readings that are already floats. An F64 has only one NaN, so if faults are
 // told apart by their NaNs' payloads, keep the readings as bit patterns and call `encode`.
-pub fn encode_floats(readings: [F64], is_curved: Bool = false) -> List<u8> {
+pub fn encode_floats(readings: [F64], is_curved: Bool = false, fault_codes: [F64] = []) -> List<u8> {
   claim never panics except [inference.decimal_exponent]
   claim terminates
 
-  encode(readings.map(reading => reading.bits()), is_curved)
+  encode(readings.map(reading => reading.bits()), is_curved, fault_codes.map(code => code.bits()))
 }
 
 // Returns the floats that `encode_floats` was given. For a log that `encode` wrote, every NaN

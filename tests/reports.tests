@@ -3,8 +3,8 @@
 import stepfinder
 
 // Returns where recalibrations are reported, and checks the round trip on the way.
-pub fn reported(readings: [u64], is_curved: Bool = false) -> List<Int> {
-  log = stepfinder.encode(readings, is_curved)
+pub fn reported(readings: [u64], is_curved: Bool = false, fault_codes: [u64] = []) -> List<Int> {
+  log = stepfinder.encode(readings, is_curved, fault_codes)
   expect stepfinder.decode(log) == readings
   stepfinder.segments(log).filter(each => each.is_recalibration).map(each => Int(each.start))
 }
