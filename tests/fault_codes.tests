@@ -1,6 +1,8 @@
 // Named fault codes are never mistaken for a recalibration, and don't hide a real one.
 
+import random { Rng }
 import stepfinder
+import ../signals { Instrument, Storage, thermometer }
 import ./reports { is_on_time, reported }
 
 const codes = [-9999.0, -9998.0, -9997.0, -9996.0].map(code => code.bits())
@@ -43,4 +45,44 @@ test "a code that never occurs changes nothing" {
 test "a real reading that's named by mistake comes back, and doesn't hide a new span" {
   readings = temperatures(5000)
   expect is_on_time(reported(readings, fault_codes: readings[..1]), [5000])
+}
+
+// Codes that are evenly spaced, that aren't numbers, or that are among the thermometer's readings.
+fn drawn_codes(edit rng: Rng) -> List<u64> {
+  count = rng.between(1, 300)
+  match rng.below(4) {
+    0 => codes
+    1 => signals.fault_markers
+    2 => List.filled_by(count, i => F64(32_767 - i).bits())
+    else => List.filled_by(count, i => (100.00007 + 0.37 * F64(i)).bits())
+  }
+}
+
+fn outage(named: [u64], edit rng: Rng) -> List<u64> {
+  List.filled_by((9000.0).pow(rng.float()).to_int_clamped(), _ => named[rng.below(named.size)])
+}
+
+test "wherever named codes fall, the reports are those of the same readings without them" {
+  set_time_limit(120s)
+  storage = each(Storage.full, Storage.single, Storage.decimals(2), Storage.decimals(3))
+  for seed in 0..60 {
+    var rng = random.new(seed)
+    after = Instrument { ..thermometer, scale: thermometer.scale * [1.0, 1.01, 1.3][seed % 3] }
+    (counts, change) = (signals.drawn(6000, seed), rng.between(200, 5800))
+    clean = storage.keep_all(thermometer.read(counts[..change]) + after.read(counts[change..]))
+
+    (named, share) = (drawn_codes(edit rng), 0.8 * rng.float().powi(3))
+    outages = [0, change, rng.below(clean.size), clean.size].filter(_ => rng.chance(0.5))
+    var readings = List<u64>()
+    for i in 0..=clean.size {
+      if outages.has(i) { readings.append(outage(named, edit rng)) }
+      while rng.chance(share) { readings.push(named[rng.below(named.size)]) }
+      if i < clean.size { readings.push(clean[i]) }
+    }
+
+    code_set = Set.of(named)
+    found = reported(readings, fault_codes: named)
+      .map(at => Int(readings[..at].count(bits => not code_set.has(bits))))
+    expect (seed, found, is_on_time(found, reported(clean))) == (seed, found, true)
+  }
 }
