@@ -35,6 +35,7 @@
    the instrument turns counts into readings by a smooth curve.
 6. Damaged bytes are refused. They never crash the caller or pass for other readings.
 7. A log whose instrument was said to be curved never has a report.
+8. Named fault codes are never mistaken for a recalibration, and don't hide a real one.
 
 ## Other rules that a user would notice
 - The plain fallback is the packed changes between the readings' bit patterns.

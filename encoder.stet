@@ -1,5 +1,6 @@
 // Cuts readings into segments, and follows the instrument's calibration from one to the next.
 
+import ./faults
 import ./grid { Grid }
 import ./inference
 import ./loose
@@ -19,7 +20,7 @@ type Encoder {
   tracked: Grid? = none,
 }
 
-pub fn write_segments(readings: [u64], is_curved: Bool, _fault_codes: [u64], edit out: List<u8>) {
+pub fn write_segments(readings: [u64], is_curved: Bool, fault_codes: [u64], edit out: List<u8>) {
   claim never panics except [inference.decimal_exponent]
   claim terminates
   claim any written: Series {
@@ -28,42 +29,69 @@ pub fn write_segments(readings: [u64], is_curved: Bool, _fault_codes: [u64], edi
       and not (is_curved and written.has_report())
   }
 
+  // The planner and the watch only see `measured`. `start` is a position in that, and `done` is
+  // how many of all the readings have been written.
+  codes = Set.of(fault_codes)
+  sifted = faults.sift(readings, codes)
+  measured = if sifted is some(rest) { rest.readings[..] } else { readings }
+  var start = 0, done = 0
+
   spec var written = Series {}
   var encoder = Encoder {}
-  var watcher = Watch.new(readings, is_curved)
+  var watcher = Watch.new(measured, is_curved)
   var first_bytes = Map<Size, Size>()
-  var start = 0
-  while start < readings.size {
+  while start < measured.size {
     // The watch keeps up, so each change that it has noted is where a segment starts.
-    invariant start <= readings.size, watcher.is_at(start)
+    invariant start <= measured.size, watcher.is_at(start)
     invariant every change in watcher.changes { change == start or first_bytes.has(change) }
-    invariant out == old out + written.encoding(), written.stores(readings[..start])
+    invariant 0 <= done <= readings.size, (done == readings.size) == (start == measured.size)
+    invariant out == old out + written.encoding(), written.stores(readings[..done])
     invariant identical(encoder.recorded, written.in_force())
-    invariant every _, at in first_bytes { written.index_at(at - old out.size) is not none }
-    invariant not written.has_report(), watcher.is_curved or not is_curved
-    decreases readings.size - start
+    invariant every _, at in first_bytes {
+      written.index_at(at - old out.size) is not none or (at == out.size and done < readings.size)
+    }
 
-    window = readings[start..watcher.limit()].first_items(segment.max_size)
+    invariant not written.has_report(), watcher.is_curved or not is_curved
+    decreases measured.size - start
+
+    window = measured[start..watcher.limit()].first_items(segment.max_size)
     plan = planner.next(window, encoder.tracked)
     if plan.steps is some(steps) { watcher.look_ahead(start, start + plan.size, steps) }
     end = min(start + plan.size, watcher.limit())
 
-    planned = readings[start..end]
-    chosen = plan.steps.map(found => loose.choose(planned, found, encoder.recorded))
-    is_as_planned = chosen == plan.steps and encoder.recorded == encoder.paid
-
+    // With their codes, the planned readings may need several segments.
     first_bytes[start] = out.size
-    kind = encoder.write(planned, chosen, edit out)
-    spec coded = Coded.of(planned, kind, written.in_force(), chosen)
-    proof series.one_more(written, coded)
-    spec written = written.then(coded)
+    stop = if sifted is some(rest) { rest.cut(end) } else { end }
+    var planned_kind: Kind? = none
+    while done < stop {
+      invariant 0 <= done <= readings.size, done < readings.size or end == measured.size
+      invariant out == old out + written.encoding(), written.stores(readings[..done])
+      invariant identical(encoder.recorded, written.in_force()), not written.has_report()
+      invariant every _, at in first_bytes {
+        written.index_at(at - old out.size) is not none or (at == out.size and done < readings.size)
+      }
+
+      decreases stop - done
+
+      run = readings[done..min(stop, done + segment.max_size)]
+      chosen = plan.steps.map(found => loose.choose(run, codes, found, encoder.recorded))
+      is_as_planned = sifted is none and chosen == plan.steps and encoder.recorded == encoder.paid
+      kind = encoder.write(run, chosen, edit out)
+      spec coded = Coded.of(run, kind, written.in_force(), chosen)
+      proof series.one_more(written, coded)
+      spec written = written.then(coded)
+
+      if is_as_planned { planned_kind = kind }
+      done += run.size
+    }
 
     if plan.steps is some(found) {
-      planned_kind = if is_as_planned { kind } else { encoder.kind_as_planned(planned, found) }
-      if planned_kind == :new_steps { encoder.paid = found }
-      if encoder.is_convincing(found, planned_kind) and not encoder.is_filled_in(planned, found) {
+      planned = measured[start..end]
+      kind = planned_kind else encoder.kind_as_planned(planned, found)
+      if kind == :new_steps { encoder.paid = found }
+      if encoder.is_convincing(found, kind) and not encoder.is_filled_in(planned, found) {
         if encoder.tracked is some(earlier) { watcher.compare_steps(start, earlier, found) }
-        encoder.track(found, planned_kind)
+        encoder.track(found, kind)
       }
     }
 
@@ -85,7 +113,7 @@ pub fn write_segments(readings: [u64], is_curved: Bool, _fault_codes: [u64], edi
   }
 }
 
-// `steps` is the grid that the planner found these readings to be on.
+// `steps` are recorded if they pay.
 fn Encoder.write(edit self, readings: [u64], steps: Grid?, edit out: List<u8>) -> Kind {
   require readings.size <= segment.max_size
 
@@ -105,7 +133,7 @@ fn Encoder.write(edit self, readings: [u64], steps: Grid?, edit out: List<u8>) -
   kind
 }
 
-// How these readings would be coded in a log that only had the planner's grids.
+// How these readings would be coded in a log that had no fault codes or loose steps.
 fn Encoder.kind_as_planned(self, readings: [u64], found: Grid) -> Kind {
   require readings.size <= segment.max_size
 

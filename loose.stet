@@ -23,7 +23,7 @@ const max_spans = 64.0
 const range_per_level = 8.0
 
 // Returns the steps to propose for readings that the planner found to be on `found`.
-pub fn choose(readings: [u64], found: Grid, recorded: Grid?) -> Grid {
+pub fn choose(readings: [u64], fault_codes: Set<u64>, found: Grid, recorded: Grid?) -> Grid {
   require readings.size <= segment.max_size
 
   claim never panics
@@ -34,9 +34,9 @@ pub fn choose(readings: [u64], found: Grid, recorded: Grid?) -> Grid {
   var sample = inference.sample_of(readings, sample_size)
   if is_clear and sample.all(value => is_near_offset(value, found)) { return found }
 
-  // Values that aren't the instrument's seldom repeat.
+  // Apart from fault codes, values that are off the instrument's steps seldom repeat.
   sample.sort_by(value => value)
-  levels = sample.chunks_by(value => value)
+  levels = sample.chunks_by(value => value).filter(level => not fault_codes.has(level[0].bits()))
   repeated = levels.filter_map(level => level.get(1))
   if repeated.size < 2 { return found }
 

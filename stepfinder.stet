@@ -142,7 +142,11 @@ pub fn segments(log: [u8]) -> List<Segment> fails DecodeError {
 
 // Like `encode`, for readings that are already floats. An F64 has only one NaN, so if faults are
 // told apart by their NaNs' payloads, keep the readings as bit patterns and call `encode`.
-pub fn encode_floats(readings: [F64], is_curved: Bool = false, fault_codes: [F64] = []) -> List<u8> {
+pub fn encode_floats(
+  readings: [F64],
+  is_curved: Bool = false,
+  fault_codes: [F64] = [],
+) -> List<u8> {
   claim never panics except [inference.decimal_exponent]
   claim terminates
 
