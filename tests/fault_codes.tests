@@ -86,3 +86,39 @@ test "wherever named codes fall, the reports are those of the same readings with
     expect (seed, found, is_on_time(found, reported(clean))) == (seed, found, true)
   }
 }
+
+// Rounding, strays and shared steps can each leave it open which side the last readings are on.
+type Doubt = rounding | strays | shared_steps
+
+test "a change in an outage is reported between its start and 32 readings after its end" {
+  set_time_limit(120s)
+  doubt = each(Doubt.all)
+  before = if doubt == :shared_steps {
+    Instrument { scale: 0.05, offset: 20.0 }
+  } else {
+    thermometer
+  }
+
+  for seed in 0..150 {
+    var rng = random.new(seed)
+    gain = if doubt == :shared_steps { 2.0 } else { 1.01 + 0.1 * rng.float() }
+    after = Instrument { ..before, scale: gain * before.scale }
+    (counts, start) = (signals.steady(1000, seed: seed), rng.between(300, 700))
+    exact = before.read(counts[..start]) + after.read(counts[start..])
+    clean = match doubt {
+      :rounding => Storage.decimals(3).keep_all(exact)
+      :strays => signals.with_faults(exact, 0.05, seed)
+      :shared_steps => exact
+    }
+
+    gap = outage(codes, edit rng)
+    found = reported(clean[..start] + gap + clean[start..], fault_codes: codes)
+    is_in_outage = found is [at] and start <= at <= start + gap.size + 32
+    expect (seed, found, is_in_outage) == (seed, found, true)
+  }
+}
+
+test "a change that shows just before an outage, or just after it, is reported where it's made" {
+  change = each(4980, 4999, 5301, 5320)
+  expect reported(with_short_outage(temperatures(change)), fault_codes: codes) == [change]
+}
