@@ -55,6 +55,10 @@
 - A recalibration is reported just after the last reading on the old steps, so one that's made during an
   outage is reported at the outage's start, or inside it if it's long. Strays nearby, or steps that
   both calibrations share, can move it by some readings.
+- With named fault codes, the reports are those of the other readings alone, and only those count
+  toward the limits here. A level that moved during an outage counts as a jump.
+- A report moves on by up to 32 readings to the start of an outage of named codes, unless one of those
+  readings is on the new steps alone.
 - A recalibration is reported even if its calibration doesn't pay and isn't recorded, as long as the
   signal is irregular. A calibration that's only measured better may be recorded, and isn't reported.
 - A change that rounding could explain isn't reported. README.md gives the limits. It also hides or

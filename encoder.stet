@@ -61,7 +61,7 @@ pub fn write_segments(readings: [u64], is_curved: Bool, fault_codes: [u64], edit
 
     // With their codes, the planned readings may need several segments.
     first_bytes[start] = out.size
-    stop = if sifted is some(rest) { rest.cut(end) } else { end }
+    stop = if sifted is some(rest) { rest.cut(end, plan.steps) } else { end }
     var planned_kind: Kind? = none
     while done < stop {
       invariant 0 <= done <= readings.size, done < readings.size or end == measured.size

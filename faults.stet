@@ -1,5 +1,12 @@
 // Sets an instrument's fault codes aside, so that nothing that looks for its steps ever sees them.
 
+import ./grid { Grid }
+import ./inference
+import ./segment
+
+// How far a cut may move to reach an outage, which is as late as a report may be.
+const max_move = 32
+
 // A log's readings without its fault codes, and the position that each has in the log.
 pub type Sifted {
   pub readonly readings: List<u64>,
@@ -30,13 +37,46 @@ pub fn sift(log: [u64], codes: Set<u64>) -> Sifted? {
   Sifted { readings: positions.map(position => log[position]), positions, log_size: log.size }
 }
 
-// Returns where to cut the log, for a cut before this one of the sifted readings. An outage goes
-// with the readings after it.
-pub fn Sifted.cut(self, at: Size) -> Size {
+// Returns where to cut the log, for a cut before this one of the sifted readings. `steps` are those
+// of the readings before it. An outage goes with the readings after it.
+pub fn Sifted.cut(self, at: Size, steps: Grid?) -> Size {
   require 0 < at <= @readings.size
 
+  claim never panics except [inference.decimal_exponent]
+  claim terminates
   claim result <= @log_size, (result == @log_size) == (at == @readings.size)
 
   if at == @readings.size { return @log_size }
-  @positions[at - 1] + 1
+
+  // If the next readings don't show the new steps, those more likely began in an outage just ahead.
+  // The longer and the nearer it is, the likelier.
+  next_steps = inference.infer(@readings[at..].first_items(segment.max_size))
+  var best = at
+  for i in at + 1..@readings.size {
+    invariant at <= best < @readings.size
+
+    passed = @readings[i - 1]
+    is_new = is_on(passed, next_steps) and not is_on(passed, steps)
+    if is_new or @outage_start(i) - @positions[at] > max_move { break }
+
+    (size, best_size) = (@outage_size(i), @outage_size(best))
+    if size > 0 and (best_size == 0 or size - best_size > i - best) { best = i }
+  }
+
+  @outage_start(best)
 }
+
+// Where the codes just before this one of the sifted readings start. There may be none.
+fn Sifted.outage_start(self, i: Size) -> Size {
+  require 0 < i < @readings.size
+
+  @positions[i - 1] + 1
+}
+
+fn Sifted.outage_size(self, i: Size) -> Size {
+  require 0 < i < @readings.size
+
+  @positions[i] - @outage_start(i)
+}
+
+fn is_on(bits: u64, steps: Grid?) -> Bool { steps?.count_of(bits) is not none }
