@@ -7,6 +7,8 @@ import stepfinder
 const readings_per_year = 365 * 86_400
 const rounds = 3
 
+const fault_codes = [-9999.0, -9998.0, -9997.0, -9996.0]
+
 table Signal   | title: Str {
   quiet        | "steady, noise of 1 count"
   steady       | "steady, noise of 4 counts"
@@ -16,6 +18,7 @@ table Signal   | title: Str {
   three_places | "rounded to three decimals"
   two_places   | "rounded to two decimals"
   faulty       | "1% faults and strays"
+  named_codes  | "outages, with named codes"
   recalibrated | "recalibrated every 10,000"
   curved       | "a curve, to four decimals"
   sweeping     | "24 bits, sweeping its range"
@@ -43,6 +46,11 @@ fn Signal.reading(self, i: Int, edit rng: Rng) -> F64 {
       1 => 178.0 + rng.normal()
       else => temperature(i, 4.0, edit rng)
     }
+    :named_codes => if i % 10_000 < 300 {
+      fault_codes[rng.below(fault_codes.size)]
+    } else {
+      temperature(i, 4.0, edit rng)
+    }
     :recalibrated => temperature(i, 4.0, edit rng) * (1.0 + 0.001 * F64(i / 10_000 % 7))
     :curved => (9.0 * temperature(i, 4.0, edit rng).sqrt()).round_to(4)
     :sweeping => {
@@ -57,11 +65,12 @@ fn Signal.reading(self, i: Int, edit rng: Rng) -> F64 {
 fn measure(signal: Signal, size: Size) {
   var rng = random.new(1)
   readings = List.filled_by(size, i => signal.reading(i, edit rng).bits())
+  codes: List<u64> = if signal == :named_codes { fault_codes.map(code => code.bits()) } else { [] }
 
   var log = List<u8>(), encoding = 24h, decoding = 24h
   for _ in 0..rounds {
     start = Clock.monotonic()
-    log = stepfinder.encode(readings)
+    log = stepfinder.encode(readings, fault_codes: codes)
     middle = Clock.monotonic()
     decoded = stepfinder.decode(log)
     encoding = min(encoding, middle - start)

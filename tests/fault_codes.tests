@@ -47,6 +47,40 @@ test "a real reading that's named by mistake comes back, and doesn't hide a new 
   expect is_on_time(reported(readings, fault_codes: readings[..1]), [5000])
 }
 
+test "the order of the codes, or a repeat, makes no difference" {
+  readings = with_short_outage(temperatures(5300))
+  expect stepfinder.encode(readings, fault_codes: codes.reversed() + codes[1..])
+    == stepfinder.encode(readings, fault_codes: codes)
+}
+
+test "a code has to match in every bit" {
+  var readings = temperatures(5300)
+  for i in 5000..5300 {
+    readings[i] = if i % 2 == 0 { (-0.0).bits() } else { (1.0).bits() }
+  }
+
+  expect reported(readings, fault_codes: [(-0.0).bits(), (1.0).bits()]) == [5000]
+  expect stepfinder.encode(readings, fault_codes: [(0.0).bits()]) == stepfinder.encode(readings)
+  expect stepfinder.encode(readings, fault_codes: [(-0.0).bits()]) != stepfinder.encode(readings)
+}
+
+test "a log that's empty or all codes has no report" {
+  readings = temperatures(5000)[..each(0, 1, 4097, 10_000)]
+  expect reported(readings, fault_codes: codes + readings) == []
+}
+
+test "floats take the same choices, alone or together" {
+  (readings, is_curved) = (with_short_outage(temperatures(5300)), each(false, true))
+  log = stepfinder.encode_floats(
+    readings.map(bits => F64.from_bits(bits)),
+    is_curved,
+    fault_codes: [-9999.0, -9998.0, -9997.0, -9996.0],
+  )
+
+  expect log == stepfinder.encode(readings, is_curved, codes)
+  expect reported(readings, is_curved, codes).size == if is_curved { 0 } else { 1 }
+}
+
 // Codes that are evenly spaced, that aren't numbers, or that are among the thermometer's readings.
 fn drawn_codes(edit rng: Rng) -> List<u64> {
   count = rng.between(1, 300)

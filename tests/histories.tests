@@ -78,7 +78,23 @@ test "every reading comes back, from the decoder and from the reference" (histor
 
 test "steps always beat plain, with their header, and a log hardly ever grows" (history: History) {
   readings = readings_of(history)
-  log = stepfinder.encode(readings)
+  expect_steps_to_pay(readings, stepfinder.encode(readings))
+}
+
+test "readings come back and steps pay, even if what the caller says is untrue" (
+  history: History,
+  is_curved: Bool,
+  one_code_in: u8,
+) {
+  readings = readings_of(history)
+  codes = readings.chunks(Int(one_code_in) + 1).map(chunk => chunk[0])
+  log = stepfinder.encode(readings, is_curved, codes)
+  expect stepfinder.decode(log) == readings
+  expect reference.decode(log) == readings
+  expect_steps_to_pay(readings, log)
+}
+
+fn expect_steps_to_pay(readings: [u64], log: [u8]) {
   expect log.size <= 8 * readings.size + readings.size / 16 + 32
   for segment in stepfinder.segments(log) {
     fallback = reference.smallest_plain_size(readings[segment.start..segment.start + segment.size])
