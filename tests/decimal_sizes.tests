@@ -52,3 +52,13 @@ test "whatever its step and decimals, a steady signal takes about what whole num
     expect (seed, log.size, whole, is_about_as_small) == (seed, log.size, whole, true)
   }
 }
+
+test "a new set point in the middle of a segment costs little" {
+  for seed in 0..40 {
+    var rng = random.new(seed)
+    (span, jump) = (100.0 + 200.0 * rng.float(), rng.between(4500, 7800))
+    counts = signals.steady(jump, seed: seed) + signals.steady(10_000 - jump, level: 1500)
+    size = stepfinder.encode(two_decimals(counts, span)).size
+    expect (seed, size, size <= 11_000) == (seed, size, true)
+  }
+}
