@@ -47,10 +47,9 @@ pub fn choose(readings: [u64], fault_codes: Set<u64>, found: Grid, recorded: Gri
   is_noisy = not is_clear
     and max_bits_per_level * F64(levels.size) > F64(readings.size) * (scale / place).log2()
 
-  // This only saves time, since the recorded steps are tried in any case.
-  if not is_noisy and recorded is some(kept) and serves_as(kept, spaced, repeated) {
-    return if is_clear { found } else { kept }
-  }
+  // The recorded steps are tried in any case. The planner's still get their turn, since the sample
+  // may have missed some levels.
+  if not is_noisy and recorded is some(kept) and serves_as(kept, spaced, repeated) { return found }
 
   is_poor_fit = sample.any(value => is_stray(value, found) != is_stray(value, spaced))
   var others = List<Grid>()
