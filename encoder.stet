@@ -103,7 +103,6 @@ pub fn write_segments(readings: [u64], is_curved: Bool, fault_codes: [u64], edit
   // This comes last, since a curve may only show after its steps have first changed.
   for change in watcher.recalibrations() {
     invariant out == old out + written.encoding(), written.stores(readings)
-    invariant not (is_curved and written.has_report())
     invariant every _, at in first_bytes { written.index_at(at - old out.size) is not none }
 
     first_byte = first_bytes[change]

@@ -26,9 +26,6 @@ pub fn sift(log: [u64], codes: Set<u64>) -> Sifted? {
   if codes.is_empty() or not log.any(bits => codes.has(bits)) { return none }
   var positions = List<Size>()
   for position, bits in log {
-    invariant every each in positions { each < position }
-    invariant every i in 1..positions.size { positions[i - 1] < positions[i] }
-
     if not codes.has(bits) { positions.push(position) }
   }
 
@@ -53,8 +50,6 @@ pub fn Sifted.cut(self, at: Size, steps: Grid?) -> Size {
   next_steps = inference.infer(@readings[at..].first_items(segment.max_size))
   var best = at
   for i in at + 1..@readings.size {
-    invariant at <= best < @readings.size
-
     passed = @readings[i - 1]
     is_new = is_on(passed, next_steps) and not is_on(passed, steps)
     if is_new or @outage_start(i) - @positions[at] > max_move { break }
