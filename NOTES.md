@@ -1,38 +1,18 @@
 # Notes
 
 ## Open questions
-- Should a jump in the level ever be reported, if the log is too coarse to show a curve? An untouched
-  flow meter in three decimals that goes between two steady levels is reported 98 times in 100, which
-  rule 5 forbids. Withholding those would lose a straight instrument's recalibrations that move its
-  level. Letting the caller say that an instrument is curved would settle it.
-- Should a 32-bit float whose steps are under 4 millionths of the reading get reports? The ticket has
-  straight instruments keep theirs, but at that size drift and noise were reported too, which rule 5
-  forbids. Here they mostly get none.
-- Should a change from one round step to another be reported, as from 0.080 to 0.090 in three decimals?
-  It never is, since those look like steps of 8 and 9 last decimals. Reporting such changes was tried,
-  and gave eight times as many false reports at jumps in readings with two decimals.
-- Should the caller be able to say how its readings were rounded, and which values are fault codes?
-  Both are guessed today, and a wrong guess gives these false reports, which rule 5 forbids:
-
-  | Untouched readings | Logs of 10,000 that get one |
-  |-|-|
-  | Rounded, and then multiplied into other units | Up to 1 in 6 (README.md) |
-  | Rounded to a binary fraction, such as 1/1024 | Up to 1 in 25, if they're quiet |
-  | Six significant digits, around zero | 1 in 70 |
-  | Printed 32-bit floats, with under 2 counts of noise | 1 in 100 |
-  | Two decimals in a 32-bit float, where the level jumps | 1 in 100 |
-  | A filled gap, in rounded readings | 1 in 100, or 1 in 10 with four decimals in a 32-bit float |
-  | An outage that keeps switching among codes such as -9999 to -9996 | Most |
-- Should a signal with no noise get reports at all? Its spikes and sawtooths can be reported (see
-  below), but withholding those would lose its real recalibrations too.
+- Is a signal with noise of 50 counts or more still "steady"? With fixed decimals it takes 1.3 to 2 times
+  what whole numbers would, since the format stores each level's rounding in some five bytes. Closing
+  that gap needs a new kind of segment, which today's decoders would refuse. Here the format stays.
 
 ## Rules that must always hold
 1. Every reading comes back with its original bits, including fault markers and values off the steps.
 2. A segment uses inferred steps only when that makes it smaller than its plain fallback.
 3. A new calibration is recorded only when it pays for its own header.
-4. A steady signal takes about a byte a reading, and no log grows much beyond its raw size.
+4. A steady signal takes about a byte a reading, and no log grows much beyond its raw size. With fixed
+   decimals, it takes about what it would as whole numbers of its last decimal, or less.
 5. A recalibration starts a new segment, and faults, drift and noise aren't mistaken for one, even if
-   the instrument turns counts into readings by a smooth curve.
+   the instrument turns counts into readings by a smooth curve. README.md gives the limits on this.
 6. Damaged bytes are refused. They never crash the caller or pass for other readings.
 7. A log whose instrument was said to be curved never has a report.
 8. Named fault codes are never mistaken for a recalibration, and don't hide a real one.
@@ -68,6 +48,7 @@
 - A curve anywhere in a log withholds all of that log's reports, so start a new log if the instrument
   is replaced by another kind. Rarely, several recalibrations in one log line up like a curve.
 - If a signal with no noise has frequent spikes, those can look like steps and be reported.
+- `encode_floats` sees every NaN as the same one, so naming a NaN as a fault code there names them all.
 - Where a few decimals blur the steps, a segment's scale is whichever codes it best. That may be only
   near the instrument's, or one last decimal, and it has no effect on reports.
 - Some steady signals with six significant digits take 2 to 5 bytes a reading, mostly near zero.

@@ -39,15 +39,35 @@ fn main() {
 demo/main.stet is a longer example, which `stet build demo/main.stet -o tmp/demo` builds. FORMAT.md
 describes the bytes.
 
+### Saying what you know of the instrument
+`encode` and `encode_floats` take two choices, alone or together. Decoding needs neither, and every
+reading comes back even if what you say is untrue.
+
+```stet
+log = stepfinder.encode_floats(flows, is_curved: true, fault_codes: [-9999.0, -9998.0])
+```
+
+- **Pass `is_curved: true` if the readings aren't a straight line in the sensor's counts,** as with a
+  square-root flow meter or a thermistor. Otherwise a new set point can be reported as a recalibration.
+  The log then gets no reports at all, even of a real one.
+- **Pass `fault_codes:` if the instrument sends special values in place of readings,** above all if it
+  has several. Otherwise an outage that switches among them can be reported. A reading is a code if it
+  has exactly the bits of one, so 0.0 doesn't name -0.0. Order and repeats don't matter. Reports go by
+  the other readings alone, and a recalibration during an outage is reported between its start and 32
+  readings after its end. If any code occurs, encoding takes about 16 more bytes of memory a reading.
+
 ## Which recalibrations are reported
 Drift and noise aren't reported, whether the instrument is straight or follows a smooth curve. Where
-the readings can't settle it, the rule is this: **an instrument is taken to be straight unless its log
-shows a curve, and only a straight one is ever reported.**
+the readings can't settle it, the rule is this: **an instrument is taken to be straight unless you say
+that it's curved or its log shows a curve, and only a straight one is ever reported.**
 - A log that shows a curve, as a flow meter's or a platinum thermometer's does, gets no reports, even
   of a real recalibration.
 - After a jump in the level, there's a report if the new readings are off the old line. So a curved
-  instrument can be reported at a jump, if its level has otherwise moved too little to show the curve.
-  A flow meter in three decimals that goes from one steady level to another nearly always is.
+  instrument that isn't said to be can be reported at a jump, if its level has otherwise moved too
+  little to show the curve. A flow meter in three decimals that goes from one steady level to another
+  nearly always is.
+- Fault codes that weren't named can be reported too.
+- A signal with no noise keeps its reports, but a sawtooth or spikes may get false ones.
 
 If your readings are rounded, divide one step by the last decimal. A 12-bit transmitter for 40 to
 250 °C has steps of 210 / 4095 = 0.051, which with three decimals is 51. If they have a fixed number
@@ -77,16 +97,20 @@ The table doesn't hold in these cases:
 - A change of 20% or more can be missed 1 time in 50, if a step is a binary fraction such as 0.0625.
 - More are missed with less noise or far more, or if the level often jumps.
 
-**Encode readings before you convert their units.** Decimals are still seen in a 32-bit float, or after
-a constant is added. But multiplying hides them. Three decimals that were then turned into °F take
-about 1.5 bytes a reading, most recalibrations are missed, and up to 1 log in 6 gets a false report.
-For 32-bit floats that were turned into °F, it's up to 1 in 14.
+**Encode readings before you convert their units,** since there's no way to say how they were rounded.
+Decimals are still seen in a 32-bit float, or after a constant is added. But multiplying hides them.
+Three decimals that were then turned into °F take about 1.5 bytes a reading, most recalibrations are
+missed, and up to 1 log in 6 gets a false report. For 32-bit floats that were turned into °F, it's up
+to 1 in 14.
 
 In 32-bit floats, a step has to be at least 4 millionths of the reading for changes to be reported.
 NOTES.md has the finer points.
 
 A report is still an inference. Averaged over simulated curves of many kinds, with some noise and no
-jumps, about 1 in 1,000 untouched logs got a false one.
+jumps, about 1 in 1,000 untouched logs got a false one. It's up to 1 in 25 for quiet readings that
+were rounded to a binary fraction such as 1/1024, and 1 in 70 for six significant digits around zero.
+It's 1 in 100 for quiet 32-bit floats that were printed, for jumps in two decimals in a 32-bit float,
+and for a filled gap in rounded readings, or 1 in 10 if those are four decimals in a 32-bit float.
 
 ## Size and speed
 These are from bench/main.stet, on one core. Each log is a simulated year at one reading
@@ -95,27 +119,31 @@ hasn't been tried on a real dryer's logs.
 
 | For each reading | Bytes | To encode | To decode |
 |-|-:|-:|-:|
-| Noise of 1 count | 0.45 | 7 ns | 3 ns |
-| Noise of 4 counts | 0.70 | 7 ns | 3 ns |
-| Noise of 20 counts | 0.97 | 7 ns | 3 ns |
-| Noise of 4, through a 32-bit float | 0.68 | 7 ns | 3 ns |
-| Noise of 4, rounded to six decimals | 0.75 | 7 ns | 3 ns |
-| Noise of 4, rounded to three decimals | 0.77 | 12 ns | 3 ns |
-| Noise of 4, with 1% faults and strays | 0.77 | 9 ns | 3 ns |
-| Noise of 4, recalibrated every 10,000 readings | 0.70 | 11 ns | 3 ns |
-| A curve, rounded to four decimals | 1.22 | 24 ns | 4 ns |
-| A 24-bit sensor that sweeps its range | 1.14 | 8 ns | 3 ns |
-| Stuck at one value | 0.02 | 4 ns | 1 ns |
-| No steps at all | 6.03 | 16 ns | 4 ns |
+| Noise of 1 count | 0.45 | 14 ns | 6 ns |
+| Noise of 4 counts | 0.70 | 12 ns | 7 ns |
+| Noise of 20 counts | 0.97 | 14 ns | 6 ns |
+| Noise of 4, through a 32-bit float | 0.68 | 13 ns | 5 ns |
+| Noise of 4, rounded to six decimals | 0.75 | 12 ns | 6 ns |
+| Noise of 4, rounded to three decimals | 0.77 | 21 ns | 6 ns |
+| Noise of 4, rounded to two decimals | 0.77 | 31 ns | 5 ns |
+| Noise of 4, with 1% faults and strays | 0.77 | 14 ns | 5 ns |
+| Noise of 4, with 3% outages of named codes | 0.72 | 23 ns | 5 ns |
+| Noise of 4, recalibrated every 10,000 readings | 0.70 | 21 ns | 6 ns |
+| A curve, rounded to four decimals | 0.84 | 76 ns | 5 ns |
+| A 24-bit sensor that sweeps its range | 1.14 | 15 ns | 6 ns |
+| Stuck at one value | 0.02 | 7 ns | 3 ns |
+| No steps at all | 6.03 | 32 ns | 7 ns |
 
 With a fixed number of decimals, a steady signal takes about what it would as whole numbers of its
-last decimal, or less. Each level's rounding is stored once in a segment, so noise of 20 counts can
-take a quarter more than that, 50 half as much again, and 200 twice as much. A quiet signal that keeps
-going between 0.00 and -0.00 can take twice as much too.
+last decimal, or less. It can take more in these cases:
+- Each level's rounding is stored once in a segment. So noise of 20 counts can take a quarter more than
+  whole numbers, noise of 50 half as much again, and noise of 200 twice as much.
+- A quiet signal that keeps going between 0.00 and -0.00 can take twice as much.
+- One with frequent fault codes that weren't named can take several times as much.
 
 ## What's proved
-These hold for every input, short of running out of memory. The claims are in proved.stet and
-stepfinder.stet, and segment.stet defines the rules on paying.
+These hold for every input and whatever you say of the instrument, short of running out of memory. The
+claims are in proved.stet and stepfinder.stet, and segment.stet defines the rules on paying.
 - **Every reading comes back with its original bits.** `decode` accepts any log that `encode` returns,
   and gives just the readings that went in. The same is true of the two calls for floats.
 - **A segment uses steps only when it's strictly smaller than its plain fallback,** which is the same
@@ -124,6 +152,7 @@ stepfinder.stet, and segment.stet defines the rules on paying.
   strictly smaller than plain, and than it would be on the calibration that the decoder has in force.
 - No segment is larger than it would be on the calibration in force. Here and in the rule above, which
   readings count as being on the old steps is the encoder's choice, and isn't proved to be the best.
+- **A log whose instrument was said to be curved never has a report.**
 - No segment takes more than 5 bytes plus 8 1/64 a reading.
 - `segments` gives each segment's real position, sizes and calibration.
 - `encode` always ends, and no readings can make it panic. This proof leaves out one line, in
@@ -136,12 +165,15 @@ stepfinder.stet, and segment.stet defines the rules on paying.
 ## What's only tested
 The proofs say nothing of how good the inferred steps are, so an encoder that never found any would
 pass them all.
-- That the steps are found, and that a steady signal takes about a byte.
+- That the steps are found, and that a steady signal takes about a byte, or with fixed decimals, about
+  what whole numbers would.
 - That a whole log hardly grows, since nothing is proved of how many segments it's cut into.
 - That recalibrations are reported where they begin, and that faults, drift, noise, curves, rounding and
   filled gaps aren't. test/limits.stet checks two corners of each cell in the table of misses, and
   slow/limits.sh checks them all. The figures below that table, and those in NOTES.md, were measured
   once.
+- That named fault codes aren't reported and hide no recalibration, and where one in an outage is
+  reported. Drawn logs get the same reports, give or take 32 readings, with codes as without them.
 - That the bytes are the ones in FORMAT.md. Generated histories, with faults, outages, garbage and
   recalibrations, go through a slow decoder that shares no code with the package.
 - That a log is refused if it's cut short or added to. Its CRC-32C is checked on every call. That misses
