@@ -1,27 +1,36 @@
 # Notes
 
 ## Open questions
-- Is a signal with noise of 50 counts or more still "steady"? With fixed decimals it takes 1.3 to 2 times
-  what whole numbers would, since the format stores each level's rounding in some five bytes. Closing
-  that gap needs a new kind of segment, which today's decoders would refuse. Here the format stays.
+- Is "an empty log" also no bytes at all? Here it's what `encode([])` returns. No bytes are refused, since
+  that's what a file that was cut short by a crash often has, and adding to it would hide the loss.
+- Do repeats and faults count toward the 10,000 readings that settle a report? Here they do, so that a
+  caller can tell from positions alone. A report in a long outage can then be settled as soon as it shows.
 
 ## Rules that must always hold
 1. Every reading comes back with its original bits, including fault markers and values off the steps.
+   That holds whole or in part. These rules all hold however the log was grown.
 2. A segment uses inferred steps only when that makes it smaller than its plain fallback.
 3. A new calibration is recorded only when it pays for its own header.
-4. A steady signal takes about a byte a reading, and no log grows much beyond its raw size. With fixed
-   decimals, it takes about what it would as whole numbers of its last decimal, or less.
+4. A steady signal takes about a byte a reading, and no log grows much beyond the raw size of its
+   readings and named codes. With fixed decimals, a steady signal takes about what it would as whole
+   numbers of its last decimal, or less. However it's cut into batches, it takes at most a tenth more
+   than it would whole, plus 64 bytes.
 5. A recalibration starts a new segment, and faults, drift and noise aren't mistaken for one, even if
    the instrument turns counts into readings by a smooth curve. README.md gives the limits on this.
-6. Damaged bytes are refused. They never crash the caller or pass for other readings.
+6. Every call refuses damaged bytes. They never crash the caller or pass for other readings, and adding
+   never makes them pass for sound.
 7. A log whose instrument was said to be curved never has a report.
 8. Named fault codes are never mistaken for a recalibration, and don't hide a real one.
+9. A log remembers a curve that was said or shown, and every code that was named.
+10. A report that 10,000 readings follow is settled. It never moves or goes, except for a curve.
 
 ## Other rules that a user would notice
 - The plain fallback is the packed changes between the readings' bit patterns.
 - A calibration has to pay for its header within the segment that records it.
-- A log is encoded and decoded whole, in memory. A logger that never stops should encode in batches,
-  and a recalibration that falls between two batches isn't reported.
+- A recalibration is reported once, even between batches or in an outage that lasts for many. It shows
+  by the time 500 readings have followed it, not counting repeats and faults.
+- An empty batch that says nothing new changes no byte, and naming a code again costs none.
+- A part that goes past the end is refused, with an error that gives how many readings the log has.
 - A segment has at most 4096 readings, so a new segment isn't in itself a recalibration.
 - Readings can't show the sensor's own zero. A reported offset is a reading that was on a step, a scale
   is always positive, and an offset that moves by a whole number of steps isn't noticed.
