@@ -72,6 +72,27 @@ pub fn read(edit input: Cursor, edit numbers: [Int]) {
   }
 }
 
+// Moves past a column of `count` numbers without unpacking them. It refuses whatever `read` would.
+pub fn skip(edit input: Cursor, count: Size) {
+  claim every written: List<Int> {
+    if written.size == count and (old input.rest).starts_with(encoding(written)) {
+      succeeds and old input.rest == encoding(written) + input.rest
+    }
+  }
+
+  for start in 0..count by group_size {
+    spec done = min(start, count)
+
+    invariant every written: List<Int> {
+      if written.size == count and (old input.rest).starts_with(encoding(written)) {
+        input.rest == encoding(written[done..]) + (old input.rest)[encoding(written).size..]
+      }
+    }
+
+    skip_group(edit input, min(count - start, group_size))
+  }
+}
+
 // The numbers 0, -1, 1, -2, 2… have the codes 0, 1, 2, 3, 4… (zigzag coding).
 fn to_code(number: Int) -> u64 {
   claim from_code(result) == number by bits
@@ -310,6 +331,50 @@ fn apply_patches(edit input: Cursor, width: Width, edit codes: [u64]) {
     if position >= codes.size { fail Malformed {} }
     codes[position] |= high_parts[i] <<% width
   }
+}
+
+inline fn skip_group(edit input: Cursor, count: Count) {
+  spec bytes = old input.rest
+  claim every written: List<Int> {
+    if written.size == count and bytes.starts_with(group_encoding(written)) {
+      succeeds and bytes == group_encoding(written) + input.rest
+    }
+  }
+
+  prove every written: List<Int> {
+    if written.size == count and bytes.starts_with(group_encoding(written)) {
+      has_group(bytes, written)
+    }
+  } by {
+    parts_of_group(bytes, written)
+  }
+
+  width = Width.of(input.u8()) else fail Malformed {}
+  flags = Int(input.u8())
+  if Shift.of(flags % has_patches) is none { fail Malformed {} }
+  _ = input.bytes(packed_size(count, width))
+  if flags >= has_patches { skip_patches(edit input, width, count) }
+}
+
+inline fn skip_patches(edit input: Cursor, width: Width, code_count: Count) {
+  spec bytes = old input.rest
+  claim every whole: List<u64>, layout: Layout {
+    if whole.size == code_count and has_patches_next(bytes, width, whole, layout) {
+      succeeds and bytes == patches_encoding(whole, layout) + input.rest
+    }
+  }
+
+  prove every whole: List<u64>, layout: Layout {
+    if whole.size == code_count and has_patches_next(bytes, width, whole, layout) {
+      has_patch_parts(bytes, whole, layout)
+    }
+  }
+
+  count = Int(input.u8())
+  patch_width = Int(input.u8())
+  if count > code_count or patch_width == 0 or width + patch_width > 64 { fail Malformed {} }
+  if input.bytes(count).any(position => position >= code_count) { fail Malformed {} }
+  _ = input.bytes(packed_size(count, patch_width))
 }
 
 // ## The format

@@ -37,6 +37,16 @@ pub fn read(edit input: Cursor, edit readings: [u64]) {
   }
 }
 
+pub fn skip(edit input: Cursor, count: Size) {
+  claim every written: List<u64> {
+    if written.size == count and (old input.rest).starts_with(encoding(written)) {
+      succeeds and old input.rest == encoding(written) + input.rest
+    }
+  }
+
+  column.skip(edit input, count)
+}
+
 // The subtraction wraps, so any two bit patterns have a difference.
 pub fn difference(bits: u64, base: u64) -> Int {
   claim add(base, result) == bits by bits

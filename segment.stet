@@ -103,6 +103,38 @@ pub fn read(
   found
 }
 
+// Like `read`, but only checks the readings' bytes, which is many times faster.
+pub fn skip(edit input: Cursor, edit calibration: Calibration?) -> Header {
+  spec bytes = old input.rest
+  claim every coded: Coded {
+    if coded.is_next(bytes, old calibration) {
+      succeeds
+        and result == coded.header()
+        and identical(calibration, coded.calibration_after(old calibration))
+        and bytes == coded.encoding() + input.rest
+    }
+  }
+
+  found = read_header(edit input)
+  prove every coded: Coded {
+    if coded.is_next(bytes, old calibration) {
+      found == coded.header()
+        and input.rest == bytes[header_size..]
+        and input.rest.starts_with(coded.after_header())
+    }
+  }
+
+  if found.kind == :new_steps { calibration = read_calibration(edit input) }
+  if found.kind == :plain {
+    plain.skip(edit input, found.size)
+  } else {
+    if calibration is none { fail Malformed {} }
+    stepped.skip(edit input, found.size)
+  }
+
+  found
+}
+
 fn read_header(edit input: Cursor) -> Header {
   claim every written: Header {
     if (old input.rest).starts_with(

@@ -51,6 +51,15 @@ DecodeError is Shown {
   }
 }
 
+// The part that was asked for isn't all in the log, which has this many readings.
+pub data OutOfRange { reading_count: Size }
+
+OutOfRange is Shown {
+  fn text(self) -> Text {
+    "that part isn't all in the log, which has {@reading_count} readings"
+  }
+}
+
 // Compresses readings that are given as the bit patterns of 64-bit floats. Every pattern is kept,
 // including a fault code in a NaN's payload.
 //
@@ -112,6 +121,87 @@ pub fn decode(log: [u8], max_readings: Size = system.default_decode_limit) -> Li
   readings
 }
 
+// Returns `count` readings from position `start` on. It checks all of the log, but only decodes the
+// segments near that part.
+pub fn decode_part(log: [u8], start: Int, count: Int) -> List<u64> fails DecodeError | OutOfRange {
+  claim never panics
+  claim terminates
+  claim if succeeds { is_sealed(log) }
+  claim every written: Series {
+    if is_log_of(log, written) {
+      all = written.readings()
+      if 0 <= start <= start + count <= all.size {
+        succeeds and result == all[start..start + count]
+      } else {
+        fails OutOfRange(refusal) and refusal.reading_count == all.size
+      }
+    }
+  }
+
+  var reader = Reader.open(log), part = List<u64>()
+  if start < 0 or count < 0 or count > reader.count - start {
+    fail OutOfRange { reading_count: reading_count(log) }
+  }
+
+  end = start + count
+  part.reserve(count)
+  spec var index = 0
+  loop {
+    invariant 0 <= index <= reader.done <= reader.count
+    invariant every written: Series {
+      if is_log_of(log, written) {
+        reader.is_at(written, index)
+          and part == written.readings()[start..reader.done.clamp(start, end)]
+      }
+    }
+
+    decreases reader.count - reader.done
+
+    first = reader.done
+    is_wanted = start - segment.max_size < first < end
+    var readings = List<u64>()
+    if reader.next(edit readings, is_wanted) is none { return part }
+    prove every written: Series {
+      if is_log_of(log, written) and is_wanted {
+        readings == written.readings()[first..reader.done]
+      }
+    } by {
+      series.splits_at(written, index)
+    }
+
+    if is_wanted and start < reader.done {
+      part.extend(readings[max(start - first, 0)..min(end - first, readings.size)])
+    }
+
+    spec index += 1
+  }
+}
+
+// Returns how many readings the log has. It checks all of the log, but decodes none of it.
+pub fn reading_count(log: [u8]) -> Size fails DecodeError {
+  claim never panics
+  claim terminates
+  claim if succeeds { is_sealed(log) }
+  claim every written: Series {
+    if is_log_of(log, written) { succeeds and result == written.readings().size }
+  }
+
+  var reader = Reader.open(log)
+  spec var index = 0
+  while reader.skip() is not none {
+    invariant 0 <= index <= reader.done
+    invariant every written: Series {
+      if is_log_of(log, written) { reader.is_at(written, index) }
+    }
+
+    decreases reader.count - reader.done
+
+    spec index += 1
+  }
+
+  reader.count
+}
+
 // Lists how a log was stored, which shows the steps that were found and where they changed.
 pub fn segments(log: [u8]) -> List<Segment> fails DecodeError {
   claim never panics
@@ -123,8 +213,8 @@ pub fn segments(log: [u8]) -> List<Segment> fails DecodeError {
     }
   }
 
-  var reader = Reader.open(log), found = List<Segment>(), scratch = List<u64>()
-  while reader.next(edit scratch) is some(each) {
+  var reader = Reader.open(log), found = List<Segment>()
+  while reader.skip() is some(each) {
     invariant every written: Series {
       if is_log_of(log, written) {
         reader.is_at(written, found.size) and describes(found, written)
@@ -134,7 +224,6 @@ pub fn segments(log: [u8]) -> List<Segment> fails DecodeError {
     decreases reader.count - reader.done
 
     found.push(each)
-    scratch.clear()
   }
 
   found
@@ -163,6 +252,15 @@ pub fn decode_floats(log: [u8], max_readings: Size = system.default_decode_limit
   decode(log, max_readings).map(bits => F64.from_bits(bits))
 }
 
+// Like `decode_part`, but returns floats, as `decode_floats` does.
+pub fn decode_part_floats(log: [u8], start: Int, count: Int) -> List<F64>
+    fails DecodeError | OutOfRange {
+  claim never panics
+  claim terminates
+
+  decode_part(log, start, count).map(bits => F64.from_bits(bits))
+}
+
 // Goes through a log's segments. `count` is how many readings they have, and `done` how many were
 // read.
 type Reader { input: Cursor, count: Size, done: Size = 0, calibration: Calibration? = none }
@@ -186,9 +284,27 @@ fn Reader.open(log: [u8]) -> Reader fails DecodeError {
   Reader { input, count }
 }
 
-// Appends the next segment's readings and describes it, or returns none after the last.
-fn Reader.next(edit self, edit readings: List<u64>) -> Segment? fails DecodeError {
-  claim if succeeds { readings.size - old readings.size == @done - old @done }
+// Checks the next segment and describes it, or returns none after the last.
+fn Reader.skip(edit self) -> Segment? fails DecodeError {
+  claim if succeeds and result is not none { old @done < @done <= @count }
+  claim every written: Series, index: Int {
+    if (old self).is_at(written, index) {
+      succeeds and match result {
+        none => index == written.size()
+        some(found) => @is_at(written, index + 1) and found.describes(written, index)
+      }
+    }
+  }
+
+  var unread = List<u64>()
+  @next(edit unread, is_wanted: false)
+}
+
+// Like `skip`, but also appends the segment's readings if it's wanted.
+fn Reader.next(edit self, edit readings: List<u64>, is_wanted: Bool = true) -> Segment?
+    fails DecodeError {
+  claim if succeeds and is_wanted { readings.size - old readings.size == @done - old @done }
+  claim is_wanted or readings == old readings
   claim if succeeds and result is not none { old @done < @done <= @count }
   claim every written: Series, index: Int {
     if (old self).is_at(written, index) {
@@ -196,7 +312,7 @@ fn Reader.next(edit self, edit readings: List<u64>) -> Segment? fails DecodeErro
         none => index == written.size() and readings == old readings
         some(found) => @is_at(written, index + 1)
           and found.describes(written, index)
-          and readings == old readings + written.segments[index].readings
+          and (not is_wanted or readings == old readings + written.segments[index].readings)
       }
     }
   }
@@ -210,7 +326,13 @@ fn Reader.next(edit self, edit readings: List<u64>) -> Segment? fails DecodeErro
   if @done == @count and @input.is_at_end() { return none }
 
   (start, bytes_before) = (@done, @input.remaining())
-  header = segment.read(edit @input, edit @calibration, edit readings) catch _ {
+  header = {
+    if is_wanted {
+      segment.read(edit @input, edit @calibration, edit readings)
+    } else {
+      segment.skip(edit @input, edit @calibration)
+    }
+  } catch _ {
     fail DecodeError.malformed
   }
 

@@ -168,6 +168,61 @@ fn restore_strays(edit input: Cursor, edit readings: [u64]) {
   }
 }
 
+// Moves past a body of `size` readings without working them out. It refuses whatever `read` would.
+pub fn skip(edit input: Cursor, size: Size) {
+  spec bytes = old input.rest
+  claim every body: Body {
+    if body.is_next(bytes, body.steps.calibration, size) {
+      succeeds and bytes == body.encoding() + input.rest
+    }
+  }
+
+  column.skip(edit input, size)
+  column.skip(edit input, size)
+  skip_strays(edit input, size)
+}
+
+fn skip_strays(edit input: Cursor, size: Size) {
+  spec bytes = old input.rest
+  claim every body: Body {
+    if body.are_strays_next(bytes, size) {
+      succeeds and bytes == body.strays_encoding() + input.rest
+    }
+  }
+
+  count = Int(input.le16())
+  prove every body: Body {
+    if body.are_strays_next(bytes, size) {
+      count == body.strays(size).size
+        and count == body.gaps(size).size
+        and input.rest.starts_with(
+          column.encoding(body.gaps(size)) + plain.encoding(body.strays(size))
+        )
+    }
+  }
+
+  if count > size { fail Malformed {} }
+
+  var gaps = List.filled(count, 0), at = 0
+  column.read(edit input, edit gaps)
+  plain.skip(edit input, count)
+  for i, gap in gaps {
+    invariant 0 <= at <= size
+    invariant every body: Body {
+      if body.are_strays_next(bytes, size) { body.is_after_strays(at, i) }
+    }
+
+    prove every body: Body {
+      if body.are_strays_next(bytes, size) { body.is_next_stray(at, i, gap, body.strays(size)[i]) }
+    } by {
+      finds_next_stray(body, at, i, size)
+    }
+
+    if gap < 0 or gap >= size - at { fail Malformed {} }
+    at += gap + 1
+  }
+}
+
 // ## The format
 
 // Some readings, and the steps that they're coded on.

@@ -291,11 +291,14 @@ spec fn has_patches_for(
   codes: [u64],
   layout: Layout,
 ) -> Bool {
+  has_patches_next(bytes, width, codes, layout) and are_low_parts(low_parts, codes, width)
+}
+
+spec fn has_patches_next(bytes: [u8], width: Width, codes: [u64], layout: Layout) -> Bool {
   bytes.starts_with(patches_encoding(codes, layout))
     and fits(codes, layout)
     and layout.patch_count > 0
     and layout.width == width
-    and are_low_parts(low_parts, codes, width)
 }
 
 // What `apply_patches` finds at each place.

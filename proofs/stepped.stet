@@ -43,9 +43,11 @@ spec fn Body.is_restored(self, readings: [u64], end: Int) -> Bool {
 }
 
 spec fn Body.has_strays_next(self, bytes: [u8], readings: [u64]) -> Bool {
-  bytes.starts_with(@strays_encoding())
-    and @is_restored(readings, 0)
-    and readings.size <= u16.max_value()
+  @are_strays_next(bytes, readings.size) and @is_restored(readings, 0)
+}
+
+spec fn Body.are_strays_next(self, bytes: [u8], size: Int) -> Bool {
+  bytes.starts_with(@strays_encoding()) and size == @readings.size and size <= u16.max_value()
 }
 
 // Whether `at` is just after the first `count` strays.

@@ -74,6 +74,14 @@ test "every reading comes back, from the decoder and from the reference" (histor
   log = stepfinder.encode(readings)
   expect stepfinder.decode(log) == readings
   expect reference.decode(log) == readings
+  expect stepfinder.reading_count(log) == readings.size
+}
+
+test "any part comes back" (history: History, from: u16, size: u16) {
+  readings = readings_of(history)
+  start = from % (readings.size + 1)
+  part = readings[start..].first_items(size)
+  expect stepfinder.decode_part(stepfinder.encode(readings), start, part.size) == part
 }
 
 test "steps always beat plain, with their header, and a log hardly ever grows" (history: History) {
@@ -136,7 +144,22 @@ test "damage behind a right checksum gives a refusal or the stated count, and ne
   }
 }
 
+// Returns why `decode` refuses the log, and checks that the calls that skip readings agree with it.
 fn failure_of(log: [u8]) -> stepfinder.DecodeError? {
-  _ = stepfinder.decode(log) catch e { return e }
+  readings = stepfinder.decode(log) catch e {
+    expect failure_in(() => stepfinder.segments(log)) == e
+    expect failure_in(() => stepfinder.reading_count(log)) == e
+    expect stepfinder.decode_part(log, 0, 1) fails stepfinder.DecodeError(_)
+    expect stepfinder.decode_part(log, 1_000_000, 1) fails stepfinder.DecodeError(_)
+    return e
+  }
+
+  expect stepfinder.segments(log).sum(each => each.size) == readings.size
+  expect stepfinder.reading_count(log) == readings.size
+  none
+}
+
+fn failure_in<T>(call: fn() -> T fails stepfinder.DecodeError) -> stepfinder.DecodeError? {
+  _ = call() catch e { return e }
   none
 }
