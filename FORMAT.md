@@ -5,10 +5,20 @@ Numbers of several bytes are little-endian. Sums of 64-bit numbers wrap.
 ## A log
 | Size | What |
 |-|-|
-| 4 | `HSF1` |
+| 4 | `HSF2` if it has notes, and otherwise `HSF1` |
+| | Any notes |
 | 1 to 10 | How many readings there are, as an unsigned LEB128 |
 | | Segments, until they hold that many readings |
 | 4 | The CRC-32C of all the earlier bytes |
+
+## Notes
+A log only has these if its instrument is curved or has named fault codes.
+
+| Size | What |
+|-|-|
+| 1 | 1 if the instrument was said or shown to be curved, or else 0. If it was, no segment counts as a recalibration |
+| 1 to 10 | How many fault codes were named, as an unsigned LEB128 |
+| 8 each | Their bit patterns |
 
 ## A segment
 | Size | What |

@@ -20,9 +20,16 @@ type Encoder {
   tracked: Grid? = none,
 }
 
-pub fn write_segments(readings: [u64], is_curved: Bool, fault_codes: [u64], edit out: List<u8>) {
+// Returns whether the instrument was said or shown to be curved.
+pub fn write_segments(
+  readings: [u64],
+  is_curved: Bool,
+  fault_codes: [u64],
+  edit out: List<u8>,
+) -> Bool {
   claim never panics except [inference.decimal_exponent]
   claim terminates
+  claim result or not is_curved
   claim any written: Series {
     out == old out + written.encoding()
       and written.stores(readings)
@@ -101,7 +108,8 @@ pub fn write_segments(readings: [u64], is_curved: Bool, fault_codes: [u64], edit
   }
 
   // This comes last, since a curve may only show after its steps have first changed.
-  for change in watcher.recalibrations() {
+  if watcher.has_seen_curve() { return true }
+  for change in watcher.changes {
     invariant out == old out + written.encoding(), written.stores(readings)
     invariant every _, at in first_bytes { written.index_at(at - old out.size) is not none }
 
@@ -110,6 +118,8 @@ pub fn write_segments(readings: [u64], is_curved: Bool, fault_codes: [u64], edit
     spec written = written.marked_at(first_byte - old out.size)
     segment.mark_recalibration(edit out[first_byte..])
   }
+
+  false
 }
 
 // `steps` are recorded if they pay.

@@ -13,10 +13,10 @@ import ./column
 import ./encoder
 import ./grid
 import ./inference
+import ./notes { Notes, has_signature }
 import ./segment
 import ./series { Series }
 
-const signature = "HSF1"
 const checksum_size = 4
 
 // Each group of a column takes two bytes or more.
@@ -68,22 +68,25 @@ OutOfRange is Shown {
 //
 // `fault_codes` are what the instrument sends in place of a reading. Readings that have exactly
 // those bits are kept too, but play no part in finding steps or recalibrations.
+//
+// The log remembers both choices.
 pub fn encode(readings: [u64], is_curved: Bool = false, fault_codes: [u64] = []) -> List<u8> {
   claim never panics except [inference.decimal_exponent]
   claim terminates
 
   // Each segment beats its plain fallback if it uses steps, and pays for any calibration that it
   // records, as compared with the one that the decoder has in force.
-  claim any written: Series {
-    result == log_of(written)
+  claim any known: Notes, written: Series {
+    result == log_of(known, written)
       and written.stores(readings)
-      and not (is_curved and written.has_report())
+      and known.covers(Notes { is_curved, fault_codes })
   }
 
-  var out = copy signature.bytes
-  leb128.put(edit out, u64(readings.size))
-  encoder.write_segments(readings, is_curved, fault_codes, edit out)
-  out.put_le32(crc.crc32c(0, out))
+  var known = Notes {}.told(is_curved, fault_codes)
+  var out = head(known, readings.size)
+  head_size = out.size
+  known.is_curved = encoder.write_segments(readings, is_curved, fault_codes, edit out)
+  seal(edit out, head_size, known, readings.size)
   out
 }
 
@@ -95,8 +98,8 @@ pub fn decode(log: [u8], max_readings: Size = system.default_decode_limit) -> Li
   claim terminates
   claim if succeeds { result.size <= max_readings and result.size <= 64 * log.size }
   claim if succeeds { is_sealed(log) }
-  claim every written: Series {
-    if is_log_of(log, written) and written.readings().size <= max_readings {
+  claim every known: Notes, written: Series {
+    if is_log_of(log, known, written) and written.readings().size <= max_readings {
       succeeds and result == written.readings()
     }
   }
@@ -107,8 +110,8 @@ pub fn decode(log: [u8], max_readings: Size = system.default_decode_limit) -> Li
   spec var index = 0
   while reader.next(edit readings) is not none {
     invariant 0 <= index <= reader.done <= reader.count, readings.size == reader.done
-    invariant every written: Series {
-      if is_log_of(log, written) {
+    invariant every known: Notes, written: Series {
+      if is_log_of(log, known, written) {
         reader.is_at(written, index) and readings == written.first(index).readings()
       }
     }
@@ -127,8 +130,8 @@ pub fn decode_part(log: [u8], start: Int, count: Int) -> List<u64> fails DecodeE
   claim never panics
   claim terminates
   claim if succeeds { is_sealed(log) }
-  claim every written: Series {
-    if is_log_of(log, written) {
+  claim every known: Notes, written: Series {
+    if is_log_of(log, known, written) {
       all = written.readings()
       if 0 <= start <= start + count <= all.size {
         succeeds and result == all[start..start + count]
@@ -148,8 +151,8 @@ pub fn decode_part(log: [u8], start: Int, count: Int) -> List<u64> fails DecodeE
   spec var index = 0
   loop {
     invariant 0 <= index <= reader.done <= reader.count
-    invariant every written: Series {
-      if is_log_of(log, written) {
+    invariant every known: Notes, written: Series {
+      if is_log_of(log, known, written) {
         reader.is_at(written, index)
           and part == written.readings()[start..reader.done.clamp(start, end)]
       }
@@ -161,8 +164,8 @@ pub fn decode_part(log: [u8], start: Int, count: Int) -> List<u64> fails DecodeE
     is_wanted = start - segment.max_size < first < end
     var readings = List<u64>()
     if reader.next(edit readings, is_wanted) is none { return part }
-    prove every written: Series {
-      if is_log_of(log, written) and is_wanted {
+    prove every known: Notes, written: Series {
+      if is_log_of(log, known, written) and is_wanted {
         readings == written.readings()[first..reader.done]
       }
     } by {
@@ -182,16 +185,16 @@ pub fn reading_count(log: [u8]) -> Size fails DecodeError {
   claim never panics
   claim terminates
   claim if succeeds { is_sealed(log) }
-  claim every written: Series {
-    if is_log_of(log, written) { succeeds and result == written.readings().size }
+  claim every known: Notes, written: Series {
+    if is_log_of(log, known, written) { succeeds and result == written.readings().size }
   }
 
   var reader = Reader.open(log)
   spec var index = 0
   while reader.skip() is not none {
     invariant 0 <= index <= reader.done
-    invariant every written: Series {
-      if is_log_of(log, written) { reader.is_at(written, index) }
+    invariant every known: Notes, written: Series {
+      if is_log_of(log, known, written) { reader.is_at(written, index) }
     }
 
     decreases reader.count - reader.done
@@ -207,17 +210,19 @@ pub fn segments(log: [u8]) -> List<Segment> fails DecodeError {
   claim never panics
   claim terminates
   claim if succeeds { is_sealed(log) }
-  claim every written: Series {
-    if is_log_of(log, written) {
-      succeeds and result.size == written.size() and describes(result, written)
+  claim every known: Notes, written: Series {
+    if is_log_of(log, known, written) {
+      succeeds and result.size == written.size() and describes(result, known, written)
     }
   }
 
   var reader = Reader.open(log), found = List<Segment>()
   while reader.skip() is some(each) {
-    invariant every written: Series {
-      if is_log_of(log, written) {
-        reader.is_at(written, found.size) and describes(found, written)
+    invariant every known: Notes, written: Series {
+      if is_log_of(log, known, written) {
+        reader.known == known
+          and reader.is_at(written, found.size)
+          and describes(found, known, written)
       }
     }
 
@@ -261,37 +266,72 @@ pub fn decode_part_floats(log: [u8], start: Int, count: Int) -> List<F64>
   decode_part(log, start, count).map(bits => F64.from_bits(bits))
 }
 
-// Goes through a log's segments. `count` is how many readings they have, and `done` how many were
-// read.
-type Reader { input: Cursor, count: Size, done: Size = 0, calibration: Calibration? = none }
+// All that comes before a log's segments.
+fn head(known: Notes, count: Size) -> List<u8> {
+  claim result == known.encoding() + leb128.encoding(count)
 
-fn Reader.open(log: [u8]) -> Reader fails DecodeError {
+  var out = known.bytes()
+  leb128.put(edit out, u64(count))
+  out
+}
+
+// Finishes a log. Its head is written again, since the readings may have shown a curve.
+fn seal(edit out: List<u8>, head_size: Size, known: Notes, count: Size) {
+  require head_size <= out.size
+
   claim every written: Series {
-    if is_log_of(log, written) { succeeds and result.is_at(written, 0) }
-  } by {
-    parts_of_log(written)
+    if (old out)[head_size..] == written.encoding() and count == written.readings().size {
+      out == log_of(known, written)
+    }
   }
 
-  if not log.starts_with(signature) { fail :unknown_format }
-  end = log.size - checksum_size
-  if end < signature.size or log.load_le32(end) != crc.crc32c(0, log[..end]) { fail :bad_checksum }
+  out.replace_range(0, head_size, head(known, count))
+  out.put_le32(crc.crc32c(0, out))
+}
 
-  var input = cursor.new(log[signature.size..end])
+// Goes through a log's segments. `count` is how many readings they have, and `done` how many were
+// read.
+type Reader {
+  input: Cursor,
+  known: Notes,
+  count: Size,
+  done: Size = 0,
+  calibration: Calibration? = none,
+}
+
+fn Reader.open(log: [u8]) -> Reader fails DecodeError {
+  claim every known: Notes, written: Series {
+    if is_log_of(log, known, written) {
+      succeeds and result.known == known and result.is_at(written, 0)
+    }
+  } by {
+    parts_of_log(known, written)
+  }
+
+  if not has_signature(log) { fail :unknown_format }
+  end = log.size - checksum_size
+  if not has_signature(log[..end]) or log.load_le32(end) != crc.crc32c(0, log[..end]) {
+    fail :bad_checksum
+  }
+
+  var input = cursor.new(log[..end])
+  known = Notes.read(edit input) catch _ { fail DecodeError.malformed }
   count = input.varint_size() catch _ { fail DecodeError.malformed }
 
   // Room is reserved for this count, so a false one is refused first.
   if count > max_readings_per_byte * input.remaining() { fail :malformed }
-  Reader { input, count }
+  Reader { input, known, count }
 }
 
 // Checks the next segment and describes it, or returns none after the last.
 fn Reader.skip(edit self) -> Segment? fails DecodeError {
+  claim @known == old @known
   claim if succeeds and result is not none { old @done < @done <= @count }
   claim every written: Series, index: Int {
     if (old self).is_at(written, index) {
       succeeds and match result {
         none => index == written.size()
-        some(found) => @is_at(written, index + 1) and found.describes(written, index)
+        some(found) => @is_at(written, index + 1) and found.describes(@known, written, index)
       }
     }
   }
@@ -305,13 +345,14 @@ fn Reader.next(edit self, edit readings: List<u64>, is_wanted: Bool = true) -> S
     fails DecodeError {
   claim if succeeds and is_wanted { readings.size - old readings.size == @done - old @done }
   claim is_wanted or readings == old readings
+  claim @known == old @known
   claim if succeeds and result is not none { old @done < @done <= @count }
   claim every written: Series, index: Int {
     if (old self).is_at(written, index) {
       succeeds and match result {
         none => index == written.size() and readings == old readings
         some(found) => @is_at(written, index + 1)
-          and found.describes(written, index)
+          and found.describes(@known, written, index)
           and (not is_wanted or readings == old readings + written.segments[index].readings)
       }
     }
@@ -343,7 +384,7 @@ fn Reader.next(edit self, edit readings: List<u64>, is_wanted: Bool = true) -> S
     size: header.size,
     byte_count: bytes_before - @input.remaining(),
     calibration: if header.kind == :plain { none } else { @calibration },
-    is_recalibration: header.is_recalibration,
+    is_recalibration: header.is_recalibration and not @known.is_curved,
   }
 }
 
@@ -355,29 +396,29 @@ internal spec fn is_sealed(log: [u8]) -> Bool {
   end >= 0 and log.load_le32(end) == crc.crc32c_of(0, log[..end])
 }
 
-spec fn log_of(written: Series) -> List<u8> {
+spec fn log_of(known: Notes, written: Series) -> List<u8> {
   opaque
-  bytes = signature.bytes + leb128.encoding(written.readings().size) + written.encoding()
+  bytes = known.encoding() + leb128.encoding(written.readings().size) + written.encoding()
   bytes + crc.crc32c_of(0, bytes).le_bytes()
 }
 
-spec fn is_log_of(log: [u8], written: Series) -> Bool {
-  log == log_of(written) and written.is_readable()
+spec fn is_log_of(log: [u8], known: Notes, written: Series) -> Bool {
+  log == log_of(known, written) and written.is_readable()
 }
 
 // Whether these are the first of the segments that were written.
-spec fn describes(found: [Segment], written: Series) -> Bool {
-  found.size <= written.size() and every i, each in found { each.describes(written, i) }
+spec fn describes(found: [Segment], known: Notes, written: Series) -> Bool {
+  found.size <= written.size() and every i, each in found { each.describes(known, written, i) }
 }
 
-spec fn Segment.describes(self, written: Series, index: Int) -> Bool {
+spec fn Segment.describes(self, known: Notes, written: Series, index: Int) -> Bool {
   require 0 <= index < written.size()
 
   coded = written.segments[index]
   @start == written.first(index).readings().size
     and @size == coded.readings.size
     and @byte_count == coded.encoding().size
-    and @is_recalibration == coded.is_recalibration
+    and @is_recalibration == (coded.is_recalibration and not known.is_curved)
     and match coded.coding {
       :plain => @calibration is none
       :same_steps(steps) | :new_steps(steps) => identical(@calibration, some(steps.calibration))

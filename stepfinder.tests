@@ -2,7 +2,7 @@ import random
 import ./signals { Formula, Instrument, thermometer }
 
 // Makes a log with the right checksum, so that a test can reach the checks behind it.
-fn sealed(body: [u8]) -> List<u8> {
+fn sealed(body: [u8], signature: Str = "HSF1") -> List<u8> {
   var log = concat([signature, body])
   log.put_le32(crc.crc32c(0, log))
   log
@@ -11,6 +11,20 @@ fn sealed(body: [u8]) -> List<u8> {
 test "a plain log, worked by hand" {
   expect encode([]) == sealed([0])
   expect encode([3, 2, 4]) == sealed([3, 0, 3, 0, 3, 0, 0b00_001_110, 0b1])
+}
+
+test "a log that remembers what it was told, worked by hand" {
+  expect encode([], is_curved: true) == sealed([1, 0, 0], "HSF2")
+  expect encode([], fault_codes: [0x0201, 7, 0x0201])
+    == sealed([0, 2, 7, 0, 0, 0, 0, 0, 0, 0, 1, 2, 0, 0, 0, 0, 0, 0, 0], "HSF2")
+  expect decode(sealed([2, 0, 0], "HSF2")) fails :malformed
+  expect decode(sealed([0, 0xff, 0xff, 0xff, 0xff, 0x7f, 0], "HSF2")) fails :malformed
+  expect decode(sealed([0], "HSF3")) fails :unknown_format
+}
+
+test "a log remembers that it showed a curve" {
+  log = encode(signals.Curve.flow_meter.read(signals.creeping(), :decimals(4)))
+  expect Reader.open(log).known.is_curved
 }
 
 test "any bit patterns come back" (readings: List<u64>) {

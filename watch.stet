@@ -66,14 +66,11 @@ pub spec fn Watch.is_at(self, start: Int) -> Bool {
 
 pub fn Watch.new(readings: [u64], is_curved: Bool) -> Watch { Watch { readings, is_curved } }
 
-// Returns the positions to report. A curve's steps change by themselves, so it has none.
-pub fn Watch.recalibrations(self) -> List<Size> {
+// A curve's steps change by themselves, so none of its changes is a recalibration.
+pub fn Watch.has_seen_curve(self) -> Bool {
   proved require @is_at(@readings.size)
 
-  claim result.is_empty() or result == @changes
-  claim if @is_curved { result.is_empty() }
-
-  if @is_curved or curve.shows_near(@readings, @changes) { [] } else { @changes }
+  @is_curved or curve.shows_near(@readings, @changes)
 }
 
 // Takes note that the planner found these steps at `start`, where it had been on `earlier`.

@@ -25,16 +25,17 @@ spec fn Reader.is_before(self, written: Series, index: Int) -> Bool {
 }
 
 // What `Reader.open` finds at each place.
-proof fn parts_of_log(written: Series) {
-  spec (log, count) = (log_of(written), written.readings().size)
-  spec end = log.size - checksum_size
+proof fn parts_of_log(known: Notes, written: Series) {
+  spec (log, count) = (log_of(known, written), written.readings().size)
+  spec (start, end) = (known.encoding().size, log.size - checksum_size)
 
   require log.size <= 1 << 48
 
-  claim end >= 4, log.starts_with(signature), log.load_le32(end) == crc.crc32c_of(0, log[..end])
-  claim leb128.first(log[4..end]) == count,
-    leb128.end(log[4..end], 0) == leb128.encoding(count).size
-  claim log[4..end] == leb128.encoding(count) + written.encoding()
+  claim end >= start, log.load_le32(end) == crc.crc32c_of(0, log[..end])
+  claim log[..end].starts_with(known.encoding()), has_signature(log), has_signature(log[..end])
+  claim log[start..end] == leb128.encoding(count) + written.encoding()
+  claim leb128.first(log[start..end]) == count,
+    leb128.end(log[start..end], 0) == leb128.encoding(count).size
   claim count <= 64 * written.encoding().size
 
   series.has_room_for_readings(written)

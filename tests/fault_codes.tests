@@ -19,6 +19,12 @@ fn with_short_outage(take readings: List<u64>) -> List<u64> {
   readings
 }
 
+// A log without its checksum, or its head, which remembers the codes.
+fn segment_bytes(readings: [u64], named: [u64]) -> List<u8> {
+  log = stepfinder.encode(readings, fault_codes: named)
+  log[..log.size - 4].last_items(stepfinder.segments(log).sum(each => each.byte_count))
+}
+
 test "five minutes of switching among four codes aren't reported" {
   readings = with_short_outage(temperatures())
   expect reported(readings, fault_codes: codes) == []
@@ -36,10 +42,10 @@ test "an outage that fills most of the log, or begins it, isn't reported" {
   expect reported(readings, fault_codes: codes) == []
 }
 
-test "a code that never occurs changes nothing" {
+test "a code that never occurs changes no segment" {
   readings = temperatures(5000)
   expect reported(readings, fault_codes: codes[..1]) == [5000]
-  expect stepfinder.encode(readings, fault_codes: codes[..1]) == stepfinder.encode(readings)
+  expect segment_bytes(readings, codes[..1]) == segment_bytes(readings, [])
 }
 
 test "a real reading that's named by mistake comes back, and doesn't hide a new span" {
@@ -60,8 +66,8 @@ test "a code has to match in every bit" {
   }
 
   expect reported(readings, fault_codes: [(-0.0).bits(), (1.0).bits()]) == [5000]
-  expect stepfinder.encode(readings, fault_codes: [(0.0).bits()]) == stepfinder.encode(readings)
-  expect stepfinder.encode(readings, fault_codes: [(-0.0).bits()]) != stepfinder.encode(readings)
+  expect segment_bytes(readings, [(0.0).bits()]) == segment_bytes(readings, [])
+  expect segment_bytes(readings, [(-0.0).bits()]) != segment_bytes(readings, [])
 }
 
 test "a log that's empty or all codes has no report" {

@@ -99,11 +99,11 @@ test "readings come back and steps pay, even if what the caller says is untrue" 
   log = stepfinder.encode(readings, is_curved, codes)
   expect stepfinder.decode(log) == readings
   expect reference.decode(log) == readings
-  expect_steps_to_pay(readings, log)
+  expect_steps_to_pay(readings, log, code_count: Set.of(codes).size)
 }
 
-fn expect_steps_to_pay(readings: [u64], log: [u8]) {
-  expect log.size <= 8 * readings.size + readings.size / 16 + 32
+fn expect_steps_to_pay(readings: [u64], log: [u8], code_count: Size = 0) {
+  expect log.size <= 8 * (readings.size + code_count) + readings.size / 16 + 32
   for segment in stepfinder.segments(log) {
     fallback = reference.smallest_plain_size(readings[segment.start..segment.start + segment.size])
     expect if segment.calibration is none {

@@ -15,6 +15,16 @@ fn Bits.number(edit self, width: Int) -> u64 {
 
 fn Bits.small(edit self, width: Int) -> Int { Int(@number(width)) }
 
+fn Bits.leb128(edit self) -> Int {
+  var number = 0
+  for shift in 0..63 by 7 {
+    number += @small(7) << shift
+    if @small(1) == 0 { break }
+  }
+
+  number
+}
+
 fn Bits.packed(edit self, count: Int, width: Int) -> List<u64> {
   var numbers = List<u64>()
   for _ in 0..count { numbers.push(@number(width)) }
@@ -86,13 +96,13 @@ fn checksum(bytes: [u8]) -> u32 {
 }
 
 pub fn decode(log: [u8]) -> List<u64> {
-  expect log[..4] == "HSF1".bytes
-  var bits = Bits { bytes: log, position: 32 }, count = 0
-  for shift in 0..63 by 7 {
-    count += bits.small(7) << shift
-    if bits.small(1) == 0 { break }
+  var bits = Bits { bytes: log, position: 32 }
+  if log[..4] != "HSF1".bytes {
+    expect log[..4] == "HSF2".bytes and bits.small(8) <= 1
+    _ = bits.packed(bits.leb128(), 64)
   }
 
+  count = bits.leb128()
   var readings = List<u64>(), scale = 0.0, offset = 0.0, is_single = false
   while readings.size < count {
     kind = bits.small(8) % 128
