@@ -20,20 +20,26 @@ type Encoder {
   tracked: Grid? = none,
 }
 
-// Returns whether the instrument was said or shown to be curved.
+pub data Findings {
+  // Where the steps changed. A segment starts at each.
+  changes: List<Size>,
+  // The instrument was said or shown to be curved, so those aren't recalibrations.
+  is_curved: Bool,
+}
+
+// No segment is marked as a recalibration yet, since a curve may only show after its steps have
+// first changed.
 pub fn write_segments(
   readings: [u64],
   is_curved: Bool,
   fault_codes: [u64],
   edit out: List<u8>,
-) -> Bool {
+) -> Findings {
   claim never panics except [inference.decimal_exponent]
   claim terminates
-  claim result or not is_curved
+  claim result.is_curved or not is_curved
   claim any written: Series {
-    out == old out + written.encoding()
-      and written.stores(readings)
-      and not (is_curved and written.has_report())
+    out == old out + written.encoding() and written.stores(readings)
   }
 
   // The planner and the watch only see `measured`. `start` is a position in that, and `done` is
@@ -46,19 +52,15 @@ pub fn write_segments(
   spec var written = Series {}
   var encoder = Encoder {}
   var watcher = Watch.new(measured, is_curved)
-  var first_bytes = Map<Size, Size>()
+  var cuts = Map<Size, Size>()
   while start < measured.size {
     // The watch keeps up, so each change that it has noted is where a segment starts.
     invariant start <= measured.size, watcher.is_at(start)
-    invariant every change in watcher.changes { change == start or first_bytes.has(change) }
+    invariant every change in watcher.changes { change == start or cuts.has(change) }
     invariant 0 <= done <= readings.size, (done == readings.size) == (start == measured.size)
     invariant out == old out + written.encoding(), written.stores(readings[..done])
     invariant identical(encoder.recorded, written.in_force())
-    invariant every _, at in first_bytes {
-      written.index_at(at - old out.size) is not none or (at == out.size and done < readings.size)
-    }
-
-    invariant not written.has_report(), watcher.is_curved or not is_curved
+    invariant watcher.is_curved or not is_curved
     decreases measured.size - start
 
     window = measured[start..watcher.limit()].first_items(segment.max_size)
@@ -67,17 +69,13 @@ pub fn write_segments(
     end = min(start + plan.size, watcher.limit())
 
     // With their codes, the planned readings may need several segments.
-    first_bytes[start] = out.size
+    cuts[start] = done
     stop = if sifted is some(rest) { rest.cut(end, plan.steps) } else { end }
     var planned_kind: Kind? = none
     while done < stop {
       invariant 0 <= done <= readings.size, done < readings.size or end == measured.size
       invariant out == old out + written.encoding(), written.stores(readings[..done])
-      invariant identical(encoder.recorded, written.in_force()), not written.has_report()
-      invariant every _, at in first_bytes {
-        written.index_at(at - old out.size) is not none or (at == out.size and done < readings.size)
-      }
-
+      invariant identical(encoder.recorded, written.in_force())
       decreases stop - done
 
       run = readings[done..min(stop, done + segment.max_size)]
@@ -107,19 +105,10 @@ pub fn write_segments(
     start = end
   }
 
-  // This comes last, since a curve may only show after its steps have first changed.
-  if watcher.has_seen_curve() { return true }
-  for change in watcher.changes {
-    invariant out == old out + written.encoding(), written.stores(readings)
-    invariant every _, at in first_bytes { written.index_at(at - old out.size) is not none }
-
-    first_byte = first_bytes[change]
-    proof series.marking(written, first_byte - old out.size)
-    spec written = written.marked_at(first_byte - old out.size)
-    segment.mark_recalibration(edit out[first_byte..])
+  Findings {
+    changes: watcher.changes.map(change => cuts[change]),
+    is_curved: watcher.has_seen_curve(),
   }
-
-  false
 }
 
 // `steps` are recorded if they pay.

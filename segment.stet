@@ -105,6 +105,8 @@ pub fn read(
 
 // Like `read`, but only checks the readings' bytes, which is many times faster.
 pub fn skip(edit input: Cursor, edit calibration: Calibration?) -> Header {
+  claim if succeeds { input.remaining() < old input.remaining() }
+
   spec bytes = old input.rest
   claim every coded: Coded {
     if coded.is_next(bytes, old calibration) {

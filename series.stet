@@ -48,21 +48,10 @@ pub spec fn Series.stores(self, readings: [u64]) -> Bool {
   @readings() == readings and @is_readable() and @pays()
 }
 
-pub spec fn Series.has_report(self) -> Bool {
-  any coded in @segments { coded.is_recalibration }
-}
+// Whether these are the bytes of just these segments, and they can be read.
+pub spec fn Series.is_in(self, body: [u8]) -> Bool { body == @encoding() and @is_readable() }
 
 // ## Writing
-
-// The segment that starts at this byte, if one does.
-pub spec fn Series.index_at(self, byte: Int) -> Int? {
-  decreases @size()
-  claim if result is some(i) { 0 <= i < @size() and @first(i).encoding().size == byte }
-
-  if @size() == 0 { return none }
-  earlier = @first(@size() - 1)
-  if earlier.encoding().size == byte { earlier.size() } else { earlier.index_at(byte) }
-}
 
 pub proof fn one_more(series: Series, coded: Coded) {
   spec (longer, in_force) = (series.then(coded), series.in_force())
@@ -79,47 +68,76 @@ pub proof fn one_more(series: Series, coded: Coded) {
     longer.in_force(),
     if coded.coding is :new_steps(steps) { some(steps) } else { in_force },
   )
-  claim longer.index_at(series.encoding().size) is not none
-  claim every byte: Int {
-    series.index_at(byte) is none or longer.index_at(byte) is not none
-  }
 
   prove identical(longer.first(series.size()), series)
   prove every i in 0..series.size() { identical(longer.first(i), series.first(i)) }
 }
 
-// The series, with a recalibration marked on the segment that starts at this byte.
-pub spec fn Series.marked_at(self, byte: Int) -> Series {
+// The series, with a mark on each of its first `count` segments that starts at one of the
+// positions.
+pub spec fn Series.marked(self, positions: Set<Size>, count: Int) -> Series {
   opaque
-  i = @index_at(byte) else return self
-  Series { segments: @segments.with_item_at(i, Coded { ..@segments[i], is_recalibration: true }) }
+
+  claim result.size() == @size(),
+    every i, coded in @segments {
+      is_recalibration = coded.is_recalibration or (i < count and @starts_in(i, positions))
+      identical(result.segments[i], Coded { ..coded, is_recalibration })
+    }
+
+  claim if count == 0 or positions.is_empty() { identical(result, self) }
+
+  Series {
+    segments: range_list(0, @size()).map(i => {
+      coded = @segments[i]
+      Coded {
+        ..coded,
+        is_recalibration: coded.is_recalibration or (i < count and @starts_in(i, positions)),
+      }
+    }),
+  }
 }
 
-// A mark changes one byte, and nothing that the rules are about.
-pub proof fn marking(series: Series, byte: Int) {
-  require series.index_at(byte) is not none, series.is_readable(), series.pays()
+spec fn Series.starts_in(self, index: Int, positions: Set<Size>) -> Bool {
+  0 <= index <= @size()
+    and Size.of(@first(index).readings().size) is some(start)
+    and positions.has(start)
+}
 
-  spec (marked, bytes) = (series.marked_at(byte), series.encoding())
-  claim 0 <= byte < bytes.size
-    and marked.encoding() == bytes[..byte] + segment.marked(bytes[byte..])
-  claim marked.stores(series.readings())
-  claim every other: Int { marked.index_at(other) == series.index_at(other) }
+// A mark changes one byte.
+pub proof fn one_more_mark(series: Series, positions: Set<Size>, i: Int) {
+  require 0 <= i < series.size()
 
-  i = series.index_at(byte) else never
-  unfold series.marked_at(byte)
-  prove differ_in_marks(series, marked)
+  spec (before, after) = (series.marked(positions, i), series.marked(positions, i + 1))
+  spec (bytes, at) = (before.encoding(), series.first(i).encoding().size)
+  claim at < bytes.size
+    and after.encoding()
+      == if series.starts_in(i, positions) {
+        bytes[..at] + segment.marked(bytes[at..])
+      } else {
+        bytes
+      }
+
+  marks_are_ignored(series.first(i), before.first(i))
+  splits_at(before, i)
+  splits_at(after, i)
+  prove identical(after.first(i), before.first(i)), identical(after.rest(i + 1), before.rest(i + 1))
+  segment.marking(before.segments[i])
+}
+
+// Marks change nothing that the rules are about.
+pub proof fn marking(series: Series, positions: Set<Size>) {
+  require series.is_readable()
+
+  spec marked = series.marked(positions, series.size())
+  claim marked.readings() == series.readings(), marked.is_readable()
+  claim if series.pays() { marked.pays() }
+
   marks_are_ignored(series, marked)
   prove every j in 0..series.size() {
     identical(series.first(j).in_force(), marked.first(j).in_force())
   } by {
     marks_are_ignored(series.first(j), marked.first(j))
   }
-
-  splits_at(series, i)
-  splits_at(marked, i)
-  prove identical(marked.first(i), series.first(i)),
-    identical(marked.rest(i + 1), series.rest(i + 1))
-  segment.marking(series.segments[i])
 }
 
 spec fn differ_in_marks(a: Series, b: Series) -> Bool {
@@ -134,7 +152,6 @@ proof fn marks_are_ignored(a: Series, b: Series) {
 
   claim a.readings() == b.readings(), a.encoding().size == b.encoding().size
   claim identical(a.in_force(), b.in_force())
-  claim every byte: Int { a.index_at(byte) == b.index_at(byte) }
 
   if a.size() == 0 { return }
   last = a.size() - 1

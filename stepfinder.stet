@@ -9,6 +9,7 @@ import crc
 import cursor { Cursor }
 import leb128
 import system
+import ./archive
 import ./column
 import ./encoder
 import ./grid
@@ -85,7 +86,16 @@ pub fn encode(readings: [u64], is_curved: Bool = false, fault_codes: [u64] = [])
   var known = Notes {}.told(is_curved, fault_codes)
   var out = head(known, readings.size)
   head_size = out.size
-  known.is_curved = encoder.write_segments(readings, is_curved, fault_codes, edit out)
+  found = encoder.write_segments(readings, is_curved, fault_codes, edit out)
+  known.is_curved = found.is_curved
+  reports = if found.is_curved { Set<Size>() } else { Set.of(found.changes) }
+  prove every written: Series {
+    if written.stores(readings) { written.marked(reports, written.size()).stores(readings) }
+  } by {
+    series.marking(written, reports)
+  }
+
+  archive.mark(edit out[head_size..], reports) catch _ { never }
   seal(edit out, head_size, known, readings.size)
   out
 }
