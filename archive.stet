@@ -63,6 +63,17 @@ pub fn Archive.of(body: [u8]) -> Archive {
   Archive { body, entries, end: place }
 }
 
+pub fn Archive.place(self, index: Size) -> Place { @entries.get(index)?.place else @end }
+
+// Appends one segment's readings.
+pub fn Archive.read(self, index: Size, edit readings: List<u64>) {
+  require index < @entries.size
+
+  place = @entries[index].place
+  var input = cursor.new(@body[place.offset..]), in_force = place.in_force
+  _ = segment.read(edit input, edit in_force, edit readings)
+}
+
 // Marks a recalibration on each segment that starts at one of these positions.
 pub fn mark(edit body: [u8], positions: Set<Size>) {
   claim never panics

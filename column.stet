@@ -52,6 +52,7 @@ pub fn write(numbers: [Int], edit out: List<u8>) {
 
 // Fills `numbers`, whose size has to be that of the column that was written.
 pub fn read(edit input: Cursor, edit numbers: [Int]) {
+  claim if succeeds { input.remaining() <= old input.remaining() }
   claim every written: List<Int> {
     if written.size == numbers.size and (old input.rest).starts_with(encoding(written)) {
       succeeds and numbers == written and old input.rest == encoding(written) + input.rest
@@ -74,6 +75,7 @@ pub fn read(edit input: Cursor, edit numbers: [Int]) {
 
 // Moves past a column of `count` numbers without unpacking them. It refuses whatever `read` would.
 pub fn skip(edit input: Cursor, count: Size) {
+  claim if succeeds { input.remaining() <= old input.remaining() }
   claim every written: List<Int> {
     if written.size == count and (old input.rest).starts_with(encoding(written)) {
       succeeds and old input.rest == encoding(written) + input.rest

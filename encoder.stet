@@ -1,9 +1,10 @@
 // Cuts readings into segments, and follows the instrument's calibration from one to the next.
 
 import ./faults
-import ./grid { Grid }
+import ./grid { Calibration, Grid }
 import ./inference
 import ./loose
+import ./notes { Notes }
 import ./planner
 import ./segment { Coded, Kind }
 import ./series { Series }
@@ -27,31 +28,33 @@ pub data Findings {
   is_curved: Bool,
 }
 
+// `in_force` is the last calibration in the segments that these will follow.
+//
 // No segment is marked as a recalibration yet, since a curve may only show after its steps have
 // first changed.
 pub fn write_segments(
   readings: [u64],
-  is_curved: Bool,
-  fault_codes: [u64],
+  known: Notes,
+  in_force: Calibration?,
   edit out: List<u8>,
 ) -> Findings {
   claim never panics except [inference.decimal_exponent]
   claim terminates
-  claim result.is_curved or not is_curved
+  claim result.is_curved or not known.is_curved
   claim any written: Series {
     out == old out + written.encoding() and written.stores(readings)
   }
 
   // The planner and the watch only see `measured`. `start` is a position in that, and `done` is
   // how many of all the readings have been written.
-  codes = Set.of(fault_codes)
+  codes = Set.of(known.fault_codes)
   sifted = faults.sift(readings, codes)
   measured = if sifted is some(rest) { rest.readings[..] } else { readings }
   var start = 0, done = 0
 
   spec var written = Series {}
-  var encoder = Encoder {}
-  var watcher = Watch.new(measured, is_curved)
+  var encoder = Encoder { recorded: in_force.map(calibration => Grid.of(calibration)) }
+  var watcher = Watch.new(measured, known.is_curved)
   var cuts = Map<Size, Size>()
   while start < measured.size {
     // The watch keeps up, so each change that it has noted is where a segment starts.
@@ -60,7 +63,7 @@ pub fn write_segments(
     invariant 0 <= done <= readings.size, (done == readings.size) == (start == measured.size)
     invariant out == old out + written.encoding(), written.stores(readings[..done])
     invariant identical(encoder.recorded, written.in_force())
-    invariant watcher.is_curved or not is_curved
+    invariant watcher.is_curved or not known.is_curved
     decreases measured.size - start
 
     window = measured[start..watcher.limit()].first_items(segment.max_size)

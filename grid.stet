@@ -42,6 +42,11 @@ pub data Grid {
   loose_range: F64 = 0.0,
 }
 
+// The steps of a calibration that was read from a log, which doesn't say how well it was known.
+pub fn Grid.of(calibration: Calibration) -> Grid {
+  Grid { calibration, noise: calibration.scale, span: 1.0 }
+}
+
 // No float has a digit that's further than this from its point, on either side.
 pub type Decimals = Int where -400 <= it <= 400
 

@@ -9,10 +9,11 @@ import crc
 import cursor { Cursor }
 import leb128
 import system
-import ./archive
+import ./archive { Archive }
 import ./column
 import ./encoder
 import ./grid
+import ./growth
 import ./inference
 import ./notes { Notes, has_signature }
 import ./segment
@@ -86,7 +87,7 @@ pub fn encode(readings: [u64], is_curved: Bool = false, fault_codes: [u64] = [])
   var known = Notes {}.told(is_curved, fault_codes)
   var out = head(known, readings.size)
   head_size = out.size
-  found = encoder.write_segments(readings, is_curved, fault_codes, edit out)
+  found = encoder.write_segments(readings, known, none, edit out)
   known.is_curved = found.is_curved
   reports = if found.is_curved { Set<Size>() } else { Set.of(found.changes) }
   prove every written: Series {
@@ -100,7 +101,30 @@ pub fn encode(readings: [u64], is_curved: Bool = false, fault_codes: [u64] = [])
   out
 }
 
-// Returns the bit patterns that `encode` was given. A byte can stand for up to 64 readings, so pass
+// Adds a batch of readings to the end of a log, which may be the empty one that `encode([])`
+// returns. The choices are as for `encode`, and join those that the log remembers. A log that's
+// refused is left as it was.
+pub fn add(edit log: List<u8>, batch: [u64], is_curved: Bool = false, fault_codes: [u64] = [])
+    fails DecodeError {
+  reader = Reader.open(log)
+  earlier = Archive.of(reader.input.rest) catch _ { fail DecodeError.malformed }
+  if earlier.end.start != reader.count { fail :malformed }
+
+  var known = reader.known.told(is_curved, fault_codes)
+  if batch.is_empty() and known == reader.known { return }
+
+  count = reader.count + batch.size
+  var out = head(known, count)
+  head_size = out.size
+  known.is_curved = growth.write_segments(earlier, batch, known, edit out) catch _ {
+    fail DecodeError.malformed
+  }
+
+  seal(edit out, head_size, known, count)
+  log = out
+}
+
+// Returns the bit patterns of all the readings. A byte can stand for up to 64 of them, so pass
 // `max_readings` if the log comes from someone that you don't trust.
 pub fn decode(log: [u8], max_readings: Size = system.default_decode_limit) -> List<u64>
     fails DecodeError {
@@ -255,6 +279,21 @@ pub fn encode_floats(
   claim terminates
 
   encode(readings.map(reading => reading.bits()), is_curved, fault_codes.map(code => code.bits()))
+}
+
+// Like `add`, for readings that are already floats.
+pub fn add_floats(
+  edit log: List<u8>,
+  batch: [F64],
+  is_curved: Bool = false,
+  fault_codes: [F64] = [],
+) fails DecodeError {
+  add(
+    edit log,
+    batch.map(reading => reading.bits()),
+    is_curved,
+    fault_codes.map(code => code.bits()),
+  )
 }
 
 // Returns the floats that `encode_floats` was given. For a log that `encode` wrote, every NaN

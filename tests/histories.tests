@@ -102,6 +102,25 @@ test "readings come back and steps pay, even if what the caller says is untrue" 
   expect_steps_to_pay(readings, log, code_count: Set.of(codes).size)
 }
 
+test "however a log is grown, readings come back and steps pay" (
+  history: History,
+  batch_size: Length,
+  is_curved: Bool,
+  has_codes: Bool,
+) {
+  // The log is about to settle its first segment.
+  var readings = thermometer.read(signals.steady(9900))
+  var log = stepfinder.encode(readings)
+  for batch in readings_of(history).chunks(100 + batch_size) {
+    stepfinder.add(edit log, batch, is_curved, batch[..Int(has_codes)])
+    readings.extend(batch)
+  }
+
+  expect stepfinder.decode(log) == readings
+  expect reference.decode(log) == readings
+  expect_steps_to_pay(readings, log)
+}
+
 fn expect_steps_to_pay(readings: [u64], log: [u8], code_count: Size = 0) {
   expect log.size <= 8 * (readings.size + code_count) + readings.size / 16 + 32
   for segment in stepfinder.segments(log) {
@@ -151,6 +170,11 @@ fn failure_of(log: [u8]) -> stepfinder.DecodeError? {
     expect failure_in(() => stepfinder.reading_count(log)) == e
     expect stepfinder.decode_part(log, 0, 1) fails stepfinder.DecodeError(_)
     expect stepfinder.decode_part(log, 1_000_000, 1) fails stepfinder.DecodeError(_)
+
+    var added_to = copy log
+    expect failure_in(() => stepfinder.add(edit added_to, [])) == e
+    expect failure_in(() => stepfinder.add(edit added_to, [1])) == e
+    expect added_to == log
     return e
   }
 

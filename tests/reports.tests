@@ -6,10 +6,35 @@ import stepfinder
 pub fn reported(readings: [u64], is_curved: Bool = false, fault_codes: [u64] = []) -> List<Int> {
   log = stepfinder.encode(readings, is_curved, fault_codes)
   expect stepfinder.decode(log) == readings
+  reports_in(log)
+}
+
+pub fn reports_in(log: [u8]) -> List<Int> {
   stepfinder.segments(log).filter(each => each.is_recalibration).map(each => Int(each.start))
 }
 
 // Whether each change was reported once, within 32 readings, and nothing else was.
 pub fn is_on_time(reports: [Int], changes: [Int]) -> Bool {
   reports.size == changes.size and every i, at in reports { (at - changes[i]).abs() <= 32 }
+}
+
+// Adds the readings to an empty log, which alone is told of the instrument, and checks the round
+// trip.
+pub fn grown(
+  readings: [u64],
+  batch_size: Size,
+  is_curved: Bool = false,
+  fault_codes: [u64] = [],
+) -> List<u8> {
+  var log = stepfinder.encode([], is_curved, fault_codes)
+  for batch in readings.chunks(batch_size) { stepfinder.add(edit log, batch) }
+  expect stepfinder.decode(log) == readings
+  log
+}
+
+// A thermometer that has a wider span from `start` to `end`.
+pub fn temperatures(size: Size, start: Size = 0, end: Size = 0) -> List<u64> {
+  List.filled_by(size, i => {
+    (40.0 + F64(2700 + i * i % 13) / 4095.0 * if start <= i < end { 211.5 } else { 210.0 }).bits()
+  })
 }

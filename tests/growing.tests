@@ -1,0 +1,42 @@
+// A log can be added to, in batches of any size.
+
+import stepfinder
+import ./reports { grown, reports_in, temperatures }
+
+test "a thermometer takes about as much in batches of any size, and never has a report" {
+  set_time_limit(120s)
+  (readings, batch_size) = (temperatures(12_000), each(10, 60, 6000))
+  var log = stepfinder.encode([])
+  for batch in readings.chunks(batch_size) {
+    stepfinder.add(edit log, batch)
+    expect reports_in(log) == []
+  }
+
+  expect log.size <= 8787 and stepfinder.decode(log) == readings
+}
+
+test "an empty batch changes no byte, unless it says something new" {
+  before = grown(temperatures(each(0, 12_000)), 6000, fault_codes: [1, 2])
+  var log = copy before
+  stepfinder.add(edit log, [])
+  stepfinder.add(edit log, [], fault_codes: [2, 1, 2])
+  expect log == before
+
+  stepfinder.add(edit log, [], is_curved: true, fault_codes: [3, 1])
+  told = copy log
+  expect told.size == before.size + 8
+  stepfinder.add(edit log, [], is_curved: each(false, true), fault_codes: [2, 3])
+  expect log == told
+}
+
+test "floats can be added, with the same choices" {
+  (readings, is_curved) = (temperatures(300), each(false, true))
+  var log = stepfinder.encode_floats([])
+  stepfinder.add_floats(edit log, readings.map(bits => F64.from_bits(bits)), is_curved, [-9999.0])
+  expect log == grown(readings, 300, is_curved, [(-9999.0).bits()])
+}
+
+test "no bytes at all aren't an empty log" {
+  var log = List<u8>()
+  expect stepfinder.add(edit log, [1]) fails :unknown_format
+}
