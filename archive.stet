@@ -65,6 +65,11 @@ pub fn Archive.of(body: [u8]) -> Archive {
 
 pub fn Archive.place(self, index: Size) -> Place { @entries.get(index)?.place else @end }
 
+// Where the marked segments start.
+pub fn Archive.reports(self) -> List<Size> {
+  @entries.filter(entry => entry.header.is_recalibration).map(entry => entry.place.start)
+}
+
 // Appends one segment's readings.
 pub fn Archive.read(self, index: Size, edit readings: List<u64>) {
   require index < @entries.size

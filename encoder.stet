@@ -22,22 +22,26 @@ type Encoder {
 }
 
 pub data Findings {
-  // Where the steps changed. A segment starts at each.
+  // Where the steps changed. A segment starts at each that isn't in the context.
   changes: List<Size>,
   // The instrument was said or shown to be curved, so those aren't recalibrations.
   is_curved: Bool,
 }
 
-// `in_force` is the last calibration in the segments that these will follow.
+// The first `context_size` readings are already in the log, so they're only planned and watched.
+// They mustn't include fault codes. `in_force` is the log's last calibration.
 //
 // No segment is marked as a recalibration yet, since a curve may only show after its steps have
 // first changed.
 pub fn write_segments(
   readings: [u64],
+  context_size: Size,
   known: Notes,
   in_force: Calibration?,
   edit out: List<u8>,
 ) -> Findings {
+  require context_size <= readings.size
+
   claim never panics except [inference.decimal_exponent]
   claim terminates
   claim result.is_curved or not known.is_curved
@@ -50,7 +54,7 @@ pub fn write_segments(
   codes = Set.of(known.fault_codes)
   sifted = faults.sift(readings, codes)
   measured = if sifted is some(rest) { rest.readings[..] } else { readings }
-  var start = 0, done = 0
+  var start = 0, done = context_size
 
   spec var written = Series {}
   var encoder = Encoder { recorded: in_force.map(calibration => Grid.of(calibration)) }
@@ -69,10 +73,13 @@ pub fn write_segments(
     window = measured[start..watcher.limit()].first_items(segment.max_size)
     plan = planner.next(window, encoder.tracked)
     if plan.steps is some(steps) { watcher.look_ahead(start, start + plan.size, steps) }
-    end = min(start + plan.size, watcher.limit())
+    var end = min(start + plan.size, watcher.limit())
+
+    // Otherwise the first segment to be written would only be what's left of a planned one.
+    if start < context_size { end = min(end, context_size) }
 
     // With their codes, the planned readings may need several segments.
-    cuts[start] = done
+    cuts[start] = if start < context_size { start } else { done }
     stop = if sifted is some(rest) { rest.cut(end, plan.steps) } else { end }
     var planned_kind: Kind? = none
     while done < stop {

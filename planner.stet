@@ -142,13 +142,10 @@ pub fn reach(readings: [u64], steps: Grid) -> Size {
     }
 
     for i in start..stop {
-      // A repeat or a NaN says nothing about the calibration, and is cheap even as a stray.
-      is_news =
-        (i == 0 or readings[i] != readings[i - 1]) and F64.from_bits(readings[i]).is_finite()
       if steps.count_of(readings[i]) is not none {
-        if is_news and debt > 0 { debt -= 1 }
+        if debt > 0 and is_news(readings, i) { debt -= 1 }
         if debt == 0 { end = i + 1 }
-      } else if is_news {
+      } else if is_news(readings, i) {
         debt += stray_debt
         if debt > max_debt { return end }
       }
@@ -156,4 +153,11 @@ pub fn reach(readings: [u64], steps: Grid) -> Size {
   }
 
   end
+}
+
+// A repeat or a NaN says nothing about the calibration, and is cheap even as a stray.
+pub inline fn is_news(readings: [u64], i: Size) -> Bool {
+  require i < readings.size
+
+  (i == 0 or readings[i] != readings[i - 1]) and F64.from_bits(readings[i]).is_finite()
 }

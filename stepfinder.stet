@@ -87,7 +87,7 @@ pub fn encode(readings: [u64], is_curved: Bool = false, fault_codes: [u64] = [])
   var known = Notes {}.told(is_curved, fault_codes)
   var out = head(known, readings.size)
   head_size = out.size
-  found = encoder.write_segments(readings, known, none, edit out)
+  found = encoder.write_segments(readings, 0, known, none, edit out)
   known.is_curved = found.is_curved
   reports = if found.is_curved { Set<Size>() } else { Set.of(found.changes) }
   prove every written: Series {

@@ -1,0 +1,79 @@
+// Recalls enough of a log's settled readings to show which steps the instrument was on.
+//
+// The encoder's state isn't stored. It's found again by going through these readings, as if the log
+// began with them.
+
+import ./archive { Archive, Entry }
+import ./inference
+import ./notes { Notes }
+
+// How many readings that show steps are recalled, which is as many as the watch looks back over.
+const wanted_size = 8192
+
+// Any other segment is cut to this many, so that an outage of any length takes little room.
+const excerpt_size = 64
+
+// In a long run of such segments, the search speeds up after each this many.
+const excerpts_per_stride = 8
+
+// However long the log is, at most this many of its segments are decoded.
+const max_pieces = 256
+
+// What's recalled of the segment that starts at `start` in the log. It has no fault codes.
+type Piece { start: Size, readings: List<u64> }
+
+// The pieces are in the log's order.
+pub type Context { pieces: List<Piece> = [] }
+
+// Goes back from segment `end`, but not past a report, since that mustn't be found again.
+pub fn Context.before(log: Archive, end: Size, known: Notes) -> Context {
+  require end <= log.entries.size
+
+  if known.is_curved { return Context {} }
+  codes = Set.of(known.fault_codes)
+  first =
+    log.entries.first_items(end + 1).find_last_where(entry => entry.header.is_recalibration) else 0
+
+  var pieces = List<Piece>(), index = end, sure_size = 0, regular_size = 0, excerpts = 0
+  while index > first and sure_size < wanted_size and pieces.size < max_pieces {
+    index -= 1
+    Entry { place, header } = log.entries[index]
+    var readings = List<u64>()
+    log.read(index, edit readings)
+    readings.retain(bits => not codes.has(bits))
+
+    // Regular steps may be a filled gap's, so the search goes on for the instrument's own.
+    if inference.infer(readings) is some(steps) and steps.is_sure {
+      sure_size += readings.size
+    } else if header.kind != :plain and regular_size < wanted_size {
+      regular_size += readings.size
+    } else {
+      readings.truncate(excerpt_size)
+      excerpts += 1
+      for _ in 0..excerpts / excerpts_per_stride {
+        if index > first + 1 and log.entries[index - 1].header == header { index -= 1 }
+      }
+    }
+
+    pieces.push(Piece { start: place.start, readings })
+  }
+
+  pieces.reverse()
+  Context { pieces }
+}
+
+pub fn Context.readings(self) -> List<u64> { @pieces.flat_map(piece => piece.readings) }
+
+// Returns the start of the segment that's nearest to this one of the recalled readings, or none if
+// that's the segment after them. A tie goes to the earliest, and so to the start of an outage.
+pub fn Context.start_near(self, position: Size) -> Size? {
+  var distance: Int = position, nearest: Size? = none
+  for piece in @pieces {
+    nearest = nearest else piece.start
+    if 2 * distance <= piece.readings.size { break }
+    distance -= piece.readings.size
+    if not piece.readings.is_empty() { nearest = none }
+  }
+
+  nearest
+}
