@@ -19,7 +19,9 @@ pub type Archive {
   pub readonly end: Place,
 }
   claim @end.offset == @body.size
-  claim every entry in @entries { entry.place.offset < @body.size }
+  claim every entry in @entries {
+    entry.place.offset < @body.size and entry.place.start < @end.start
+  }
 
 // `body` is a log's segments, without its head or its checksum. All of them are checked.
 pub fn Archive.of(body: [u8]) -> Archive {
@@ -33,7 +35,10 @@ pub fn Archive.of(body: [u8]) -> Archive {
   var input = cursor.new(body), entries = List<Entry>(), place = Place {}
   while not input.is_at_end() {
     invariant place.offset + input.remaining() == body.size
-    invariant every entry in entries { entry.place.offset < body.size }
+    invariant every entry in entries {
+      entry.place.offset < body.size and entry.place.start < place.start
+    }
+
     invariant every written: Series {
       if written.is_in(body) {
         are_first_of(entries, written)
@@ -74,9 +79,51 @@ pub fn Archive.reports(self) -> List<Size> {
 pub fn Archive.read(self, index: Size, edit readings: List<u64>) {
   require index < @entries.size
 
+  claim never panics
+  claim terminates
+  claim every written: Series {
+    if @lists(written) {
+      succeeds and readings == old readings + written.segments[index].readings
+    }
+  }
+
   place = @entries[index].place
+  prove every written: Series {
+    if @lists(written) {
+      written.segments[index].is_next(@body[place.offset..], place.in_force)
+    }
+  } by {
+    series.splits_at(written, index)
+  }
+
   var input = cursor.new(@body[place.offset..]), in_force = place.in_force
   _ = segment.read(edit input, edit in_force, edit readings)
+}
+
+// Returns the readings of this segment and all that follow it.
+pub fn Archive.read_from(self, first: Size) -> List<u64> {
+  require first <= @entries.size
+
+  claim never panics
+  claim terminates
+  claim every written: Series {
+    if @lists(written) {
+      succeeds and written.first(first).readings() + result == written.readings()
+    }
+  }
+
+  var readings = List<u64>()
+  for index in first..@entries.size {
+    invariant every written: Series {
+      if @lists(written) {
+        written.first(first).readings() + readings == written.first(index).readings()
+      }
+    }
+
+    @read(index, edit readings)
+  }
+
+  readings
 }
 
 // Marks a recalibration on each segment that starts at one of these positions.
@@ -127,7 +174,7 @@ pub spec fn Place.is_at(self, written: Series, index: Int) -> Bool {
   0 <= index <= written.size()
     and @start == written.first(index).readings().size
     and @offset == written.first(index).encoding().size
-    and identical(@in_force, written.first(index).in_force()?.calibration)
+    and identical(@in_force, written.first(index).in_force(none)?.calibration)
 }
 
 // What it takes to get from one `is_at` to the next, where `rest` is the bytes from here on.
@@ -139,5 +186,5 @@ spec fn Place.is_before(self, written: Series, index: Int, rest: [u8]) -> Bool {
     and rest == coded.encoding() + written.rest(index + 1).encoding()
     and @start + coded.readings.size == done.readings().size <= 64 * written.encoding().size
     and @offset + coded.encoding().size == done.encoding().size
-    and identical(coded.calibration_after(@in_force), done.in_force()?.calibration)
+    and identical(coded.calibration_after(@in_force), done.in_force(none)?.calibration)
 }

@@ -62,6 +62,7 @@ pub fn read(edit input: Cursor, edit numbers: [Int]) {
   for start in 0..numbers.size by group_size {
     spec done = min(start, numbers.size)
 
+    invariant input.remaining() <= old input.remaining()
     invariant every written: List<Int> {
       if written.size == numbers.size and (old input.rest).starts_with(encoding(written)) {
         numbers[..done] == written[..done]
@@ -249,6 +250,8 @@ inline fn mark_wide(codes: [u64], width: Width, start: Size) -> u64 {
 simd fn read_group(edit input: Cursor, edit group: [Int]) {
   require group.size <= group_size
 
+  claim if succeeds { input.remaining() <= old input.remaining() }
+
   spec bytes = old input.rest
   claim every written: List<Int> {
     if written.size == group.size and bytes.starts_with(group_encoding(written)) {
@@ -292,6 +295,8 @@ simd fn read_group(edit input: Cursor, edit group: [Int]) {
 
 fn apply_patches(edit input: Cursor, width: Width, edit codes: [u64]) {
   require codes.size <= group_size
+
+  claim if succeeds { input.remaining() <= old input.remaining() }
 
   spec bytes = old input.rest
   claim every whole: List<u64>, layout: Layout {

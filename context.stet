@@ -6,6 +6,7 @@
 import ./archive { Archive, Entry }
 import ./inference
 import ./notes { Notes }
+import ./series { Series }
 
 // How many readings that show steps are recalled, which is as many as the watch looks back over.
 const wanted_size = 8192
@@ -28,6 +29,12 @@ pub type Context { pieces: List<Piece> = [] }
 // Goes back from segment `end`, but not past a report, since that mustn't be found again.
 pub fn Context.before(log: Archive, end: Size, known: Notes) -> Context {
   require end <= log.entries.size
+
+  claim never panics except [inference.decimal_exponent]
+  claim terminates
+  claim every written: Series {
+    if log.lists(written) { succeeds }
+  }
 
   if known.is_curved { return Context {} }
   codes = Set.of(known.fault_codes)

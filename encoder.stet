@@ -45,8 +45,11 @@ pub fn write_segments(
   claim never panics except [inference.decimal_exponent]
   claim terminates
   claim result.is_curved or not known.is_curved
+  claim every change in result.changes { change <= readings.size }
+
+  spec inherited = grid.read_back(in_force)
   claim any written: Series {
-    out == old out + written.encoding() and written.stores(readings)
+    out == old out + written.encoding() and written.stores(readings[context_size..], inherited)
   }
 
   // The planner and the watch only see `measured`. `start` is a position in that, and `done` is
@@ -57,16 +60,18 @@ pub fn write_segments(
   var start = 0, done = context_size
 
   spec var written = Series {}
-  var encoder = Encoder { recorded: in_force.map(calibration => Grid.of(calibration)) }
+  var encoder = Encoder { recorded: grid.read_back(in_force) }
   var watcher = Watch.new(measured, known.is_curved)
   var cuts = Map<Size, Size>()
   while start < measured.size {
     // The watch keeps up, so each change that it has noted is where a segment starts.
     invariant start <= measured.size, watcher.is_at(start)
     invariant every change in watcher.changes { change == start or cuts.has(change) }
-    invariant 0 <= done <= readings.size, (done == readings.size) == (start == measured.size)
-    invariant out == old out + written.encoding(), written.stores(readings[..done])
-    invariant identical(encoder.recorded, written.in_force())
+    invariant context_size <= done <= readings.size, done == readings.size or start < measured.size
+    invariant every _, cut in cuts { cut <= readings.size }
+    invariant out == old out + written.encoding(),
+      written.stores(readings[context_size..done], inherited)
+    invariant identical(encoder.recorded, written.in_force(inherited))
     invariant watcher.is_curved or not known.is_curved
     decreases measured.size - start
 
@@ -83,17 +88,18 @@ pub fn write_segments(
     stop = if sifted is some(rest) { rest.cut(end, plan.steps) } else { end }
     var planned_kind: Kind? = none
     while done < stop {
-      invariant 0 <= done <= readings.size, done < readings.size or end == measured.size
-      invariant out == old out + written.encoding(), written.stores(readings[..done])
-      invariant identical(encoder.recorded, written.in_force())
+      invariant context_size <= done <= readings.size
+      invariant out == old out + written.encoding(),
+        written.stores(readings[context_size..done], inherited)
+      invariant identical(encoder.recorded, written.in_force(inherited))
       decreases stop - done
 
       run = readings[done..min(stop, done + segment.max_size)]
       chosen = plan.steps.map(found => loose.choose(run, codes, found, encoder.recorded))
       is_as_planned = sifted is none and chosen == plan.steps and encoder.recorded == encoder.paid
       kind = encoder.write(run, chosen, edit out)
-      spec coded = Coded.of(run, kind, written.in_force(), chosen)
-      proof series.one_more(written, coded)
+      spec coded = Coded.of(run, kind, written.in_force(inherited), chosen)
+      proof series.one_more(written, coded, inherited)
       spec written = written.then(coded)
 
       if is_as_planned { planned_kind = kind }

@@ -42,8 +42,10 @@ pub data Grid {
   loose_range: F64 = 0.0,
 }
 
-// The steps of a calibration that was read from a log, which doesn't say how well it was known.
-pub fn Grid.of(calibration: Calibration) -> Grid {
+// The steps of a calibration that was read from a log. That doesn't say how well it was known, so
+// they take in all that `max_tolerance_in_steps` allows.
+pub fn read_back(recorded: Calibration?) -> Grid? {
+  calibration = try recorded
   Grid { calibration, noise: calibration.scale, span: 1.0 }
 }
 

@@ -4,15 +4,20 @@
 // new readings. So the size of the batches hardly matters. The segments before those are settled,
 // and keep their bytes.
 
+part proofs/growth
+
 import ./archive { Archive }
 import ./context { Context }
 import ./encoder
+import ./grid
+import ./inference
 import ./notes { Notes }
 import ./planner
 import ./segment
+import ./series { Series }
 
 // A segment is settled once the log has this many readings from its start on.
-pub const settling_size = 10_000
+const settling_size = 10_000
 
 // A change isn't reported until this much news follows it, or a whole segment's readings. An outage
 // could otherwise settle a report of what were only a few strays.
@@ -24,39 +29,83 @@ const max_news = 500
 
 // Appends the segments of the longer log, and returns whether its instrument is curved.
 pub fn write_segments(log: Archive, batch: [u64], known: Notes, edit out: List<u8>) -> Bool {
-  settled = log.entries.partition_point(entry => entry.place.start + settling_size <= log.end.start)
-  open = log.place(settled)
+  proved require log.end.start <= 1 << 54
 
+  claim never panics except [inference.decimal_exponent]
+  claim terminates
+  claim if succeeds { result or not known.is_curved }
+  claim out.size >= old out.size
+  claim every written: Series {
+    if log.lists(written) {
+      succeeds and is_grown_from(out[old out.size..], written, batch)
+    }
+  }
+
+  settled = settled_count(log)
+  open = log.place(settled)
   context = Context.before(log, settled, known)
-  var readings = context.readings()
-  context_size = readings.size
-  for index in settled..log.entries.size { log.read(index, edit readings) }
-  old_size = readings.size
-  readings.extend(batch)
+  (recalled, reopened) = (context.readings(), log.read_from(settled))
+  readings = recalled[..] + reopened[..] + batch
 
   body_start = out.size
   out.extend(log.body[..open.offset])
-  found = encoder.write_segments(readings, context_size, known, open.in_force, edit out)
-  if found.is_curved { return true }
+  found = encoder.write_segments(readings, recalled.size, known, open.in_force, edit out)
+  spec unmarked = out[body_start..]
+  prove readings[recalled.size..] == reopened + batch
+  prove is_rewritten(unmarked, log, settled, reopened + batch)
 
   // A report on the first open segment stays, since nothing before it was recalled.
   codes = Set.of(known.fault_codes)
   old_reports = log.reports()
-  var reports = old_reports.filter(at => at == open.start)
+  var reports = Set.of(old_reports.filter(at => at == open.start))
   for change in found.changes {
-    at = if change > context_size {
-      open.start + change - context_size
+    at: Size = if change > recalled.size {
+      open.start + change - recalled.size
     } else {
       context.start_near(change) else open.start
     }
 
-    is_stale = at < open.start and has_news(readings[change..old_size], codes, max_news)
+    is_stale =
+      at < open.start and has_news(readings[change..readings.size - batch.size], codes, max_news)
     is_ripe = old_reports.has(at) or is_enough(readings[change..], codes)
-    if at > 0 and is_ripe and not is_stale { reports.push(at) }
+    if at > 0 and is_ripe and not is_stale { reports.add(at) }
   }
 
-  archive.mark(edit out[body_start..], Set.of(reports))
-  false
+  prove every written: Series {
+    if log.lists(written) { is_grown_from(unmarked, written, batch) }
+  } by {
+    rewriting(unmarked, log, written, settled, reopened, batch)
+  }
+
+  mark(edit out[body_start..], reports)
+  found.is_curved
+}
+
+fn settled_count(log: Archive) -> Size {
+  claim result <= log.entries.size
+  claim every written: Series {
+    if log.lists(written) { is_open_from(written, result) }
+  }
+
+  last = log.entries.find_last_where(entry => entry.place.start + settling_size <= log.end.start)
+  (last else return 0) + 1
+}
+
+// This is `archive.mark`, with the claim that's needed here.
+fn mark(edit body: [u8], reports: Set<Size>) {
+  claim every written: Series, batch: List<u64> {
+    if is_grown_from(old body, written, batch) { succeeds and is_grown_from(body, written, batch) }
+  }
+
+  prove every written: Series, batch: List<u64>, grown: Series {
+    if extends(grown, written, batch) {
+      extends(grown.marked(reports, grown.size()), written, batch)
+    }
+  } by {
+    series.marking(grown, reports)
+  }
+
+  archive.mark(edit body, reports)
 }
 
 // Whether these readings, which follow a change, are enough to judge it by.
@@ -84,4 +133,27 @@ fn count_news(readings: [u64]) -> Size {
   var count = 0
   for i in 0..readings.size { count += Int(planner.is_news(readings, i)) }
   count
+}
+
+// ## The rules on growing
+
+// Whether `grown` has the earlier readings and then the batch, still keeps the rules on paying, and
+// has every settled mark where it was.
+pub spec fn extends(grown: Series, earlier: Series, batch: [u64]) -> Bool {
+  grown.is_readable(none)
+    and grown.readings() == earlier.readings() + batch
+    and (grown.pays_as_grown() or not earlier.pays_as_grown())
+    and every i in 0..earlier.size() {
+      if is_settled(earlier, i) { grown.keeps_mark(earlier, i) }
+    }
+}
+
+spec fn is_settled(written: Series, index: Int) -> Bool {
+  require 0 <= index < written.size()
+
+  written.first(index).readings().size + 10_000 <= written.readings().size
+}
+
+pub spec fn is_grown_from(body: [u8], earlier: Series, batch: [u64]) -> Bool {
+  any grown: Series { body == grown.encoding() and extends(grown, earlier, batch) }
 }

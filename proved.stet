@@ -2,8 +2,12 @@
 // whatever the caller says of the instrument.
 
 import crc
+import ./notes { Notes }
 import ./segment
-import ./stepfinder { decode, decode_floats, encode, encode_floats, segments }
+import ./stepfinder {
+  OutOfRange, decode, decode_floats, decode_part, encode, encode_floats, is_written, reading_count,
+  remembers, segments,
+}
 
 // Every reading comes back with its original bits.
 pub proof fn readings_come_back(readings: [u64], is_curved: Bool, codes: [u64]) {
@@ -60,6 +64,79 @@ pub proof fn a_changed_byte_is_refused(log: [u8], damaged: [u8], at: Size) {
 
   claim if decode(log) succeeds { decode(damaged) fails and segments(damaged) fails }
 
+  // Each of the other calls claims that it only accepts a sealed log.
+  claim if stepfinder.is_sealed(log) { not stepfinder.is_sealed(damaged) }
+
   end = log.size - 4
   if at < end { crc.crc32c_shows_change(0, log[..end], at, damaged[at]) }
+}
+
+// ## Grown logs
+//
+// `encode` gives a log that `is_written`, and `add` keeps it so. The rules that require that
+// therefore hold however a log was grown.
+
+// A claim can't edit a log, so this adds to a copy.
+fn added(log: [u8], batch: [u64], told: Notes) -> List<u8> {
+  var grown = copy log
+  stepfinder.add(edit grown, batch, told.is_curved, told.fault_codes)
+  grown
+}
+
+pub proof fn encoding_starts_a_log(readings: [u64], told: Notes) {
+  claim if encode(readings, told.is_curved, told.fault_codes) returns log {
+    is_written(log) and remembers(log, told)
+  }
+}
+
+// A batch comes back after the earlier readings.
+pub proof fn added_readings_come_back(log: [u8], batch: [u64], told: Notes) {
+  require is_written(log)
+
+  claim if added(log, batch, told) returns grown {
+    is_written(grown) and decode(grown) == decode(log) + batch
+  }
+}
+
+pub proof fn parts_come_back(log: [u8], start: Int, count: Int) {
+  require is_written(log)
+
+  claim reading_count(log) == decode(log).size
+  claim if 0 <= start <= start + count <= decode(log).size {
+    decode_part(log, start, count) == decode(log)[start..start + count]
+  } else {
+    decode_part(log, start, count) fails OutOfRange(refusal)
+      and refusal.reading_count == decode(log).size
+  }
+}
+
+// A log keeps what it was told, and what it's told now.
+pub proof fn nothing_is_forgotten(log: [u8], earlier: Notes, batch: [u64], told: Notes) {
+  require remembers(log, earlier)
+
+  claim if added(log, batch, told) returns grown {
+    remembers(grown, earlier) and remembers(grown, told)
+  }
+}
+
+pub proof fn a_remembered_curve_is_never_reported(log: [u8]) {
+  require remembers(log, Notes { is_curved: true })
+
+  claim every each in segments(log) { not each.is_recalibration }
+}
+
+// A report that 10,000 readings follow never moves or goes, except for a curve.
+pub proof fn a_settled_report_stays(log: [u8], index: Size, batch: [u64], told: Notes) {
+  require is_written(log)
+
+  claim if added(log, batch, told) returns grown {
+    if segments(log).get(index) is some(report)
+        and report.is_recalibration
+        and report.start + 10_000 <= reading_count(log) {
+      remembers(grown, Notes { is_curved: true })
+        or (segments(grown).get(index) is some(same)
+          and same.is_recalibration
+          and same.start == report.start)
+    }
+  }
 }

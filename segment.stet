@@ -230,6 +230,10 @@ pub spec fn size_as(readings: [u64], coding: Coding) -> Int {
   Coded { readings, coding }.encoding().size
 }
 
+pub spec fn Coded.pays(self, in_force: Grid?) -> Bool {
+  @beats_plain() and @pays_for_calibration(in_force) and @does_as_well_as(in_force)
+}
+
 // Steps are used only when they beat the plain fallback.
 pub spec fn Coded.beats_plain(self) -> Bool {
   @coding is :plain or size_as(@readings, @coding) < size_as(@readings, :plain)

@@ -19,53 +19,56 @@ pub spec fn Series.first(self, count: Int) -> Series {
   Series { segments: @segments[..count] }
 }
 
-// The last steps that were recorded.
-pub spec fn Series.in_force(self) -> Grid? {
+// The last steps that were recorded. Here and below, `inherited` are those of any earlier segments.
+pub spec fn Series.in_force(self, inherited: Grid?) -> Grid? {
   decreases @size()
 
-  last = try @segments.last()
-  if last.coding is :new_steps(steps) { steps } else { @first(@size() - 1).in_force() }
+  last = @segments.last() else return inherited
+  if last.coding is :new_steps(steps) { steps } else { @first(@size() - 1).in_force(inherited) }
 }
 
 // Whether each segment has a size that the format allows, and the calibration that it was coded on.
-pub spec fn Series.is_readable(self) -> Bool {
+pub spec fn Series.is_readable(self, inherited: Grid?) -> Bool {
   every i, coded in @segments {
     1 <= coded.readings.size <= segment.max_size
-      and coded.can_follow(@first(i).in_force()?.calibration)
+      and coded.can_follow(@first(i).in_force(inherited)?.calibration)
   }
 }
 
 // Whether each segment keeps the rules on paying.
-pub spec fn Series.pays(self) -> Bool {
+pub spec fn Series.pays(self, inherited: Grid?) -> Bool {
+  every i, coded in @segments { coded.pays(@first(i).in_force(inherited)) }
+}
+
+// The same for a grown log, whose encoder may have had to read the steps in force from its bytes.
+pub spec fn Series.pays_as_grown(self) -> Bool {
   every i, coded in @segments {
-    in_force = @first(i).in_force()
-    coded.beats_plain() and coded.pays_for_calibration(in_force) and coded.does_as_well_as(in_force)
+    in_force = @first(i).in_force(none)
+    coded.pays(in_force) or coded.pays(grid.read_back(in_force?.calibration))
   }
 }
 
 // Whether these segments hold just these readings, and keep every rule.
-pub spec fn Series.stores(self, readings: [u64]) -> Bool {
-  @readings() == readings and @is_readable() and @pays()
+pub spec fn Series.stores(self, readings: [u64], inherited: Grid?) -> Bool {
+  @readings() == readings and @is_readable(inherited) and @pays(inherited)
 }
 
 // Whether these are the bytes of just these segments, and they can be read.
-pub spec fn Series.is_in(self, body: [u8]) -> Bool { body == @encoding() and @is_readable() }
+pub spec fn Series.is_in(self, body: [u8]) -> Bool { body == @encoding() and @is_readable(none) }
 
 // ## Writing
 
-pub proof fn one_more(series: Series, coded: Coded) {
-  spec (longer, in_force) = (series.then(coded), series.in_force())
+pub proof fn one_more(series: Series, coded: Coded, inherited: Grid?) {
+  spec (longer, in_force) = (series.then(coded), series.in_force(inherited))
 
-  require series.is_readable(), series.pays(), 1 <= coded.readings.size <= segment.max_size
-  require coded.can_follow(in_force?.calibration),
-    coded.beats_plain(),
-    coded.pays_for_calibration(in_force),
-    coded.does_as_well_as(in_force)
+  require series.is_readable(inherited), series.pays(inherited)
+  require 1 <= coded.readings.size <= segment.max_size
+  require coded.can_follow(in_force?.calibration), coded.pays(in_force)
 
-  claim longer.stores(series.readings() + coded.readings)
+  claim longer.stores(series.readings() + coded.readings, inherited)
   claim longer.encoding() == series.encoding() + coded.encoding()
   claim identical(
-    longer.in_force(),
+    longer.in_force(inherited),
     if coded.coding is :new_steps(steps) { some(steps) } else { in_force },
   )
 
@@ -126,15 +129,18 @@ pub proof fn one_more_mark(series: Series, positions: Set<Size>, i: Int) {
 
 // Marks change nothing that the rules are about.
 pub proof fn marking(series: Series, positions: Set<Size>) {
-  require series.is_readable()
+  require series.is_readable(none)
 
   spec marked = series.marked(positions, series.size())
-  claim marked.readings() == series.readings(), marked.is_readable()
-  claim if series.pays() { marked.pays() }
+  claim marked.readings() == series.readings(), marked.is_readable(none)
+  claim if series.pays(none) { marked.pays(none) }
+  claim if series.pays_as_grown() { marked.pays_as_grown() }
+  claim every i in 0..series.size() { marked.keeps_mark(series, i) }
 
   marks_are_ignored(series, marked)
   prove every j in 0..series.size() {
-    identical(series.first(j).in_force(), marked.first(j).in_force())
+    identical(series.first(j).in_force(none), marked.first(j).in_force(none))
+      and series.first(j).readings() == marked.first(j).readings()
   } by {
     marks_are_ignored(series.first(j), marked.first(j))
   }
@@ -151,13 +157,73 @@ proof fn marks_are_ignored(a: Series, b: Series) {
   decreases a.size()
 
   claim a.readings() == b.readings(), a.encoding().size == b.encoding().size
-  claim identical(a.in_force(), b.in_force())
+  claim identical(a.in_force(none), b.in_force(none))
 
   if a.size() == 0 { return }
   last = a.size() - 1
   marks_are_ignored(a.first(last), b.first(last))
   splits_at(a, last)
   splits_at(b, last)
+}
+
+// ## Growing
+
+pub spec fn Series.followed_by(self, later: Series) -> Series {
+  Series { segments: @segments + later.segments }
+}
+
+// Whether this one of the earlier segments still starts where it did, with any mark that it had.
+pub spec fn Series.keeps_mark(self, earlier: Series, i: Int) -> Bool {
+  0 <= i < min(@size(), earlier.size())
+    and @first(i).readings().size == earlier.first(i).readings().size
+    and (@segments[i].is_recalibration or not earlier.segments[i].is_recalibration)
+}
+
+// The first `count` segments can be followed by any that were written on the calibration in force.
+pub proof fn joining(series: Series, count: Int, added: Series) {
+  require 0 <= count <= series.size(), series.is_readable(none)
+
+  spec (kept, joined) = (series.first(count), series.first(count).followed_by(added))
+  spec inherited = grid.read_back(kept.in_force(none)?.calibration)
+
+  require added.is_readable(inherited), added.pays(inherited)
+
+  claim joined.is_readable(none), every i in 0..count { joined.keeps_mark(series, i) }
+  claim if series.pays_as_grown() { joined.pays_as_grown() }
+  claim joined.readings() == kept.readings() + added.readings()
+  claim joined.encoding() == kept.encoding() + added.encoding()
+
+  prove every i in 0..count { identical(joined.first(i), series.first(i)) }
+  prove every i in count..joined.size() {
+    is_known_as(joined.first(i).in_force(none), added.first(i - count).in_force(inherited))
+  } by {
+    in_force_after(kept, added.first(i - count))
+    prove identical(joined.first(i), kept.followed_by(added.first(i - count)))
+  }
+}
+
+// Whether an encoder that has `known` has these steps, or read them from the log.
+spec fn is_known_as(steps: Grid?, known: Grid?) -> Bool {
+  identical(known, steps) or identical(known, grid.read_back(steps?.calibration))
+}
+
+proof fn in_force_after(kept: Series, added: Series) {
+  decreases added.size()
+
+  spec inherited = grid.read_back(kept.in_force(none)?.calibration)
+  claim is_known_as(kept.followed_by(added).in_force(none), added.in_force(inherited))
+
+  if added.size() == 0 {
+    prove identical(kept.followed_by(added), kept)
+    return
+  }
+
+  shorter = added.first(added.size() - 1)
+  in_force_after(kept, shorter)
+  prove identical(
+    kept.followed_by(added).first(kept.size() + shorter.size()),
+    kept.followed_by(shorter),
+  )
 }
 
 // ## Reading
@@ -177,8 +243,8 @@ pub proof fn splits_at(series: Series, i: Int) {
   claim series.readings() == series.first(i + 1).readings() + series.rest(i + 1).readings()
   claim series.first(i + 1).readings() == series.first(i).readings() + coded.readings
   claim identical(
-    series.first(i + 1).in_force()?.calibration,
-    coded.calibration_after(series.first(i).in_force()?.calibration),
+    series.first(i + 1).in_force(none)?.calibration,
+    coded.calibration_after(series.first(i).in_force(none)?.calibration),
   )
 
   prove identical(series.first(i + 1).first(i), series.first(i))

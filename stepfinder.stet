@@ -80,7 +80,7 @@ pub fn encode(readings: [u64], is_curved: Bool = false, fault_codes: [u64] = [])
   // records, as compared with the one that the decoder has in force.
   claim any known: Notes, written: Series {
     result == log_of(known, written)
-      and written.stores(readings)
+      and written.stores(readings, none)
       and known.covers(Notes { is_curved, fault_codes })
   }
 
@@ -91,7 +91,9 @@ pub fn encode(readings: [u64], is_curved: Bool = false, fault_codes: [u64] = [])
   known.is_curved = found.is_curved
   reports = if found.is_curved { Set<Size>() } else { Set.of(found.changes) }
   prove every written: Series {
-    if written.stores(readings) { written.marked(reports, written.size()).stores(readings) }
+    if written.stores(readings, none) {
+      written.marked(reports, written.size()).stores(readings, none)
+    }
   } by {
     series.marking(written, reports)
   }
@@ -106,6 +108,20 @@ pub fn encode(readings: [u64], is_curved: Bool = false, fault_codes: [u64] = [])
 // refused is left as it was.
 pub fn add(edit log: List<u8>, batch: [u64], is_curved: Bool = false, fault_codes: [u64] = [])
     fails DecodeError {
+  claim never panics except [inference.decimal_exponent]
+  claim terminates
+  claim if succeeds { is_sealed(old log) } else { log == old log }
+  claim every known: Notes, written: Series {
+    if is_log_of(old log, known, written) {
+      succeeds and any now_known: Notes, grown: Series {
+        log == log_of(now_known, grown)
+          and growth.extends(grown, written, batch)
+          and now_known.covers(known)
+          and now_known.covers(Notes { is_curved, fault_codes })
+      }
+    }
+  }
+
   reader = Reader.open(log)
   earlier = Archive.of(reader.input.rest) catch _ { fail DecodeError.malformed }
   if earlier.end.start != reader.count { fail :malformed }
@@ -288,6 +304,9 @@ pub fn add_floats(
   is_curved: Bool = false,
   fault_codes: [F64] = [],
 ) fails DecodeError {
+  claim never panics except [inference.decimal_exponent]
+  claim terminates
+
   add(
     edit log,
     batch.map(reading => reading.bits()),
@@ -445,6 +464,16 @@ internal spec fn is_sealed(log: [u8]) -> Bool {
   end >= 0 and log.load_le32(end) == crc.crc32c_of(0, log[..end])
 }
 
+// Whether the log is sound, and its steps and calibrations pay, as all that this package writes do.
+internal spec fn is_written(log: [u8]) -> Bool {
+  any known: Notes, written: Series { is_log_of(log, known, written) and written.pays_as_grown() }
+}
+
+// Whether the log is sound, and says all that these notes do.
+internal spec fn remembers(log: [u8], told: Notes) -> Bool {
+  any known: Notes, written: Series { is_log_of(log, known, written) and known.covers(told) }
+}
+
 spec fn log_of(known: Notes, written: Series) -> List<u8> {
   opaque
   bytes = known.encoding() + leb128.encoding(written.readings().size) + written.encoding()
@@ -452,7 +481,7 @@ spec fn log_of(known: Notes, written: Series) -> List<u8> {
 }
 
 spec fn is_log_of(log: [u8], known: Notes, written: Series) -> Bool {
-  log == log_of(known, written) and written.is_readable()
+  log == log_of(known, written) and written.is_readable(none)
 }
 
 // Whether these are the first of the segments that were written.

@@ -4,12 +4,12 @@ part of stepfinder
 
 // Whether the reader has read just the segments before this one.
 spec fn Reader.is_at(self, written: Series, index: Int) -> Bool {
-  written.is_readable()
+  written.is_readable(none)
     and 0 <= index <= written.size()
     and @input.rest == written.rest(index).encoding()
     and @count == written.readings().size
     and @done == written.first(index).readings().size
-    and identical(@calibration, written.first(index).in_force()?.calibration)
+    and identical(@calibration, written.first(index).in_force(none)?.calibration)
 }
 
 // What `Reader.next` needs, to get from one `is_at` to the next.
@@ -21,7 +21,7 @@ spec fn Reader.is_before(self, written: Series, index: Int) -> Bool {
     and @input.rest == coded.encoding() + written.rest(index + 1).encoding()
     and @done + coded.readings.size == done.readings().size
     and done.readings().size <= @count
-    and identical(coded.calibration_after(@calibration), done.in_force()?.calibration)
+    and identical(coded.calibration_after(@calibration), done.in_force(none)?.calibration)
 }
 
 // What `Reader.open` finds at each place.
