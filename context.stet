@@ -7,6 +7,7 @@ import ./archive { Archive, Entry }
 import ./inference
 import ./notes { Notes }
 import ./series { Series }
+import ./planner
 
 // How many readings that show steps are recalled, which is as many as the watch looks back over.
 const wanted_size = 8192
@@ -71,15 +72,18 @@ pub fn Context.before(log: Archive, end: Size, known: Notes) -> Context {
 
 pub fn Context.readings(self) -> List<u64> { @pieces.flat_map(piece => piece.readings) }
 
-// Returns the start of the segment that's nearest to this one of the recalled readings, or none if
-// that's the segment after them. A tie goes to the earliest, and so to the start of an outage.
+// Returns the start of the segment that the least news parts from this one of the recalled
+// readings, or none if that's the segment after them. A tie goes to the start of an outage.
 pub fn Context.start_near(self, position: Size) -> Size? {
-  var distance: Int = position, nearest: Size? = none
+  var distance = position, nearest: Size? = none
   for piece in @pieces {
     nearest = nearest else piece.start
-    if 2 * distance <= piece.readings.size { break }
-    distance -= piece.readings.size
-    if not piece.readings.is_empty() { nearest = none }
+    passed = piece.readings.first_items(distance)
+    rest = piece.readings[passed.size..]
+    is_nearer = not rest.is_empty() and planner.count_news(passed) <= planner.count_news(rest)
+    if distance == 0 or is_nearer { break }
+    distance -= passed.size
+    if not passed.is_empty() { nearest = none }
   }
 
   nearest

@@ -111,11 +111,11 @@ fn mark(edit body: [u8], reports: Set<Size>) {
 // Whether these readings, which follow a change, are enough to judge it by.
 fn is_enough(readings: [u64], codes: Set<u64>) -> Bool {
   measured = first_measured(readings, codes)
-  measured.size == segment.max_size or count_news(measured) >= min_news
+  measured.size == segment.max_size or planner.count_news(measured) >= min_news
 }
 
 fn has_news(readings: [u64], codes: Set<u64>, count: Size) -> Bool {
-  count_news(readings.filter(bits => not codes.has(bits))) >= count
+  planner.count_news(readings.filter(bits => not codes.has(bits))) >= count
 }
 
 // Returns up to a segment's worth of the first readings that aren't codes.
@@ -127,12 +127,6 @@ fn first_measured(readings: [u64], codes: Set<u64>) -> List<u64> {
   }
 
   measured
-}
-
-fn count_news(readings: [u64]) -> Size {
-  var count = 0
-  for i in 0..readings.size { count += Int(planner.is_news(readings, i)) }
-  count
 }
 
 // ## The rules on growing

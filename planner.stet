@@ -161,3 +161,9 @@ pub inline fn is_news(readings: [u64], i: Size) -> Bool {
 
   (i == 0 or readings[i] != readings[i - 1]) and F64.from_bits(readings[i]).is_finite()
 }
+
+pub fn count_news(readings: [u64]) -> Size {
+  var count = 0
+  for i in 0..readings.size { count += Int(is_news(readings, i)) }
+  count
+}

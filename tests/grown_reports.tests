@@ -81,6 +81,20 @@ test "a change in a long outage of any kind is reported once, and the outage alo
   expect if gain == 1.0 { found == [] } else { found is [at] and 3000 <= at <= 3032 + size }
 }
 
+// The marker may be on the old steps by chance, and then no segment starts with the outage.
+test "a change in a long run of one marker isn't reported before it, in three decimals" {
+  set_time_limit(120s)
+  for seed in 0..30 {
+    before = Instrument { ..thermometer, scale: 0.07 + 0.00371 * F64(seed) }
+    after = Instrument { ..before, scale: 1.03 * before.scale }
+    counts = signals.steady(2500, 12.0, seed: seed)
+    exact = Outage.marker.between(before.read(counts[..1500]), after.read(counts[1500..]), 12_000)
+    readings = Storage.decimals(3).keep_all(exact)
+    found = reports_in(grown(readings, 4000))
+    expect (seed, found, found is [at] and 1468 <= at <= 13_532) == (seed, found, true)
+  }
+}
+
 test "other steps just before a long outage are only reported if they go on after it" {
   (start, goes_on) = (each(2980, 2995), each(false, true))
   clean = temperatures(4000, start, if goes_on { 4000 } else { 3000 })
