@@ -4,6 +4,7 @@
 // began with them.
 
 import ./archive { Archive, Entry }
+import ./curve
 import ./inference
 import ./notes { Notes }
 import ./series { Series }
@@ -21,6 +22,9 @@ const excerpts_per_stride = 8
 // However long the log is, at most this many of its segments are decoded.
 const max_pieces = 256
 
+// In looking for a curve, one in this many of a segment's readings is kept.
+const thinning = 4
+
 // What's recalled of the segment that starts at `start` in the log. It has no fault codes.
 type Piece { start: Size, readings: List<u64> }
 
@@ -37,7 +41,6 @@ pub fn Context.before(log: Archive, end: Size, known: Notes) -> Context {
     if log.lists(written) { succeeds }
   }
 
-  if known.is_curved { return Context {} }
   codes = Set.of(known.fault_codes)
   first =
     log.entries.first_items(end + 1).find_last_where(entry => entry.header.is_recalibration) else 0
@@ -87,4 +90,30 @@ pub fn Context.start_near(self, position: Size) -> Size? {
   }
 
   nearest
+}
+
+// Whether the segments before `end` show a curve, since the last report among them. A slow drift
+// takes far longer to show one than a context lasts, so this goes by excerpts from all over them.
+pub fn shows_curve(log: Archive, end: Size, codes: Set<u64>) -> Bool {
+  require end <= log.entries.size
+
+  claim never panics except [inference.decimal_exponent]
+  claim terminates
+  claim every written: Series {
+    if log.lists(written) { succeeds }
+  }
+
+  first = log.entries[..end].find_last_where(entry => entry.header.is_recalibration) else 0
+  stride = (end - first) / max_pieces + 1
+  var overview = List<u64>()
+  for index in first..end {
+    if (end - 1 - index) % stride != 0 { continue }
+    var readings = List<u64>()
+    log.read(index, edit readings)
+    readings.retain(bits => not codes.has(bits))
+    for part in readings.chunks(thinning * excerpt_size) { overview.extend(part.first_items(excerpt_size)) }
+  }
+
+  curve.shows_around(overview, 0, overview.size, overview.size)
+    or curve.shows_around(overview, 0, overview.size / 4, overview.size)
 }

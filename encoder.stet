@@ -85,7 +85,8 @@ pub fn write_segments(
 
     // With their codes, the planned readings may need several segments.
     cuts[start] = if start < context_size { start } else { done }
-    stop = if sifted is some(rest) { rest.cut(end, plan.steps) } else { end }
+    is_in_context = end <= context_size and end < measured.size
+    stop = if sifted is some(rest) and not is_in_context { rest.cut(end, plan.steps) } else { end }
     var planned_kind: Kind? = none
     while done < stop {
       invariant context_size <= done <= readings.size
@@ -97,8 +98,8 @@ pub fn write_segments(
       run = readings[done..min(stop, done + segment.max_size)]
       chosen = plan.steps.map(found => loose.choose(run, codes, found, encoder.recorded))
       is_as_planned = sifted is none and chosen == plan.steps and encoder.recorded == encoder.paid
-      kind = encoder.write(run, chosen, edit out)
-      spec coded = Coded.of(run, kind, written.in_force(inherited), chosen)
+      (kind, used) = encoder.write(run, chosen, edit out)
+      spec coded = Coded.of(run, kind, used, chosen)
       proof series.one_more(written, coded, inherited)
       spec written = written.then(coded)
 
@@ -127,11 +128,39 @@ pub fn write_segments(
   }
 }
 
-// `steps` are recorded if they pay.
-fn Encoder.write(edit self, readings: [u64], steps: Grid?, edit out: List<u8>) -> Kind {
+// Returns the readings as full segments that record no calibration.
+pub fn without_new_steps(readings: [u64], in_force: Calibration?) -> List<u8> {
+  claim never panics
+  claim terminates
+  claim any written: Series {
+    result == written.encoding() and written.stores(readings, grid.read_back(in_force))
+  }
+
+  steps = grid.read_back(in_force)
+  var out = List<u8>(), done = 0
+  spec var written = Series {}
+  while done < readings.size {
+    invariant 0 <= done <= readings.size, identical(written.in_force(steps), steps)
+    invariant out == written.encoding(), written.stores(readings[..done], steps)
+    decreases readings.size - done
+
+    run = readings[done..min(readings.size, done + segment.max_size)]
+    smallest = segment.smallest(run, steps, none)
+    spec coded = Coded.of(run, smallest.0, steps, none)
+    proof series.one_more(written, coded, steps)
+    spec written = written.then(coded)
+    out.extend(smallest.1)
+    done += run.size
+  }
+
+  out
+}
+
+// `steps` are recorded if they pay. Returns the segment's kind, and the steps that it's on if any.
+fn Encoder.write(edit self, readings: [u64], steps: Grid?, edit out: List<u8>) -> (Kind, Grid?) {
   require readings.size <= segment.max_size
 
-  spec coded = Coded.of(readings, result, old @recorded, steps)
+  spec coded = Coded.of(readings, result.0, result.1, steps)
   claim out == old out + coded.encoding(), coded.can_follow((old @recorded)?.calibration)
   claim coded.beats_plain(), coded.pays_for_calibration(old @recorded)
   claim coded.does_as_well_as(old @recorded)
@@ -142,9 +171,24 @@ fn Encoder.write(edit self, readings: [u64], steps: Grid?, edit out: List<u8>) -
 
   proposed = if steps == @recorded { none } else { steps }
   (kind, bytes) = segment.smallest(readings, @recorded, proposed)
+
+  // Steps that were read back may have been loose. So they're also tried with the new ones'
+  // tolerance, or the very same calibration could be recorded again.
+  if kind == :new_steps
+      and @recorded is some(kept)
+      and kept == grid.read_back(kept.calibration)
+      and proposed is some(new) {
+    refitted = Grid { ..new, calibration: kept.calibration }
+    (other_kind, other_bytes) = segment.smallest(readings, refitted, none)
+    if other_kind == :same_steps and other_bytes.size <= bytes.size {
+      out.extend(other_bytes)
+      return (:same_steps, refitted)
+    }
+  }
+
   if kind == :new_steps { @recorded = proposed }
   out.extend(bytes)
-  kind
+  (kind, @recorded)
 }
 
 // How these readings would be coded in a log that had no fault codes or loose steps.

@@ -7,9 +7,9 @@
 part proofs/growth
 
 import ./archive { Archive }
-import ./context { Context }
-import ./encoder
-import ./grid
+import ./context { Context, shows_curve }
+import ./encoder { Findings }
+import ./grid { Calibration }
 import ./inference
 import ./notes { Notes }
 import ./planner
@@ -26,6 +26,9 @@ const min_news = 100
 // A change among the settled segments is dropped if this much news had already followed it, since
 // earlier batches then saw enough to report it, and saw more of what came before.
 const max_news = 500
+
+// A cut may be where a change will show once more readings come, so it's worth this many bytes.
+const max_cut_cost = 32
 
 // Appends the segments of the longer log, and returns whether its instrument is curved.
 pub fn write_segments(log: Archive, batch: [u64], known: Notes, edit out: List<u8>) -> Bool {
@@ -49,7 +52,7 @@ pub fn write_segments(log: Archive, batch: [u64], known: Notes, edit out: List<u
 
   body_start = out.size
   out.extend(log.body[..open.offset])
-  found = encoder.write_segments(readings, recalled.size, known, open.in_force, edit out)
+  found = write_open(readings, recalled.size, known, open.in_force, edit out)
   spec unmarked = out[body_start..]
   prove readings[recalled.size..] == reopened + batch
   prove is_rewritten(unmarked, log, settled, reopened + batch)
@@ -78,7 +81,41 @@ pub fn write_segments(log: Archive, batch: [u64], known: Notes, edit out: List<u
   }
 
   mark(edit out[body_start..], reports)
-  found.is_curved
+
+  // Looking further back is slow, so that waits for a report that a curve would withhold.
+  found.is_curved or (reports.any(at => not old_reports.has(at)) and shows_curve(log, settled, codes))
+}
+
+// Like `encoder.write_segments`. On a curve, steps that fit well are found by luck, and the planner
+// may not find the recorded ones again. So its cuts are dropped if they mark nothing and cost much.
+fn write_open(
+  readings: [u64],
+  context_size: Size,
+  known: Notes,
+  in_force: Calibration?,
+  edit out: List<u8>,
+) -> Findings {
+  require context_size <= readings.size
+
+  claim result.is_curved or not known.is_curved
+  claim every change in result.changes { change <= readings.size }
+  claim any written: Series {
+    out == old out + written.encoding()
+      and written.stores(readings[context_size..], grid.read_back(in_force))
+  }
+
+  var planned = List<u8>()
+  found = encoder.write_segments(readings, context_size, known, in_force, edit planned)
+  if in_force is not none and (found.is_curved or found.changes.is_empty()) {
+    uncut = encoder.without_new_steps(readings[context_size..], in_force)
+    if uncut.size + uncut.size / 32 + max_cut_cost < planned.size {
+      out.extend(uncut)
+      return found
+    }
+  }
+
+  out.extend(planned)
+  found
 }
 
 fn settled_count(log: Archive) -> Size {

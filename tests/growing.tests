@@ -1,6 +1,9 @@
 // A log can be added to, in batches of any size.
 
+import random
 import stepfinder
+import ../signals { Curve, Instrument, Storage, thermometer }
+import ./reference
 import ./reports { grown, reports_in, temperatures }
 
 test "a thermometer takes about as much in batches of any size, and never has a report" {
@@ -39,4 +42,36 @@ test "floats can be added, with the same choices" {
 test "no bytes at all aren't an empty log" {
   var log = List<u8>()
   expect stepfinder.add(edit log, [1]) fails :unknown_format
+}
+
+test "a drawn steady signal takes at most a tenth more than it would whole, plus 64 bytes" {
+  set_time_limit(120s)
+  storage = each(Storage.full, Storage.single, Storage.decimals(3), Storage.decimals(2))
+  for seed in 0..8 {
+    var rng = random.new(seed)
+    counts = signals.steady(30_000, 0.3 * (30.0).pow(rng.float()), rng.between(900, 3200), seed)
+    straight = Instrument { ..thermometer, scale: 0.03 + 0.1 * rng.float() }.read(counts)
+    readings = if seed < 5 {
+      storage.keep_all(straight)
+    } else {
+      Curve.flow_meter.read(counts, storage)
+    }
+
+    (log, whole) = (grown(readings, rng.between(1000, 5000)), stepfinder.encode(readings).size)
+    expect (seed, log.size <= whole + whole / 10 + 64) == (seed, true)
+  }
+}
+
+test "loose steps aren't recorded again, though the log doesn't say that they were loose" {
+  readings =
+    List.filled_by(30_000, i => (F64(500 + i * i % 13) / 4095.0 * 250.0).round_to(2).bits())
+  log = grown(readings, 3000)
+  found = stepfinder.segments(log)
+  var at = log.size - 4 - found.sum(each => each.byte_count)
+  for i, segment in found {
+    expect (log[at] == 2) == (i == 0)
+    at += segment.byte_count
+  }
+
+  expect reference.decode(log) == readings
 }

@@ -2,7 +2,7 @@
 
 import random
 import stepfinder
-import ../signals { Instrument, Storage, thermometer }
+import ../signals { Curve, Instrument, Storage, thermometer }
 import ./reports { grown, is_on_time, reports_in, temperatures }
 
 const codes = [-9999.0, -9998.0, -9997.0, -9996.0].map(code => code.bits())
@@ -127,4 +127,25 @@ test "drawn changes show by 500 readings, and never move once they're settled" {
       settled = found.filter(at => at + 10_000 <= end)
     }
   }
+}
+
+test "a flow meter that drifts in batches ends with no report" {
+  readings =
+    List.filled_by(30_000, i => (250.0 * (F64(1500 + i / 20 + i * i % 13) / 4095.0).sqrt()).bits())
+  expect reports_in(grown(readings, 600)) == []
+}
+
+test "a curve that shows late withholds a settled report, and later ones" {
+  straight = temperatures(20_000, 3000, 20_000)
+  readings = straight[..] + Curve.flow_meter.read(signals.creeping(), :decimals(4)) + straight
+  expect reports_in(grown(readings, 2000)) == []
+}
+
+test "a curve that only showed long ago withholds the report of a jump" {
+  set_time_limit(120s)
+  counts = signals.swinging(200_000, 4.0, 40.0)
+    + signals.steady(25_000)
+    + signals.steady(3000, level: 1500)
+  readings = each(Curve.flow_meter, Curve.platinum).read(counts, :decimals(each(3, 4)))
+  expect reports_in(grown(readings, 12_000)) == reports_in(stepfinder.encode(readings))
 }
