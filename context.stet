@@ -54,12 +54,15 @@ pub fn Context.before(log: Archive, end: Size, known: Notes) -> Context {
     readings.retain(bits => not codes.has(bits))
 
     // Regular steps may be a filled gap's, so the search goes on for the instrument's own.
-    if inference.infer(readings) is some(steps) and steps.is_sure {
+    found = inference.infer(readings)
+    has_steps = found is not none or header.kind != :plain
+    if found is some(steps) and steps.is_sure {
       sure_size += readings.size
-    } else if header.kind != :plain and regular_size < wanted_size {
+    } else if has_steps and regular_size < wanted_size {
       regular_size += readings.size
     } else {
-      readings.truncate(excerpt_size)
+      // Excerpts of a smooth signal would make it look irregular.
+      readings.truncate(if has_steps { 0 } else { excerpt_size })
       excerpts += 1
       for _ in 0..excerpts / excerpts_per_stride {
         if index > first + 1 and log.entries[index - 1].header == header { index -= 1 }

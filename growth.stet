@@ -51,6 +51,7 @@ pub fn write_segments(log: Archive, batch: [u64], known: Notes, edit out: List<u
   readings = recalled[..] + reopened[..] + batch
 
   body_start = out.size
+  out.reserve(log.body.size + segment.max_size)
   out.extend(log.body[..open.offset])
   found = write_open(readings, recalled.size, known, open.in_force, edit out)
   spec unmarked = out[body_start..]
@@ -68,8 +69,7 @@ pub fn write_segments(log: Archive, batch: [u64], known: Notes, edit out: List<u
       context.start_near(change) else open.start
     }
 
-    is_stale =
-      at < open.start and has_news(readings[change..readings.size - batch.size], codes, max_news)
+    is_stale = at < open.start and was_judged(readings[change..readings.size - batch.size], codes)
     is_ripe = old_reports.has(at) or is_enough(readings[change..], codes)
     if at > 0 and is_ripe and not is_stale { reports.add(at) }
   }
@@ -151,8 +151,10 @@ fn is_enough(readings: [u64], codes: Set<u64>) -> Bool {
   measured.size == segment.max_size or planner.count_news(measured) >= min_news
 }
 
-fn has_news(readings: [u64], codes: Set<u64>, count: Size) -> Bool {
-  planner.count_news(readings.filter(bits => not codes.has(bits))) >= count
+// Whether these readings, which followed a change before this batch, were more than enough.
+fn was_judged(readings: [u64], codes: Set<u64>) -> Bool {
+  measured = readings.filter(bits => not codes.has(bits))
+  planner.count_news(measured) >= if measured.size < segment.max_size { max_news } else { min_news }
 }
 
 // Returns up to a segment's worth of the first readings that aren't codes.

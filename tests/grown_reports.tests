@@ -129,6 +129,15 @@ test "drawn changes show by 500 readings, and never move once they're settled" {
   }
 }
 
+// Plain does as well as steps on these readings, so the log doesn't show that they have any.
+test "a smooth signal with no noise keeps its report" {
+  before = Instrument { ..thermometer, scale: each(0.09693, 0.16591, 0.09172) / 1.0001 }
+  after = Instrument { ..before, scale: 1.03 * before.scale }
+  counts = signals.swinging(50_000, 0.0, 700.0, 2000)[..25_000]
+  readings = Storage.decimals(4).keep_all(before.read(counts[..9000]) + after.read(counts[9000..]))
+  expect is_on_time(reports_in(grown(readings, 2500)), [9000])
+}
+
 test "a flow meter that drifts in batches ends with no report" {
   readings =
     List.filled_by(30_000, i => (250.0 * (F64(1500 + i / 20 + i * i % 13) / 4095.0).sqrt()).bits())
