@@ -114,7 +114,9 @@ pub fn shows_curve(log: Archive, end: Size, codes: Set<u64>) -> Bool {
     var readings = List<u64>()
     log.read(index, edit readings)
     readings.retain(bits => not codes.has(bits))
-    for part in readings.chunks(thinning * excerpt_size) { overview.extend(part.first_items(excerpt_size)) }
+    for part in readings.chunks(thinning * excerpt_size) {
+      overview.extend(part.first_items(excerpt_size))
+    }
   }
 
   curve.shows_around(overview, 0, overview.size, overview.size)

@@ -83,7 +83,8 @@ pub fn write_segments(log: Archive, batch: [u64], known: Notes, edit out: List<u
   mark(edit out[body_start..], reports)
 
   // Looking further back is slow, so that waits for a report that a curve would withhold.
-  found.is_curved or (reports.any(at => not old_reports.has(at)) and shows_curve(log, settled, codes))
+  found.is_curved
+    or (reports.any(at => not old_reports.has(at)) and shows_curve(log, settled, codes))
 }
 
 // Like `encoder.write_segments`. On a curve, steps that fit well are found by luck, and the planner

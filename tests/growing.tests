@@ -1,10 +1,10 @@
 // A log can be added to, in batches of any size.
 
 import random
-import stepfinder
+import stepfinder { DecodeError, OutOfRange }
 import ../signals { Curve, Instrument, Storage, thermometer }
 import ./reference
-import ./reports { grown, reports_in, temperatures }
+import ./reports { grown, is_on_time, reports_in, temperatures }
 
 test "a thermometer takes about as much in batches of any size, and never has a report" {
   set_time_limit(120s)
@@ -37,6 +37,47 @@ test "floats can be added, with the same choices" {
   var log = stepfinder.encode_floats([])
   stepfinder.add_floats(edit log, readings.map(bits => F64.from_bits(bits)), is_curved, [-9999.0])
   expect log == grown(readings, 300, is_curved, [(-9999.0).bits()])
+}
+
+test "a grown log can be read in part" {
+  set_time_limit(120s)
+  readings = temperatures(30_000, 6000, 30_000)
+  log = grown(readings, 60)
+  expect stepfinder.decode_part_floats(log, 5998, 4)
+    == [179.07692307692307, 178.97435897435898, 179.96703296703296, 180.07032967032967]
+  expect stepfinder.reading_count(log) == 30_000
+  expect stepfinder.decode_part(log, 0, 30_000) == readings
+  expect stepfinder.decode_part(log, 30_000, 0) == []
+  expect stepfinder.decode_part(log, 29_999, 2) fails OutOfRange { reading_count: 30_000 }
+  expect stepfinder.decode_part(log, 30_001, 0) fails OutOfRange { reading_count: 30_000 }
+}
+
+test "a grown log with a changed bit or without its last byte is refused, and left as it was" {
+  set_time_limit(120s)
+  log = grown(temperatures(30_000, 6000, 30_000), 60)
+  var flipped = copy log
+  flipped[99] ^= 4
+  for damaged in [flipped[..], log[..log.size - 1]] {
+    var kept = copy damaged
+    expect stepfinder.add(edit kept, temperatures(60)) fails :bad_checksum
+    expect stepfinder.add(edit kept, []) fails :bad_checksum
+    expect stepfinder.decode_part(kept, 29_990, 10) fails DecodeError(:bad_checksum)
+    expect stepfinder.reading_count(kept) fails :bad_checksum
+    expect kept == damaged
+  }
+}
+
+test "a log from before logs could grow can be read in part and added to" {
+  set_time_limit(120s)
+  readings = temperatures(30_000, 6000, 30_000)
+  var log = stepfinder.encode(readings[..6000])
+
+  // These are the size and the checksum that the earlier version gave.
+  expect log.size == 3983 and log.le32(3979) == 1_103_591_217
+  expect stepfinder.decode_part(log, 5990, 10) == readings[5990..6000]
+
+  for batch in readings[6000..].chunks(60) { stepfinder.add(edit log, batch) }
+  expect is_on_time(reports_in(log), [6000]) and stepfinder.decode(log) == readings
 }
 
 test "no bytes at all aren't an empty log" {
