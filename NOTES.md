@@ -29,8 +29,15 @@
 - A calibration has to pay for its header within the segment that records it.
 - A recalibration is reported once, even between batches or in an outage that lasts for many. It shows
   by the time 500 readings have followed it, not counting repeats and faults.
+- `add` holds a new report back until 100 readings follow it, not counting repeats and faults, or 4096
+  that aren't named codes. `encode` doesn't wait, so it may show one sooner.
+- A change that only shows once its readings have settled, as one just before a long outage may, is
+  reported at the nearest start of a segment.
+- A log from an earlier version doesn't record that it showed a curve. `add` looks for one before it
+  makes a new report, in excerpts from all of the readings since the last settled report.
 - An empty batch that says nothing new changes no byte, and naming a code again costs none.
-- A part that goes past the end is refused, with an error that gives how many readings the log has.
+- A part that goes past the end is refused, with an error that gives how many readings the log has. So is
+  a negative position or count.
 - A segment has at most 4096 readings, so a new segment isn't in itself a recalibration.
 - Readings can't show the sensor's own zero. A reported offset is a reading that was on a step, a scale
   is always positive, and an offset that moves by a whole number of steps isn't noticed.

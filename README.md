@@ -33,15 +33,54 @@ fn main() {
 |-|-|
 | `encode(readings)` | Compresses one instrument's readings, given as the `u64` bit patterns of 64-bit floats |
 | `decode(log)` | Returns those bit patterns, or fails with a `DecodeError`. A byte can stand for 64 readings, so pass `max_readings:` for a log that you don't trust |
-| `encode_floats`, `decode_floats` | The same for `F64`s. An `F64` has only one NaN, so use bit patterns if a NaN's payload is a fault code |
+| `add(edit log, batch)` | Adds readings to the end of a log. A damaged log is refused with a `DecodeError`, and left as it was |
+| `decode_part(log, start, count)` | Returns just those readings. If they aren't all in the log, it fails with `OutOfRange`, which has the log's `reading_count` |
+| `reading_count(log)` | Returns how many readings the log has |
+| `encode_floats`, `decode_floats`, `add_floats`, `decode_part_floats` | The same for `F64`s. An `F64` has only one NaN, so use bit patterns if a NaN's payload is a fault code |
 | `segments(log)` | Lists each segment's position, size and calibration, and whether the instrument was recalibrated there |
 
 demo/main.stet is a longer example, which `stet build demo/main.stet -o tmp/demo` builds. FORMAT.md
 describes the bytes.
 
+### A logger
+Adding needs only the log's bytes, so a logger can restart at any time. It changes both ends of the log,
+so save all of it, in a way that survives a crash, as `io.save` does.
+
+```stet
+import io
+import plant/stepfinder
+
+const file = "inlet.hsf"
+
+// Call this every minute, with the readings since the last call.
+fn record(batch: [F64]) {
+  var log = io.read(file) catch e {
+    if e.reason is not :missing { fail e }
+    stepfinder.encode_floats([], fault_codes: [-9999.0])
+  }
+
+  stepfinder.add_floats(edit log, batch)
+  io.save(file, log)
+}
+
+fn last_hour(log: [u8]) -> List<F64> {
+  count = stepfinder.reading_count(log)
+  stepfinder.decode_part_floats(log, max(count - 3600, 0), min(count, 3600))
+}
+
+// These won't move or go, unless the instrument turns out to be curved.
+fn settled_reports(log: [u8]) -> List<stepfinder.Segment> {
+  count = stepfinder.reading_count(log)
+  stepfinder.segments(log).filter(each => each.is_recalibration and each.start + 10_000 <= count)
+}
+```
+
+An empty log is what `encode([])` returns. A file with no bytes is refused.
+
 ### Saying what you know of the instrument
-`encode` and `encode_floats` take two choices, alone or together. Decoding needs neither, and every
-reading comes back even if what you say is untrue.
+The calls that encode and add take two choices, alone or together. The log remembers both, so say them
+once, with any batch. Neither can be taken back. Decoding needs neither, and every reading comes back
+even if what you say is untrue.
 
 ```stet
 log = stepfinder.encode_floats(flows, is_curved: true, fault_codes: [-9999.0, -9998.0])
@@ -55,6 +94,10 @@ log = stepfinder.encode_floats(flows, is_curved: true, fault_codes: [-9999.0, -9
   has exactly the bits of one, so 0.0 doesn't name -0.0. Order and repeats don't matter. Reports go by
   the other readings alone, and a recalibration during an outage is reported between its start and 32
   readings after its end. If any code occurs, encoding takes about 16 more bytes of memory a reading.
+  Each new code adds 8 bytes to the log, and one that's named late doesn't change settled reports.
+
+Logs from earlier versions can be read and added to, and count as having been told nothing. Those
+versions can't read a log that remembers a curve or a code.
 
 ## Which recalibrations are reported
 Drift and noise aren't reported, whether the instrument is straight or follows a smooth curve. Where
@@ -68,6 +111,10 @@ that it's curved or its log shows a curve, and only a straight one is ever repor
   nearly always is.
 - Fault codes that weren't named can be reported too.
 - A signal with no noise keeps its reports, but a sawtooth or spikes may get false ones.
+
+In a log that's added to, a report should show by the time 500 readings have followed the change, not
+counting repeats and faults. It usually takes 100. It may still move or go, but **once 10,000 readings of
+any kind follow it, it's settled.** Only a curve can then withhold it, whether that's said or shown.
 
 If your readings are rounded, divide one step by the last decimal. A 12-bit transmitter for 40 to
 250 °C has steps of 210 / 4095 = 0.051, which with three decimals is 51. If they have a fixed number
@@ -134,6 +181,14 @@ hasn't been tried on a real dryer's logs.
 | Stuck at one value | 0.02 | 7 ns | 3 ns |
 | No steps at all | 6.03 | 32 ns | 7 ns |
 
+On a year's log with noise of 4 counts, decoding it all takes 180 ms, adding a minute 19 ms, and reading
+an hour or counting 11 ms. Each of those checks every byte. Adding makes one copy of the bytes, and on a
+steady signal decodes only the last 20,000 readings or so.
+
+However a steady signal is cut into batches, it takes at most a tenth more than it would whole, plus 64
+bytes. Where steps are only found by luck, a grown log can be a fifth larger or worse: on some rounded
+curves, on rounded readings whose units were converted, and where most readings are fault codes.
+
 With a fixed number of decimals, a steady signal takes about what it would as whole numbers of its
 last decimal, or less. It can take more in these cases:
 - Each level's rounding is stored once in a segment. So noise of 20 counts can take a quarter more than
@@ -143,24 +198,32 @@ last decimal, or less. It can take more in these cases:
 
 ## What's proved
 These hold for every input and whatever you say of the instrument, short of running out of memory. The
-claims are in proved.stet and stepfinder.stet, and segment.stet defines the rules on paying.
+claims are in proved.stet and stepfinder.stet, segment.stet defines the rules on paying, and growth.stet
+those on growing.
 - **Every reading comes back with its original bits.** `decode` accepts any log that `encode` returns,
-  and gives just the readings that went in. The same is true of the two calls for floats.
+  and gives just the readings that went in. The same is true of `encode_floats` and `decode_floats`.
+- **That holds however a log was grown, whole or in part.** `add` accepts any batch for a log that `encode`
+  or `add` wrote, and the batch comes back after the earlier readings. `reading_count` gives their number,
+  and `decode_part` gives just the part that's asked for, or refuses it with that number.
+- **A report that 10,000 readings follow never moves or goes,** unless the log is then marked as curved.
+  That it's only marked for a real curve, or one that was said, is only tested.
+- A log keeps every code that was named, and that its instrument is curved.
 - **A segment uses steps only when it's strictly smaller than its plain fallback,** which is the same
   readings as a plain segment, with each group packed at its best width.
 - **A new calibration is recorded only when it pays for its header.** With that header, the segment is
   strictly smaller than plain, and than it would be on the calibration that the decoder has in force.
 - No segment is larger than it would be on the calibration in force. Here and in the rule above, which
-  readings count as being on the old steps is the encoder's choice, and isn't proved to be the best.
-- **A log whose instrument was said to be curved never has a report.**
-- No segment takes more than 5 bytes plus 8 1/64 a reading.
+  readings count as being on the old steps is the encoder's choice, and isn't proved to be the best. These
+  three rules hold for grown logs too.
+- **A log whose instrument was said to be curved never has a report,** whenever that was said.
+- No segment from `encode` takes more than 5 bytes plus 8 1/64 a reading.
 - `segments` gives each segment's real position, sizes and calibration.
-- `encode` always ends, and no readings can make it panic. This proof leaves out one line, in
+- `encode` and `add` always end, and no input can make them panic. This proof leaves out one line, in
   `decimal_exponent`, which relies on Stet's library having decimal digits for every finite float.
   That it's only given finite floats is proved, and that they have digits is tested.
-- No bytes can make `decode` or `segments` panic or run forever. `decode` returns at most
+- No bytes can make any call that reads a log panic or run forever. `decode` returns at most
   `max_readings` readings, and at most 64 for each byte.
-- A log is refused if any one of its bytes has changed.
+- Every call refuses a log if any one of its bytes has changed, and `add` leaves a refused log as it was.
 
 ## What's only tested
 The proofs say nothing of how good the inferred steps are, so an encoder that never found any would
@@ -174,6 +237,14 @@ pass them all.
   once.
 - That named fault codes aren't reported and hide no recalibration, and where one in an outage is
   reported. Drawn logs get the same reports, give or take 32 readings, with codes as without them.
+- That a grown log is about as small as a whole one, and gets its reports once and on time, even across
+  long outages. The table of misses is checked on whole logs. Grown ones were compared with those once,
+  on some thousands of drawn logs, and did about as well. They did somewhat worse on rounded signals with
+  no noise, and at jumps in 32-bit floats that were turned into °F.
+- That an empty batch changes no byte, and that the calls for floats add and read the right part.
+- That adding, reading a part and counting take under a fifth as long as decoding a year's log, which
+  slow/long_logs.sh checks.
+- That every call refuses what `decode` would, where the checksum is right but the bytes are malformed.
 - That the bytes are the ones in FORMAT.md. Generated histories, with faults, outages, garbage and
   recalibrations, go through a slow decoder that shares no code with the package.
 - That a log is refused if it's cut short or added to. Its CRC-32C is checked on every call. That misses
