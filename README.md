@@ -186,8 +186,8 @@ an hour or counting 11 ms. Each of those checks every byte. Adding makes one cop
 steady signal decodes only the last 20,000 readings or so.
 
 However a steady signal is cut into batches, it takes at most a tenth more than it would whole, plus 64
-bytes. Where steps are only found by luck, a grown log can be a fifth larger or worse: on some rounded
-curves, on rounded readings whose units were converted, and where most readings are fault codes.
+bytes. A log that drifts or is recalibrated nearly always does too. It can take more where steps are only
+found by luck, in rounded readings whose units were converted or that are mostly fault codes.
 
 With a fixed number of decimals, a steady signal takes about what it would as whole numbers of its
 last decimal, or less. It can take more in these cases:

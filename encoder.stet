@@ -145,8 +145,9 @@ pub fn without_new_steps(readings: [u64], in_force: Calibration?) -> List<u8> {
     decreases readings.size - done
 
     run = readings[done..min(readings.size, done + segment.max_size)]
-    smallest = segment.smallest(run, steps, none)
-    spec coded = Coded.of(run, smallest.0, steps, none)
+    used = steps.map(tight => loose.loosened_for(run, tight))
+    smallest = segment.smallest(run, used, none)
+    spec coded = Coded.of(run, smallest.0, used, none)
     proof series.one_more(written, coded, steps)
     spec written = written.then(coded)
     out.extend(smallest.1)

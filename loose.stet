@@ -61,6 +61,20 @@ pub fn choose(readings: [u64], fault_codes: Set<u64>, found: Grid, recorded: Gri
   best_of(found, others, readings)
 }
 
+// A log doesn't say whether its steps were loose, so this tries them both ways.
+pub fn loosened_for(readings: [u64], steps: Grid) -> Grid {
+  require readings.size <= segment.max_size
+
+  claim never panics
+  claim terminates
+  claim identical(result.calibration, steps.calibration)
+  claim segment.size_as(readings, :same_steps(result))
+    <= segment.size_as(readings, :same_steps(steps))
+
+  loosened = Grid { ..steps, loose_range: range_per_level * F64(sample_size) }
+  if size_on(loosened, readings) < size_on(steps, readings) { loosened } else { steps }
+}
+
 fn best_of(first: Grid, others: [Grid], readings: [u64]) -> Grid {
   require readings.size <= segment.max_size
 

@@ -103,6 +103,12 @@ test "a drawn steady signal takes at most a tenth more than it would whole, plus
   }
 }
 
+test "so does a noisy flow meter in six decimals" {
+  readings = Curve.flow_meter.read(signals.steady(40_000, 19.0, 2500, each(0..6)), :decimals(6))
+  whole = stepfinder.encode(readings).size
+  expect grown(readings, 5000).size <= whole + whole / 10 + 64
+}
+
 test "loose steps aren't recorded again, though the log doesn't say that they were loose" {
   readings =
     List.filled_by(30_000, i => (F64(500 + i * i % 13) / 4095.0 * 250.0).round_to(2).bits())
