@@ -35,9 +35,6 @@ pub fn Archive.of(body: [u8]) -> Archive {
   var input = cursor.new(body), entries = List<Entry>(), place = Place {}
   while not input.is_at_end() {
     invariant place.offset + input.remaining() == body.size
-    invariant every entry in entries {
-      entry.place.offset < body.size and entry.place.start < place.start
-    }
 
     invariant every written: Series {
       if written.is_in(body) {

@@ -62,7 +62,6 @@ pub fn read(edit input: Cursor, edit numbers: [Int]) {
   for start in 0..numbers.size by group_size {
     spec done = min(start, numbers.size)
 
-    invariant input.remaining() <= old input.remaining()
     invariant every written: List<Int> {
       if written.size == numbers.size and (old input.rest).starts_with(encoding(written)) {
         numbers[..done] == written[..done]
@@ -348,14 +347,6 @@ inline fn skip_group(edit input: Cursor, count: Count) {
     }
   }
 
-  prove every written: List<Int> {
-    if written.size == count and bytes.starts_with(group_encoding(written)) {
-      has_group(bytes, written)
-    }
-  } by {
-    parts_of_group(bytes, written)
-  }
-
   width = Width.of(input.u8()) else fail Malformed {}
   flags = Int(input.u8())
   if Shift.of(flags % has_patches) is none { fail Malformed {} }
@@ -368,12 +359,6 @@ inline fn skip_patches(edit input: Cursor, width: Width, code_count: Count) {
   claim every whole: List<u64>, layout: Layout {
     if whole.size == code_count and has_patches_next(bytes, width, whole, layout) {
       succeeds and bytes == patches_encoding(whole, layout) + input.rest
-    }
-  }
-
-  prove every whole: List<u64>, layout: Layout {
-    if whole.size == code_count and has_patches_next(bytes, width, whole, layout) {
-      has_patch_parts(bytes, whole, layout)
     }
   }
 

@@ -55,8 +55,6 @@ pub fn write_segments(log: Archive, batch: [u64], known: Notes, edit out: List<u
   out.extend(log.body[..open.offset])
   found = write_open(readings, recalled.size, known, open.in_force, edit out)
   spec unmarked = out[body_start..]
-  prove readings[recalled.size..] == reopened + batch
-  prove is_rewritten(unmarked, log, settled, reopened + batch)
 
   // A report on the first open segment stays, since nothing before it was recalled.
   codes = Set.of(known.fault_codes)

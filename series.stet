@@ -198,7 +198,6 @@ pub proof fn joining(series: Series, count: Int, added: Series) {
     is_known_as(joined.first(i).in_force(none), added.first(i - count).in_force(inherited))
   } by {
     in_force_after(kept, added.first(i - count))
-    prove identical(joined.first(i), kept.followed_by(added.first(i - count)))
   }
 }
 
@@ -213,17 +212,10 @@ proof fn in_force_after(kept: Series, added: Series) {
   spec inherited = grid.read_back(kept.in_force(none)?.calibration)
   claim is_known_as(kept.followed_by(added).in_force(none), added.in_force(inherited))
 
-  if added.size() == 0 {
-    prove identical(kept.followed_by(added), kept)
-    return
-  }
+  if added.size() == 0 { return }
 
   shorter = added.first(added.size() - 1)
   in_force_after(kept, shorter)
-  prove identical(
-    kept.followed_by(added).first(kept.size() + shorter.size()),
-    kept.followed_by(shorter),
-  )
 }
 
 // ## Reading

@@ -207,6 +207,7 @@ fn skip_strays(edit input: Cursor, size: Size) {
   column.read(edit input, edit gaps)
   plain.skip(edit input, count)
   for i, gap in gaps {
+    // The gaps lead from one stray that was written to the next, so none of them is refused.
     invariant 0 <= at <= size
     invariant every body: Body {
       if body.are_strays_next(bytes, size) { body.is_after_strays(at, i) }

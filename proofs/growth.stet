@@ -37,10 +37,7 @@ proof fn rewriting(
 
   claim is_grown_from(body, written, batch)
 
-  prove log.place(count).is_at(written, count)
-
   if count < written.size() { series.splits_at(written, count) }
-  prove log.body[..log.place(count).offset] == written.first(count).encoding()
   prove every added: Series {
     if is_rewritten_as(added, body, log, count, reopened + batch) {
       grown = written.first(count).followed_by(added)
