@@ -1,14 +1,13 @@
 # Notes
 
 ## Open questions
-- Is "an empty log" also no bytes at all? Here it's what `encode([])` returns. No bytes are refused, since
-  that's what a file that was cut short by a crash often has, and adding to it would hide the loss.
-- Do repeats and faults count toward the 10,000 readings that settle a report? Here they do, so that a
-  caller can tell from positions alone. A report in a long outage can then be settled as soon as it shows.
+- What does a calibration have to beat in a copy's last segment? Cut short, that segment can be a few
+  bytes smaller on the calibration before it, but a copy may only list the original's. So here its own is
+  recorded if, with its header, that beats plain. Going plain instead would break rule 4, by up to 20 KB.
 
 ## Rules that must always hold
 1. Every reading comes back with its original bits, including fault markers and values off the steps.
-   That holds whole or in part. These rules all hold however the log was grown.
+   That holds whole or in part. These rules all hold however the log was grown or copied.
 2. A segment uses inferred steps only when that makes it smaller than its plain fallback.
 3. A new calibration is recorded only when it pays for its own header.
 4. A steady signal takes about a byte a reading, and no log grows much beyond the raw size of its
@@ -23,6 +22,10 @@
 8. Named fault codes are never mistaken for a recalibration, and don't hide a real one.
 9. A log remembers a curve that was said or shown, and every code that was named.
 10. A report that 10,000 readings follow is settled. It never moves or goes, except for a curve.
+11. A copy has just the reports that fall in its part, at the same readings. So however a log is split
+    into consecutive parts, each of its reports is in exactly one copy.
+12. A copy remembers the original's curve and codes. Its segments begin where they did, apart from the
+    first, and any calibration that it lists is the original's for those readings.
 
 ## Other rules that a user would notice
 - The plain fallback is the packed changes between the readings' bit patterns.
@@ -35,9 +38,11 @@
   reported at the nearest start of a segment.
 - A log from an earlier version doesn't record that it showed a curve. `add` looks for one before it
   makes a new report, in excerpts from all of the readings since the last settled report.
+- A segment of a copy is plain if the original's steps no longer pay there, as when few of its readings
+  are left, or it's now the one that has to record them.
 - An empty batch that says nothing new changes no byte, and naming a code again costs none.
 - A part that goes past the end is refused, with an error that gives how many readings the log has. So is
-  a negative position or count.
+  a negative position or count. That goes for reading it and for copying it.
 - A segment has at most 4096 readings, so a new segment isn't in itself a recalibration.
 - Readings can't show the sensor's own zero. A reported offset is a reading that was on a step, a scale
   is always positive, and an offset that moves by a whole number of steps isn't noticed.
