@@ -11,6 +11,7 @@ import leb128
 import system
 import ./archive { Archive }
 import ./column
+import ./copying
 import ./encoder
 import ./grid
 import ./growth
@@ -123,9 +124,7 @@ pub fn add(edit log: List<u8>, batch: [u64], is_curved: Bool = false, fault_code
   }
 
   reader = Reader.open(log)
-  earlier = Archive.of(reader.input.rest) catch _ { fail DecodeError.malformed }
-  if earlier.end.start != reader.count { fail :malformed }
-
+  earlier = reader.archive()
   var known = reader.known.told(is_curved, fault_codes)
   if batch.is_empty() and known == reader.known { return }
 
@@ -228,6 +227,25 @@ pub fn decode_part(log: [u8], start: Int, count: Int) -> List<u64> fails DecodeE
 
     spec index += 1
   }
+}
+
+// Returns a new log of the `count` readings from position `start` on. It has the reports that fall
+// in that part, lists no calibration but the original's, and remembers all that the original does.
+pub fn copy_part(log: [u8], start: Int, count: Int) -> List<u8> fails DecodeError | OutOfRange {
+  reader = Reader.open(log)
+  original = reader.archive()
+  if start < 0 or count < 0 or count > reader.count - start {
+    fail OutOfRange { reading_count: reader.count }
+  }
+
+  var out = head(reader.known, count)
+  head_size = out.size
+  copying.write_segments(original, start, start + count, edit out) catch _ {
+    fail DecodeError.malformed
+  }
+
+  seal(edit out, head_size, reader.known, count)
+  out
 }
 
 // Returns how many readings the log has. It checks all of the log, but decodes none of it.
@@ -389,6 +407,13 @@ fn Reader.open(log: [u8]) -> Reader fails DecodeError {
   // Room is reserved for this count, so a false one is refused first.
   if count > max_readings_per_byte * input.remaining() { fail :malformed }
   Reader { input, known, count }
+}
+
+// Checks and lists all of the segments, for a reader that was just opened.
+fn Reader.archive(self) -> Archive fails DecodeError {
+  all = Archive.of(@input.rest) catch _ { fail DecodeError.malformed }
+  if all.end.start != @count { fail :malformed }
+  all
 }
 
 // Checks the next segment and describes it, or returns none after the last.

@@ -170,6 +170,9 @@ fn failure_of(log: [u8]) -> stepfinder.DecodeError? {
     expect failure_in(() => stepfinder.reading_count(log)) == e
     expect stepfinder.decode_part(log, 0, 1) fails stepfinder.DecodeError(_)
     expect stepfinder.decode_part(log, 1_000_000, 1) fails stepfinder.DecodeError(_)
+    for start in [0, 1_000_000] {
+      expect stepfinder.copy_part(log, start, 0) fails stepfinder.DecodeError(same) and same == e
+    }
 
     var added_to = copy log
     expect failure_in(() => stepfinder.add(edit added_to, [])) == e

@@ -19,6 +19,7 @@ test "a part that isn't all in the log is refused, with the number of readings" 
   (start, count) = each((2, 2), (4, 0), (-1, 1), (1, -1), (1, Int.max_value()))
   expect stepfinder.decode_part(log, start, count) fails OutOfRange { reading_count: 3 }
   expect stepfinder.decode_part_floats(log, start, count) fails OutOfRange { reading_count: 3 }
+  expect stepfinder.copy_part(log, start, count) fails OutOfRange { reading_count: 3 }
 }
 
 test "an empty log has an empty part" {

@@ -1,0 +1,106 @@
+// A part of a log can be copied out as a log of its own.
+
+import stepfinder { DecodeError, OutOfRange, copy_part, segments }
+import ./reports { is_on_time, reports_in, temperatures }
+
+// A thermometer whose level creeps up, and that has a wider span from `start` to `end`.
+fn creeping(size: Size, start: Size, end: Size) -> List<u64> {
+  List.filled_by(size, i => {
+    count = 2700 + i / 100 + i * i % 13
+    (40.0 + F64(count) / 4095.0 * if start <= i < end { 211.5 } else { 210.0 }).bits()
+  })
+}
+
+fn long_log() -> List<u8> { stepfinder.encode(creeping(30_000, 6000, 24_000)) }
+
+test "a copy has the original's readings, segments, calibrations and reports" {
+  part = copy_part(long_log(), 5000, 20_000)
+  readings = stepfinder.decode_floats(part)
+  expect readings.first() == 181.64102564102566 and readings.last() == 191.23076923076923
+  expect stepfinder.decode(part) == creeping(30_000, 6000, 24_000)[5000..25_000]
+  expect segments(part).map(each => each.start) == [0, 1000, 5096, 9192, 13_288, 17_384, 19_000]
+  expect reports_in(part) == [1000, 19_000]
+  expect segments(part)[0].calibration
+    == stepfinder.Calibration { scale: 0.051282051282051745, offset: 178.5128205128205 }
+}
+
+test "a report at a part's first reading is in that copy alone" {
+  log = long_log()
+  expect reports_in(copy_part(log, 0, 6000)) == []
+  expect reports_in(copy_part(log, 6000, 18_000)) == [0]
+  expect reports_in(copy_part(log, 24_000, 6000)) == [0]
+}
+
+test "a copy of everything is the same log" {
+  log = long_log()
+  expect copy_part(log, 0, 30_000) == log
+}
+
+test "a copy can be added to" {
+  set_time_limit(120s)
+  var log = copy_part(long_log(), 20_000, 10_000)
+  expect reports_in(log) == [4000]
+
+  for batch in creeping(42_000, 36_000, 42_000)[30_000..].chunks(60) {
+    stepfinder.add(edit log, batch)
+  }
+
+  expect stepfinder.reading_count(log) == 22_000
+  expect is_on_time(reports_in(log), [4000, 16_000]) and reports_in(log)[0] == 4000
+}
+
+// Copies 8,000 of the first 10,000 readings, and adds the others without saying anything.
+fn expect_no_reports(readings: [u64], is_curved: Bool = false, fault_codes: [u64] = []) {
+  var log = copy_part(stepfinder.encode(readings[..10_000], is_curved, fault_codes), 2000, 8000)
+  expect reports_in(log) == []
+  for batch in readings[10_000..].chunks(600) {
+    stepfinder.add(edit log, batch)
+    expect reports_in(log) == []
+  }
+
+  expect stepfinder.decode(log) == readings[2000..]
+}
+
+test "a copy remembers a curve" {
+  readings = List.filled_by(15_000, i => {
+    count = i * i % 13 + if 5000 <= i < 10_000 { 1500 } else { 2700 }
+    (250.0 * (F64(count) / 4095.0).sqrt()).round_to(3).bits()
+  })
+
+  expect_no_reports(readings, is_curved: true)
+}
+
+test "a copy remembers named codes" {
+  codes = [-9999.0, -9998.0, -9997.0, -9996.0].map(code => code.bits())
+  var readings = temperatures(15_000)
+  for i in 12_000..14_000 { readings[i] = codes[i % 4] }
+  expect_no_reports(readings, fault_codes: codes)
+}
+
+test "a copy of no readings is an empty log that remembers both" {
+  log = stepfinder.encode(temperatures(100), is_curved: true, fault_codes: [1, 2])
+  expect copy_part(log, each(0, 50, 100), 0) == stepfinder.encode([], true, [1, 2])
+}
+
+test "a copy can be empty at the log's end, but can't go past it" {
+  log = long_log()
+  expect copy_part(log, 30_000, 0) == stepfinder.encode([])
+  expect copy_part(log, 29_999, 2) fails OutOfRange { reading_count: 30_000 }
+  expect copy_part(log, 30_001, 0) fails OutOfRange { reading_count: 30_000 }
+}
+
+test "nothing is copied from a log with a changed bit or without its last byte" {
+  (log, count) = (long_log(), each(10_000, 0))
+  var flipped = copy log
+  flipped[99] ^= 4
+  expect copy_part(flipped, 20_000, count) fails DecodeError(:bad_checksum)
+  expect copy_part(log[..log.size - 1], 20_000, count) fails DecodeError(:bad_checksum)
+}
+
+test "a log from an earlier version can be copied from" {
+  log = stepfinder.encode(temperatures(6000))
+
+  // These are the size and the checksum that the earlier version gave.
+  expect log.size == 3983 and log.le32(3979) == 1_103_591_217
+  expect stepfinder.decode(copy_part(log, 4000, 1000)) == temperatures(6000)[4000..5000]
+}
