@@ -1,6 +1,7 @@
 // A part of a log can be copied out as a log of its own.
 
 import stepfinder { DecodeError, OutOfRange, copy_part, segments }
+import ../signals { Curve, Storage, thermometer }
 import ./reports { is_on_time, reports_in, temperatures }
 
 // A thermometer whose level creeps up, and that has a wider span from `start` to `end`.
@@ -29,6 +30,30 @@ test "a report at a part's first reading is in that copy alone" {
   expect reports_in(copy_part(log, 0, 6000)) == []
   expect reports_in(copy_part(log, 6000, 18_000)) == [0]
   expect reports_in(copy_part(log, 24_000, 6000)) == [0]
+}
+
+test "a segment that's cut short takes about what it did, whatever the rounding" {
+  set_time_limit(120s)
+  storage = each(Storage.full, Storage.single, Storage.decimals(3), Storage.decimals(2))
+  counts = each(signals.steady(20_000, 9.0), signals.creeping())
+  straight = storage.keep_all(thermometer.read(counts))
+  log = stepfinder.encode(each(straight, Curve.flow_meter.read(counts, storage)))
+  for whole in segments(log).filter(each => each.size >= 1000) {
+    // One copy has to record the calibration, and the other has an earlier one in force.
+    for start in [whole.start + 1, 0] {
+      found = segments(copy_part(log, start, whole.start + whole.size / 2 - start))
+      expect found.last() is some(half)
+        and half.calibration == whole.calibration
+        and half.byte_count < whole.byte_count
+    }
+  }
+}
+
+test "steps that don't pay in a few readings are left for a later segment to record" {
+  log = stepfinder.encode(temperatures(9000))
+  found = segments(copy_part(log, 4094, 4100))
+  original = segments(log)[0].calibration
+  expect found.map(each => each.calibration) == [none, original, original]
 }
 
 test "a copy of everything is the same log" {

@@ -5,6 +5,7 @@ import random
 import stepfinder
 import ../signals { Curve, Formula, Instrument, thermometer }
 import ./reference
+import ./reports { reports_in }
 
 type Length = Int where 1 <= it <= 700
 type Decimals = Int where 0 <= it <= 6
@@ -119,6 +120,58 @@ test "however a log is grown, readings come back and steps pay" (
   expect stepfinder.decode(log) == readings
   expect reference.decode(log) == readings
   expect_steps_to_pay(readings, log)
+}
+
+type Sizes = List<Length> where it.size <= 6
+
+test "however a log is split, each copy has its own readings, segments and reports" (
+  history: History,
+  sizes: Sizes,
+) {
+  // Several segments share the first calibration, and there's a report to be near.
+  readings = thermometer.read(signals.steady(4200)) + sample_readings() + readings_of(history)
+  log = stepfinder.encode(readings)
+  var start = 0, found = List<Int>()
+  for size in [4000] + sizes.map(size => Int(size)) + [readings.size] {
+    count = min(size, readings.size - start)
+    part = checked_copy(log, start, count)
+    _ = checked_copy(part, count / 3, count / 2)
+    found.append(reports_in(part).map(at => start + at))
+    start += count
+  }
+
+  expect found == reports_in(log)
+}
+
+test "a copy can begin or end anywhere near the edge of a segment" {
+  log = stepfinder.encode(thermometer.read(signals.steady(4200)) + sample_readings())
+  size = stepfinder.reading_count(log)
+  expect not reports_in(log).is_empty()
+  edges = stepfinder.segments(log).flat_map(each => [-3, -1, 0, 1, 3].map(by => each.start + by))
+  for start in edges.filter(at => at >= 0) {
+    for end in edges.filter(at => start <= at <= size) { _ = checked_copy(log, start, end - start) }
+  }
+}
+
+// Copies a part, and checks it against the original.
+fn checked_copy(log: [u8], start: Size, count: Size) -> List<u8> {
+  part = stepfinder.copy_part(log, start, count)
+  readings = stepfinder.decode_part(log, start, count)
+  expect stepfinder.decode(part) == readings
+  expect reference.decode(part) == readings
+  expect_steps_to_pay(readings, part)
+
+  end = start + count
+  sources = stepfinder.segments(log)
+    .filter(each => max(each.start, start) < min(each.start + each.size, end))
+  found = stepfinder.segments(part)
+  expect found.map(each => start + each.start) == sources.map(each => max(each.start, start))
+  for i, each in found {
+    expect each.calibration is none or each.calibration == sources[i].calibration
+  }
+
+  expect reports_in(part) == reports_in(log).filter(at => start <= at < end).map(at => at - start)
+  part
 }
 
 fn expect_steps_to_pay(readings: [u64], log: [u8], code_count: Size = 0) {
