@@ -37,9 +37,12 @@
 - A change that only shows once its readings have settled, as one just before a long outage may, is
   reported at the nearest start of a segment.
 - A log from an earlier version doesn't record that it showed a curve. `add` looks for one before it
-  makes a new report, in excerpts from all of the readings since the last settled report.
+  makes a new report, in excerpts from all of the readings since the last settled report. A copy of
+  such a log has only its own readings to show one, so say `is_curved` when adding to it.
 - A segment of a copy is plain if the original's steps no longer pay there, as when few of its readings
   are left, or it's now the one that has to record them.
+- A log's first report counts as settled if too little of the old steps comes before it to show it again,
+  as in a copy that begins just before it.
 - An empty batch that says nothing new changes no byte, and naming a code again costs none.
 - A part that goes past the end is refused, with an error that gives how many readings the log has. So is
   a negative position or count. That goes for reading it and for copying it.

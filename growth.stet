@@ -30,8 +30,18 @@ const max_news = 500
 // A cut may be where a change will show once more readings come, so it's worth this many bytes.
 const max_cut_cost = 32
 
-// Appends the segments of the longer log, and returns whether its instrument is curved.
-pub fn write_segments(log: Archive, batch: [u64], known: Notes, edit out: List<u8>) -> Bool {
+// A change that's found again may be this far from its report.
+const max_drift = 32
+
+// Appends the segments of the longer log, and returns whether its instrument is curved. `was_known`
+// is what the log remembered before this batch.
+pub fn write_segments(
+  log: Archive,
+  batch: [u64],
+  was_known: Notes,
+  known: Notes,
+  edit out: List<u8>,
+) -> Bool {
   proved require log.end.start <= 1 << 54
 
   claim never panics except [inference.decimal_exponent]
@@ -44,7 +54,7 @@ pub fn write_segments(log: Archive, batch: [u64], known: Notes, edit out: List<u
     }
   }
 
-  settled = settled_count(log)
+  settled = kept_count(log, was_known)
   open = log.place(settled)
   context = Context.before(log, settled, known)
   (recalled, reopened) = (context.readings(), log.read_from(settled))
@@ -115,6 +125,30 @@ fn write_open(
 
   out.extend(planned)
   found
+}
+
+// How many segments keep their bytes. A copy may have too little of the old steps for its first
+// report to be found again, and then the segments before that report count as settled.
+fn kept_count(log: Archive, known: Notes) -> Size {
+  claim if succeeds { result <= log.entries.size }
+  claim every written: Series {
+    if log.lists(written) { succeeds and is_open_from(written, result) }
+  }
+
+  settled = settled_count(log)
+  first = log.entries.find_where(entry => entry.header.is_recalibration) else return settled
+  if first <= settled { return settled }
+
+  lead = Context.before(log, first, known).readings()
+  if planner.count_news(lead) >= min_news and inference.infer(lead) is not none { return settled }
+
+  // The log is planned again as it stands. If it found the report itself, it finds it now.
+  (open, recalled) = (log.place(settled), Context.before(log, settled, known).readings())
+  readings = recalled[..] + log.read_from(settled)
+  var unused = List<u8>()
+  found = encoder.write_segments(readings, recalled.size, known, open.in_force, edit unused)
+  latest = recalled.size + log.place(first).start - open.start + max_drift
+  if found.is_curved or found.changes.any(change => change <= latest) { settled } else { first }
 }
 
 fn settled_count(log: Archive) -> Size {

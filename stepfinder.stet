@@ -131,7 +131,7 @@ pub fn add(edit log: List<u8>, batch: [u64], is_curved: Bool = false, fault_code
   count = reader.count + batch.size
   var out = head(known, count)
   head_size = out.size
-  known.is_curved = growth.write_segments(earlier, batch, known, edit out) catch _ {
+  known.is_curved = growth.write_segments(earlier, batch, reader.known, known, edit out) catch _ {
     fail DecodeError.malformed
   }
 

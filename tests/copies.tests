@@ -4,6 +4,8 @@ import stepfinder { DecodeError, OutOfRange, copy_part, segments }
 import ../signals { Curve, Storage, thermometer }
 import ./reports { is_on_time, reports_in, temperatures }
 
+const codes = [-9999.0, -9998.0, -9997.0, -9996.0].map(code => code.bits())
+
 // A thermometer whose level creeps up, and that has a wider span from `start` to `end`.
 fn creeping(size: Size, start: Size, end: Size) -> List<u64> {
   List.filled_by(size, i => {
@@ -74,6 +76,44 @@ test "a copy can be added to" {
   expect is_on_time(reports_in(log), [4000, 16_000]) and reports_in(log)[0] == 4000
 }
 
+test "adding keeps a report that's too near the copy's start to be found again" {
+  set_time_limit(120s)
+  readings = each(Storage.full, Storage.decimals(3)).keep_all(temperatures(17_000, 3000, 17_000))
+  log = stepfinder.encode(readings[..5000])
+  [report] = reports_in(log) else panic("the change is reported")
+  for lead in [0, 1, 10, 30, 45, 99] {
+    var part = copy_part(log, report - lead, 5000 - report + lead)
+    for batch in readings[5000..].chunks(3000) {
+      stepfinder.add(edit part, batch)
+      expect (lead, is_on_time(reports_in(part), [lead])) == (lead, true)
+    }
+  }
+}
+
+test "adding keeps a report that only an outage comes before, in the copy" {
+  var readings = temperatures(9000, 6010, 9000)
+  outage = each(List.filled_by(4000, i => codes[i % 4]), signals.stepless(4000))
+  for i, bits in outage { readings[2000 + i] = bits }
+  var part = copy_part(stepfinder.encode(readings[..8000], fault_codes: codes), 3000, 5000)
+  [report] = reports_in(part) else panic("the change is reported")
+  stepfinder.add(edit part, readings[8000..])
+  expect report > 0 and reports_in(part) == [report]
+}
+
+test "an early report that a log's own readings gave still goes, if it was of strays or codes" {
+  var strayed = stepfinder.encode(temperatures(80, 60, 80))
+  expect reports_in(strayed) == [60]
+  stepfinder.add(edit strayed, temperatures(1000)[80..])
+  expect reports_in(strayed) == []
+
+  var readings = temperatures(1000)
+  for i in 60..700 { readings[i] = codes[i % 4] }
+  var faulty = stepfinder.encode(readings)
+  expect reports_in(faulty) == [60, 700]
+  stepfinder.add(edit faulty, [], fault_codes: codes)
+  expect reports_in(faulty) == []
+}
+
 // Copies 8,000 of the first 10,000 readings, and adds the others without saying anything.
 fn expect_no_reports(readings: [u64], is_curved: Bool = false, fault_codes: [u64] = []) {
   var log = copy_part(stepfinder.encode(readings[..10_000], is_curved, fault_codes), 2000, 8000)
@@ -96,7 +136,6 @@ test "a copy remembers a curve" {
 }
 
 test "a copy remembers named codes" {
-  codes = [-9999.0, -9998.0, -9997.0, -9996.0].map(code => code.bits())
   var readings = temperatures(15_000)
   for i in 12_000..14_000 { readings[i] = codes[i % 4] }
   expect_no_reports(readings, fault_codes: codes)
