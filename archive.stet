@@ -22,6 +22,7 @@ pub type Archive {
   claim every entry in @entries {
     entry.place.offset < @body.size and entry.place.start < @end.start
   }
+  claim every i in 1..@entries.size { @entries[i - 1].place.offset < @entries[i].place.offset }
 
 // `body` is a log's segments, without its head or its checksum. All of them are checked.
 pub fn Archive.of(body: [u8]) -> Archive {
@@ -70,6 +71,20 @@ pub fn Archive.place(self, index: Size) -> Place { @entries.get(index)?.place el
 // Where the marked segments start.
 pub fn Archive.reports(self) -> List<Size> {
   @entries.filter(entry => entry.header.is_recalibration).map(entry => entry.place.start)
+}
+
+// One segment's bytes, with its header.
+pub fn Archive.bytes(self, index: Size) -> [u8] {
+  require index < @entries.size
+
+  claim never panics
+  claim every written: Series {
+    if @lists(written) { result == written.segments[index].encoding() }
+  } by {
+    series.splits_at(written, index)
+  }
+
+  @body[@place(index).offset..@place(index + 1).offset]
 }
 
 // Appends one segment's readings.
@@ -163,7 +178,11 @@ pub spec fn Archive.lists(self, written: Series) -> Bool {
 
 spec fn are_first_of(entries: [Entry], written: Series) -> Bool {
   entries.size <= written.size() and every i, entry in entries {
-    entry.place.is_at(written, i) and entry.header.size == written.segments[i].readings.size
+    coded = written.segments[i]
+    entry.place.is_at(written, i)
+      and entry.header.size == coded.readings.size
+      and entry.header.kind == coded.kind()
+      and entry.header.is_recalibration == coded.is_recalibration
   }
 }
 

@@ -209,6 +209,7 @@ pub spec fn extends(grown: Series, earlier: Series, batch: [u64]) -> Bool {
   grown.is_readable(none)
     and grown.readings() == earlier.readings() + batch
     and (grown.pays_as_grown() or not earlier.pays_as_grown())
+    and (grown.beats_plain() or not earlier.beats_plain())
     and every i in 0..earlier.size() {
       if is_settled(earlier, i) { grown.keeps_mark(earlier, i) }
     }

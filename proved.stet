@@ -5,8 +5,8 @@ import crc
 import ./notes { Notes }
 import ./segment
 import ./stepfinder {
-  OutOfRange, decode, decode_floats, decode_part, encode, encode_floats, is_written, reading_count,
-  remembers, segments,
+  OutOfRange, Segment, copy_part, decode, decode_floats, decode_part, encode, encode_floats,
+  is_ordinary, is_written, reading_count, remembers, segments,
 }
 
 // Every reading comes back with its original bits.
@@ -73,8 +73,8 @@ pub proof fn a_changed_byte_is_refused(log: [u8], damaged: [u8], at: Size) {
 
 // ## Grown logs
 //
-// `encode` gives a log that `is_written`, and `add` keeps it so. The rules that require that
-// therefore hold however a log was grown.
+// `encode` gives a log that `is_ordinary`, and `add` and `copy_part` keep it so. The rules that
+// require that therefore hold however a log was grown or copied. `add` also keeps `is_written`.
 
 // A claim can't edit a log, so this adds to a copy.
 fn added(log: [u8], batch: [u64], told: Notes) -> List<u8> {
@@ -85,21 +85,28 @@ fn added(log: [u8], batch: [u64], told: Notes) -> List<u8> {
 
 pub proof fn encoding_starts_a_log(readings: [u64], told: Notes) {
   claim if encode(readings, told.is_curved, told.fault_codes) returns log {
-    is_written(log) and remembers(log, told)
+    is_ordinary(log) and is_written(log) and remembers(log, told)
   }
 }
 
 // A batch comes back after the earlier readings.
 pub proof fn added_readings_come_back(log: [u8], batch: [u64], told: Notes) {
-  require is_written(log)
+  require is_ordinary(log)
 
   claim if added(log, batch, told) returns grown {
-    is_written(grown) and decode(grown) == decode(log) + batch
+    is_ordinary(grown) and decode(grown) == decode(log) + batch
   }
 }
 
-pub proof fn parts_come_back(log: [u8], start: Int, count: Int) {
+pub proof fn added_segments_pay(log: [u8], batch: [u64], told: Notes) {
   require is_written(log)
+
+  claim is_ordinary(log)
+  claim if added(log, batch, told) returns grown { is_written(grown) }
+}
+
+pub proof fn parts_come_back(log: [u8], start: Int, count: Int) {
+  require is_ordinary(log)
 
   claim reading_count(log) == decode(log).size
   claim if 0 <= start <= start + count <= decode(log).size {
@@ -127,7 +134,7 @@ pub proof fn a_remembered_curve_is_never_reported(log: [u8]) {
 
 // A report that 10,000 readings follow never moves or goes, except for a curve.
 pub proof fn a_settled_report_stays(log: [u8], index: Size, batch: [u64], told: Notes) {
-  require is_written(log)
+  require is_ordinary(log)
 
   claim if added(log, batch, told) returns grown {
     if segments(log).get(index) is some(report)
@@ -139,4 +146,52 @@ pub proof fn a_settled_report_stays(log: [u8], index: Size, batch: [u64], told: 
           and same.start == report.start)
     }
   }
+}
+
+// ## Copies
+
+// A copy gives back just the part's readings, and is refused just where reading the part is.
+pub proof fn copied_readings_come_back(log: [u8], start: Int, count: Int) {
+  require is_ordinary(log)
+
+  claim if 0 <= start <= start + count <= decode(log).size {
+    part = copy_part(log, start, count)
+    is_ordinary(part) and decode(part) == decode(log)[start..start + count]
+  } else {
+    copy_part(log, start, count) fails OutOfRange(refusal)
+      and refusal.reading_count == decode(log).size
+  }
+}
+
+pub proof fn a_copy_lists_its_part(log: [u8], start: Int, count: Int) {
+  require is_ordinary(log)
+
+  claim if copy_part(log, start, count) returns part {
+    stepfinder.lists_part(segments(part), segments(log), start, start + count)
+  }
+
+  stepfinder.listing_parts(start, start + count)
+}
+
+spec fn has_report_at(found: [Segment], at: Int) -> Bool {
+  any each in found { each.is_recalibration and each.start == at }
+}
+
+// A copy has the reports that fall in its part, at the same readings, and no others.
+pub proof fn a_copy_has_its_own_reports(log: [u8], start: Int, count: Int, at: Int) {
+  require is_ordinary(log)
+
+  claim if copy_part(log, start, count) returns part {
+    has_report_at(segments(part), at)
+      == (0 <= at < count and has_report_at(segments(log), start + at))
+  }
+
+  a_copy_lists_its_part(log, start, count)
+}
+
+// A copy remembers all that the original does, even if it has no readings.
+pub proof fn a_copy_forgets_nothing(log: [u8], earlier: Notes, start: Int, count: Int) {
+  require remembers(log, earlier)
+
+  claim if copy_part(log, start, count) returns part { remembers(part, earlier) }
 }

@@ -272,6 +272,13 @@ pub spec fn Coded.kind(self) -> Kind {
   }
 }
 
+pub spec fn Coded.calibration(self) -> Calibration? {
+  match @coding {
+    :plain => none
+    :same_steps(steps) | :new_steps(steps) => steps.calibration
+  }
+}
+
 pub spec fn Coded.header(self) -> Header {
   require 1 <= @readings.size <= max_size
 

@@ -19,6 +19,12 @@ pub spec fn Series.first(self, count: Int) -> Series {
   Series { segments: @segments[..count] }
 }
 
+pub spec fn Series.start_of(self, index: Int) -> Int {
+  require 0 <= index <= @size()
+
+  @first(index).readings().size
+}
+
 // The last steps that were recorded. Here and below, `inherited` are those of any earlier segments.
 pub spec fn Series.in_force(self, inherited: Grid?) -> Grid? {
   decreases @size()
@@ -46,6 +52,11 @@ pub spec fn Series.pays_as_grown(self) -> Bool {
     in_force = @first(i).in_force(none)
     coded.pays(in_force) or coded.pays(grid.read_back(in_force?.calibration))
   }
+}
+
+// Whether each segment that uses steps, with any calibration that it records, beats plain.
+pub spec fn Series.beats_plain(self) -> Bool {
+  every coded in @segments { coded.beats_plain() }
 }
 
 // Whether these segments hold just these readings, and keep every rule.
@@ -135,6 +146,7 @@ pub proof fn marking(series: Series, positions: Set<Size>) {
   claim marked.readings() == series.readings(), marked.is_readable(none)
   claim if series.pays(none) { marked.pays(none) }
   claim if series.pays_as_grown() { marked.pays_as_grown() }
+  claim if series.beats_plain() { marked.beats_plain() }
   claim every i in 0..series.size() { marked.keeps_mark(series, i) }
 
   marks_are_ignored(series, marked)
@@ -190,6 +202,7 @@ pub proof fn joining(series: Series, count: Int, added: Series) {
 
   claim joined.is_readable(none), every i in 0..count { joined.keeps_mark(series, i) }
   claim if series.pays_as_grown() { joined.pays_as_grown() }
+  claim if series.beats_plain() { joined.beats_plain() }
   claim joined.readings() == kept.readings() + added.readings()
   claim joined.encoding() == kept.encoding() + added.encoding()
 

@@ -232,6 +232,21 @@ pub fn decode_part(log: [u8], start: Int, count: Int) -> List<u64> fails DecodeE
 // Returns a new log of the `count` readings from position `start` on. It has the reports that fall
 // in that part, lists no calibration but the original's, and remembers all that the original does.
 pub fn copy_part(log: [u8], start: Int, count: Int) -> List<u8> fails DecodeError | OutOfRange {
+  claim never panics
+  claim terminates
+  claim if succeeds { is_sealed(log) }
+  claim every known: Notes, written: Series {
+    if is_log_of(log, known, written) {
+      if 0 <= start <= start + count <= written.readings().size {
+        succeeds and any part: Series {
+          result == log_of(known, part) and copying.is_part_of(part, written, start, start + count)
+        }
+      } else {
+        fails OutOfRange(refusal) and refusal.reading_count == written.readings().size
+      }
+    }
+  }
+
   reader = Reader.open(log)
   original = reader.archive()
   if start < 0 or count < 0 or count > reader.count - start {
@@ -489,7 +504,14 @@ internal spec fn is_sealed(log: [u8]) -> Bool {
   end >= 0 and log.load_le32(end) == crc.crc32c_of(0, log[..end])
 }
 
-// Whether the log is sound, and its steps and calibrations pay, as all that this package writes do.
+// Whether the log is sound, and its steps beat plain even with a calibration's header, as all that
+// this package writes do.
+internal spec fn is_ordinary(log: [u8]) -> Bool {
+  any known: Notes, written: Series { is_log_of(log, known, written) and written.beats_plain() }
+}
+
+// Whether its segments also pay as compared with the calibration in force, as all do that `encode`
+// and `add` write.
 internal spec fn is_written(log: [u8]) -> Bool {
   any known: Notes, written: Series { is_log_of(log, known, written) and written.pays_as_grown() }
 }
@@ -526,4 +548,24 @@ spec fn Segment.describes(self, known: Notes, written: Series, index: Int) -> Bo
       :plain => @calibration is none
       :same_steps(steps) | :new_steps(steps) => identical(@calibration, some(steps.calibration))
     }
+}
+
+// Whether `copied` lists the part of `found` from `start` to `end`. Segments begin where they did,
+// apart from the first, and each has the calibration that it had or none.
+internal spec fn lists_part(copied: [Segment], found: [Segment], start: Int, end: Int) -> Bool {
+  (every each in copied {
+    any source in found { each.comes_from(source, start, end) }
+  })
+    and every source in found {
+      if start <= source.start < end {
+        any each in copied { each.comes_from(source, start, end) }
+      }
+    }
+}
+
+spec fn Segment.comes_from(self, source: Segment, start: Int, end: Int) -> Bool {
+  start + @start == max(source.start, start)
+    and start + @start < min(source.start + source.size, end)
+    and @is_recalibration == (source.is_recalibration and source.start >= start)
+    and (@calibration is none or identical(@calibration, source.calibration))
 }

@@ -40,3 +40,50 @@ proof fn parts_of_log(known: Notes, written: Series) {
 
   series.has_room_for_readings(written)
 }
+
+// What `segments` gives for a copy, beside what it gives for the original.
+internal proof fn listing_parts(start: Int, end: Int) {
+  claim every known: Notes, written: Series, part: Series, found: List<Segment>, copied: List<Segment> {
+    if copying.is_part_of(part, written, start, end)
+        and found.size == written.size()
+        and describes(found, known, written)
+        and copied.size == part.size()
+        and describes(copied, known, part) {
+      lists_part(copied, found, start, end)
+    }
+  } by {
+    listing_a_part(known, written, part, found, copied, start, end)
+  }
+}
+
+proof fn listing_a_part(
+  known: Notes,
+  written: Series,
+  part: Series,
+  found: [Segment],
+  copied: [Segment],
+  start: Int,
+  end: Int,
+) {
+  require copying.is_part_of(part, written, start, end)
+  require found.size == written.size(), describes(found, known, written)
+  require copied.size == part.size(), describes(copied, known, part)
+
+  claim lists_part(copied, found, start, end)
+
+  prove every first: Int {
+    if copying.lines_up(part, written, start, end, first, written.size()) {
+      lists_part(copied, found, start, end)
+    }
+  } by {
+    prove every j in 0..copied.size { copied[j].comes_from(found[first + j], start, end) } by {
+      series.splits_at(written, first + j)
+    }
+
+    prove every i in 0..found.size {
+      if start <= found[i].start < end {
+        first <= i < first + copied.size and copied[i - first].comes_from(found[i], start, end)
+      }
+    }
+  }
+}
