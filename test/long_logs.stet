@@ -33,6 +33,20 @@ fn time_of<T, E>(tries: Size, call: fn() -> T fails E) -> Duration fails E {
   best
 }
 
+// Whether twelve copies have the log's readings, in hardly more bytes.
+fn files_by_months(log: [u8]) -> Bool {
+  count = stepfinder.reading_count(log)
+  var size = 0
+  for month in 0..12 {
+    (start, end) = (count * month / 12, count * (month + 1) / 12)
+    part = stepfinder.copy_part(log, start, end - start)
+    if stepfinder.decode(part) != stepfinder.decode_part(log, start, end - start) { return false }
+    size += part.size
+  }
+
+  size <= log.size + 12 * 500 and stepfinder.copy_part(log, 0, count) == log
+}
+
 fn handles_a_year(noise: F64, is_timed: Bool) -> Bool {
   var rng = random.new(1)
   var log = stepfinder.encode(
@@ -41,17 +55,21 @@ fn handles_a_year(noise: F64, is_timed: Bool) -> Bool {
 
   minute = stepfinder.decode_part(log, 0, 60)
   whole = time_of(3, () => stepfinder.decode(log))
+  reading = time_of(20, () => stepfinder.decode_part(log, readings_per_year / 2, 3600))
+  copying = time_of(20, () => stepfinder.copy_part(log, readings_per_year / 2, 3600))
   times = [
     time_of(20, () => stepfinder.add(edit log, minute)),
-    time_of(20, () => stepfinder.decode_part(log, readings_per_year / 2, 3600)),
+    reading,
     time_of(20, () => stepfinder.reading_count(log)),
   ]
 
   Console.print("noise of {noise}: {whole} to decode, and {times} to add, read a part and count")
+  Console.print("  and {copying} to copy that part")
   count = stepfinder.reading_count(log)
   count == readings_per_year + 20 * 60
     and stepfinder.decode_part(log, count - 60, 60) == minute
-    and (not is_timed or times.all(time => time < whole / 5))
+    and files_by_months(log)
+    and (not is_timed or (times.all(time => time < whole / 5) and copying < reading + reading / 2))
 }
 
 fn main() -> u8 {
