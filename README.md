@@ -35,6 +35,7 @@ fn main() {
 | `decode(log)` | Returns those bit patterns, or fails with a `DecodeError`. A byte can stand for 64 readings, so pass `max_readings:` for a log that you don't trust |
 | `add(edit log, batch)` | Adds readings to the end of a log. A damaged log is refused with a `DecodeError`, and left as it was |
 | `decode_part(log, start, count)` | Returns just those readings. If they aren't all in the log, it fails with `OutOfRange`, which has the log's `reading_count` |
+| `copy_part(log, start, count)` | Returns a new log of just those readings, with their reports. It fails as `decode_part` does |
 | `reading_count(log)` | Returns how many readings the log has |
 | `encode_floats`, `decode_floats`, `add_floats`, `decode_part_floats` | The same for `F64`s. An `F64` has only one NaN, so use bit patterns if a NaN's payload is a fault code |
 | `segments(log)` | Lists each segment's position, size and calibration, and whether the instrument was recalibrated there |
@@ -76,6 +77,23 @@ fn settled_reports(log: [u8]) -> List<stepfinder.Segment> {
 ```
 
 An empty log is what `encode([])` returns. A file with no bytes is refused.
+
+### Copying a part
+To send one shift, file a year by months or keep the last 90 days, copy the part. Decoding it and encoding
+it again would forget what the log was told, lose a report at the part's start, and list other offsets.
+
+```stet
+fn last_90_days(log: [u8]) -> List<u8> {
+  count = stepfinder.reading_count(log)
+  kept = min(count, 90 * 86_400)
+  stepfinder.copy_part(log, count - kept, kept)
+}
+```
+
+The copy is an ordinary log, whose positions count from 0. It has the reports that fall in the part, even
+at its first reading, and remembers the original's curve and codes, even with a count of 0. Its segments
+begin where they did, apart from the first. Each lists the original's scale and offset, or is plain if
+those no longer pay, as when only a few of its readings are left.
 
 ### Saying what you know of the instrument
 The calls that encode and add take two choices, alone or together. The log remembers both, so say them
@@ -182,8 +200,8 @@ hasn't been tried on a real dryer's logs.
 | No steps at all | 6.03 | 32 ns | 7 ns |
 
 On a year's log with noise of 4 counts, decoding it all takes 180 ms, adding a minute 19 ms, and reading
-an hour or counting 11 ms. Each of those checks every byte. Adding makes one copy of the bytes, and on a
-steady signal decodes only the last 20,000 readings or so.
+or copying an hour or counting 11 ms. Each of those checks every byte. Adding makes one copy of the bytes,
+and on a steady signal decodes only the last 20,000 readings or so.
 
 However a steady signal is cut into batches, it takes at most a tenth more than it would whole, plus 64
 bytes. A log that drifts or is recalibrated nearly always does too. It can take more where steps are only
@@ -198,16 +216,22 @@ last decimal, or less. It can take more in these cases:
 
 ## What's proved
 These hold for every input and whatever you say of the instrument, short of running out of memory. The
-claims are in proved.stet and stepfinder.stet, segment.stet defines the rules on paying, and growth.stet
-those on growing.
+claims are in proved.stet and stepfinder.stet, segment.stet defines the rules on paying, growth.stet
+those on growing, and copying.stet those on copying.
 - **Every reading comes back with its original bits.** `decode` accepts any log that `encode` returns,
   and gives just the readings that went in. The same is true of `encode_floats` and `decode_floats`.
-- **That holds however a log was grown, whole or in part.** `add` accepts any batch for a log that `encode`
-  or `add` wrote, and the batch comes back after the earlier readings. `reading_count` gives their number,
-  and `decode_part` gives just the part that's asked for, or refuses it with that number.
+- **That holds however a log was grown, whole or in part.** `add` accepts any batch for a log that `encode`,
+  `add` or `copy_part` wrote, and the batch comes back after the earlier readings. `reading_count` gives
+  their number, and `decode_part` gives just the part that's asked for, or refuses it with that number.
+- **A copy gives back just its part's readings.** `copy_part` accepts any part that's all in such a log,
+  and refuses any other as `decode_part` does.
+- **A copy has the reports that fall in its part, at the same readings, and no others.** So however a log
+  is split into consecutive parts, each report is in exactly one copy.
+- A copy's segments begin where the original's did, apart from the first, and any calibration that one
+  lists is the original's for those readings.
 - **A report that 10,000 readings follow never moves or goes,** unless the log is then marked as curved.
   That it's only marked for a real curve, or one that was said, is only tested.
-- A log keeps every code that was named, and that its instrument is curved.
+- A log keeps every code that was named, and that its instrument is curved. So does a copy of it.
 - **A segment uses steps only when it's strictly smaller than its plain fallback,** which is the same
   readings as a plain segment, with each group packed at its best width.
 - **A new calibration is recorded only when it pays for its header.** With that header, the segment is
@@ -215,6 +239,9 @@ those on growing.
 - No segment is larger than it would be on the calibration in force. Here and in the rule above, which
   readings count as being on the old steps is the encoder's choice, and isn't proved to be the best. These
   three rules hold for grown logs too.
+- In a copy, and a log that's grown from one, it's only proved that steps beat plain, with the header of
+  any calibration that's recorded. `copy_part` doesn't try another calibration that's in force, since it
+  may only list the original's. So a last segment that's cut short can be a little larger than on that one.
 - **A log whose instrument was said to be curved never has a report,** whenever that was said.
 - No segment from `encode` takes more than 5 bytes plus 8 1/64 a reading.
 - `segments` gives each segment's real position, sizes and calibration.
@@ -242,8 +269,10 @@ pass them all.
   on some thousands of drawn logs, and did about as well. They did somewhat worse on rounded signals with
   no noise, and at jumps in 32-bit floats that were turned into °F.
 - That an empty batch changes no byte, and that the calls for floats add and read the right part.
-- That adding, reading a part and counting take under a fifth as long as decoding a year's log, which
-  slow/long_logs.sh checks.
+- That a copy keeps the original's steps where they pay, and takes about what its part did. A copy of
+  everything has the same bytes. Adding to a copy keeps a report that's near its start.
+- That adding, reading a part and counting take under a fifth as long as decoding a year's log, and that
+  copying an hour takes about as long as reading it, which slow/long_logs.sh checks.
 - That every call refuses what `decode` would, where the checksum is right but the bytes are malformed.
 - That the bytes are the ones in FORMAT.md. Generated histories, with faults, outages, garbage and
   recalibrations, go through a slow decoder that shares no code with the package.
