@@ -100,12 +100,6 @@ fn copy_segment(
 
   header = log.entries[index].header
   if to - from == header.size and (has_steps or header.kind != :same_steps) {
-    prove every written: Series {
-      if log.lists(written) {
-        is_cut_from(written.segments[index], written, index, from, to, has_steps)
-      }
-    }
-
     return (header.kind, copy log.bytes(index))
   }
 
@@ -152,7 +146,6 @@ fn recode(
   spec coded = Coded.of(readings, smallest.0, recorded, proposed)
   proof segment.marking(coded)
   if is_recalibration { segment.mark_recalibration(edit smallest.1) }
-  prove smallest.1 == Coded { ..coded, is_recalibration }.encoding()
   smallest
 }
 

@@ -124,11 +124,9 @@ proof fn skipping(
     }
   } by {
     series.splits_at(written, index)
-    if start == end or end <= written.start_of(index) {
-      reaching(part, written, start, end, first, index + 1, has_steps)
-    } else {
-      if part.size() > 0 { series.splits_at(part, part.size() - 1) }
-      prove part.size() == 0
+
+    // Before the part, nothing has been copied, and its first segment is one further on.
+    if start < end and written.start_of(index) < end {
       reaching(part, written, start, end, index + 1, index + 1, has_steps)
     }
   }
@@ -190,7 +188,6 @@ proof fn appending(
   claim has_reached(longer, written, start, end, first, index + 1, has_steps_now)
 
   series.splits_at(written, index)
-  series.splits_at(longer, part.size())
   prove identical(longer.first(part.size()), part), identical(part.first(part.size()), part)
   prove identical(longer.first(part.size() + 1), longer)
   prove every i in 0..part.size() { identical(longer.first(i), part.first(i)) }

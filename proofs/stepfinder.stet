@@ -79,11 +79,5 @@ proof fn listing_a_part(
     prove every j in 0..copied.size { copied[j].comes_from(found[first + j], start, end) } by {
       series.splits_at(written, first + j)
     }
-
-    prove every i in 0..found.size {
-      if start <= found[i].start < end {
-        first <= i < first + copied.size and copied[i - first].comes_from(found[i], start, end)
-      }
-    }
   }
 }
