@@ -220,9 +220,9 @@ claims are in proved.stet and stepfinder.stet, segment.stet defines the rules on
 those on growing, and copying.stet those on copying.
 - **Every reading comes back with its original bits.** `decode` accepts any log that `encode` returns,
   and gives just the readings that went in. The same is true of `encode_floats` and `decode_floats`.
-- **That holds however a log was grown, whole or in part.** `add` accepts any batch for a log that `encode`,
-  `add` or `copy_part` wrote, and the batch comes back after the earlier readings. `reading_count` gives
-  their number, and `decode_part` gives just the part that's asked for, or refuses it with that number.
+- **That holds however a log was grown, whole or in part.** `add` accepts any batch for a log that this
+  package wrote, and the batch comes back after the earlier readings. `reading_count` gives their number,
+  and `decode_part` gives just the part that's asked for, or refuses it with that number.
 - **A copy gives back just its part's readings.** `copy_part` accepts any part that's all in such a log,
   and refuses any other as `decode_part` does.
 - **A copy has the reports that fall in its part, at the same readings, and no others.** So however a log
@@ -241,7 +241,7 @@ those on growing, and copying.stet those on copying.
   three rules hold for grown logs too.
 - In a copy, and a log that's grown from one, it's only proved that steps beat plain, with the header of
   any calibration that's recorded. `copy_part` doesn't try another calibration that's in force, since it
-  may only list the original's. So a last segment that's cut short can be a little larger than on that one.
+  may only list the original's. So a last segment that's cut short can be larger than on that one.
 - **A log whose instrument was said to be curved never has a report,** whenever that was said.
 - No segment from `encode` takes more than 5 bytes plus 8 1/64 a reading.
 - `segments` gives each segment's real position, sizes and calibration.
