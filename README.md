@@ -215,42 +215,51 @@ last decimal, or less. It can take more in these cases:
 - One with frequent fault codes that weren't named can take several times as much.
 
 ## What's proved
-These hold for every input and whatever you say of the instrument, short of running out of memory. The
-claims are in proved.stet and stepfinder.stet, segment.stet defines the rules on paying, growth.stet
-those on growing, and copying.stet those on copying.
-- **Every reading comes back with its original bits.** `decode` accepts any log that `encode` returns,
-  and gives just the readings that went in. The same is true of `encode_floats` and `decode_floats`.
-- **That holds however a log was grown, whole or in part.** `add` accepts any batch for a log that this
-  package wrote, and the batch comes back after the earlier readings. `reading_count` gives their number,
-  and `decode_part` gives just the part that's asked for, or refuses it with that number.
-- **A copy gives back just its part's readings.** `copy_part` accepts any part that's all in such a log,
-  and refuses any other as `decode_part` does.
+These hold for every input and whatever you say of the instrument, short of running out of memory. They're
+about logs that this version wrote, however those were grown or copied, and about the calls for bit
+patterns. The calls for floats wrap those, and are only tested unless they're named here.
+
+Readings:
+- **Every reading comes back with its original bits.** `decode` gives just what went into `encode`, and
+  `decode_floats` what went into `encode_floats`.
+- **That holds for a grown log, whole or in part.** `add` accepts any batch, which comes back after the
+  earlier readings. `reading_count` gives their number. `decode_part` gives just the part that's asked
+  for, or refuses with that number if the part isn't all in the log.
+- **A copy gives back just its part's readings.** `copy_part` accepts the same parts as `decode_part`.
+
+Reports:
+- **A log whose instrument was said to be curved never has a report,** whenever that was said.
+- **A report that 10,000 readings follow never moves or goes,** unless the log is then marked as curved.
 - **A copy has the reports that fall in its part, at the same readings, and no others.** So however a log
   is split into consecutive parts, each report is in exactly one copy.
-- A copy's segments begin where the original's did, apart from the first, and any calibration that one
-  lists is the original's for those readings.
-- **A report that 10,000 readings follow never moves or goes,** unless the log is then marked as curved.
-  That it's only marked for a real curve, or one that was said, is only tested.
-- A log keeps every code that was named, and that its instrument is curved. So does a copy of it.
+- A log keeps every code that was named, and stays marked as curved once it is. So does a copy of it.
+
+It isn't proved that a report is right, or that the readings mark a log as curved just when they show a
+curve. A straight instrument's log can be marked by mistake, and lose all of its reports. A curve can go
+unmarked, and then a copy doesn't remember it. REVIEWS.md has a case of each.
+
+Segments:
 - **A segment uses steps only when it's strictly smaller than its plain fallback,** which is the same
   readings as a plain segment, with each group packed at its best width.
 - **A new calibration is recorded only when it pays for its header.** With that header, the segment is
-  strictly smaller than plain, and than it would be on the calibration that the decoder has in force.
-- No segment is larger than it would be on the calibration in force. Here and in the rule above, which
-  readings count as being on the old steps is the encoder's choice, and isn't proved to be the best. These
-  three rules hold for grown logs too.
-- In a copy, and a log that's grown from one, it's only proved that steps beat plain, with the header of
-  any calibration that's recorded. `copy_part` doesn't try another calibration that's in force, since it
-  may only list the original's. So a last segment that's cut short can be larger than on that one.
-- **A log whose instrument was said to be curved never has a report,** whenever that was said.
+  strictly smaller than plain.
+- Such a segment is also strictly smaller than it would be on the last calibration that was recorded, and
+  no segment is larger than it would be on that one. The encoder chooses which readings count as being on
+  those old steps, and its choice isn't proved to be the best. This rule leaves out copies, even once
+  they're added to: a copy's last segment can be a little larger, so as to list the original's calibration.
 - No segment from `encode` takes more than 5 bytes plus 8 1/64 a reading.
 - `segments` gives each segment's real position, sizes and calibration.
-- `encode` and `add` always end, and no input can make them panic. This proof leaves out one line, in
-  `decimal_exponent`, which relies on Stet's library having decimal digits for every finite float.
-  That it's only given finite floats is proved, and that they have digits is tested.
-- No bytes can make any call that reads a log panic or run forever. `decode` returns at most
-  `max_readings` readings, and at most 64 for each byte.
+- A copy's segments begin where the original's did, apart from the first. Each is plain, or lists the
+  calibration that the original had for those readings.
+
+Damage and crashes, for any bytes at all:
 - Every call refuses a log if any one of its bytes has changed, and `add` leaves a refused log as it was.
+- `decode` returns at most `max_readings` readings, and at most 64 for each byte.
+- No call panics or runs forever, including those for floats. For encoding and adding, this relies on
+  Stet's library having decimal digits for every finite float, which is only tested.
+
+The claims are in proved.stet and stepfinder.stet. segment.stet defines the rules on paying, growth.stet
+those on growing, and copying.stet those on copying.
 
 ## What's only tested
 The proofs say nothing of how good the inferred steps are, so an encoder that never found any would
