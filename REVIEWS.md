@@ -67,14 +67,16 @@ platinum thermometers.
   calibration took at most 28 bytes more than its readings did when encoded again.
 
 ## 2027-01-08, of e62d3ee
-I looked where the review above didn't, through a caller that isn't committed. These gave no trouble:
+I looked where the review above didn't, through a caller that isn't committed. These showed no bug of their own:
 - 60,000 logs with a few changed bytes under a corrected checksum. Every call accepted or refused
   just as `decode` did, and none panicked.
 - 1,800 logs that three earlier versions wrote, which I decoded, copied and added to.
 - 500 logs that were cut to their last readings again and again as they grew. They kept every bit.
+  Five got a second report of one change, and all of those held values in three decimals, as in bug 6.
 
 I also drew about 20,000 logs from sensors of 8 to 24 bits, with warm-ups, swings, held values, halved
-and doubled spans, and up to 97% named codes, and tried outages of up to 240 days.
+and doubled spans, and up to 97% named codes, and tried outages of up to 240 days. Some other misses
+turned up that I didn't narrow down, mostly in very quiet signals and in 24-bit ones that move fast.
 
 The five bugs are all in the reports, and the conventions are as above. Below, n(i) is
 (i × i mod 10007) mod 13, and a division of i or j is rounded down.
