@@ -38,3 +38,14 @@ pub fn temperatures(size: Size, start: Size = 0, end: Size = 0) -> List<u64> {
     (40.0 + F64(2700 + i * i % 13) / 4095.0 * if start <= i < end { 211.5 } else { 210.0 }).bits()
   })
 }
+
+// Whether the log's notes say that its instrument is curved. See FORMAT.md.
+pub fn is_marked_curved(log: [u8]) -> Bool { log.starts_with("HSF2") and log[4] == 1 }
+
+// The log that `encode` gives if `batch_size` is 0, and otherwise a grown one.
+pub fn stored(readings: [u64], batch_size: Size) -> List<u8> {
+  if batch_size > 0 { return grown(readings, batch_size) }
+  log = stepfinder.encode(readings)
+  expect stepfinder.decode(log) == readings
+  log
+}
