@@ -18,3 +18,10 @@ test "two lines that meet in a corner aren't a curve" {
   readings = thermometer.read(counts[..10_000]) + steeper.read(counts[10_000..])
   expect not shows_near(readings, [each(10_000, 15_000)])
 }
+
+test "a curve shows with no noise, though its level passes each step just once" {
+  hold = each(4, 20)
+  storage = each(Storage.full, Storage.single, Storage.decimals(4))
+  counts = List.filled_by(2000, i => 1000 + i / hold)
+  expect shows_near(each(Curve.flow_meter, Curve.thermistor).read(counts, storage), [1000])
+}
