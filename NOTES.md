@@ -26,6 +26,7 @@
     into consecutive parts, each of its reports is in exactly one copy.
 12. A copy remembers the original's curve and codes. Its segments begin where they did, apart from the
     first, and any calibration that it lists is the original's for those readings.
+13. One recalibration never makes an exactly straight instrument count as curved, however its log is grown.
 
 ## Other rules that a user would notice
 - The plain fallback is the packed changes between the readings' bit patterns.

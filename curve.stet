@@ -6,6 +6,7 @@
 
 import ./grid { Grid, Point }
 import ./inference { Finite }
+import ./rungs
 import ./segment
 
 // A curve is looked for around this many changes at most, however long the log is.
@@ -64,12 +65,10 @@ pub fn shows_around(readings: [u64], previous: Size, at: Size, next: Size) -> Bo
   var size = first_window, last_size = 0
   while last_size < max(at, readings.size - at) {
     (start, end) = (max(at - size, 0), min(at + size, readings.size))
-    (before, after) = (readings[max(start, previous)..at], readings[at..min(end, next)])
-    across = ladder(readings[start..end], later)
-    if has_clear_arc(across)
-        or is_short_arc(across)
-        or (before.size > last_size and is_faint_arc(ladder(before, earlier)))
-        or (after.size > last_size and is_faint_arc(ladder(after, later))) {
+    (side_start, side_end) = (max(start, previous), min(end, next))
+    if shows_clearly(readings, start, end, later)
+        or (at - side_start > last_size and shows_faintly(readings, side_start, at, earlier))
+        or (side_end - at > last_size and shows_faintly(readings, at, side_end, later)) {
       return true
     }
 
@@ -77,6 +76,28 @@ pub fn shows_around(readings: [u64], previous: Size, at: Size, next: Size) -> Bo
   }
 
   false
+}
+
+// Looks from `start` to `end`, where there may be a recalibration. The ends of the ladder are tried
+// alone too, since an S-shaped curve bends one way at each.
+fn shows_clearly(readings: [u64], start: Size, end: Size, steps: Grid?) -> Bool {
+  require start <= end <= readings.size
+  require if steps is some(found) { found.calibration.offset.is_finite() }
+
+  points = ladder(readings[start..end], steps)
+  (is_short_arc(points) and rungs.are_borne_out(points, readings, start))
+    or [points[..], part(points, 0, 3), part(points, 2, 3)].any(arc => {
+      is_clear_arc(arc) and rungs.are_borne_out(arc, readings, start)
+    })
+}
+
+// Looks from `start` to `end`, where the steps weren't seen to change.
+fn shows_faintly(readings: [u64], start: Size, end: Size, steps: Grid?) -> Bool {
+  require start <= end <= readings.size
+  require if steps is some(found) { found.calibration.offset.is_finite() }
+
+  points = ladder(readings[start..end], steps)
+  is_faint_arc(points) and rungs.are_borne_out(points, readings, start)
 }
 
 // Returns a run of the window's levels, lowest first, with their counts. `steps` fit some of them.
@@ -150,14 +171,11 @@ fn climb(levels: [Finite], start: Finite, first_scale: F64) -> List<Point> {
 // that rounding nearly hides, but a recalibration among the points could pass for one.
 fn is_faint_arc(points: [Point]) -> Bool { parts_bend_alike(points, 2, 1.4) }
 
-// Looks for more than a recalibration among the points can fake. Their ends are tried alone too,
-// since an S-shaped curve bends one way at each.
-fn has_clear_arc(points: [Point]) -> Bool {
-  [points, part(points, 0, 3), part(points, 2, 3)].any(arc => {
-    (parts_bend_alike(arc, max_parts, 2.0) or (arc.size >= many_levels and is_faint_arc(arc)))
-      and not has_wide_gap(arc)
-      and every i in 0..2 { steady_bend(part(arc, i, 2)) is not none }
-  })
+// Looks for more than a corner or a break among the points can fake.
+fn is_clear_arc(arc: [Point]) -> Bool {
+  (parts_bend_alike(arc, max_parts, 2.0) or (arc.size >= many_levels and is_faint_arc(arc)))
+    and not has_wide_gap(arc)
+    and every i in 0..2 { steady_bend(part(arc, i, 2)) is not none }
 }
 
 // Whether a quiet signal's few levels have gaps that grow evenly, and by more than rounding can.

@@ -56,8 +56,9 @@ type Gap { size: F64, error: F64 }
 // `bits` estimates what the sample would cost on this grid, and is only for comparing.
 type Candidate { grid: Grid, bits: F64 } where grid.calibration.offset.is_finite()
 
-// Returns the grid that over two thirds of the first readings are on, if there is one.
-pub fn infer(readings: [u64]) -> Grid? {
+// Returns the grid that over two thirds of the first readings are on, if there is one. With
+// `is_exact`, only arithmetic may have moved them off it.
+pub fn infer(readings: [u64], is_exact: Bool = false) -> Grid? {
   claim never panics except [decimal_exponent]
   claim terminates
   claim if result is some(steps) { steps.calibration.offset.is_finite() }
@@ -97,7 +98,7 @@ pub fn infer(readings: [u64]) -> Grid? {
   var best: Candidate? = none
   for i, noise in noises {
     is_settled = best is some(known) and known.grid.calibration.scale > min_step_in_noise * noise
-    if is_settled or noises[..i].has(noise) { continue }
+    if is_settled or noises[..i].has(noise) or (is_exact and noise > usual_noise) { continue }
     try_seeds(repeated, levels, noise, edit best)
     try_seeds(central, levels, noise, edit best)
   }
