@@ -75,8 +75,7 @@ pub fn write_segments(
     invariant watcher.is_curved or not known.is_curved
     decreases measured.size - start
 
-    window = measured[start..watcher.limit()].first_items(segment.max_size)
-    plan = planner.next(window, encoder.tracked)
+    plan = planner.next(measured[start..watcher.limit()], encoder.tracked)
     if plan.steps is some(steps) { watcher.look_ahead(start, start + plan.size, steps) }
     var end = min(start + plan.size, watcher.limit())
 

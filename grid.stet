@@ -69,6 +69,9 @@ pub const max_tolerance_in_steps = 0.125
 // Noise is only estimated, so two grids have to differ by this many times their uncertainty.
 const safety_margin = 4.0
 
+// Grids whose scales are further apart than this share too few steps to be confused.
+const max_ratio = 10.0
+
 // Beyond this, a count and its neighbors may not be exact as floats.
 const max_count = 1_000_000_000_000_000
 
@@ -187,6 +190,22 @@ fn Grid.is_drowned(self) -> Bool {
 // Whether these steps are larger than the other's, as a multiple of them would be.
 pub fn Grid.is_coarser_than(self, other: Grid) -> Bool {
   @calibration.scale > 1.5 * other.calibration.scale
+}
+
+// Whether the two scales differ in a simple ratio, such as 1 to 2 or 3 to 2. Many readings can then
+// be on both grids.
+pub fn Grid.is_in_ratio_to(self, other: Grid) -> Bool {
+  is_finer = @calibration.scale < other.calibration.scale
+  (fine, coarse) = if is_finer { (self, other) } else { (other, self) }
+  [1.0, 2.0, 3.0, 4.0].any(coarse_steps => {
+    length = coarse_steps * coarse.calibration.scale
+    fine_steps = (length / fine.calibration.scale).round()
+    miss = (length - fine_steps * fine.calibration.scale).abs()
+    uncertainty = coarse_steps * coarse.scale_uncertainty() + fine_steps * fine.scale_uncertainty()
+    coarse_steps < fine_steps <= max_ratio
+      and miss <= safety_margin * uncertainty
+      and miss <= max_tolerance_in_steps * fine.calibration.scale
+  })
 }
 
 // Whether these steps are so fine that they're only what the other's readings were rounded to.

@@ -3,6 +3,7 @@
 
 import ./grid { Count, Grid }
 import ./inference
+import ./segment
 
 // A stray adds this to a debt, and a reading on a step pays off 1, so steps last for as long as
 // under a third of the readings are strays.
@@ -19,38 +20,45 @@ const first_probe = 64
 // How many readings are tested at once, in the hope that none is a stray.
 const scan_size = 32
 
+// How far past the end of a segment the next steps are looked for.
+const lookahead = 512
+
+// Where two grids share steps, this much news in a row is hardly ever all on both by chance.
+pub const telling_run = 16
+
 // `steps` is the grid that the segment's readings are on, if they're on one.
 pub data Plan { size: Size, steps: Grid? = none }
 
-// Plans a segment that starts where `window` does. `current` is the grid that was last in use.
-pub fn next(window: [u64], current: Grid?) -> Plan {
-  require not window.is_empty()
+// Plans a segment that starts where the readings do. `current` is the grid that was last in use.
+pub fn next(readings: [u64], current: Grid?) -> Plan {
+  require not readings.is_empty()
 
   claim never panics except [inference.decimal_exponent]
   claim terminates
-  claim 0 < result.size <= window.size
+  claim 0 < result.size <= min(readings.size, segment.max_size)
 
-  steps = current else return search(window, current)
-  size = segment_size(window, steps)
-  if size == 0 { return search(window, current) }
+  steps = current else return search(readings, current)
+  size = segment_size(readings, steps, is_current: true)
+  if size == 0 { return search(readings, current) }
 
   // Steps that are too fine go on fitting, so nothing else would ever replace them.
-  if inference.infer(window[..size]) is some(found)
+  if inference.infer(readings[..size]) is some(found)
       and found.is_sure
       and found.is_coarser_than(steps) {
-    coarse_size = segment_size(window, found)
+    coarse_size = segment_size(readings, found)
     if coarse_size > 0 { return Plan { size: coarse_size, steps: found } }
   }
 
-  Plan { size, steps: inference.sharpen(steps, window[..size]) }
+  Plan { size, steps: inference.sharpen(steps, readings[..size]) }
 }
 
 // Looks for new steps. If they only start further on, the readings before them get a segment.
-fn search(window: [u64], current: Grid?) -> Plan {
-  require not window.is_empty()
+fn search(readings: [u64], current: Grid?) -> Plan {
+  require not readings.is_empty()
 
-  claim 0 < result.size <= window.size
+  claim 0 < result.size <= min(readings.size, segment.max_size)
 
+  window = readings.first_items(segment.max_size)
   last_probe = max(window.size - first_probe, 0)
   var probe = 0, last_digit: Grid? = none
   loop {
@@ -61,7 +69,7 @@ fn search(window: [u64], current: Grid?) -> Plan {
       some(steps) if current is some(earlier) and steps.is_last_digit_of(earlier) =>
         last_digit = steps
       some(steps) => {
-        size = segment_size(window, steps)
+        size = segment_size(readings, steps)
         if size > probe {
           return Plan { size, steps: inference.sharpen(steps, window[..size]) }
         }
@@ -76,12 +84,49 @@ fn search(window: [u64], current: Grid?) -> Plan {
   }
 }
 
-fn segment_size(window: [u64], steps: Grid) -> Size {
-  claim result <= window.size
+// `is_current` says that the readings before these were on the same steps.
+fn segment_size(readings: [u64], steps: Grid, is_current: Bool = false) -> Size {
+  claim result <= min(readings.size, segment.max_size)
 
+  window = readings.first_items(segment.max_size)
   fitting = reach(window, steps)
   size = end_of_round_steps(window, fitting, steps) else fitting
-  start_of_coarser_steps(window[..size], steps) else size
+
+  // Coarser steps that begin just before the end only show in the readings after it, and a stray
+  // among the last that are looked at can hide them. So there are several looks.
+  furthest = min(size + lookahead, readings.size)
+  for end in [size, furthest, max(furthest - lookahead / 4, 0)] {
+    start = start_of_coarser_steps(readings[..end], steps) else continue
+    if start < size { return start }
+  }
+
+  start_of_shared_steps(readings, size, steps, is_current) else size
+}
+
+// If a span is halved, half of the new readings are still on the old steps, which can carry those
+// well past the change. Returns where the readings before `end` begin to be on the next steps
+// alone.
+fn start_of_shared_steps(readings: [u64], end: Size, steps: Grid, is_current: Bool) -> Size? {
+  require end <= readings.size
+
+  claim if result is some(start) { start < end }
+
+  if steps.has_all(readings[..end].last_items(lookahead)) { return none }
+  later = try inference.infer(readings[end..].first_items(lookahead))
+  if not (later.is_sure and later.is_in_ratio_to(steps) and later.is_recalibration_of(steps)) {
+    return none
+  }
+
+  var start: Size? = none, run = 0
+  for i in reverse 0..end {
+    if not is_news(readings, i) { continue }
+    is_new = steps.count_of(readings[i]) is none and later.count_of(readings[i]) is not none
+    if is_new { (start, run) = (i, 0) } else { run += 1 }
+    if run == telling_run { return start }
+  }
+
+  // Steps that were only just found, and that never had a run of their own, didn't change.
+  if is_current { start } else { none }
 }
 
 // Round steps allow for rounding that may never have happened, so other steps can pass for them.
@@ -113,11 +158,15 @@ fn start_of_coarser_steps(readings: [u64], steps: Grid) -> Size? {
     if later is some((later_at, later_count)) {
       change = (later_count - count).abs()
       if change != 0 and change != later_change {
-        divisor = divisor.gcd(change)
-        if divisor == 1 {
-          return if variations >= grid.min_variations { later_at } else { none }
+        if divisor.gcd(change) == 1 {
+          if variations < grid.min_variations { return none }
+
+          // A stray can be on a step in between by chance.
+          if keeps_to_multiples(readings[..i], steps, later_count, divisor) { continue }
+          return later_at
         }
 
+        divisor = divisor.gcd(change)
         variations += 1
         later_change = change
       }
@@ -127,6 +176,22 @@ fn start_of_coarser_steps(readings: [u64], steps: Grid) -> Size? {
   }
 
   none
+}
+
+// Whether nearly all of the last counts are a multiple of `divisor` away from `base`.
+fn keeps_to_multiples(readings: [u64], steps: Grid, base: Count, divisor: Int) -> Bool {
+  require divisor > 0
+
+  var run = 0, others = 0
+  for i, bits in reverse readings {
+    if not is_news(readings, i) { continue }
+    count = steps.count_of(bits) else continue
+    others += Int((count - base) % divisor != 0)
+    run += 1
+    if run == telling_run { return 8 * others <= run }
+  }
+
+  false
 }
 
 // Returns how many of the first readings belong to these steps. They end with one that's on a step.

@@ -31,6 +31,9 @@ const max_scale_change = 0.2
 const max_lead = 64
 const max_lag = 320
 
+// How much of the news on one side of a moment is looked at, to tell which steps it's on.
+const max_news_judged = 384
+
 // While there's no straight line to follow, the search skips ahead, twice as far each time.
 const min_skip = 32
 const max_skip = segment.max_size
@@ -85,23 +88,67 @@ pub fn Watch.compare_steps(edit self, start: Size, earlier: Grid, found: Grid) {
   // A change that's just ahead is this one, and mustn't be reported twice.
   if @is_curved or (@ahead is some(change) and change - start <= max_lead) { return }
 
-  has_changed = match @verdict_on(start, earlier, found) {
-    :straight | :bent => false
-    :changed_at(change) => change - start <= max_lead
-    :unknown => found.is_recalibration_of(earlier)
-      and (may_be_late(earlier, found) or not @values_recur_across(start))
+  if @has_changed(start, earlier, found) { @changes.push(start) }
+}
+
+fn Watch.has_changed(self, start: Size, earlier: Grid, found: Grid) -> Bool {
+  require (@changes.last() else 0) <= start <= @readings.size
+
+  verdict = @verdict_on(start, earlier, found)
+  if verdict is :changed_at(change) { return change - start <= max_lead }
+  if not found.is_recalibration_of(earlier) { return false }
+
+  (past, future) = (@readings[(@changes.last() else 0)..start], @readings[start..])
+  (last, next) = (last_news(past), first_news(future))
+  if skips_steps(last, earlier, next, found) or skips_steps(next, found, last, earlier) {
+    return true
   }
 
-  if has_changed { @changes.push(start) }
+  verdict == :unknown and (may_be_late(earlier, found) or not values_recur_across(past, future))
+}
+
+// Whether one side keeps to its steps, and the other is often on finer ones in between. If a span
+// is halved or doubled, the two sides can share most of their values and lie on one line.
+fn skips_steps(side: [u64], steps: Grid, other: [u64], other_steps: Grid) -> Bool {
+  steps.is_sure
+    and steps.calibration.scale > other_steps.calibration.scale
+    and steps.is_in_ratio_to(other_steps)
+    and share_between(side, steps, other_steps) <= 1.0 / 32.0
+    and share_between(other, steps, other_steps) >= 1.0 / 8.0
+}
+
+// The share of the readings that's on the fine steps alone.
+fn share_between(readings: [u64], coarse: Grid, fine: Grid) -> F64 {
+  between =
+    readings.count(bits => fine.count_of(bits) is not none and coarse.count_of(bits) is none)
+  F64(between) / F64(readings.size)
+}
+
+fn first_news(readings: [u64]) -> List<u64> {
+  var news = List<u64>()
+  for i, bits in readings {
+    if planner.is_news(readings, i) { news.push(bits) }
+    if news.size == max_news_judged { break }
+  }
+
+  news
+}
+
+fn last_news(readings: [u64]) -> List<u64> {
+  var news = List<u64>()
+  for i, bits in reverse readings {
+    if planner.is_news(readings, i) { news.push(bits) }
+    if news.size == max_news_judged { break }
+  }
+
+  news
 }
 
 // An instrument that nobody touched gives the same value for the same count, however it's stored.
-// Returns whether that's so of the levels that the two sides of `at` both reach.
-fn Watch.values_recur_across(self, at: Size) -> Bool {
-  require (@changes.last() else 0) <= at <= @readings.size
-
-  before = @readings[(@changes.last() else 0)..at].last_items(segment.max_size).reversed()
-  after = @readings[at..].first_items(segment.max_size)
+// Returns whether that's so of the levels that the two sides of a moment both reach.
+fn values_recur_across(past: [u64], future: [u64]) -> Bool {
+  before = past.last_items(segment.max_size).reversed()
+  after = future.first_items(segment.max_size)
   values_recur(before, after) and values_recur(after, before)
 }
 
