@@ -222,6 +222,15 @@ fn Encoder.track(edit self, found: Grid, kind: Kind) {
   // Rounded readings with no steps say nothing about the instrument.
   if @tracked is some(earlier) and found.is_last_digit_of(earlier) { return }
 
+  // Nor do a few readings that keep to every second step. If more do, that's a change from these.
+  if @tracked is some(earlier)
+      and earlier.is_sure
+      and found.is_coarser_than(earlier)
+      and found.is_in_ratio_to(earlier)
+      and not found.is_recalibration_of(earlier) {
+    return
+  }
+
   // If the grid that paid did as well, following the other would only propose it again and again.
   is_known = kind == :same_steps and @paid is some(kept) and not found.is_recalibration_of(kept)
   @tracked = if is_known { @paid } else { found }

@@ -70,6 +70,12 @@ pub fn write_segments(
   codes = Set.of(known.fault_codes)
   old_reports = log.reports()
   var reports = Set.of(old_reports.filter(at => at == open.start))
+
+  // Where the other open reports are in `readings`, if no change was found there this time.
+  lost = old_reports
+    .filter(at => at > open.start)
+    .map(at => recalled.size + at - open.start)
+    .filter(report => not found.changes.any(change => change == report))
   for change in found.changes {
     at: Size = if change > recalled.size {
       open.start + change - recalled.size
@@ -77,7 +83,12 @@ pub fn write_segments(
       context.start_near(change) else open.start
     }
 
-    is_stale = at < open.start and was_judged(readings[change..readings.size - batch.size], codes)
+    // Once an outage is cut short, a change that was reported at its end may be found at its start.
+    is_stale = at < open.start
+      and was_judged(readings[change..readings.size - batch.size], codes)
+      and not lost.any(
+        report => readings.slice(change, report) is some(gap) and not was_judged(gap, codes)
+      )
     is_ripe = old_reports.has(at) or is_enough(readings[change..], codes)
     if at > 0 and is_ripe and not is_stale { reports.add(at) }
   }

@@ -31,6 +31,9 @@ const max_scale_change = 0.2
 const max_lead = 64
 const max_lag = 320
 
+// An outage has no news for more than this many readings.
+const min_outage = 32
+
 // How much of the news on one side of a moment is looked at, to tell which steps it's on.
 const max_news_judged = 384
 
@@ -94,17 +97,39 @@ pub fn Watch.compare_steps(edit self, start: Size, earlier: Grid, found: Grid) {
 fn Watch.has_changed(self, start: Size, earlier: Grid, found: Grid) -> Bool {
   require (@changes.last() else 0) <= start <= @readings.size
 
-  verdict = @verdict_on(start, earlier, found)
+  first = @changes.last() else 0
+  end = first + end_of_steps(@readings[first..start], earlier)
+  verdict = @verdict_on(end, start, earlier, found)
   if verdict is :changed_at(change) { return change - start <= max_lead }
   if not found.is_recalibration_of(earlier) { return false }
 
-  (past, future) = (@readings[(@changes.last() else 0)..start], @readings[start..])
+  (past, future) = (@readings[first..end], @readings[start..])
   (last, next) = (last_news(past), first_news(future))
   if skips_steps(last, earlier, next, found) or skips_steps(next, found, last, earlier) {
     return true
   }
 
   verdict == :unknown and (may_be_late(earlier, found) or not values_recur_across(past, future))
+}
+
+// A few readings before an outage, or inside one, may be on new steps that they were too few to
+// show. They'd pass for the old calibration's, so this returns where the readings were last clearly
+// on `steps`, if an outage has come since. Otherwise it returns their end.
+fn end_of_steps(readings: [u64], steps: Grid) -> Size {
+  claim result <= readings.size
+
+  var end = readings.size, later = readings.size, run = 0, passed = 0, has_outage = false
+  for i in reverse 0..readings.size {
+    if not planner.is_news(readings, i) { continue }
+    if later - i > min_outage { (has_outage, run) = (true, 0) }
+    if run == 0 { end = i + 1 }
+    run = if steps.count_of(readings[i]) is none { 0 } else { run + 1 }
+    (later, passed) = (i, passed + 1)
+    if run == planner.telling_run and has_outage { return end }
+    if run == planner.telling_run or passed == max_news_judged { break }
+  }
+
+  readings.size
 }
 
 // Whether one side keeps to its steps, and the other is often on finer ones in between. If a span
@@ -165,14 +190,15 @@ fn values_recur(side: [u64], other: [u64]) -> Bool {
     and F64(within.count(value => other.has(value.bits()))) > max_shared * F64(within.size)
 }
 
-// Lines know better than grids, where both grids are blurred by decimals.
-fn Watch.verdict_on(self, start: Size, earlier: Grid, found: Grid) -> Verdict {
-  require (@changes.last() else 0) <= start <= @readings.size
+// Lines know better than grids, where both grids are blurred by decimals. The earlier one's
+// readings stop at `end`.
+fn Watch.verdict_on(self, end: Size, start: Size, earlier: Grid, found: Grid) -> Verdict {
+  require (@changes.last() else 0) <= end <= start <= @readings.size
 
   is_same_grid = found.calibration.offset == earlier.calibration.offset
   decimals = max(earlier.decimals() else return :unknown, found.decimals() else return :unknown)
   if is_same_grid or not found.shows_in(decimals) { return :unknown }
-  before = @stretch_before(start, decimals) else return :unknown
+  before = @stretch_before(end, decimals) else return :unknown
   compare_lines(@readings, before, start, decimals)
 }
 
