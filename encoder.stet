@@ -6,6 +6,7 @@ import ./inference
 import ./loose
 import ./notes { Notes }
 import ./planner
+import ./runs { Run }
 import ./segment { Coded, Kind }
 import ./series { Series }
 import ./watch { Watch }
@@ -52,6 +53,39 @@ pub fn write_segments(
     out == old out + written.encoding() and written.stores(readings[context_size..], inherited)
   }
 
+  start = out.size
+  (found, planned) = write_as_planned(readings, context_size, known, in_force, edit out)
+  reports = if found.is_curved { Set<Size>() } else { Set.of(found.changes) }
+  fewer = runs.joined(readings, planned, reports)
+  if fewer.size < planned.size {
+    out.truncate(start)
+    write_runs(readings, context_size, fewer, in_force, edit out)
+  }
+
+  found
+}
+
+// Does that with every cut that the planner makes, and also returns what it wrote.
+fn write_as_planned(
+  readings: [u64],
+  context_size: Size,
+  known: Notes,
+  in_force: Calibration?,
+  edit out: List<u8>,
+) -> (Findings, List<Run>) {
+  require context_size <= readings.size
+
+  claim never panics except [inference.decimal_exponent]
+  claim terminates
+  claim result.0.is_curved or not known.is_curved
+  claim every change in result.0.changes { change <= readings.size }
+  claim (result.1.last()?.end else context_size) == readings.size
+
+  spec inherited = grid.read_back(in_force)
+  claim any written: Series {
+    out == old out + written.encoding() and written.stores(readings[context_size..], inherited)
+  }
+
   // The planner and the watch only see `measured`. `start` is a position in that, and `done` is
   // how many of all the readings have been written.
   codes = Set.of(known.fault_codes)
@@ -62,7 +96,7 @@ pub fn write_segments(
   spec var written = Series {}
   var encoder = Encoder { recorded: grid.read_back(in_force) }
   var watcher = Watch.new(measured, known.is_curved)
-  var cuts = Map<Size, Size>()
+  var cuts = Map<Size, Size>(), all_runs = List<Run>()
   while start < measured.size {
     // The watch keeps up, so each change that it has noted is where a segment starts.
     invariant start <= measured.size, watcher.is_at(start)
@@ -73,6 +107,7 @@ pub fn write_segments(
       written.stores(readings[context_size..done], inherited)
     invariant identical(encoder.recorded, written.in_force(inherited))
     invariant watcher.is_curved or not known.is_curved
+    invariant (all_runs.last()?.end else context_size) == done
     decreases measured.size - start
 
     plan = planner.next(measured[start..watcher.limit()], encoder.tracked)
@@ -92,17 +127,27 @@ pub fn write_segments(
       invariant out == old out + written.encoding(),
         written.stores(readings[context_size..done], inherited)
       invariant identical(encoder.recorded, written.in_force(inherited))
+      invariant (all_runs.last()?.end else context_size) == done
       decreases stop - done
 
       run = readings[done..min(stop, done + segment.max_size)]
       chosen = plan.steps.map(found => loose.choose(run, codes, found, encoder.recorded))
       is_as_planned = sifted is none and chosen == plan.steps and encoder.recorded == encoder.paid
+      first_byte = out.size
       (kind, used) = encoder.write(run, chosen, edit out)
       spec coded = Coded.of(run, kind, used, chosen)
       proof series.one_more(written, coded, inherited)
       spec written = written.then(coded)
 
       if is_as_planned { planned_kind = kind }
+      all_runs.push(Run {
+        start: done,
+        end: done + run.size,
+        steps: chosen,
+        first_byte,
+        end_byte: out.size,
+      })
+
       done += run.size
     }
 
@@ -121,9 +166,48 @@ pub fn write_segments(
     start = end
   }
 
-  Findings {
-    changes: watcher.changes.map(change => cuts[change]),
-    is_curved: watcher.has_seen_curve(),
+  changes = watcher.changes.map(change => cuts[change])
+  (Findings { changes, is_curved: watcher.has_seen_curve() }, all_runs)
+}
+
+// Writes the readings from `start` on, with these runs' cuts and steps.
+fn write_runs(
+  readings: [u64],
+  start: Size,
+  all: [Run],
+  in_force: Calibration?,
+  edit out: List<u8>,
+) {
+  proved require start <= readings.size, (all.last()?.end else start) == readings.size
+
+  claim never panics
+  claim terminates
+
+  spec inherited = grid.read_back(in_force)
+  claim any written: Series {
+    out == old out + written.encoding() and written.stores(readings[start..], inherited)
+  }
+
+  spec var written = Series {}
+  var encoder = Encoder { recorded: grid.read_back(in_force) }, done = start, index = 0
+  while done < readings.size {
+    invariant start <= done <= readings.size, 0 <= index, index < all.size or done == readings.size
+    invariant out == old out + written.encoding(), written.stores(readings[start..done], inherited)
+    invariant identical(encoder.recorded, written.in_force(inherited))
+    decreases readings.size - done + all.size - index
+
+    Run { end, steps, .. } = all[index]
+    if end <= done {
+      index += 1
+      continue
+    }
+
+    run = readings[done..min(end, readings.size)].first_items(segment.max_size)
+    (kind, used) = encoder.write(run, steps, edit out)
+    spec coded = Coded.of(run, kind, used, steps)
+    proof series.one_more(written, coded, inherited)
+    spec written = written.then(coded)
+    done += run.size
   }
 }
 

@@ -13,6 +13,7 @@ import ./grid { Calibration }
 import ./inference
 import ./notes { Notes }
 import ./planner
+import ./runs
 import ./segment
 import ./series { Series }
 
@@ -26,9 +27,6 @@ const min_news = 100
 // A change among the settled segments is dropped if this much news had already followed it, since
 // earlier batches then saw enough to report it, and saw more of what came before.
 const max_news = 500
-
-// A cut may be where a change will show once more readings come, so it's worth this many bytes.
-const max_cut_cost = 32
 
 // A change that's found again may be this far from its report.
 const max_drift = 32
@@ -128,7 +126,7 @@ fn write_open(
   found = encoder.write_segments(readings, context_size, known, in_force, edit planned)
   if in_force is not none and (found.is_curved or found.changes.is_empty()) {
     uncut = encoder.without_new_steps(readings[context_size..], in_force)
-    if uncut.size + uncut.size / 32 + max_cut_cost < planned.size {
+    if runs.is_wasteful(planned.size, uncut.size) {
       out.extend(uncut)
       return found
     }

@@ -104,6 +104,11 @@ pub fn infer(readings: [u64], is_exact: Bool = false) -> Grid? {
   }
 
   var found = (try best).grid
+
+  // Values that are within the usual noise of each other count as one in the sample. If they're
+  // really apart, as a large total's are, only the sample is on these steps.
+  if found.noise < usual_noise and not is_mostly_on(readings, found) { return none }
+
   found.calibration.is_single = found.noise > usual_noise and is_single
   found.is_sure = count_variations(in_order, found) >= grid.min_variations
   found.visible_noise = visible_noise
@@ -118,6 +123,19 @@ pub fn infer(readings: [u64], is_exact: Bool = false) -> Grid? {
   }
 
   found
+}
+
+// Whether two thirds of the first finite readings are on these steps, leaving out exact repeats.
+fn is_mostly_on(readings: [u64], steps: Grid) -> Bool {
+  var seen = 0, on_steps = 0
+  for i, bits in readings {
+    if (i > 0 and bits == readings[i - 1]) or not F64.from_bits(bits).is_finite() { continue }
+    seen += 1
+    on_steps += Int(steps.count_of(bits) is not none)
+    if seen == max_sample_size { break }
+  }
+
+  3 * on_steps >= 2 * seen
 }
 
 // Returns how far the levels on these steps are from them, apart from a few that may be strays.

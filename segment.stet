@@ -153,7 +153,7 @@ fn read_header(edit input: Cursor) -> Header {
 }
 
 // The size of `as_plain(readings)`, which is quicker to work out than its bytes.
-fn plain_size(readings: [u64]) -> Int {
+pub fn plain_size(readings: [u64]) -> Int {
   claim result == size_as(readings, :plain)
 
   header_size + plain.size(readings)

@@ -1,0 +1,52 @@
+// Joins the planner's runs where its cuts cost more than its steps save.
+//
+// Each segment beats its own plain fallback, but that says little of a short one, whose fallback
+// has a header and a whole first reading to pay for. So neighbors are weighed together too.
+
+import ./grid { Grid }
+import ./segment
+
+// A cut may be where a change will show once more readings come, so it's worth this many bytes.
+const max_cut_cost = 32
+
+// Where a segment's readings are, the steps that were proposed for them, and where its bytes went.
+pub data Run { start: Size, end: Size, steps: Grid?, first_byte: Size, end_byte: Size }
+
+// Whether some segments take clearly more bytes than their readings do without those cuts.
+pub fn is_wasteful(byte_count: Int, uncut_count: Size) -> Bool {
+  uncut_count + uncut_count / 32 + max_cut_cost < byte_count
+}
+
+// Wherever one plain segment would do clearly better than several runs, puts one run with no steps
+// in their place. The cuts at the `kept` positions stay.
+pub fn joined(readings: [u64], runs: [Run], kept: Set<Size>) -> List<Run> {
+  claim never panics
+  claim terminates
+  claim result.last()?.end == runs.last()?.end
+
+  var out = List<Run>(), first = 0
+  while first < runs.size {
+    invariant 0 <= first <= runs.size, out.last()?.end == runs.get(first - 1)?.end
+    decreases runs.size - first
+
+    start = runs[first].start
+    others = runs[first + 1..]
+    size = others.find_where(run => kept.has(run.start) or run.end - start > segment.max_size)
+    group = runs[first..first + 1 + (size else others.size)]
+    if as_one(readings, group) is some(whole) { out.push(whole) } else { out.extend(group) }
+    first += group.size
+  }
+
+  out
+}
+
+// Returns one run in place of these, if they're wasteful.
+fn as_one(readings: [u64], group: [Run]) -> Run? {
+  claim if result is some(whole) { whole.end == group.last()?.end }
+
+  if group.size < 2 { return none }
+  last = group[group.size - 1]
+  whole = Run { ..group[0], end: last.end, steps: none, end_byte: last.end_byte }
+  plain_size = try Size.of(segment.plain_size(try readings.slice(whole.start, whole.end)))
+  if is_wasteful(whole.end_byte - whole.first_byte, plain_size) { whole } else { none }
+}
