@@ -84,6 +84,9 @@ fn shows_clearly(readings: [u64], start: Size, end: Size, steps: Grid?) -> Bool 
   require start <= end <= readings.size
   require if steps is some(found) { found.calibration.offset.is_finite() }
 
+  claim never panics except [inference.decimal_exponent]
+  claim terminates
+
   points = ladder(readings[start..end], steps)
   (is_short_arc(points) and rungs.are_borne_out(points, readings, start))
     or [points[..], part(points, 0, 3), part(points, 2, 3)].any(arc => {
@@ -95,6 +98,9 @@ fn shows_clearly(readings: [u64], start: Size, end: Size, steps: Grid?) -> Bool 
 fn shows_faintly(readings: [u64], start: Size, end: Size, steps: Grid?) -> Bool {
   require start <= end <= readings.size
   require if steps is some(found) { found.calibration.offset.is_finite() }
+
+  claim never panics except [inference.decimal_exponent]
+  claim terminates
 
   points = ladder(readings[start..end], steps)
   is_faint_arc(points) and rungs.are_borne_out(points, readings, start)

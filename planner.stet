@@ -86,6 +86,8 @@ fn search(readings: [u64], current: Grid?) -> Plan {
 
 // `is_current` says that the readings before these were on the same steps.
 fn segment_size(readings: [u64], steps: Grid, is_current: Bool = false) -> Size {
+  claim never panics except [inference.decimal_exponent]
+  claim terminates
   claim result <= min(readings.size, segment.max_size)
 
   window = readings.first_items(segment.max_size)

@@ -97,6 +97,9 @@ pub fn Watch.compare_steps(edit self, start: Size, earlier: Grid, found: Grid) {
 fn Watch.has_changed(self, start: Size, earlier: Grid, found: Grid) -> Bool {
   require (@changes.last() else 0) <= start <= @readings.size
 
+  claim never panics except [inference.decimal_exponent]
+  claim terminates
+
   first = @changes.last() else 0
   end = first + end_of_steps(@readings[first..start], earlier)
   verdict = @verdict_on(end, start, earlier, found)
