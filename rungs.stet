@@ -4,6 +4,7 @@
 // can leave some that bend. They may be where a fast level happened to be at each reading, or a few
 // scattered levels from the two sides of a recalibration, or have been miscounted.
 
+import ./fit
 import ./grid { Point }
 import ./inference { Finite }
 import ./segment
@@ -32,6 +33,8 @@ pub fn are_borne_out(rungs: [Point], readings: [u64], start: Size) -> Bool {
     return false
   }
 
+  if is_only_rounding(rungs) { return false }
+
   var doubts = 0
   for probe in 0..probe_count {
     i = (rungs.size - 1) * (2 * probe + 1) / (2 * probe_count)
@@ -46,6 +49,18 @@ pub fn are_borne_out(rungs: [Point], readings: [u64], start: Size) -> Bool {
   }
 
   2 * doubts < probe_count
+}
+
+// Whether rounding alone could have moved the rungs off one line.
+fn is_only_rounding(rungs: [Point]) -> Bool {
+  rounding = rounding_of(rungs.filter_map(rung => Finite.of(rung.value)))
+  fit.line_misses(rungs).all(miss => miss.abs() <= 1.25 * rounding)
+}
+
+// How far rounding may have moved these values. Some of them end in zeros by chance.
+fn rounding_of(values: [Finite]) -> F64 {
+  places = values.map(value => inference.last_place_of(value)).sorted_by(place => place)
+  places.get(places.size / 4) else 0.0
 }
 
 // Whether each of the two middle rungs follows the other at some time.
@@ -114,11 +129,10 @@ fn is_gliding(readings: [u64], step: F64) -> Bool {
       and inference.infer(readings) is some(line)
       and line.calibration.scale > step / 2.0)
 
-  places = values.map(value => inference.last_place_of(value)).sorted_by(place => place)
   jitter = usual_difference(values, jitter_order)
   is_steady
     and jitter > usual_difference(values, jitter_order - 1)
-    and jitter > rounding_gain * places[places.size / 4]
+    and jitter > rounding_gain * rounding_of(values)
 }
 
 fn usual_difference(values: [Finite], order: Size) -> F64 {
