@@ -135,6 +135,40 @@ test "a copy remembers a curve" {
   expect_no_reports(readings, is_curved: true)
 }
 
+// Encodes the first 80,000 readings, keeps the last 15,000 of those, and adds the rest. Returns the
+// reports after each batch.
+fn reports_once_trimmed(readings: [u64]) -> List<List<Int>> {
+  var log = copy_part(stepfinder.encode(readings[..80_000]), 65_000, 15_000)
+  var found: List<List<Int>> = [reports_in(log)]
+  for batch in readings[80_000..].chunks(600) {
+    stepfinder.add(edit log, batch)
+    found.push(reports_in(log))
+  }
+
+  found
+}
+
+fn drifting_count(i: Int) -> F64 { F64(2000 + min(i, 60_000) / 800 + i * i % 13) }
+
+test "a copy remembers a curve that only the readings it leaves behind show" {
+  set_time_limit(120s)
+  readings = List.filled_by(100_000, i => {
+    count = if i < 90_000 { drifting_count(i) } else { F64(1200 + i * i % 13) }
+    (250.0 * (count / 4095.0).sqrt()).round_to(3).bits()
+  })
+
+  expect reports_once_trimmed(readings).all(found => found == [])
+}
+
+test "a straight instrument that drifted in the same way still gets its report" {
+  set_time_limit(120s)
+  readings = List.filled_by(100_000, i => {
+    (40.0 + drifting_count(i) / 4095.0 * if i < 90_000 { 210.0 } else { 211.5 }).round_to(3).bits()
+  })
+
+  expect reports_once_trimmed(readings).last() is some(found) and is_on_time(found, [25_000])
+}
+
 test "a copy remembers named codes" {
   var readings = temperatures(15_000)
   for i in 12_000..14_000 { readings[i] = codes[i % 4] }
