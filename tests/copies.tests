@@ -1,8 +1,9 @@
 // A part of a log can be copied out as a log of its own.
 
+import random
 import stepfinder { DecodeError, OutOfRange, copy_part, segments }
-import ../signals { Curve, Storage, thermometer }
-import ./reports { is_on_time, reports_in, temperatures }
+import ../signals { Curve, Instrument, Storage, thermometer }
+import ./reports { is_marked_curved, is_on_time, reports_in, temperatures }
 
 const codes = [-9999.0, -9998.0, -9997.0, -9996.0].map(code => code.bits())
 
@@ -167,6 +168,58 @@ test "a straight instrument that drifted in the same way still gets its report" 
   })
 
   expect reports_once_trimmed(readings).last() is some(found) and is_on_time(found, [25_000])
+}
+
+// 30,000 counts that drift, 12,000 that are steady, and 1,000 at another set point.
+fn drifting_then_jumping(seed: Int) -> List<Int> {
+  var rng = random.new(seed)
+  (level, drift, noise) = (rng.between(1500, 3000), rng.between(30, 300), 2.0 + 4.0 * rng.float())
+  counts = signals.steady(43_000, noise, 0, seed)
+  List.filled_by(counts.size, i => {
+    counts[i] + if i < 42_000 { level + drift * min(i, 30_000) / 30_000 } else { level - 700 }
+  })
+}
+
+test "whatever is kept of a drifting instrument's log, it goes on to get the original's reports" {
+  set_time_limit(120s)
+  storage = each(Storage.full, Storage.decimals(3), Storage.decimals(4))
+  for seed in 0..12 {
+    counts = drifting_then_jumping(seed)
+    wider = Instrument { ..thermometer, scale: 1.02 * thermometer.scale }
+    readings = match seed % 3 {
+      0 => Curve.flow_meter.read(counts, storage)
+      1 => Curve.platinum.read(counts, storage)
+      else => storage.keep_all(thermometer.read(counts[..42_000]) + wider.read(counts[42_000..]))
+    }
+
+    var log = stepfinder.encode(readings[..41_000])
+    start = 41_000 - [0, 500, 9000, 20_000][seed % 4]
+    var part = copy_part(log, start, 41_000 - start)
+    stepfinder.add(edit log, readings[41_000..])
+    stepfinder.add(edit part, readings[41_000..])
+    expect seed % 3 != 2 or is_on_time(reports_in(log), [42_000])
+    expect (seed, is_on_time(reports_in(part), reports_in(log).map(at => at - start)))
+      == (seed, true)
+  }
+}
+
+test "a curve that the original has yet to notice takes no report out of a copy" {
+  counts = List.filled_by(60_000, i => 2000 + i / 800 + i * i % 13)
+  var log = stepfinder.encode(
+    temperatures(3000, 1000, 3000) + Curve.flow_meter.read(counts[..800], :decimals(3))
+  )
+  stepfinder.add(edit log, Curve.flow_meter.read(counts[800..], :decimals(3)))
+  expect reports_in(log) == [1000, 3000] and not is_marked_curved(log)
+  expect reports_in(copy_part(log, 2000, 2000)) == [1000]
+  expect is_marked_curved(copy_part(log, 50_000, 2000))
+}
+
+test "a copy of everything is the same log, even if it has yet to notice a curve" {
+  counts = List.filled_by(60_000, i => 2000 + i / 800 + i * i % 13)
+  log = stepfinder.encode(
+    counts.map(count => (250.0 * (F64(count) / 4095.0).sqrt()).round_to(3).bits())
+  )
+  expect not is_marked_curved(log) and copy_part(log, 0, 60_000) == log
 }
 
 test "a copy remembers named codes" {
