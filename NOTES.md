@@ -1,6 +1,9 @@
 # Notes
 
 ## Open questions
+- Should a copy keep a report, or remember a curve, where it can't do both? That's where its part has a
+  report, and the original's readings show a curve that the original has yet to notice. A curved log has
+  no reports, so rules 11 and 12 clash. The copy keeps the report and isn't marked, as the original isn't.
 - What does a calibration have to beat in a copy's last segment? Cut short, that segment can be a few
   bytes smaller on the calibration before it, but a copy may only list the original's. So here its own is
   recorded if, with its header, that beats plain. Going plain instead would break rule 4, by up to 20 KB.
@@ -24,8 +27,9 @@
 10. A report that 10,000 readings follow is settled. It never moves or goes, except for a curve.
 11. A copy has just the reports that fall in its part, at the same readings. So however a log is split
     into consecutive parts, each of its reports is in exactly one copy.
-12. A copy remembers the original's curve and codes. Its segments begin where they did, apart from the
-    first, and any calibration that it lists is the original's for those readings.
+12. A copy remembers the original's codes, and a curve that the original was told of or that its readings
+    show. Its segments begin where they did, apart from the first, and any calibration that it lists is
+    the original's for those readings.
 13. One recalibration never makes an exactly straight instrument count as curved, however its log is grown.
 
 ## Other rules that a user would notice
@@ -37,9 +41,9 @@
   that aren't named codes. `encode` doesn't wait, so it may show one sooner.
 - A change that only shows once its readings have settled, as one just before a long outage may, is
   reported at the nearest start of a segment.
-- A log from an earlier version doesn't record that it showed a curve. `add` looks for one before it
-  makes a new report, in excerpts from all of the readings since the last settled report. A copy of
-  such a log has only its own readings to show one, so say `is_curved` when adding to it.
+- A log only notes a curve once a report depends on it. `add` looks for one before it makes a new report,
+  in excerpts from all of the readings since the last settled report. `copy_part` looks in those since the
+  last report, unless it copies the whole log.
 - A segment of a copy is plain if the original's steps no longer pay there, as when few of its readings
   are left, or it's now the one that has to record them.
 - A log's first report counts as settled if too little of the old steps comes before it to show it again,

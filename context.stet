@@ -97,7 +97,8 @@ pub fn Context.start_near(self, position: Size) -> Size? {
 
 // Whether the segments before `end` show a curve, since the last report among them. A slow drift
 // takes far longer to show one than a context lasts, so this goes by excerpts from all over them.
-pub fn shows_curve(log: Archive, end: Size, codes: Set<u64>) -> Bool {
+// It's their last look if they're about to be left behind.
+pub fn shows_curve(log: Archive, end: Size, codes: Set<u64>, is_last_look: Bool = false) -> Bool {
   require end <= log.entries.size
 
   claim never panics except [inference.decimal_exponent]
@@ -119,6 +120,13 @@ pub fn shows_curve(log: Archive, end: Size, codes: Set<u64>) -> Bool {
     }
   }
 
-  curve.shows_around(overview, 0, overview.size, overview.size)
-    or curve.shows_around(overview, 0, overview.size / 4, overview.size)
+  // A faint curve may only show from some places. But each look is a chance to miscount the steps
+  // across a straight instrument's jumps, and a log that's trimmed every day has many last looks.
+  eighths: List<Int> = if is_last_look { [8, 2, 0, 1, 3, 4, 5, 6, 7] } else { [8, 2] }
+  for eighth in eighths {
+    at = overview.size * eighth / 8
+    if curve.shows_around(overview, 0, at, overview.size, is_wary: is_last_look) { return true }
+  }
+
+  false
 }

@@ -1,4 +1,4 @@
-// Copies a part of a log's segments, without looking for steps or recalibrations again.
+// Copies a part of a log's segments, without looking for recalibrations again.
 //
 // Most segments keep their bytes. One that's cut short, or whose calibration was recorded before
 // the part, is coded again on the steps that it had, or as plain if those no longer pay.
@@ -7,10 +7,34 @@ part proofs/copying
 
 import ./archive { Archive }
 import ./column { Malformed }
+import ./context
 import ./grid { Calibration }
+import ./inference
 import ./loose
+import ./notes { Notes }
 import ./segment { Coded, Kind }
 import ./series { Series }
+
+// Returns what a copy of the readings from `start` to `end` remembers. A log only looks for a curve
+// when a report depends on it, so it may have yet to notice one in the readings that are left
+// behind.
+pub fn notes_for(log: Archive, known: Notes, start: Size, end: Size) -> Notes {
+  claim never panics except [inference.decimal_exponent]
+  claim terminates
+  claim every written: Series {
+    if log.lists(written) {
+      succeeds and may_remember(result, known, written, start, end)
+    }
+  }
+
+  // A curve would take a report out of the copy, and a copy has to keep those.
+  has_report =
+    log.entries.any(entry => entry.header.is_recalibration and start <= entry.place.start < end)
+  is_whole = start == 0 and end == log.end.start
+  if known.is_curved or has_report or is_whole { return known }
+  codes = Set.of(known.fault_codes)
+  Notes { ..known, is_curved: context.shows_curve(log, log.entries.size, codes, is_last_look: true) }
+}
 
 // Appends the segments of a log that has just the readings from `start` to `end`.
 pub fn write_segments(log: Archive, start: Size, end: Size, edit out: List<u8>) {
@@ -150,6 +174,20 @@ fn recode(
 }
 
 // ## The rules on copying
+
+// Whether a copy's notes are the original's, apart from a curve that withholds none of its reports.
+pub spec fn may_remember(
+  copied: Notes,
+  known: Notes,
+  written: Series,
+  start: Int,
+  end: Int,
+) -> Bool {
+  copied == known
+    or (copied == Notes { ..known, is_curved: true } and every i, coded in written.segments {
+      not (coded.is_recalibration and start <= written.start_of(i) < end)
+    })
+}
 
 // Whether `part` has just the readings from `start` to `end`, in segments that match the
 // original's.

@@ -53,8 +53,14 @@ pub spec fn are_positions(changes: [Size], end: Int) -> Bool {
 }
 
 // Looks in ever longer windows before `at`, after it and across it. Those on one side stop at the
-// `previous` or the `next` change.
-pub fn shows_around(readings: [u64], previous: Size, at: Size, next: Size) -> Bool {
+// `previous` or the `next` change. If it `is_wary`, levels that are in far clusters show nothing.
+pub fn shows_around(
+  readings: [u64],
+  previous: Size,
+  at: Size,
+  next: Size,
+  is_wary: Bool = false,
+) -> Bool {
   require previous <= at <= next, at <= readings.size
 
   claim never panics except [inference.decimal_exponent]
@@ -67,8 +73,9 @@ pub fn shows_around(readings: [u64], previous: Size, at: Size, next: Size) -> Bo
     (start, end) = (max(at - size, 0), min(at + size, readings.size))
     (side_start, side_end) = (max(start, previous), min(end, next))
     if shows_clearly(readings, start, end, later)
-        or (at - side_start > last_size and shows_faintly(readings, side_start, at, earlier))
-        or (side_end - at > last_size and shows_faintly(readings, at, side_end, later)) {
+        or (at - side_start > last_size
+          and shows_faintly(readings, side_start, at, earlier, is_wary))
+        or (side_end - at > last_size and shows_faintly(readings, at, side_end, later, is_wary)) {
       return true
     }
 
@@ -95,7 +102,7 @@ fn shows_clearly(readings: [u64], start: Size, end: Size, steps: Grid?) -> Bool 
 }
 
 // Looks from `start` to `end`, where the steps weren't seen to change.
-fn shows_faintly(readings: [u64], start: Size, end: Size, steps: Grid?) -> Bool {
+fn shows_faintly(readings: [u64], start: Size, end: Size, steps: Grid?, is_wary: Bool) -> Bool {
   require start <= end <= readings.size
   require if steps is some(found) { found.calibration.offset.is_finite() }
 
@@ -103,7 +110,9 @@ fn shows_faintly(readings: [u64], start: Size, end: Size, steps: Grid?) -> Bool 
   claim terminates
 
   points = ladder(readings[start..end], steps)
-  is_faint_arc(points) and rungs.are_borne_out(points, readings, start)
+  is_faint_arc(points)
+    and not (is_wary and has_wide_gap(points))
+    and rungs.are_borne_out(points, readings, start)
 }
 
 // Returns a run of the window's levels, lowest first, with their counts. `steps` fit some of them.

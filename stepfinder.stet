@@ -230,16 +230,19 @@ pub fn decode_part(log: [u8], start: Int, count: Int) -> List<u64> fails DecodeE
 }
 
 // Returns a new log of the `count` readings from position `start` on. It has the reports that fall
-// in that part, lists no calibration but the original's, and remembers all that the original does.
+// in that part, lists no calibration but the original's, and remembers all that the original does,
+// as well as any curve that the original's readings show.
 pub fn copy_part(log: [u8], start: Int, count: Int) -> List<u8> fails DecodeError | OutOfRange {
-  claim never panics
+  claim never panics except [inference.decimal_exponent]
   claim terminates
   claim if succeeds { is_sealed(log) }
   claim every known: Notes, written: Series {
     if is_log_of(log, known, written) {
       if 0 <= start <= start + count <= written.readings().size {
-        succeeds and any part: Series {
-          result == log_of(known, part) and copying.is_part_of(part, written, start, start + count)
+        succeeds and any now_known: Notes, part: Series {
+          result == log_of(now_known, part)
+            and copying.is_part_of(part, written, start, start + count)
+            and copying.may_remember(now_known, known, written, start, start + count)
         }
       } else {
         fails OutOfRange(refusal) and refusal.reading_count == written.readings().size
@@ -253,13 +256,17 @@ pub fn copy_part(log: [u8], start: Int, count: Int) -> List<u8> fails DecodeErro
     fail OutOfRange { reading_count: reader.count }
   }
 
-  var out = head(reader.known, count)
+  known = copying.notes_for(original, reader.known, start, start + count) catch _ {
+    fail DecodeError.malformed
+  }
+
+  var out = head(known, count)
   head_size = out.size
   copying.write_segments(original, start, start + count, edit out) catch _ {
     fail DecodeError.malformed
   }
 
-  seal(edit out, head_size, reader.known, count)
+  seal(edit out, head_size, known, count)
   out
 }
 

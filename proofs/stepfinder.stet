@@ -43,21 +43,23 @@ proof fn parts_of_log(known: Notes, written: Series) {
 
 // What `segments` gives for a copy, beside what it gives for the original.
 internal proof fn listing_parts(start: Int, end: Int) {
-  claim every known: Notes, written: Series, part: Series, found: List<Segment>, copied: List<Segment> {
+  claim every known: Notes, now_known: Notes, written: Series, part: Series, found: List<Segment>, copied: List<Segment> {
     if copying.is_part_of(part, written, start, end)
         and found.size == written.size()
         and describes(found, known, written)
         and copied.size == part.size()
-        and describes(copied, known, part) {
+        and describes(copied, now_known, part)
+        and copying.may_remember(now_known, known, written, start, end) {
       lists_part(copied, found, start, end)
     }
   } by {
-    listing_a_part(known, written, part, found, copied, start, end)
+    listing_a_part(known, now_known, written, part, found, copied, start, end)
   }
 }
 
 proof fn listing_a_part(
   known: Notes,
+  now_known: Notes,
   written: Series,
   part: Series,
   found: [Segment],
@@ -67,7 +69,8 @@ proof fn listing_a_part(
 ) {
   require copying.is_part_of(part, written, start, end)
   require found.size == written.size(), describes(found, known, written)
-  require copied.size == part.size(), describes(copied, known, part)
+  require copied.size == part.size(), describes(copied, now_known, part)
+  require copying.may_remember(now_known, known, written, start, end)
 
   claim lists_part(copied, found, start, end)
 

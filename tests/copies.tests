@@ -180,7 +180,7 @@ fn drifting_then_jumping(seed: Int) -> List<Int> {
   })
 }
 
-test "whatever is kept of a drifting instrument's log, it goes on to get the original's reports" {
+test "whatever is kept of a drifting log, it gets the original's real reports and no more false ones" {
   set_time_limit(120s)
   storage = each(Storage.full, Storage.decimals(3), Storage.decimals(4))
   for seed in 0..12 {
@@ -197,9 +197,15 @@ test "whatever is kept of a drifting instrument's log, it goes on to get the ori
     var part = copy_part(log, start, 41_000 - start)
     stepfinder.add(edit log, readings[41_000..])
     stepfinder.add(edit part, readings[41_000..])
-    expect seed % 3 != 2 or is_on_time(reports_in(log), [42_000])
-    expect (seed, is_on_time(reports_in(part), reports_in(log).map(at => at - start)))
-      == (seed, true)
+    (found, original) = (reports_in(part).map(at => start + at), reports_in(log))
+    is_right = if seed % 3 == 2 {
+      is_on_time(found, [42_000]) and is_on_time(original, [42_000])
+    } else {
+      // Copying looks harder for a curve, so it may see one that the original goes on to miss.
+      found == [] or found == original
+    }
+
+    expect (seed, found, original, is_right) == (seed, found, original, true)
   }
 }
 
