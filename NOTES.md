@@ -4,15 +4,14 @@
 - Should a copy keep a report, or remember a curve, where it can't do both? That's where its part has a
   report, and the original's readings show a curve that the original has yet to notice. A curved log has
   no reports, so rules 11 and 12 clash. The copy keeps the report and isn't marked, as the original isn't.
-- What does a calibration have to beat in a copy's last segment? Cut short, that segment can be a few
-  bytes smaller on the calibration before it, but a copy may only list the original's. So here its own is
-  recorded if, with its header, that beats plain. Going plain instead would break rule 4, by up to 20 KB.
 
 ## Rules that must always hold
 1. Every reading comes back with its original bits, including fault markers and values off the steps.
    That holds whole or in part. These rules all hold however the log was grown or copied.
 2. A segment uses inferred steps only when that makes it smaller than its plain fallback.
-3. A new calibration is recorded only when it pays for its own header.
+3. A new calibration is recorded only when it pays for its own header: with that, its segment beats both
+   plain and the calibration in force. A copy's last segment, cut short, need only beat plain with its
+   header, since a copy may only list the original's calibration. What's added to a copy pays in full.
 4. A steady signal takes about a byte a reading, and no log grows much beyond the raw size of its
    readings and named codes. With fixed decimals, a steady signal takes about what it would as whole
    numbers of its last decimal, or less. However it's cut into batches, it takes at most a tenth more

@@ -33,7 +33,10 @@ pub fn notes_for(log: Archive, known: Notes, start: Size, end: Size) -> Notes {
   is_whole = start == 0 and end == log.end.start
   if known.is_curved or has_report or is_whole { return known }
   codes = Set.of(known.fault_codes)
-  Notes { ..known, is_curved: context.shows_curve(log, log.entries.size, codes, is_last_look: true) }
+  Notes {
+    ..known,
+    is_curved: context.shows_curve(log, log.entries.size, codes, is_last_look: true),
+  }
 }
 
 // Appends the segments of a log that has just the readings from `start` to `end`.

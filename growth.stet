@@ -182,6 +182,7 @@ fn mark(edit body: [u8], reports: Set<Size>) {
     }
   } by {
     series.marking(grown, reports)
+    series.paying_again(grown.marked(reports, grown.size()), grown, written)
   }
 
   archive.mark(edit body, reports)
@@ -212,12 +213,13 @@ fn first_measured(readings: [u64], codes: Set<u64>) -> List<u64> {
 
 // ## The rules on growing
 
-// Whether `grown` has the earlier readings and then the batch, still keeps the rules on paying, and
-// has every settled mark where it was.
+// Whether `grown` has the earlier readings and then the batch, keeps the rules on paying in every
+// segment that was written again or anew, and has every settled mark where it was.
 pub spec fn extends(grown: Series, earlier: Series, batch: [u64]) -> Bool {
   grown.is_readable(none)
     and grown.readings() == earlier.readings() + batch
     and (grown.pays_as_grown() or not earlier.pays_as_grown())
+    and grown.pays_apart_from(earlier)
     and (grown.beats_plain() or not earlier.beats_plain())
     and every i in 0..earlier.size() {
       if is_settled(earlier, i) { grown.keeps_mark(earlier, i) }

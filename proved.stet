@@ -6,7 +6,7 @@ import ./notes { Notes }
 import ./segment
 import ./stepfinder {
   OutOfRange, Segment, copy_part, decode, decode_floats, decode_part, encode, encode_floats,
-  is_ordinary, is_written, reading_count, remembers, segments,
+  is_ordinary, is_written, is_written_after, reading_count, remembers, segments,
 }
 
 // Every reading comes back with its original bits.
@@ -74,7 +74,8 @@ pub proof fn a_changed_byte_is_refused(log: [u8], damaged: [u8], at: Size) {
 // ## Grown logs
 //
 // `encode` gives a log that `is_ordinary`, and `add` and `copy_part` keep it so. The rules that
-// require that therefore hold however a log was grown or copied. `add` also keeps `is_written`.
+// require that therefore hold however a log was grown or copied. `add` also keeps `is_written`, and
+// for a log that was copied, `is_written_after`.
 
 // A claim can't edit a log, so this adds to a copy.
 fn added(log: [u8], batch: [u64], told: Notes) -> List<u8> {
@@ -103,6 +104,22 @@ pub proof fn added_segments_pay(log: [u8], batch: [u64], told: Notes) {
 
   claim is_ordinary(log)
   claim if added(log, batch, told) returns grown { is_written(grown) }
+}
+
+// A log that was ever copied begins as its latest copy. From then on, only the segments that are
+// still that copy's are excepted, however many batches are added.
+pub proof fn paying_starts_again(copied: [u8]) {
+  require is_ordinary(copied)
+
+  claim is_written_after(copied, copied)
+}
+
+pub proof fn segments_added_to_a_copy_pay(log: [u8], copied: [u8], batch: [u64], told: Notes) {
+  require is_written_after(log, copied)
+
+  claim if added(log, batch, told) returns grown { is_written_after(grown, copied) }
+
+  stepfinder.adding_after(copied)
 }
 
 pub proof fn parts_come_back(log: [u8], start: Int, count: Int) {

@@ -48,10 +48,35 @@ pub spec fn Series.pays(self, inherited: Grid?) -> Bool {
 
 // The same for a grown log, whose encoder may have had to read the steps in force from its bytes.
 pub spec fn Series.pays_as_grown(self) -> Bool {
-  every i, coded in @segments {
-    in_force = @first(i).in_force(none)
-    coded.pays(in_force) or coded.pays(grid.read_back(in_force?.calibration))
-  }
+  every i in 0..@size() { @pays_at(i) }
+}
+
+// The same again, but for any segments that are still as they were in `earlier`.
+pub spec fn Series.pays_apart_from(self, earlier: Series) -> Bool {
+  every i in 0..@size() { @pays_at(i) or @keeps_segment(earlier, i) }
+}
+
+spec fn Series.pays_at(self, i: Int) -> Bool {
+  require 0 <= i < @size()
+
+  (coded, in_force) = (@segments[i], @first(i).in_force(none))
+  coded.pays(in_force) or coded.pays(grid.read_back(in_force?.calibration))
+}
+
+// Whether this one of the earlier segments has the place, readings and coding that it had, and
+// follows the same steps.
+spec fn Series.keeps_segment(self, earlier: Series, i: Int) -> Bool {
+  0 <= i < min(@size(), earlier.size())
+    and @start_of(i) == earlier.start_of(i)
+    and @segments[i].readings == earlier.segments[i].readings
+    and identical(@segments[i].coding, earlier.segments[i].coding)
+    and identical(@first(i).in_force(none), earlier.first(i).in_force(none))
+}
+
+pub proof fn paying_again(grown: Series, between: Series, earlier: Series) {
+  require grown.pays_apart_from(between), between.pays_apart_from(earlier)
+
+  claim grown.pays_apart_from(earlier)
 }
 
 // Whether each segment that uses steps, with any calibration that it records, beats plain.
@@ -146,6 +171,7 @@ pub proof fn marking(series: Series, positions: Set<Size>) {
   claim marked.readings() == series.readings(), marked.is_readable(none)
   claim if series.pays(none) { marked.pays(none) }
   claim if series.pays_as_grown() { marked.pays_as_grown() }
+  claim every i in 0..series.size() { marked.keeps_segment(series, i) }
   claim if series.beats_plain() { marked.beats_plain() }
   claim every i in 0..series.size() { marked.keeps_mark(series, i) }
 
@@ -202,6 +228,7 @@ pub proof fn joining(series: Series, count: Int, added: Series) {
 
   claim joined.is_readable(none), every i in 0..count { joined.keeps_mark(series, i) }
   claim if series.pays_as_grown() { joined.pays_as_grown() }
+  claim joined.pays_apart_from(series)
   claim if series.beats_plain() { joined.beats_plain() }
   claim joined.readings() == kept.readings() + added.readings()
   claim joined.encoding() == kept.encoding() + added.encoding()

@@ -523,6 +523,15 @@ internal spec fn is_written(log: [u8]) -> Bool {
   any known: Notes, written: Series { is_log_of(log, known, written) and written.pays_as_grown() }
 }
 
+// Whether that's so of each segment but those that are still as they were in `copied`.
+internal spec fn is_written_after(log: [u8], copied: [u8]) -> Bool {
+  any known: Notes, written: Series, was_known: Notes, earlier: Series {
+    is_log_of(log, known, written)
+      and is_log_of(copied, was_known, earlier)
+      and written.pays_apart_from(earlier)
+  }
+}
+
 // Whether the log is sound, and says all that these notes do.
 internal spec fn remembers(log: [u8], told: Notes) -> Bool {
   any known: Notes, written: Series { is_log_of(log, known, written) and known.covers(told) }
