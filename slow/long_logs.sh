@@ -1,6 +1,6 @@
 #!/bin/sh
-# Checks that adding, reading a part and counting each take under a fifth as long as decoding a year's log,
-# and that copying a part takes about as long as reading it.
+# Checks that adding, reading a part, copying it and counting each take under a fifth as long as decoding a
+# year's log.
 set -e
 cd "$(dirname "$0")/.."
 stet build test/long_logs.stet -o tmp/long_logs

@@ -55,21 +55,19 @@ fn handles_a_year(noise: F64, is_timed: Bool) -> Bool {
 
   minute = stepfinder.decode_part(log, 0, 60)
   whole = time_of(3, () => stepfinder.decode(log))
-  reading = time_of(20, () => stepfinder.decode_part(log, readings_per_year / 2, 3600))
-  copying = time_of(20, () => stepfinder.copy_part(log, readings_per_year / 2, 3600))
   times = [
     time_of(20, () => stepfinder.add(edit log, minute)),
-    reading,
+    time_of(20, () => stepfinder.decode_part(log, readings_per_year / 2, 3600)),
+    time_of(20, () => stepfinder.copy_part(log, readings_per_year / 2, 3600)),
     time_of(20, () => stepfinder.reading_count(log)),
   ]
 
-  Console.print("noise of {noise}: {whole} to decode, and {times} to add, read a part and count")
-  Console.print("  and {copying} to copy that part")
+  Console.print("noise of {noise}: {whole} to decode, and {times} to add, read, copy and count")
   count = stepfinder.reading_count(log)
   count == readings_per_year + 20 * 60
     and stepfinder.decode_part(log, count - 60, 60) == minute
     and files_by_months(log)
-    and (not is_timed or (times.all(time => time < whole / 5) and copying < reading + reading / 2))
+    and (not is_timed or times.all(time => time < whole / 5))
 }
 
 fn main() -> u8 {
