@@ -13,9 +13,9 @@
    plain and the calibration in force. A copy's last segment, cut short, need only beat plain with its
    header, since a copy may only list the original's calibration. What's added to a copy pays in full.
 4. A steady signal takes about a byte a reading, and no log grows much beyond the raw size of its
-   readings and named codes. With fixed decimals, a steady signal takes about what it would as whole
-   numbers of its last decimal, or less. However it's cut into batches, it takes at most a tenth more
-   than it would whole, plus 64 bytes.
+   readings and named codes. Where steps can't be made out, a log takes about what it would without them.
+   With fixed decimals, a steady signal takes about what it would as whole numbers of its last decimal,
+   or less. However it's cut into batches, it takes at most a tenth more than it would whole, plus 64 bytes.
 5. A recalibration starts a new segment, and faults, drift and noise aren't mistaken for one, even if
    the instrument turns counts into readings by a smooth curve. README.md gives the limits on this.
 6. Every call refuses damaged bytes. They never crash the caller or pass for other readings, and adding
@@ -34,12 +34,14 @@
 ## Other rules that a user would notice
 - The plain fallback is the packed changes between the readings' bit patterns.
 - A calibration has to pay for its header within the segment that records it.
+- Neighboring segments with no report between them become one, with no new calibration, if plain would
+  be smaller by over a 32nd plus 32 bytes.
 - A recalibration is reported once, even between batches or in an outage that lasts for many. It shows
   by the time 500 readings have followed it, not counting repeats and faults.
 - `add` holds a new report back until 100 readings follow it, not counting repeats and faults, or 4096
   that aren't named codes. `encode` doesn't wait, so it may show one sooner.
 - A change that only shows once its readings have settled, as one just before a long outage may, is
-  reported at the nearest start of a segment.
+  reported at the nearest start of a segment. One that was reported at the outage's end may move there.
 - A log only notes a curve once a report depends on it. `add` looks for one before it makes a new report,
   in excerpts from all of the readings since the last settled report. `copy_part` looks in those since the
   last report, unless it copies the whole log.
@@ -79,6 +81,7 @@
 - `encode_floats` sees every NaN as the same one, so naming a NaN as a fault code there names them all.
 - Where a few decimals blur the steps, a segment's scale is whichever codes it best. That may be only
   near the instrument's, or one last decimal, and it has no effect on reports.
-- Some steady signals with six significant digits take 2 to 5 bytes a reading, mostly near zero.
+- A straight instrument that keeps to every second count for a while, or every third, looks as if its span
+  had changed, and is reported.
 - A signal with no noise can't show the steps that it skips. A sawtooth that climbs by 7 counts, and
   restarts from another count, looks like a recalibration and is reported as one.

@@ -95,6 +95,14 @@ at its first reading, and remembers the original's curve and codes, even with a 
 begin where they did, apart from the first. Each lists the original's scale and offset, or is plain if
 those no longer pay, as when only a few of its readings are left.
 
+That includes a curve that the original's readings show, which copying looks for. There are limits:
+- **A curve that the original's readings don't yet show isn't remembered.** A log that's trimmed again and
+  again may never hold enough drift to show one, so say `is_curved` if you know. About 1 in 1,000 drifting
+  curves is only just visible, and is missed by the copy though the original goes on to see it.
+- If the part has a report, the copy keeps that, and isn't marked as curved unless the original is.
+- **A copy can't see a change against readings that were left behind.** So starting a new file during a
+  shutdown loses a recalibration that's made in it.
+
 ### Saying what you know of the instrument
 The calls that encode and add take two choices, alone or together. The log remembers both, so say them
 once, with any batch. Neither can be taken back. Decoding needs neither, and every reading comes back
@@ -129,6 +137,14 @@ that it's curved or its log shows a curve, and only a straight one is ever repor
   nearly always is.
 - Fault codes that weren't named can be reported too.
 - A signal with no noise keeps its reports, but a sawtooth or spikes may get false ones.
+- One recalibration doesn't make an exactly straight instrument count as curved, even if it warms up or
+  saturates. If its readings are rounded and its level moves fast, it can still be marked by mistake. That's
+  up to 1 log in 300, or 1 in 30 if the steps are too fine for the decimals.
+- A curve that moves fast or has no noise can look just like a straight sensor with far finer steps, and
+  is then taken to be straight. That's mostly so of 20 bits or more, and of 32-bit floats turned into °F.
+
+A span that's halved, doubled or cut to a third is reported like any other. So is a change around a long
+outage of one value, named or not, between the change and 32 readings after the outage's end.
 
 In a log that's added to, a report should show by the time 500 readings have followed the change, not
 counting repeats and faults. It usually takes 100. It may still move or go, but **once 10,000 readings of
@@ -160,7 +176,12 @@ The table doesn't hold in these cases:
   such a one too, the change may never be reported. That can also happen to round steps that were
   never rounded, if they stay round, as when the offset of steps of 0.05 moves by 0.01.
 - A change of 20% or more can be missed 1 time in 50, if a step is a binary fraction such as 0.0625.
-- More are missed with less noise or far more, or if the level often jumps.
+- More are missed with less noise or far more, or if the level often jumps. **A very quiet signal in
+  three decimals can hide even a large change.** With noise of 0.3 counts, a span that goes from 210 to
+  220 may never be reported.
+- Where drifting values are each held for 30 or 60 readings, about 1 change in 20 is reported twice.
+- If only a few readings come between a change and a long outage, or in a trial run inside one, up to 1
+  more in 100 is missed or reported twice.
 
 **Encode readings before you convert their units,** since there's no way to say how they were rounded.
 Decimals are still seen in a 32-bit float, or after a constant is added. But multiplying hides them.
@@ -169,7 +190,13 @@ missed, and up to 1 log in 6 gets a false report. For 32-bit floats that were tu
 to 1 in 14.
 
 In 32-bit floats, a step has to be at least 4 millionths of the reading for changes to be reported.
-NOTES.md has the finer points.
+NOTES.md has the finer points. These limits hold too:
+- An untouched 16-bit instrument in 32-bit floats gets false reports if its level jumps often: 4 logs in 5
+  with a jump every 30 readings, and 1 in 100 with one every 60.
+- A 24-bit instrument can have a change missed or late, above all once its level has moved fast. After a
+  warm-up across half of its range, that's 1 log in 3. It can also get false reports while it moves.
+- In a grown log, an outage of a named code hides a recalibration if it lasts for about 18 million
+  readings, which is 210 days at one a second.
 
 A report is still an inference. Averaged over simulated curves of many kinds, with some noise and no
 jumps, about 1 in 1,000 untouched logs got a false one. It's up to 1 in 25 for quiet readings that
@@ -199,13 +226,16 @@ hasn't been tried on a real dryer's logs.
 | Stuck at one value | 0.02 | 7 ns | 3 ns |
 | No steps at all | 6.03 | 32 ns | 7 ns |
 
-On a year's log with noise of 4 counts, decoding it all takes 180 ms, adding a minute 19 ms, and reading
-or copying an hour or counting 11 ms. Each of those checks every byte. Adding makes one copy of the bytes,
+On a year's log with noise of 4 counts, decoding it all takes 180 ms, adding a minute 19 ms, copying an
+hour 19 ms, and reading one or counting 11 ms. Each of those checks every byte. Adding makes one copy of the bytes,
 and on a steady signal decodes only the last 20,000 readings or so.
 
 However a steady signal is cut into batches, it takes at most a tenth more than it would whole, plus 64
 bytes. A log that drifts or is recalibrated nearly always does too. It can take more where steps are only
 found by luck, in rounded readings whose units were converted or that are mostly fault codes.
+
+Where steps can't be made out, as in a large running total, a log takes about what it would without them.
+Six, seven or ten significant digits can take 2 to 5 bytes a reading near zero, even on a steady signal.
 
 With a fixed number of decimals, a steady signal takes about what it would as whole numbers of its
 last decimal, or less. It can take more in these cases:
@@ -235,8 +265,7 @@ Reports:
 - A log keeps every code that was named, and stays marked as curved once it is. So does a copy of it.
 
 It isn't proved that a report is right, or that the readings mark a log as curved just when they show a
-curve. A straight instrument's log can be marked by mistake, and lose all of its reports. A curve can go
-unmarked, and then a copy doesn't remember it. REVIEWS.md has a case of each.
+curve, or that copying finds one. Those are only tested.
 
 Segments:
 - **A segment uses steps only when it's strictly smaller than its plain fallback,** which is the same
@@ -245,8 +274,9 @@ Segments:
   strictly smaller than plain.
 - Such a segment is also strictly smaller than it would be on the last calibration that was recorded, and
   no segment is larger than it would be on that one. The encoder chooses which readings count as being on
-  those old steps, and its choice isn't proved to be the best. This rule leaves out copies, even once
-  they're added to: a copy's last segment can be a little larger, so as to list the original's calibration.
+  those old steps, and its choice isn't proved to be the best. That holds for every segment that
+  `encode` or `add` writes, even in a copy. Only segments that were copied are left out: a copy's last one,
+  cut short, need only beat plain with its header, so as to list the original's calibration.
 - No segment from `encode` takes more than 5 bytes plus 8 1/64 a reading.
 - `segments` gives each segment's real position, sizes and calibration.
 - A copy's segments begin where the original's did, apart from the first. Each is plain, or lists the
@@ -255,8 +285,8 @@ Segments:
 Damage and crashes, for any bytes at all:
 - Every call refuses a log if any one of its bytes has changed, and `add` leaves a refused log as it was.
 - `decode` returns at most `max_readings` readings, and at most 64 for each byte.
-- No call panics or runs forever, including those for floats. For encoding and adding, this relies on
-  Stet's library having decimal digits for every finite float, which is only tested.
+- No call panics or runs forever, including those for floats. For encoding, adding and copying, this
+  relies on Stet's library having decimal digits for every finite float, which is only tested.
 
 The claims are in proved.stet and stepfinder.stet. segment.stet defines the rules on paying, growth.stet
 those on growing, and copying.stet those on copying.
@@ -266,10 +296,13 @@ The proofs say nothing of how good the inferred steps are, so an encoder that ne
 pass them all.
 - That the steps are found, and that a steady signal takes about a byte, or with fixed decimals, about
   what whole numbers would.
-- That a whole log hardly grows, since nothing is proved of how many segments it's cut into.
+- That a whole log hardly grows, since nothing is proved of how many segments it's cut into. Drawn totals,
+  and curves whose steps don't last, take at most a tenth more than plain, plus 64 bytes.
+- That one recalibration doesn't mark a straight instrument as curved, that a copy remembers a curve that
+  the original's readings show, and that changes in simple ratios or around shutdowns are reported.
 - That recalibrations are reported where they begin, and that faults, drift, noise, curves, rounding and
   filled gaps aren't. test/limits.stet checks two corners of each cell in the table of misses, and
-  slow/limits.sh checks them all. The figures below that table, and those in NOTES.md, were measured
+  slow/limits.sh checks them all. The other figures on reports, and those in NOTES.md, were measured
   once.
 - That named fault codes aren't reported and hide no recalibration, and where one in an outage is
   reported. Drawn logs get the same reports, give or take 32 readings, with codes as without them.
@@ -280,8 +313,8 @@ pass them all.
 - That an empty batch changes no byte, and that the calls for floats add and read the right part.
 - That a copy keeps the original's steps where they pay, and takes about what its part did. A copy of
   everything has the same bytes. Adding to a copy keeps a report that's near its start.
-- That adding, reading a part and counting take under a fifth as long as decoding a year's log, and that
-  copying an hour takes about as long as reading it, which slow/long_logs.sh checks.
+- That adding, reading or copying an hour, and counting each take under a fifth as long as decoding a
+  year's log of a steady signal, which slow/long_logs.sh checks.
 - That every call refuses what `decode` would, where the checksum is right but the bytes are malformed.
 - That the bytes are the ones in FORMAT.md. Generated histories, with faults, outages, garbage and
   recalibrations, go through a slow decoder that shares no code with the package.

@@ -1,4 +1,6 @@
 # Reviews
+These are as they were written. Bugs 1 to 5 have since been fixed. README.md gives the other bugs and the
+gaps as limits.
 
 ## 2027-01-08, of 6bd5804
 I called the library from a program that isn't committed, on about 20,000 drawn logs with known changes.
