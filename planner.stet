@@ -113,7 +113,7 @@ fn start_of_shared_steps(readings: [u64], end: Size, steps: Grid, is_current: Bo
 
   claim if result is some(start) { start < end }
 
-  if steps.has_all(readings[..end].last_items(lookahead)) { return none }
+  if not ends_among_strays(readings[..end].last_items(lookahead), steps) { return none }
   later = try inference.infer(readings[end..].first_items(lookahead))
   if not (later.is_sure and later.is_in_ratio_to(steps) and later.is_recalibration_of(steps)) {
     return none
@@ -129,6 +129,19 @@ fn start_of_shared_steps(readings: [u64], end: Size, steps: Grid, is_current: Bo
 
   // Steps that were only just found, and that never had a run of their own, didn't change.
   if is_current { start } else { none }
+}
+
+// Whether the last run of news has a stray in it.
+fn ends_among_strays(readings: [u64], steps: Grid) -> Bool {
+  var run = 0
+  for i, bits in reverse readings {
+    if not is_news(readings, i) { continue }
+    if steps.count_of(bits) is none { return true }
+    run += 1
+    if run == telling_run { break }
+  }
+
+  false
 }
 
 // Round steps allow for rounding that may never have happened, so other steps can pass for them.
