@@ -191,7 +191,6 @@ fn write_runs(
   spec var written = Series {}
   var encoder = Encoder { recorded: grid.read_back(in_force) }, done = start, index = 0
   while done < readings.size {
-    invariant start <= done <= readings.size, 0 <= index, index < all.size or done == readings.size
     invariant out == old out + written.encoding(), written.stores(readings[start..done], inherited)
     invariant identical(encoder.recorded, written.in_force(inherited))
     decreases readings.size - done + all.size - index
