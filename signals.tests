@@ -33,6 +33,11 @@ pub fn Curve.read(self, counts: [Int], storage: Storage) -> List<u64> {
   counts.map(count => storage.keep(@at(F64(count))))
 }
 
+// The same, for a sensor whose counts go up to `top`.
+pub fn Curve.read_fine(self, counts: [Int], top: F64, storage: Storage) -> List<u64> {
+  counts.map(count => storage.keep(@at(F64(count) / top * 4095.0)))
+}
+
 fn Curve.at(self, count: F64) -> F64 {
   share = count / 4095.0
   match self {

@@ -1,5 +1,8 @@
 // A level that moves fast, on a sensor whose steps are fine.
 
+import math { tau }
+import random { Rng }
+import ../signals { Curve, Instrument, Storage }
 import ./reports { is_marked_curved, reports_in, stored }
 
 const top = 16_777_215.0
@@ -64,4 +67,58 @@ test "a straight thermometer that moves in those ways is neither reported nor ma
   readings = log_of(i => 40.0 + (if is_rising { rising(i) } else { zigzagging(i) }) / top * 210.0)
   log = stored(readings, each(0, 60))
   expect reports_in(log) == [] and not is_marked_curved(log)
+}
+
+// How a level can move. The last two end at a set point, within 3,000 readings.
+type Course = ramp | zigzag | swing | rise | warm_up
+
+// Counts up to `highest` that take this course over 1% to 30% of their range, up or down.
+fn Course.counts(self, size: Size, highest: F64, noise: F64, edit rng: Rng) -> List<Int> {
+  reach = 0.01 * (30.0).pow(rng.float()) * if rng.chance(0.5) { 1.0 } else { -1.0 }
+  (middle, start, length) = (0.4 + 0.2 * rng.float(), rng.below(500), rng.between(800, 2500))
+  List.filled_by(size, i => {
+    time = F64(max(i - start, 0)) / F64(length)
+    share = match self {
+      :ramp => F64(i) / F64(size)
+      :zigzag => (time.floor_mod(2.0) - 1.0).abs()
+      :swing => (tau * time / 10.0).sin()
+      :rise => min(time, 1.0)
+      :warm_up => 1.0 - (-20.0 * time).exp()
+    }
+
+    (highest * (middle + reach * share) + noise * rng.normal()).round().to_int_clamped()
+  })
+}
+
+// An untouched sensor of 16 to 24 bits, with noise of 0.5 to 8 counts. It's straight with no
+// `curve`.
+fn Course.untouched(self, size: Size, curve: Curve?, storage: Storage, seed: Int) -> List<u64> {
+  var rng = random.stream(seed, Int(self))
+  highest = F64((1 << [24, 20, 24, 16][seed % 4]) - 1)
+  counts = @counts(size, highest, 0.5 * (16.0).pow(rng.float()), edit rng)
+  if curve is some(bent) { return bent.read_fine(counts, highest, storage) }
+  storage.keep_all(Instrument { scale: 210.0 / highest, offset: 40.0 }.read(counts))
+}
+
+const shapes: List<Curve?> = [none, Curve.flow_meter, Curve.platinum, Curve.thermistor]
+
+test "drift isn't reported, however fine the sensor, however it moves, and straight or curved" {
+  set_time_limit(120s)
+  (course, shape) = (each(Course.all), each(0..shapes.size))
+  storage = each(Storage.full, Storage.single, Storage.decimals(4), Storage.decimals(6))
+  for seed in 0..8 {
+    readings = course.untouched(5000, shapes[shape], storage, seed)
+    faulty = signals.with_faults(readings, if seed < 6 { 0.0 } else { 0.02 })
+    expect (seed, reports_in(stored(faulty, 0))) == (seed, [])
+  }
+}
+
+test "nor is it as the log grows, and its first readings settle" {
+  set_time_limit(120s)
+  (course, shape) = (each(Course.all), each(0..shapes.size))
+  for seed in 0..3 {
+    storage = [Storage.full, Storage.decimals(6), Storage.single][seed]
+    readings = course.untouched(24_000, shapes[shape], storage, seed)
+    expect (seed, reports_in(stored(readings, 1900))) == (seed, [])
+  }
 }
