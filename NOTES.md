@@ -16,8 +16,9 @@
    readings and named codes. Where steps can't be made out, a log takes about what it would without them.
    With fixed decimals, a steady signal takes about what it would as whole numbers of its last decimal,
    or less. However it's cut into batches, it takes at most a tenth more than it would whole, plus 64 bytes.
-5. A recalibration starts a new segment, and faults, drift and noise aren't mistaken for one, even if
-   the instrument turns counts into readings by a smooth curve. README.md gives the limits on this.
+5. A recalibration starts a new segment, and faults, drift and noise aren't mistaken for one, however
+   many bits the instrument has, and whether it's straight or curved. Readings that can't show which it
+   is give no report, and don't mark the log as curved. README.md gives the limits on this.
 6. Every call refuses damaged bytes. They never crash the caller or pass for other readings, and adding
    never makes them pass for sound.
 7. A log whose instrument was said to be curved never has a report.
@@ -71,6 +72,11 @@
   readings is on the new steps alone.
 - A recalibration is reported even if its calibration doesn't pay and isn't recorded, as long as the
   signal is irregular. A calibration that's only measured better may be recorded, and isn't reported.
+- While the level is on its way somewhere, a change is only reported if the readings jump, or slip off
+  their steps all at once. Steps that were lost for a while as the level moved need a jump.
+- A level that keeps to one pace may be showing only that pace, and not the sensor's steps. A new pace
+  isn't reported, nor is a slip of under an eighth of a step. Once such steps have given way without a
+  report, not even a jump is reported until the signal is irregular again.
 - A change that rounding could explain isn't reported. README.md gives the limits. It also hides or
   delays some small changes where a very quiet signal has gone through a 32-bit float.
 - With few decimals, a change may be missed if it's within 100 readings of another one, of a jump in

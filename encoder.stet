@@ -23,7 +23,8 @@ type Encoder {
 }
 
 pub data Findings {
-  // Where the steps changed. A segment starts at each that isn't in the context.
+  // Where the steps changed, and drift can't explain it. A segment starts at each that isn't in the
+  // context.
   changes: List<Size>,
   // The instrument was said or shown to be curved, so those aren't recalibrations.
   is_curved: Bool,
@@ -166,7 +167,8 @@ fn write_as_planned(
     start = end
   }
 
-  changes = watcher.changes.map(change => cuts[change])
+  changes =
+    watcher.changes.filter(change => not watcher.drifts.has(change)).map(change => cuts[change])
   (Findings { changes, is_curved: watcher.has_seen_curve() }, all_runs)
 }
 

@@ -29,6 +29,8 @@ pub data Grid {
   span: F64,
   // The signal was too irregular to have kept to every second or third step by chance.
   is_sure: Bool = false,
+  // The level kept to one pace, so these steps may only be that, with far finer ones behind them.
+  is_pace: Bool = false,
   // Set if the readings were rounded coarsely enough to blur the steps.
   rounding: Rounding? = none,
   // The noise that the readings' digits suggested, and how far they really were from these steps.
@@ -70,7 +72,7 @@ pub const max_tolerance_in_steps = 0.125
 const safety_margin = 4.0
 
 // Grids whose scales are further apart than this share too few steps to be confused.
-const max_ratio = 10.0
+pub const max_ratio = 10.0
 
 // Beyond this, a count and its neighbors may not be exact as floats.
 const max_count = 1_000_000_000_000_000

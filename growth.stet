@@ -24,8 +24,8 @@ const settling_size = 10_000
 // could otherwise settle a report of what were only a few strays.
 const min_news = 100
 
-// A change among the settled segments is dropped if this much news had already followed it, since
-// earlier batches then saw enough to report it, and saw more of what came before.
+// A change among the settled segments, or at their end, is dropped if this much news had already
+// followed it. Earlier batches then saw enough to report it, and saw more of what came before.
 const max_news = 500
 
 // A change that's found again may be this far from its report.
@@ -82,7 +82,7 @@ pub fn write_segments(
     }
 
     // Once an outage is cut short, a change that was reported at its end may be found at its start.
-    is_stale = at < open.start
+    is_stale = at <= open.start
       and was_judged(readings[change..readings.size - batch.size], codes)
       and not lost.any(
         report => readings.slice(change, report) is some(gap) and not was_judged(gap, codes)

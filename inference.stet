@@ -111,6 +111,7 @@ pub fn infer(readings: [u64], is_exact: Bool = false) -> Grid? {
 
   found.calibration.is_single = found.noise > usual_noise and is_single
   found.is_sure = count_variations(in_order, found) >= grid.min_variations
+  found.is_pace = keeps_pace(readings, found.calibration.scale)
   found.visible_noise = visible_noise
   found.scatter = max(scatter_of(central, found), usual_noise)
   if found.calibration.scale < max_blurred_step * 2.0 * visible_noise {
@@ -229,6 +230,41 @@ fn count_variations(values: [Finite], steps: Grid) -> Int {
   }
 
   variations
+}
+
+// Whether only arithmetic has moved the readings off these steps.
+pub fn is_unrounded(steps: Grid) -> Bool {
+  steps.noise <= 2.0 * usual_rounding * steps.calibration.offset.abs()
+}
+
+// Whether most of the first changes are like the one before: as many steps of this size, the same
+// way, and after about as long.
+pub fn keeps_pace(readings: [u64], step: F64) -> Bool {
+  claim never panics
+  claim terminates
+
+  var last: (Size, F64)? = none, last_move: (Size, F64)? = none, moves = 0, even_moves = 0
+  for i, bits in readings {
+    invariant if last is some((last_at, _)) { last_at <= i }
+
+    value = F64.from_bits(bits)
+    if not value.is_finite() or last?.1 == value { continue }
+    if last is some((last_at, last_value)) {
+      (wait, change) = (i - last_at, value - last_value)
+      if last_move is some((last_wait, last_change)) {
+        is_alike = change * last_change > 0.0 and change.is_near(last_change, step / 2.0)
+        moves += 1
+        even_moves += Int(is_alike and (wait - last_wait).abs() <= 1)
+      }
+
+      last_move = (wait, change)
+    }
+
+    last = (i, value)
+    if moves == max_sample_size { break }
+  }
+
+  3 * even_moves > 2 * moves
 }
 
 // Whether nearly all of the readings go on rising or falling at the same rate, give or take the

@@ -121,6 +121,7 @@ pub fn Stretch.grid(self) -> Grid {
     calibration: Calibration { scale: @line.scale, offset },
     noise: 0.6 * @rough.noise,
     span: F64.infinity(),
+    is_pace: @rough.is_pace,
   }
 }
 

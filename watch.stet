@@ -6,6 +6,7 @@
 // sides.
 
 import ./curve
+import ./drift
 import ./grid { Decimals, Grid }
 import ./inference
 import ./planner
@@ -47,6 +48,8 @@ pub type Watch {
   pub readonly readings: [u64],
   // Where the steps have changed so far, in order.
   pub readonly changes: List<Size> = [],
+  // The changes that a moving level could explain. They aren't reported, but may show a curve.
+  pub readonly drifts: Set<Size> = Set(),
   // A change that `look_ahead` has found, and that the encoder has yet to reach.
   ahead: Size? = none,
   // Where `look_ahead` goes on from.
@@ -59,7 +62,7 @@ pub type Watch {
 }
 
 // What the lines on the two sides of a moment say.
-type Verdict = straight | bent | changed_at(Size) | unknown
+type Verdict = straight | bent | changed_at(Size, Grid) | unknown
 
 // Whether the watch is ready for a segment that begins at `start`.
 pub spec fn Watch.is_at(self, start: Int) -> Bool {
@@ -91,7 +94,20 @@ pub fn Watch.compare_steps(edit self, start: Size, earlier: Grid, found: Grid) {
   // A change that's just ahead is this one, and mustn't be reported twice.
   if @is_curved or (@ahead is some(change) and change - start <= max_lead) { return }
 
-  if @has_changed(start, earlier, found) { @changes.push(start) }
+  if @has_changed(start, earlier, found) {
+    @note_drift(start, earlier, found)
+    @changes.push(start)
+  }
+}
+
+// Takes note if a moving level could explain the next change, which is at `at`.
+fn Watch.note_drift(edit self, at: Size, earlier: Grid, found: Grid) {
+  require (@changes.last() else 0) <= at <= @readings.size
+
+  first = @changes.last() else 0
+  if drift.explains(@readings[first..], at - first, earlier, found, @drifts.has(first)) {
+    @drifts.add(at)
+  }
 }
 
 fn Watch.has_changed(self, start: Size, earlier: Grid, found: Grid) -> Bool {
@@ -103,7 +119,7 @@ fn Watch.has_changed(self, start: Size, earlier: Grid, found: Grid) -> Bool {
   first = @changes.last() else 0
   end = first + end_of_steps(@readings[first..start], earlier)
   verdict = @verdict_on(end, start, earlier, found)
-  if verdict is :changed_at(change) { return change - start <= max_lead }
+  if verdict is :changed_at(change, _) { return change - start <= max_lead }
   if not found.is_recalibration_of(earlier) { return false }
 
   (past, future) = (@readings[first..end], @readings[start..])
@@ -233,7 +249,11 @@ pub fn Watch.look_ahead(edit self, start: Size, end: Size, steps: Grid) {
 
       before = @stretch_before(stop, decimals) else followed
       match compare_lines(@readings, before, stop, decimals) {
-        :changed_at(change) => (@ahead, @at, @skip) = (change, change, min_skip)
+        :changed_at(change, next) => {
+          // The lines have ruled out a bend, but they can't tell steps from a pace.
+          if before.grid().is_pace or next.is_pace { @note_drift(change, before.grid(), next) }
+          (@ahead, @at, @skip) = (change, change, min_skip)
+        }
         :straight => @skip = min_skip
         :bent => @note_bend(stop)
         :unknown => {}
@@ -282,7 +302,7 @@ fn compare_lines(readings: [u64], before: Stretch, at: Size, decimals: Decimals)
 
   claim never panics except [inference.decimal_exponent]
   claim terminates
-  claim if result is :changed_at(change) { at - max_lead <= change < readings.size }
+  claim if result is :changed_at(change, _) { at - max_lead <= change < readings.size }
 
   after = Stretch.starting(readings[after_outage(readings, at)..], decimals) else return :unknown
   scale_change = (after.scale() / before.scale() - 1.0).abs()
@@ -298,7 +318,7 @@ fn compare_lines(readings: [u64], before: Stretch, at: Size, decimals: Decimals)
   jump = (F64.from_bits(readings[change]) - F64.from_bits(readings[change - 1])) / before.scale()
   may_bend = shared > min_shared or jump.abs() <= min_jump or scale_change <= max_bend_in_jump
   is_bent = shared > max_shared or (may_bend and before.bends_into(after))
-  if is_bent { :bent } else { :changed_at(change) }
+  if is_bent { :bent } else { :changed_at(change, after.grid()) }
 }
 
 // Whether most of the first values are on these steps. They aren't if the level jumped a little

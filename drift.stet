@@ -1,0 +1,214 @@
+// Tells whether a moving level could explain why the steps changed.
+//
+// Steps that are found on a curve only fit nearby. And where the sensor's own are too fine to make
+// out, the level's pace passes for a step, until that pace changes. Such readings may show neither
+// a curve nor a straight line, so a change among them only counts if the readings break there.
+
+import ./grid { Grid }
+import ./inference
+import ./planner
+import ./segment
+
+// How much news on each side of a place is looked at, and how much of that is right beside it.
+const look_size = 48
+const side_size = 7
+
+// A jump is between the medians of a little news, so that a spike isn't one. It's weighed against
+// the changes on each side, in enough news that a few outages can't spoil those.
+const median_size = 5
+const jump_context = 15
+
+// The level has stayed where it was, if it's within this many of its usual changes.
+const max_stay = 16.0
+
+// Steps are taken to fit while most of this much news is on them.
+const fit_size = 32
+
+// A pace that isn't a whole number of counts slips by one now and then. So a slip only tells after
+// it has been kept for this many readings.
+const min_steady_pace = 256
+
+// A 32-bit float's last place is under this share of a reading, even after a change of units.
+const single_place = 1.0 / F64(1 << 21)
+
+// A reading that isn't a repeat, and its position.
+data News { at: Size, value: F64 }
+
+// The news on the two sides of a place, in order.
+type Sides { before: List<News>, after: List<News> }
+
+// Whether drift could explain why `earlier` gave way to `found` at `at`. The readings begin at the
+// change before that, and `has_drifted` says whether drift could explain that one.
+pub fn explains(readings: [u64], at: Size, earlier: Grid, found: Grid, has_drifted: Bool) -> Bool {
+  require at <= readings.size
+
+  claim never panics
+  claim terminates
+
+  end = end_of_fit(readings[..at], earlier)
+  past = readings[..end].last_items(segment.max_size).reversed()
+  (here, there) = (Sides.of(readings, at), Sides.of(readings, end))
+  is_pace = inference.keeps_pace(past, earlier.calibration.scale)
+    or inference.keeps_pace(readings[at..], found.calibration.scale)
+
+  // A pace that didn't last may be a curve's, and then even a jump leads to other steps.
+  if is_pace and (has_drifted or end < at) { return true }
+
+  is_shown = if is_pace {
+    at >= min_steady_pace and here.breaks_pace(earlier, found)
+  } else {
+    is_filled_in(readings[..at], earlier, found)
+      or shows_change(there, here, end == at, earlier, found)
+  }
+
+  not (is_shown or here.has_jump() or (end < at and there.has_jump()))
+}
+
+// Whether steps that are more than a pace can be seen to change, even with no jump. `earlier` ends
+// `there` and `found` begins `here`, which may be the same place.
+fn shows_change(
+  there: Sides,
+  here: Sides,
+  is_same_place: Bool,
+  earlier: Grid,
+  found: Grid,
+) -> Bool {
+  // No curve has two sets of steps at about one level.
+  distance = (level(here.after) - level(there.before)).abs()
+  stays = distance <= max_stay * max(here.usual_change(), there.usual_change())
+  if float_ratio(earlier, found) is some(ratio) { return stays and ratio <= grid.max_ratio }
+
+  // Steps in a simple ratio are partly shared, so the readings needn't leave them.
+  if earlier.is_in_ratio_to(found) { return stays or is_same_place }
+
+  // Rounding that's hidden can seem exact for a while, and then slip by its last place.
+  least = min(single_place * found.calibration.offset.abs(), found.calibration.scale / 32.0)
+  is_slight = max(usual_miss(here.after, earlier), usual_miss(there.before, found)) < least
+  if is_slight and (inference.is_unrounded(earlier) or inference.is_unrounded(found)) {
+    return false
+  }
+
+  stays or (is_same_place and here.slips(earlier, found, least))
+}
+
+// Returns about where the readings were last on these steps, or their end if they still are.
+fn end_of_fit(readings: [u64], steps: Grid) -> Size {
+  claim result <= readings.size
+
+  var end = readings.size, seen = 0, on_steps = 0
+  for i in reverse 0..readings.size {
+    if not planner.is_news(readings, i) { continue }
+    seen += 1
+    on_steps += Int(steps.count_of(readings[i]) is not none)
+    if seen < fit_size { continue }
+    if 2 * on_steps > seen { break }
+    (end, seen, on_steps) = (i, 0, 0)
+  }
+
+  end
+}
+
+// The last place of a 32-bit float doubles at each power of two, and a change of units hides that
+// it's only that. Returns the ratio of the two steps, if they could be multiples of such a place.
+fn float_ratio(a: Grid, b: Grid) -> F64? {
+  fine = min(a.calibration.scale, b.calibration.scale)
+  ratio = max(a.calibration.scale, b.calibration.scale) / fine
+  is_multiple = ratio > 1.5 and ratio.is_near(ratio.round(), 0.001)
+  if is_multiple and fine < single_place * b.calibration.offset.abs() { ratio } else { none }
+}
+
+// Whether the readings end with a straight line that a historian drew between two noisy signals.
+fn is_filled_in(readings: [u64], earlier: Grid, found: Grid) -> Bool {
+  earlier.is_sure
+    and found.is_sure
+    and inference.is_ramp(readings.last_items(planner.telling_run), found)
+}
+
+fn Sides.of(readings: [u64], at: Size) -> Sides {
+  require at <= readings.size
+
+  var before = List<News>(), after = List<News>()
+  for i in reverse 0..at {
+    if planner.is_news(readings, i) {
+      before.push(News { at: i, value: F64.from_bits(readings[i]) })
+    }
+
+    if before.size == look_size { break }
+  }
+
+  for i in at..readings.size {
+    if planner.is_news(readings, i) {
+      after.push(News { at: i, value: F64.from_bits(readings[i]) })
+    }
+
+    if after.size == look_size { break }
+  }
+
+  before.reverse()
+  Sides { before, after }
+}
+
+// Whether the level jumps anywhere in the news, by far more than it moves before and after that.
+fn Sides.has_jump(self) -> Bool {
+  news = @before + @after
+  is_moving = goes_one_way(@before) or goes_one_way(@after)
+  any i in jump_context..news.size - jump_context + 1 {
+    (from, to) = (news[i - median_size..i], news[i..i + median_size])
+    wait = to[median_size / 2].at - from[median_size / 2].at
+    [news[i - jump_context..i], news[i..i + jump_context]].all(side => {
+      // A level that's going one way goes on through an outage.
+      moves = max(F64(median_size), if is_moving { F64(wait) / usual_wait(side) } else { 0.0 })
+      (level(to) - level(from)).abs() > 2.0 * moves * usual_size(changes(side))
+    })
+  }
+}
+
+fn goes_one_way(news: [News]) -> Bool {
+  all = changes(news)
+  rises = all.count(change => change > 0.0)
+  3 * max(rises, all.size - rises) > 2 * all.size
+}
+
+fn usual_wait(news: [News]) -> F64 {
+  median(List.filled_by(max(news.size - 1, 0), i => F64(news[i + 1].at - news[i].at)))
+}
+
+// Whether the news slips off its steps in a way that turning a corner, or one count of a finer
+// sensor, can't explain.
+fn Sides.breaks_pace(self, earlier: Grid, found: Grid) -> Bool {
+  (last, next) = (@before.last() else return false, @after.first() else return false)
+  (left, right) = (changes(@before.last_items(side_size)), changes(@after.first_items(side_size)))
+  is_leap = (next.value - last.value).abs() > 2.5 * max(usual_size(left), usual_size(right))
+  is_same_pace = (median(left) / median(right)).is_near(1.0, 0.25)
+  least = grid.max_tolerance_in_steps * max(earlier.calibration.scale, found.calibration.scale)
+  (is_leap and @slips(earlier, found, 0.0)) or (is_same_pace and @slips(earlier, found, least))
+}
+
+// Whether the news goes from one grid to the other all at once, and misses by over `least`. A curve
+// would ease off its steps.
+fn Sides.slips(self, earlier: Grid, found: Grid, least: F64) -> Bool {
+  (last, next) = (@before.last_items(side_size), @after.first_items(side_size))
+  usual_miss(next, earlier) > max(least, 4.0 * max(usual_miss(last, earlier), earlier.noise))
+    and usual_miss(last, found) > max(least, 4.0 * max(usual_miss(next, found), found.noise))
+}
+
+fn Sides.usual_change(self) -> F64 {
+  max(usual_size(changes(@before)), usual_size(changes(@after)))
+}
+
+fn usual_miss(news: [News], steps: Grid) -> F64 {
+  median(news.map(each => steps.miss(each.value, steps.nearest_count(each.value))))
+}
+
+fn level(news: [News]) -> F64 { median(news.map(each => each.value)) }
+
+fn changes(news: [News]) -> List<F64> {
+  List.filled_by(max(news.size - 1, 0), i => news[i + 1].value - news[i].value)
+}
+
+fn usual_size(values: [F64]) -> F64 { median(values.map(value => value.abs())) }
+
+// No values have no median, and every comparison with that is false.
+fn median(values: [F64]) -> F64 {
+  values.sorted_by(value => value).get(values.size / 2) else F64.nan()
+}
