@@ -122,3 +122,13 @@ test "nor is it as the log grows, and its first readings settle" {
     expect (seed, reports_in(stored(readings, 1900))) == (seed, [])
   }
 }
+
+// Rounding hides this sensor's steps, and what's left is just what a coarse curve would give.
+test "a straight sensor whose level swings smoothly isn't marked as curved by its pace" {
+  set_time_limit(120s)
+  storage = each(Storage.single, Storage.decimals(3), Storage.decimals(4))
+  for seed in 0..40 {
+    log = stored(Course.swing.untouched(5000, none, storage, seed), 0)
+    expect (seed, is_marked_curved(log)) == (seed, false)
+  }
+}
