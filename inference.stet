@@ -33,7 +33,7 @@ const min_sharpening = 4.0
 const stray_bits = 8.0
 
 // How far arithmetic may have moved a reading, as a share of its size.
-const usual_rounding = 1.0 / F64(1 << 42)
+pub const usual_rounding = 1.0 / F64(1 << 42)
 const least_rounding = 1.0 / F64(1 << 50)
 const single_rounding = 1.0 / F64(1 << 22)
 

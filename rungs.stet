@@ -20,6 +20,9 @@ const min_passing_rungs = 16
 const jitter_order = 6
 const rounding_gain = 32.0
 
+// How many readings are looked at, to tell whether the rungs are only the level's pace.
+const pace_size = 64
+
 // Whether the rungs are a curve's own steps. They're sorted, and were sampled from the readings
 // from `start` on.
 pub fn are_borne_out(rungs: [Point], readings: [u64], start: Size) -> Bool {
@@ -45,7 +48,9 @@ pub fn are_borne_out(rungs: [Point], readings: [u64], start: Size) -> Bool {
     if sides.any(side => is_exactly_straight(side, rungs, step)) { return false }
 
     // Faults can raise a doubt, so one isn't enough.
-    doubts += Int(sides.any(side => is_mostly_between(side, rungs) or is_gliding(side, step)))
+    doubts += Int(sides.any(side => {
+      is_mostly_between(side, rungs) or is_gliding(side, step) or may_be_pace(side, step)
+    }))
   }
 
   2 * doubts < probe_count
@@ -133,6 +138,17 @@ fn is_gliding(readings: [u64], step: F64) -> Bool {
   is_steady
     and jitter > usual_difference(values, jitter_order - 1)
     and jitter > rounding_gain * rounding_of(values)
+}
+
+// Whether the first readings are rounded, and go on to the next rung each time. A straight sensor
+// whose steps the rounding hides does just that, while its level slows down or speeds up.
+fn may_be_pace(readings: [u64], step: F64) -> Bool {
+  first = readings.first_items(pace_size)
+  values = inference.first_changes(first)
+  8 * values.size > 7 * pace_size
+    and inference.keeps_pace(first, step)
+    and usual_difference(values, 1) < 1.5 * step
+    and rounding_of(values) > values[0].abs() * inference.usual_rounding
 }
 
 fn usual_difference(values: [Finite], order: Size) -> F64 {
