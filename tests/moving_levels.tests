@@ -3,7 +3,7 @@
 import math { tau }
 import random { Rng }
 import ../signals { Curve, Instrument, Storage }
-import ./reports { is_marked_curved, reports_in, stored }
+import ./reports { is_marked_curved, is_on_time, reports_in, stored }
 
 const top = 16_777_215.0
 
@@ -131,4 +131,26 @@ test "a straight sensor whose level swings smoothly isn't marked as curved by it
     log = stored(Course.swing.untouched(5000, none, storage, seed), 0)
     expect (seed, is_marked_curved(log)) == (seed, false)
   }
+}
+
+test "a 24-bit thermometer that rose long ago has its change reported, and nothing else" {
+  set_time_limit(120s)
+  (has_changed, batch_size) = (each(true, false), each(0, 60))
+  readings = log_of(i => {
+    count = F64(8_000_000 + 200 * min(i, 5000) + jitter(i))
+    40.0 + count / top * if has_changed and i >= 15_000 { 211.5 } else { 210.0 }
+  })
+
+  found = reports_in(stored(readings, batch_size))
+  expect not has_changed or readings[19_999] == (153.45749851807943).bits()
+  expect if has_changed { is_on_time(found, [15_000]) } else { found == [] }
+}
+
+test "a 16-bit thermometer has its change reported while it rises" {
+  set_time_limit(120s)
+  readings = log_of(i => {
+    40.0 + F64(10_000 + 2 * i + jitter(i)) / 65_535.0 * if i < 10_000 { 210.0 } else { 211.5 }
+  })
+
+  expect is_on_time(reports_in(stored(readings, each(0, 60))), [10_000])
 }
