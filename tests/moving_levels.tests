@@ -154,3 +154,23 @@ test "a 16-bit thermometer has its change reported while it rises" {
 
   expect is_on_time(reports_in(stored(readings, each(0, 60))), [10_000])
 }
+
+// An unrounded 24-bit thermometer that takes this course, and is then steady for 10,000 readings or
+// more. Its span changes at 13,000.
+fn Course.recalibrated(self, noise: F64, seed: Int) -> List<u64> {
+  var rng = random.stream(seed, Int(self))
+  counts = @counts(13_600, top, noise, edit rng)
+  before = Instrument { scale: (150.0 + 200.0 * rng.float()) / top, offset: 40.0 }
+  after = Instrument { ..before, scale: before.scale * (1.0 + 0.002 * (50.0).pow(rng.float())) }
+  before.read(counts[..13_000]) + after.read(counts[13_000..])
+}
+
+test "however a level came to rest, a change that's 10,000 readings later is reported once" {
+  set_time_limit(120s)
+  (course, noise) = (each(Course.rise, Course.warm_up), each(0.5, 1.0, 4.0, 30.0))
+  batch_size = each(0, 1500)
+  for seed in 0..if batch_size == 0 { 60 } else { 8 } {
+    found = reports_in(stored(course.recalibrated(noise, seed), batch_size))
+    expect (seed, found, is_on_time(found, [13_000])) == (seed, found, true)
+  }
+}
