@@ -99,8 +99,16 @@ pub fn infer(readings: [u64], is_exact: Bool = false) -> Grid? {
   for i, noise in noises {
     is_settled = best is some(known) and known.grid.calibration.scale > min_step_in_noise * noise
     if is_settled or noises[..i].has(noise) or (is_exact and noise > usual_noise) { continue }
-    try_seeds(repeated, levels, noise, edit best)
-    try_seeds(central, levels, noise, edit best)
+    var next = copy best
+    try_seeds(repeated, levels, noise, edit next)
+    try_seeds(central, levels, noise, edit next)
+    if best is some(fine)
+        and next is some(coarse)
+        and is_only_pace(readings, central, coarse.grid, fine.grid) {
+      continue
+    }
+
+    best = next
   }
 
   var found = (try best).grid
@@ -124,6 +132,14 @@ pub fn infer(readings: [u64], is_exact: Bool = false) -> Grid? {
   }
 
   found
+}
+
+// A fine sensor whose level moves fast passes for a coarse one that was rounded to the fine steps.
+// But that would leave the levels off the coarse steps by only about one of those.
+fn is_only_pace(readings: [u64], levels: [Level], coarse: Grid, fine: Grid) -> Bool {
+  coarse.is_coarser_than(fine)
+    and keeps_pace(readings, coarse.calibration.scale)
+    and scatter_of(levels, coarse) > 1.5 * fine.calibration.scale
 }
 
 // Whether two thirds of the first finite readings are on these steps, leaving out exact repeats.

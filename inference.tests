@@ -102,3 +102,9 @@ test "the floats on both sides of every power of two have a last digit" {
     }
   }
 }
+
+test "a fine sensor's steps are found while its level moves at a steady pace" {
+  load_cell = Instrument { scale: 500.0 / 16_777_215.0, offset: -3.2 }
+  (pace, noise) = (each(100, 200, 1000), signals.steady(200, 4.0, 9_000_000))
+  expect recovers(load_cell, List.filled_by(200, i => noise[i] + pace * i))
+}
