@@ -31,6 +31,8 @@
     show. Its segments begin where they did, apart from the first, and any calibration that it lists is
     the original's for those readings.
 13. One recalibration never makes an exactly straight instrument count as curved, however its log is grown.
+14. Once a straight instrument's level has been steady for 10,000 readings, a change is reported as it
+    would be if the level had never moved.
 
 ## Other rules that a user would notice
 - The plain fallback is the packed changes between the readings' bit patterns.

@@ -111,6 +111,10 @@ fn write_as_planned(
     invariant (all_runs.last()?.end else context_size) == done
     decreases measured.size - start
 
+    if encoder.tracked is some(steps) and planner.has_outlived(measured[start..], steps) {
+      (encoder.tracked, encoder.paid) = (none, none)
+    }
+
     plan = planner.next(measured[start..watcher.limit()], encoder.tracked)
     if plan.steps is some(steps) { watcher.look_ahead(start, start + plan.size, steps) }
     var end = min(start + plan.size, watcher.limit())

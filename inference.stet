@@ -283,6 +283,17 @@ pub fn keeps_pace(readings: [u64], step: F64) -> Bool {
   3 * even_moves > 2 * moves
 }
 
+// Whether the first readings mostly go on the way that they were going, as noise wouldn't let them.
+pub fn seldom_turns(readings: [u64]) -> Bool {
+  values = first_changes(readings)
+  var turns = 0
+  for i in 2..values.size {
+    turns += Int((values[i] > values[i - 1]) != (values[i - 1] > values[i - 2]))
+  }
+
+  8 * turns <= values.size
+}
+
 // Whether nearly all of the readings go on rising or falling at the same rate, give or take the
 // rounding of readings on these steps.
 pub fn is_ramp(readings: [u64], steps: Grid) -> Bool {

@@ -26,6 +26,10 @@ const lookahead = 512
 // Where two grids share steps, this much news in a row is hardly ever all on both by chance.
 pub const telling_run = 16
 
+// Where steps are less certain than this share of one, a quiet signal's few levels can be on them
+// by chance.
+const max_vagueness = 1.0 / 256.0
+
 // `steps` is the grid that the segment's readings are on, if they're on one.
 pub data Plan { size: Size, steps: Grid? = none }
 
@@ -50,6 +54,45 @@ pub fn next(readings: [u64], current: Grid?) -> Plan {
   }
 
   Plan { size, steps: inference.sharpen(steps, readings[..size]) }
+}
+
+// Whether the level has settled where these steps can't show a change, though they may go on
+// fitting. They're then best forgotten, as if the log began with these readings.
+pub fn has_outlived(readings: [u64], steps: Grid) -> Bool {
+  require not readings.is_empty()
+
+  claim never panics
+  claim terminates
+
+  window = readings.first_items(segment.max_size)
+  may_hide_finer = steps.is_pace or (steps.noise > steps.visible_noise and blurs(window, steps))
+  if not (may_hide_finer or is_vague_at(readings[0], steps)) or inference.seldom_turns(window) {
+    return false
+  }
+
+  found = inference.infer(window) else return false
+  is_far_finer = found.calibration.scale <= grid.max_tolerance_in_steps * steps.calibration.scale
+  (may_hide_finer and is_far_finer)
+    or (is_vague_at(found.calibration.offset.bits(), steps)
+      and not found.is_coarser_than(steps)
+      and not found.is_recalibration_of(steps))
+}
+
+// Whether the first readings mostly change without changing their count, as they can't on the
+// instrument's own steps.
+fn blurs(readings: [u64], steps: Grid) -> Bool {
+  counts = inference.first_changes(readings).map(value => steps.nearest_count(value))
+  var same = 0
+  for i in 1..counts.size { same += Int(counts[i] == counts[i - 1]) }
+  2 * same > counts.size
+}
+
+// Whether these steps are of unrounded readings, but were measured so far from this one that other
+// steps could pass for them there.
+fn is_vague_at(bits: u64, steps: Grid) -> Bool {
+  count = steps.nearest_count(F64.from_bits(bits))
+  inference.is_unrounded(steps)
+    and steps.uncertainty(count) > max_vagueness * steps.calibration.scale
 }
 
 // Looks for new steps. If they only start further on, the readings before them get a segment.
@@ -92,7 +135,9 @@ fn segment_size(readings: [u64], steps: Grid, is_current: Bool = false) -> Size 
 
   window = readings.first_items(segment.max_size)
   fitting = reach(window, steps)
-  size = end_of_round_steps(window, fitting, steps) else fitting
+  size = end_of_round_steps(window, fitting, steps)
+    else end_of_exact_steps(window, fitting, steps)
+    else fitting
 
   // Coarser steps that begin just before the end only show in the readings after it, and a stray
   // among the last that are looked at can hide them. So there are several looks.
@@ -158,6 +203,22 @@ fn end_of_round_steps(window: [u64], size: Size, steps: Grid) -> Size? {
   next = try inference.infer(window[end..])
   was_unrounded = steps.rounded_like(next).noise < steps.noise
   if was_unrounded and next.is_recalibration_of(steps) { end } else { none }
+}
+
+// A change of span can take a fine sensor so many steps away that the old ones are vague there.
+// Returns where the first `size` readings jump to other steps in that way, if they do.
+fn end_of_exact_steps(window: [u64], size: Size, steps: Grid) -> Size? {
+  require size <= window.size
+
+  claim if result is some(end) { end <= size }
+
+  if size == 0 or not is_vague_at(window[size - 1], steps) { return none }
+  last = window[..size].find_last_where(
+    bits => steps.count_of(bits) is not none and not is_vague_at(bits, steps)
+  )
+  end = (last else -1) + 1
+  next = try inference.infer(window[end..])
+  if next.is_recalibration_of(steps) { end } else { none }
 }
 
 // If a new scale is a multiple of the old one, its readings can all be on the old steps. Returns

@@ -91,18 +91,8 @@ fn is_exactly_straight(readings: [u64], rungs: [Point], step: F64) -> Bool {
   // takes it back and forth over the rungs, and never to a neighboring one of those steps.
   line.rounding is none
     and counts.size >= 3
-    and (line.calibration.scale > step / 2.0 or neighbors >= 2 or seldom_turns(readings))
+    and (line.calibration.scale > step / 2.0 or neighbors >= 2 or inference.seldom_turns(readings))
     and 5 * rungs.count(rung => line.count_of(rung.value.bits()) is not none) >= 2 * rungs.size
-}
-
-fn seldom_turns(readings: [u64]) -> Bool {
-  values = inference.first_changes(readings)
-  var turns = 0
-  for i in 2..values.size {
-    turns += Int((values[i] > values[i - 1]) != (values[i - 1] > values[i - 2]))
-  }
-
-  8 * turns <= values.size
 }
 
 // Whether more of the first readings' levels are off the arc's steps than on them, within its
