@@ -79,6 +79,8 @@
 - A level that keeps to one pace may be showing only that pace, and not the sensor's steps. A new pace
   isn't reported, nor is a slip of under an eighth of a step. Once such steps have given way without a
   report, not even a jump is reported until the signal is irregular again.
+- A jump isn't reported if the unrounded levels on both sides of it bend by about as much as a curve
+  through them would. That doesn't mark the log as curved.
 - A change that rounding could explain isn't reported. README.md gives the limits. It also hides or
   delays some small changes where a very quiet signal has gone through a 32-bit float.
 - With few decimals, a change may be missed if it's within 100 readings of another one, of a jump in

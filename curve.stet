@@ -263,7 +263,7 @@ fn bends(points: [Point]) -> List<F64> {
 }
 
 // The x² coefficient of the parabola through three points.
-fn bend(low: Point, middle: Point, high: Point) -> F64 {
+pub fn bend(low: Point, middle: Point, high: Point) -> F64 {
   (slope(middle, high) - slope(low, middle)) / (high.count - low.count)
 }
 

@@ -4,7 +4,8 @@
 // out, the level's pace passes for a step, until that pace changes. Such readings may show neither
 // a curve nor a straight line, so a change among them only counts if the readings break there.
 
-import ./grid { Grid }
+import ./curve
+import ./grid { Grid, Point }
 import ./inference
 import ./planner
 import ./segment
@@ -54,6 +55,10 @@ pub fn explains(readings: [u64], at: Size, earlier: Grid, found: Grid, has_drift
   // A pace that didn't last may be a curve's, and then even a jump leads to other steps.
   if is_pace and (has_drifted or end < at) { return true }
 
+  // If the level came to rest only just before, the earlier steps may still be its pace.
+  own = if planner.blurs(past, earlier) { inference.infer(past) else earlier } else { earlier }
+  if bends_between(there.before, own, here.after, found) { return true }
+
   is_shown = if is_pace {
     at >= min_steady_pace and here.breaks_pace(earlier, found)
   } else {
@@ -61,7 +66,9 @@ pub fn explains(readings: [u64], at: Size, earlier: Grid, found: Grid, has_drift
       or shows_change(there, here, end == at, earlier, found)
   }
 
-  not (is_shown or here.has_jump() or (end < at and there.has_jump()))
+  // A jump says nothing of steps that the level had already left behind.
+  is_left_behind = end < at and not there.stays_until(here.before, here)
+  not (is_shown or (here.has_jump() and not is_left_behind) or (end < at and there.has_jump()))
 }
 
 // Whether steps that are more than a pace can be seen to change, even with no jump. `earlier` ends
@@ -74,8 +81,7 @@ fn shows_change(
   found: Grid,
 ) -> Bool {
   // No curve has two sets of steps at about one level.
-  distance = (level(here.after) - level(there.before)).abs()
-  stays = distance <= max_stay * max(here.usual_change(), there.usual_change())
+  stays = there.stays_until(here.after, here)
   if float_ratio(earlier, found) is some(ratio) { return stays and ratio <= grid.max_ratio }
 
   // Steps in a simple ratio are partly shared, so the readings needn't leave them.
@@ -106,6 +112,34 @@ fn end_of_fit(readings: [u64], steps: Grid) -> Size {
   }
 
   end
+}
+
+// A fine curve's steady levels bend too little to show it by themselves. Returns whether those on
+// both sides bend by about as much as it takes to get from one size of step to the other.
+fn bends_between(before: [News], earlier: Grid, after: [News], found: Grid) -> Bool {
+  (from, to) = (earlier.calibration.scale, found.calibration.scale)
+  needed = (to * to - from * from) / (4.0 * (level(after) - level(before)))
+  inference.is_unrounded(earlier)
+    and inference.is_unrounded(found)
+    and (to - from).abs() > 4.0 * max(earlier.noise, found.noise)
+    and [bend_of(before, earlier), bend_of(after, found)].all(bend => {
+      bend is some(own) and 1.0 / 3.0 < own / needed < 3.0
+    })
+}
+
+// How the news that's on these steps bends, if that's by more than its last bits.
+fn bend_of(news: [News], steps: Grid) -> F64? {
+  var points = news.filter_map(each => {
+    Point { count: F64(try steps.count_of(each.value.bits())), value: each.value }
+  })
+
+  points.sort_by(point => point.count)
+  points.dedup_by(point => point.count)
+  if points.size < 3 { return none }
+  (low, middle, high) = (points[0], points[points.size / 2], points[points.size - 1])
+  bend = curve.bend(low, middle, high)
+  height = bend.abs() * (middle.count - low.count) * (high.count - middle.count)
+  if height > 2.0 * F64.epsilon() * middle.value.abs() { bend } else { none }
 }
 
 // The last place of a 32-bit float doubles at each power of two, and a change of units hides that
@@ -190,6 +224,11 @@ fn Sides.slips(self, earlier: Grid, found: Grid, least: F64) -> Bool {
   (last, next) = (@before.last_items(side_size), @after.first_items(side_size))
   usual_miss(next, earlier) > max(least, 4.0 * max(usual_miss(last, earlier), earlier.noise))
     and usual_miss(last, found) > max(least, 4.0 * max(usual_miss(next, found), found.noise))
+}
+
+// Whether `later`, which is one side of `other`, is at about the level that came before this place.
+fn Sides.stays_until(self, later: [News], other: Sides) -> Bool {
+  (level(later) - level(@before)).abs() <= max_stay * max(@usual_change(), other.usual_change())
 }
 
 fn Sides.usual_change(self) -> F64 {

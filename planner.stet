@@ -80,7 +80,7 @@ pub fn has_outlived(readings: [u64], steps: Grid) -> Bool {
 
 // Whether the first readings mostly change without changing their count, as they can't on the
 // instrument's own steps.
-fn blurs(readings: [u64], steps: Grid) -> Bool {
+pub fn blurs(readings: [u64], steps: Grid) -> Bool {
   counts = inference.first_changes(readings).map(value => steps.nearest_count(value))
   var same = 0
   for i in 1..counts.size { same += Int(counts[i] == counts[i - 1]) }

@@ -174,3 +174,13 @@ test "however a level came to rest, a change that's 10,000 readings later is rep
     expect (seed, found, is_on_time(found, [13_000])) == (seed, found, true)
   }
 }
+
+test "an unrounded curve that has come to rest isn't reported at its next set point" {
+  curve = each(Curve.flow_meter, Curve.platinum)
+  for seed in 0..10 {
+    var rng = random.new(seed)
+    counts = Course.rise.counts(6000, top, 4.0, edit rng)
+    set_points = counts + signals.steady(1000, 4.0, counts[5999] + 800_000, seed)
+    expect (seed, reports_in(stored(curve.read_fine(set_points, top, :full), 0))) == (seed, [])
+  }
+}
