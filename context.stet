@@ -35,7 +35,7 @@ pub type Context { pieces: List<Piece> = [] }
 pub fn Context.before(log: Archive, end: Size, known: Notes) -> Context {
   require end <= log.entries.size
 
-  claim never panics except [inference.decimal_exponent]
+  claim never panics
   claim terminates
   claim every written: Series {
     if log.lists(written) { succeeds }
@@ -101,7 +101,7 @@ pub fn Context.start_near(self, position: Size) -> Size? {
 pub fn shows_curve(log: Archive, end: Size, codes: Set<u64>, is_last_look: Bool = false) -> Bool {
   require end <= log.entries.size
 
-  claim never panics except [inference.decimal_exponent]
+  claim never panics
   claim terminates
   claim every written: Series {
     if log.lists(written) { succeeds }

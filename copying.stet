@@ -9,7 +9,6 @@ import ./archive { Archive }
 import ./column { Malformed }
 import ./context
 import ./grid { Calibration }
-import ./inference
 import ./loose
 import ./notes { Notes }
 import ./segment { Coded, Kind }
@@ -19,7 +18,7 @@ import ./series { Series }
 // when a report depends on it, so it may have yet to notice one in the readings that are left
 // behind.
 pub fn notes_for(log: Archive, known: Notes, start: Size, end: Size) -> Notes {
-  claim never panics except [inference.decimal_exponent]
+  claim never panics
   claim terminates
   claim every written: Series {
     if log.lists(written) {

@@ -34,7 +34,7 @@ const max_strays_in_row = 5
 pub fn shows_near(readings: [u64], changes: [Size]) -> Bool {
   proved require are_positions(changes, readings.size)
 
-  claim never panics except [inference.decimal_exponent]
+  claim never panics
   claim terminates
 
   places = min(changes.size, max_places)
@@ -63,7 +63,7 @@ pub fn shows_around(
 ) -> Bool {
   require previous <= at <= next, at <= readings.size
 
-  claim never panics except [inference.decimal_exponent]
+  claim never panics
   claim terminates
 
   earlier = inference.infer(readings[..at].last_items(segment.max_size).reversed())
@@ -91,7 +91,7 @@ fn shows_clearly(readings: [u64], start: Size, end: Size, steps: Grid?) -> Bool 
   require start <= end <= readings.size
   require if steps is some(found) { found.calibration.offset.is_finite() }
 
-  claim never panics except [inference.decimal_exponent]
+  claim never panics
   claim terminates
 
   points = ladder(readings[start..end], steps)
@@ -106,7 +106,7 @@ fn shows_faintly(readings: [u64], start: Size, end: Size, steps: Grid?, is_wary:
   require start <= end <= readings.size
   require if steps is some(found) { found.calibration.offset.is_finite() }
 
-  claim never panics except [inference.decimal_exponent]
+  claim never panics
   claim terminates
 
   points = ladder(readings[start..end], steps)
@@ -197,7 +197,7 @@ fn is_clear_arc(arc: [Point]) -> Bool {
 fn is_short_arc(points: [Point]) -> Bool {
   proved require are_finite(points)
 
-  claim never panics except [inference.decimal_exponent]
+  claim never panics
 
   if points.size < 4 or span(points) >= F64(points.size) { return false }
   all = List.filled_by(points.size - 2, i => bend(points[i], points[i + 1], points[i + 2]))

@@ -44,7 +44,7 @@ pub fn write_segments(
 ) -> Findings {
   require context_size <= readings.size
 
-  claim never panics except [inference.decimal_exponent]
+  claim never panics
   claim terminates
   claim result.is_curved or not known.is_curved
   claim every change in result.changes { change <= readings.size }
@@ -76,7 +76,7 @@ fn write_as_planned(
 ) -> (Findings, List<Run>) {
   require context_size <= readings.size
 
-  claim never panics except [inference.decimal_exponent]
+  claim never panics
   claim terminates
   claim result.0.is_curved or not known.is_curved
   claim every change in result.0.changes { change <= readings.size }

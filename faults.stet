@@ -39,7 +39,7 @@ pub fn sift(log: [u64], codes: Set<u64>) -> Sifted? {
 pub fn Sifted.cut(self, at: Size, steps: Grid?) -> Size {
   require 0 < at <= @readings.size
 
-  claim never panics except [inference.decimal_exponent]
+  claim never panics
   claim terminates
   claim result <= @log_size, (result == @log_size) == (at == @readings.size)
 

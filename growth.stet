@@ -42,7 +42,7 @@ pub fn write_segments(
 ) -> Bool {
   proved require log.end.start <= 1 << 54
 
-  claim never panics except [inference.decimal_exponent]
+  claim never panics
   claim terminates
   claim if succeeds { result or not known.is_curved }
   claim out.size >= old out.size

@@ -59,7 +59,7 @@ type Candidate { grid: Grid, bits: F64 } where grid.calibration.offset.is_finite
 // Returns the grid that over two thirds of the first readings are on, if there is one. With
 // `is_exact`, only arithmetic may have moved them off it.
 pub fn infer(readings: [u64], is_exact: Bool = false) -> Grid? {
-  claim never panics except [decimal_exponent]
+  claim never panics
   claim terminates
   claim if result is some(steps) { steps.calibration.offset.is_finite() }
 
@@ -167,7 +167,7 @@ fn scatter_of(levels: [Level], steps: Grid) -> F64 {
 // Returns how the levels on these steps were rounded, if that blurs the steps.
 fn rounding_of(levels: [Level], steps: Grid, looks_exact: Bool) -> Rounding? {
   on_steps = levels.filter(level => steps.count_of(level.value.bits()) is not none)
-  exponents = on_steps.map(level => rounded_exponent(level.value)).sorted()
+  exponents = on_steps.filter_map(level => rounded_exponent(level.value)).sorted()
 
   // Steps that allow for rounding can also take in a few strays, which may have more digits.
   exponent = try exponents.get(if looks_exact { 0 } else { exponents.size / 6 })
@@ -188,14 +188,17 @@ fn may_be_unrounded(levels: [Level], steps: Grid) -> Bool {
   neighbors >= 2
     and 16 * counts.size >= 15 * levels.size
     and levels.all(level => level.weight == 1 or steps.count_of(level.value.bits()) is not none)
-    and levels.any(level => rounded_exponent(level.value) > decimal_exponent(level.value) + 2)
+    and levels.any(level => {
+      rounded_exponent(level.value) is some(rounded)
+        and decimal_exponent(level.value) is some(printed)
+        and rounded > printed + 2
+    })
 }
 
 // The power of ten that a value was rounded to. What came after the rounding may have hidden that:
 // 178.615 is 178.61500549316406 in a 32-bit float, and adding 273.15 can change a last digit.
-fn rounded_exponent(value: Finite) -> Decimals {
-  if F64(F32(value)) == value and Finite.of(F32(value).shortest_f64()) is some(short) {
-    exponent = decimal_exponent(short)
+fn rounded_exponent(value: Finite) -> Decimals? {
+  if F64(F32(value)) == value and decimal_exponent(F32(value).shortest_f64()) is some(exponent) {
     place = Rounding.single.last_place(value)
     if F64.from_decimal(1, exponent) >= min_decimal_in_single_places * place { return exponent }
   }
@@ -203,14 +206,12 @@ fn rounded_exponent(value: Finite) -> Decimals {
   clean_place =
     (grid.decade(value) + 1.0 - clean_digits).to_int(-300, 300) else return decimal_exponent(value)
   digits = (value / F64.from_decimal(1, clean_place)).round().to_int_clamped()
-  decimal_exponent(Finite.of(F64.from_decimal(digits, clean_place)) else value)
+  decimal_exponent(F64.from_decimal(digits, clean_place)) else decimal_exponent(value)
 }
 
-// The power of ten of a value's last digit. std documents that every finite float has digits, but
-// doesn't claim it, so this is the one panic that the proofs can't rule out.
-fn decimal_exponent(value: Finite) -> Decimals {
-  (value.decimal_digits() else panic("a finite float has digits")).1
-}
+// The power of ten of a value's last digit. A value with no digits shows no decimal rounding. std
+// documents that only NaN and the infinities have none, but doesn't claim it.
+fn decimal_exponent(value: F64) -> Decimals? { (try value.decimal_digits()).1 }
 
 // A scale that was measured over a few steps needs large corrections far from them. If these
 // readings go much further, measures it again over that distance, and otherwise returns the same
@@ -385,7 +386,8 @@ pub fn last_place_of(value: Finite) -> F64 {
   single_place = Rounding.single.last_place(value)
   is_printed = F32(value).shortest_f64() == value
   binary_place = if is_printed { single_place } else { min(lowest_bit(value), single_place) }
-  max(F64.from_decimal(5, rounded_exponent(value) - 1), binary_place)
+  exponent = rounded_exponent(value) else return binary_place
+  max(F64.from_decimal(5, exponent - 1), binary_place)
 }
 
 // What the last 1 in a value's fraction is worth.

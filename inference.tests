@@ -88,16 +88,16 @@ test "a scale is measured again once the readings go far, and a stray doesn't sp
   expect not sharp.is_recalibration_of(rough)
 }
 
-// The proof that `encode` never panics leaves out `decimal_exponent`, so these stand in for it.
+// std doesn't claim this, and rounding to decimals would go unseen in a value that had none.
 test "any finite float has a last digit" (value: Finite) {
-  expect -324 <= decimal_exponent(value) <= 308
+  expect decimal_exponent(value) is some(last) and -324 <= last <= 308
 }
 
 test "the floats on both sides of every power of two have a last digit" {
   for exponent in 0..2047 {
     for fraction in [0, 1, (1 << 52) - 1] {
       value = F64.from_bits(u64((exponent << 52) + fraction))
-      expect -324 <= decimal_exponent(value) <= 308
+      expect decimal_exponent(value) is some(last) and -324 <= last <= 308
       expect decimal_exponent(-value) == decimal_exponent(value)
     }
   }

@@ -37,7 +37,7 @@ pub data Plan { size: Size, steps: Grid? = none }
 pub fn next(readings: [u64], current: Grid?) -> Plan {
   require not readings.is_empty()
 
-  claim never panics except [inference.decimal_exponent]
+  claim never panics
   claim terminates
   claim 0 < result.size <= min(readings.size, segment.max_size)
 
@@ -129,7 +129,7 @@ fn search(readings: [u64], current: Grid?) -> Plan {
 
 // `is_current` says that the readings before these were on the same steps.
 fn segment_size(readings: [u64], steps: Grid, is_current: Bool = false) -> Size {
-  claim never panics except [inference.decimal_exponent]
+  claim never panics
   claim terminates
   claim result <= min(readings.size, segment.max_size)
 

@@ -171,17 +171,13 @@ pub proof fn a_settled_report_stays(log: [u8], index: Size, batch: [u64], told: 
 pub proof fn copied_readings_come_back(log: [u8], start: Int, count: Int) {
   require is_ordinary(log)
 
-  spec is_in_range = 0 <= start <= start + count <= decode(log).size
-  claim if copy_part(log, start, count) returns part {
-    is_in_range and is_ordinary(part) and decode(part) == decode(log)[start..start + count]
+  claim if 0 <= start <= start + count <= decode(log).size {
+    part = copy_part(log, start, count)
+    is_ordinary(part) and decode(part) == decode(log)[start..start + count]
+  } else {
+    copy_part(log, start, count) fails OutOfRange(refusal)
+      and refusal.reading_count == decode(log).size
   }
-
-  claim if copy_part(log, start, count) fails OutOfRange(refusal) {
-    not is_in_range and refusal.reading_count == decode(log).size
-  }
-
-  // It fails in no other way.
-  claim if copy_part(log, start, count) fails stepfinder.DecodeError(_) { false }
 }
 
 pub proof fn a_copy_lists_its_part(log: [u8], start: Int, count: Int) {

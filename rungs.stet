@@ -28,7 +28,7 @@ const pace_size = 64
 pub fn are_borne_out(rungs: [Point], readings: [u64], start: Size) -> Bool {
   require start <= readings.size
 
-  claim never panics except [inference.decimal_exponent]
+  claim never panics
   claim terminates
 
   if rungs.size < 2 { return false }

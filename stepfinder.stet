@@ -15,7 +15,6 @@ import ./copying
 import ./encoder
 import ./grid
 import ./growth
-import ./inference
 import ./notes { Notes, has_signature }
 import ./segment
 import ./series { Series }
@@ -74,7 +73,7 @@ OutOfRange is Shown {
 //
 // The log remembers both choices.
 pub fn encode(readings: [u64], is_curved: Bool = false, fault_codes: [u64] = []) -> List<u8> {
-  claim never panics except [inference.decimal_exponent]
+  claim never panics
   claim terminates
 
   // Each segment beats its plain fallback if it uses steps, and pays for any calibration that it
@@ -109,7 +108,7 @@ pub fn encode(readings: [u64], is_curved: Bool = false, fault_codes: [u64] = [])
 // refused is left as it was.
 pub fn add(edit log: List<u8>, batch: [u64], is_curved: Bool = false, fault_codes: [u64] = [])
     fails DecodeError {
-  claim never panics except [inference.decimal_exponent]
+  claim never panics
   claim terminates
   claim if succeeds { is_sealed(old log) } else { log == old log }
   claim every known: Notes, written: Series {
@@ -233,7 +232,7 @@ pub fn decode_part(log: [u8], start: Int, count: Int) -> List<u64> fails DecodeE
 // in that part, lists no calibration but the original's, and remembers all that the original does,
 // as well as any curve that the original's readings show.
 pub fn copy_part(log: [u8], start: Int, count: Int) -> List<u8> fails DecodeError | OutOfRange {
-  claim never panics except [inference.decimal_exponent]
+  claim never panics
   claim terminates
   claim if succeeds { is_sealed(log) }
   claim every known: Notes, written: Series {
@@ -331,7 +330,7 @@ pub fn encode_floats(
   is_curved: Bool = false,
   fault_codes: [F64] = [],
 ) -> List<u8> {
-  claim never panics except [inference.decimal_exponent]
+  claim never panics
   claim terminates
 
   encode(readings.map(reading => reading.bits()), is_curved, fault_codes.map(code => code.bits()))
@@ -344,7 +343,7 @@ pub fn add_floats(
   is_curved: Bool = false,
   fault_codes: [F64] = [],
 ) fails DecodeError {
-  claim never panics except [inference.decimal_exponent]
+  claim never panics
   claim terminates
 
   add(

@@ -35,7 +35,7 @@ pub fn Stretch.ending(readings: [u64], decimals: Decimals) -> Stretch? {
 // The stretch that these readings start with. There's none unless they're on steps, and have at
 // most this many decimals.
 pub fn Stretch.starting(readings: [u64], decimals: Decimals) -> Stretch? {
-  claim never panics except [inference.decimal_exponent]
+  claim never panics
   claim terminates
 
   near = readings.first_items(max_size)

@@ -86,7 +86,7 @@ pub fn Watch.has_seen_curve(self) -> Bool {
 pub fn Watch.compare_steps(edit self, start: Size, earlier: Grid, found: Grid) {
   proved require @is_at(start), start < @readings.size
 
-  claim never panics except [inference.decimal_exponent]
+  claim never panics
   claim terminates
   claim @is_at(start), @changes == old @changes or @changes == old @changes + [start]
   claim @is_curved == old @is_curved
@@ -113,7 +113,7 @@ fn Watch.note_drift(edit self, at: Size, earlier: Grid, found: Grid) {
 fn Watch.has_changed(self, start: Size, earlier: Grid, found: Grid) -> Bool {
   require (@changes.last() else 0) <= start <= @readings.size
 
-  claim never panics except [inference.decimal_exponent]
+  claim never panics
   claim terminates
 
   first = @changes.last() else 0
@@ -225,7 +225,7 @@ fn Watch.verdict_on(self, end: Size, start: Size, earlier: Grid, found: Grid) ->
 pub fn Watch.look_ahead(edit self, start: Size, end: Size, steps: Grid) {
   proved require @is_at(start), start < end <= @readings.size
 
-  claim never panics except [inference.decimal_exponent]
+  claim never panics
   claim terminates
 
   // It never finds a change in what's already written, or leaves the segment empty.
@@ -300,7 +300,7 @@ fn Watch.stretch_before(self, end: Size, decimals: Decimals) -> Stretch? {
 fn compare_lines(readings: [u64], before: Stretch, at: Size, decimals: Decimals) -> Verdict {
   require at <= readings.size
 
-  claim never panics except [inference.decimal_exponent]
+  claim never panics
   claim terminates
   claim if result is :changed_at(change, _) { at - max_lead <= change < readings.size }
 
