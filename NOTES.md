@@ -1,9 +1,7 @@
 # Notes
 
 ## Open questions
-- Should a copy keep a report, or remember a curve, where it can't do both? That's where its part has a
-  report, and the original's readings show a curve that the original has yet to notice. A curved log has
-  no reports, so rules 11 and 12 clash. The copy keeps the report and isn't marked, as the original isn't.
+None.
 
 ## Rules that must always hold
 1. Every reading comes back with its original bits, including fault markers and values off the steps.
@@ -28,8 +26,9 @@
 11. A copy has just the reports that fall in its part, at the same readings. So however a log is split
     into consecutive parts, each of its reports is in exactly one copy.
 12. A copy remembers the original's codes, and a curve that the original was told of or that its readings
-    show. Its segments begin where they did, apart from the first, and any calibration that it lists is
-    the original's for those readings.
+    show. But where it can't both keep a report and remember a curve that the original has yet to notice,
+    it keeps the report and isn't marked. Its segments begin where they did, apart from the first, and any
+    calibration that it lists is the original's for those readings.
 13. One recalibration never makes an exactly straight instrument count as curved, however its log is grown.
 14. Once a straight instrument's level has been steady for 10,000 readings, a change is reported as it
     would be if the level had never moved.
@@ -92,6 +91,6 @@
 - Where a few decimals blur the steps, a segment's scale is whichever codes it best. That may be only
   near the instrument's, or one last decimal, and it has no effect on reports.
 - A straight instrument that keeps to every second count for a while, or every third, looks as if its span
-  had changed, and is reported.
+  had changed, and can be reported.
 - A signal with no noise can't show the steps that it skips. A sawtooth that climbs by 7 counts, and
   restarts from another count, looks like a recalibration and is reported as one.

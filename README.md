@@ -126,22 +126,25 @@ Logs from earlier versions can be read and added to, and count as having been to
 versions can't read a log that remembers a curve or a code.
 
 ## Which recalibrations are reported
-Drift and noise aren't reported, whether the instrument is straight or follows a smooth curve. Where
-the readings can't settle it, the rule is this: **an instrument is taken to be straight unless you say
-that it's curved or its log shows a curve, and only a straight one is ever reported.**
+Drift and noise aren't reported, however many bits the instrument has, and whether it's straight or follows
+a smooth curve. **An instrument that's said or shown to be curved is never reported.**
 - A log that shows a curve, as a flow meter's or a platinum thermometer's does, gets no reports, even
   of a real recalibration.
-- After a jump in the level, there's a report if the new readings are off the old line. So a curved
-  instrument that isn't said to be can be reported at a jump, if its level has otherwise moved too
-  little to show the curve. A flow meter in three decimals that goes from one steady level to another
-  nearly always is.
+- **Where the readings can't show whether the instrument is straight or curved, they give no report, and
+  the log isn't marked as curved.** That's so where the level moves fast or has no noise, and the sensor's
+  own steps can't be made out, mostly with 20 bits or more, or in 32-bit floats that were turned into °F.
+  A real change among such readings can be missed.
+- After a jump from a steady level, there's a report if the new readings are off the old line. So a curved
+  instrument that isn't said to be can be reported at a jump, if its log hasn't shown the curve. A flow
+  meter in three decimals that goes from one steady level to another nearly always is, and so is a fine
+  sensor that's rounded or very quiet.
 - Fault codes that weren't named can be reported too.
-- A signal with no noise keeps its reports, but a sawtooth or spikes may get false ones.
+- A signal with no noise keeps its reports, unless the change could be only a new pace. A sawtooth or
+  spikes may get false ones.
 - One recalibration doesn't make an exactly straight instrument count as curved, even if it warms up or
-  saturates. If its readings are rounded and its level moves fast, it can still be marked by mistake. That's
-  up to 1 log in 300, or 1 in 30 if the steps are too fine for the decimals.
-- A curve that moves fast or has no noise can look just like a straight sensor with far finer steps, and
-  is then taken to be straight. That's mostly so of 20 bits or more, and of 32-bit floats turned into °F.
+  saturates. If its readings are rounded and its level moves fast, it can still be marked by mistake, above
+  all if each value is held for several readings. That's up to 1 log in 300, or 1 in 30 if the steps are
+  too fine for the decimals.
 
 A span that's halved, doubled or cut to a third is reported like any other. So is a change around a long
 outage of one value, named or not, between the change and 32 readings after the outage's end.
@@ -193,8 +196,9 @@ In 32-bit floats, a step has to be at least 4 millionths of the reading for chan
 NOTES.md has the finer points. These limits hold too:
 - An untouched 16-bit instrument in 32-bit floats gets false reports if its level jumps often: 4 logs in 5
   with a jump every 30 readings, and 1 in 100 with one every 60.
-- A 24-bit instrument can have a change missed or late, above all once its level has moved fast. After a
-  warm-up across half of its range, that's 1 log in 3. It can also get false reports while it moves.
+- A change that's made while a 24-bit level is still moving fast may be missed or late. Once the level has
+  been steady for 10,000 readings, a change is reported as it would be if the level had never moved.
+- A 24-bit signal that's so quiet that it has only two or three levels can hide a change, up to 1 time in 3.
 - In a grown log, an outage of a named code hides a recalibration if it lasts for about 18 million
   readings, which is 210 days at one a second.
 
@@ -285,8 +289,7 @@ Segments:
 Damage and crashes, for any bytes at all:
 - Every call refuses a log if any one of its bytes has changed, and `add` leaves a refused log as it was.
 - `decode` returns at most `max_readings` readings, and at most 64 for each byte.
-- No call panics or runs forever, including those for floats. For encoding, adding and copying, this
-  relies on Stet's library having decimal digits for every finite float, which is only tested.
+- No call panics or runs forever, including copying and the calls for floats.
 
 The claims are in proved.stet and stepfinder.stet. segment.stet defines the rules on paying, growth.stet
 those on growing, and copying.stet those on copying.
@@ -300,6 +303,8 @@ pass them all.
   and curves whose steps don't last, take at most a tenth more than plain, plus 64 bytes.
 - That one recalibration doesn't mark a straight instrument as curved, that a copy remembers a curve that
   the original's readings show, and that changes in simple ratios or around shutdowns are reported.
+- That a moving level on a sensor of 16 to 24 bits isn't reported, straight or curved, and that a 24-bit
+  one that has come to rest has its change reported.
 - That recalibrations are reported where they begin, and that faults, drift, noise, curves, rounding and
   filled gaps aren't. test/limits.stet checks two corners of each cell in the table of misses, and
   slow/limits.sh checks them all. The other figures on reports, and those in NOTES.md, were measured
