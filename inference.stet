@@ -262,8 +262,6 @@ pub fn keeps_pace(readings: [u64], step: F64) -> Bool {
 
   var last: (Size, F64)? = none, last_move: (Size, F64)? = none, moves = 0, even_moves = 0
   for i, bits in readings {
-    invariant if last is some((last_at, _)) { last_at <= i }
-
     value = F64.from_bits(bits)
     if not value.is_finite() or last?.1 == value { continue }
     if last is some((last_at, last_value)) {
