@@ -64,6 +64,9 @@ pub const fault_markers: List<u64> = [
   0x0000_0000_0000_0001,  // the smallest subnormal
 ]
 
+// Evenly spaced fault codes, which look like steps unless they're named.
+pub const codes = [-9999.0, -9998.0, -9997.0, -9996.0].map(code => code.bits())
+
 pub fn Instrument.read(self, counts: [Int]) -> List<u64> {
   var rng = random.new(counts.size)
   counts.map(count => {
@@ -85,6 +88,10 @@ pub fn steady(size: Size, noise: F64 = 4.0, level: Int = 2700, seed: Int = 1) ->
   List.filled_by(size, _ => level + (rng.normal() * noise).round().to_int_clamped())
 }
 
+pub fn Instrument.read_steady(self, size: Size, seed: Int = 1) -> List<u64> {
+  @read(steady(size, seed: seed))
+}
+
 // Counts that scatter around a level that swings up and down by `swing`, once.
 pub fn swinging(size: Size, noise: F64, swing: F64, level: Int = 2700, seed: Int = 1) -> List<Int> {
   counts = steady(size, noise, level, seed)
@@ -100,8 +107,44 @@ pub fn drawn(size: Size, seed: Int) -> List<Int> {
   swinging(size, noise, swing, rng.between(800, 3300), seed)
 }
 
-// 20,000 counts that repeat a pattern of seven levels, and climb by one every hundred.
-pub fn creeping() -> List<Int> { List.filled_by(20_000, i => 2700 + i / 100 + i * i % 13) }
+// A stand-in for noise, from 0 to 12, that has seven values and repeats after 13 readings.
+pub fn pattern(i: Int) -> Int { i * i % 13 }
+
+// Another, which has all 13 values and takes 10,007 readings to repeat.
+pub fn long_pattern(i: Int) -> Int { i * i % 10_007 % 13 }
+
+// Counts that repeat the pattern, and climb by one every hundred.
+pub fn creeping(size: Size = 20_000) -> List<Int> {
+  List.filled_by(size, i => 2700 + i / 100 + pattern(i))
+}
+
+// The thermometer's reading for a count, worked out from its span in °C.
+pub fn temperature(count: Int, span: F64 = 210.0) -> u64 {
+  (40.0 + F64(count) / 4095.0 * span).bits()
+}
+
+// Its readings for these counts. It has `new_span` from `change` until `change_back`.
+pub fn temperatures_of(
+  counts: [Int],
+  change: Size? = none,
+  change_back: Size? = none,
+  new_span: F64 = 211.5,
+) -> List<u64> {
+  (start, end) = (change else counts.size, change_back else counts.size)
+  List.filled_by(counts.size, i => {
+    if start <= i < end { temperature(counts[i], new_span) } else { temperature(counts[i]) }
+  })
+}
+
+// The same, for counts that repeat the pattern at a steady level.
+pub fn temperatures(
+  size: Size,
+  change: Size? = none,
+  change_back: Size? = none,
+  new_span: F64 = 211.5,
+) -> List<u64> {
+  temperatures_of(List.filled_by(size, i => 2700 + pattern(i)), change, change_back, new_span)
+}
 
 // Readings that are near the thermometer's, but on no steps at all.
 pub fn stepless(size: Size, seed: Int = 1) -> List<u64> {

@@ -2,26 +2,20 @@
 
 import random
 import stepfinder { DecodeError, OutOfRange, copy_part, segments }
-import ../signals { Curve, Instrument, Storage, thermometer }
-import ./reports { is_marked_curved, is_on_time, reports_in, temperatures }
-
-const codes = [-9999.0, -9998.0, -9997.0, -9996.0].map(code => code.bits())
-
-// A thermometer whose level creeps up, and that has a wider span from `start` to `end`.
-fn creeping(size: Size, start: Size, end: Size) -> List<u64> {
-  List.filled_by(size, i => {
-    count = 2700 + i / 100 + i * i % 13
-    (40.0 + F64(count) / 4095.0 * if start <= i < end { 211.5 } else { 210.0 }).bits()
-  })
+import ../signals {
+  Curve, Instrument, Storage, codes, pattern, temperatures, temperatures_of, thermometer,
 }
+import ./reports { is_marked_curved, is_on_time, reports_in }
 
-fn long_log() -> List<u8> { stepfinder.encode(creeping(30_000, 6000, 24_000)) }
+fn long_readings() -> List<u64> { temperatures_of(signals.creeping(30_000), 6000, 24_000) }
+
+fn long_log() -> List<u8> { stepfinder.encode(long_readings()) }
 
 test "a copy has the original's readings, segments, calibrations and reports" {
   part = copy_part(long_log(), 5000, 20_000)
   readings = stepfinder.decode_floats(part)
   expect readings.first() == 181.64102564102566 and readings.last() == 191.23076923076923
-  expect stepfinder.decode(part) == creeping(30_000, 6000, 24_000)[5000..25_000]
+  expect stepfinder.decode(part) == long_readings()[5000..25_000]
   expect segments(part).map(each => each.start) == [0, 1000, 5096, 9192, 13_288, 17_384, 19_000]
   expect reports_in(part) == [1000, 19_000]
   expect segments(part)[0].calibration
@@ -69,7 +63,7 @@ test "a copy can be added to" {
   var log = copy_part(long_log(), 20_000, 10_000)
   expect reports_in(log) == [4000]
 
-  for batch in creeping(42_000, 36_000, 42_000)[30_000..].chunks(60) {
+  for batch in temperatures_of(signals.creeping(42_000), 36_000)[30_000..].chunks(60) {
     stepfinder.add(edit log, batch)
   }
 
@@ -79,7 +73,7 @@ test "a copy can be added to" {
 
 test "adding keeps a report that's too near the copy's start to be found again" {
   set_time_limit(120s)
-  readings = each(Storage.full, Storage.decimals(3)).keep_all(temperatures(17_000, 3000, 17_000))
+  readings = each(Storage.full, Storage.decimals(3)).keep_all(temperatures(17_000, 3000))
   log = stepfinder.encode(readings[..5000])
   [report] = reports_in(log) else panic("the change is reported")
   for lead in [0, 1, 10, 30, 45, 99] {
@@ -92,7 +86,7 @@ test "adding keeps a report that's too near the copy's start to be found again" 
 }
 
 test "adding keeps a report that only an outage comes before, in the copy" {
-  var readings = temperatures(9000, 6010, 9000)
+  var readings = temperatures(9000, 6010)
   outage = each(List.filled_by(4000, i => codes[i % 4]), signals.stepless(4000))
   for i, bits in outage { readings[2000 + i] = bits }
   var part = copy_part(stepfinder.encode(readings[..8000], fault_codes: codes), 3000, 5000)
@@ -102,7 +96,7 @@ test "adding keeps a report that only an outage comes before, in the copy" {
 }
 
 test "an early report that a log's own readings gave still goes, if it was of strays or codes" {
-  var strayed = stepfinder.encode(temperatures(80, 60, 80))
+  var strayed = stepfinder.encode(temperatures(80, 60))
   expect reports_in(strayed) == [60]
   stepfinder.add(edit strayed, temperatures(1000)[80..])
   expect reports_in(strayed) == []
@@ -129,7 +123,7 @@ fn expect_no_reports(readings: [u64], is_curved: Bool = false, fault_codes: [u64
 
 test "a copy remembers a curve" {
   readings = List.filled_by(15_000, i => {
-    count = i * i % 13 + if 5000 <= i < 10_000 { 1500 } else { 2700 }
+    count = pattern(i) + if 5000 <= i < 10_000 { 1500 } else { 2700 }
     (250.0 * (F64(count) / 4095.0).sqrt()).round_to(3).bits()
   })
 
@@ -149,12 +143,12 @@ fn reports_once_trimmed(readings: [u64]) -> List<List<Int>> {
   found
 }
 
-fn drifting_count(i: Int) -> F64 { F64(2000 + min(i, 60_000) / 800 + i * i % 13) }
+fn drifting_count(i: Int) -> F64 { F64(2000 + min(i, 60_000) / 800 + pattern(i)) }
 
 test "a copy remembers a curve that only the readings it leaves behind show" {
   set_time_limit(120s)
   readings = List.filled_by(100_000, i => {
-    count = if i < 90_000 { drifting_count(i) } else { F64(1200 + i * i % 13) }
+    count = if i < 90_000 { drifting_count(i) } else { F64(1200 + pattern(i)) }
     (250.0 * (count / 4095.0).sqrt()).round_to(3).bits()
   })
 
@@ -210,10 +204,9 @@ test "whatever is kept of a drifting log, it gets the original's real reports an
 }
 
 test "a curve that the original has yet to notice takes no report out of a copy" {
-  counts = List.filled_by(60_000, i => 2000 + i / 800 + i * i % 13)
-  var log = stepfinder.encode(
-    temperatures(3000, 1000, 3000) + Curve.flow_meter.read(counts[..800], :decimals(3))
-  )
+  counts = List.filled_by(60_000, i => 2000 + i / 800 + pattern(i))
+  var log =
+    stepfinder.encode(temperatures(3000, 1000) + Curve.flow_meter.read(counts[..800], :decimals(3)))
   stepfinder.add(edit log, Curve.flow_meter.read(counts[800..], :decimals(3)))
   expect reports_in(log) == [1000, 3000] and not is_marked_curved(log)
   expect reports_in(copy_part(log, 2000, 2000)) == [1000]
@@ -221,7 +214,7 @@ test "a curve that the original has yet to notice takes no report out of a copy"
 }
 
 test "a copy of everything is the same log, even if it has yet to notice a curve" {
-  counts = List.filled_by(60_000, i => 2000 + i / 800 + i * i % 13)
+  counts = List.filled_by(60_000, i => 2000 + i / 800 + pattern(i))
   log = stepfinder.encode(
     counts.map(count => (250.0 * (F64(count) / 4095.0).sqrt()).round_to(3).bits())
   )

@@ -10,7 +10,7 @@ fn two_decimals(counts: [Int], span: F64) -> List<u64> {
 }
 
 test "a thermometer for 250 °C in two decimals takes at most a byte a reading" {
-  readings = two_decimals(List.filled_by(10_000, i => 500 + i * i % 13), 250.0)
+  readings = two_decimals(List.filled_by(10_000, i => 500 + signals.pattern(i)), 250.0)
   expect readings[..4].map(bits => F64.from_bits(bits)) == [30.53, 30.59, 30.77, 31.07]
   expect reported(readings) == []
   expect stepfinder.encode(readings).size <= 10_000

@@ -2,17 +2,8 @@
 
 import random { Rng }
 import stepfinder
-import ../signals { Instrument, Storage, thermometer }
+import ../signals { Instrument, Storage, codes, temperatures, thermometer }
 import ./reports { is_on_time, reported }
-
-const codes = [-9999.0, -9998.0, -9997.0, -9996.0].map(code => code.bits())
-
-// 10,000 readings, of which those from `change` on have a wider span.
-fn temperatures(change: Size = 10_000) -> List<u64> {
-  List.filled_by(10_000, i => {
-    (40.0 + F64(2700 + i * i % 13) / 4095.0 * if i < change { 210.0 } else { 211.5 }).bits()
-  })
-}
 
 fn with_short_outage(take readings: List<u64>) -> List<u64> {
   for i in 5000..5300 { readings[i] = codes[i % 4] }
@@ -26,41 +17,41 @@ fn segment_bytes(readings: [u64], named: [u64]) -> List<u8> {
 }
 
 test "five minutes of switching among four codes aren't reported" {
-  readings = with_short_outage(temperatures())
+  readings = with_short_outage(temperatures(10_000))
   expect reported(readings, fault_codes: codes) == []
   expect stepfinder.encode(readings, fault_codes: codes).size <= 10_000
 }
 
 test "a new span in those five minutes is reported once" {
-  expect reported(with_short_outage(temperatures(5300)), fault_codes: codes) == [5000]
+  expect reported(with_short_outage(temperatures(10_000, 5300)), fault_codes: codes) == [5000]
 }
 
 test "an outage that fills most of the log, or begins it, isn't reported" {
   (start, end) = each((500, 9500), (0, 5000))
-  var readings = temperatures()
-  for i in start..end { readings[i] = codes[i * i % 13 % 4] }
+  var readings = temperatures(10_000)
+  for i in start..end { readings[i] = codes[signals.pattern(i) % 4] }
   expect reported(readings, fault_codes: codes) == []
 }
 
 test "a code that never occurs changes no segment" {
-  readings = temperatures(5000)
+  readings = temperatures(10_000, 5000)
   expect reported(readings, fault_codes: codes[..1]) == [5000]
   expect segment_bytes(readings, codes[..1]) == segment_bytes(readings, [])
 }
 
 test "a real reading that's named by mistake comes back, and doesn't hide a new span" {
-  readings = temperatures(5000)
+  readings = temperatures(10_000, 5000)
   expect is_on_time(reported(readings, fault_codes: readings[..1]), [5000])
 }
 
 test "the order of the codes, or a repeat, makes no difference" {
-  readings = with_short_outage(temperatures(5300))
+  readings = with_short_outage(temperatures(10_000, 5300))
   expect stepfinder.encode(readings, fault_codes: codes.reversed() + codes[1..])
     == stepfinder.encode(readings, fault_codes: codes)
 }
 
 test "a code has to match in every bit" {
-  var readings = temperatures(5300)
+  var readings = temperatures(10_000, 5300)
   for i in 5000..5300 {
     readings[i] = if i % 2 == 0 { (-0.0).bits() } else { (1.0).bits() }
   }
@@ -71,12 +62,12 @@ test "a code has to match in every bit" {
 }
 
 test "a log that's empty or all codes has no report" {
-  readings = temperatures(5000)[..each(0, 1, 4097, 10_000)]
+  readings = temperatures(10_000, 5000)[..each(0, 1, 4097, 10_000)]
   expect reported(readings, fault_codes: codes + readings) == []
 }
 
 test "floats take the same choices, alone or together" {
-  (readings, is_curved) = (with_short_outage(temperatures(5300)), each(false, true))
+  (readings, is_curved) = (with_short_outage(temperatures(10_000, 5300)), each(false, true))
   log = stepfinder.encode_floats(
     readings.map(bits => F64.from_bits(bits)),
     is_curved,
@@ -160,5 +151,5 @@ test "a change in an outage is reported between its start and 32 readings after 
 
 test "a change that shows just before an outage, or just after it, is reported where it's made" {
   change = each(4980, 4999, 5301, 5320)
-  expect reported(with_short_outage(temperatures(change)), fault_codes: codes) == [change]
+  expect reported(with_short_outage(temperatures(10_000, change)), fault_codes: codes) == [change]
 }

@@ -2,9 +2,9 @@
 
 import random
 import stepfinder { DecodeError, OutOfRange }
-import ../signals { Curve, Instrument, Storage, thermometer }
+import ../signals { Curve, Instrument, Storage, temperatures, thermometer }
 import ./reference
-import ./reports { grown, is_on_time, reports_in, temperatures }
+import ./reports { grown, is_on_time, reports_in }
 
 test "a thermometer takes about as much in batches of any size, and never has a report" {
   set_time_limit(120s)
@@ -41,7 +41,7 @@ test "floats can be added, with the same choices" {
 
 test "a grown log can be read in part" {
   set_time_limit(120s)
-  readings = temperatures(30_000, 6000, 30_000)
+  readings = temperatures(30_000, 6000)
   log = grown(readings, 60)
   expect stepfinder.decode_part_floats(log, 5998, 4)
     == [179.07692307692307, 178.97435897435898, 179.96703296703296, 180.07032967032967]
@@ -54,7 +54,7 @@ test "a grown log can be read in part" {
 
 test "a grown log with a changed bit or without its last byte is refused, and left as it was" {
   set_time_limit(120s)
-  log = grown(temperatures(30_000, 6000, 30_000), 60)
+  log = grown(temperatures(30_000, 6000), 60)
   var flipped = copy log
   flipped[99] ^= 4
   for damaged in [flipped[..], log[..log.size - 1]] {
@@ -69,7 +69,7 @@ test "a grown log with a changed bit or without its last byte is refused, and le
 
 test "a log from before logs could grow can be read in part and added to" {
   set_time_limit(120s)
-  readings = temperatures(30_000, 6000, 30_000)
+  readings = temperatures(30_000, 6000)
   var log = stepfinder.encode(readings[..6000])
 
   // These are the size and the checksum that the earlier version gave.
@@ -111,7 +111,7 @@ test "so does a noisy flow meter in six decimals" {
 
 test "loose steps aren't recorded again, though the log doesn't say that they were loose" {
   readings =
-    List.filled_by(30_000, i => (F64(500 + i * i % 13) / 4095.0 * 250.0).round_to(2).bits())
+    List.filled_by(30_000, i => (F64(500 + signals.pattern(i)) / 4095.0 * 250.0).round_to(2).bits())
   log = grown(readings, 3000)
   found = stepfinder.segments(log)
   var at = log.size - 4 - found.sum(each => each.byte_count)

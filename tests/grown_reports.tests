@@ -2,14 +2,12 @@
 
 import random
 import stepfinder
-import ../signals { Curve, Instrument, Storage, thermometer }
-import ./reports { grown, is_on_time, reports_in, temperatures }
-
-const codes = [-9999.0, -9998.0, -9997.0, -9996.0].map(code => code.bits())
+import ../signals { Curve, Instrument, Storage, codes, pattern, temperatures, thermometer }
+import ./reports { grown, is_on_time, reports_in }
 
 test "a new span between batches is reported once, soon after, and then settles" {
   set_time_limit(120s)
-  readings = each(Storage.full, Storage.decimals(3)).keep_all(temperatures(30_000, 6000, 30_000))
+  readings = each(Storage.full, Storage.decimals(3)).keep_all(temperatures(30_000, 6000))
   var log = stepfinder.encode([]), earlier = List<Int>()
   for end in 60..=30_000 by 60 {
     stepfinder.add(edit log, readings[end - 60..end])
@@ -25,7 +23,7 @@ test "a new span between batches is reported once, soon after, and then settles"
 test "codes that were named with earlier batches hide no change in a long outage, and fake none" {
   set_time_limit(120s)
   has_changed = each(false, true)
-  var readings = temperatures(30_000, 6000, if has_changed { 30_000 } else { 0 })
+  var readings = temperatures(30_000, if has_changed { 6000 } else { none })
   for i in 3000..27_000 { readings[i] = codes[i % 4] }
 
   var log = stepfinder.encode([])
@@ -60,7 +58,7 @@ type Outage = named | marker | not_a_number | stuck | stepless | filled_in
 fn Outage.between(self, before: [u64], after: [u64], size: Size) -> List<u64> {
   (from, to) = (F64.from_bits(before[before.size - 1]), F64.from_bits(after[0]))
   gap = match self {
-    :named => List.filled_by(size, i => codes[i * i % 13 % 4])
+    :named => List.filled_by(size, i => codes[pattern(i) % 4])
     :marker => List.filled(size, (-999.0).bits())
     :not_a_number => List.filled(size, signals.fault_markers[1])
     :stuck => List.filled(size, from.bits())
@@ -140,12 +138,12 @@ test "a smooth signal with no noise keeps its report" {
 
 test "a flow meter that drifts in batches ends with no report" {
   readings =
-    List.filled_by(30_000, i => (250.0 * (F64(1500 + i / 20 + i * i % 13) / 4095.0).sqrt()).bits())
+    List.filled_by(30_000, i => (250.0 * (F64(1500 + i / 20 + pattern(i)) / 4095.0).sqrt()).bits())
   expect reports_in(grown(readings, 600)) == []
 }
 
 test "a curve that shows late withholds a settled report, and later ones" {
-  straight = temperatures(20_000, 3000, 20_000)
+  straight = temperatures(20_000, 3000)
   readings = straight[..] + Curve.flow_meter.read(signals.creeping(), :decimals(4)) + straight
   expect reports_in(grown(readings, 2000)) == []
 }

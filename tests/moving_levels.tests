@@ -2,17 +2,15 @@
 
 import math { tau }
 import random { Rng }
-import ../signals { Curve, Instrument, Storage }
+import ../signals { Curve, Instrument, Storage, long_pattern }
 import ./reports { is_marked_curved, is_on_time, reports_in, stored }
 
 const top = 16_777_215.0
 
-fn jitter(i: Int) -> Int { i * i % 10_007 % 13 }
-
-fn rising(i: Int) -> F64 { F64(8_000_000 + 200 * i + jitter(i)) }
+fn rising(i: Int) -> F64 { F64(8_000_000 + 200 * i + long_pattern(i)) }
 
 fn zigzagging(i: Int) -> F64 {
-  F64(8_000_000 + 300 * min(i % 4000, 4000 - i % 4000) + jitter(i))
+  F64(8_000_000 + 300 * min(i % 4000, 4000 - i % 4000) + long_pattern(i))
 }
 
 fn flow(count: F64) -> F64 { 250.0 * (count / top).sqrt() }
@@ -137,7 +135,7 @@ test "a 24-bit thermometer that rose long ago has its change reported, and nothi
   set_time_limit(120s)
   (has_changed, batch_size) = (each(true, false), each(0, 60))
   readings = log_of(i => {
-    count = F64(8_000_000 + 200 * min(i, 5000) + jitter(i))
+    count = F64(8_000_000 + 200 * min(i, 5000) + long_pattern(i))
     40.0 + count / top * if has_changed and i >= 15_000 { 211.5 } else { 210.0 }
   })
 
@@ -149,7 +147,7 @@ test "a 24-bit thermometer that rose long ago has its change reported, and nothi
 test "a 16-bit thermometer has its change reported while it rises" {
   set_time_limit(120s)
   readings = log_of(i => {
-    40.0 + F64(10_000 + 2 * i + jitter(i)) / 65_535.0 * if i < 10_000 { 210.0 } else { 211.5 }
+    40.0 + F64(10_000 + 2 * i + long_pattern(i)) / 65_535.0 * if i < 10_000 { 210.0 } else { 211.5 }
   })
 
   expect is_on_time(reports_in(stored(readings, each(0, 60))), [10_000])

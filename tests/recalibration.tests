@@ -5,12 +5,8 @@ import stepfinder
 import ../signals { Curve, Formula, Instrument, Storage, thermometer }
 import ./reports { is_on_time, reported }
 
-fn steady(instrument: Instrument, size: Size, seed: Int = 1) -> List<u64> {
-  instrument.read(signals.steady(size, seed: seed))
-}
-
 test "segments cover the log, and give the scale that was found" {
-  log = stepfinder.encode(steady(thermometer, 5000) + signals.stepless(500))
+  log = stepfinder.encode(thermometer.read_steady(5000) + signals.stepless(500))
   found = stepfinder.segments(log)
   expect found.map(each => (Int(each.start), Int(each.size)))
     == [(0, 4096), (4096, 904), (5000, 500)]
@@ -28,25 +24,27 @@ test "a new scale or offset is reported where it begins" {
     Instrument { ..before, scale: 0.0917, offset: -10.0 },
   )
 
-  expect reported(steady(before, 700) + steady(after, 500, 2) + steady(before, 300, 3))
+  expect reported(before.read_steady(700) + after.read_steady(500, 2) + before.read_steady(300, 3))
     == [700, 1200]
 }
 
 test "a recalibration near the end of a full segment is reported where it begins" {
   after = Instrument { ..thermometer, offset: 40.02 }
   size = each(4090, 4096, 4099)
-  expect reported(steady(thermometer, size) + steady(after, 500, 2)) == [size]
+  expect reported(thermometer.read_steady(size) + after.read_steady(500, 2)) == [size]
 }
 
 test "a recalibration during an outage is reported once" {
   after = Instrument { ..thermometer, offset: 40.02 }
   outage = List.filled(300, signals.fault_markers[1])
-  expect reported(steady(thermometer, 500) + outage + steady(after, 500, 2)) == [500]
+  expect reported(thermometer.read_steady(500) + outage + after.read_steady(500, 2)) == [500]
 }
 
 test "a few readings on other steps aren't worth a calibration" {
   after = Instrument { ..thermometer, offset: 40.02 }
-  expect reported(steady(thermometer, 500) + steady(after, 10) + steady(thermometer, 500)) == []
+  expect reported(
+    thermometer.read_steady(500) + after.read_steady(10) + thermometer.read_steady(500)
+  ) == []
 }
 
 test "faults, gaps in the steps and jumps in the level aren't recalibrations" {
@@ -68,13 +66,13 @@ test "a new scale that shares steps with the old one is reported within a few re
   before = Instrument { scale: 0.05, offset: 20.0 }
   after = Instrument { ..before, scale: each(0.1, 0.15, 0.5, 0.025, 0.075) }
   size = each(700, 4500)
-  found = reported(steady(before, size) + steady(after, 500, 2))
+  found = reported(before.read_steady(size) + after.read_steady(500, 2))
   expect found.size == 1 and (found[0] - size).abs() <= 8
 }
 
 test "rounded readings that had no steps don't hide the steps that follow" {
   rounded = signals.stepless(500).map(bits => F64.from_bits(bits).round_to(6).bits())
-  readings = rounded + steady(Instrument { ..thermometer, formula: :six_places }, 9000)
+  readings = rounded + Instrument { ..thermometer, formula: :six_places }.read_steady(9000)
   expect reported(readings) == []
 
   last = stepfinder.segments(stepfinder.encode(readings)).last() else panic("there are readings")
@@ -82,8 +80,8 @@ test "rounded readings that had no steps don't hide the steps that follow" {
 }
 
 test "a recalibration is reported even where the steps don't pay and aren't recorded" {
-  nominal = steady(Instrument { scale: 0.25, offset: 0.0 }, 1000)
-  trimmed = steady(Instrument { scale: 0.2513, offset: 0.1 }, 1000, 2)
+  nominal = Instrument { scale: 0.25, offset: 0.0 }.read_steady(1000)
+  trimmed = Instrument { scale: 0.2513, offset: 0.1 }.read_steady(1000, 2)
   expect stepfinder.segments(stepfinder.encode(nominal))[0].calibration is none
   expect reported(nominal + trimmed + nominal + trimmed) == [1000, 2000, 3000]
 }
@@ -122,7 +120,8 @@ test "rounding to a few decimals isn't taken for recalibration as the level drif
 }
 
 test "a failing sensor, half of whose readings are faults, isn't taken to be recalibrated" {
-  readings = steady(thermometer, 500) + signals.with_faults(steady(thermometer, 50_000), 0.5)
+  readings =
+    thermometer.read_steady(500) + signals.with_faults(thermometer.read_steady(50_000), 0.5)
   expect reported(readings) == []
 }
 

@@ -32,13 +32,6 @@ pub fn grown(
   log
 }
 
-// A thermometer that has a wider span from `start` to `end`.
-pub fn temperatures(size: Size, start: Size = 0, end: Size = 0) -> List<u64> {
-  List.filled_by(size, i => {
-    (40.0 + F64(2700 + i * i % 13) / 4095.0 * if start <= i < end { 211.5 } else { 210.0 }).bits()
-  })
-}
-
 // Whether the log's notes say that its instrument is curved. See FORMAT.md.
 pub fn is_marked_curved(log: [u8]) -> Bool { log.starts_with("HSF2") and log[4] == 1 }
 

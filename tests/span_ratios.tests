@@ -8,10 +8,7 @@ import ./reports { is_on_time, reported, reports_in, stored }
 test "a span that's halved, doubled or cut to a third is reported once" {
   set_time_limit(120s)
   (span, change) = (each(105.0, 70.0, 420.0), each(6000, 7000))
-  readings = List.filled_by(30_000, i => {
-    (40.0 + F64(2700 + i * i % 13) / 4095.0 * if i < change { 210.0 } else { span }).bits()
-  })
-
+  readings = signals.temperatures(30_000, change, new_span: span)
   expect is_on_time(reports_in(stored(readings, each(0, 60))), [change])
 }
 

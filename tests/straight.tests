@@ -8,7 +8,7 @@ import ./reports { is_marked_curved, is_on_time, reported, reports_in, stored }
 fn warming_up() -> List<u64> {
   var level = 1_000_000.0
   List.filled_by(60_000, i => {
-    count = (F64(i * i % 10_007 % 13) + level).floor()
+    count = (F64(signals.long_pattern(i)) + level).floor()
     if i >= 4000 { level += (11_000_000.0 - level) / 2000.0 }
     span = match i {
       0..=1999 => 205.0
@@ -34,7 +34,7 @@ fn saturating() -> List<u64> {
     count = if 2000 <= i < 20_000 {
       min(4095, 4050 + i * i % 10_007 % 401)
     } else {
-      2700 + i * i % 13
+      2700 + signals.pattern(i)
     }
 
     span = match i {
@@ -44,7 +44,7 @@ fn saturating() -> List<u64> {
       else => 215.0
     }
 
-    (40.0 + F64(count) / 4095.0 * span).bits()
+    signals.temperature(count, span)
   })
 }
 
