@@ -5,7 +5,7 @@ import stepfinder { DecodeError, OutOfRange, copy_part, segments }
 import ../signals {
   Curve, Instrument, Storage, codes, pattern, temperatures, temperatures_of, thermometer,
 }
-import ./reports { is_marked_curved, is_on_time, reports_in }
+import ./helpers { is_marked_curved, is_on_time, reports_in }
 
 fn long_readings() -> List<u64> { temperatures_of(signals.creeping(30_000), 6000, 24_000) }
 

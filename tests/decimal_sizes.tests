@@ -3,7 +3,7 @@
 import random
 import stepfinder
 import ../signals
-import ./reports { reported }
+import ./helpers { reported }
 
 fn two_decimals(counts: [Int], span: F64) -> List<u64> {
   counts.map(count => (F64(count) / 4095.0 * span).round_to(2).bits())

@@ -2,7 +2,7 @@
 
 import random
 import ../signals
-import ./reports { is_on_time, reported }
+import ./helpers { is_on_time, reported }
 
 // A 12-bit transmitter's readings, as a historian exports them.
 fn exported(counts: [Int], low: F64, span: F64, decimals: Int = 3) -> List<u64> {

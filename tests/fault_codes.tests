@@ -3,7 +3,7 @@
 import random { Rng }
 import stepfinder
 import ../signals { Instrument, Storage, codes, temperatures, thermometer }
-import ./reports { is_on_time, reported }
+import ./helpers { is_on_time, reported }
 
 fn with_short_outage(take readings: List<u64>) -> List<u64> {
   for i in 5000..5300 { readings[i] = codes[i % 4] }

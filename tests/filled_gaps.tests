@@ -2,7 +2,7 @@
 
 import random
 import ../signals { Instrument, Storage, thermometer }
-import ./reports { is_on_time, reported }
+import ./helpers { is_on_time, reported }
 
 // Replaces the readings between `start` and `end` with a line from one to the other.
 fn with_filled_gap(take readings: List<u64>, start: Size, end: Size) -> List<u64> {

@@ -4,7 +4,7 @@ import random
 import stepfinder { DecodeError, OutOfRange }
 import ../signals { Curve, Instrument, Storage, temperatures, thermometer }
 import ./reference
-import ./reports { grown, is_on_time, reports_in }
+import ./helpers { grown, is_on_time, reports_in }
 
 test "a thermometer takes about as much in batches of any size, and never has a report" {
   set_time_limit(120s)

@@ -3,7 +3,7 @@
 import random
 import stepfinder
 import ../signals { Curve, Instrument, Storage, codes, pattern, temperatures, thermometer }
-import ./reports { grown, is_on_time, reports_in }
+import ./helpers { grown, is_on_time, reports_in }
 
 test "a new span between batches is reported once, soon after, and then settles" {
   set_time_limit(120s)

@@ -3,7 +3,7 @@
 import random
 import stepfinder
 import ../signals { Instrument, Storage, thermometer }
-import ./reports { is_on_time, reported }
+import ./helpers { is_on_time, reported }
 
 fn three_decimals_in_single(readings: [u64]) -> List<u64> {
   Storage.single.keep_all(Storage.decimals(3).keep_all(readings))

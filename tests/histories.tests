@@ -5,7 +5,7 @@ import random
 import stepfinder
 import ../signals { Curve, Formula, Instrument, thermometer }
 import ./reference
-import ./reports { reports_in }
+import ./helpers { reports_in }
 
 type Length = Int where 1 <= it <= 700
 type Decimals = Int where 0 <= it <= 6

@@ -3,7 +3,7 @@
 import math { tau }
 import random { Rng }
 import ../signals { Curve, Instrument, Storage, long_pattern }
-import ./reports { is_marked_curved, is_on_time, reports_in, stored }
+import ./helpers { Writing, is_marked_curved, is_on_time, reports_in, stored, whole_or_by_minutes }
 
 const top = 16_777_215.0
 
@@ -22,19 +22,20 @@ test "a 24-bit flow meter that rises steadily isn't reported" {
   readings = log_of(i => flow(rising(i)))
   expect readings[0] == (172.63349664550114).bits()
   expect readings[19_999] == (211.43026294534178).bits()
-  expect reports_in(stored(readings, each(0, 60))) == []
+  expect reports_in(stored(readings, each(whole_or_by_minutes))) == []
 }
 
 test "nor is it in 32-bit floats" {
   set_time_limit(120s)
-  expect reports_in(stored(log_of(i => F64(F32(flow(rising(i))))), each(0, 60))) == []
+  readings = log_of(i => F64(F32(flow(rising(i)))))
+  expect reports_in(stored(readings, each(whole_or_by_minutes))) == []
 }
 
 test "nor is one that rises and falls" {
   set_time_limit(120s)
   readings = log_of(i => flow(zigzagging(i)))
   expect readings[19_999] == (172.63677665077768).bits()
-  expect reports_in(stored(readings, each(0, 60))) == []
+  expect reports_in(stored(readings, each(whole_or_by_minutes))) == []
 }
 
 test "nor is a 24-bit platinum thermometer that warms" {
@@ -45,7 +46,7 @@ test "nor is a 24-bit platinum thermometer that warms" {
 
   expect readings[0] == (124.28888491607242).bits()
   expect readings[19_999] == (188.24244177182325).bits()
-  expect reports_in(stored(readings, each(0, 60))) == []
+  expect reports_in(stored(readings, each(whole_or_by_minutes))) == []
 }
 
 test "nor is a 16-bit flow meter whose 32-bit floats were converted" {
@@ -56,14 +57,14 @@ test "nor is a 16-bit flow meter whose 32-bit floats were converted" {
   })
 
   expect readings[0] == (280.59412841796876).bits()
-  expect reports_in(stored(readings, each(0, 60))) == []
+  expect reports_in(stored(readings, each(whole_or_by_minutes))) == []
 }
 
 test "a straight thermometer that moves in those ways is neither reported nor marked as curved" {
   set_time_limit(120s)
   is_rising = each(true, false)
   readings = log_of(i => 40.0 + (if is_rising { rising(i) } else { zigzagging(i) }) / top * 210.0)
-  log = stored(readings, each(0, 60))
+  log = stored(readings, each(whole_or_by_minutes))
   expect reports_in(log) == [] and not is_marked_curved(log)
 }
 
@@ -107,7 +108,7 @@ test "drift isn't reported, however fine the sensor, however it moves, and strai
   for seed in 0..8 {
     readings = course.untouched(5000, shapes[shape], storage, seed)
     faulty = signals.with_faults(readings, if seed < 6 { 0.0 } else { 0.02 })
-    expect (seed, reports_in(stored(faulty, 0))) == (seed, [])
+    expect (seed, reports_in(stored(faulty, :whole))) == (seed, [])
   }
 }
 
@@ -117,7 +118,7 @@ test "nor is it as the log grows, and its first readings settle" {
   for seed in 0..3 {
     storage = [Storage.full, Storage.decimals(6), Storage.single][seed]
     readings = course.untouched(24_000, shapes[shape], storage, seed)
-    expect (seed, reports_in(stored(readings, 1900))) == (seed, [])
+    expect (seed, reports_in(stored(readings, :in_batches(1900)))) == (seed, [])
   }
 }
 
@@ -126,20 +127,20 @@ test "a straight sensor whose level swings smoothly isn't marked as curved by it
   set_time_limit(120s)
   storage = each(Storage.single, Storage.decimals(3), Storage.decimals(4))
   for seed in 0..40 {
-    log = stored(Course.swing.untouched(5000, none, storage, seed), 0)
+    log = stored(Course.swing.untouched(5000, none, storage, seed), :whole)
     expect (seed, is_marked_curved(log)) == (seed, false)
   }
 }
 
 test "a 24-bit thermometer that rose long ago has its change reported, and nothing else" {
   set_time_limit(120s)
-  (has_changed, batch_size) = (each(true, false), each(0, 60))
+  (has_changed, writing) = (each(true, false), each(whole_or_by_minutes))
   readings = log_of(i => {
     count = F64(8_000_000 + 200 * min(i, 5000) + long_pattern(i))
     40.0 + count / top * if has_changed and i >= 15_000 { 211.5 } else { 210.0 }
   })
 
-  found = reports_in(stored(readings, batch_size))
+  found = reports_in(stored(readings, writing))
   expect not has_changed or readings[19_999] == (153.45749851807943).bits()
   expect if has_changed { is_on_time(found, [15_000]) } else { found == [] }
 }
@@ -150,7 +151,7 @@ test "a 16-bit thermometer has its change reported while it rises" {
     40.0 + F64(10_000 + 2 * i + long_pattern(i)) / 65_535.0 * if i < 10_000 { 210.0 } else { 211.5 }
   })
 
-  expect is_on_time(reports_in(stored(readings, each(0, 60))), [10_000])
+  expect is_on_time(reports_in(stored(readings, each(whole_or_by_minutes))), [10_000])
 }
 
 // An unrounded 24-bit thermometer that takes this course, and is then steady for 10,000 readings or
@@ -166,9 +167,9 @@ fn Course.recalibrated(self, noise: F64, seed: Int) -> List<u64> {
 test "however a level came to rest, a change that's 10,000 readings later is reported once" {
   set_time_limit(120s)
   (course, noise) = (each(Course.rise, Course.warm_up), each(0.5, 1.0, 4.0, 30.0))
-  batch_size = each(0, 1500)
-  for seed in 0..if batch_size == 0 { 60 } else { 8 } {
-    found = reports_in(stored(course.recalibrated(noise, seed), batch_size))
+  writing = each(Writing.whole, Writing.in_batches(1500))
+  for seed in 0..if writing == :whole { 60 } else { 8 } {
+    found = reports_in(stored(course.recalibrated(noise, seed), writing))
     expect (seed, found, is_on_time(found, [13_000])) == (seed, found, true)
   }
 }
@@ -179,6 +180,6 @@ test "an unrounded curve that has come to rest isn't reported at its next set po
     var rng = random.new(seed)
     counts = Course.rise.counts(6000, top, 4.0, edit rng)
     set_points = counts + signals.steady(1000, 4.0, counts[5999] + 800_000, seed)
-    expect (seed, reports_in(stored(curve.read_fine(set_points, top, :full), 0))) == (seed, [])
+    expect (seed, reports_in(stored(curve.read_fine(set_points, top, :full), :whole))) == (seed, [])
   }
 }

@@ -3,18 +3,19 @@
 import random
 import ../signals { Curve }
 import ./reference
-import ./reports { reports_in, stored }
+import ./helpers { Writing, reports_in, stored, whole_or_by_minutes }
 
 test "a large running total takes about what it would with no steps, and has no report" {
   (base, max_size) = each((400_000_000_000.0, 7000), (40_000_000_000.0, 1999))
-  log = stored(List.filled_by(4000, i => (base + 0.1 * F64(i)).bits()), each(0, 60))
+  readings = List.filled_by(4000, i => (base + 0.1 * F64(i)).bits())
+  log = stored(readings, each(whole_or_by_minutes))
   expect log.size <= max_size and reports_in(log) == []
 }
 
 // Checks a log against its readings as full plain segments, which are hardly larger than raw.
-fn expect_about_plain(readings: [u64], batch_size: Size, seed: Int) {
+fn expect_about_plain(readings: [u64], writing: Writing, seed: Int) {
   plain = readings.chunks(4096).map(run => reference.smallest_plain_size(run)).sum()
-  size = stored(readings, batch_size).size
+  size = stored(readings, writing).size
   expect (seed, size, plain, size <= plain + plain / 10 + 64) == (seed, size, plain, true)
 }
 
@@ -23,7 +24,7 @@ type Growth = multiplied | added_up | counted
 
 test "a total of any size never takes much more than plain, however it grows" {
   set_time_limit(120s)
-  (growth, batch_size) = (each(Growth.all), each(0, 700))
+  (growth, writing) = (each(Growth.all), each(Writing.whole, Writing.in_batches(700)))
   for seed in 0..24 {
     var rng = random.new(seed)
     base = (10.0).pow(3.0 + 14.0 * rng.float())
@@ -39,17 +40,17 @@ test "a total of any size never takes much more than plain, however it grows" {
       total.bits()
     })
 
-    expect_about_plain(readings, batch_size, seed)
+    expect_about_plain(readings, writing, seed)
   }
 }
 
 // Steps are found all along these, but each lasts for only a few readings.
 test "nor does a curve with no noise, in a binary fraction" {
   set_time_limit(120s)
-  (curve, batch_size) = (each(Curve.all), each(0, 1500))
+  (curve, writing) = (each(Curve.all), each(Writing.whole, Writing.in_batches(1500)))
   for hold in [1, 7, 60] {
     exact = curve.read(List.filled_by(min(2500 * hold, 12_000), i => 800 + i / hold), :full)
     readings = exact.map(bits => ((F64.from_bits(bits) * 1024.0).round() / 1024.0).bits())
-    expect_about_plain(readings, batch_size, hold)
+    expect_about_plain(readings, writing, hold)
   }
 }

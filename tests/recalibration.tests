@@ -3,7 +3,7 @@
 import random
 import stepfinder
 import ../signals { Curve, Formula, Instrument, Storage, thermometer }
-import ./reports { is_on_time, reported }
+import ./helpers { is_on_time, reported }
 
 test "segments cover the log, and give the scale that was found" {
   log = stepfinder.encode(thermometer.read_steady(5000) + signals.stepless(500))

@@ -3,7 +3,7 @@
 import random
 import stepfinder
 import ../signals { Instrument, Storage }
-import ./reports { is_on_time, reported }
+import ./helpers { is_on_time, reported }
 
 test "a new span is reported on a transmitter for 100 °C with 4096 counts" {
   nominal = Instrument { scale: 100.0 / 4096.0, offset: 4.0 }

@@ -2,7 +2,7 @@
 
 import stepfinder
 import ../signals
-import ./reports { reported }
+import ./helpers { reported }
 
 test "a flow meter that goes from one steady level to another isn't reported" {
   flows = List.filled_by(10_000, i => {

@@ -2,7 +2,7 @@
 
 import random
 import ../signals { Instrument, Storage, temperatures, thermometer }
-import ./reports { reports_in, stored }
+import ./helpers { Writing, reports_in, stored, whole_or_by_minutes }
 
 fn is_one_within(reports: [Int], first: Int, last: Int) -> Bool {
   reports is [at] and first <= at <= last
@@ -13,7 +13,7 @@ test "a change just before a shutdown is reported, and the shutdown alone isn't"
   (has_changed, value) = (each(true, false), each(F64.nan(), -999.0, 0.0))
   var readings = temperatures(30_000, if has_changed { 5995 } else { none })
   for edit bits in readings[6000..13_200] { bits = value.bits() }
-  found = reports_in(stored(readings, each(0, 60)))
+  found = reports_in(stored(readings, each(whole_or_by_minutes)))
   expect if has_changed { is_one_within(found, 5995, 13_232) } else { found == [] }
 }
 
@@ -23,7 +23,7 @@ test "so is one that first shows in a trial run inside a shutdown" {
   var readings = temperatures(30_000, if has_changed { 5000 } else { none })
   for edit bits in readings[5000..8600] { bits = F64.nan().bits() }
   for edit bits in readings[8620..12_220] { bits = F64.nan().bits() }
-  found = reports_in(stored(readings, each(0, 60)))
+  found = reports_in(stored(readings, each(whole_or_by_minutes)))
   expect if has_changed { is_one_within(found, 5000, 12_252) } else { found == [] }
 }
 
@@ -60,10 +60,10 @@ fn Shutdown.drawn(gain: F64, seed: Int) -> Shutdown {
 
 test "whatever runs and outages follow a change, it's reported once, and with none nothing is" {
   set_time_limit(120s)
-  (gain, batch_size) = (each(1.0, 1.007, 1.1, 0.5, 2.0), each(0, 1500))
-  for seed in 0..if batch_size == 0 { 60 } else { 12 } {
+  (gain, writing) = (each(1.0, 1.007, 1.1, 0.5, 2.0), each(Writing.whole, Writing.in_batches(1500)))
+  for seed in 0..if writing == :whole { 60 } else { 12 } {
     Shutdown { readings, start, end } = Shutdown.drawn(gain, seed)
-    found = reports_in(stored(readings, batch_size))
+    found = reports_in(stored(readings, writing))
     is_right = if gain == 1.0 { found == [] } else { is_one_within(found, start - 32, end + 32) }
     expect (seed, found, is_right) == (seed, found, true)
   }

@@ -2,7 +2,7 @@
 
 import random
 import ../signals { Instrument }
-import ./reports { is_on_time, reported }
+import ./helpers { is_on_time, reported }
 
 // As C's %g prints them. The readings have to be from 1 to 1,000,000.
 fn six_digits(readings: [u64]) -> List<u64> {

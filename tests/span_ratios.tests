@@ -3,13 +3,13 @@
 
 import random
 import ../signals { Instrument, Storage, thermometer }
-import ./reports { is_on_time, reported, reports_in, stored }
+import ./helpers { is_on_time, reported, reports_in, stored, whole_or_by_minutes }
 
 test "a span that's halved, doubled or cut to a third is reported once" {
   set_time_limit(120s)
   (span, change) = (each(105.0, 70.0, 420.0), each(6000, 7000))
   readings = signals.temperatures(30_000, change, new_span: span)
-  expect is_on_time(reports_in(stored(readings, each(0, 60))), [change])
+  expect is_on_time(reports_in(stored(readings, each(whole_or_by_minutes))), [change])
 }
 
 const ratios = [0.5, 2.0, 1.0 / 3.0, 3.0, 0.25, 1.5]

@@ -3,7 +3,9 @@
 import random { Rng }
 import stepfinder
 import ../signals { Instrument, Storage }
-import ./reports { is_marked_curved, is_on_time, reported, reports_in, stored }
+import ./helpers {
+  Writing, is_marked_curved, is_on_time, reported, reports_in, stored, whole_or_by_minutes,
+}
 
 fn warming_up() -> List<u64> {
   var level = 1_000_000.0
@@ -26,7 +28,8 @@ test "a 24-bit thermometer that warms up keeps all of its reports" {
   readings = warming_up()
   expect readings[0] == (52.218952907261425).bits()
   expect readings[59_999] == (180.96501892596595).bits()
-  expect is_on_time(reports_in(stored(readings, each(0, 60, 600))), [2000, 34_000, 50_000])
+  writing = each(Writing.whole, Writing.in_batches(60), Writing.in_batches(600))
+  expect is_on_time(reports_in(stored(readings, writing)), [2000, 34_000, 50_000])
 }
 
 fn saturating() -> List<u64> {
@@ -50,7 +53,8 @@ fn saturating() -> List<u64> {
 
 test "so does a 12-bit one that saturates" {
   set_time_limit(120s)
-  expect is_on_time(reports_in(stored(saturating(), each(0, 60))), [1000, 12_000, 25_000])
+  log = stored(saturating(), each(whole_or_by_minutes))
+  expect is_on_time(reports_in(log), [1000, 12_000, 25_000])
 }
 
 test "and so does the start of its log, which ends soon after a change" {
@@ -101,7 +105,7 @@ test "nor does it as the log grows" {
   set_time_limit(120s)
   course = each(Course.all)
   for seed in 0..8 {
-    log = stored(course.recalibrated(20_000, seed), 1500 + 100 * seed)
+    log = stored(course.recalibrated(20_000, seed), :in_batches(1500 + 100 * seed))
     expect (seed, is_marked_curved(log)) == (seed, false)
   }
 }

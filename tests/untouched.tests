@@ -2,7 +2,7 @@
 
 import random
 import ../signals { Curve, Instrument, Storage, thermometer }
-import ./reports { reported }
+import ./helpers { reported }
 
 test "a flow meter's or a platinum thermometer's creeping level isn't a recalibration" {
   (curve, storage) = each(

@@ -1,4 +1,4 @@
-// Helpers for the tests of what a user is told about the instrument.
+// Ways to write a log and read its reports, for the tests in this folder.
 
 import stepfinder
 
@@ -35,9 +35,15 @@ pub fn grown(
 // Whether the log's notes say that its instrument is curved. See FORMAT.md.
 pub fn is_marked_curved(log: [u8]) -> Bool { log.starts_with("HSF2") and log[4] == 1 }
 
-// The log that `encode` gives if `batch_size` is 0, and otherwise a grown one.
-pub fn stored(readings: [u64], batch_size: Size) -> List<u8> {
-  if batch_size > 0 { return grown(readings, batch_size) }
+// Whether a log is encoded all at once, or grown in batches of some size.
+pub type Writing = whole | in_batches(Size)
+
+// At one reading a second, a logger that saves every minute adds batches of 60.
+pub const whole_or_by_minutes = [Writing.whole, Writing.in_batches(60)]
+
+// Writes a log in that way, and checks the round trip.
+pub fn stored(readings: [u64], writing: Writing) -> List<u8> {
+  if writing is :in_batches(size) { return grown(readings, size) }
   log = stepfinder.encode(readings)
   expect stepfinder.decode(log) == readings
   log
