@@ -3,6 +3,7 @@
 import math { tau }
 import random { Rng }
 import ../signals { Curve, Instrument, Storage, long_pattern }
+import ./movements { Course, Movement, drawn_recalibration }
 import ./helpers { Writing, is_marked_curved, is_on_time, reports_in, stored, whole_or_by_minutes }
 
 const top = 16_777_215.0
@@ -68,33 +69,28 @@ test "a straight thermometer that moves in those ways is neither reported nor ma
   expect reports_in(log) == [] and not is_marked_curved(log)
 }
 
-// How a level can move. The last two end at a set point, within 3,000 readings.
-type Course = ramp | zigzag | swing | rise | warm_up
+const courses = [Course.ramp, Course.zigzag, Course.swing, Course.rise, Course.warm_up]
 
-// Counts up to `highest` that take this course over 1% to 30% of their range, up or down.
-fn Course.counts(self, size: Size, highest: F64, noise: F64, edit rng: Rng) -> List<Int> {
+// Goes over 1% to 30% of the range, up or down. A rise or a warm-up ends within 3,000 readings.
+fn drawn_movement(course: Course, edit rng: Rng) -> Movement {
   reach = 0.01 * (30.0).pow(rng.float()) * if rng.chance(0.5) { 1.0 } else { -1.0 }
-  (middle, start, length) = (0.4 + 0.2 * rng.float(), rng.below(500), rng.between(800, 2500))
-  List.filled_by(size, i => {
-    time = F64(max(i - start, 0)) / F64(length)
-    share = match self {
-      :ramp => F64(i) / F64(size)
-      :zigzag => (time.floor_mod(2.0) - 1.0).abs()
-      :swing => (tau * time / 10.0).sin()
-      :rise => min(time, 1.0)
-      :warm_up => 1.0 - (-20.0 * time).exp()
-    }
+  (base, start, length) = (0.4 + 0.2 * rng.float(), rng.below(500), F64(rng.between(800, 2500)))
+  duration = match course {
+    :swing => 10.0 * length / tau
+    :warm_up => length / 20.0
+    else => length
+  }
 
-    (highest * (middle + reach * share) + noise * rng.normal()).round().to_int_clamped()
-  })
+  Movement { course, base, reach, start, duration }
 }
 
 // An untouched sensor of 16 to 24 bits, with noise of 0.5 to 8 counts. It's straight with no
 // `curve`.
-fn Course.untouched(self, size: Size, curve: Curve?, storage: Storage, seed: Int) -> List<u64> {
-  var rng = random.stream(seed, Int(self))
+fn untouched(course: Course, size: Size, curve: Curve?, storage: Storage, seed: Int) -> List<u64> {
+  var rng = random.stream(seed, Int(course))
   highest = F64((1 << [24, 20, 24, 16][seed % 4]) - 1)
-  counts = @counts(size, highest, 0.5 * (16.0).pow(rng.float()), edit rng)
+  noise = 0.5 * (16.0).pow(rng.float())
+  counts = drawn_movement(course, edit rng).counts(size, highest, noise, edit rng)
   if curve is some(bent) { return bent.read_fine(counts, highest, storage) }
   storage.keep_all(Instrument { scale: 210.0 / highest, offset: 40.0 }.read(counts))
 }
@@ -103,10 +99,10 @@ const shapes: List<Curve?> = [none, Curve.flow_meter, Curve.platinum, Curve.ther
 
 test "drift isn't reported, however fine the sensor, however it moves, and straight or curved" {
   set_time_limit(120s)
-  (course, shape) = (each(Course.all), each(0..shapes.size))
+  (course, shape) = (each(courses), each(0..shapes.size))
   storage = each(Storage.full, Storage.single, Storage.decimals(4), Storage.decimals(6))
   for seed in 0..8 {
-    readings = course.untouched(5000, shapes[shape], storage, seed)
+    readings = untouched(course, 5000, shapes[shape], storage, seed)
     faulty = signals.with_faults(readings, if seed < 6 { 0.0 } else { 0.02 })
     expect (seed, reports_in(stored(faulty, :whole))) == (seed, [])
   }
@@ -114,10 +110,10 @@ test "drift isn't reported, however fine the sensor, however it moves, and strai
 
 test "nor is it as the log grows, and its first readings settle" {
   set_time_limit(120s)
-  (course, shape) = (each(Course.all), each(0..shapes.size))
+  (course, shape) = (each(courses), each(0..shapes.size))
   for seed in 0..3 {
     storage = [Storage.full, Storage.decimals(6), Storage.single][seed]
-    readings = course.untouched(24_000, shapes[shape], storage, seed)
+    readings = untouched(course, 24_000, shapes[shape], storage, seed)
     expect (seed, reports_in(stored(readings, :in_batches(1900)))) == (seed, [])
   }
 }
@@ -127,7 +123,7 @@ test "a straight sensor whose level swings smoothly isn't marked as curved by it
   set_time_limit(120s)
   storage = each(Storage.single, Storage.decimals(3), Storage.decimals(4))
   for seed in 0..40 {
-    log = stored(Course.swing.untouched(5000, none, storage, seed), :whole)
+    log = stored(untouched(:swing, 5000, none, storage, seed), :whole)
     expect (seed, is_marked_curved(log)) == (seed, false)
   }
 }
@@ -156,11 +152,10 @@ test "a 16-bit thermometer has its change reported while it rises" {
 
 // An unrounded 24-bit thermometer that takes this course, and is then steady for 10,000 readings or
 // more. Its span changes at 13,000.
-fn Course.recalibrated(self, noise: F64, seed: Int) -> List<u64> {
-  var rng = random.stream(seed, Int(self))
-  counts = @counts(13_600, top, noise, edit rng)
-  before = Instrument { scale: (150.0 + 200.0 * rng.float()) / top, offset: 40.0 }
-  after = Instrument { ..before, scale: before.scale * (1.0 + 0.002 * (50.0).pow(rng.float())) }
+fn changed_at_rest(course: Course, noise: F64, seed: Int) -> List<u64> {
+  var rng = random.stream(seed, Int(course))
+  counts = drawn_movement(course, edit rng).counts(13_600, top, noise, edit rng)
+  (before, after) = drawn_recalibration(top, 0.002, edit rng)
   before.read(counts[..13_000]) + after.read(counts[13_000..])
 }
 
@@ -169,7 +164,7 @@ test "however a level came to rest, a change that's 10,000 readings later is rep
   (course, noise) = (each(Course.rise, Course.warm_up), each(0.5, 1.0, 4.0, 30.0))
   writing = each(Writing.whole, Writing.in_batches(1500))
   for seed in 0..if writing == :whole { 60 } else { 8 } {
-    found = reports_in(stored(course.recalibrated(noise, seed), writing))
+    found = reports_in(stored(changed_at_rest(course, noise, seed), writing))
     expect (seed, found, is_on_time(found, [13_000])) == (seed, found, true)
   }
 }
@@ -178,7 +173,7 @@ test "an unrounded curve that has come to rest isn't reported at its next set po
   curve = each(Curve.flow_meter, Curve.platinum)
   for seed in 0..10 {
     var rng = random.new(seed)
-    counts = Course.rise.counts(6000, top, 4.0, edit rng)
+    counts = drawn_movement(:rise, edit rng).counts(6000, top, 4.0, edit rng)
     set_points = counts + signals.steady(1000, 4.0, counts[5999] + 800_000, seed)
     expect (seed, reports_in(stored(curve.read_fine(set_points, top, :full), :whole))) == (seed, [])
   }

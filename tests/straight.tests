@@ -1,8 +1,9 @@
 // An exactly straight instrument is never taken to be curved.
 
-import random { Rng }
+import random
 import stepfinder
-import ../signals { Instrument, Storage }
+import ../signals { Storage }
+import ./movements { Course, Movement, drawn_recalibration }
 import ./helpers {
   Writing, is_marked_curved, is_on_time, reported, reports_in, stored, whole_or_by_minutes,
 }
@@ -61,62 +62,48 @@ test "and so does the start of its log, which ends soon after a change" {
   expect is_on_time(reported(saturating()[..12_840]), [1000, 12_000])
 }
 
-// How a level can move, apart from its noise.
-type Course = warm_up | swing | saturation
-
-// Counts up to `top` that take this course, at a drawn pace.
-fn Course.counts(self, size: Size, top: F64, edit rng: Rng) -> List<Int> {
-  (pace, noise) = (200.0 * (20.0).pow(rng.float()), 0.3 * (30.0).pow(rng.float()))
-  (reach, start) = (0.3 + 0.3 * rng.float(), F64(rng.below(size / 3)))
-  List.filled_by(size, i => {
-    time = max(F64(i) - start, 0.0) / pace
-    level = match self {
-      :warm_up => top * (0.1 + reach * (1.0 - (-time).exp()))
-      :swing => top * (0.5 + reach / 8.0 * time.sin())
-      :saturation => top - 100.0 * reach + 400.0 * rng.float()
-    }
-
-    min(level + noise * rng.normal(), top).round().to_int_clamped()
-  })
-}
+const courses = [Course.warm_up, Course.swing, Course.saturation]
 
 // A sensor of 12 to 24 bits that's recalibrated once. Half of the time, its values are held.
-fn Course.recalibrated(self, size: Size, seed: Int) -> List<u64> {
-  var rng = random.stream(seed, Int(self))
+fn changed_on_the_move(course: Course, size: Size, seed: Int) -> List<u64> {
+  var rng = random.stream(seed, courses.find(course) else panic("it's one of those"))
   top = F64((1 << (12 + 4 * (seed % 4))) - 1)
-  (counts, hold) = (@counts(size, top, edit rng), max(rng.between(-30, 30), 1))
+  (duration, noise) = (200.0 * (20.0).pow(rng.float()), 0.3 * (30.0).pow(rng.float()))
+  (share, start) = (0.3 + 0.3 * rng.float(), rng.below(size / 3))
+  (base, reach) = if course == :swing { (0.5, share / 8.0) } else { (0.1, share) }
+  counts = Movement { course, base, reach, start, duration }.counts(size, top, noise, edit rng)
+  hold = max(rng.between(-30, 30), 1)
   held = List.filled_by(size, i => counts[i - i % hold])
-  before = Instrument { scale: (150.0 + 200.0 * rng.float()) / top, offset: 40.0 }
-  after = Instrument { ..before, scale: before.scale * (1.0 + 0.0005 * (200.0).pow(rng.float())) }
+  (before, after) = drawn_recalibration(top, 0.0005, edit rng)
   change = rng.between(100, size - 100)
   before.read(held[..change]) + after.read(held[change..])
 }
 
 test "one recalibration never marks a straight instrument as curved, however its level moves" {
   set_time_limit(120s)
-  course = each(Course.all)
+  course = each(courses)
   for seed in 0..60 {
-    log = stepfinder.encode(course.recalibrated(4000, seed))
+    log = stepfinder.encode(changed_on_the_move(course, 4000, seed))
     expect (seed, is_marked_curved(log)) == (seed, false)
   }
 }
 
 test "nor does it as the log grows" {
   set_time_limit(120s)
-  course = each(Course.all)
+  course = each(courses)
   for seed in 0..8 {
-    log = stored(course.recalibrated(20_000, seed), :in_batches(1500 + 100 * seed))
+    log = stored(changed_on_the_move(course, 20_000, seed), :in_batches(1500 + 100 * seed))
     expect (seed, is_marked_curved(log)) == (seed, false)
   }
 }
 
 test "nor does it if the readings were rounded, but still show their steps" {
   set_time_limit(120s)
-  (course, storage) = (each(Course.all), each(Storage.single, Storage.decimals(4)))
+  (course, storage) = (each(courses), each(Storage.single, Storage.decimals(4)))
 
   // These are the sensors of 12 and 16 bits.
   for seed in List.filled_by(30, i => i / 2 * 4 + i % 2) {
-    log = stepfinder.encode(storage.keep_all(course.recalibrated(4000, seed)))
+    log = stepfinder.encode(storage.keep_all(changed_on_the_move(course, 4000, seed)))
     expect (seed, is_marked_curved(log)) == (seed, false)
   }
 }
