@@ -155,7 +155,7 @@ test "a copy remembers a curve that only the readings it leaves behind show" {
   expect reports_once_trimmed(readings).all(found => found == [])
 }
 
-test "a straight instrument that drifted in the same way still gets its report" {
+test "a copy of a straight instrument's drifting log still gets a later report" {
   set_time_limit(120s)
   readings = List.filled_by(100_000, i => {
     (40.0 + drifting_count(i) / 4095.0 * if i < 90_000 { 210.0 } else { 211.5 }).round_to(3).bits()
@@ -227,7 +227,7 @@ test "a copy remembers named codes" {
   expect_no_reports(readings, fault_codes: codes)
 }
 
-test "a copy of no readings is an empty log that remembers both" {
+test "a copy of no readings is an empty log that remembers the curve and the codes" {
   log = stepfinder.encode(temperatures(100), is_curved: true, fault_codes: [1, 2])
   expect copy_part(log, each(0, 50, 100), 0) == stepfinder.encode([], true, [1, 2])
 }

@@ -16,7 +16,7 @@ test "a thermometer for 250 °C in two decimals takes at most a byte a reading" 
   expect stepfinder.encode(readings).size <= 10_000
 }
 
-test "one for 400 °C takes at most 1.2" {
+test "a thermometer for 400 °C in two decimals takes at most 1.2 bytes a reading" {
   readings = two_decimals(List.filled_by(10_000, i => 2400 + i * i % 10_007 % 17), 400.0)
   expect readings[..4].map(bits => F64.from_bits(bits)) == [234.43, 234.53, 234.82, 235.31]
   expect reported(readings) == []

@@ -22,7 +22,7 @@ test "five minutes of switching among four codes aren't reported" {
   expect stepfinder.encode(readings, fault_codes: codes).size <= 10_000
 }
 
-test "a new span in those five minutes is reported once" {
+test "a new span during five minutes of named codes is reported once" {
   expect reported(with_short_outage(temperatures(10_000, 5300)), fault_codes: codes) == [5000]
 }
 

@@ -103,7 +103,7 @@ test "a drawn steady signal takes at most a tenth more than it would whole, plus
   }
 }
 
-test "so does a noisy flow meter in six decimals" {
+test "a noisy flow meter in six decimals takes at most a tenth more grown than whole, plus 64 bytes" {
   readings = Curve.flow_meter.read(signals.steady(40_000, 19.0, 2500, each(0..6)), :decimals(6))
   whole = stepfinder.encode(readings).size
   expect grown(readings, 5000).size <= whole + whole / 10 + 64

@@ -3,8 +3,8 @@
 import math { tau }
 import random { Rng }
 import ../signals { Curve, Instrument, Storage, long_pattern }
-import ./movements { Course, Movement, drawn_recalibration }
 import ./helpers { Writing, is_marked_curved, is_on_time, reports_in, stored, whole_or_by_minutes }
+import ./movements { Course, Movement, drawn_recalibration }
 
 const top = 16_777_215.0
 
@@ -26,20 +26,20 @@ test "a 24-bit flow meter that rises steadily isn't reported" {
   expect reports_in(stored(readings, each(whole_or_by_minutes))) == []
 }
 
-test "nor is it in 32-bit floats" {
+test "a 24-bit flow meter that rises steadily in 32-bit floats isn't reported" {
   set_time_limit(120s)
   readings = log_of(i => F64(F32(flow(rising(i)))))
   expect reports_in(stored(readings, each(whole_or_by_minutes))) == []
 }
 
-test "nor is one that rises and falls" {
+test "a 24-bit flow meter that rises and falls isn't reported" {
   set_time_limit(120s)
   readings = log_of(i => flow(zigzagging(i)))
   expect readings[19_999] == (172.63677665077768).bits()
   expect reports_in(stored(readings, each(whole_or_by_minutes))) == []
 }
 
-test "nor is a 24-bit platinum thermometer that warms" {
+test "a 24-bit platinum thermometer that warms isn't reported" {
   set_time_limit(120s)
   readings = log_of(i => {
     (0.0039083 - (0.0039083 * 0.0039083 - 0.00000231 * rising(i) / top).sqrt()) / 0.000001155
@@ -50,7 +50,7 @@ test "nor is a 24-bit platinum thermometer that warms" {
   expect reports_in(stored(readings, each(whole_or_by_minutes))) == []
 }
 
-test "nor is a 16-bit flow meter whose 32-bit floats were converted" {
+test "a rising 16-bit flow meter whose 32-bit floats were converted isn't reported" {
   set_time_limit(120s)
   readings = log_of(i => {
     count = F64(20_000 + i + i * i % 10_007 % 2)
@@ -61,7 +61,7 @@ test "nor is a 16-bit flow meter whose 32-bit floats were converted" {
   expect reports_in(stored(readings, each(whole_or_by_minutes))) == []
 }
 
-test "a straight thermometer that moves in those ways is neither reported nor marked as curved" {
+test "a straight thermometer that rises or zigzags is neither reported nor marked as curved" {
   set_time_limit(120s)
   is_rising = each(true, false)
   readings = log_of(i => 40.0 + (if is_rising { rising(i) } else { zigzagging(i) }) / top * 210.0)
@@ -108,7 +108,7 @@ test "drift isn't reported, however fine the sensor, however it moves, and strai
   }
 }
 
-test "nor is it as the log grows, and its first readings settle" {
+test "a fine sensor's drift isn't reported as its log grows, and its first readings settle" {
   set_time_limit(120s)
   (course, shape) = (each(courses), each(0..shapes.size))
   for seed in 0..3 {

@@ -45,7 +45,7 @@ test "a total of any size never takes much more than plain, however it grows" {
 }
 
 // Steps are found all along these, but each lasts for only a few readings.
-test "nor does a curve with no noise, in a binary fraction" {
+test "a curve with no noise, in a binary fraction, never takes much more than plain" {
   set_time_limit(120s)
   (curve, writing) = (each(Curve.all), each(Writing.whole, Writing.in_batches(1500)))
   for hold in [1, 7, 60] {

@@ -17,7 +17,7 @@ test "a change just before a shutdown is reported, and the shutdown alone isn't"
   expect if has_changed { is_one_within(found, 5995, 13_232) } else { found == [] }
 }
 
-test "so is one that first shows in a trial run inside a shutdown" {
+test "a change that first shows in a trial run inside a shutdown is reported" {
   set_time_limit(120s)
   has_changed = each(true, false)
   var readings = temperatures(30_000, if has_changed { 5000 } else { none })

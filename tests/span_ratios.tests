@@ -34,7 +34,7 @@ test "a span that changes in any simple ratio is reported once, within 32 readin
   }
 }
 
-test "that holds near the end of a full segment" {
+test "a span that changes in a simple ratio near the end of a full segment is reported on time" {
   set_time_limit(120s)
   ratio = each(0.5, 2.0, 3.0)
   for change in 4020..4120 {
@@ -43,7 +43,7 @@ test "that holds near the end of a full segment" {
   }
 }
 
-test "and where rounding lets a few faults fall on the steps in between" {
+test "a span that changes in a simple ratio is reported, though rounded faults fall on its steps" {
   set_time_limit(120s)
   ratio = each(0.5, 2.0, 3.0)
   for seed in 0..60 {

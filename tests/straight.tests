@@ -3,10 +3,10 @@
 import random
 import stepfinder
 import ../signals { Storage }
-import ./movements { Course, Movement, drawn_recalibration }
 import ./helpers {
   Writing, is_marked_curved, is_on_time, reported, reports_in, stored, whole_or_by_minutes,
 }
+import ./movements { Course, Movement, drawn_recalibration }
 
 fn warming_up() -> List<u64> {
   var level = 1_000_000.0
@@ -52,13 +52,13 @@ fn saturating() -> List<u64> {
   })
 }
 
-test "so does a 12-bit one that saturates" {
+test "a 12-bit thermometer that saturates keeps all of its reports" {
   set_time_limit(120s)
   log = stored(saturating(), each(whole_or_by_minutes))
   expect is_on_time(reports_in(log), [1000, 12_000, 25_000])
 }
 
-test "and so does the start of its log, which ends soon after a change" {
+test "a thermometer that saturates keeps its reports, if its log ends soon after a change" {
   expect is_on_time(reported(saturating()[..12_840]), [1000, 12_000])
 }
 
@@ -88,7 +88,7 @@ test "one recalibration never marks a straight instrument as curved, however its
   }
 }
 
-test "nor does it as the log grows" {
+test "one recalibration never marks a straight instrument as curved as its log grows" {
   set_time_limit(120s)
   course = each(courses)
   for seed in 0..8 {
@@ -97,7 +97,7 @@ test "nor does it as the log grows" {
   }
 }
 
-test "nor does it if the readings were rounded, but still show their steps" {
+test "one recalibration doesn't mark rounded readings as curved, if they still show their steps" {
   set_time_limit(120s)
   (course, storage) = (each(courses), each(Storage.single, Storage.decimals(4)))
 

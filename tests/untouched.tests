@@ -14,7 +14,7 @@ test "a flow meter's or a platinum thermometer's creeping level isn't a recalibr
   expect reported(curve.read(signals.creeping(), storage)) == []
 }
 
-test "nor is a day in which their level swings" {
+test "a day in which a flow meter's or a platinum thermometer's level swings isn't reported" {
   curve = each(Curve.flow_meter, Curve.platinum)
   storage = each(Storage.full, Storage.single, Storage.decimals(4))
   expect reported(curve.read(signals.swinging(86_400, 4.0, each(40.0, 400.0)), storage)) == []
