@@ -58,6 +58,14 @@ test "a copy of everything is the same log" {
   expect copy_part(log, 0, 30_000) == log
 }
 
+test "a copy of a copy has the same bytes as one that's made straight from the original" {
+  readings = temperatures(30_000, 15_000)
+  log = stepfinder.encode(readings)
+  part = copy_part(copy_part(log, 5000, 20_000), 8000, 6000)
+  expect stepfinder.decode(part) == readings[13_000..19_000] and reports_in(part) == [2000]
+  expect part == copy_part(log, 13_000, 6000)
+}
+
 test "a copy can be added to" {
   set_time_limit(120s)
   var log = copy_part(long_log(), 20_000, 10_000)

@@ -20,6 +20,16 @@ test "a new span between batches is reported once, soon after, and then settles"
   expect stepfinder.decode(log) == readings
 }
 
+test "adding holds back a report that only 90 readings follow, though encoding doesn't" {
+  readings = temperatures(5200, 5000)
+  expect reports_in(stepfinder.encode(readings[..5090])) == [5000]
+
+  var log = stepfinder.encode(readings[..5000])
+  end = each(5090, 5200)
+  stepfinder.add(edit log, readings[5000..end])
+  expect reports_in(log) == if end == 5200 { [5000] } else { List<Int>() }
+}
+
 test "codes that were named with earlier batches hide no change in a long outage, and fake none" {
   set_time_limit(120s)
   has_changed = each(false, true)

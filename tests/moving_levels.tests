@@ -128,17 +128,39 @@ test "a straight sensor whose level swings smoothly isn't marked as curved by it
   }
 }
 
-test "a 24-bit thermometer that rose long ago has its change reported, and nothing else" {
-  set_time_limit(120s)
-  (has_changed, writing) = (each(true, false), each(whole_or_by_minutes))
-  readings = log_of(i => {
+// A 24-bit thermometer that rises for 5,000 readings, and may have a wider span from 15,000 on.
+fn risen(has_changed: Bool) -> List<u64> {
+  log_of(i => {
     count = F64(8_000_000 + 200 * min(i, 5000) + long_pattern(i))
     40.0 + count / top * if has_changed and i >= 15_000 { 211.5 } else { 210.0 }
   })
+}
 
+test "a 24-bit thermometer that rose long ago has its change reported, and nothing else" {
+  set_time_limit(120s)
+  (has_changed, writing) = (each(true, false), each(whole_or_by_minutes))
+  readings = risen(has_changed)
   found = reports_in(stored(readings, writing))
   expect not has_changed or readings[19_999] == (153.45749851807943).bits()
   expect if has_changed { is_on_time(found, [15_000]) } else { found == [] }
+}
+
+test "a 24-bit thermometer that rose, rested and then changed takes under a byte a reading" {
+  set_time_limit(120s)
+  readings = risen(has_changed: true)
+  expect stored(readings, each(whole_or_by_minutes)).size < readings.size
+  expect stored(readings, :whole).size <= 16_699
+}
+
+test "a noiseless ramp's new pace is neither reported nor marked as curved" {
+  counts = List.filled_by(1200, i => if i < 600 { 500 + 2 * i } else { 1700 + 3 * (i - 600) })
+  log = stored(signals.temperatures_of(counts), each(whole_or_by_minutes))
+  expect reports_in(log) == [] and not is_marked_curved(log)
+}
+
+test "a noiseless ramp's new span is reported" {
+  readings = signals.temperatures_of(List.filled_by(1200, i => 500 + 2 * i), 600)
+  expect reports_in(stored(readings, each(whole_or_by_minutes))) == [600]
 }
 
 test "a 16-bit thermometer has its change reported while it rises" {

@@ -2,8 +2,8 @@
 
 import random
 import stepfinder
-import ../signals { Curve, Formula, Instrument, Storage, thermometer }
-import ./helpers { is_on_time, reported }
+import ../signals { Curve, Formula, Instrument, Storage, pattern, temperatures_of, thermometer }
+import ./helpers { is_on_time, reported, reports_in, stored, whole_or_by_minutes }
 
 test "segments cover the log, and give the scale that was found" {
   log = stepfinder.encode(thermometer.read_steady(5000) + signals.stepless(500))
@@ -165,4 +165,35 @@ test "a fault marker that both sides have doesn't hide a recalibration" {
   var readings = before.read(counts[..1000]) + after.read(counts[1000..])
   for i in 10..readings.size by 20 { readings[i] = marker }
   expect is_on_time(reported(readings), [1000])
+}
+
+test "an instrument that falls as its count rises is reported, and its scales are positive" {
+  readings = List.filled_by(10_000, i => {
+    (250.0 - F64(2700 + pattern(i)) / 4095.0 * if i < 5000 { 210.0 } else { 211.5 }).bits()
+  })
+
+  log = stored(readings, each(whole_or_by_minutes))
+  expect readings[0] == (111.53846153846155).bits() and reports_in(log) == [5000]
+
+  scales = stepfinder.segments(log).filter_map(each => each.calibration?.scale)
+  expect not scales.is_empty() and scales.all(scale => scale > 0.0)
+}
+
+test "an offset that moves by whole steps isn't reported, and one that moves by a half more is" {
+  shift = each(3.0, 3.5)
+  readings = List.filled_by(10_000, i => {
+    count = F64(2700 + pattern(i)) + if i < 5000 { 0.0 } else { shift }
+    (40.0 + count / 4095.0 * 210.0).bits()
+  })
+
+  found = reports_in(stored(readings, each(whole_or_by_minutes)))
+  expect found == if shift == 3.5 { [5000] } else { List<Int>() }
+}
+
+test "a change among a log's first 40 values isn't reported, however long each is held" {
+  (hold, too_early, late_enough) = each((1, 20, 100), (30, 600, 3000))
+  counts = List.filled_by(10_000, i => 2700 + pattern(i / hold))
+  writing = each(whole_or_by_minutes)
+  expect reports_in(stored(temperatures_of(counts, too_early), writing)) == []
+  expect reports_in(stored(temperatures_of(counts, late_enough), writing)) == [late_enough]
 }
