@@ -6,9 +6,9 @@
 import ./archive { Archive, Entry }
 import ./curve
 import ./inference
+import ./news
 import ./notes { Notes }
 import ./series { Series }
-import ./planner
 
 // How many readings that show steps are recalled, which is as many as the watch looks back over.
 const wanted_size = 8192
@@ -86,7 +86,7 @@ pub fn Context.start_near(self, position: Size) -> Size? {
     nearest = nearest else piece.start
     passed = piece.readings.first_items(distance)
     rest = piece.readings[passed.size..]
-    is_nearer = not rest.is_empty() and planner.count_news(passed) <= planner.count_news(rest)
+    is_nearer = not rest.is_empty() and news.count(passed) <= news.count(rest)
     if distance == 0 or is_nearer { break }
     distance -= passed.size
     if not passed.is_empty() { nearest = none }

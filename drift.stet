@@ -7,6 +7,7 @@
 import ./curve
 import ./grid { Grid, Point }
 import ./inference
+import ./news { News }
 import ./planner
 import ./segment
 
@@ -31,9 +32,6 @@ const min_steady_pace = 256
 
 // A 32-bit float's last place is under this share of a reading, even after a change of units.
 const single_place = 1.0 / F64(1 << 21)
-
-// A reading that isn't a repeat, and its position.
-data News { at: Size, value: F64 }
 
 // The news on the two sides of a place, in order.
 type Sides { before: List<News>, after: List<News> }
@@ -102,13 +100,12 @@ fn end_of_fit(readings: [u64], steps: Grid) -> Size {
   claim result <= readings.size
 
   var end = readings.size, seen = 0, on_steps = 0
-  for i in reverse 0..readings.size {
-    if not planner.is_news(readings, i) { continue }
+  for each in news.backward(readings) {
     seen += 1
-    on_steps += Int(steps.count_of(readings[i]) is not none)
+    on_steps += Int(each.is_on(steps))
     if seen < fit_size { continue }
     if 2 * on_steps > seen { break }
-    (end, seen, on_steps) = (i, 0, 0)
+    (end, seen, on_steps) = (each.at, 0, 0)
   }
 
   end
@@ -128,8 +125,8 @@ fn bends_between(before: [News], earlier: Grid, after: [News], found: Grid) -> B
 }
 
 // How the news that's on these steps bends, if that's by more than its last bits.
-fn bend_of(news: [News], steps: Grid) -> F64? {
-  var points = news.filter_map(each => {
+fn bend_of(side: [News], steps: Grid) -> F64? {
+  var points = side.filter_map(each => {
     Point { count: F64(try steps.count_of(each.value.bits())), value: each.value }
   })
 
@@ -161,35 +158,20 @@ fn is_filled_in(readings: [u64], earlier: Grid, found: Grid) -> Bool {
 fn Sides.of(readings: [u64], at: Size) -> Sides {
   require at <= readings.size
 
-  var before = List<News>(), after = List<News>()
-  for i in reverse 0..at {
-    if planner.is_news(readings, i) {
-      before.push(News { at: i, value: F64.from_bits(readings[i]) })
-    }
-
-    if before.size == look_size { break }
+  Sides {
+    before: news.last(readings[..at], look_size),
+    after: news.first(readings, look_size, start: at),
   }
-
-  for i in at..readings.size {
-    if planner.is_news(readings, i) {
-      after.push(News { at: i, value: F64.from_bits(readings[i]) })
-    }
-
-    if after.size == look_size { break }
-  }
-
-  before.reverse()
-  Sides { before, after }
 }
 
 // Whether the level jumps anywhere in the news, by far more than it moves before and after that.
 fn Sides.has_jump(self) -> Bool {
-  news = @before + @after
+  both = @before + @after
   is_moving = goes_one_way(@before) or goes_one_way(@after)
-  any i in jump_context..news.size - jump_context + 1 {
-    (from, to) = (news[i - median_size..i], news[i..i + median_size])
+  any i in jump_context..both.size - jump_context + 1 {
+    (from, to) = (both[i - median_size..i], both[i..i + median_size])
     wait = to[median_size / 2].at - from[median_size / 2].at
-    [news[i - jump_context..i], news[i..i + jump_context]].all(side => {
+    [both[i - jump_context..i], both[i..i + jump_context]].all(side => {
       // A level that's going one way goes on through an outage.
       moves = max(F64(median_size), if is_moving { F64(wait) / usual_wait(side) } else { 0.0 })
       (level(to) - level(from)).abs() > 2.0 * moves * usual_size(changes(side))
@@ -197,14 +179,14 @@ fn Sides.has_jump(self) -> Bool {
   }
 }
 
-fn goes_one_way(news: [News]) -> Bool {
-  all = changes(news)
+fn goes_one_way(side: [News]) -> Bool {
+  all = changes(side)
   rises = all.count(change => change > 0.0)
   3 * max(rises, all.size - rises) > 2 * all.size
 }
 
-fn usual_wait(news: [News]) -> F64 {
-  median(List.filled_by(max(news.size - 1, 0), i => F64(news[i + 1].at - news[i].at)))
+fn usual_wait(side: [News]) -> F64 {
+  median(List.filled_by(max(side.size - 1, 0), i => F64(side[i + 1].at - side[i].at)))
 }
 
 // Whether the news slips off its steps in a way that turning a corner, or one count of a finer
@@ -235,14 +217,14 @@ fn Sides.usual_change(self) -> F64 {
   max(usual_size(changes(@before)), usual_size(changes(@after)))
 }
 
-fn usual_miss(news: [News], steps: Grid) -> F64 {
-  median(news.map(each => steps.miss(each.value, steps.nearest_count(each.value))))
+fn usual_miss(side: [News], steps: Grid) -> F64 {
+  median(side.map(each => steps.miss(each.value, steps.nearest_count(each.value))))
 }
 
-fn level(news: [News]) -> F64 { median(news.map(each => each.value)) }
+fn level(side: [News]) -> F64 { median(side.map(each => each.value)) }
 
-fn changes(news: [News]) -> List<F64> {
-  List.filled_by(max(news.size - 1, 0), i => news[i + 1].value - news[i].value)
+fn changes(side: [News]) -> List<F64> {
+  List.filled_by(max(side.size - 1, 0), i => side[i + 1].value - side[i].value)
 }
 
 fn usual_size(values: [F64]) -> F64 { median(values.map(value => value.abs())) }

@@ -11,8 +11,8 @@ import ./context { Context, shows_curve }
 import ./encoder { Findings }
 import ./grid { Calibration }
 import ./inference
+import ./news
 import ./notes { Notes }
-import ./planner
 import ./runs
 import ./segment
 import ./series { Series }
@@ -149,7 +149,7 @@ fn kept_count(log: Archive, known: Notes) -> Size {
   if first <= settled { return settled }
 
   lead = Context.before(log, first, known).readings()
-  if planner.count_news(lead) >= min_news and inference.infer(lead) is not none { return settled }
+  if news.count(lead) >= min_news and inference.infer(lead) is not none { return settled }
 
   // The log is planned again as it stands. If it found the report itself, it finds it now.
   (open, recalled) = (log.place(settled), Context.before(log, settled, known).readings())
@@ -191,13 +191,13 @@ fn mark(edit body: [u8], reports: Set<Size>) {
 // Whether these readings, which follow a change, are enough to judge it by.
 fn is_enough(readings: [u64], codes: Set<u64>) -> Bool {
   measured = first_measured(readings, codes)
-  measured.size == segment.max_size or planner.count_news(measured) >= min_news
+  measured.size == segment.max_size or news.count(measured) >= min_news
 }
 
 // Whether these readings, which followed a change before this batch, were more than enough.
 fn was_judged(readings: [u64], codes: Set<u64>) -> Bool {
   measured = readings.filter(bits => not codes.has(bits))
-  planner.count_news(measured) >= if measured.size < segment.max_size { max_news } else { min_news }
+  news.count(measured) >= if measured.size < segment.max_size { max_news } else { min_news }
 }
 
 // Returns up to a segment's worth of the first readings that aren't codes.

@@ -5,6 +5,7 @@
 // Nothing here affects whether readings come back exactly, only how small they get.
 
 import ./grid { Calibration, Decimals, Grid, Rounding }
+import ./news { is_news }
 
 const max_sample_size = 64
 
@@ -142,17 +143,10 @@ fn is_only_pace(readings: [u64], levels: [Level], coarse: Grid, fine: Grid) -> B
     and scatter_of(levels, coarse) > 1.5 * fine.calibration.scale
 }
 
-// Whether two thirds of the first finite readings are on these steps, leaving out exact repeats.
+// Whether two thirds of the first news is on these steps.
 fn is_mostly_on(readings: [u64], steps: Grid) -> Bool {
-  var seen = 0, on_steps = 0
-  for i, bits in readings {
-    if (i > 0 and bits == readings[i - 1]) or not F64.from_bits(bits).is_finite() { continue }
-    seen += 1
-    on_steps += Int(steps.count_of(bits) is not none)
-    if seen == max_sample_size { break }
-  }
-
-  3 * on_steps >= 2 * seen
+  first = news.first(readings, max_sample_size)
+  3 * first.count(each => each.is_on(steps)) >= 2 * first.size
 }
 
 // Returns how far the levels on these steps are from them, apart from a few that may be strays.
@@ -255,7 +249,8 @@ pub fn is_unrounded(steps: Grid) -> Bool {
 }
 
 // Whether most of the first changes are like the one before: as many steps of this size, the same
-// way, and after about as long.
+// way, and after about as long. News that only brings back the last value after a NaN is left out
+// on purpose, since the level didn't move.
 pub fn keeps_pace(readings: [u64], step: F64) -> Bool {
   claim never panics
   claim terminates
@@ -263,7 +258,7 @@ pub fn keeps_pace(readings: [u64], step: F64) -> Bool {
   var last: (Size, F64)? = none, last_move: (Size, F64)? = none, moves = 0, even_moves = 0
   for i, bits in readings {
     value = F64.from_bits(bits)
-    if not value.is_finite() or last?.1 == value { continue }
+    if not is_news(readings, i) or last?.1 == value { continue }
     if last is some((last_at, last_value)) {
       (wait, change) = (i - last_at, value - last_value)
       if last_move is some((last_wait, last_change)) {
@@ -307,17 +302,17 @@ pub fn is_ramp(readings: [u64], steps: Grid) -> Bool {
   8 * even_changes > 7 * (values.size - 2)
 }
 
-// Returns the first finite readings, leaving out each that only repeats the one before, give or
-// take rounding.
+// Returns the first news that changes the value. It's meant to be stricter than `news.first`, and
+// leaves out a value that comes back after a NaN or only differs by rounding. Those would fill a
+// sample without adding a gap to measure.
 pub fn first_changes(readings: [u64]) -> List<Finite> {
   claim result.size <= max_sample_size, result.size <= readings.size
 
   var sample = List<Finite>()
   for i, bits in readings {
-    if i > 0 and bits == readings[i - 1] { continue }
+    if not is_news(readings, i) { continue }
     value = F64.from_bits(bits)
-    is_repeat = sample.last() is some(last) and value.is_near(last, last.abs() * usual_rounding)
-    if is_repeat or not value.is_finite() { continue }
+    if sample.last() is some(last) and value.is_near(last, last.abs() * usual_rounding) { continue }
     sample.push(value)
     if sample.size == max_sample_size { break }
   }

@@ -3,6 +3,7 @@
 
 import ./grid { Count, Grid }
 import ./inference
+import ./news { is_news }
 import ./segment
 
 // A stray adds this to a debt, and a reading on a step pays off 1, so steps last for as long as
@@ -165,10 +166,9 @@ fn start_of_shared_steps(readings: [u64], end: Size, steps: Grid, is_current: Bo
   }
 
   var start: Size? = none, run = 0
-  for i in reverse 0..end {
-    if not is_news(readings, i) { continue }
-    is_new = steps.count_of(readings[i]) is none and later.count_of(readings[i]) is not none
-    if is_new { (start, run) = (i, 0) } else { run += 1 }
+  for each in news.backward(readings[..end]) {
+    is_new = not each.is_on(steps) and each.is_on(later)
+    if is_new { (start, run) = (each.at, 0) } else { run += 1 }
     if run == telling_run { return start }
   }
 
@@ -178,15 +178,7 @@ fn start_of_shared_steps(readings: [u64], end: Size, steps: Grid, is_current: Bo
 
 // Whether the last run of news has a stray in it.
 fn ends_among_strays(readings: [u64], steps: Grid) -> Bool {
-  var run = 0
-  for i, bits in reverse readings {
-    if not is_news(readings, i) { continue }
-    if steps.count_of(bits) is none { return true }
-    run += 1
-    if run == telling_run { break }
-  }
-
-  false
+  news.last(readings, telling_run).any(each => not each.is_on(steps))
 }
 
 // Round steps allow for rounding that may never have happened, so other steps can pass for them.
@@ -259,9 +251,8 @@ fn keeps_to_multiples(readings: [u64], steps: Grid, base: Count, divisor: Int) -
   require divisor > 0
 
   var run = 0, others = 0
-  for i, bits in reverse readings {
-    if not is_news(readings, i) { continue }
-    count = steps.count_of(bits) else continue
+  for each in news.backward(readings) {
+    count = steps.count_of(each.value.bits()) else continue
     others += Int((count - base) % divisor != 0)
     run += 1
     if run == telling_run { return 8 * others <= run }
@@ -294,17 +285,4 @@ pub fn reach(readings: [u64], steps: Grid) -> Size {
   }
 
   end
-}
-
-// A repeat or a NaN says nothing about the calibration, and is cheap even as a stray.
-pub inline fn is_news(readings: [u64], i: Size) -> Bool {
-  require i < readings.size
-
-  (i == 0 or readings[i] != readings[i - 1]) and F64.from_bits(readings[i]).is_finite()
-}
-
-pub fn count_news(readings: [u64]) -> Size {
-  var count = 0
-  for i in 0..readings.size { count += Int(is_news(readings, i)) }
-  count
 }

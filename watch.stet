@@ -9,6 +9,7 @@ import ./curve
 import ./drift
 import ./grid { Decimals, Grid }
 import ./inference
+import ./news { News }
 import ./planner
 import ./segment
 import ./stretch { Stretch }
@@ -123,7 +124,7 @@ fn Watch.has_changed(self, start: Size, earlier: Grid, found: Grid) -> Bool {
   if not found.is_recalibration_of(earlier) { return false }
 
   (past, future) = (@readings[first..end], @readings[start..])
-  (last, next) = (last_news(past), first_news(future))
+  (last, next) = (news.last(past, max_news_judged), news.first(future, max_news_judged))
   if skips_steps(last, earlier, next, found) or skips_steps(next, found, last, earlier) {
     return true
   }
@@ -138,12 +139,11 @@ fn end_of_steps(readings: [u64], steps: Grid) -> Size {
   claim result <= readings.size
 
   var end = readings.size, later = readings.size, run = 0, passed = 0, has_outage = false
-  for i in reverse 0..readings.size {
-    if not planner.is_news(readings, i) { continue }
-    if later - i > min_outage { (has_outage, run) = (true, 0) }
-    if run == 0 { end = i + 1 }
-    run = if steps.count_of(readings[i]) is none { 0 } else { run + 1 }
-    (later, passed) = (i, passed + 1)
+  for each in news.backward(readings) {
+    if later - each.at > min_outage { (has_outage, run) = (true, 0) }
+    if run == 0 { end = each.at + 1 }
+    run = if each.is_on(steps) { run + 1 } else { 0 }
+    (later, passed) = (each.at, passed + 1)
     if run == planner.telling_run and has_outage { return end }
     if run == planner.telling_run or passed == max_news_judged { break }
   }
@@ -153,7 +153,7 @@ fn end_of_steps(readings: [u64], steps: Grid) -> Size {
 
 // Whether one side keeps to its steps, and the other is often on finer ones in between. If a span
 // is halved or doubled, the two sides can share most of their values and lie on one line.
-fn skips_steps(side: [u64], steps: Grid, other: [u64], other_steps: Grid) -> Bool {
+fn skips_steps(side: [News], steps: Grid, other: [News], other_steps: Grid) -> Bool {
   steps.is_sure
     and steps.calibration.scale > other_steps.calibration.scale
     and steps.is_in_ratio_to(other_steps)
@@ -161,31 +161,9 @@ fn skips_steps(side: [u64], steps: Grid, other: [u64], other_steps: Grid) -> Boo
     and share_between(other, steps, other_steps) >= 1.0 / 8.0
 }
 
-// The share of the readings that's on the fine steps alone.
-fn share_between(readings: [u64], coarse: Grid, fine: Grid) -> F64 {
-  between =
-    readings.count(bits => fine.count_of(bits) is not none and coarse.count_of(bits) is none)
-  F64(between) / F64(readings.size)
-}
-
-fn first_news(readings: [u64]) -> List<u64> {
-  var news = List<u64>()
-  for i, bits in readings {
-    if planner.is_news(readings, i) { news.push(bits) }
-    if news.size == max_news_judged { break }
-  }
-
-  news
-}
-
-fn last_news(readings: [u64]) -> List<u64> {
-  var news = List<u64>()
-  for i, bits in reverse readings {
-    if planner.is_news(readings, i) { news.push(bits) }
-    if news.size == max_news_judged { break }
-  }
-
-  news
+// The share of the news that's on the fine steps alone.
+fn share_between(side: [News], coarse: Grid, fine: Grid) -> F64 {
+  F64(side.count(each => each.is_on(fine) and not each.is_on(coarse))) / F64(side.size)
 }
 
 // An instrument that nobody touched gives the same value for the same count, however it's stored.
@@ -330,7 +308,8 @@ fn starts_on(readings: [u64], steps: Grid) -> Bool {
   3 * values.count(value => steps.count_of(value.bits()) is not none) > 2 * values.size
 }
 
-// Returns the first position after `at` whose reading is finite and isn't the one at `at`.
+// Returns the first position after `at` whose reading is finite and isn't the one at `at`. That's
+// meant to be stricter than news, since an outage can switch between its marker and a NaN.
 fn after_outage(readings: [u64], at: Size) -> Size {
   require at <= readings.size
 
@@ -344,8 +323,9 @@ fn after_outage(readings: [u64], at: Size) -> Size {
 fn best_split(readings: [u64], before: Grid, after: Grid) -> Size {
   var best = 0, lead = 0, best_lead = 0
   for i, bits in readings {
-    // A repeat goes with the reading before it, and doesn't count again.
-    if i > 0 and bits == readings[i - 1] {
+    // Only news moves the lead, since a NaN is on neither steps. But the cut is meant to treat the
+    // others differently: it goes after a reading's repeats, and before the NaNs that follow them.
+    if news.is_repeat(readings, i) {
       if best == i { best = i + 1 }
       continue
     }
