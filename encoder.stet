@@ -3,17 +3,15 @@
 import ./faults
 import ./grid { Calibration, Grid }
 import ./inference
-import ./loose
 import ./notes { Notes }
 import ./planner
-import ./runs { Run }
-import ./segment { Coded, Kind }
+import ./runs
+import ./segment { Kind }
 import ./series { Series }
 import ./watch { Watch }
+import ./writer { Writer }
 
 type Encoder {
-  // The last grid in the log.
-  recorded: Grid? = none,
   // The last of the planner's grids that paid. Loose steps may have been recorded in its place, but
   // reports mustn't depend on that.
   paid: Grid? = none,
@@ -54,61 +52,51 @@ pub fn write_segments(
     out == old out + written.encoding() and written.stores(readings[context_size..], inherited)
   }
 
-  start = out.size
-  (found, planned) = write_as_planned(readings, context_size, known, in_force, edit out)
+  (start, codes) = (out.size, Set.of(known.fault_codes))
+  var output = Writer.new(readings, codes, context_size, in_force)
+  found = write_as_planned(edit output, known.is_curved, edit out)
   reports = if found.is_curved { Set<Size>() } else { Set.of(found.changes) }
-  fewer = runs.joined(readings, planned, reports)
-  if fewer.size < planned.size {
+  fewer = runs.joined(readings, output.runs, reports)
+  if fewer.size < output.runs.size {
     out.truncate(start)
-    write_runs(readings, context_size, fewer, in_force, edit out)
+    var again = output.restarted()
+    for i, run in fewer {
+      invariant again.has_task_of(output), out == old out + again.bytes()
+      invariant (fewer.get(i - 1)?.end else 0) <= again.done
+
+      _ = again.write_until(run.end, :exactly(run.steps), edit out)
+    }
   }
 
   found
 }
 
-// Does that with every cut that the planner makes, and also returns what it wrote.
-fn write_as_planned(
-  readings: [u64],
-  context_size: Size,
-  known: Notes,
-  in_force: Calibration?,
-  edit out: List<u8>,
-) -> (Findings, List<Run>) {
-  require context_size <= readings.size
+// Does that with every cut that the planner makes.
+fn write_as_planned(edit output: Writer, is_curved: Bool, edit out: List<u8>) -> Findings {
+  proved require output.done == output.start, output.bytes() == []
 
   claim never panics
   claim terminates
-  claim result.0.is_curved or not known.is_curved
-  claim every change in result.0.changes { change <= readings.size }
-  claim (result.1.last()?.end else context_size) == readings.size
+  claim result.is_curved or not is_curved
+  claim every change in result.changes { change <= output.readings.size }
+  claim output.has_task_of(old output), output.done == output.readings.size
+  claim out == old out + output.bytes()
 
-  spec inherited = grid.read_back(in_force)
-  claim any written: Series {
-    out == old out + written.encoding() and written.stores(readings[context_size..], inherited)
-  }
-
-  // The planner and the watch only see `measured`. `start` is a position in that, and `done` is
-  // how many of all the readings have been written.
-  codes = Set.of(known.fault_codes)
-  sifted = faults.sift(readings, codes)
+  // The planner and the watch only see `measured`, and `start` is a position in that.
+  (readings, context_size) = (output.readings, output.start)
+  sifted = faults.sift(readings, output.fault_codes)
   measured = if sifted is some(rest) { rest.readings[..] } else { readings }
-  var start = 0, done = context_size
-
-  spec var written = Series {}
-  var encoder = Encoder { recorded: grid.read_back(in_force) }
-  var watcher = Watch.new(measured, known.is_curved)
-  var cuts = Map<Size, Size>(), all_runs = List<Run>()
+  var start = 0, encoder = Encoder {}
+  var watcher = Watch.new(measured, is_curved)
+  var cuts = Map<Size, Size>()
   while start < measured.size {
     // The watch keeps up, so each change that it has noted is where a segment starts.
     invariant start <= measured.size, watcher.is_at(start)
     invariant every change in watcher.changes { change == start or cuts.has(change) }
-    invariant context_size <= done <= readings.size, done == readings.size or start < measured.size
+    invariant output.done == readings.size or start < measured.size
     invariant every _, cut in cuts { cut <= readings.size }
-    invariant out == old out + written.encoding(),
-      written.stores(readings[context_size..done], inherited)
-    invariant identical(encoder.recorded, written.in_force(inherited))
-    invariant watcher.is_curved or not known.is_curved
-    invariant (all_runs.last()?.end else context_size) == done
+    invariant output.has_task_of(old output), out == old out + output.bytes()
+    invariant watcher.is_curved or not is_curved
     decreases measured.size - start
 
     if encoder.tracked is some(steps) and planner.has_outlived(measured[start..], steps) {
@@ -123,42 +111,22 @@ fn write_as_planned(
     if start < context_size { end = min(end, context_size) }
 
     // With their codes, the planned readings may need several segments.
-    cuts[start] = if start < context_size { start } else { done }
+    cuts[start] = if start < context_size { start } else { output.done }
     is_in_context = end <= context_size and end < measured.size
     stop = if sifted is some(rest) and not is_in_context { rest.cut(end, plan.steps) } else { end }
-    var planned_kind: Kind? = none
-    while done < stop {
-      invariant context_size <= done <= readings.size
-      invariant out == old out + written.encoding(),
-        written.stores(readings[context_size..done], inherited)
-      invariant identical(encoder.recorded, written.in_force(inherited))
-      invariant (all_runs.last()?.end else context_size) == done
-      decreases stop - done
-
-      run = readings[done..min(stop, done + segment.max_size)]
-      chosen = plan.steps.map(found => loose.choose(run, codes, found, encoder.recorded))
-      is_as_planned = sifted is none and chosen == plan.steps and encoder.recorded == encoder.paid
-      first_byte = out.size
-      (kind, used) = encoder.write(run, chosen, edit out)
-      spec coded = Coded.of(run, kind, used, chosen)
-      proof series.one_more(written, coded, inherited)
-      spec written = written.then(coded)
-
-      if is_as_planned { planned_kind = kind }
-      all_runs.push(Run {
-        start: done,
-        end: done + run.size,
-        steps: chosen,
-        first_byte,
-        end_byte: out.size,
-      })
-
-      done += run.size
-    }
+    trial = output.write_until(stop, :planned(plan.steps), edit out)
 
     if plan.steps is some(found) {
       planned = measured[start..end]
-      kind = planned_kind else encoder.kind_as_planned(planned, found)
+      kind = if trial is some(done)
+          and sifted is none
+          and done.proposed == found
+          and done.recorded == encoder.paid {
+        done.kind
+      } else {
+        encoder.kind_as_planned(planned, found)
+      }
+
       if kind == :new_steps { encoder.paid = found }
       if encoder.is_convincing(found, kind) and not encoder.is_filled_in(planned, found) {
         if encoder.tracked is some(earlier) { watcher.compare_steps(start, earlier, found) }
@@ -173,47 +141,7 @@ fn write_as_planned(
 
   changes =
     watcher.changes.filter(change => not watcher.drifts.has(change)).map(change => cuts[change])
-  (Findings { changes, is_curved: watcher.has_seen_curve() }, all_runs)
-}
-
-// Writes the readings from `start` on, with these runs' cuts and steps.
-fn write_runs(
-  readings: [u64],
-  start: Size,
-  all: [Run],
-  in_force: Calibration?,
-  edit out: List<u8>,
-) {
-  proved require start <= readings.size, (all.last()?.end else start) == readings.size
-
-  claim never panics
-  claim terminates
-
-  spec inherited = grid.read_back(in_force)
-  claim any written: Series {
-    out == old out + written.encoding() and written.stores(readings[start..], inherited)
-  }
-
-  spec var written = Series {}
-  var encoder = Encoder { recorded: grid.read_back(in_force) }, done = start, index = 0
-  while done < readings.size {
-    invariant out == old out + written.encoding(), written.stores(readings[start..done], inherited)
-    invariant identical(encoder.recorded, written.in_force(inherited))
-    decreases readings.size - done + all.size - index
-
-    Run { end, steps, .. } = all[index]
-    if end <= done {
-      index += 1
-      continue
-    }
-
-    run = readings[done..min(end, readings.size)].first_items(segment.max_size)
-    (kind, used) = encoder.write(run, steps, edit out)
-    spec coded = Coded.of(run, kind, used, steps)
-    proof series.one_more(written, coded, inherited)
-    spec written = written.then(coded)
-    done += run.size
-  }
+  Findings { changes, is_curved: watcher.has_seen_curve() }
 }
 
 // Returns the readings as full segments that record no calibration.
@@ -224,60 +152,10 @@ pub fn without_new_steps(readings: [u64], in_force: Calibration?) -> List<u8> {
     result == written.encoding() and written.stores(readings, grid.read_back(in_force))
   }
 
-  steps = grid.read_back(in_force)
-  var out = List<u8>(), done = 0
-  spec var written = Series {}
-  while done < readings.size {
-    invariant 0 <= done <= readings.size, identical(written.in_force(steps), steps)
-    invariant out == written.encoding(), written.stores(readings[..done], steps)
-    decreases readings.size - done
-
-    run = readings[done..min(readings.size, done + segment.max_size)]
-    used = steps.map(tight => loose.loosened_for(run, tight))
-    smallest = segment.smallest(run, used, none)
-    spec coded = Coded.of(run, smallest.0, used, none)
-    proof series.one_more(written, coded, steps)
-    spec written = written.then(coded)
-    out.extend(smallest.1)
-    done += run.size
-  }
-
+  no_codes = Set<u64>()
+  var output = Writer.new(readings, no_codes, 0, in_force), out = List<u8>()
+  _ = output.write_until(readings.size, :in_force, edit out)
   out
-}
-
-// `steps` are recorded if they pay. Returns the segment's kind, and the steps that it's on if any.
-fn Encoder.write(edit self, readings: [u64], steps: Grid?, edit out: List<u8>) -> (Kind, Grid?) {
-  require readings.size <= segment.max_size
-
-  spec coded = Coded.of(readings, result.0, result.1, steps)
-  claim out == old out + coded.encoding(), coded.can_follow((old @recorded)?.calibration)
-  claim coded.beats_plain(), coded.pays_for_calibration(old @recorded)
-  claim coded.does_as_well_as(old @recorded)
-  claim identical(
-    @recorded,
-    if coded.coding is :new_steps(new) { some(new) } else { old @recorded },
-  )
-
-  proposed = if steps == @recorded { none } else { steps }
-  (kind, bytes) = segment.smallest(readings, @recorded, proposed)
-
-  // Steps that were read back may have been loose. So they're also tried with the new ones'
-  // tolerance, or the very same calibration could be recorded again.
-  if kind == :new_steps
-      and @recorded is some(kept)
-      and kept == grid.read_back(kept.calibration)
-      and proposed is some(new) {
-    refitted = Grid { ..new, calibration: kept.calibration }
-    (other_kind, other_bytes) = segment.smallest(readings, refitted, none)
-    if other_kind == :same_steps and other_bytes.size <= bytes.size {
-      out.extend(other_bytes)
-      return (:same_steps, refitted)
-    }
-  }
-
-  if kind == :new_steps { @recorded = proposed }
-  out.extend(bytes)
-  (kind, @recorded)
 }
 
 // How these readings would be coded in a log that had no fault codes or loose steps.

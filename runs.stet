@@ -3,14 +3,11 @@
 // Each segment beats its own plain fallback, but that says little of a short one, whose fallback
 // has a header and a whole first reading to pay for. So neighbors are weighed together too.
 
-import ./grid { Grid }
 import ./segment
+import ./writer { Run }
 
 // A cut may be where a change will show once more readings come, so it's worth this many bytes.
 const max_cut_cost = 32
-
-// Where a segment's readings are, the steps that were proposed for them, and where its bytes went.
-pub data Run { start: Size, end: Size, steps: Grid?, first_byte: Size, end_byte: Size }
 
 // Whether some segments take clearly more bytes than their readings do without those cuts.
 pub fn is_wasteful(byte_count: Int, uncut_count: Size) -> Bool {
@@ -20,13 +17,16 @@ pub fn is_wasteful(byte_count: Int, uncut_count: Size) -> Bool {
 // Wherever one plain segment would do clearly better than several runs, puts one run with no steps
 // in their place. The cuts at the `kept` positions stay.
 pub fn joined(readings: [u64], runs: [Run], kept: Set<Size>) -> List<Run> {
+  proved require every run in runs { run.end <= readings.size }
+
   claim never panics
   claim terminates
-  claim result.last()?.end == runs.last()?.end
+  claim result.last()?.end == runs.last()?.end, every run in result { run.end <= readings.size }
 
   var out = List<Run>(), first = 0
   while first < runs.size {
     invariant 0 <= first <= runs.size, out.last()?.end == runs.get(first - 1)?.end
+    invariant every run in out { run.end <= readings.size }
     decreases runs.size - first
 
     start = runs[first].start
