@@ -28,6 +28,10 @@ pub data Findings {
   is_curved: Bool,
 }
 
+pub fn Findings.reports(self) -> Set<Size> {
+  if @is_curved { Set() } else { Set.of(@changes) }
+}
+
 // The first `context_size` readings are already in the log, so they're only planned and watched.
 // They mustn't include fault codes. `in_force` is the log's last calibration.
 //
@@ -52,26 +56,28 @@ pub fn write_segments(
     out == old out + written.encoding() and written.stores(readings[context_size..], inherited)
   }
 
-  (start, codes) = (out.size, Set.of(known.fault_codes))
+  (first_byte, codes) = (out.size, Set.of(known.fault_codes))
   var output = Writer.new(readings, codes, context_size, in_force)
   found = write_as_planned(edit output, known.is_curved, edit out)
-  reports = if found.is_curved { Set<Size>() } else { Set.of(found.changes) }
-  fewer = runs.joined(readings, output.runs, reports)
-  if fewer.size < output.runs.size {
-    out.truncate(start)
-    var again = output.restarted()
-    for i, run in fewer {
-      invariant again.has_task_of(output), out == old out + again.bytes()
-      invariant (fewer.get(i - 1)?.end else 0) <= again.done
-
-      _ = again.write_until(run.end, :exactly(run.steps), edit out)
-    }
-  }
-
+  runs.undo_wasteful_cuts(output, found.reports(), first_byte, edit out)
   found
 }
 
-// Does that with every cut that the planner makes.
+// Returns what `write_segments` would, and keeps no bytes.
+pub fn findings(
+  readings: [u64],
+  context_size: Size,
+  known: Notes,
+  in_force: Calibration?,
+) -> Findings {
+  require context_size <= readings.size
+
+  codes = Set.of(known.fault_codes)
+  var output = Writer.new(readings, codes, context_size, in_force), unused = List<u8>()
+  write_as_planned(edit output, known.is_curved, edit unused)
+}
+
+// Writes all of the readings, with every cut that the planner makes.
 fn write_as_planned(edit output: Writer, is_curved: Bool, edit out: List<u8>) -> Findings {
   proved require output.done == output.start, output.bytes() == []
 
@@ -142,20 +148,6 @@ fn write_as_planned(edit output: Writer, is_curved: Bool, edit out: List<u8>) ->
   changes =
     watcher.changes.filter(change => not watcher.drifts.has(change)).map(change => cuts[change])
   Findings { changes, is_curved: watcher.has_seen_curve() }
-}
-
-// Returns the readings as full segments that record no calibration.
-pub fn without_new_steps(readings: [u64], in_force: Calibration?) -> List<u8> {
-  claim never panics
-  claim terminates
-  claim any written: Series {
-    result == written.encoding() and written.stores(readings, grid.read_back(in_force))
-  }
-
-  no_codes = Set<u64>()
-  var output = Writer.new(readings, no_codes, 0, in_force), out = List<u8>()
-  _ = output.write_until(readings.size, :in_force, edit out)
-  out
 }
 
 // How these readings would be coded in a log that had no fault codes or loose steps.

@@ -8,12 +8,11 @@ part proofs/growth
 
 import ./archive { Archive }
 import ./context { Context, shows_curve }
-import ./encoder { Findings }
-import ./grid { Calibration }
+import ./encoder
+import ./grid
 import ./inference
 import ./news
 import ./notes { Notes }
-import ./runs
 import ./segment
 import ./series { Series }
 
@@ -61,7 +60,7 @@ pub fn write_segments(
   body_start = out.size
   out.reserve(log.body.size + segment.max_size)
   out.extend(log.body[..open.offset])
-  found = write_open(readings, recalled.size, known, open.in_force, edit out)
+  found = encoder.write_segments(readings, recalled.size, known, open.in_force, edit out)
   spec unmarked = out[body_start..]
 
   // A report on the first open segment stays, since nothing before it was recalled.
@@ -104,38 +103,6 @@ pub fn write_segments(
     or (reports.any(at => not old_reports.has(at)) and shows_curve(log, settled, codes))
 }
 
-// Like `encoder.write_segments`. On a curve, steps that fit well are found by luck, and the planner
-// may not find the recorded ones again. So its cuts are dropped if they mark nothing and cost much.
-fn write_open(
-  readings: [u64],
-  context_size: Size,
-  known: Notes,
-  in_force: Calibration?,
-  edit out: List<u8>,
-) -> Findings {
-  require context_size <= readings.size
-
-  claim result.is_curved or not known.is_curved
-  claim every change in result.changes { change <= readings.size }
-  claim any written: Series {
-    out == old out + written.encoding()
-      and written.stores(readings[context_size..], grid.read_back(in_force))
-  }
-
-  var planned = List<u8>()
-  found = encoder.write_segments(readings, context_size, known, in_force, edit planned)
-  if in_force is not none and (found.is_curved or found.changes.is_empty()) {
-    uncut = encoder.without_new_steps(readings[context_size..], in_force)
-    if runs.is_wasteful(planned.size, uncut.size) {
-      out.extend(uncut)
-      return found
-    }
-  }
-
-  out.extend(planned)
-  found
-}
-
 // How many segments keep their bytes. A copy may have too little of the old steps for its first
 // report to be found again, and then the segments before that report count as settled.
 fn kept_count(log: Archive, known: Notes) -> Size {
@@ -154,8 +121,7 @@ fn kept_count(log: Archive, known: Notes) -> Size {
   // The log is planned again as it stands. If it found the report itself, it finds it now.
   (open, recalled) = (log.place(settled), Context.before(log, settled, known).readings())
   readings = recalled[..] + log.read_from(settled)
-  var unused = List<u8>()
-  found = encoder.write_segments(readings, recalled.size, known, open.in_force, edit unused)
+  found = encoder.findings(readings, recalled.size, known, open.in_force)
   latest = recalled.size + log.place(first).start - open.start + max_drift
   if found.is_curved or found.changes.any(change => change <= latest) { settled } else { first }
 }

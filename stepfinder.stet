@@ -89,7 +89,7 @@ pub fn encode(readings: [u64], is_curved: Bool = false, fault_codes: [u64] = [])
   head_size = out.size
   found = encoder.write_segments(readings, 0, known, none, edit out)
   known.is_curved = found.is_curved
-  reports = if found.is_curved { Set<Size>() } else { Set.of(found.changes) }
+  reports = found.reports()
   prove every written: Series {
     if written.stores(readings, none) {
       written.marked(reports, written.size()).stores(readings, none)
