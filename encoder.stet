@@ -1,24 +1,13 @@
-// Cuts readings into segments, and follows the instrument's calibration from one to the next.
+// Turns readings into segments. The tracker says where to cut and which steps to offer, the writer
+// codes each segment, and then any wasteful cuts are undone.
 
-import ./faults
-import ./grid { Calibration, Grid }
-import ./inference
+import ./faults { Sifted }
+import ./grid { Calibration }
 import ./notes { Notes }
-import ./planner
 import ./runs
-import ./segment { Kind }
 import ./series { Series }
-import ./watch { Watch }
+import ./tracker { Piece, Tracker }
 import ./writer { Writer }
-
-type Encoder {
-  // The last of the planner's grids that paid. Loose steps may have been recorded in its place, but
-  // reports mustn't depend on that.
-  paid: Grid? = none,
-  // The grid that the instrument is believed to be on. It may not have paid, as steps of 0.5 don't,
-  // since plain does as well on those. A change to or from such steps is still a recalibration.
-  tracked: Grid? = none,
-}
 
 pub data Findings {
   // Where the steps changed, and drift can't explain it. A segment starts at each that isn't in the
@@ -88,109 +77,35 @@ fn write_as_planned(edit output: Writer, is_curved: Bool, edit out: List<u8>) ->
   claim output.has_task_of(old output), output.done == output.readings.size
   claim out == old out + output.bytes()
 
-  // The planner and the watch only see `measured`, and `start` is a position in that.
-  (readings, context_size) = (output.readings, output.start)
-  sifted = faults.sift(readings, output.fault_codes)
-  measured = if sifted is some(rest) { rest.readings[..] } else { readings }
-  var start = 0, encoder = Encoder {}
-  var watcher = Watch.new(measured, is_curved)
-  var cuts = Map<Size, Size>()
-  while start < measured.size {
-    // The watch keeps up, so each change that it has noted is where a segment starts.
-    invariant start <= measured.size, watcher.is_at(start)
-    invariant every change in watcher.changes { change == start or cuts.has(change) }
-    invariant output.done == readings.size or start < measured.size
-    invariant every _, cut in cuts { cut <= readings.size }
+  // The tracker never sees the fault codes, so its positions only count the other readings. The
+  // context has none, so there the two numberings agree.
+  sifted = faults.sift(output.readings, output.fault_codes)
+  measured = if sifted is some(rest) { rest.readings[..] } else { output.readings }
+  var follower = Tracker.new(measured, is_curved), changes = List<Size>()
+  while follower.at < measured.size {
+    invariant follower.watch.readings == measured, follower.watch.is_curved or not is_curved
     invariant output.has_task_of(old output), out == old out + output.bytes()
-    invariant watcher.is_curved or not is_curved
-    decreases measured.size - start
+    invariant output.done == output.readings.size or follower.at < measured.size
+    invariant every change in changes { change <= output.readings.size }
+    decreases measured.size - follower.at
 
-    if encoder.tracked is some(steps) and planner.has_outlived(measured[start..], steps) {
-      (encoder.tracked, encoder.paid) = (none, none)
-    }
+    piece = follower.next_piece(context_size: output.start)
+    start = if piece.start < output.start { piece.start } else { output.done }
+    end = if sifted is some(rest) { end_among_codes(piece, rest, output.start) } else { piece.end }
+    trial = output.write_until(end, :planned(piece.steps), edit out)
 
-    plan = planner.next(measured[start..watcher.limit()], encoder.tracked)
-    if plan.steps is some(steps) { watcher.look_ahead(start, start + plan.size, steps) }
-    var end = min(start + plan.size, watcher.limit())
-
-    // Otherwise the first segment to be written would only be what's left of a planned one.
-    if start < context_size { end = min(end, context_size) }
-
-    // With their codes, the planned readings may need several segments.
-    cuts[start] = if start < context_size { start } else { output.done }
-    is_in_context = end <= context_size and end < measured.size
-    stop = if sifted is some(rest) and not is_in_context { rest.cut(end, plan.steps) } else { end }
-    trial = output.write_until(stop, :planned(plan.steps), edit out)
-
-    if plan.steps is some(found) {
-      planned = measured[start..end]
-      kind = if trial is some(done)
-          and sifted is none
-          and done.proposed == found
-          and done.recorded == encoder.paid {
-        done.kind
-      } else {
-        encoder.kind_as_planned(planned, found)
-      }
-
-      if kind == :new_steps { encoder.paid = found }
-      if encoder.is_convincing(found, kind) and not encoder.is_filled_in(planned, found) {
-        if encoder.tracked is some(earlier) { watcher.compare_steps(start, earlier, found) }
-        encoder.track(found, kind)
-      }
-    }
-
-    // The old steps may still seem to fit, and the change mustn't be reported again when they stop.
-    if watcher.arrive_at(end) { encoder.tracked = none }
-    start = end
+    // If codes were written too, the trial wasn't of the piece's readings alone.
+    is_recalibrated = follower.follow(piece, if sifted is none { trial } else { none })
+    if is_recalibrated { changes.push(start) }
   }
 
-  changes =
-    watcher.changes.filter(change => not watcher.drifts.has(change)).map(change => cuts[change])
-  Findings { changes, is_curved: watcher.has_seen_curve() }
+  Findings { changes, is_curved: follower.has_seen_curve() }
 }
 
-// How these readings would be coded in a log that had no fault codes or loose steps.
-fn Encoder.kind_as_planned(self, readings: [u64], found: Grid) -> Kind {
-  require readings.size <= segment.max_size
+// Where a piece of the sifted readings ends among all of them.
+fn end_among_codes(piece: Piece, sifted: Sifted, context_size: Size) -> Size {
+  require 0 < piece.end <= sifted.readings.size
 
-  // Steps that have paid once are followed in the same way whether or not plain beats them here.
-  if found == @paid { :same_steps } else { segment.smallest(readings, @paid, found).0 }
-}
-
-// A few odd values can fit a grid by chance, so one that didn't pay has to be sure. And if the
-// steps that last paid beat finer ones, those only took in some strays.
-fn Encoder.is_convincing(self, found: Grid, kind: Kind) -> Bool {
-  match kind {
-    :new_steps => true
-    :plain => found.is_sure
-    :same_steps => found.is_sure and not (@paid is some(kept) and kept.is_coarser_than(found))
-  }
-}
-
-// A historian may fill a gap with a straight line, which has steps of its own. They aren't those of
-// an instrument that has been irregular so far.
-fn Encoder.is_filled_in(self, readings: [u64], found: Grid) -> Bool {
-  @tracked is some(earlier)
-    and earlier.is_sure
-    and earlier != found
-    and inference.is_ramp(readings, found)
-}
-
-fn Encoder.track(edit self, found: Grid, kind: Kind) {
-  // Rounded readings with no steps say nothing about the instrument.
-  if @tracked is some(earlier) and found.is_last_digit_of(earlier) { return }
-
-  // Nor do a few readings that keep to every second step. If more do, that's a change from these.
-  if @tracked is some(earlier)
-      and earlier.is_sure
-      and found.is_coarser_than(earlier)
-      and found.is_in_ratio_to(earlier)
-      and not found.is_recalibration_of(earlier) {
-    return
-  }
-
-  // If the grid that paid did as well, following the other would only propose it again and again.
-  is_known = kind == :same_steps and @paid is some(kept) and not found.is_recalibration_of(kept)
-  @tracked = if is_known { @paid } else { found }
+  is_in_context = piece.end <= context_size and piece.end < sifted.readings.size
+  if is_in_context { piece.end } else { sifted.cut(piece.end, piece.steps) }
 }

@@ -45,14 +45,16 @@ const max_skip = segment.max_size
 
 type Skip = Int where min_skip <= it <= max_skip
 
+// Where the steps changed. If a moving level could explain that, it isn't reported, but it may
+// still show a curve.
+type Change { at: Size, is_drift: Bool }
+
 pub type Watch {
   pub readonly readings: [u64],
-  // Where the steps have changed so far, in order.
-  pub readonly changes: List<Size> = [],
-  // The changes that a moving level could explain. They aren't reported, but may show a curve.
-  pub readonly drifts: Set<Size> = Set(),
+  // The changes so far, in order.
+  changes: List<Change> = [],
   // A change that `look_ahead` has found, and that the encoder has yet to reach.
-  ahead: Size? = none,
+  ahead: Change? = none,
   // Where `look_ahead` goes on from.
   at: Int = 0,
   skip: Skip = min_skip,
@@ -67,20 +69,31 @@ type Verdict = straight | bent | changed_at(Size, Grid) | unknown
 
 // Whether the watch is ready for a segment that begins at `start`.
 pub spec fn Watch.is_at(self, start: Int) -> Bool {
-  curve.are_positions(@changes, min(start, @readings.size - 1))
+  curve.are_positions(@positions(), min(start, @readings.size - 1))
     and (@ahead is none or start < @limit() < @readings.size)
     // These keep the counts from overflowing.
     and @at <= @readings.size + max_skip
-    and 0 <= @bends <= max(@at, (@ahead else start) + max_lead)
+    and 0 <= @bends <= max(@at, (@ahead?.at else start) + max_lead)
 }
 
 pub fn Watch.new(readings: [u64], is_curved: Bool) -> Watch { Watch { readings, is_curved } }
+
+fn Watch.positions(self) -> List<Size> { @changes.map(change => change.at) }
+
+// Where the current steps began. Earlier readings say nothing about those, so no look goes further
+// back.
+fn Watch.steps_start(self) -> Size { @changes.last()?.at else 0 }
+
+// Whether the last change is here, and drift can't explain it.
+pub fn Watch.is_recalibrated_at(self, at: Size) -> Bool {
+  @changes.last() == Change { at, is_drift: false }
+}
 
 // A curve's steps change by themselves, so none of its changes is a recalibration.
 pub fn Watch.has_seen_curve(self) -> Bool {
   proved require @is_at(@readings.size)
 
-  @is_curved or curve.shows_near(@readings, @changes)
+  @is_curved or curve.shows_near(@readings, @positions())
 }
 
 // Takes note that the planner found these steps at `start`, where it had been on `earlier`.
@@ -89,35 +102,32 @@ pub fn Watch.compare_steps(edit self, start: Size, earlier: Grid, found: Grid) {
 
   claim never panics
   claim terminates
-  claim @is_at(start), @changes == old @changes or @changes == old @changes + [start]
+  claim @is_at(start)
   claim @is_curved == old @is_curved
 
   // A change that's just ahead is this one, and mustn't be reported twice.
-  if @is_curved or (@ahead is some(change) and change - start <= max_lead) { return }
+  if @is_curved or (@ahead is some(change) and change.at - start <= max_lead) { return }
 
   if @has_changed(start, earlier, found) {
-    @note_drift(start, earlier, found)
-    @changes.push(start)
+    @changes.push(Change { at: start, is_drift: @could_be_drift(start, earlier, found) })
   }
 }
 
-// Takes note if a moving level could explain the next change, which is at `at`.
-fn Watch.note_drift(edit self, at: Size, earlier: Grid, found: Grid) {
-  require (@changes.last() else 0) <= at <= @readings.size
+// Whether a moving level could explain the next change, which is at `at`.
+fn Watch.could_be_drift(self, at: Size, earlier: Grid, found: Grid) -> Bool {
+  require @steps_start() <= at <= @readings.size
 
-  first = @changes.last() else 0
-  if drift.explains(@readings[first..], at - first, earlier, found, @drifts.has(first)) {
-    @drifts.add(at)
-  }
+  (first, has_drifted) = (@steps_start(), @changes.last()?.is_drift else false)
+  drift.explains(@readings[first..], at - first, earlier, found, has_drifted)
 }
 
 fn Watch.has_changed(self, start: Size, earlier: Grid, found: Grid) -> Bool {
-  require (@changes.last() else 0) <= start <= @readings.size
+  require @steps_start() <= start <= @readings.size
 
   claim never panics
   claim terminates
 
-  first = @changes.last() else 0
+  first = @steps_start()
   end = first + end_of_steps(@readings[first..start], earlier)
   verdict = @verdict_on(end, start, earlier, found)
   if verdict is :changed_at(change, _) { return change - start <= max_lead }
@@ -190,7 +200,7 @@ fn values_recur(side: [u64], other: [u64]) -> Bool {
 // Lines know better than grids, where both grids are blurred by decimals. The earlier one's
 // readings stop at `end`.
 fn Watch.verdict_on(self, end: Size, start: Size, earlier: Grid, found: Grid) -> Verdict {
-  require (@changes.last() else 0) <= end <= start <= @readings.size
+  require @steps_start() <= end <= start <= @readings.size
 
   is_same_grid = found.calibration.offset == earlier.calibration.offset
   decimals = max(earlier.decimals() else return :unknown, found.decimals() else return :unknown)
@@ -229,8 +239,9 @@ pub fn Watch.look_ahead(edit self, start: Size, end: Size, steps: Grid) {
       match compare_lines(@readings, before, stop, decimals) {
         :changed_at(change, next) => {
           // The lines have ruled out a bend, but they can't tell steps from a pace.
-          if before.grid().is_pace or next.is_pace { @note_drift(change, before.grid(), next) }
-          (@ahead, @at, @skip) = (change, change, min_skip)
+          is_pace = before.grid().is_pace or next.is_pace
+          is_drift = is_pace and @could_be_drift(change, before.grid(), next)
+          (@ahead, @at, @skip) = (Change { at: change, is_drift }, change, min_skip)
         }
         :straight => @skip = min_skip
         :bent => @note_bend(stop)
@@ -245,33 +256,34 @@ pub fn Watch.look_ahead(edit self, start: Size, end: Size, steps: Grid) {
 // Following a curve is slow, so it pays to find out early. Looking is slow too, so it's done
 // seldom.
 fn Watch.note_bend(edit self, at: Size) {
-  require (@changes.last() else 0) <= at <= @readings.size, @bends < Int.max_value()
+  require @steps_start() <= at <= @readings.size, @bends < Int.max_value()
 
   @bends += 1
   if @bends.is_power_of_two() {
-    @is_curved = curve.shows_around(@readings, @changes.last() else 0, at, at)
+    @is_curved = curve.shows_around(@readings, @steps_start(), at, at)
   }
 }
 
 // Where a segment has to end at the latest, so that a change can start the next one.
-pub fn Watch.limit(self) -> Size { @ahead else @readings.size }
+pub fn Watch.limit(self) -> Size { @ahead?.at else @readings.size }
 
 // Takes note that a segment ends here, and returns whether that's at the change that was ahead.
 pub fn Watch.arrive_at(edit self, end: Size) -> Bool {
   proved require any start in 0..end { @is_at(start) }, end <= @limit()
 
-  claim @is_at(end), @changes == old @changes or @changes == old @changes + [end]
+  claim @is_at(end)
 
-  if @ahead != end { return false }
-  @changes.push(end)
+  change = @ahead else return false
+  if change.at != end { return false }
+  @changes.push(change)
   @ahead = none
   true
 }
 
 fn Watch.stretch_before(self, end: Size, decimals: Decimals) -> Stretch? {
-  require (@changes.last() else 0) <= end <= @readings.size
+  require @steps_start() <= end <= @readings.size
 
-  Stretch.ending(@readings[(@changes.last() else 0)..end], decimals)
+  Stretch.ending(@readings[@steps_start()..end], decimals)
 }
 
 // Compares the line that the readings were on before `at` with the one that they're on after it.
