@@ -13,22 +13,16 @@ import ./grid
 import ./inference
 import ./news
 import ./notes { Notes }
+import ./reopened { Reopened }
+import ./ripening
 import ./segment
 import ./series { Series }
 
 // A segment is settled once the log has this many readings from its start on.
 const settling_size = 10_000
 
-// A change isn't reported until this much news follows it, or a whole segment's readings. An outage
-// could otherwise settle a report of what were only a few strays.
-const min_news = 100
-
-// A change among the settled segments, or at their end, is dropped if this much news had already
-// followed it. Earlier batches then saw enough to report it, and saw more of what came before.
-const max_news = 500
-
 // A change that's found again may be this far from its report.
-const max_drift = 32
+const max_report_shift = 32
 
 // Appends the segments of the longer log, and returns whether its instrument is curved. `was_known`
 // is what the log remembered before this batch.
@@ -52,50 +46,22 @@ pub fn write_segments(
   }
 
   settled = kept_count(log, was_known)
-  open = log.place(settled)
-  context = Context.before(log, settled, known)
-  (recalled, reopened) = (context.readings(), log.read_from(settled))
-  readings = recalled[..] + reopened[..] + batch
+  open = Reopened.of(log, settled, batch, known)
 
   body_start = out.size
   out.reserve(log.body.size + segment.max_size)
-  out.extend(log.body[..open.offset])
-  found = encoder.write_segments(readings, recalled.size, known, open.in_force, edit out)
+  out.extend(log.body[..open.place.offset])
+  found =
+    encoder.write_segments(open.readings, open.context_size, known, open.place.in_force, edit out)
   spec unmarked = out[body_start..]
-
-  // A report on the first open segment stays, since nothing before it was recalled.
-  codes = Set.of(known.fault_codes)
-  old_reports = log.reports()
-  var reports = Set.of(old_reports.filter(at => at == open.start))
-
-  // Where the other open reports are in `readings`, if no change was found there this time.
-  lost = old_reports
-    .filter(at => at > open.start)
-    .map(at => recalled.size + at - open.start)
-    .filter(report => not found.changes.any(change => change == report))
-  for change in found.changes {
-    at: Size = if change > recalled.size {
-      open.start + change - recalled.size
-    } else {
-      context.start_near(change) else open.start
-    }
-
-    // Once an outage is cut short, a change that was reported at its end may be found at its start.
-    is_stale = at <= open.start
-      and was_judged(readings[change..readings.size - batch.size], codes)
-      and not lost.any(
-        report => readings.slice(change, report) is some(gap) and not was_judged(gap, codes)
-      )
-    is_ripe = old_reports.has(at) or is_enough(readings[change..], codes)
-    if at > 0 and is_ripe and not is_stale { reports.add(at) }
-  }
-
   prove every written: Series {
     if log.lists(written) { is_grown_from(unmarked, written, batch) }
   } by {
-    rewriting(unmarked, log, written, settled, reopened, batch)
+    rewriting(unmarked, log, written, settled, open.readings[open.context_size..], batch)
   }
 
+  (old_reports, codes) = (log.reports(), Set.of(known.fault_codes))
+  reports = ripening.reports(open, found.changes, old_reports, codes)
   mark(edit out[body_start..], reports)
 
   // Looking further back is slow, so that waits for a report that a curve would withhold.
@@ -116,13 +82,14 @@ fn kept_count(log: Archive, known: Notes) -> Size {
   if first <= settled { return settled }
 
   lead = Context.before(log, first, known).readings()
-  if news.count(lead) >= min_news and inference.infer(lead) is not none { return settled }
+  if news.count(lead) >= ripening.news_to_report and inference.infer(lead) is not none {
+    return settled
+  }
 
   // The log is planned again as it stands. If it found the report itself, it finds it now.
-  (open, recalled) = (log.place(settled), Context.before(log, settled, known).readings())
-  readings = recalled[..] + log.read_from(settled)
-  found = encoder.findings(readings, recalled.size, known, open.in_force)
-  latest = recalled.size + log.place(first).start - open.start + max_drift
+  open = Reopened.of(log, settled, [], known)
+  found = encoder.findings(open.readings, open.context_size, known, open.place.in_force)
+  latest = open.index_of(log.place(first).start) + max_report_shift
   if found.is_curved or found.changes.any(change => change <= latest) { settled } else { first }
 }
 
@@ -152,29 +119,6 @@ fn mark(edit body: [u8], reports: Set<Size>) {
   }
 
   archive.mark(edit body, reports)
-}
-
-// Whether these readings, which follow a change, are enough to judge it by.
-fn is_enough(readings: [u64], codes: Set<u64>) -> Bool {
-  measured = first_measured(readings, codes)
-  measured.size == segment.max_size or news.count(measured) >= min_news
-}
-
-// Whether these readings, which followed a change before this batch, were more than enough.
-fn was_judged(readings: [u64], codes: Set<u64>) -> Bool {
-  measured = readings.filter(bits => not codes.has(bits))
-  news.count(measured) >= if measured.size < segment.max_size { max_news } else { min_news }
-}
-
-// Returns up to a segment's worth of the first readings that aren't codes.
-fn first_measured(readings: [u64], codes: Set<u64>) -> List<u64> {
-  var measured = List<u64>()
-  for bits in readings {
-    if measured.size == segment.max_size { break }
-    if not codes.has(bits) { measured.push(bits) }
-  }
-
-  measured
 }
 
 // ## The rules on growing

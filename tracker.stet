@@ -10,7 +10,7 @@
 // 4. The log has no curve: none was said, and none shows around any of its changes, including those
 //    that drift explains. curve.stet looks for one, and rungs.stet checks what it finds.
 // 5. In a log that's added to, enough readings follow the change and earlier batches didn't rule it
-//    out (growth.stet). The settled readings are then searched for a curve too (context.stet).
+//    out (ripening.stet). The settled readings are then searched for a curve too (context.stet).
 
 import ./grid { Grid }
 import ./inference

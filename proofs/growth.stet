@@ -28,18 +28,18 @@ proof fn rewriting(
   log: Archive,
   written: Series,
   count: Size,
-  reopened: [u64],
+  open: [u64],
   batch: [u64],
 ) {
   require log.lists(written), count <= written.size(), is_open_from(written, count)
-  require written.first(count).readings() + reopened == written.readings()
-  require is_rewritten(body, log, count, reopened + batch)
+  require written.first(count).readings() + open == written.readings() + batch
+  require is_rewritten(body, log, count, open)
 
   claim is_grown_from(body, written, batch)
 
   if count < written.size() { series.splits_at(written, count) }
   prove every added: Series {
-    if is_rewritten_as(added, body, log, count, reopened + batch) {
+    if is_rewritten_as(added, body, log, count, open) {
       grown = written.first(count).followed_by(added)
       body == grown.encoding() and extends(grown, written, batch)
     }
