@@ -4,6 +4,7 @@
 // moves. That says nothing about the calibration. A curve shows as a bend that's much the same all
 // along a run of levels, whereas a recalibration is a break or a corner at one place.
 
+import ./fit { median }
 import ./grid { Grid, Point }
 import ./inference { Finite }
 import ./rungs
@@ -222,7 +223,7 @@ fn parts_bend_alike(points: [Point], parts: Int, factor: F64) -> Bool {
   // Lines that meet in corners are smoother between those than any curve is.
   if not (whole.abs() / 2.0 < roughness(points) < height / 2.0) { return false }
   every i in 0..parts {
-    median(bends(part(points, i, parts))) is some(own) and 1.0 / factor <= own / whole <= factor
+    1.0 / factor <= median(bends(part(points, i, parts))) / whole <= factor
   }
 }
 
@@ -248,7 +249,8 @@ fn part(points: [Point], index: Int, parts: Int) -> [Point] {
 // Returns the usual bend, if three quarters of the bends are near it.
 fn steady_bend(points: [Point]) -> F64? {
   all = bends(points)
-  usual = try median(all)
+  if all.is_empty() { return none }
+  usual = median(all)
   if 4 * all.count(bend => 0.5 <= bend / usual <= 1.5) >= 3 * all.size { usual } else { none }
 }
 
@@ -270,5 +272,3 @@ pub fn bend(low: Point, middle: Point, high: Point) -> F64 {
 fn span(points: [Point]) -> F64 { points[points.size - 1].count - points[0].count }
 
 fn slope(from: Point, to: Point) -> F64 { (to.value - from.value) / (to.count - from.count) }
-
-fn median(values: [F64]) -> F64? { values.sorted_by(value => value).get(values.size / 2) }

@@ -5,6 +5,7 @@
 // a curve nor a straight line, so a change among them only counts if the readings break there.
 
 import ./curve
+import ./fit { median }
 import ./grid { Grid, Point }
 import ./inference
 import ./news { News }
@@ -60,7 +61,7 @@ pub fn explains(readings: [u64], at: Size, earlier: Grid, found: Grid, has_drift
   is_shown = if is_pace {
     at >= min_steady_pace and here.breaks_pace(earlier, found)
   } else {
-    is_filled_in(readings[..at], earlier, found)
+    ends_with_filled_gap(readings[..at], earlier, found)
       or shows_change(there, here, end == at, earlier, found)
   }
 
@@ -149,7 +150,7 @@ fn float_ratio(a: Grid, b: Grid) -> F64? {
 }
 
 // Whether the readings end with a straight line that a historian drew between two noisy signals.
-fn is_filled_in(readings: [u64], earlier: Grid, found: Grid) -> Bool {
+fn ends_with_filled_gap(readings: [u64], earlier: Grid, found: Grid) -> Bool {
   earlier.is_sure
     and found.is_sure
     and inference.is_ramp(readings.last_items(planner.telling_run), found)
@@ -228,8 +229,3 @@ fn changes(side: [News]) -> List<F64> {
 }
 
 fn usual_size(values: [F64]) -> F64 { median(values.map(value => value.abs())) }
-
-// No values have no median, and every comparison with that is false.
-fn median(values: [F64]) -> F64 {
-  values.sorted_by(value => value).get(values.size / 2) else F64.nan()
-}

@@ -1,4 +1,4 @@
-// Fits lines and parabolas to an instrument's levels, by least squares.
+// Fits lines and parabolas to an instrument's points by least squares, and finds a usual value.
 
 import ./grid { Point }
 
@@ -38,4 +38,9 @@ pub fn parabola_misses(points: [Point]) -> List<F64> {
   var depth = 0.0
   for i, miss in misses { depth += bow[i] * miss / size }
   List.filled_by(misses.size, i => misses[i] - depth * bow[i])
+}
+
+// No values give a NaN, with which every comparison is false.
+pub fn median(values: [F64]) -> F64 {
+  values.sorted_by(value => value).get(values.size / 2) else F64.nan()
 }

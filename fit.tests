@@ -13,3 +13,8 @@ test "a parabola fits what a line can't, but not a corner" {
   expect parabola_misses(bowed).all(miss => miss.abs() < 1e-10)
   expect parabola_misses(points(count => count.abs())).any(miss => miss.abs() > 0.5)
 }
+
+test "the median is the middle value or the higher of two, and no values have none" {
+  expect median([9.0, 1.0, 2.0]) == 2.0 and median([9.0, 1.0]) == 9.0
+  expect median([]).is_nan()
+}

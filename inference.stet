@@ -124,7 +124,7 @@ pub fn infer(readings: [u64], is_exact: Bool = false) -> Grid? {
   found.visible_noise = visible_noise
   found.scatter = max(scatter_of(central, found), usual_noise)
   if found.calibration.scale < max_blurred_step * 2.0 * visible_noise {
-    found.rounding = rounding_of(central, found, looks_exact: found.noise < visible_noise)
+    found.rounding = blurring_rounding(central, found, looks_exact: found.noise < visible_noise)
     if is_short
         and found.is_sure
         and may_be_unrounded(central, Grid { ..found, noise: 4.0 * float_noise }) {
@@ -159,7 +159,7 @@ fn scatter_of(levels: [Level], steps: Grid) -> F64 {
 }
 
 // Returns how the levels on these steps were rounded, if that blurs the steps.
-fn rounding_of(levels: [Level], steps: Grid, looks_exact: Bool) -> Rounding? {
+fn blurring_rounding(levels: [Level], steps: Grid, looks_exact: Bool) -> Rounding? {
   on_steps = levels.filter(level => steps.count_of(level.value.bits()) is not none)
   exponents = on_steps.filter_map(level => rounded_exponent(level.value)).sorted()
 

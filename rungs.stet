@@ -58,12 +58,12 @@ pub fn are_borne_out(rungs: [Point], readings: [u64], start: Size) -> Bool {
 
 // Whether rounding alone could have moved the rungs off one line.
 fn is_only_rounding(rungs: [Point]) -> Bool {
-  rounding = rounding_of(rungs.filter_map(rung => Finite.of(rung.value)))
+  rounding = rounding_error(rungs.filter_map(rung => Finite.of(rung.value)))
   fit.line_misses(rungs).all(miss => miss.abs() <= 1.25 * rounding)
 }
 
 // How far rounding may have moved these values. Some of them end in zeros by chance.
-fn rounding_of(values: [Finite]) -> F64 {
+fn rounding_error(values: [Finite]) -> F64 {
   places = values.map(value => inference.last_place_of(value)).sorted_by(place => place)
   places.get(places.size / 4) else 0.0
 }
@@ -127,7 +127,7 @@ fn is_gliding(readings: [u64], step: F64) -> Bool {
   jitter = usual_difference(values, jitter_order)
   is_steady
     and jitter > usual_difference(values, jitter_order - 1)
-    and jitter > rounding_gain * rounding_of(values)
+    and jitter > rounding_gain * rounding_error(values)
 }
 
 // Whether the first readings are rounded, and go on to the next rung each time. A straight sensor
@@ -138,7 +138,7 @@ fn may_be_pace(readings: [u64], step: F64) -> Bool {
   8 * values.size > 7 * pace_size
     and inference.keeps_pace(first, step)
     and usual_difference(values, 1) < 1.5 * step
-    and rounding_of(values) > values[0].abs() * inference.usual_rounding
+    and rounding_error(values) > values[0].abs() * inference.usual_rounding
 }
 
 fn usual_difference(values: [Finite], order: Size) -> F64 {
