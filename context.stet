@@ -25,6 +25,12 @@ const max_pieces = 256
 // In looking for a curve, one in this many of a segment's readings is kept.
 const thinning = 4
 
+// Where a curve is looked for, in eighths of the way through the excerpts, since a faint one may
+// only show from some places. Every search tries the end and an early place, and a last look then
+// tries the rest. Any one of them is enough, so their order never changes the answer.
+const usual_eighths = [8, 2]
+const other_eighths = [0, 1, 3, 4, 5, 6, 7]
+
 // What's recalled of the segment that starts at `start` in the log. It has no fault codes.
 type Piece { start: Size, readings: List<u64> }
 
@@ -120,13 +126,11 @@ pub fn shows_curve(log: Archive, end: Size, codes: Set<u64>, is_last_look: Bool 
     }
   }
 
-  // A faint curve may only show from some places. But each look is a chance to miscount the steps
-  // across a straight instrument's jumps, and a log that's trimmed every day has many last looks.
-  eighths: List<Int> = if is_last_look { [8, 2, 0, 1, 3, 4, 5, 6, 7] } else { [8, 2] }
-  for eighth in eighths {
-    at = overview.size * eighth / 8
-    if curve.shows_around(overview, 0, at, overview.size, is_wary: is_last_look) { return true }
-  }
-
-  false
+  // A last look has no second chance, so it tries more places. But each is a chance to miscount the
+  // steps across a straight instrument's jumps, and a log that's trimmed every day has many last
+  // looks. So it also distrusts the far clusters of points that jumps leave.
+  eighths = if is_last_look { usual_eighths[..] + other_eighths } else { copy usual_eighths[..] }
+  eighths.any(eighth => {
+    curve.shows_around(overview, 0, overview.size * eighth / 8, overview.size, is_last_look)
+  })
 }

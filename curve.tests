@@ -29,5 +29,9 @@ test "a curve shows with no noise, though its level passes each step just once" 
 test "the pattern of a straight line's rounding isn't a curve" {
   rounded =
     List.filled_by(40, i => Point { count: F64(i), value: (100.0 + 0.05126 * F64(i)).round_to(3) })
-  expect not rungs.are_borne_out(rounded, (rounded + rounded).map(point => point.value.bits()), 0)
+  expect not arc_check.is_borne_out(
+    rounded,
+    (rounded + rounded).map(point => point.value.bits()),
+    0,
+  )
 }

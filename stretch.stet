@@ -1,7 +1,7 @@
 // Measures the line that rounded readings are on, on one side of a moment.
 //
 // A grid is measured between two readings, which is enough to code by. But with three decimals its
-// uncertainty can be as large as a recalibration. A line that's fitted to many levels is far
+// uncertainty can be as large as a recalibration. A line that's fitted to many points is far
 // closer.
 
 import ./fit { Line }
@@ -11,8 +11,8 @@ import ./inference
 // A stretch is followed over this many readings at most.
 const max_size = 8192
 
-// Fewer levels than this are on some line by chance.
-const min_levels = 4
+// Fewer points than this are on some line by chance.
+const min_points = 4
 
 // Strays or rounding can spoil the first readings, so there's a second try this far on.
 const retry_distance = 64
@@ -23,9 +23,9 @@ const round_size = 48
 // A reading that's further from the line than this, as a multiple of the noise, is a stray.
 const max_miss = 1.5
 
-// `levels` has each level once. `rough` is the grid that gave the first of them their counts, and
+// `points` has each value once. `rough` is the grid that gave the first of them their counts, and
 // its noise is half of the last decimal.
-pub type Stretch { levels: List<Point>, line: Line, rough: Grid }
+pub type Stretch { points: List<Point>, line: Line, rough: Grid }
 
 // The stretch that these readings end with.
 pub fn Stretch.ending(readings: [u64], decimals: Decimals) -> Stretch? {
@@ -66,7 +66,7 @@ fn follow(readings: [u64], decimals: Decimals) -> Stretch? {
 
   points.sort_by(point => point.value)
   points.dedup_by(point => point.value)
-  if points.size < min_levels { none } else { Stretch { levels: points, line, rough: steps } }
+  if points.size < min_points { none } else { Stretch { points, line, rough: steps } }
 }
 
 // The readings may seem to have fewer decimals than they do, as on steps of 0.050 or 0.05002.
@@ -134,32 +134,32 @@ pub fn Stretch.is_rounded_like(self, other: Stretch) -> Bool {
 
 // Whether one line could have given both. The steps between them may be miscounted by one.
 pub fn Stretch.is_in_line_with(self, other: Stretch) -> Bool {
-  [0.0, -1.0, 1.0].any(slip => @fits_with(other, fit.line_misses(@levels_with(other, slip))))
+  [0.0, -1.0, 1.0].any(slip => @fits_with(other, fit.line_misses(@points_with(other, slip))))
 }
 
 // Whether one parabola could have given both.
 pub fn Stretch.bends_into(self, other: Stretch) -> Bool {
-  @fits_with(other, fit.parabola_misses(@levels_with(other)))
+  @fits_with(other, fit.parabola_misses(@points_with(other)))
 }
 
-// Returns the levels of both, counted from the same zero.
-fn Stretch.levels_with(self, other: Stretch, slip: F64 = 0.0) -> List<Point> {
+// Returns the points of both, counted from the same zero.
+fn Stretch.points_with(self, other: Stretch, slip: F64 = 0.0) -> List<Point> {
   (a, b) = (@line, other.line)
   scale = (a.scale * a.deviation.powi(2) + b.scale * b.deviation.powi(2))
     / (a.deviation.powi(2) + b.deviation.powi(2))
   shift = ((b.center.value - a.center.value) / scale + a.center.count - b.center.count).round()
-  @levels + other.levels.map(level => Point { ..level, count: level.count + shift + slip })
+  @points + other.points.map(point => Point { ..point, count: point.count + shift + slip })
 }
 
-// Whether a shape that misses the levels of both by this much fits about as well as their own
+// Whether a shape that misses the points of both by this much fits about as well as their own
 // lines.
 fn Stretch.fits_with(self, other: Stretch, misses: [F64]) -> Bool {
   // Rounding alone can't give an error above 1, but some instruments add an error of their own.
-  apart = @error(fit.line_misses(@levels) + fit.line_misses(other.levels))
+  apart = @error(fit.line_misses(@points) + fit.line_misses(other.points))
   @error(misses) <= max(1.0, 2.5 * apart)
 }
 
-// The mean square of the misses, in units of the noise. It's capped so that no one level decides.
+// The mean square of the misses, in units of the noise. It's capped so that no one point decides.
 fn Stretch.error(self, misses: [F64]) -> F64 {
   misses.sum(miss => min((miss / @rough.noise).abs(), 3.0).powi(2)) / F64(misses.size)
 }

@@ -8,7 +8,7 @@
 //    Where decimals hide a change from the planner, `Watch.look_ahead` does both of these instead.
 // 3. A moving level can't explain the change (drift.stet).
 // 4. The log has no curve: none was said, and none shows around any of its changes, including those
-//    that drift explains. curve.stet looks for one, and rungs.stet checks what it finds.
+//    that drift explains. curve.stet looks for one, and arc_check.stet checks it.
 // 5. In a log that's added to, enough readings follow the change and earlier batches didn't rule it
 //    out (ripening.stet). The settled readings are then searched for a curve too (context.stet).
 
