@@ -51,6 +51,22 @@ type Weight = Int where 1 <= it <= max_sample_size
 // A value in the sample, and how many times it's there.
 type Level { value: Finite, weight: Weight }
 
+// The first readings, and what their digits say before any steps are known.
+type Sample {
+  in_order: List<Finite>,
+  // All of the levels, lowest first; those that aren't far from the rest; and those of the central
+  // ones that repeat. Strays seldom do, so the last have none between them.
+  levels: List<Level>,
+  central: List<Level>,
+  repeated: List<Level>,
+  // The usual size of a reading.
+  magnitude: F64,
+  // Most of the readings fit a 32-bit float.
+  is_single: Bool,
+  // How far the readings' last digits suggest that rounding has moved them.
+  visible_noise: F64,
+}
+
 // A length, and how wrong it may be.
 type Gap { size: F64, error: F64 }
 
@@ -64,75 +80,102 @@ pub fn infer(readings: [u64], is_exact: Bool = false) -> Grid? {
   claim terminates
   claim if result is some(steps) { steps.calibration.offset.is_finite() }
 
+  sample = try Sample.of(readings)
+  found = try sample.best_steps(readings, is_exact)
+
+  // Values that are within the usual noise of each other count as one in the sample. If they're
+  // really apart, as a large total's are, only the sample is on these steps.
+  if found.noise < sample.usual_noise() and not is_mostly_on(readings, found) { return none }
+
+  sample.described(found, readings)
+}
+
+// Returns none if the readings change too seldom.
+fn Sample.of(readings: [u64]) -> Sample? {
   in_order = first_changes(readings)
   if in_order.size < min_sample_size { return none }
-  sample = in_order.sorted_by(value => value)
+  sorted = in_order.sorted_by(value => value)
 
   // Fault markers are often huge, so sizes are judged by the quartiles, and far values propose
   // nothing.
-  (low, high) = (sample[sample.size / 4], sample[sample.size * 3 / 4])
+  (low, high) = (sorted[sorted.size / 4], sorted[sorted.size * 3 / 4])
   magnitude = max(low.abs(), high.abs())
   usual_noise = magnitude * usual_rounding
-  levels = to_levels(sample, usual_noise)
+  levels = to_levels(sorted, usual_noise)
   margin = 3.0 * (high - low)
   central = levels.filter(level => low - margin <= level.value <= high + margin)
-
-  // Strays seldom repeat, so these have none between them even when the signal has few levels.
   repeated = central.filter(level => level.weight > 1)
 
-  // Readings are short if they have far fewer digits than their floats can hold.
-  is_single = 3 * sample.count(value => F64(F32(value)) == value) > 2 * sample.size
-  float_noise = if is_single { magnitude * single_rounding / 4.0 } else { usual_noise }
+  is_single = 3 * sorted.count(value => F64(F32(value)) == value) > 2 * sorted.size
   visible_noise = max(last_place(if repeated.size > 2 { repeated } else { levels }), usual_noise)
-  is_short = visible_noise > 16.0 * float_noise
+  Sample { in_order, levels, central, repeated, magnitude, is_single, visible_noise }
+}
+
+// How far arithmetic may have moved a reading, and how far the float that holds it may have.
+fn Sample.usual_noise(self) -> F64 { @magnitude * usual_rounding }
+
+fn Sample.float_noise(self) -> F64 {
+  if @is_single { @magnitude * single_rounding / 4.0 } else { @usual_noise() }
+}
+
+// Whether the readings have far fewer digits than their floats can hold.
+fn Sample.is_short(self) -> Bool { @visible_noise > 16.0 * @float_noise() }
+
+// Searches for the steps that code the sample best. Only their scale, offset, noise and span are
+// set.
+fn Sample.best_steps(self, readings: [u64], is_exact: Bool) -> Grid? {
+  claim if result is some(steps) { steps.calibration.offset.is_finite() }
 
   // How much noise there is isn't known, so several amounts are tried, the likeliest first. Once
   // steps are found, only an amount that would drown them can reveal coarser ones.
   noises = [
-    visible_noise,
-    if is_short { float_noise } else { usual_noise },
-    usual_noise,
-    magnitude * least_rounding,
-    magnitude * single_rounding,
+    @visible_noise,
+    if @is_short() { @float_noise() } else { @usual_noise() },
+    @usual_noise(),
+    @magnitude * least_rounding,
+    @magnitude * single_rounding,
   ]
 
   var best: Candidate? = none
   for i, noise in noises {
     is_settled = best is some(known) and known.grid.calibration.scale > min_step_in_noise * noise
-    if is_settled or noises[..i].has(noise) or (is_exact and noise > usual_noise) { continue }
+    if is_settled or noises[..i].has(noise) or (is_exact and noise > @usual_noise()) { continue }
     var next = copy best
-    try_seeds(repeated, levels, noise, edit next)
-    try_seeds(central, levels, noise, edit next)
+    try_seeds(@repeated, @levels, noise, edit next)
+    try_seeds(@central, @levels, noise, edit next)
     if best is some(fine)
         and next is some(coarse)
-        and is_only_pace(readings, central, coarse.grid, fine.grid) {
+        and is_only_pace(readings, @central, coarse.grid, fine.grid) {
       continue
     }
 
     best = next
   }
 
-  var found = (try best).grid
+  best?.grid
+}
 
-  // Values that are within the usual noise of each other count as one in the sample. If they're
-  // really apart, as a large total's are, only the sample is on these steps.
-  if found.noise < usual_noise and not is_mostly_on(readings, found) { return none }
+// Returns the steps that were found, with how far they can be trusted and how they were rounded.
+fn Sample.described(self, found: Grid, readings: [u64]) -> Grid {
+  is_single = @is_single and found.noise > @usual_noise()
+  is_sure = count_variations(@in_order, found) >= grid.min_variations
+  is_blurred = found.calibration.scale < max_blurred_step * 2.0 * @visible_noise
+  looks_exact = found.noise < @visible_noise
+  may_be_round = is_blurred
+    and @is_short()
+    and is_sure
+    and may_be_unrounded(@central, Grid { ..found, noise: 4.0 * @float_noise() })
 
-  found.calibration.is_single = found.noise > usual_noise and is_single
-  found.is_sure = count_variations(in_order, found) >= grid.min_variations
-  found.is_pace = keeps_pace(readings, found.calibration.scale)
-  found.visible_noise = visible_noise
-  found.scatter = max(scatter_of(central, found), usual_noise)
-  if found.calibration.scale < max_blurred_step * 2.0 * visible_noise {
-    found.rounding = blurring_rounding(central, found, looks_exact: found.noise < visible_noise)
-    if is_short
-        and found.is_sure
-        and may_be_unrounded(central, Grid { ..found, noise: 4.0 * float_noise }) {
-      found.unrounded_noise = min(float_noise, found.noise)
-    }
+  Grid {
+    ..found,
+    calibration: Calibration { ..found.calibration, is_single },
+    is_sure,
+    is_pace: keeps_pace(readings, found.calibration.scale),
+    rounding: if is_blurred { blurring_rounding(@central, found, looks_exact) } else { none },
+    visible_noise: @visible_noise,
+    scatter: max(scatter_of(@central, found), @usual_noise()),
+    unrounded_noise: if may_be_round { min(@float_noise(), found.noise) } else { none },
   }
-
-  found
 }
 
 // A fine sensor whose level moves fast passes for a coarse one that was rounded to the fine steps.
