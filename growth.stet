@@ -128,8 +128,8 @@ fn mark(edit body: [u8], reports: Set<Size>) {
 pub spec fn extends(grown: Series, earlier: Series, batch: [u64]) -> Bool {
   grown.is_readable(none)
     and grown.readings() == earlier.readings() + batch
-    and (grown.pays_as_grown() or not earlier.pays_as_grown())
-    and grown.pays_apart_from(earlier)
+    and (grown.pays_in_full() or not earlier.pays_in_full())
+    and grown.pays_in_full_apart_from(earlier)
     and (grown.beats_plain() or not earlier.beats_plain())
     and every i in 0..earlier.size() {
       if is_settled(earlier, i) { grown.keeps_mark(earlier, i) }

@@ -5,8 +5,8 @@ import crc
 import ./notes { Notes }
 import ./segment
 import ./stepfinder {
-  OutOfRange, Segment, copy_part, decode, decode_floats, decode_part, encode, encode_floats,
-  is_ordinary, is_written, is_written_after, reading_count, remembers, segments,
+  OutOfRange, Segment, beats_plain, copy_part, decode, decode_floats, decode_part, encode,
+  encode_floats, pays_in_full, pays_in_full_apart_from, reading_count, remembers, segments,
 }
 
 // Every reading comes back with its original bits.
@@ -73,9 +73,9 @@ pub proof fn a_changed_byte_is_refused(log: [u8], damaged: [u8], at: Size) {
 
 // ## Grown logs
 //
-// `encode` gives a log that `is_ordinary`, and `add` and `copy_part` keep it so. The rules that
-// require that therefore hold however a log was grown or copied. `add` also keeps `is_written`, and
-// for a log that was copied, `is_written_after`.
+// `encode` gives a log that `beats_plain`, and `add` and `copy_part` preserve that. So the rules
+// that require it hold however a log was grown or copied. `add` also preserves `pays_in_full`, and
+// for a log that was copied, `pays_in_full_apart_from`.
 
 // A claim can't edit a log, so this adds to a copy.
 fn added(log: [u8], batch: [u64], told: Notes) -> List<u8> {
@@ -86,44 +86,44 @@ fn added(log: [u8], batch: [u64], told: Notes) -> List<u8> {
 
 pub proof fn encoding_starts_a_log(readings: [u64], told: Notes) {
   claim if encode(readings, told.is_curved, told.fault_codes) returns log {
-    is_ordinary(log) and is_written(log) and remembers(log, told)
+    beats_plain(log) and pays_in_full(log) and remembers(log, told)
   }
 }
 
 // A batch comes back after the earlier readings.
 pub proof fn added_readings_come_back(log: [u8], batch: [u64], told: Notes) {
-  require is_ordinary(log)
+  require beats_plain(log)
 
   claim if added(log, batch, told) returns grown {
-    is_ordinary(grown) and decode(grown) == decode(log) + batch
+    beats_plain(grown) and decode(grown) == decode(log) + batch
   }
 }
 
 pub proof fn added_segments_pay(log: [u8], batch: [u64], told: Notes) {
-  require is_written(log)
+  require pays_in_full(log)
 
-  claim is_ordinary(log)
-  claim if added(log, batch, told) returns grown { is_written(grown) }
+  claim beats_plain(log)
+  claim if added(log, batch, told) returns grown { pays_in_full(grown) }
 }
 
 // A log that was ever copied begins as its latest copy. From then on, only the segments that are
 // still that copy's are excepted, however many batches are added.
 pub proof fn paying_starts_again(copied: [u8]) {
-  require is_ordinary(copied)
+  require beats_plain(copied)
 
-  claim is_written_after(copied, copied)
+  claim pays_in_full_apart_from(copied, copied)
 }
 
 pub proof fn segments_added_to_a_copy_pay(log: [u8], copied: [u8], batch: [u64], told: Notes) {
-  require is_written_after(log, copied)
+  require pays_in_full_apart_from(log, copied)
 
-  claim if added(log, batch, told) returns grown { is_written_after(grown, copied) }
+  claim if added(log, batch, told) returns grown { pays_in_full_apart_from(grown, copied) }
 
   stepfinder.adding_after(copied)
 }
 
 pub proof fn parts_come_back(log: [u8], start: Int, count: Int) {
-  require is_ordinary(log)
+  require beats_plain(log)
 
   claim reading_count(log) == decode(log).size
   claim if 0 <= start <= start + count <= decode(log).size {
@@ -151,7 +151,7 @@ pub proof fn a_remembered_curve_is_never_reported(log: [u8]) {
 
 // A report that 10,000 readings follow never moves or goes, except for a curve.
 pub proof fn a_settled_report_stays(log: [u8], index: Size, batch: [u64], told: Notes) {
-  require is_ordinary(log)
+  require beats_plain(log)
 
   claim if added(log, batch, told) returns grown {
     if segments(log).get(index) is some(report)
@@ -169,11 +169,11 @@ pub proof fn a_settled_report_stays(log: [u8], index: Size, batch: [u64], told: 
 
 // A copy gives back just the part's readings, and is refused just where reading the part is.
 pub proof fn copied_readings_come_back(log: [u8], start: Int, count: Int) {
-  require is_ordinary(log)
+  require beats_plain(log)
 
   claim if 0 <= start <= start + count <= decode(log).size {
     part = copy_part(log, start, count)
-    is_ordinary(part) and decode(part) == decode(log)[start..start + count]
+    beats_plain(part) and decode(part) == decode(log)[start..start + count]
   } else {
     copy_part(log, start, count) fails OutOfRange(refusal)
       and refusal.reading_count == decode(log).size
@@ -181,7 +181,7 @@ pub proof fn copied_readings_come_back(log: [u8], start: Int, count: Int) {
 }
 
 pub proof fn a_copy_lists_its_part(log: [u8], start: Int, count: Int) {
-  require is_ordinary(log)
+  require beats_plain(log)
 
   claim if copy_part(log, start, count) returns part {
     stepfinder.lists_part(segments(part), segments(log), start, start + count)
@@ -196,7 +196,7 @@ spec fn has_report_at(found: [Segment], at: Int) -> Bool {
 
 // A copy has the reports that fall in its part, at the same readings, and no others.
 pub proof fn a_copy_has_its_own_reports(log: [u8], start: Int, count: Int, at: Int) {
-  require is_ordinary(log)
+  require beats_plain(log)
 
   claim if copy_part(log, start, count) returns part {
     has_report_at(segments(part), at)

@@ -41,18 +41,38 @@ pub spec fn Series.is_readable(self, inherited: Grid?) -> Bool {
   }
 }
 
-// Whether each segment keeps the rules on paying.
+// Whether these segments hold just these readings, and keep every rule.
+pub spec fn Series.stores(self, readings: [u64], inherited: Grid?) -> Bool {
+  @readings() == readings and @is_readable(inherited) and @pays(inherited)
+}
+
+// Whether these are the bytes of just these segments, and they can be read.
+pub spec fn Series.is_in(self, body: [u8]) -> Bool { body == @encoding() and @is_readable(none) }
+
+// ## The rules on paying
+//
+// segment.stet defines them for one segment, which `pays` if it beats plain and also does at least
+// as well as the steps in force. `beats_plain` is the first half of that, and is all that a copy
+// promises. The others ask for both halves.
+
+// Whether each segment that uses steps, with any calibration that it records, beats plain.
+pub spec fn Series.beats_plain(self) -> Bool {
+  every coded in @segments { coded.beats_plain() }
+}
+
+// Whether each segment that one call wrote pays, after the steps that it inherited.
 pub spec fn Series.pays(self, inherited: Grid?) -> Bool {
   every i, coded in @segments { coded.pays(@first(i).in_force(inherited)) }
 }
 
-// The same for a grown log, whose encoder may have had to read the steps in force from its bytes.
-pub spec fn Series.pays_as_grown(self) -> Bool {
+// Whether each segment of a whole log pays. As the log grew, its encoder may have had to read the
+// steps in force from its bytes.
+pub spec fn Series.pays_in_full(self) -> Bool {
   every i in 0..@size() { @pays_at(i) }
 }
 
-// The same again, but for any segments that are still as they were in `earlier`.
-pub spec fn Series.pays_apart_from(self, earlier: Series) -> Bool {
+// Whether each one does, apart from any that are still as they were in `earlier`.
+pub spec fn Series.pays_in_full_apart_from(self, earlier: Series) -> Bool {
   every i in 0..@size() { @pays_at(i) or @keeps_segment(earlier, i) }
 }
 
@@ -74,23 +94,10 @@ spec fn Series.keeps_segment(self, earlier: Series, i: Int) -> Bool {
 }
 
 pub proof fn paying_again(grown: Series, between: Series, earlier: Series) {
-  require grown.pays_apart_from(between), between.pays_apart_from(earlier)
+  require grown.pays_in_full_apart_from(between), between.pays_in_full_apart_from(earlier)
 
-  claim grown.pays_apart_from(earlier)
+  claim grown.pays_in_full_apart_from(earlier)
 }
-
-// Whether each segment that uses steps, with any calibration that it records, beats plain.
-pub spec fn Series.beats_plain(self) -> Bool {
-  every coded in @segments { coded.beats_plain() }
-}
-
-// Whether these segments hold just these readings, and keep every rule.
-pub spec fn Series.stores(self, readings: [u64], inherited: Grid?) -> Bool {
-  @readings() == readings and @is_readable(inherited) and @pays(inherited)
-}
-
-// Whether these are the bytes of just these segments, and they can be read.
-pub spec fn Series.is_in(self, body: [u8]) -> Bool { body == @encoding() and @is_readable(none) }
 
 // ## Writing
 
@@ -170,7 +177,7 @@ pub proof fn marking(series: Series, positions: Set<Size>) {
   spec marked = series.marked(positions, series.size())
   claim marked.readings() == series.readings(), marked.is_readable(none)
   claim if series.pays(none) { marked.pays(none) }
-  claim if series.pays_as_grown() { marked.pays_as_grown() }
+  claim if series.pays_in_full() { marked.pays_in_full() }
   claim every i in 0..series.size() { marked.keeps_segment(series, i) }
   claim if series.beats_plain() { marked.beats_plain() }
   claim every i in 0..series.size() { marked.keeps_mark(series, i) }
@@ -227,8 +234,8 @@ pub proof fn joining(series: Series, count: Int, added: Series) {
   require added.is_readable(inherited), added.pays(inherited)
 
   claim joined.is_readable(none), every i in 0..count { joined.keeps_mark(series, i) }
-  claim if series.pays_as_grown() { joined.pays_as_grown() }
-  claim joined.pays_apart_from(series)
+  claim if series.pays_in_full() { joined.pays_in_full() }
+  claim joined.pays_in_full_apart_from(series)
   claim if series.beats_plain() { joined.beats_plain() }
   claim joined.readings() == kept.readings() + added.readings()
   claim joined.encoding() == kept.encoding() + added.encoding()

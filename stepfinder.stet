@@ -134,6 +134,14 @@ pub fn add(edit log: List<u8>, batch: [u64], is_curved: Bool = false, fault_code
     fail DecodeError.malformed
   }
 
+  // Without this step, the last claim takes a long search.
+  spec body = out[head_size..]
+  prove every was_known: Notes, written: Series {
+    if is_log_of(log, was_known, written) {
+      known.covers(was_known) and growth.is_grown_from(body, written, batch)
+    }
+  }
+
   seal(edit out, head_size, known, count)
   log = out
 }
@@ -510,24 +518,25 @@ internal spec fn is_sealed(log: [u8]) -> Bool {
   end >= 0 and log.load_le32(end) == crc.crc32c_of(0, log[..end])
 }
 
-// Whether the log is sound, and its steps beat plain even with a calibration's header, as all that
-// this package writes do.
-internal spec fn is_ordinary(log: [u8]) -> Bool {
+// These three say that a log is sound, and that its segments keep the rule on paying that has the
+// same name in series.stet.
+//
+// Every log that this package writes has steps that beat plain, even with a calibration's header.
+internal spec fn beats_plain(log: [u8]) -> Bool {
   any known: Notes, written: Series { is_log_of(log, known, written) and written.beats_plain() }
 }
 
-// Whether its segments also pay as compared with the calibration in force, as all do that `encode`
-// and `add` write.
-internal spec fn is_written(log: [u8]) -> Bool {
-  any known: Notes, written: Series { is_log_of(log, known, written) and written.pays_as_grown() }
+// One that was only encoded and added to also pays as compared with the calibration in force.
+internal spec fn pays_in_full(log: [u8]) -> Bool {
+  any known: Notes, written: Series { is_log_of(log, known, written) and written.pays_in_full() }
 }
 
-// Whether that's so of each segment but those that are still as they were in `copied`.
-internal spec fn is_written_after(log: [u8], copied: [u8]) -> Bool {
+// One that began as `copied` does that too, in all but the segments that are still that copy's.
+internal spec fn pays_in_full_apart_from(log: [u8], copied: [u8]) -> Bool {
   any known: Notes, written: Series, was_known: Notes, earlier: Series {
     is_log_of(log, known, written)
       and is_log_of(copied, was_known, earlier)
-      and written.pays_apart_from(earlier)
+      and written.pays_in_full_apart_from(earlier)
   }
 }
 

@@ -89,10 +89,10 @@ proof fn listing_a_part(
 internal proof fn adding_after(copied: [u8]) {
   claim every was_known: Notes, earlier: Series, written: Series, known: Notes, grown: Series {
     if is_log_of(copied, was_known, earlier)
-        and written.pays_apart_from(earlier)
-        and grown.pays_apart_from(written)
+        and written.pays_in_full_apart_from(earlier)
+        and grown.pays_in_full_apart_from(written)
         and grown.is_readable(none) {
-      is_written_after(log_of(known, grown), copied)
+      pays_in_full_apart_from(log_of(known, grown), copied)
     }
   } by {
     series.paying_again(grown, written, earlier)
