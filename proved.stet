@@ -44,14 +44,9 @@ pub proof fn segments_hardly_grow(readings: [u64], is_curved: Bool, codes: [u64]
   }
 }
 
-// A log whose instrument was said to be curved never has a report.
-pub proof fn a_curve_is_never_reported(readings: [u64], codes: [u64]) {
-  claim if encode(readings, true, codes) returns log {
-    every each in segments(log) { not each.is_recalibration }
-  }
-}
-
-pub proof fn nor_is_a_curve_in_floats(readings: [F64], codes: [F64]) {
+// Floats whose instrument was said to be curved never have a report. For bit patterns, that follows
+// from `encoding_starts_a_log` and `a_remembered_curve_is_never_reported`.
+pub proof fn a_curve_in_floats_is_never_reported(readings: [F64], codes: [F64]) {
   claim if encode_floats(readings, true, codes) returns log {
     every each in segments(log) { not each.is_recalibration }
   }
