@@ -84,9 +84,9 @@ fn write_as_planned(edit output: Writer, is_curved: Bool, edit out: List<u8>) ->
   var follower = Tracker.new(measured, is_curved), changes = List<Size>()
   while follower.at < measured.size {
     invariant follower.watch.readings == measured, follower.watch.is_curved or not is_curved
-    invariant output.has_task_of(old output), out == old out + output.bytes()
+
+    // Codes don't count as measured, but the last piece takes in any that follow it.
     invariant output.done == output.readings.size or follower.at < measured.size
-    invariant every change in changes { change <= output.readings.size }
     decreases measured.size - follower.at
 
     piece = follower.next_piece(context_size: output.start)

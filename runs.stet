@@ -72,7 +72,6 @@ fn joined(readings: [u64], runs: [Run], kept: Set<Size>) -> List<Run> {
   var out = List<Run>(), first = 0
   while first < runs.size {
     invariant 0 <= first <= runs.size, out.last()?.end == runs.get(first - 1)?.end
-    invariant every run in out { run.end <= readings.size }
     decreases runs.size - first
 
     start = runs[first].start

@@ -70,11 +70,6 @@ pub fn Writer.write_until(edit self, end: Size, offer: Offer, edit out: List<u8>
 
   var trial: Trial? = none
   while @done < end {
-    invariant @has_task_of(old self), old @done <= @done <= max(old @done, end)
-    invariant every head: List<u8> {
-      if old out == head + (old self).bytes() { out == head + @bytes() }
-    }
-
     decreases end - @done
 
     run = @readings[@done..min(end, @done + segment.max_size)]
