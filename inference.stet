@@ -352,6 +352,7 @@ pub fn first_changes(readings: [u64]) -> List<Finite> {
   claim result.size <= max_sample_size, result.size <= readings.size
 
   var sample = List<Finite>()
+  sample.reserve(max_sample_size)
   for i, bits in readings {
     if not is_news(readings, i) { continue }
     value = F64.from_bits(bits)

@@ -32,6 +32,7 @@ pub fn count(readings: [u64]) -> Size {
 // Returns up to `limit` of the first news, from position `start` on.
 pub fn first(readings: [u64], limit: Size, start: Size = 0) -> List<News> {
   var found = List<News>()
+  found.reserve(min(limit, readings.size))
   for at in start..readings.size {
     if found.size == limit { break }
     if is_news(readings, at) { found.push(News { at, value: F64.from_bits(readings[at]) }) }
@@ -45,6 +46,7 @@ pub fn last(readings: [u64], limit: Size) -> List<News> {
   require limit > 0
 
   var found = List<News>()
+  found.reserve(min(limit, readings.size))
   for each in backward(readings) {
     found.push(each)
     if found.size == limit { break }
