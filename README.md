@@ -137,7 +137,8 @@ would pass every proof. Tests check the following.
 - A curve is noticed, also by a copy, and one recalibration doesn't mark a straight instrument as curved.
 - Logs with named codes get the same reports as they would without those readings, give or take 32.
 - A grown log is about as small as a whole one, and gets its reports once and on time, even across long
-  outages. An empty batch changes no byte, and the calls for floats add and read the right part.
+  outages. An empty batch that says nothing new changes no byte.
+- The calls for floats add and read the right part.
 - A copy keeps the original's steps where they pay, and takes about what its part did. A copy of everything
   has the same bytes, and adding to a copy keeps a report that's near its start.
 - Adding, counting, and reading or copying an hour each take under a fifth as long as decoding a year's log
