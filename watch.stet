@@ -76,6 +76,11 @@ pub spec fn Watch.is_at(self, start: Int) -> Bool {
     and 0 <= @bends <= max(@at, (@ahead?.at else start) + max_lead)
 }
 
+// Whether it has the changes that it had `before`, and perhaps one more that's at `at`.
+pub spec fn Watch.notes_at_most(self, at: Size, before: Watch) -> Bool {
+  @positions() == before.positions() or @positions() == before.positions() + [at]
+}
+
 pub fn Watch.new(readings: [u64], is_curved: Bool) -> Watch { Watch { readings, is_curved } }
 
 fn Watch.positions(self) -> List<Size> { @changes.map(change => change.at) }
@@ -102,7 +107,7 @@ pub fn Watch.compare_steps(edit self, start: Size, earlier: Grid, found: Grid) {
 
   claim never panics
   claim terminates
-  claim @is_at(start)
+  claim @is_at(start), @notes_at_most(start, old self)
   claim @is_curved == old @is_curved
 
   // A change that's just ahead is this one, and mustn't be reported twice.
@@ -271,7 +276,7 @@ pub fn Watch.limit(self) -> Size { @ahead?.at else @readings.size }
 pub fn Watch.arrive_at(edit self, end: Size) -> Bool {
   proved require any start in 0..end { @is_at(start) }, end <= @limit()
 
-  claim @is_at(end)
+  claim @is_at(end), @notes_at_most(end, old self)
 
   change = @ahead else return false
   if change.at != end { return false }
